@@ -1,0 +1,3 @@
+// Shares one raw flash chip among several volumes of logical erase blocks.
+
+pub module

@@ -1,0 +1,125 @@
+// A flash chip in memory, whose power can be cut in the middle of any program or erase. It panics
+// if its user breaks one of the rules of raw flash.
+
+pub module
+
+import random
+import ./flash { Flash, Geometry, NoResponse, erased }
+
+// How much of an interrupted program or erase takes effect.
+pub type Tear =
+  | nothing
+  | everything
+  | only(Size, Size)  // Just the bytes in this range, counted from the start of the operation.
+  | scattered(Int)    // About half of the bits, chosen by this seed.
+
+type Power = on | failing(Size, Tear) | off
+
+pub type Chip {
+  shape: Geometry,
+  // How often each block has really been erased, including erases that were interrupted.
+  pub readonly erase_counts: List<Size>,
+  pub readonly bytes_read: Size = 0,
+  blocks: List<List<u8>>,
+  // For each block, the offset from which it may still be programmed.
+  frontiers: List<Size>,
+  power: Power = :on,
+}
+
+// Returns a blank chip, as it comes from the factory.
+pub fn Chip.new(geometry: Geometry) -> Chip {
+  Chip {
+    shape: geometry,
+    erase_counts: List.filled(geometry.block_count, 0),
+    blocks: List.filled(geometry.block_count, List.filled(geometry.block_size, erased)),
+    frontiers: List.filled(geometry.block_count, 0),
+  }
+}
+
+// Lets `after` more programs or erases finish, and cuts the power during the next. Every operation
+// then fails until the power is restored.
+pub fn Chip.cut_power(edit self, after: Size, tear: Tear) { @power = :failing(after, tear) }
+
+// Turns the power on, and calls off a cut that hasn't happened yet.
+pub fn Chip.restore_power(edit self) { @power = :on }
+
+// Damages a byte, by inverting the bits that are set in `mask`.
+pub fn Chip.flip_bits(edit self, block: Size, offset: Size, mask: u8) {
+  @blocks[block][offset] ^= mask
+}
+
+pub Chip is Flash {
+  fn geometry(self) -> Geometry { @shape }
+
+  fn read(edit self, block: Size, offset: Size, edit into: [u8]) {
+    if @power is :off { fail NoResponse {} }
+    into.copy_from(@blocks[block][offset..offset + into.size])
+    @bytes_read += into.size
+  }
+
+  fn program(edit self, block: Size, offset: Size, data: [u8]) {
+    tear = @draw_power()
+    if not @can_program(block, offset, data.size) { panic("broke a rule of raw flash") }
+    if tear is some(how) { @interrupt(block, offset, data, how) }
+    @blocks[block][offset..offset + data.size].copy_from(data)
+    @frontiers[block] = offset + data.size
+  }
+
+  fn erase(edit self, block: Size) {
+    tear = @draw_power()
+    @erase_counts[block] += 1
+    if tear is some(how) {
+      @interrupt(block, 0, List.filled(@shape.block_size, erased), how)
+    }
+
+    @blocks[block].fill(erased)
+    @frontiers[block] = 0
+  }
+}
+
+// Raw flash takes only whole pages, each of them once, in ascending order.
+fn Chip.can_program(self, block: Size, offset: Size, size: Size) -> Bool {
+  offset % @shape.page_size == 0 and size % @shape.page_size == 0 and offset >= @frontiers[block]
+}
+
+// Begins a program or an erase. If the power fails during it, returns how it tears.
+fn Chip.draw_power(edit self) -> Tear? {
+  match @power {
+    :on => none
+    :off => fail NoResponse {}
+    :failing(0, tear) => {
+      @power = :off
+      tear
+    }
+    :failing(left, tear) => {
+      @power = :failing(left - 1, tear)
+      none
+    }
+  }
+}
+
+// Takes some bits of a block to their values in `goal`, and fails.
+fn Chip.interrupt(edit self, block: Size, offset: Size, goal: [u8], tear: Tear) {
+  edit cells = @blocks[block]
+  for at, mask in changed_bits(tear, goal.size) {
+    cells[offset + at] = (goal[at] & mask) | (cells[offset + at] & ~mask)
+  }
+
+  // A page that's left blank can be programmed, since nothing could tell it from an erased one.
+  used = (cells.find_last_where(byte => byte != erased) else -1) + 1
+  @frontiers[block] = used.round_up(@shape.page_size)
+  fail NoResponse {}
+}
+
+// Returns a mask for each byte of an interrupted operation.
+fn changed_bits(tear: Tear, size: Size) -> List<u8> {
+  match tear {
+    :nothing => List.filled(size, u8(0))
+    :everything => List.filled(size, u8(0xff))
+    :only(from, to) => List.filled_by(size, at => if from <= at < to { u8(0xff) } else { u8(0) })
+    :scattered(seed) => {
+      var rng = random.new(seed)
+      rng.bytes(size)
+    }
+  }
+}

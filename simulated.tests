@@ -1,0 +1,50 @@
+with Flash = Chip.new(Geometry { block_count: 2, block_size: 8, page_size: 2 })
+
+fn contents(block: Size) -> List<u8> {
+  var bytes = List.filled(8, u8(0))
+  Flash.read(block, 0, edit bytes)
+  bytes
+}
+
+test "a block keeps what's programmed until it's erased" {
+  Flash.program(1, 2, [1, 2, 3, 4])
+  expect contents(1) == [255, 255, 1, 2, 3, 4, 255, 255] and flash.is_blank(contents(0))
+  expect not flash.is_blank(contents(1))
+  Flash.erase(1)
+  expect flash.is_blank(contents(1)) and Flash.erase_counts == [0, 1]
+  expect Flash.bytes_read == 32
+}
+
+test "a power cut tears one program, and stops everything after it" {
+  Flash.cut_power(after: 1, tear: :only(1, 3))
+  Flash.program(0, 0, [1, 2])
+  expect Flash.program(0, 2, [3, 4, 5, 6]) fails NoResponse {}
+  expect Flash.erase(0) fails NoResponse {}
+  expect contents(0) fails NoResponse {}
+  Flash.restore_power()
+  expect contents(0) == [1, 2, 255, 4, 5, 255, 255, 255]
+}
+
+test "an interrupted erase may do nothing, everything or some of the bits" {
+  tear = each(Tear.nothing, Tear.everything, Tear.scattered(1))
+  Flash.program(0, 0, [0; 8])
+  Flash.cut_power(after: 0, tear: tear)
+  expect Flash.erase(0) fails NoResponse {}
+  Flash.restore_power()
+  expect flash.is_blank(contents(0)) == (tear is :everything)
+  expect contents(0).all(byte => byte == 0) == (tear is :nothing)
+  expect Flash.erase_counts == [1, 0]
+}
+
+test "a page can't be programmed twice, out of order or in part" {
+  Flash.program(0, 2, [1, 2])
+  expect Flash.can_program(0, 4, 2)
+  (offset, size) = each((2, 2), (0, 2), (5, 2), (4, 1))
+  expect not Flash.can_program(0, offset, size)
+}
+
+test "a torn page can't be programmed again" {
+  Flash.cut_power(after: 0, tear: :only(0, 1))
+  expect Flash.program(0, 0, [1, 2, 3, 4]) fails NoResponse {}
+  expect not Flash.can_program(0, 0, 2) and Flash.can_program(0, 2, 2)
+}

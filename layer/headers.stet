@@ -1,0 +1,137 @@
+// The format on the chip. A block has three parts, each of which starts on a page of its own:
+//
+//     wear header     written as soon as the block has been erased
+//     owner header    written when the block is given a copy of a logical block
+//     data            written straight after the owner header
+//
+// Numbers are little-endian, and each header ends with the CRC-32C of the rest of it.
+
+must not panic
+
+import crc
+import ../flash { Geometry }
+
+pub const header_size = 32
+
+// The owner header is written twice over. With one, a single bad bit would silently lose a block.
+pub const owner_size = 2 * header_size
+
+const version: u32 = 1
+const wear_magic: u32 = 0x5742_454c   // "LEBW"
+const owner_magic: u32 = 0x4f42_454c  // "LEBO"
+const checksum_offset = header_size - 4
+
+// No chip could be written this often, so a larger count didn't come from this layer. Refusing one
+// leaves room to go on counting.
+pub const max_count = 1 << 62
+
+pub type Header = [u8; header_size]
+
+// Where the parts of a block are, and how many bytes of data it holds.
+pub data Layout { geometry: Geometry, owner_offset: Size, data_offset: Size, capacity: Size }
+
+// Returns none if the headers would leave no room for data.
+pub fn Layout.new(geometry: Geometry) -> Layout? {
+  owner_offset = header_size.round_up(geometry.page_size)
+  data_offset = owner_offset + owner_size.round_up(geometry.page_size)
+  if data_offset >= geometry.block_size { return none }
+  Layout { geometry, owner_offset, data_offset, capacity: geometry.block_size - data_offset }
+}
+
+// What decides where the rest of a block is found. If we guessed it wrong, the chip would look
+// empty, and its data would be erased.
+pub data Format { version: u32, block_size: u32, page_size: u32 }
+
+pub fn Layout.format(self) -> Format {
+  Format { version, block_size: u32(@geometry.block_size), page_size: u32(@geometry.page_size) }
+}
+
+pub data Wear { format: Format, erase_count: u64 }
+
+// Names a logical block.
+pub data Address { volume: u16, index: u32 }
+
+// Describes one copy of a logical block.
+pub data Owner {
+  address: Address,
+  // Goes up by one with each copy that's written, anywhere on the chip.
+  sequence: u64,
+  // Whether the logical block had no other copy when this one was written.
+  is_first: Bool,
+  data_size: u32,
+  data_checksum: u32,
+}
+
+pub fn checksum(bytes: [u8]) -> u32 { crc.crc32c(0, bytes) }
+
+pub fn encode_wear(wear: Wear) -> Header {
+  var header = [u8(0); header_size]
+  header.store_le32(0, wear_magic)
+  header.store_le32(4, wear.format.version)
+  header.store_le32(8, wear.format.block_size)
+  header.store_le32(12, wear.format.page_size)
+  header.store_le64(16, wear.erase_count)
+  seal(edit header)
+  header
+}
+
+pub fn decode_wear(header: [u8]) -> Wear? {
+  require header.size == header_size
+
+  if not is_sealed(header, wear_magic) { return none }
+  format = Format {
+    version: header.load_le32(4),
+    block_size: header.load_le32(8),
+    page_size: header.load_le32(12),
+  }
+
+  Wear { format, erase_count: header.load_le64(16) }
+}
+
+pub fn encode_owner(owner: Owner) -> [u8; owner_size] {
+  var header = [u8(0); header_size]
+  header.store_le32(0, owner_magic)
+  header.store_le16(4, if owner.is_first { 1 } else { 0 })
+  header.store_le16(6, owner.address.volume)
+  header.store_le32(8, owner.address.index)
+  header.store_le64(12, owner.sequence)
+  header.store_le32(20, owner.data_size)
+  header.store_le32(24, owner.data_checksum)
+  seal(edit header)
+
+  var pair = [u8(0); owner_size]
+  pair[..header_size].copy_from(header)
+  pair[header_size..].copy_from(header)
+  pair
+}
+
+pub fn decode_owner(pair: [u8]) -> Owner? {
+  require pair.size == owner_size
+
+  decode_one_owner(pair[..header_size]) else decode_one_owner(pair[header_size..])
+}
+
+fn decode_one_owner(header: [u8]) -> Owner? {
+  require header.size == header_size
+
+  if not is_sealed(header, owner_magic) { return none }
+  Owner {
+    is_first: header.load_le16(4) == 1,
+    address: Address { volume: header.load_le16(6), index: header.load_le32(8) },
+    sequence: header.load_le64(12),
+    data_size: header.load_le32(20),
+    data_checksum: header.load_le32(24),
+  }
+}
+
+fn seal(edit header: Header) {
+  sum = checksum(header[..checksum_offset])
+  header.store_le32(checksum_offset, sum)
+}
+
+fn is_sealed(header: [u8], magic: u32) -> Bool {
+  require header.size == header_size
+
+  header.load_le32(0) == magic
+    and header.load_le32(checksum_offset) == checksum(header[..checksum_offset])
+}

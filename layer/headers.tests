@@ -1,0 +1,60 @@
+import codec
+
+const sample_wear = Wear {
+  format: Format { version: 1, block_size: 4096, page_size: 256 },
+  erase_count: 7,
+}
+
+const sample_owner = Owner {
+  address: Address { volume: 2, index: 3 },
+  sequence: 4,
+  is_first: true,
+  data_size: 9,
+  data_checksum: checksum("123456789"),
+}
+
+// These were worked out separately. Chips in the field depend on them.
+test "the bytes on the chip don't change" {
+  expect codec.hex(encode_wear(sample_wear))
+    == "4c454257010000000010000000010000070000000000000000000000fb4454ec"
+  expect codec.hex(encode_owner(sample_owner))
+    == "4c45424f0100020003000000040000000000000009000000839206e30d0b9902".repeat(2)
+}
+
+test "headers read back as they were written" (wear: Wear, owner: Owner) {
+  expect decode_wear(encode_wear(wear)) == wear
+  expect decode_owner(encode_owner(owner)) == owner
+}
+
+test "erased or zeroed flash is no header, and nor is the other kind" {
+  byte = each(u8(0), u8(0xff))
+  expect decode_wear([byte; header_size]) is none and decode_owner([byte; owner_size]) is none
+  expect decode_wear(encode_owner(sample_owner)[..header_size]) is none
+}
+
+test "a wear header with a bad bit is refused" {
+  var header = encode_wear(sample_wear)
+  header[each(0..header_size)] ^= u8(1) << each(0..8)
+  expect decode_wear(header) is none
+}
+
+test "an owner header survives damage to either half, but not to both" {
+  at = each(0..owner_size)
+  var pair = encode_owner(sample_owner)
+  pair[at] ^= 0x10
+  expect decode_owner(pair) == sample_owner
+  pair[(at + header_size) % owner_size] ^= 0x10
+  expect decode_owner(pair) is none
+}
+
+fn capacity(block_size: flash.Dimension, page_size: flash.Dimension) -> Size? {
+  Layout.new(Geometry { block_count: 1, block_size, page_size })?.capacity
+}
+
+test capacity {
+  131072, 2048 => 126976
+  4096, 1      => 4000
+  97, 1        => 1
+  96, 1        => none
+  512, 256     => none
+}

@@ -1,0 +1,20 @@
+// The rules about wear.
+
+must not panic
+
+import ./headers { max_count }
+
+// An erase count as it's read from the chip.
+pub type StoredCount = Int where 0 <= it <= max_count
+
+// Returns an erase count for each block, given those that survive on the chip. A block whose count
+// was lost is taken to be more worn than all that kept theirs. Guessing too high rests one block
+// for a while, but guessing too low would give a tired block the most work.
+pub fn fill_in_lost(stored: [StoredCount?]) -> List<Int> {
+  var highest: StoredCount = 0
+  for entry in stored {
+    if entry is some(count) { highest = max(highest, count) }
+  }
+
+  stored.map(entry => if entry is some(count) { Int(count) } else { highest + 1 })
+}

@@ -2,19 +2,128 @@
 
 pub module
 
-import ./flash { Flash }
+import ./flash { Flash, NoResponse }
 import ./layer/errors
+import ./layer/headers { Owner }
 import ./layer/medium { Medium }
+import ./layer/pool { Placed, Pool }
 import ./layer/survey
 
+pub type Address = headers.Address
 pub type Error = errors.Error
+
+// A run of logical blocks, numbered from 0. The chip knows a volume by its id, so keep that the
+// same from one attach to the next.
+pub data Volume { id: u16, block_count: u32 }
+
+// An attached chip. It can't be copied, since two would give out the same free blocks.
+pub unique type Device { medium: Medium, pool: Pool, volumes: Map<u16, Volume> }
 
 // Erases the whole chip, and keeps its wear counts. If it's interrupted, some of the old data may
 // remain, so call it again.
-pub fn format() fails errors.Error | flash.NoResponse uses Flash {
+pub fn format() fails Error | NoResponse uses Flash {
   layout = survey.chip_layout()
   var medium = Medium.new(layout)
   for block, count in survey.erase_counts(survey.read_wear_headers(layout)) {
     medium.erase(block, count + 1)
+  }
+}
+
+// Finds the volumes' blocks on a formatted chip. Blocks that are outside these volumes are kept,
+// and take up room.
+pub fn attach(volumes: [Volume]) -> Device fails Error | NoResponse uses Flash {
+  var declared = Map<u16, Volume>()
+  for volume in volumes {
+    if declared.has(volume.id) { fail Error.duplicate_volume(volume.id) }
+    declared[volume.id] = volume
+  }
+
+  layout = survey.chip_layout()
+  medium = Medium.new(layout)
+  device = Device { pool: survey.scan(medium), medium, volumes: declared }
+  needed = device.blocks_needed()
+  if needed > layout.geometry.block_count { fail Error.chip_too_small(needed) }
+  device
+}
+
+// The most bytes that a logical block holds.
+pub fn Device.block_capacity(self) -> Size { @medium.layout.capacity }
+
+// How often each physical block has been erased. Where a count was lost, it's an estimate.
+pub fn Device.erase_counts(self) -> [Int] { @pool.erase_counts }
+
+// Returns the physical block that a logical one is in, or none if it's empty.
+pub fn Device.locate(self, volume: Volume, index: Int) -> Size? fails Error {
+  @pool.current.get(@address(volume, index))?.block
+}
+
+// Returns what was last put in a logical block. One that was never written is empty.
+pub fn Device.read(self, volume: Volume, index: Int) -> List<u8> fails Error | NoResponse
+    uses Flash {
+  var data = List<u8>()
+  @read_into(volume, index, edit data)
+  data
+}
+
+// The same as `read`, but reuses a list's memory. If it fails, the list is left empty.
+pub fn Device.read_into(self, volume: Volume, index: Int, edit data: List<u8>)
+    fails Error | NoResponse uses Flash {
+  data.clear()
+  address = @address(volume, index)
+  placed = @pool.current.get(address) else return
+  data.grow_to(placed.owner.data_size, 0)
+  is_sound = @medium.read_data(placed.block, placed.owner, edit data) catch failure {
+    data.clear()
+    fail failure
+  }
+
+  if not is_sound {
+    data.clear()
+    fail Error.damaged(address)
+  }
+}
+
+// Replaces all that's in a logical block.
+pub fn Device.replace(edit self, volume: Volume, index: Int, data: [u8]) fails Error | NoResponse
+    uses Flash {
+  address = @address(volume, index)
+  if data.size > @block_capacity() { fail Error.too_much_data(@block_capacity()) }
+
+  @erase_stale()
+  owner = Owner {
+    address,
+    sequence: @pool.next_sequence,
+    is_first: not @pool.current.has(address),
+    data_size: u32(data.size),
+    data_checksum: headers.checksum(data),
+  }
+
+  block = @pool.take_least_worn() else panic("attach leaves a block to spare")
+  @medium.write_copy(block, owner, data)
+  @pool.add_current(Placed { block, owner })
+  @erase_stale()
+}
+
+fn Device.address(self, volume: Volume, index: Int) -> Address {
+  if @volumes.get(volume.id) != volume { fail Error.unknown_volume(volume.id) }
+  if not 0 <= index < volume.block_count { fail Error.no_such_block(volume.id, index) }
+  Address { volume: volume.id, index: u32(index) }
+}
+
+// Counts the volumes' blocks, those that are kept outside them, and one for a replacement to go in.
+fn Device.blocks_needed(self) -> Int {
+  outside = @pool.current.count((address, _) => not @is_declared(address))
+  @volumes.values().sum(volume => Int(volume.block_count)) + outside + 1
+}
+
+fn Device.is_declared(self, address: Address) -> Bool {
+  @volumes.get(address.volume) is some(volume) and address.index < volume.block_count
+}
+
+fn Device.erase_stale(edit self) {
+  while @pool.take_stale() is some(block) {
+    count = @pool.count_erase(block)
+    @medium.erase(block, count)
+    @pool.add_free(block)
   }
 }

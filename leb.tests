@@ -1,8 +1,8 @@
-import ./flash { Geometry, NoResponse }
+import ./flash { Geometry }
 import ./simulated { Chip }
-
-// Each block holds 64 bytes of data.
-const small = Geometry { block_count: 8, block_size: 160, page_size: 16 }
+import ./tests/fixtures {
+  events, fill, firmware, formatted, home, is_filled, reattach, sample, small,
+}
 
 with Flash = Chip.new(small)
 
@@ -30,4 +30,101 @@ test "a count that's lost during a format isn't started again" {
 test "blocks that are all header are refused" {
   var chip = Chip.new(Geometry { block_count: 8, block_size: 512, page_size: 256 })
   with Flash = edit chip { expect format() fails :blocks_too_small }
+}
+
+test "a block reads back at any size, before and after attaching again" {
+  data = sample(1, each(0, 1, 15, 16, 17, 63, 64))
+  var device = formatted()
+  expect device.block_capacity() == 64 and device.read(events, 2).is_empty()
+  device.replace(events, 2, sample(0))
+  device.replace(events, 2, data)
+  expect device.read(events, 2) == data and reattach().read(events, 2) == data
+}
+
+test "volumes keep their own blocks on a full chip" {
+  var device = formatted()
+  fill(edit device, firmware)
+  for round in 0..20 { device.replace(events, round % 3, sample(round + 10)) }
+  again = reattach()
+  expect is_filled(again, firmware) and again.read(events, 1) == sample(29)
+  expect again.erase_counts() == device.erase_counts()
+  expect again.erase_counts() == Flash.erase_counts.map(count => count + 1)
+}
+
+test "replacements take turns among the free blocks" {
+  var device = formatted()
+  for round in 0..81 { device.replace(events, 0, sample(round)) }
+  expect Flash.erase_counts == [11; 8]
+}
+
+test "a request that's refused changes nothing" {
+  var device = formatted()
+  fill(edit device, events)
+  expect device.replace(events, 3, "x") fails :no_such_block(2, 3)
+  expect device.replace(events, -1, "x") fails :no_such_block(2, -1)
+  expect device.replace(events, 0, sample(0, 65)) fails :too_much_data(64)
+  expect device.replace(Volume { id: 9, block_count: 1 }, 0, "x") fails :unknown_volume(9)
+  expect device.read(Volume { id: 2, block_count: 9 }, 8) fails :unknown_volume(2)
+  device.replace(firmware, 0, "x")
+  expect is_filled(device, events)
+}
+
+test "attach refuses a blank chip, and volumes that clash or leave no block to spare" {
+  expect reattach() fails :not_formatted
+  format()
+  expect attach([events, events]) fails :duplicate_volume(2)
+  expect attach([firmware, Volume { id: 2, block_count: 4 }]) fails :chip_too_small(9)
+}
+
+test "blocks outside the declared volumes are kept, and take up room" {
+  var device = formatted()
+  fill(edit device, firmware)
+  half = Volume { id: 1, block_count: 2 }
+  expect attach([half, Volume { id: 2, block_count: 4 }]) fails :chip_too_small(9)
+  device = attach([events])
+  for round in 0..20 { device.replace(events, round % 3, sample(round)) }
+  expect is_filled(reattach(), firmware)
+}
+
+test "formatting empties the volumes" {
+  var device = formatted()
+  fill(edit device, events)
+  expect formatted().read(events, 0).is_empty()
+}
+
+test "damaged data is reported, and can be replaced" {
+  var device = formatted(), data: List<u8> = [1]
+  fill(edit device, events)
+  Flash.flip_bits(home(device, events, 0), each(96, 159), 1)
+  device = reattach()
+  expect device.read_into(events, 0, edit data) fails :damaged(Address { volume: 2, index: 0 })
+  expect data.is_empty()
+  device.replace(events, 0, sample(0))
+  expect is_filled(device, events)
+}
+
+test "a block keeps its data when its wear count is lost" {
+  var device = formatted()
+  fill(edit device, events)
+  block = home(device, events, 0)
+  Flash.flip_bits(block, 16, 1)
+  device = reattach()
+  expect is_filled(device, events) and device.erase_counts()[block] == 3
+}
+
+test "a chip that was formatted for another geometry is refused" {
+  format()
+  var other = Medium.new(try headers.Layout.new(Geometry { ..small, page_size: 32 }))
+  other.erase(5, 9)
+  expect reattach() fails :incompatible(5)
+}
+
+test "headers that this layer couldn't have written are refused" {
+  var device = formatted()
+  device.replace(events, 0, "x")
+  (sequence, data_size) = each((u64(0), u32(1)), (u64.max_value(), u32(1)), (u64(1), u32(65)))
+  address = Address { volume: 2, index: 1 }
+  owner = Owner { address, sequence, is_first: true, data_size, data_checksum: 0 }
+  device.medium.write_copy(7, owner, [])
+  expect reattach() fails :incompatible(7)
 }

@@ -1,9 +1,28 @@
-pub type Error = | blocks_too_small
+import ./headers { Address }
+
+pub type Error =
+  | blocks_too_small
+  | not_formatted
+  | incompatible(Size)  // The physical block whose header says so.
+  | duplicate_volume(u16)
+  | chip_too_small(Int)  // How many blocks it would need.
+  | unknown_volume(u16)
+  | no_such_block(u16, Int)
+  | too_much_data(Size)  // How many bytes a block holds.
+  | damaged(Address)
 
 pub Error is Shown {
   fn text(self) -> Text {
     match self {
       :blocks_too_small => "the chip's blocks have no room for data after their headers"
+      :not_formatted => "the chip isn't formatted"
+      :incompatible(block) => "physical block {block} was written for another version or geometry"
+      :duplicate_volume(id) => "volume {id} is declared twice"
+      :chip_too_small(needed) => "the volumes need a chip of {needed} blocks"
+      :unknown_volume(id) => "volume {id} isn't one that the chip was attached with"
+      :no_such_block(id, index) => "volume {id} has no block {index}"
+      :too_much_data(capacity) => "a block holds at most {capacity} bytes"
+      :damaged(address) => "block {address.index} of volume {address.volume} is damaged"
     }
   }
 }

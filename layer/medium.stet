@@ -1,7 +1,7 @@
 // Reads and writes the parts of one physical block.
 
 import ../flash { Flash, erased }
-import ./headers { Layout, Wear, header_size }
+import ./headers { Layout, Owner, Wear, header_size, owner_size }
 
 pub type Medium {
   pub readonly layout: Layout,
@@ -18,6 +18,35 @@ pub fn read_wear(block: Size) -> Wear? {
   var header = [u8(0); header_size]
   Flash.read(block, 0, edit header)
   headers.decode_wear(header)
+}
+
+pub type Contents = nothing | owned(Owner) | debris
+
+// Says what a block's owner header shows it to contain.
+pub fn Medium.read_owner(self, block: Size) -> Contents {
+  var pair = [u8(0); owner_size]
+  Flash.read(block, @layout.owner_offset, edit pair)
+  if flash.is_blank(pair) { return :nothing }
+  if headers.decode_owner(pair) is some(owner) { :owned(owner) } else { :debris }
+}
+
+// Reads a copy's data into the start of `buffer`, and returns whether it matches its checksum.
+pub fn Medium.read_data(self, block: Size, owner: Owner, edit buffer: [u8]) -> Bool {
+  if owner.data_size > 0 {
+    Flash.read(block, @layout.data_offset, edit buffer[..owner.data_size])
+  }
+
+  headers.checksum(buffer[..owner.data_size]) == owner.data_checksum
+}
+
+// Writes a copy into an erased block. Only a last page that isn't full is copied on the way.
+pub fn Medium.write_copy(edit self, block: Size, owner: Owner, data: [u8]) {
+  @program_padded(block, @layout.owner_offset, headers.encode_owner(owner))
+  whole = data.size - data.size % @layout.geometry.page_size
+  if whole > 0 { Flash.program(block, @layout.data_offset, data[..whole]) }
+  if whole < data.size {
+    @program_padded(block, @layout.data_offset + whole, data[whole..])
+  }
 }
 
 // Erases a block, and records its new count. If the power fails in between, the count is lost.

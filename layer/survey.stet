@@ -3,7 +3,8 @@
 import ../flash { Flash }
 import ./errors { Error }
 import ./headers { Layout, Wear, max_count }
-import ./medium
+import ./medium { Medium }
+import ./pool { Placed, Pool }
 import ./wear { StoredCount }
 
 pub fn chip_layout() -> Layout {
@@ -21,4 +22,40 @@ pub fn erase_counts(wear_headers: [Wear?]) -> List<Int> {
 
 fn stored_count(header: Wear) -> StoredCount? {
   if header.erase_count <= max_count { Int(header.erase_count) } else { none }
+}
+
+// Finds the use of every block.
+pub fn scan(chip: Medium) -> Pool {
+  wear_headers = read_wear_headers(chip.layout)
+  if wear_headers.all(header => header is none) { fail Error.not_formatted }
+
+  var pool = Pool.new(erase_counts(wear_headers)), copies = List<Placed>()
+  for block, header in wear_headers {
+    if header is some(found) and found.format != chip.layout.format() {
+      fail Error.incompatible(block)
+    }
+
+    match chip.read_owner(block) {
+      :owned(owner) => copies.push(Placed { block, owner })
+      :nothing if header is not none => pool.add_free(block)
+      :nothing | :debris => pool.add_stale(block)
+    }
+  }
+
+  copies.sort_by(placed => placed.owner.sequence)
+  check_copies(copies, chip.layout)
+  for placed in copies { pool.add_current(placed) }
+  pool
+}
+
+// Refuses headers that have sound checksums, but that this layer would never have written. The
+// copies are in order of sequence.
+fn check_copies(copies: [Placed], layout: Layout) {
+  for at, placed in copies {
+    owner = placed.owner
+    is_repeat = at > 0 and copies[at - 1].owner.sequence == owner.sequence
+    if is_repeat or owner.sequence > max_count or owner.data_size > layout.capacity {
+      fail Error.incompatible(placed.block)
+    }
+  }
 }

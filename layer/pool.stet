@@ -1,0 +1,46 @@
+// Keeps track, in memory, of what each physical block is used for. A block goes round from free, to
+// holding the current copy of a logical block, to stale, and is free again once it has been erased.
+
+import sorted { SortedSet }
+import ./headers { Address, Owner }
+
+// A copy of a logical block, and the physical block that it's in.
+pub data Placed { block: Size, owner: Owner }
+
+pub type Pool {
+  pub readonly erase_counts: List<Int>,
+  pub readonly current: Map<Address, Placed> = Map(),
+  pub readonly next_sequence: u64 = 0,
+  // In order of wear, as (erase count, block).
+  free: SortedSet<(Int, Size)> = SortedSet.new(),
+  // In the order in which they're to be erased.
+  stale: Deque<Size> = Deque(),
+}
+
+// Returns a pool to which no block has been added yet.
+pub fn Pool.new(take erase_counts: List<Int>) -> Pool { Pool { erase_counts } }
+
+pub fn Pool.add_free(edit self, block: Size) { _ = @free.add(@by_wear(block)) }
+
+pub fn Pool.add_stale(edit self, block: Size) { @stale.push_back(block) }
+
+// Makes a copy the current one, and the one that it replaces stale.
+pub fn Pool.add_current(edit self, placed: Placed) {
+  require placed.owner.sequence >= @next_sequence
+
+  if @current.get(placed.owner.address) is some(replaced) { @stale.push_back(replaced.block) }
+  @current[placed.owner.address] = placed
+  @next_sequence = placed.owner.sequence + 1
+}
+
+pub fn Pool.take_least_worn(edit self) -> Size? { (try @free.pop_first()).1 }
+
+pub fn Pool.take_stale(edit self) -> Size? { @stale.pop_front() }
+
+// Counts an erase of a block that has been taken, and returns its new count.
+pub fn Pool.count_erase(edit self, block: Size) -> Int {
+  @erase_counts[block] += 1
+  @erase_counts[block]
+}
+
+fn Pool.by_wear(self, block: Size) -> (Int, Size) { (@erase_counts[block], block) }

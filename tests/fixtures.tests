@@ -1,0 +1,33 @@
+import ../flash { Geometry }
+import ../leb { Device, Volume }
+
+// Each block holds 64 bytes of data.
+pub const small = Geometry { block_count: 8, block_size: 160, page_size: 16 }
+
+pub const firmware = Volume { id: 1, block_count: 4 }
+pub const events = Volume { id: 2, block_count: 3 }
+
+pub fn reattach() -> Device { leb.attach([firmware, events]) }
+
+pub fn formatted() -> Device {
+  leb.format()
+  reattach()
+}
+
+// Returns bytes that differ with the seed, and from page to page.
+pub fn sample(seed: Int, size: Size = 64) -> List<u8> {
+  List.filled_by(size, at => u8.wrap(seed * 31 + at * 7))
+}
+
+pub fn fill(edit device: Device, volume: Volume) {
+  for index in 0..Int(volume.block_count) { device.replace(volume, index, sample(index)) }
+}
+
+pub fn is_filled(device: Device, volume: Volume) -> Bool {
+  List.filled_by(volume.block_count, index => device.read(volume, index))
+    == List.filled_by(volume.block_count, index => sample(index))
+}
+
+pub fn home(device: Device, volume: Volume, index: Int) -> Size {
+  device.locate(volume, index) else panic("the block is empty")
+}

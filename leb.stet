@@ -17,7 +17,15 @@ pub type Error = errors.Error
 pub data Volume { id: u16, block_count: u32 }
 
 // An attached chip. It can't be copied, since two would give out the same free blocks.
-pub unique type Device { medium: Medium, pool: Pool, volumes: Map<u16, Volume> }
+pub unique type Device {
+  medium: Medium,
+  pool: Pool,
+  volumes: Map<u16, Volume>,
+  // Has room for one block's data.
+  buffer: List<u8>,
+  // Stays set if a change fails partway. Only attaching again can tell what reached the chip.
+  is_changing: Bool = false,
+}
 
 // Erases the whole chip, and keeps its wear counts. If it's interrupted, some of the old data may
 // remain, so call it again.
@@ -30,7 +38,7 @@ pub fn format() fails Error | NoResponse uses Flash {
 }
 
 // Finds the volumes' blocks on a formatted chip. Blocks that are outside these volumes are kept,
-// and take up room.
+// and take up room. It writes nothing: what a power cut left behind is erased by the next change.
 pub fn attach(volumes: [Volume]) -> Device fails Error | NoResponse uses Flash {
   var declared = Map<u16, Volume>()
   for volume in volumes {
@@ -40,7 +48,8 @@ pub fn attach(volumes: [Volume]) -> Device fails Error | NoResponse uses Flash {
 
   layout = survey.chip_layout()
   medium = Medium.new(layout)
-  device = Device { pool: survey.scan(medium), medium, volumes: declared }
+  pool = survey.scan(medium)
+  device = Device { medium, pool, volumes: declared, buffer: List.filled(layout.capacity, 0) }
   needed = device.blocks_needed()
   if needed > layout.geometry.block_count { fail Error.chip_too_small(needed) }
   device
@@ -83,12 +92,14 @@ pub fn Device.read_into(self, volume: Volume, index: Int, edit data: List<u8>)
   }
 }
 
-// Replaces all that's in a logical block.
+// Replaces all that's in a logical block. If that's interrupted, the block is left wholly old or
+// wholly new, and the chip has to be attached again.
 pub fn Device.replace(edit self, volume: Volume, index: Int, data: [u8]) fails Error | NoResponse
     uses Flash {
   address = @address(volume, index)
   if data.size > @block_capacity() { fail Error.too_much_data(@block_capacity()) }
 
+  @is_changing = true
   @erase_stale()
   owner = Owner {
     address,
@@ -99,12 +110,15 @@ pub fn Device.replace(edit self, volume: Volume, index: Int, data: [u8]) fails E
   }
 
   block = @pool.take_least_worn() else panic("attach leaves a block to spare")
+  @make_blank(block)
   @medium.write_copy(block, owner, data)
   @pool.add_current(Placed { block, owner })
   @erase_stale()
+  @is_changing = false
 }
 
 fn Device.address(self, volume: Volume, index: Int) -> Address {
+  if @is_changing { fail Error.interrupted }
   if @volumes.get(volume.id) != volume { fail Error.unknown_volume(volume.id) }
   if not 0 <= index < volume.block_count { fail Error.no_such_block(volume.id, index) }
   Address { volume: volume.id, index: u32(index) }
@@ -122,8 +136,17 @@ fn Device.is_declared(self, address: Address) -> Bool {
 
 fn Device.erase_stale(edit self) {
   while @pool.take_stale() is some(block) {
-    count = @pool.count_erase(block)
-    @medium.erase(block, count)
+    @erase(block)
     @pool.add_free(block)
   }
+}
+
+// Makes sure that a block that was taken as free really is.
+fn Device.make_blank(edit self, block: Size) {
+  if @pool.take_unchecked(block) and not @medium.is_blank(block, edit @buffer) { @erase(block) }
+}
+
+fn Device.erase(edit self, block: Size) {
+  count = @pool.count_erase(block)
+  @medium.erase(block, count)
 }

@@ -15,7 +15,8 @@ pub type Tear =
 
 type Power = on | failing(Size, Tear) | off
 
-pub type Chip {
+// It's shared so that the helpers in a test can cut its power.
+pub shared type Chip {
   shape: Geometry,
   // How often each block has really been erased, including erases that were interrupted.
   pub readonly erase_counts: List<Size>,
@@ -51,13 +52,13 @@ pub fn Chip.flip_bits(edit self, block: Size, offset: Size, mask: u8) {
 pub Chip is Flash {
   fn geometry(self) -> Geometry { @shape }
 
-  fn read(edit self, block: Size, offset: Size, edit into: [u8]) {
+  fn read(edit self, block: Size, offset: Size, edit into: [u8]) fails NoResponse {
     if @power is :off { fail NoResponse {} }
     into.copy_from(@blocks[block][offset..offset + into.size])
     @bytes_read += into.size
   }
 
-  fn program(edit self, block: Size, offset: Size, data: [u8]) {
+  fn program(edit self, block: Size, offset: Size, data: [u8]) fails NoResponse {
     tear = @draw_power()
     if not @can_program(block, offset, data.size) { panic("broke a rule of raw flash") }
     if tear is some(how) { @interrupt(block, offset, data, how) }
@@ -65,7 +66,7 @@ pub Chip is Flash {
     @frontiers[block] = offset + data.size
   }
 
-  fn erase(edit self, block: Size) {
+  fn erase(edit self, block: Size) fails NoResponse {
     tear = @draw_power()
     @erase_counts[block] += 1
     if tear is some(how) {
@@ -83,7 +84,7 @@ fn Chip.can_program(self, block: Size, offset: Size, size: Size) -> Bool {
 }
 
 // Begins a program or an erase. If the power fails during it, returns how it tears.
-fn Chip.draw_power(edit self) -> Tear? {
+fn Chip.draw_power(edit self) -> Tear? fails NoResponse {
   match @power {
     :on => none
     :off => fail NoResponse {}
@@ -99,7 +100,7 @@ fn Chip.draw_power(edit self) -> Tear? {
 }
 
 // Takes some bits of a block to their values in `goal`, and fails.
-fn Chip.interrupt(edit self, block: Size, offset: Size, goal: [u8], tear: Tear) {
+fn Chip.interrupt(edit self, block: Size, offset: Size, goal: [u8], tear: Tear) fails NoResponse {
   edit cells = @blocks[block]
   for at, mask in changed_bits(tear, goal.size) {
     cells[offset + at] = (goal[at] & mask) | (cells[offset + at] & ~mask)

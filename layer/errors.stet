@@ -10,6 +10,7 @@ pub type Error =
   | no_such_block(u16, Int)
   | too_much_data(Size)  // How many bytes a block holds.
   | damaged(Address)
+  | interrupted
 
 pub Error is Shown {
   fn text(self) -> Text {
@@ -23,6 +24,7 @@ pub Error is Shown {
       :no_such_block(id, index) => "volume {id} has no block {index}"
       :too_much_data(capacity) => "a block holds at most {capacity} bytes"
       :damaged(address) => "block {address.index} of volume {address.volume} is damaged"
+      :interrupted => "a change was interrupted, so the chip has to be attached again"
     }
   }
 }

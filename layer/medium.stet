@@ -39,6 +39,18 @@ pub fn Medium.read_data(self, block: Size, owner: Owner, edit buffer: [u8]) -> B
   headers.checksum(buffer[..owner.data_size]) == owner.data_checksum
 }
 
+// Whether everything after the wear header is erased. `buffer` has a block's capacity.
+pub fn Medium.is_blank(self, block: Size, edit buffer: [u8]) -> Bool {
+  block_size = @layout.geometry.block_size
+  for offset in @layout.owner_offset..block_size by buffer.size {
+    size = min(buffer.size, block_size - offset)
+    Flash.read(block, offset, edit buffer[..size])
+    if not flash.is_blank(buffer[..size]) { return false }
+  }
+
+  true
+}
+
 // Writes a copy into an erased block. Only a last page that isn't full is copied on the way.
 pub fn Medium.write_copy(edit self, block: Size, owner: Owner, data: [u8]) {
   @program_padded(block, @layout.owner_offset, headers.encode_owner(owner))

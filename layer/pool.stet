@@ -11,6 +11,9 @@ pub type Pool {
   pub readonly erase_counts: List<Int>,
   pub readonly current: Map<Address, Placed> = Map(),
   pub readonly next_sequence: u64 = 0,
+  // The free blocks that were found at attach. An interrupted erase can leave data behind headers
+  // that look clean, so each is read through before its first use.
+  unchecked: Set<Size> = Set(),
   // In order of wear, as (erase count, block).
   free: SortedSet<(Int, Size)> = SortedSet.new(),
   // In the order in which they're to be erased.
@@ -21,6 +24,14 @@ pub type Pool {
 pub fn Pool.new(take erase_counts: List<Int>) -> Pool { Pool { erase_counts } }
 
 pub fn Pool.add_free(edit self, block: Size) { _ = @free.add(@by_wear(block)) }
+
+pub fn Pool.add_seemingly_free(edit self, block: Size) {
+  @add_free(block)
+  _ = @unchecked.add(block)
+}
+
+// Whether a block that has been taken has to be checked for leftovers. It's true only once.
+pub fn Pool.take_unchecked(edit self, block: Size) -> Bool { @unchecked.swap_remove(block) }
 
 pub fn Pool.add_stale(edit self, block: Size) { @stale.push_back(block) }
 

@@ -37,15 +37,33 @@ pub fn scan(chip: Medium) -> Pool {
 
     match chip.read_owner(block) {
       :owned(owner) => copies.push(Placed { block, owner })
-      :nothing if header is not none => pool.add_free(block)
+      :nothing if header is not none => pool.add_seemingly_free(block)
       :nothing | :debris => pool.add_stale(block)
     }
   }
 
   copies.sort_by(placed => placed.owner.sequence)
   check_copies(copies, chip.layout)
+  if copies.last() is some(newest) and is_doubtful(copies) and not is_whole(chip, newest) {
+    pool.add_stale(newest.block)
+    _ = copies.pop()
+  }
+
   for placed in copies { pool.add_current(placed) }
   pool
+}
+
+// Whether the newest copy may have been cut short. No other can have been, since every stale block
+// is erased before another copy is begun. And if the copy that it replaced is gone, it was
+// finished.
+fn is_doubtful(copies: [Placed]) -> Bool {
+  newest = (copies.last() else return false).owner
+  newest.is_first or copies.count(placed => placed.owner.address == newest.address) > 1
+}
+
+fn is_whole(chip: Medium, placed: Placed) -> Bool {
+  var data = List.filled(placed.owner.data_size, u8(0))
+  chip.read_data(placed.block, placed.owner, edit data)
 }
 
 // Refuses headers that have sound checksums, but that this layer would never have written. The

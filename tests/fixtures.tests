@@ -1,5 +1,6 @@
 import ../flash { Geometry }
 import ../leb { Device, Volume }
+import ../simulated { Tear }
 
 // Each block holds 64 bytes of data.
 pub const small = Geometry { block_count: 8, block_size: 160, page_size: 16 }
@@ -31,3 +32,17 @@ pub fn is_filled(device: Device, volume: Volume) -> Bool {
 pub fn home(device: Device, volume: Volume, index: Int) -> Size {
   device.locate(volume, index) else panic("the block is empty")
 }
+
+// On the small chip, the wear header ends at 32, and the owner headers at 64 and 96. So for an
+// erase, these spare or take each of them, and the data.
+pub const tears: List<Tear> = [
+  :nothing,
+  :everything,
+  :scattered(1),
+  :only(0, 8),
+  :only(0, 40),
+  :only(8, 160),
+  :only(32, 96),
+  :only(32, 128),
+  :only(96, 160),
+]

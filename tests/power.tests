@@ -1,0 +1,118 @@
+import ../flash { Flash, NoResponse }
+import ../leb { Device }
+import ../simulated { Chip, Tear }
+import ./fixtures {
+  events, fill, firmware, formatted, home, is_filled, reattach, sample, small, tears,
+}
+
+with Flash = Chip.new(small)
+
+// Replaces the first block of events while the power fails, and attaches again. Checks that the
+// block is then wholly old or wholly new, and returns which.
+fn replace_with_cut(edit device: Device, data: [u8], after: Size, tear: Tear) -> List<u8> {
+  before = device.read(events, 0)
+  Flash.cut_power(after, tear)
+  is_done = {
+    device.replace(events, 0, data)
+    true
+  } catch NoResponse(_) {
+    false
+  }
+
+  Flash.restore_power()
+  device = reattach()
+  found = device.read(events, 0)
+  expect found == data or (found == before and not is_done)
+  found
+}
+
+// A replacement takes five operations, and one that has to clean up first takes up to nine.
+test "two power cuts in a row, at any two points, leave a whole block" {
+  var device = formatted()
+  fill(edit device, firmware)
+  if each(false, true) { fill(edit device, events) }
+  _ = replace_with_cut(edit device, sample(7, 50), each(0..6), each(tears))
+  kept = replace_with_cut(edit device, sample(8, 50), each(0..10), each(tears))
+
+  // A torn copy mustn't be taken for a whole one once it's no longer the newest.
+  for _ in 0..2 { fill(edit device, firmware) }
+  device = reattach()
+  expect device.read(events, 0) == kept and is_filled(device, firmware)
+}
+
+test "the new block counts from the moment that its last page is programmed" {
+  var device = formatted()
+  fill(edit device, events)
+  after = each(0..6)
+  found = replace_with_cut(edit device, sample(7, 50), after, :nothing)
+  expect found == if after < 3 { sample(0) } else { sample(7, 50) }
+}
+
+test "after an interruption, the device has to be attached again" {
+  var device = formatted()
+  Flash.cut_power(1, :everything)
+  expect device.replace(events, 0, sample(0)) fails NoResponse {}
+  Flash.restore_power()
+  expect device.read(events, 0) fails :interrupted
+  expect device.replace(events, 1, sample(1)) fails :interrupted
+}
+
+test "a read that gets no response leaves nothing in the list, and can be tried again" {
+  var device = formatted(), data = List<u8>()
+  fill(edit device, events)
+  Flash.cut_power(0, :nothing)
+  expect Flash.erase(7) fails NoResponse {}
+  expect device.read_into(events, 0, edit data) fails NoResponse {}
+  expect data.is_empty()
+  Flash.restore_power()
+  expect is_filled(device, events)
+}
+
+test "a count that's lost to a power cut comes back as the highest" {
+  var device = formatted()
+  for round in 0..41 { device.replace(events, 0, sample(round)) }
+  block = home(device, events, 0)
+  _ = replace_with_cut(edit device, sample(7, 50), 3, each(Tear.everything, Tear.scattered(1)))
+  expect device.erase_counts() == List.filled_by(8, at => if at == block { 8 } else { 7 })
+
+  // The next change writes the estimate down, and gives the work to another block.
+  device.replace(events, 1, sample(1))
+  expect reattach().erase_counts()[block] == 9 and home(device, events, 1) != block
+}
+
+test "a block that only looks erased is erased again before it's used" {
+  _ = formatted()
+  Flash.flip_bits(0, each(96, 159), 1)
+  var device = reattach()
+  device.replace(events, 0, sample(0))
+  expect home(device, events, 0) == 0 and Flash.erase_counts[0] == 2
+  expect device.read(events, 0) == sample(0)
+}
+
+// Returns how many bytes an attach reads, beyond the 96 of each block's headers.
+fn data_read_by_attach() -> Int {
+  before = Flash.bytes_read
+  _ = reattach()
+  Flash.bytes_read - before - 96 * small.block_count
+}
+
+test "attaching reads only the headers, and a newest copy that may be unfinished" {
+  var device = formatted()
+  expect data_read_by_attach() == 0
+
+  // A first copy has no older one, whose absence would show that it was finished.
+  fill(edit device, firmware)
+  device.replace(events, 0, sample(0, 20))
+  expect data_read_by_attach() == 20
+  device.replace(events, 0, sample(1))
+  expect data_read_by_attach() == 0
+  _ = replace_with_cut(edit device, sample(2, 50), each(1, 3), :nothing)
+  expect data_read_by_attach() == 50
+}
+
+test "damage to a finished replacement is reported, even if it's the newest copy" {
+  var device = formatted()
+  for round in 0..2 { device.replace(events, 0, sample(round)) }
+  Flash.flip_bits(home(device, events, 0), 100, 1)
+  expect reattach().read(events, 0) fails :damaged(_)
+}

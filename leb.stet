@@ -98,6 +98,7 @@ pub fn Device.replace(edit self, volume: Volume, index: Int, data: [u8]) fails E
     uses Flash {
   address = @address(volume, index)
   if data.size > @block_capacity() { fail Error.too_much_data(@block_capacity()) }
+  if data.is_empty() and not @pool.current.has(address) { return }
 
   @is_changing = true
   @erase_stale()
@@ -115,6 +116,12 @@ pub fn Device.replace(edit self, volume: Volume, index: Int, data: [u8]) fails E
   @pool.add_current(Placed { block, owner })
   @erase_stale()
   @is_changing = false
+}
+
+// Empties a logical block, and frees the physical one. It's as atomic as any other replacement,
+// which simply erasing the block wouldn't be.
+pub fn Device.discard(edit self, volume: Volume, index: Int) fails Error | NoResponse uses Flash {
+  @replace(volume, index, [])
 }
 
 fn Device.address(self, volume: Volume, index: Int) -> Address {

@@ -86,6 +86,25 @@ test "blocks outside the declared volumes are kept, and take up room" {
   expect is_filled(reattach(), firmware)
 }
 
+test "discarding a volume's blocks makes room for another to grow" {
+  var device = formatted()
+  fill(edit device, firmware)
+  fill(edit device, events)
+  for index in 0..4 { device.discard(firmware, index) }
+  expect device.read(firmware, 0).is_empty() and device.locate(firmware, 0) is none
+  longer = Volume { id: events.id, block_count: 7 }
+  device = attach([longer])
+  expect device.read(longer, 2) == sample(2)
+  fill(edit device, longer)
+  expect is_filled(device, longer)
+}
+
+test "discarding an empty block costs no wear" {
+  var device = formatted()
+  device.discard(events, 0)
+  expect Flash.erase_counts == [1; 8]
+}
+
 test "formatting empties the volumes" {
   var device = formatted()
   fill(edit device, events)

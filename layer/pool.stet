@@ -35,12 +35,19 @@ pub fn Pool.take_unchecked(edit self, block: Size) -> Bool { @unchecked.swap_rem
 
 pub fn Pool.add_stale(edit self, block: Size) { @stale.push_back(block) }
 
-// Makes a copy the current one, and the one that it replaces stale.
+// Makes a copy the current one, and the one that it replaces stale. An empty copy is only needed
+// until that one has been erased, so it's next in line.
 pub fn Pool.add_current(edit self, placed: Placed) {
   require placed.owner.sequence >= @next_sequence
 
-  if @current.get(placed.owner.address) is some(replaced) { @stale.push_back(replaced.block) }
-  @current[placed.owner.address] = placed
+  address = placed.owner.address
+  if @current.swap_remove(address) is some(replaced) { @stale.push_back(replaced.block) }
+  if placed.owner.data_size == 0 {
+    @stale.push_back(placed.block)
+  } else {
+    @current[address] = placed
+  }
+
   @next_sequence = placed.owner.sequence + 1
 }
 

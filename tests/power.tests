@@ -40,6 +40,22 @@ test "two power cuts in a row, at any two points, leave a whole block" {
   expect device.read(events, 0) == kept and is_filled(device, firmware)
 }
 
+test "an interrupted discard leaves the whole block or nothing, and it never comes back" {
+  var device = formatted()
+  fill(edit device, events)
+  _ = replace_with_cut(edit device, [], each(0..6), each(tears))
+  expected = device.read(events, 0)
+
+  // The next change clears up, and may be interrupted too.
+  Flash.cut_power(each(0..6), each(tears))
+  device.replace(firmware, 0, sample(0)) catch NoResponse(_) {}
+  Flash.restore_power()
+  device = reattach()
+  expect device.read(events, 0) == expected
+  fill(edit device, firmware)
+  expect reattach().read(events, 0) == expected
+}
+
 test "the new block counts from the moment that its last page is programmed" {
   var device = formatted()
   fill(edit device, events)

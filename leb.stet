@@ -6,7 +6,7 @@ import ./flash { Flash, NoResponse }
 import ./layer/errors
 import ./layer/headers { Owner }
 import ./layer/medium { Medium }
-import ./layer/pool { Placed, Pool }
+import ./layer/pool { Move, Placed, Pool }
 import ./layer/survey
 
 pub type Address = headers.Address
@@ -21,6 +21,9 @@ pub unique type Device {
   medium: Medium,
   pool: Pool,
   volumes: Map<u16, Volume>,
+  wear_threshold: Size,
+  // How many blocks of undisturbed data have been moved since the chip was attached.
+  pub readonly move_count: Size = 0,
   // Has room for one block's data.
   buffer: List<u8>,
   // Stays set if a change fails partway. Only attaching again can tell what reached the chip.
@@ -39,7 +42,12 @@ pub fn format() fails Error | NoResponse uses Flash {
 
 // Finds the volumes' blocks on a formatted chip. Blocks that are outside these volumes are kept,
 // and take up room. It writes nothing: what a power cut left behind is erased by the next change.
-pub fn attach(volumes: [Volume]) -> Device fails Error | NoResponse uses Flash {
+//
+// Undisturbed data is moved when a free block has been erased over `wear_threshold` times more
+// often than the block that it's in. A lower threshold gives more even wear, but spends more on
+// moves.
+pub fn attach(volumes: [Volume], wear_threshold: Size) -> Device fails Error | NoResponse
+    uses Flash {
   var declared = Map<u16, Volume>()
   for volume in volumes {
     if declared.has(volume.id) { fail Error.duplicate_volume(volume.id) }
@@ -49,7 +57,8 @@ pub fn attach(volumes: [Volume]) -> Device fails Error | NoResponse uses Flash {
   layout = survey.chip_layout()
   medium = Medium.new(layout)
   pool = survey.scan(medium)
-  device = Device { medium, pool, volumes: declared, buffer: List.filled(layout.capacity, 0) }
+  buffer = List.filled(layout.capacity, u8(0))
+  device = Device { medium, pool, volumes: declared, wear_threshold, buffer }
   needed = device.blocks_needed()
   if needed > layout.geometry.block_count { fail Error.chip_too_small(needed) }
   device
@@ -93,7 +102,8 @@ pub fn Device.read_into(self, volume: Volume, index: Int, edit data: List<u8>)
 }
 
 // Replaces all that's in a logical block. If that's interrupted, the block is left wholly old or
-// wholly new, and the chip has to be attached again.
+// wholly new, and the chip has to be attached again. It may also move one block of undisturbed
+// data.
 pub fn Device.replace(edit self, volume: Volume, index: Int, data: [u8]) fails Error | NoResponse
     uses Flash {
   address = @address(volume, index)
@@ -115,6 +125,7 @@ pub fn Device.replace(edit self, volume: Volume, index: Int, data: [u8]) fails E
   @medium.write_copy(block, owner, data)
   @pool.add_current(Placed { block, owner })
   @erase_stale()
+  @level_wear()
   @is_changing = false
 }
 
@@ -139,6 +150,28 @@ fn Device.blocks_needed(self) -> Int {
 
 fn Device.is_declared(self, address: Address) -> Bool {
   @volumes.get(address.volume) is some(volume) and address.index < volume.block_count
+}
+
+fn Device.level_wear(edit self) {
+  if @pool.next_move(@wear_threshold) is some(move) { @move_copy(move) }
+}
+
+// A move is a replacement with the same data, so it's just as safe from a power cut.
+fn Device.move_copy(edit self, move: Move) {
+  @pool.take_move(move)
+  @make_blank(move.to)
+
+  // A copy that reads badly stays where it is, since a later read of it may yet succeed.
+  if not @medium.read_data(move.from.block, move.from.owner, edit @buffer) {
+    @pool.add_free(move.to)
+    return
+  }
+
+  owner = Owner { ..move.from.owner, sequence: @pool.next_sequence, is_first: false }
+  @medium.write_copy(move.to, owner, @buffer[..owner.data_size])
+  @pool.add_current(Placed { block: move.to, owner })
+  @move_count += 1
+  @erase_stale()
 }
 
 fn Device.erase_stale(edit self) {

@@ -1,7 +1,7 @@
 import ./flash { Geometry }
 import ./simulated { Chip }
 import ./tests/fixtures {
-  events, fill, firmware, formatted, home, is_filled, reattach, sample, small,
+  events, fill, firmware, formatted, home, is_filled, no_moves, reattach, sample, small,
 }
 
 with Flash = Chip.new(small)
@@ -72,16 +72,16 @@ test "a request that's refused changes nothing" {
 test "attach refuses a blank chip, and volumes that clash or leave no block to spare" {
   expect reattach() fails :not_formatted
   format()
-  expect attach([events, events]) fails :duplicate_volume(2)
-  expect attach([firmware, Volume { id: 2, block_count: 4 }]) fails :chip_too_small(9)
+  expect attach([events, events], no_moves) fails :duplicate_volume(2)
+  expect attach([firmware, Volume { id: 2, block_count: 4 }], no_moves) fails :chip_too_small(9)
 }
 
 test "blocks outside the declared volumes are kept, and take up room" {
   var device = formatted()
   fill(edit device, firmware)
   half = Volume { id: 1, block_count: 2 }
-  expect attach([half, Volume { id: 2, block_count: 4 }]) fails :chip_too_small(9)
-  device = attach([events])
+  expect attach([half, Volume { id: 2, block_count: 4 }], no_moves) fails :chip_too_small(9)
+  device = attach([events], no_moves)
   for round in 0..20 { device.replace(events, round % 3, sample(round)) }
   expect is_filled(reattach(), firmware)
 }
@@ -93,7 +93,7 @@ test "discarding a volume's blocks makes room for another to grow" {
   for index in 0..4 { device.discard(firmware, index) }
   expect device.read(firmware, 0).is_empty() and device.locate(firmware, 0) is none
   longer = Volume { id: events.id, block_count: 7 }
-  device = attach([longer])
+  device = attach([longer], no_moves)
   expect device.read(longer, 2) == sample(2)
   fill(edit device, longer)
   expect is_filled(device, longer)

@@ -1,11 +1,14 @@
 // Keeps track, in memory, of what each physical block is used for. A block goes round from free, to
 // holding the current copy of a logical block, to stale, and is free again once it has been erased.
 
-import sorted { SortedSet }
+import sorted { SortedMap, SortedSet }
 import ./headers { Address, Owner }
 
 // A copy of a logical block, and the physical block that it's in.
 pub data Placed { block: Size, owner: Owner }
+
+// A copy of undisturbed data, and the free block that it should go to.
+pub data Move { from: Placed, to: Size }
 
 pub type Pool {
   pub readonly erase_counts: List<Int>,
@@ -18,6 +21,10 @@ pub type Pool {
   free: SortedSet<(Int, Size)> = SortedSet.new(),
   // In the order in which they're to be erased.
   stale: Deque<Size> = Deque(),
+  // The copies that were written lately, oldest first. Some may have been replaced since.
+  recent: Deque<Placed> = Deque(),
+  // The current copies that are older than those, by (erase count, block).
+  undisturbed: SortedMap<(Int, Size), Placed> = SortedMap.new(),
 }
 
 // Returns a pool to which no block has been added yet.
@@ -41,14 +48,48 @@ pub fn Pool.add_current(edit self, placed: Placed) {
   require placed.owner.sequence >= @next_sequence
 
   address = placed.owner.address
-  if @current.swap_remove(address) is some(replaced) { @stale.push_back(replaced.block) }
+  if @current.swap_remove(address) is some(replaced) {
+    _ = @undisturbed.remove(@by_wear(replaced.block))
+    @stale.push_back(replaced.block)
+  }
+
   if placed.owner.data_size == 0 {
     @stale.push_back(placed.block)
   } else {
     @current[address] = placed
+    @recent.push_back(placed)
   }
 
   @next_sequence = placed.owner.sequence + 1
+  @settle()
+}
+
+// A copy counts as undisturbed once it has outlasted as many writes as the chip has blocks. Until
+// then it's likely to be replaced anyway, as a log's blocks are, and moving it would only add wear.
+fn Pool.settle(edit self) {
+  while @recent.first() is some(oldest) {
+    if @next_sequence - oldest.owner.sequence <= @erase_counts.size { return }
+    if @current.get(oldest.owner.address) == oldest {
+      _ = @undisturbed.put(@by_wear(oldest.block), oldest)
+    }
+
+    _ = @recent.pop_front()
+  }
+}
+
+// Proposes to move the undisturbed copy on the least worn block to the most worn free block, if the
+// gap between them exceeds the threshold.
+pub fn Pool.next_move(self, threshold: Size) -> Move? {
+  from = (try @undisturbed.first()).value
+  (_, to) = try @free.last()
+  if @erase_counts[to] - @erase_counts[from.block] <= threshold { return none }
+  Move { from, to }
+}
+
+// Takes a move's free block. Its copy isn't proposed again, even if it's never moved.
+pub fn Pool.take_move(edit self, move: Move) {
+  _ = @free.remove(@by_wear(move.to))
+  _ = @undisturbed.remove(@by_wear(move.from.block))
 }
 
 pub fn Pool.take_least_worn(edit self) -> Size? { (try @free.pop_first()).1 }

@@ -8,11 +8,14 @@ pub const small = Geometry { block_count: 8, block_size: 160, page_size: 16 }
 pub const firmware = Volume { id: 1, block_count: 4 }
 pub const events = Volume { id: 2, block_count: 3 }
 
-pub fn reattach() -> Device { leb.attach([firmware, events]) }
+// A threshold that no test reaches.
+pub const no_moves = 1_000_000
 
-pub fn formatted() -> Device {
+pub fn reattach(threshold: Size = no_moves) -> Device { leb.attach([firmware, events], threshold) }
+
+pub fn formatted(threshold: Size = no_moves) -> Device {
   leb.format()
-  reattach()
+  reattach(threshold)
 }
 
 // Returns bytes that differ with the seed, and from page to page.

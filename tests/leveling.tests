@@ -1,0 +1,109 @@
+import ../flash { Flash, Geometry, NoResponse }
+import ../leb { Device, Volume }
+import ../simulated { Chip }
+import ./fixtures {
+  events, fill, firmware, formatted, home, is_filled, reattach, sample, small, tears,
+}
+
+with Flash = Chip.new(small)
+
+fn spread(counts: [Size]) -> Int { (counts.max() else 0) - (counts.min() else 0) }
+
+fn log(edit device: Device, rounds: Size) {
+  for round in 0..rounds { device.replace(events, 0, sample(round)) }
+}
+
+// The log has the four blocks that the firmware doesn't, and its first write erases none of them.
+// So write number 4 * threshold + 2 is the first to open a gap of more than the threshold.
+test "firmware stays while the gap equals the threshold, and then moves to the most worn block" {
+  threshold = each(2, 3, 10)
+  var device = formatted(threshold)
+  fill(edit device, firmware)
+  log(edit device, 4 * threshold + 1)
+  expect spread(Flash.erase_counts) == threshold and device.move_count == 0
+
+  if each(false, true) { device = reattach(threshold) }
+  vacated = home(device, firmware, 0)
+  log(edit device, 1)
+  expect device.move_count == 1 and is_filled(device, firmware)
+  expect Flash.erase_counts[home(device, firmware, 0)] == threshold + 2
+
+  // The fresh block now shares the work.
+  log(edit device, 1)
+  expect home(device, events, 0) == vacated
+}
+
+test "a log that never stops wears the whole chip evenly, however often it restarts" {
+  threshold = each(0, 1, 5, 20)
+  restart_every = each(1, 7, 1000)
+  ring = each(1, 3)
+  var device = formatted(threshold)
+  fill(edit device, firmware)
+  fill(edit device, events)
+  for round in 0..600 {
+    if round % restart_every == 0 { device = reattach(threshold) }
+    device.replace(events, round % ring, sample(round))
+    expect spread(Flash.erase_counts) <= threshold + 2
+  }
+
+  expect is_filled(device, firmware)
+}
+
+test "a log's own blocks aren't moved, and the moves add little wear" {
+  var chip = Chip.new(Geometry { ..small, block_count: 64 })
+  big_firmware = Volume { id: 1, block_count: 32 }
+  ring = Volume { id: 2, block_count: each(u32(1), u32(8), u32(31)) }
+  with Flash = edit chip {
+    leb.format()
+    var device = leb.attach([big_firmware, ring], wear_threshold: 10)
+    fill(edit device, big_firmware)
+    for round in 0..4000 {
+      others = List.filled_by(ring.block_count, index => device.locate(ring, index))
+      index = round % Int(ring.block_count)
+      device.replace(ring, index, sample(round, 1))
+      for at, block in others {
+        if at != index { expect device.locate(ring, at) == block }
+      }
+    }
+
+    expect is_filled(device, big_firmware) and 32 <= device.move_count <= 4000 / 15
+  }
+
+  expect spread(chip.erase_counts) <= 12
+}
+
+// The log's write takes four operations, and the move four more.
+test "a move that's interrupted at any point loses nothing" {
+  var device = formatted(2)
+  fill(edit device, firmware)
+  log(edit device, 9)
+  Flash.cut_power(each(4..8), each(tears))
+  expect device.replace(events, 0, sample(99)) fails NoResponse {}
+  Flash.restore_power()
+  device = reattach(2)
+  expect is_filled(device, firmware) and device.read(events, 0) == sample(99)
+  log(edit device, 20)
+  expect is_filled(reattach(2), firmware)
+}
+
+test "a damaged copy stays where it is, and doesn't hold up the others" {
+  var device = formatted(2)
+  fill(edit device, firmware)
+  block = home(device, firmware, 0)
+  Flash.flip_bits(block, 100, 1)
+  log(edit device, 100)
+  expect device.read(firmware, 0) fails :damaged(_)
+  expect home(device, firmware, 0) == block and Flash.erase_counts.count(count => count < 10) == 1
+
+  // The fault was in the reading, and has passed.
+  Flash.flip_bits(block, 100, 1)
+  expect is_filled(device, firmware)
+}
+
+test "blocks outside the declared volumes share the wear too" {
+  var device = formatted(2)
+  fill(edit device, firmware)
+  device = leb.attach([events], wear_threshold: 2)
+  log(edit device, 100)
+  expect spread(Flash.erase_counts) <= 4 and is_filled(reattach(), firmware)
+}

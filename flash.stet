@@ -20,6 +20,11 @@ NoResponse is Shown {
   fn text(self) -> Text { "the flash chip didn't respond" }
 }
 
+// The chip reported that a program or an erase failed, and the block can't be trusted again. A
+// driver mustn't use this for a fault of the whole chip, such as write protection, or good blocks
+// are lost.
+pub data WornOut {}
+
 pub port Flash {
   geometry() readonly -> Geometry
 
@@ -29,9 +34,15 @@ pub port Flash {
 
   // Programs whole pages. Between erases, the layer programs each page of a block at most once, and
   // in ascending order.
-  program(block: Size, offset: Size, data: [u8]) keeps fails NoResponse
+  program(block: Size, offset: Size, data: [u8]) keeps fails NoResponse | WornOut
 
-  erase(block: Size) keeps fails NoResponse
+  erase(block: Size) keeps fails NoResponse | WornOut
+
+  // Whether the factory or `mark_bad` has marked a block. The layer never touches one that is. A
+  // driver that has nowhere to keep marks returns false, and never fails with WornOut.
+  is_bad(block: Size) readonly -> Bool fails NoResponse
+
+  mark_bad(block: Size) keeps fails NoResponse
 }
 
 // Whether the bytes are as an erase leaves them.

@@ -2,7 +2,7 @@
 
 pub module
 
-import ./flash { Flash, NoResponse }
+import ./flash { Flash, NoResponse, WornOut }
 import ./layer/errors
 import ./layer/headers { Owner }
 import ./layer/medium { Medium }
@@ -36,7 +36,8 @@ pub fn format() fails Error | NoResponse uses Flash {
   layout = survey.chip_layout()
   var medium = Medium.new(layout)
   for block, count in survey.erase_counts(survey.read_wear_headers(layout)) {
-    medium.erase(block, count + 1)
+    if Flash.is_bad(block) { continue }
+    medium.erase(block, count + 1) catch WornOut(_) { Flash.mark_bad(block) }
   }
 }
 
@@ -59,6 +60,9 @@ pub fn attach(volumes: [Volume], wear_threshold: Size) -> Device fails Error | N
   pool = survey.scan(medium)
   buffer = List.filled(layout.capacity, u8(0))
   device = Device { medium, pool, volumes: declared, wear_threshold, buffer }
+
+  // Bad blocks aren't held against the volumes here, so that a chip that wears out can still be
+  // read.
   needed = device.blocks_needed()
   if needed > layout.geometry.block_count { fail Error.chip_too_small(needed) }
   device
@@ -69,6 +73,12 @@ pub fn Device.block_capacity(self) -> Size { @medium.layout.capacity }
 
 // How often each physical block has been erased. Where a count was lost, it's an estimate.
 pub fn Device.erase_counts(self) -> [Int] { @pool.erase_counts }
+
+// How many more blocks can wear out before the volumes no longer fit. Once it's below 0, a change
+// may fail with `out_of_good_blocks`.
+pub fn Device.spare_blocks(self) -> Int {
+  @medium.layout.geometry.block_count - @pool.bad_count - @blocks_needed()
+}
 
 // Returns the physical block that a logical one is in, or none if it's empty.
 pub fn Device.locate(self, volume: Volume, index: Int) -> Size? fails Error {
@@ -120,13 +130,10 @@ pub fn Device.replace(edit self, volume: Volume, index: Int, data: [u8]) fails E
     data_checksum: headers.checksum(data),
   }
 
-  block = @pool.take_least_worn() else panic("attach leaves a block to spare")
-  @make_blank(block)
-  @medium.write_copy(block, owner, data)
-  @pool.add_current(Placed { block, owner })
-  @erase_stale()
-  @level_wear()
+  is_stored = @store(owner, data)
+  if is_stored { @level_wear() }
   @is_changing = false
+  if not is_stored { fail Error.out_of_good_blocks }
 }
 
 // Empties a logical block, and frees the physical one. It's as atomic as any other replacement,
@@ -152,17 +159,41 @@ fn Device.is_declared(self, address: Address) -> Bool {
   @volumes.get(address.volume) is some(volume) and address.index < volume.block_count
 }
 
+// Writes a new copy, and only then erases the old one. Returns false if there's no good block for
+// it.
+fn Device.store(edit self, owner: Owner, data: [u8]) -> Bool {
+  while @pool.take_free(owner.is_first) is some(block) {
+    {
+      @make_blank(block)
+      @medium.write_copy(block, owner, data)
+    } catch WornOut(_) {
+      @retire(block)
+      continue
+    }
+
+    @pool.add_current(Placed { block, owner })
+    @erase_stale()
+    return true
+  }
+
+  false
+}
+
 fn Device.level_wear(edit self) {
-  if @pool.next_move(@wear_threshold) is some(move) { @move_copy(move) }
+  move = @pool.next_move(@wear_threshold) else return
+
+  // The next most worn block may be within the threshold, so it's left to the next change to look.
+  @move_copy(move) catch WornOut(_) { @retire(move.to) }
 }
 
 // A move is a replacement with the same data, so it's just as safe from a power cut.
 fn Device.move_copy(edit self, move: Move) {
-  @pool.take_move(move)
+  @pool.take_block(move.to)
   @make_blank(move.to)
 
   // A copy that reads badly stays where it is, since a later read of it may yet succeed.
   if not @medium.read_data(move.from.block, move.from.owner, edit @buffer) {
+    @pool.pin(move.from.block)
     @pool.add_free(move.to)
     return
   }
@@ -176,9 +207,18 @@ fn Device.move_copy(edit self, move: Move) {
 
 fn Device.erase_stale(edit self) {
   while @pool.take_stale() is some(block) {
-    @erase(block)
+    @erase(block) catch WornOut(_) {
+      @retire(block)
+      continue
+    }
+
     @pool.add_free(block)
   }
+}
+
+fn Device.retire(edit self, block: Size) {
+  Flash.mark_bad(block)
+  @pool.count_bad()
 }
 
 // Makes sure that a block that was taken as free really is.

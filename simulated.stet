@@ -4,7 +4,7 @@
 pub module
 
 import random
-import ./flash { Flash, Geometry, NoResponse, erased }
+import ./flash { Flash, Geometry, NoResponse, WornOut, erased }
 
 // How much of an interrupted program or erase takes effect.
 pub type Tear =
@@ -14,6 +14,7 @@ pub type Tear =
   | scattered(Int)    // About half of the bits, chosen by this seed.
 
 type Power = on | failing(Size, Tear) | off
+type Health = good | worn_out(Tear) | marked_bad
 
 // It's shared so that the helpers in a test can cut its power.
 pub shared type Chip {
@@ -24,6 +25,7 @@ pub shared type Chip {
   blocks: List<List<u8>>,
   // For each block, the offset from which it may still be programmed.
   frontiers: List<Size>,
+  health: List<Health>,
   power: Power = :on,
 }
 
@@ -34,15 +36,21 @@ pub fn Chip.new(geometry: Geometry) -> Chip {
     erase_counts: List.filled(geometry.block_count, 0),
     blocks: List.filled(geometry.block_count, List.filled(geometry.block_size, erased)),
     frontiers: List.filled(geometry.block_count, 0),
+    health: List.filled(geometry.block_count, Health.good),
   }
 }
 
-// Lets `after` more programs or erases finish, and cuts the power during the next. Every operation
-// then fails until the power is restored.
+// Lets `after` more programs, erases or marks finish, and cuts the power during the next. Every
+// operation then fails until the power is restored.
 pub fn Chip.cut_power(edit self, after: Size, tear: Tear) { @power = :failing(after, tear) }
 
 // Turns the power on, and calls off a cut that hasn't happened yet.
 pub fn Chip.restore_power(edit self) { @power = :on }
+
+// Makes every later program and erase of a block fail, after taking as much effect as `tear` says.
+pub fn Chip.wear_out(edit self, block: Size, tear: Tear) {
+  if @health[block] is not :marked_bad { @health[block] = :worn_out(tear) }
+}
 
 // Damages a byte, by inverting the bits that are set in `mask`.
 pub fn Chip.flip_bits(edit self, block: Size, offset: Size, mask: u8) {
@@ -54,20 +62,21 @@ pub Chip is Flash {
 
   fn read(edit self, block: Size, offset: Size, edit into: [u8]) fails NoResponse {
     if @power is :off { fail NoResponse {} }
+    if @health[block] is :marked_bad { panic("read a bad block") }
     into.copy_from(@blocks[block][offset..offset + into.size])
     @bytes_read += into.size
   }
 
-  fn program(edit self, block: Size, offset: Size, data: [u8]) fails NoResponse {
-    tear = @draw_power()
+  fn program(edit self, block: Size, offset: Size, data: [u8]) fails NoResponse | WornOut {
+    tear = @draw_power() else @wear_fault(block)
     if not @can_program(block, offset, data.size) { panic("broke a rule of raw flash") }
     if tear is some(how) { @interrupt(block, offset, data, how) }
     @blocks[block][offset..offset + data.size].copy_from(data)
     @frontiers[block] = offset + data.size
   }
 
-  fn erase(edit self, block: Size) fails NoResponse {
-    tear = @draw_power()
+  fn erase(edit self, block: Size) fails NoResponse | WornOut {
+    tear = @draw_power() else @wear_fault(block)
     @erase_counts[block] += 1
     if tear is some(how) {
       @interrupt(block, 0, List.filled(@shape.block_size, erased), how)
@@ -76,6 +85,26 @@ pub Chip is Flash {
     @blocks[block].fill(erased)
     @frontiers[block] = 0
   }
+
+  fn is_bad(self, block: Size) -> Bool fails NoResponse {
+    if @power is :off { fail NoResponse {} }
+    @health[block] is :marked_bad
+  }
+
+  fn mark_bad(edit self, block: Size) fails NoResponse {
+    tear = @draw_power()
+    if tear != Tear.nothing { @health[block] = :marked_bad }
+    if tear is not none { fail NoResponse {} }
+  }
+}
+
+// If a block is worn out, returns how its programs and erases tear.
+fn Chip.wear_fault(self, block: Size) -> Tear? {
+  match @health[block] {
+    :good => none
+    :worn_out(tear) => tear
+    :marked_bad => panic("wrote to a bad block")
+  }
 }
 
 // Raw flash takes only whole pages, each of them once, in ascending order.
@@ -83,7 +112,7 @@ fn Chip.can_program(self, block: Size, offset: Size, size: Size) -> Bool {
   offset % @shape.page_size == 0 and size % @shape.page_size == 0 and offset >= @frontiers[block]
 }
 
-// Begins a program or an erase. If the power fails during it, returns how it tears.
+// Begins an operation that changes the chip. If the power fails during it, returns how it tears.
 fn Chip.draw_power(edit self) -> Tear? fails NoResponse {
   match @power {
     :on => none
@@ -100,7 +129,8 @@ fn Chip.draw_power(edit self) -> Tear? fails NoResponse {
 }
 
 // Takes some bits of a block to their values in `goal`, and fails.
-fn Chip.interrupt(edit self, block: Size, offset: Size, goal: [u8], tear: Tear) fails NoResponse {
+fn Chip.interrupt(edit self, block: Size, offset: Size, goal: [u8], tear: Tear)
+    fails NoResponse | WornOut {
   edit cells = @blocks[block]
   for at, mask in changed_bits(tear, goal.size) {
     cells[offset + at] = (goal[at] & mask) | (cells[offset + at] & ~mask)
@@ -109,7 +139,8 @@ fn Chip.interrupt(edit self, block: Size, offset: Size, goal: [u8], tear: Tear) 
   // A page that's left blank can be programmed, since nothing could tell it from an erased one.
   used = (cells.find_last_where(byte => byte != erased) else -1) + 1
   @frontiers[block] = used.round_up(@shape.page_size)
-  fail NoResponse {}
+  if @power is :off { fail NoResponse {} }
+  fail WornOut {}
 }
 
 // Returns a mask for each byte of an interrupted operation.

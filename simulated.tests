@@ -48,3 +48,13 @@ test "a torn page can't be programmed again" {
   expect Flash.program(0, 0, [1, 2, 3, 4]) fails NoResponse {}
   expect not Flash.can_program(0, 0, 2) and Flash.can_program(0, 2, 2)
 }
+
+test "a worn-out block fails its programs and erases, and can be marked" {
+  Flash.wear_out(0, :only(0, 1))
+  expect Flash.program(0, 0, [1, 2]) fails WornOut {}
+  expect contents(0)[..2] == [1, 255]
+  expect Flash.erase(0) fails WornOut {}
+  expect not Flash.is_bad(0)
+  Flash.mark_bad(0)
+  expect Flash.is_bad(0) and not Flash.is_bad(1)
+}

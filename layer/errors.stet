@@ -11,6 +11,7 @@ pub type Error =
   | too_much_data(Size)  // How many bytes a block holds.
   | damaged(Address)
   | interrupted
+  | out_of_good_blocks
 
 pub Error is Shown {
   fn text(self) -> Text {
@@ -25,6 +26,7 @@ pub Error is Shown {
       :too_much_data(capacity) => "a block holds at most {capacity} bytes"
       :damaged(address) => "block {address.index} of volume {address.volume} is damaged"
       :interrupted => "a change was interrupted, so the chip has to be attached again"
+      :out_of_good_blocks => "too many of the chip's blocks have worn out"
     }
   }
 }

@@ -13,8 +13,9 @@ pub fn Medium.new(layout: Layout) -> Medium {
   Medium { layout, pages: List.filled(layout.data_offset, erased) }
 }
 
-// Returns none if the block has no sound wear header.
+// Returns none if the block is bad, or has no sound wear header.
 pub fn read_wear(block: Size) -> Wear? {
+  if Flash.is_bad(block) { return none }
   var header = [u8(0); header_size]
   Flash.read(block, 0, edit header)
   headers.decode_wear(header)

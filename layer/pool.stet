@@ -14,6 +14,7 @@ pub type Pool {
   pub readonly erase_counts: List<Int>,
   pub readonly current: Map<Address, Placed> = Map(),
   pub readonly next_sequence: u64 = 0,
+  pub readonly bad_count: Size = 0,
   // The free blocks that were found at attach. An interrupted erase can leave data behind headers
   // that look clean, so each is read through before its first use.
   unchecked: Set<Size> = Set(),
@@ -86,13 +87,21 @@ pub fn Pool.next_move(self, threshold: Size) -> Move? {
   Move { from, to }
 }
 
-// Takes a move's free block. Its copy isn't proposed again, even if it's never moved.
-pub fn Pool.take_move(edit self, move: Move) {
-  _ = @free.remove(@by_wear(move.to))
-  _ = @undisturbed.remove(@by_wear(move.from.block))
-}
+// Takes a free block that a move is to go to.
+pub fn Pool.take_block(edit self, block: Size) { _ = @free.remove(@by_wear(block)) }
 
-pub fn Pool.take_least_worn(edit self) -> Size? { (try @free.pop_first()).1 }
+// Stops proposing to move the copy that's in a block.
+pub fn Pool.pin(edit self, block: Size) { _ = @undisturbed.remove(@by_wear(block)) }
+
+// Counts a block that will never be added again.
+pub fn Pool.count_bad(edit self) { @bad_count += 1 }
+
+// Takes the least worn free block for a new copy. A first copy gives no block back, so it can't
+// have the last one, or nothing could be replaced again.
+pub fn Pool.take_free(edit self, is_first: Bool) -> Size? {
+  if is_first and @free.size() == 1 { return none }
+  (try @free.pop_first()).1
+}
 
 pub fn Pool.take_stale(edit self) -> Size? { @stale.pop_front() }
 

@@ -31,6 +31,11 @@ pub fn scan(chip: Medium) -> Pool {
 
   var pool = Pool.new(erase_counts(wear_headers)), copies = List<Placed>()
   for block, header in wear_headers {
+    if header is none and Flash.is_bad(block) {
+      pool.count_bad()
+      continue
+    }
+
     if header is some(found) and found.format != chip.layout.format() {
       fail Error.incompatible(block)
     }

@@ -1,0 +1,64 @@
+import ../flash { Flash, Geometry, NoResponse }
+import ../simulated { Chip }
+import ./fixtures {
+  events, fill, firmware, formatted, home, is_filled, reattach, sample, small, tears,
+}
+
+// The volumes leave two blocks to spare.
+with Flash = Chip.new(Geometry { ..small, block_count: 10 })
+
+test "blocks that are bad from the factory, or fail as they're formatted, are never used" {
+  Flash.mark_bad(0)
+  Flash.wear_out(1, :nothing)
+  var device = formatted(2)
+  expect device.spare_blocks() == 0 and Flash.is_bad(1)
+  fill(edit device, firmware)
+  for _ in 0..20 { fill(edit device, events) }
+  expect is_filled(reattach(), firmware) and Flash.erase_counts[..2] == [0, 1]
+}
+
+// This reaches blocks that fail as a write's target, as a move's, and as they're erased.
+test "any block can wear out at any time without losing data" {
+  var device = formatted(1)
+  fill(edit device, firmware)
+  for _ in 0..each(0..12) { device.replace(events, 0, sample(9)) }
+  block = each(0..10)
+  Flash.wear_out(block, each(tears[..3]))
+  for _ in 0..15 { fill(edit device, events) }
+  expect Flash.is_bad(block) and device.spare_blocks() == 1
+  device = reattach()
+  expect is_filled(device, firmware) and is_filled(device, events) and device.spare_blocks() == 1
+}
+
+test "the power can fail while a block is being retired" {
+  var device = formatted()
+  fill(edit device, events)
+  Flash.wear_out(each(home(device, events, 0), 3), each(tears))
+  Flash.cut_power(each(0..7), each(tears))
+  device.replace(events, 0, sample(9)) catch NoResponse(_) {}
+  Flash.restore_power()
+  device = reattach()
+  found = device.read(events, 0)
+  expect found == sample(0) or found == sample(9)
+  fill(edit device, firmware)
+  expect reattach().read(events, 0) == found
+}
+
+test "the last good block is kept for replacements" {
+  for block in 0..5 { Flash.mark_bad(block) }
+  var device = formatted()
+  fill(edit device, firmware)
+  expect device.spare_blocks() == -3
+  expect device.replace(events, 0, sample(0)) fails :out_of_good_blocks
+  device.discard(firmware, 3)
+  device.replace(events, 0, sample(0))
+  expect device.read(events, 0) == sample(0)
+}
+
+test "a chip that has worn out refuses changes, and can still be read" {
+  var device = formatted()
+  fill(edit device, firmware)
+  for block in 0..10 { Flash.wear_out(block, :everything) }
+  expect device.replace(firmware, 0, sample(9)) fails :out_of_good_blocks
+  expect is_filled(device, firmware) and is_filled(reattach(), firmware)
+}

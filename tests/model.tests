@@ -1,0 +1,157 @@
+// Compares the layer with plain versions of it, which use none of its code.
+
+import random
+import ../flash { Flash, Geometry, NoResponse }
+import ../leb { Device, Volume }
+import ../simulated { Chip, Tear }
+import ./fixtures { events, firmware, formatted, reattach, sample, small, tears }
+
+with Flash = Chip.new(Geometry { ..small, block_count: 10 })
+
+// Numbers the blocks of both volumes together.
+type Slot = Int where 0 <= it < 7
+type DataSize = Int where 0 <= it <= 64
+type Threshold = Int where 0 <= it <= 3
+type Block = Int where 0 <= it < 10
+type Delay = Int where 0 <= it <= 12
+
+type Step =
+  | replace(Slot, DataSize)
+  | discard(Slot)
+  | restart
+  | cut_power(Delay, Tear)
+  | wear_out(Block, Tear)
+
+fn place(slot: Int) -> (Volume, Int) {
+  if slot < 4 { (firmware, slot) } else { (events, slot - 4) }
+}
+
+fn contents(device: Device) -> List<List<u8>> {
+  List.filled_by(7, slot => {
+    (volume, index) = place(slot)
+    device.read(volume, index)
+  })
+}
+
+fn homes(device: Device) -> List<Size?> {
+  List.filled_by(7, slot => {
+    (volume, index) = place(slot)
+    device.locate(volume, index)
+  })
+}
+
+// Makes a change on the chip and in a plain list. After a power cut, the list takes the change only
+// if the chip did, so anything but the whole old data or the whole new is a mismatch.
+fn change(
+  edit device: Device,
+  edit model: List<List<u8>>,
+  slot: Slot,
+  data: [u8],
+  threshold: Size,
+) {
+  (volume, index) = place(slot)
+  device.replace(volume, index, data) catch failure {
+    match failure {
+      NoResponse(_) => {
+        Flash.restore_power()
+        device = reattach(threshold)
+        if device.read(volume, index) != data { return }
+      }
+      leb.Error(error) => {
+        expect error == :out_of_good_blocks and device.spare_blocks() < 0
+        return
+      }
+    }
+  }
+
+  model[slot] = copy data
+}
+
+fn agrees_with_a_list(steps: [Step], threshold: Size) {
+  var device = formatted(threshold), model = List.filled(7, List<u8>())
+  for at, step in steps {
+    match step {
+      :replace(slot, size) => change(edit device, edit model, slot, sample(at, size), threshold)
+      :discard(slot) => change(edit device, edit model, slot, [], threshold)
+      :restart => device = reattach(threshold)
+      :cut_power(after, tear) => Flash.cut_power(after, tear)
+      :wear_out(block, tear) => Flash.wear_out(block, tear)
+    }
+
+    expect contents(device) == model
+  }
+
+  expect contents(reattach()) == model
+}
+
+test "the volumes behave like a list, whatever fails" (steps: List<Step>, threshold: Threshold) {
+  agrees_with_a_list(steps, threshold)
+}
+
+// Generated lists are too short and too evenly spread for data to lie undisturbed.
+test "so they do in a long life that's mostly logging" (seed: Int, threshold: Threshold) {
+  var rng = random.new(seed), steps = List<Step>()
+  for _ in 0..400 {
+    tear = tears[rng.below(tears.size)]
+    steps.push(match rng.below(200) {
+      0 => :wear_out(rng.below(10), tear)
+      1..=4 => :discard(rng.below(7))
+      5..=14 => :restart
+      15..=44 => :cut_power(rng.below(13), tear)
+      45..=64 => :replace(rng.below(7), rng.below(65))
+      else => :replace(5 + rng.below(2), rng.below(65))
+    })
+  }
+
+  agrees_with_a_list(steps, threshold)
+}
+
+// Wear leveling as README.md words it, by searching every block. Ties go to the lowest block when
+// the least worn is wanted, and to the highest when the most worn is.
+type PlainChip { wear: List<Size>, homes: List<Size?>, written_at: List<Int>, writes: Int = 0 }
+
+fn PlainChip.free_by_wear(self) -> List<Size> {
+  List
+    .filled_by(@wear.size, block => Size(block))
+    .filter(block => not @homes.has(block))
+    .sorted_by(block => @wear[block])
+}
+
+fn PlainChip.write(edit self, slot: Int, block: Size) {
+  if @homes[slot] is some(left) { @wear[left] += 1 }
+  @homes[slot] = block
+  @writes += 1
+  @written_at[slot] = @writes
+}
+
+fn PlainChip.replace(edit self, slot: Int, threshold: Size) {
+  @write(slot, @free_by_wear()[0])
+  var undisturbed = List<(Size, Size, Int)>()
+  for other, entry in @homes {
+    if entry is some(block) and @writes - @written_at[other] >= @wear.size {
+      undisturbed.push((@wear[block], block, other))
+    }
+  }
+
+  (least_wear, _, resting) = undisturbed.min() else return
+  most_worn = @free_by_wear().last() else return
+  if @wear[most_worn] - least_wear > threshold { @write(resting, most_worn) }
+}
+
+test "every block goes where a plain search would put it" (seed: Int, threshold: Threshold) {
+  var rng = random.new(seed), device = formatted(threshold)
+  var plain = PlainChip {
+    wear: List.filled(10, 1),
+    homes: List.filled(7, none),
+    written_at: List.filled(7, 0),
+  }
+
+  for _ in 0..300 {
+    if rng.chance(0.1) { device = reattach(threshold) }
+    slot = if rng.chance(0.1) { rng.below(7) } else { 5 + rng.below(2) }
+    (volume, index) = place(slot)
+    device.replace(volume, index, "x")
+    plain.replace(slot, threshold)
+    expect homes(device) == plain.homes and Flash.erase_counts == plain.wear
+  }
+}

@@ -2,7 +2,12 @@
 // holding the current copy of a logical block, to stale, and is free again once it has been erased.
 
 import sorted { SortedMap, SortedSet }
+import splitmix
 import ./headers { Address, Owner }
+import ./wear
+
+// How many blocks are tried in one draw of data to move. More tries level the wear no better.
+const draw_tries = 8
 
 // A copy of a logical block, and the physical block that it's in.
 pub data Placed { block: Size, owner: Owner }
@@ -65,11 +70,10 @@ pub fn Pool.add_current(edit self, placed: Placed) {
   @settle()
 }
 
-// A copy counts as undisturbed once it has outlasted as many writes as the chip has blocks. Until
-// then it's likely to be replaced anyway, as a log's blocks are, and moving it would only add wear.
+// Notes the copies that have now lasted long enough to count as undisturbed.
 fn Pool.settle(edit self) {
   while @recent.first() is some(oldest) {
-    if @next_sequence - oldest.owner.sequence <= @erase_counts.size { return }
+    if not wear.is_undisturbed(@age(oldest), @erase_counts.size) { return }
     if @current.get(oldest.owner.address) == oldest {
       _ = @undisturbed.put(@by_wear(oldest.block), oldest)
     }
@@ -78,13 +82,48 @@ fn Pool.settle(edit self) {
   }
 }
 
-// Proposes to move the undisturbed copy on the least worn block to the most worn free block, if the
-// gap between them exceeds the threshold.
+// How many copies have been written since this one.
+fn Pool.age(self, placed: Placed) -> u64 { @next_sequence - 1 - placed.owner.sequence }
+
+// Proposes to move undisturbed data onto a free block that's more worn by over the threshold.
 pub fn Pool.next_move(self, threshold: Size) -> Move? {
-  from = (try @undisturbed.first()).value
-  (_, to) = try @free.last()
-  if @erase_counts[to] - @erase_counts[from.block] <= threshold { return none }
-  Move { from, to }
+  working = try @most_worn_working(threshold)
+  from = try @pick_undisturbed(below: @erase_counts[working] - threshold)
+  is_long_lived = wear.is_long_lived(@age(from), @erase_counts.size)
+  Move { from, to: if is_long_lived { (try @free.last()).1 } else { working } }
+}
+
+// Returns the most worn free block, leaving out those that are far ahead of the other free ones.
+// They're resting already, and data that turned out to be short-lived would wear them further.
+fn Pool.most_worn_working(self, threshold: Size) -> Size? {
+  (least, _) = try @free.first()
+  var working = @free.iter().less_than((least + threshold + 2, 0)).descending()
+  (try working.next()).1
+}
+
+// Picks an undisturbed copy whose block's count is below a limit: the less worn of two that are
+// drawn at random. Under any fixed order, some length of log has its blocks picked just before
+// they're replaced, and the worn block that they're moved to is erased over and over.
+fn Pool.pick_undisturbed(self, below: Int) -> Placed? {
+  least_worn = (try @undisturbed.first()).value
+  if @erase_counts[least_worn.block] >= below { return none }
+
+  var seed = @next_sequence
+  one = @draw_undisturbed(below, edit seed) else least_worn
+  other = @draw_undisturbed(below, edit seed) else least_worn
+  if @erase_counts[one.block] <= @erase_counts[other.block] { one } else { other }
+}
+
+// May return none if few blocks qualify.
+fn Pool.draw_undisturbed(self, below: Int, edit seed: u64) -> Placed? {
+  for _ in 0..draw_tries {
+    block = Size(splitmix.next(edit seed) % u64(@erase_counts.size))
+    if @erase_counts[block] < below and @undisturbed.get(@by_wear(block)) is some(placed) {
+      return placed
+    }
+  }
+
+  none
 }
 
 // Takes a free block that a move is to go to.

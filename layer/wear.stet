@@ -18,3 +18,10 @@ pub fn fill_in_lost(stored: [StoredCount?]) -> List<Int> {
 
   stored.map(entry => if entry is some(count) { Int(count) } else { highest + 1 })
 }
+
+// Data is undisturbed once it has outlasted one write for every eight blocks of the chip. Until
+// then it's likely to be replaced anyway, and moving it would only add wear.
+pub fn is_undisturbed(age: u64, block_count: Size) -> Bool { age >= block_count.ceil_div(8) }
+
+// Data that has outlasted four writes for every block is expected to stay, as firmware does.
+pub fn is_long_lived(age: u64, block_count: Size) -> Bool { age >= 4 * block_count }

@@ -1,4 +1,6 @@
 import ../flash { Flash, Geometry, NoResponse }
+import ../layer/medium { Medium }
+import ../layer/survey
 import ../leb { Device, Volume }
 import ../simulated { Chip }
 import ./fixtures {
@@ -23,10 +25,11 @@ test "firmware stays while the gap equals the threshold, and then moves to the m
   expect spread(Flash.erase_counts) == threshold and device.move_count == 0
 
   if each(false, true) { device = reattach(threshold) }
-  vacated = home(device, firmware, 0)
+  before = List.filled_by(4, index => home(device, firmware, index))
   log(edit device, 1)
   expect device.move_count == 1 and is_filled(device, firmware)
-  expect Flash.erase_counts[home(device, firmware, 0)] == threshold + 2
+  vacated = try before.first_where(block => Flash.erase_counts[block] == 2)
+  expect Flash.erase_counts[home(device, firmware, try before.find(vacated))] == threshold + 2
 
   // The fresh block now shares the work.
   log(edit device, 1)
@@ -34,7 +37,8 @@ test "firmware stays while the gap equals the threshold, and then moves to the m
 }
 
 test "a log that never stops wears the whole chip evenly, however often it restarts" {
-  threshold = each(0, 1, 5, 20)
+  // At a threshold of 0 nearly every block qualifies to move, so the least worn may be passed over.
+  (threshold, widest_gap) = each((0, 5), (1, 3), (5, 7), (20, 22))
   restart_every = each(1, 7, 1000)
   ring = each(1, 3)
   var device = formatted(threshold)
@@ -43,7 +47,7 @@ test "a log that never stops wears the whole chip evenly, however often it resta
   for round in 0..600 {
     if round % restart_every == 0 { device = reattach(threshold) }
     device.replace(events, round % ring, sample(round))
-    expect spread(Flash.erase_counts) <= threshold + 2
+    expect spread(Flash.erase_counts) <= widest_gap
   }
 
   expect is_filled(device, firmware)
@@ -86,6 +90,18 @@ test "a move that's interrupted at any point loses nothing" {
   expect is_filled(reattach(2), firmware)
 }
 
+test "long-lived firmware goes to the most worn block, even one that's far ahead of the rest" {
+  var device = formatted()
+  fill(edit device, firmware)
+  log(edit device, 40)
+  worn = try [4, 5, 6, 7].first_where(block => block != home(device, events, 0))
+  var medium = Medium.new(survey.chip_layout())
+  medium.erase(worn, 500)
+  device = reattach(2)
+  log(edit device, 1)
+  expect [0, 1, 2, 3].any(index => home(device, firmware, index) == worn)
+}
+
 test "a damaged copy stays where it is, and doesn't hold up the others" {
   var device = formatted(2)
   fill(edit device, firmware)
@@ -106,4 +122,35 @@ test "blocks outside the declared volumes share the wear too" {
   device = leb.attach([events], wear_threshold: 2)
   log(edit device, 100)
   expect spread(Flash.erase_counts) <= 4 and is_filled(reattach(), firmware)
+}
+
+// Runs a log that alternates with a block of its own bookkeeping, on a chip of 64 blocks of which
+// one starts out well ahead in wear. Returns how far the most worn block ends up above the mean.
+fn lead_after_logging(firmware_blocks: u32, ring_blocks: u32) -> Int {
+  var chip = Chip.new(Geometry { ..small, block_count: 64 })
+  image = Volume { id: 1, block_count: firmware_blocks }
+  ring = Volume { id: 2, block_count: ring_blocks }
+  cursor = Volume { id: 3, block_count: 1 }
+  with Flash = edit chip {
+    leb.format()
+    var medium = Medium.new(survey.chip_layout())
+    for count in 3..15 { medium.erase(63, count) }
+    var device = leb.attach([image, ring, cursor], wear_threshold: 8)
+    fill(edit device, image)
+    for round in 0..3000 {
+      device.replace(ring, round % Int(ring_blocks), "event")
+      device.replace(cursor, 0, "position")
+    }
+  }
+
+  (chip.erase_counts.max() else 0) - chip.erase_counts.sum() / 64
+}
+
+// If data counts as undisturbed just before its turn to be replaced, then moving it onto the most
+// worn block only gets that block erased again, over and over.
+test "no length of log wears out the block that's already the most worn" {
+  set_time_limit(120s)
+  ring_blocks = each(u32(4), u32(5), u32(31), u32(33), u32(35), u32(45))
+  firmware_blocks = each(u32(0), 62 - ring_blocks)
+  expect lead_after_logging(firmware_blocks, ring_blocks) <= 3 * 8
 }

@@ -124,21 +124,24 @@ fn PlainChip.write(edit self, slot: Int, block: Size) {
   @written_at[slot] = @writes
 }
 
-fn PlainChip.replace(edit self, slot: Int, threshold: Size) {
-  @write(slot, @free_by_wear()[0])
-  var undisturbed = List<(Size, Size, Int)>()
-  for other, entry in @homes {
-    if entry is some(block) and @writes - @written_at[other] >= @wear.size {
-      undisturbed.push((@wear[block], block, other))
+// Returns each move that's allowed now, as a slot and the block that it would go to.
+fn PlainChip.allowed_moves(self, threshold: Size) -> List<(Int, Size)> {
+  free = @free_by_wear()
+  working = free.filter(block => @wear[block] <= @wear[free[0]] + threshold + 1)
+  target = working[working.size - 1]
+  var moves = List<(Int, Size)>()
+  for slot, entry in @homes {
+    block = entry else continue
+    age = @writes - @written_at[slot]
+    if 8 * age >= @wear.size and @wear[target] - @wear[block] > threshold {
+      moves.push((slot, if age >= 4 * @wear.size { free[free.size - 1] } else { target }))
     }
   }
 
-  (least_wear, _, resting) = undisturbed.min() else return
-  most_worn = @free_by_wear().last() else return
-  if @wear[most_worn] - least_wear > threshold { @write(resting, most_worn) }
+  moves
 }
 
-test "every block goes where a plain search would put it" (seed: Int, threshold: Threshold) {
+test "every block goes where a plain search would allow" (seed: Int, threshold: Threshold) {
   var rng = random.new(seed), device = formatted(threshold)
   var plain = PlainChip {
     wear: List.filled(10, 1),
@@ -146,12 +149,26 @@ test "every block goes where a plain search would put it" (seed: Int, threshold:
     written_at: List.filled(7, 0),
   }
 
-  for _ in 0..300 {
-    if rng.chance(0.1) { device = reattach(threshold) }
-    slot = if rng.chance(0.1) { rng.below(7) } else { 5 + rng.below(2) }
+  var chosen: Size = threshold
+  for round in 0..400 {
+    // A spell with a high threshold leaves some blocks far ahead, and some data long-lived.
+    if rng.chance(0.1) {
+      chosen = if 100 <= round < 250 { 50 } else { threshold }
+      device = reattach(chosen)
+    }
+
+    slot = if rng.chance(0.05) { rng.below(7) } else { 5 + rng.below(2) }
     (volume, index) = place(slot)
     device.replace(volume, index, "x")
-    plain.replace(slot, threshold)
-    expect homes(device) == plain.homes and Flash.erase_counts == plain.wear
+    plain.write(slot, plain.free_by_wear()[0])
+
+    found = homes(device)
+    allowed = plain.allowed_moves(chosen)
+    if not allowed.is_empty() {
+      (moved, block) = try allowed.first_where(((other, to)) => found[other] == to)
+      plain.write(moved, block)
+    }
+
+    expect found == plain.homes and Flash.erase_counts == plain.wear
   }
 }

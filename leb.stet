@@ -34,10 +34,10 @@ pub unique type Device {
 // remain, so call it again.
 pub fn format() fails Error | NoResponse uses Flash {
   layout = survey.chip_layout()
-  var medium = Medium.new(layout)
+  var chip = Medium.new(layout)
   for block, count in survey.erase_counts(survey.read_wear_headers(layout)) {
     if Flash.is_bad(block) { continue }
-    medium.erase(block, count + 1) catch WornOut(_) { Flash.mark_bad(block) }
+    chip.erase(block, count + 1) catch WornOut(_) { Flash.mark_bad(block) }
   }
 }
 
@@ -49,6 +49,11 @@ pub fn format() fails Error | NoResponse uses Flash {
 // moves.
 pub fn attach(volumes: [Volume], wear_threshold: Size) -> Device fails Error | NoResponse
     uses Flash {
+  claim Flash.program never called and Flash.erase never called and Flash.mark_bad never called
+  claim never uses Flash.read except [medium.read_wear, Medium.read_owner, Medium.read_data]
+  claim Medium.read_data.calls.size <= 1
+  claim if succeeds { result.wear_threshold == wear_threshold }
+
   var declared = Map<u16, Volume>()
   for volume in volumes {
     if declared.has(volume.id) { fail Error.duplicate_volume(volume.id) }
@@ -56,10 +61,10 @@ pub fn attach(volumes: [Volume], wear_threshold: Size) -> Device fails Error | N
   }
 
   layout = survey.chip_layout()
-  medium = Medium.new(layout)
-  pool = survey.scan(medium)
+  chip = Medium.new(layout)
+  pool = survey.scan(chip)
   buffer = List.filled(layout.capacity, u8(0))
-  device = Device { medium, pool, volumes: declared, wear_threshold, buffer }
+  device = Device { medium: chip, pool, volumes: declared, wear_threshold, buffer }
 
   // Bad blocks aren't held against the volumes here, so that a chip that wears out can still be
   // read.
@@ -96,6 +101,11 @@ pub fn Device.read(self, volume: Volume, index: Int) -> List<u8> fails Error | N
 // The same as `read`, but reuses a list's memory. If it fails, the list is left empty.
 pub fn Device.read_into(self, volume: Volume, index: Int, edit data: List<u8>)
     fails Error | NoResponse uses Flash {
+  claim if fails { data.is_empty() }
+  claim if succeeds and @pool.current.get(@address(volume, index)) is some(placed) {
+    data.size == placed.owner.data_size and headers.checksum(data) == placed.owner.data_checksum
+  }
+
   data.clear()
   address = @address(volume, index)
   placed = @pool.current.get(address) else return
@@ -116,6 +126,19 @@ pub fn Device.read_into(self, volume: Volume, index: Int, edit data: List<u8>)
 // data.
 pub fn Device.replace(edit self, volume: Volume, index: Int, data: [u8]) fails Error | NoResponse
     uses Flash {
+  // A copy takes over from the old one only once it has been written in full.
+  claim before Pool.add_current(_, placed) {
+    last Medium.write_copy(block: placed.block, owner: placed.owner) returned _
+  }
+
+  // Once the chip has failed to respond, nothing more is written to it.
+  claim if fails NoResponse { @is_changing }
+  claim if old @is_changing {
+    fails and Flash.program never called and Flash.erase never called
+  }
+
+  claim Device.move_copy.calls.size <= 1 and @wear_threshold == old @wear_threshold
+
   address = @address(volume, index)
   if data.size > @block_capacity() { fail Error.too_much_data(@block_capacity()) }
   if data.is_empty() and not @pool.current.has(address) { return }
@@ -188,6 +211,8 @@ fn Device.level_wear(edit self) {
 
 // A move is a replacement with the same data, so it's just as safe from a power cut.
 fn Device.move_copy(edit self, move: Move) {
+  proved require @pool.erase_counts[move.to] - @pool.erase_counts[move.from.block] > @wear_threshold
+
   @pool.take_block(move.to)
   @make_blank(move.to)
 

@@ -65,6 +65,8 @@ pub data Owner {
 pub fn checksum(bytes: [u8]) -> u32 { crc.crc32c(0, bytes) }
 
 pub fn encode_wear(wear: Wear) -> Header {
+  claim decode_wear(result) == wear
+
   var header = [u8(0); header_size]
   header.store_le32(0, wear_magic)
   header.store_le32(4, wear.format.version)
@@ -89,6 +91,8 @@ pub fn decode_wear(header: [u8]) -> Wear? {
 }
 
 pub fn encode_owner(owner: Owner) -> [u8; owner_size] {
+  claim decode_owner(result) == owner
+
   var header = [u8(0); header_size]
   header.store_le32(0, owner_magic)
   header.store_le16(4, if owner.is_first { 1 } else { 0 })

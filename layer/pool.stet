@@ -87,10 +87,16 @@ fn Pool.age(self, placed: Placed) -> u64 { @next_sequence - 1 - placed.owner.seq
 
 // Proposes to move undisturbed data onto a free block that's more worn by over the threshold.
 pub fn Pool.next_move(self, threshold: Size) -> Move? {
+  claim if result is some(move) {
+    @erase_counts[move.to] - @erase_counts[move.from.block] > threshold
+  }
+
   working = try @most_worn_working(threshold)
   from = try @pick_undisturbed(below: @erase_counts[working] - threshold)
+  (_, most_worn) = try @free.last()
+  is_further_ahead = @erase_counts[most_worn] > @erase_counts[working]
   is_long_lived = wear.is_long_lived(@age(from), @erase_counts.size)
-  Move { from, to: if is_long_lived { (try @free.last()).1 } else { working } }
+  Move { from, to: if is_further_ahead and is_long_lived { most_worn } else { working } }
 }
 
 // Returns the most worn free block, leaving out those that are far ahead of the other free ones.
@@ -118,9 +124,8 @@ fn Pool.pick_undisturbed(self, below: Int) -> Placed? {
 fn Pool.draw_undisturbed(self, below: Int, edit seed: u64) -> Placed? {
   for _ in 0..draw_tries {
     block = Size(splitmix.next(edit seed) % u64(@erase_counts.size))
-    if @erase_counts[block] < below and @undisturbed.get(@by_wear(block)) is some(placed) {
-      return placed
-    }
+    placed = @undisturbed.get(@by_wear(block)) else continue
+    if @erase_counts[placed.block] < below { return placed }
   }
 
   none

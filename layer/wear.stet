@@ -11,8 +11,23 @@ pub type StoredCount = Int where 0 <= it <= max_count
 // was lost is taken to be more worn than all that kept theirs. Guessing too high rests one block
 // for a while, but guessing too low would give a tired block the most work.
 pub fn fill_in_lost(stored: [StoredCount?]) -> List<Int> {
+  claim result.size == stored.size
+  claim every block, entry in stored {
+    if entry is some(count) {
+      result[block] == count
+    } else {
+      result[block] > 0 and every other in stored {
+        if other is some(count) { result[block] > count }
+      }
+    }
+  }
+
   var highest: StoredCount = 0
-  for entry in stored {
+  for at, entry in stored {
+    invariant every other in stored[..at] {
+      if other is some(count) { count <= highest }
+    }
+
     if entry is some(count) { highest = max(highest, count) }
   }
 

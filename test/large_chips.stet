@@ -1,0 +1,60 @@
+// Fills chips of real sizes, logs to them until the firmware has had to move, and prints the times.
+import random
+import ../flash { Flash, Geometry }
+import ../leb { Device, Volume }
+import ../simulated { Chip }
+
+const threshold = 2
+
+// Rewrites the start of `data`, so that each block's contents differ.
+fn stamp(edit data: [u8], number: Int) { data.store_le64(0, u64(number)) }
+
+fn timed<E>(label: Str, count: Int, work: fn() fails E) fails E {
+  start = Clock.monotonic()
+  work()
+  elapsed = Clock.monotonic() - start
+  Console.print("  {label}: {count} in {elapsed}, {elapsed.micros() * 1000 / count} ns each")
+}
+
+fn write_all(edit device: Device, volume: Volume, count: Int, edit data: [u8]) {
+  for number in 0..count {
+    stamp(edit data, number)
+    device.replace(volume, number % Int(volume.block_count), data)
+  }
+}
+
+fn check_all(device: Device, volume: Volume, edit data: [u8]) {
+  var found = List<u8>()
+  for index in 0..Int(volume.block_count) {
+    stamp(edit data, index)
+    device.read_into(volume, index, edit found)
+    if found != data { panic("block {index} didn't read back") }
+  }
+}
+
+fn exercise(geometry: Geometry) {
+  Console.print("{geometry.block_count} blocks of {geometry.block_size} bytes")
+  blocks = geometry.block_count
+  firmware = Volume { id: 1, block_count: u32(blocks - 9) }
+  events = Volume { id: 2, block_count: 8 }
+  var chip = Chip.new(geometry), rng = random.new(1)
+  with Flash = edit chip {
+    timed("blocks formatted", blocks, () => leb.format())
+    var device = leb.attach([firmware, events], threshold)
+    var data = rng.bytes(device.block_capacity())
+    timed("first writes", blocks - 9, () => write_all(edit device, firmware, blocks - 9, edit data))
+    timed("log writes", 6 * blocks, () => write_all(edit device, events, 6 * blocks, edit data))
+    Console.print("  with {device.move_count} moves")
+    timed("blocks attached", blocks, () => { device = leb.attach([firmware, events], threshold) })
+    timed("reads", blocks - 9, () => check_all(device, firmware, edit data))
+  }
+
+  counts = chip.erase_counts.sorted()
+  Console.print("  erase counts run from {counts[0]} to {counts[blocks - 1]}")
+  if counts[blocks - 1] - counts[0] > threshold + 4 { panic("the wear is uneven") }
+}
+
+fn main() {
+  exercise(Geometry { block_count: 1024, block_size: 128 << 10, page_size: 2048 })  // 1 Gbit NAND
+  exercise(Geometry { block_count: 65536, block_size: 4096, page_size: 1 })         // 2 Gbit NOR
+}

@@ -147,3 +147,14 @@ test "headers that this layer couldn't have written are refused" {
   device.medium.write_copy(7, owner, [])
   expect reattach() fails :incompatible(7)
 }
+
+test "a wear count that no chip could reach is taken as lost" {
+  var device = formatted()
+  device.medium.erase(3, Int.max_value())
+  expect reattach(threshold: 1 << 56).erase_counts() == [2, 2, 2, 3, 2, 2, 2, 2]
+}
+
+test "a failure's message names what was wrong" {
+  expect "{Error.damaged(Address { volume: 2, index: 5 })}" == "block 5 of volume 2 is damaged"
+  expect "{Error.no_such_block(2, 5)}" == "volume 2 has no block 5"
+}

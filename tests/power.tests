@@ -1,5 +1,5 @@
-import ../flash { Flash, NoResponse }
-import ../leb { Device }
+import ../flash { Flash, Geometry, NoResponse }
+import ../leb { Device, Volume }
 import ../simulated { Chip, Tear }
 import ./fixtures {
   events, fill, firmware, formatted, home, is_filled, reattach, sample, small, tears,
@@ -131,4 +131,37 @@ test "damage to a finished replacement is reported, even if it's the newest copy
   for round in 0..2 { device.replace(events, 0, sample(round)) }
   Flash.flip_bits(home(device, events, 0), 100, 1)
   expect reattach().read(events, 0) fails :damaged(_)
+}
+
+type PageSize = Int where 1 <= it <= 130
+type PageCount = Int where 1 <= it <= 5
+
+// The smallest chip that works has one block for the volume, and one to spare.
+test "a cut is survived at any geometry" (page_size: PageSize, pages: PageCount, tear: Tear) {
+  block_size = 32.round_up(page_size) + 64.round_up(page_size) + pages * page_size
+  volume = Volume { id: 0xffff, block_count: 1 }
+  before = sample(1, pages * page_size)
+  wanted = sample(2, pages * page_size - 1)
+  for after in 0..6 {
+    var chip = Chip.new(Geometry { block_count: 2, block_size, page_size })
+    var device = with Flash = edit chip {
+      leb.format()
+      leb.attach([volume], wear_threshold: 0)
+    }
+
+    with Flash = edit chip { device.replace(volume, 0, before) }
+    chip.cut_power(after, tear)
+    with Flash = edit chip {
+      device.replace(volume, 0, wanted) catch NoResponse(_) {}
+    }
+
+    chip.restore_power()
+    with Flash = edit chip {
+      device = leb.attach([volume], wear_threshold: 0)
+      found = device.read(volume, 0)
+      expect found == before or found == wanted
+      device.replace(volume, 0, before)
+      expect device.read(volume, 0) == before
+    }
+  }
 }

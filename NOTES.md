@@ -3,11 +3,24 @@
 ## Open questions about the spec
 - **Should a block take appends?** The spec only speaks of replacing whole blocks, so that's the only write. An event log pays one erase each time that it saves, and should save its events in batches.
 - **Who remembers the volumes?** Attaching may read only headers, so there's no table of volumes on the chip. The program declares its volumes each time that it attaches.
+- **What should a lost wear count become?** It's one more than the highest that survives. The mean could hand a tired block the most work. The cost is that frequent cuts during erases push the recorded counts above the real ones, and wear gets less even. In a trial with a cut every 100 writes, the most worn block had up to 1.4 times the erases that it had with none.
+- **How even must the wear be?** The spec says when data may move, and gives no bound on the gap. Under most loads it stays within a few erases of the threshold. It can keep growing if the chip has one or two free blocks and next to no long-lived data, since no move can then rest a worn block for long. In trials of the policy, the worst such load opened a gap of about one and a half times the mean wear. Leaving more blocks spare helps.
+- **Should damage to the newest copy always be reported?** If the newest copy on the chip is also its logical block's first, damage to it looks just like an interrupted write, so attaching finds that block empty. Any later write ends the doubt, unless it's discarded again.
 
 ## Rules that must always hold
 1. Whenever the power fails, a block that was being replaced is the whole old one or the whole new one, and stays that way.
-2. A block reads back as what I last put in it, whatever happens to other blocks and volumes. If its data has been damaged, I'm told, and never given the wrong bytes.
+2. A block reads back as what I last put in it, whatever happens to other blocks and volumes. If its data has been damaged, I'm never given the wrong bytes, and I'm told, except in the case above.
 3. Undisturbed data moves only when the gap in wear exceeds my threshold.
 4. A log that never stops doesn't wear out a few blocks while firmware sits on fresh ones.
 5. A block whose wear count was lost is never treated as new.
 6. Attaching reads only headers and doubtful copies, and changes nothing.
+
+## Other rules
+- Even a blank chip's counts are treated as lost, since it may have been wiped. So they start at 2 after its first format.
+- Replacing a block with no bytes discards it. Discarding costs two erases, or none if the block is empty already.
+- A replacement that fails with `NoResponse` may have taken effect. Attach again and read it to find out.
+- A block whose data fails its checksum isn't moved, and isn't tried again until the next attach.
+- The owner header is written twice over. If both are destroyed, the logical block reads as empty.
+- A block that fails a program or an erase is marked bad, and the write goes to another. When too few good blocks are left, changes fail with `out_of_good_blocks`, and the chip can still be attached and read.
+- A chip that was formatted with another block size, page size or version is refused, and not treated as empty.
+- The first write to a free block after an attach reads it through, in case an interrupted erase left data in it.

@@ -1,2 +1,70 @@
 # leb
-Logical erase block volumes: a thin layer that shares one raw flash chip among several volumes.
+Shares one raw flash chip among several volumes of logical erase blocks. A block is replaced atomically, and can be anywhere on the chip. Data that hardly changes, such as firmware, is moved onto the most worn blocks, so that a log that never stops wears the whole chip evenly.
+
+Add it to a program with `stet add PATH/TO/THIS/FOLDER local/leb`. This one runs on the simulated chip that comes with the package:
+
+```stet
+import local/leb { Volume }
+import local/leb/flash { Flash, Geometry }
+import local/leb/simulated { Chip }
+
+const firmware = Volume { id: 1, block_count: 40 }
+const events = Volume { id: 2, block_count: 20 }
+
+fn main() {
+  var chip = Chip.new(Geometry { block_count: 64, block_size: 4096, page_size: 256 })
+  with Flash = edit chip {
+    var device = leb.attach([firmware, events], wear_threshold: 100) catch :not_formatted {
+      leb.format()
+      leb.attach([firmware, events], wear_threshold: 100)
+    }
+
+    device.replace(firmware, 0, "version 1")
+    device.replace(events, 0, "red, green, amber")
+    Console.print(device.read(events, 0).utf8_lossy())
+  }
+}
+```
+
+`stet run demo/main.stet` runs a traffic light through power cuts, and charts its wear with and without leveling.
+
+| Call | What it does |
+|-|-|
+| `leb.format()` | Erases the chip, and keeps its wear counts. If it's interrupted, call it again. |
+| `leb.attach(volumes, wear_threshold)` | Finds the volumes' blocks, and returns a Device. Have only one at a time for a chip. |
+| `device.replace(volume, index, data)` | Replaces a block with up to `device.block_capacity()` bytes. |
+| `device.read(volume, index)` | Returns a block's bytes, or fails if they're damaged. A block that was never written is empty. `read_into` reuses a list. |
+| `device.discard(volume, index)` | Empties a block, just as atomically. |
+| `device.erase_counts()`, `move_count`, `spare_blocks()`, `locate(volume, index)` | Show the chip's health, and where a block is. |
+
+- **After a power cut** a change fails with `flash.NoResponse`, and the device refuses to read or write until you attach again. Other failures are a `leb.Error`.
+- **The volumes** are declared at each attach, and known by their ids. Together they must leave one block to spare, and you should leave more for blocks that wear out. You can add or grow one at any attach. To shrink or drop one, discard its blocks first, since blocks that aren't declared are kept.
+- **For a real chip,** provide the `Flash` port in flash.stet, in place of the simulated chip. In tests, that one can cut the power partway through any write, flip bits and wear blocks out.
+
+## How it works
+Each physical block starts with a wear header and an owner header (layer/headers.stet). They take 96 bytes, or two pages if those are larger. A replacement is written to the least worn free block, and then the old copy is erased. So only the newest copy on the chip can be unfinished, and attaching checks its data only if it may be.
+
+After each replacement, at most one block of undisturbed data is moved:
+- Data is *undisturbed* once it has outlasted one write for every eight blocks of the chip.
+- The target is the most worn free block, leaving out those that are more than the threshold plus one ahead of the least worn free block.
+- Data moves only if the target has been erased over the threshold more times than its own block. Among the blocks that qualify, it's picked at random, with a leaning to the less worn.
+- Data that has outlasted four writes for every block goes to the most worn free block of all.
+
+A block whose wear count was lost is taken to be more worn than every block that kept its count.
+
+## What's proved
+- Data is only moved to a block whose count is higher than its own block's by more than the threshold, and one replacement makes at most one move. That the counts are right is only tested.
+- A lost count is filled in above zero and above every surviving count, and those are left as they are. Spotting a lost count, and writing the estimate back, are only tested.
+- A new copy takes over from the old one only after the call that writes it has succeeded. Once a replacement has failed with `NoResponse`, later ones on that device are refused, and neither program nor erase.
+- Attaching never changes the chip. Apart from calling the two header readers, it reads the data of at most one copy. How many bytes those read, and that the copy is a doubtful one, are only tested.
+- The bytes that `read_into` gives have the size and checksum that are on record for that block, and it gives none if it fails.
+- Both headers decode to what was encoded, and no bytes can make their decoders panic.
+
+## What's only tested
+- **That an interrupted replacement, discard or move leaves the whole old block or the whole new one.** The tests cut the power at every operation, tearing it in nine ways, and again during the recovery. Random histories with cuts and worn-out blocks are compared with a plain list.
+- **That wear stays even.** Each placement is compared with a plain search, and the gap is measured under logs of several lengths. No bound holds for every load: see NOTES.md.
+- That the rules of raw flash are kept, which the simulated chip checks on every write, and that bad blocks are retired without losing data.
+
+A torn write is told from a whole one by its CRC-32C, which misses about one in four billion.
+
+test/large_chips.stet times chips of 128 and 256 MiB. With the simulated chip's own work included, replacing a 128 KiB block takes about 25 µs, and attaching takes about 0.5 µs a block.

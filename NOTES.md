@@ -24,3 +24,4 @@
 - A block that fails a program or an erase is marked bad, and the write goes to another. When too few good blocks are left, changes fail with `out_of_good_blocks`, and the chip can still be attached and read.
 - A chip that was formatted with another block size, page size or version is refused, and not treated as empty.
 - The first write to a free block after an attach reads it through, in case an interrupted erase left data in it.
+- A chip counts as unformatted only if it has no sound header of either kind, and has at least two good blocks.

@@ -131,6 +131,14 @@ test "a block keeps its data when its wear count is lost" {
   expect is_filled(device, events) and device.erase_counts()[block] == 3
 }
 
+test "a chip that has lost every wear count still has its data" {
+  var device = formatted()
+  fill(edit device, events)
+  for block in 0..8 { Flash.flip_bits(block, 16, 1) }
+  device = reattach()
+  expect is_filled(device, events) and device.erase_counts() == [1; 8]
+}
+
 test "a chip that was formatted for another geometry is refused" {
   format()
   var other = Medium.new(try headers.Layout.new(Geometry { ..small, page_size: 32 }))

@@ -27,8 +27,6 @@ fn stored_count(header: Wear) -> StoredCount? {
 // Finds the use of every block.
 pub fn scan(chip: Medium) -> Pool {
   wear_headers = read_wear_headers(chip.layout)
-  if wear_headers.all(header => header is none) { fail Error.not_formatted }
-
   var pool = Pool.new(erase_counts(wear_headers)), copies = List<Placed>()
   for block, header in wear_headers {
     if header is none and Flash.is_bad(block) {
@@ -46,6 +44,11 @@ pub fn scan(chip: Medium) -> Pool {
       :nothing | :debris => pool.add_stale(block)
     }
   }
+
+  // Callers answer this by formatting, so any header at all rules it out. So does a chip that's
+  // down to one good block, where a single interrupted erase can take the last header.
+  has_no_headers = copies.is_empty() and wear_headers.all(header => header is none)
+  if has_no_headers and wear_headers.size - pool.bad_count > 1 { fail Error.not_formatted }
 
   copies.sort_by(placed => placed.owner.sequence)
   check_copies(copies, chip.layout)

@@ -62,3 +62,16 @@ test "a chip that has worn out refuses changes, and can still be read" {
   expect device.replace(firmware, 0, sample(9)) fails :out_of_good_blocks
   expect is_filled(device, firmware) and is_filled(reattach(), firmware)
 }
+
+test "a chip whose last good block loses its header is worn out, and not unformatted" {
+  var device = formatted()
+  device.replace(events, 0, sample(0))
+  for block in 0..9 { Flash.wear_out(block, :nothing) }
+  expect device.replace(firmware, 0, sample(0)) fails :out_of_good_blocks
+  Flash.cut_power(3, :everything)
+  expect device.discard(events, 0) fails NoResponse {}
+  Flash.restore_power()
+  device = reattach()
+  expect device.read(events, 0).is_empty()
+  expect device.replace(events, 0, sample(0)) fails :out_of_good_blocks
+}

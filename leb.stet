@@ -131,10 +131,10 @@ pub fn Device.replace(edit self, volume: Volume, index: Int, data: [u8]) fails E
     last Medium.write_copy(block: placed.block, owner: placed.owner) returned _
   }
 
-  // Once the chip has failed to respond, nothing more is written to it.
+  // Once a change has been interrupted, nothing more is written.
   claim if fails NoResponse { @is_changing }
   claim if old @is_changing {
-    fails and Flash.program never called and Flash.erase never called
+    fails and @is_changing and Flash.program never called and Flash.erase never called
   }
 
   claim Device.move_copy.calls.size <= 1 and @wear_threshold == old @wear_threshold
@@ -212,6 +212,9 @@ fn Device.level_wear(edit self) {
 // A move is a replacement with the same data, so it's just as safe from a power cut.
 fn Device.move_copy(edit self, move: Move) {
   proved require @pool.erase_counts[move.to] - @pool.erase_counts[move.from.block] > @wear_threshold
+  claim before Medium.write_copy(_, block, copied, _) {
+    block == move.to and copied.address == move.from.owner.address
+  }
 
   @pool.take_block(move.to)
   @make_blank(move.to)

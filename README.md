@@ -14,7 +14,7 @@ const events = Volume { id: 2, block_count: 20 }
 fn main() {
   var chip = Chip.new(Geometry { block_count: 64, block_size: 4096, page_size: 256 })
   with Flash = edit chip {
-    var device = leb.attach([firmware, events], wear_threshold: 100) catch :not_formatted {
+    var device = leb.attach([firmware, events], wear_threshold: 100) catch leb.Error.not_formatted {
       leb.format()
       leb.attach([firmware, events], wear_threshold: 100)
     }

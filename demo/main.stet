@@ -11,7 +11,7 @@ const events = Volume { id: 2, block_count: 3 }
 const saves = 3000
 
 fn boot(wear_threshold: Size) -> Device {
-  leb.attach([firmware, events], wear_threshold) catch :not_formatted {
+  leb.attach([firmware, events], wear_threshold) catch leb.Error.not_formatted {
     leb.format()
     leb.attach([firmware, events], wear_threshold)
   }

@@ -51,6 +51,23 @@ test "volumes keep their own blocks on a full chip" {
   expect again.erase_counts() == Flash.erase_counts.map(count => count + 1)
 }
 
+// With pages of 128 bytes, both headers are padded, as well as the data's last page.
+test "padding is left erased, so no block holds another's bytes" {
+  var chip = Chip.new(Geometry { block_count: 8, block_size: 512, page_size: 128 })
+  with Flash = edit chip {
+    var device = formatted(), raw = List.filled(512, u8(0))
+    size = each(1, 129)
+    for _ in 0..2 { device.replace(firmware, 0, sample(0, 127)) }
+    device.replace(events, 0, sample(1, size))
+    Flash.read(home(device, events, 0), 0, edit raw)
+    expect raw[256..256 + size] == sample(1, size) and flash.is_blank(raw[256 + size..])
+    for block in 0..8 {
+      Flash.read(block, 0, edit raw)
+      expect flash.is_blank(raw[32..128]) and flash.is_blank(raw[192..256])
+    }
+  }
+}
+
 test "replacements take turns among the free blocks" {
   var device = formatted()
   for round in 0..81 { device.replace(events, 0, sample(round)) }

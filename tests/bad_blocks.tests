@@ -1,4 +1,6 @@
 import ../flash { Flash, Geometry, NoResponse }
+import ../layer/medium { Medium }
+import ../layer/survey
 import ../simulated { Chip }
 import ./fixtures {
   events, fill, firmware, formatted, home, is_filled, reattach, sample, small, tears,
@@ -17,7 +19,7 @@ test "blocks that are bad from the factory, or fail as they're formatted, are ne
   expect is_filled(reattach(), firmware) and Flash.erase_counts[..2] == [0, 1]
 }
 
-// This reaches blocks that fail as a write's target, as a move's, and as they're erased.
+// This reaches blocks that fail as a write's target, and as they're erased.
 test "any block can wear out at any time without losing data" {
   var device = formatted(1)
   fill(edit device, firmware)
@@ -28,6 +30,23 @@ test "any block can wear out at any time without losing data" {
   expect Flash.is_bad(block) and device.spare_blocks() == 1
   device = reattach()
   expect is_filled(device, firmware) and is_filled(device, events) and device.spare_blocks() == 1
+}
+
+test "a move's target that wears out is counted, and the data stays where it was" {
+  var device = formatted()
+  fill(edit device, firmware)
+  for _ in 0..14 { fill(edit device, events) }
+
+  // Only a move would go to a block that's this far ahead.
+  used = List.filled_by(3, index => home(device, events, index))
+  target = try [4, 5, 6, 7].first_where(block => not used.has(block))
+  var medium = Medium.new(survey.chip_layout())
+  medium.erase(target, 500)
+  Flash.wear_out(target, each(tears))
+  device = reattach(2)
+  device.replace(events, 0, sample(0))
+  expect Flash.is_bad(target) and device.spare_blocks() == 1 and device.move_count == 0
+  expect is_filled(device, firmware) and is_filled(reattach(), firmware)
 }
 
 test "the power can fail while a block is being retired" {

@@ -79,6 +79,8 @@ fn agrees_with_a_list(steps: [Step], threshold: Size) {
     }
 
     expect contents(device) == model
+    expect device.spare_blocks()
+      == 2 - List.filled_by(10, block => Flash.is_bad(block)).count(is_bad => is_bad)
   }
 
   expect contents(reattach()) == model

@@ -133,6 +133,16 @@ test "damage to a finished replacement is reported, even if it's the newest copy
   expect reattach().read(events, 0) fails :damaged(_)
 }
 
+test "a moved copy isn't doubtful, even if it was its block's first" {
+  var device = formatted(2)
+  fill(edit device, firmware)
+  for round in 0..10 { device.replace(events, 0, sample(round)) }
+  moved = try [0, 1, 2, 3].first_where(index => home(device, firmware, index) != index)
+  expect device.move_count == 1 and data_read_by_attach() == 0
+  Flash.flip_bits(home(device, firmware, moved), 100, 1)
+  expect reattach().read(firmware, moved) fails :damaged(_)
+}
+
 type PageSize = Int where 1 <= it <= 130
 type PageCount = Int where 1 <= it <= 5
 

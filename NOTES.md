@@ -3,7 +3,7 @@
 ## Open questions about the spec
 - **Should a block take appends?** The spec only speaks of replacing whole blocks, so that's the only write. An event log pays one erase each time that it saves, and should save its events in batches.
 - **Who remembers the volumes?** Attaching may read only headers, so there's no table of volumes on the chip. The program declares its volumes each time that it attaches.
-- **What should a lost wear count become?** It's one more than the highest that survives. The mean could hand a tired block the most work. The cost is that frequent cuts during erases push the recorded counts above the real ones, and wear gets less even. In trials with a cut every 100 writes, the most worn block had 1.1 to 2.1 times the erases that it had with none.
+- **What should a lost wear count become?** It's one more than the highest that survives. The mean could hand a tired block the most work. The cost is that frequent cuts during erases push the recorded counts far above the real ones. Placing copies at random after a cut makes up for that, if `spare_blocks()` is at least 1: with one save in seven cut, the most worn block has under 1.5 times the erases that it has with none. With no spare block there's no choice of where to write, and cuts that keep in step with the log can still cost it 10 to 20 times.
 - **How even must the wear be?** The spec says when data may move, and gives no bound on the gap. Under most loads it stays within a few erases of the threshold. It can keep growing if the chip has one or two free blocks and next to no long-lived data, since no move can then rest a worn block for long. In trials of the policy, the worst such load opened a gap of about one and a half times the mean wear. Leaving more blocks spare helps.
 - **Should damage to the newest copy always be reported?** If the newest copy on the chip is also its logical block's first, damage to it looks just like an interrupted write, so attaching finds that block empty. Any later write ends the doubt, unless it's discarded again.
 

@@ -50,7 +50,7 @@ After each replacement, at most one block of undisturbed data is moved:
 - Data moves only if the target has been erased over the threshold more times than its own block. Among the blocks that qualify, it's picked at random, with a leaning to the less worn.
 - Data that has outlasted four writes for every block goes to the most worn free block of all.
 
-A block whose wear count was lost is taken to be more worn than every block that kept its count.
+A block whose wear count was lost is taken to be more worn than every block that kept its count. Frequent power cuts therefore push the counts far above the real wear. So if attaching finds that a change was interrupted, the next four writes for every block trust them less: a replacement goes to a random one of the least worn free blocks, and only data that has outlasted as many writes is moved, to the most worn free block of all.
 
 ## What's proved
 - Data is only moved to a block whose count is higher than its own block's by more than the threshold, and one replacement makes at most one move. That the counts are right is only tested.

@@ -9,6 +9,9 @@ import ./wear
 // How many blocks are tried in one draw of data to move. More tries level the wear no better.
 const draw_tries = 8
 
+// How many of the least worn free blocks a new copy may go to, after a power cut.
+const max_choices = 8
+
 // A copy of a logical block, and the physical block that it's in.
 pub data Placed { block: Size, owner: Owner }
 
@@ -20,6 +23,8 @@ pub type Pool {
   pub readonly current: Map<Address, Placed> = Map(),
   pub readonly next_sequence: u64 = 0,
   pub readonly bad_count: Size = 0,
+  // The sequence at which the last power cut stops counting as recent.
+  wary_until: u64 = 0,
   // The free blocks that were found at attach. An interrupted erase can leave data behind headers
   // that look clean, so each is read through before its first use.
   unchecked: Set<Size> = Set(),
@@ -47,6 +52,17 @@ pub fn Pool.add_seemingly_free(edit self, block: Size) {
 pub fn Pool.take_unchecked(edit self, block: Size) -> Bool { @unchecked.swap_remove(block) }
 
 pub fn Pool.add_stale(edit self, block: Size) { @stale.push_back(block) }
+
+pub fn Pool.has_stale(self) -> Bool { not @stale.is_empty() }
+
+// Trusts the counts less for a while. Each estimate of a lost count tops the one before, so under
+// frequent cuts they run far ahead of the real wear. A block that the cuts happen to miss then
+// looks fresh however often it's erased, and mustn't be given all the work.
+pub fn Pool.note_power_cut(edit self) {
+  @wary_until = @next_sequence + wear.wary_writes(@erase_counts.size)
+}
+
+fn Pool.is_wary(self) -> Bool { @next_sequence < @wary_until }
 
 // Makes a copy the current one, and the one that it replaces stale. An empty copy is only needed
 // until that one has been erased, so it's next in line.
@@ -91,11 +107,14 @@ pub fn Pool.next_move(self, threshold: Size) -> Move? {
     @erase_counts[move.to] - @erase_counts[move.from.block] > threshold
   }
 
-  working = try @most_worn_working(threshold)
-  from = try @pick_undisturbed(below: @erase_counts[working] - threshold)
   (_, most_worn) = try @free.last()
+  working = if @is_wary() { most_worn } else { try @most_worn_working(threshold) }
+  from = try @pick_undisturbed(below: @erase_counts[working] - threshold)
   is_further_ahead = @erase_counts[most_worn] > @erase_counts[working]
   is_long_lived = wear.is_long_lived(@age(from), @erase_counts.size)
+
+  // Moving a log off a block that only looks fresh would get that block erased again at once.
+  if @is_wary() and not is_long_lived { return none }
   Move { from, to: if is_further_ahead and is_long_lived { most_worn } else { working } }
 }
 
@@ -140,11 +159,23 @@ pub fn Pool.pin(edit self, block: Size) { _ = @undisturbed.remove(@by_wear(block
 // Counts a block that will never be added again.
 pub fn Pool.count_bad(edit self) { @bad_count += 1 }
 
-// Takes the least worn free block for a new copy. A first copy gives no block back, so it can't
-// have the last one, or nothing could be replaced again.
+// Takes a free block for a new copy. A first copy gives no block back, so it can't have the last
+// one, or nothing could be replaced again.
 pub fn Pool.take_free(edit self, is_first: Bool) -> Size? {
   if is_first and @free.size() == 1 { return none }
-  (try @free.pop_first()).1
+  if not @is_wary() { return (try @free.pop_first()).1 }
+  block = try @draw_free()
+  @take_block(block)
+  block
+}
+
+// Draws one of the least worn free blocks, so that none stays in step with the cuts. The most worn
+// is left out, unless that would leave no choice.
+fn Pool.draw_free(self) -> Size? {
+  if @free.is_empty() { return none }
+  choices = min(@free.size(), (@free.size() - 1).clamp(2, max_choices))
+  var seed = ~@next_sequence
+  (try @free.iter().get(Int(splitmix.next(edit seed) % u64(choices)))).1
 }
 
 pub fn Pool.take_stale(edit self) -> Size? { @stale.pop_front() }

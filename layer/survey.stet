@@ -58,6 +58,7 @@ pub fn scan(chip: Medium) -> Pool {
   }
 
   for placed in copies { pool.add_current(placed) }
+  if pool.has_stale() { pool.note_power_cut() }
   pool
 }
 

@@ -40,3 +40,7 @@ pub fn is_undisturbed(age: u64, block_count: Size) -> Bool { age >= block_count.
 
 // Data that has outlasted four writes for every block is expected to stay, as firmware does.
 pub fn is_long_lived(age: u64, block_count: Size) -> Bool { age >= 4 * block_count }
+
+// How many writes a power cut counts as recent for. If cuts are rarer than that, real wear outruns
+// the estimates that they cause.
+pub fn wary_writes(block_count: Size) -> u64 { 4 * u64(block_count) }

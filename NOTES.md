@@ -6,10 +6,11 @@
 - **What should a lost wear count become?** It's one more than the highest that survives. The mean could hand a tired block the most work. The cost is that frequent cuts during erases push the recorded counts far above the real ones. Placing copies at random after a cut makes up for that, if `spare_blocks()` is at least 1: with one save in seven cut, the most worn block has under 1.5 times the erases that it has with none. With no spare block there's no choice of where to write, and cuts that keep in step with the log can still cost it 10 to 20 times.
 - **How even must the wear be?** The spec says when data may move, and gives no bound on the gap. Under most loads it stays within a few erases of the threshold. It can keep growing if the chip has one or two free blocks and next to no long-lived data, since no move can then rest a worn block for long. In trials of the policy, the worst such load opened a gap of about one and a half times the mean wear. Leaving more blocks spare helps.
 - **Should damage to the newest copy always be reported?** If the newest copy on the chip is also its logical block's first, damage to it looks just like an interrupted write, so attaching finds that block empty. Any later write ends the doubt, unless it's discarded again.
+- **Should attaching finish an interrupted replacement?** It writes nothing (rule 6), so both copies stay until `recover` or the next change. If the new one is damaged meanwhile, it can be byte for byte what a torn write leaves, so the next attach gives the old bytes with no failure. If it then reads well again, the attach after that gives the new. Calling `recover` straight after attaching ends the doubt. Attaching could do that itself, if the owner would give up "changes nothing".
 
 ## Rules that must always hold
-1. Whenever the power fails, a block that was being replaced is the whole old one or the whole new one, and stays that way.
-2. A block reads back as what I last put in it, whatever happens to other blocks and volumes. If its data has been damaged, I'm never given the wrong bytes, and I'm told, except in the case above.
+1. Whenever the power fails, a block that was being replaced is the whole old one or the whole new one. It stays that way, unless the new copy is damaged or misread before the chip has been recovered.
+2. A block reads back as what I last put in it, whatever happens to other blocks and volumes. If its data has been damaged, I'm never given the wrong bytes, and I'm told. The exceptions are damage that looks like an interrupted write: the two cases above, and the loss of both owner headers.
 3. Undisturbed data moves only when the gap in wear exceeds my threshold.
 4. A log that never stops doesn't wear out a few blocks while firmware sits on fresh ones.
 5. A block whose wear count was lost is never treated as new.
@@ -17,10 +18,10 @@
 
 ## Other rules
 - Even a blank chip's counts are treated as lost, since it may have been wiped. So they start at 2 after its first format.
-- Replacing a block with no bytes discards it. Discarding costs two erases, or none if the block is empty already.
+- Replacing a block with no bytes discards it. Discarding costs two erases, or none if the block is empty already, though it still recovers the chip.
 - A replacement that fails with `NoResponse` may have taken effect. Attach again and read it to find out.
 - A block whose data fails its checksum isn't moved, and isn't tried again until the next attach.
-- The owner header is written twice over. If both are destroyed, the logical block reads as empty.
+- The owner header is written twice over. If both are destroyed, the logical block reads as empty, or as its old copy if that hasn't been erased yet.
 - A block that fails a program or an erase is marked bad, and the write goes to another. When too few good blocks are left, changes fail with `out_of_good_blocks`, and the chip can still be attached and read.
 - A chip that was formatted with another block size, page size or version is refused, and not treated as empty.
 - The first write to a free block after an attach reads it through, in case an interrupted erase left data in it.

@@ -19,6 +19,7 @@ fn main() {
       leb.attach([firmware, events], wear_threshold: 100)
     }
 
+    device.recover()
     device.replace(firmware, 0, "version 1")
     device.replace(events, 0, "red, green, amber")
     Console.print(device.read(events, 0).utf8_lossy())
@@ -32,12 +33,14 @@ fn main() {
 |-|-|
 | `leb.format()` | Erases the chip, and keeps its wear counts. If it's interrupted, call it again. |
 | `leb.attach(volumes, wear_threshold)` | Finds the volumes' blocks, and returns a Device. Have only one at a time for a chip. |
+| `device.recover()` | Erases what a power cut left behind. Every change does that first. |
 | `device.replace(volume, index, data)` | Replaces a block with up to `device.block_capacity()` bytes. |
 | `device.read(volume, index)` | Returns a block's bytes, or fails if they're damaged. A block that was never written is empty. `read_into` reuses a list. |
 | `device.discard(volume, index)` | Empties a block, just as atomically. |
 | `device.erase_counts()`, `move_count`, `spare_blocks()`, `locate(volume, index)` | Show the chip's health, and where a block is. |
 
 - **After a power cut** a change fails with `flash.NoResponse`, and the device refuses to read or write until you attach again. Other failures are a `leb.Error`.
+- **Call `recover` after attaching,** before you act on what you read. An interrupted replacement can leave both copies on the chip. If the new one is then damaged, it looks torn, and the next attach gives the old bytes with no failure, even if you've read the new. NOTES.md has two other kinds of damage that go unreported.
 - **The volumes** are declared at each attach, and known by their ids. Together they must leave one block to spare, and you should leave more for blocks that wear out. You can add or grow one at any attach. To shrink or drop one, discard its blocks first, since blocks that aren't declared are kept.
 - **For a real chip,** provide the `Flash` port in flash.stet, in place of the simulated chip. In tests, that one can cut the power partway through any write, flip bits and wear blocks out.
 

@@ -42,7 +42,8 @@ pub fn format() fails Error | NoResponse uses Flash {
 }
 
 // Finds the volumes' blocks on a formatted chip. Blocks that are outside these volumes are kept,
-// and take up room. It writes nothing: what a power cut left behind is erased by the next change.
+// and take up room. It writes nothing: what a power cut left behind is erased by `recover`, or by
+// the next change.
 //
 // Undisturbed data is moved when a free block has been erased over `wear_threshold` times more
 // often than the block that it's in. A lower threshold gives more even wear, but spends more on
@@ -141,10 +142,12 @@ pub fn Device.replace(edit self, volume: Volume, index: Int, data: [u8]) fails E
 
   address = @address(volume, index)
   if data.size > @block_capacity() { fail Error.too_much_data(@block_capacity()) }
+
+  // Even a block that reads as empty may have left a doubtful copy, which mustn't come back.
+  @recover()
   if data.is_empty() and not @pool.current.has(address) { return }
 
   @is_changing = true
-  @erase_stale()
   owner = Owner {
     address,
     sequence: @pool.next_sequence,
@@ -163,6 +166,16 @@ pub fn Device.replace(edit self, volume: Volume, index: Int, data: [u8]) fails E
 // which simply erasing the block wouldn't be.
 pub fn Device.discard(edit self, volume: Volume, index: Int) fails Error | NoResponse uses Flash {
   @replace(volume, index, [])
+}
+
+// Erases what a power cut left behind, as every change does first. Until then, a block whose
+// replacement was interrupted may still have both copies, and if the new one is damaged, the next
+// attach goes back to the old. It costs nothing if there are no leftovers.
+pub fn Device.recover(edit self) fails Error | NoResponse uses Flash {
+  if @is_changing { fail Error.interrupted }
+  @is_changing = true
+  @erase_stale()
+  @is_changing = false
 }
 
 fn Device.address(self, volume: Volume, index: Int) -> Address {

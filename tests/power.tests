@@ -133,6 +133,69 @@ test "damage to a finished replacement is reported, even if it's the newest copy
   expect reattach().read(events, 0) fails :damaged(_)
 }
 
+fn raw_blocks() -> List<List<u8>> {
+  List.filled_by(small.block_count, block => {
+    var bytes = List.filled(small.block_size, u8(0))
+    Flash.read(block, 0, edit bytes)
+    bytes
+  })
+}
+
+// No attach could tell these two chips apart, and a torn write has to give the old bytes.
+test "until its old copy is erased, a damaged replacement looks just like a torn one" {
+  data = sample(7, 63) + [0xfe]
+  var torn_chip = Chip.new(small)
+  var other = with Flash = edit torn_chip { formatted() }
+  with Flash = edit torn_chip { fill(edit other, events) }
+  torn_chip.cut_power(1, :only(0, 63))
+  with Flash = edit torn_chip { expect other.replace(events, 0, data) fails NoResponse {} }
+  torn_chip.restore_power()
+
+  var device = formatted()
+  fill(edit device, events)
+  expect replace_with_cut(edit device, data, 2, :nothing) == data
+  Flash.flip_bits(home(device, events, 0), 159, 1)
+  expect raw_blocks() == with Flash = edit torn_chip { raw_blocks() }
+  expect reattach().read(events, 0) == sample(0)
+}
+
+test "once the chip has been recovered, that damage is reported" {
+  var device = formatted()
+  fill(edit device, events)
+  expect replace_with_cut(edit device, sample(7), 2, :nothing) == sample(7)
+  if each(true, false) { device.recover() } else { device.discard(firmware, 0) }
+  Flash.flip_bits(home(device, events, 0), each(96, 159), 1)
+  expect reattach().read(events, 0) fails :damaged(_)
+}
+
+test "recovering changes no block's bytes, even if it's interrupted, and is only paid for once" {
+  var device = formatted()
+  fill(edit device, events)
+  kept = replace_with_cut(edit device, sample(7, each(0, 50)), each(0..5), each(tears))
+  Flash.cut_power(each(0..4), each(tears))
+  device.recover() catch NoResponse(_) { expect device.recover() fails :interrupted }
+  Flash.restore_power()
+  device = reattach()
+  device.recover()
+  expect device.read(events, 0) == kept
+
+  counts = copy Flash.erase_counts
+  device = reattach()
+  device.recover()
+  expect device.read(events, 0) == kept and Flash.erase_counts == counts
+}
+
+test "a discarded block doesn't come back when a copy that was misread reads well again" {
+  var device = formatted()
+  device.replace(events, 0, sample(0))
+  block = home(device, events, 0)
+  Flash.flip_bits(block, 100, 1)
+  device = reattach()
+  device.discard(events, 0)
+  Flash.flip_bits(block, 100, 1)
+  expect reattach().read(events, 0).is_empty()
+}
+
 test "a moved copy isn't doubtful, even if it was its block's first" {
   var device = formatted(2)
   fill(edit device, firmware)

@@ -52,8 +52,29 @@ pub fn Medium.is_blank(self, block: Size, edit buffer: [u8]) -> Bool {
   true
 }
 
+// Whether the chip has reported that it programmed these bytes.
+pub spec fn has_programmed(block: Size, offset: Int, bytes: [u8]) -> Bool {
+  bytes.size == 0
+    or any Flash.program(target, start, pages) returned _ {
+      target == block and start == offset and bytes.is_prefix_of(pages)
+    }
+}
+
 // Writes a copy into an erased block. Only a last page that isn't full is copied on the way.
 pub fn Medium.write_copy(edit self, block: Size, owner: Owner, data: [u8]) {
+  spec last_page = data.size - data.size % (old @layout).geometry.page_size
+
+  claim before Flash.program(target, _, _) { target == block }
+  claim Flash.erase never called and @layout == old @layout
+
+  // It succeeds only if the chip has taken the header and every byte of the data.
+  claim if succeeds {
+    Flash.program never failed
+      and has_programmed(block, @layout.owner_offset, headers.encode_owner(owner))
+      and has_programmed(block, @layout.data_offset, data[..last_page])
+      and has_programmed(block, @layout.data_offset + last_page, data[last_page..])
+  }
+
   @program_padded(block, @layout.owner_offset, headers.encode_owner(owner))
   whole = data.size - data.size % @layout.geometry.page_size
   if whole > 0 { Flash.program(block, @layout.data_offset, data[..whole]) }
@@ -64,12 +85,29 @@ pub fn Medium.write_copy(edit self, block: Size, owner: Owner, data: [u8]) {
 
 // Erases a block, and records its new count. If the power fails in between, the count is lost.
 pub fn Medium.erase(edit self, block: Size, erase_count: Int) {
+  claim before Flash.erase(target) { target == block }
+  claim before Flash.program(target, _, _) { target == block and Flash.erase returned _ }
+  claim if succeeds {
+    header = headers.encode_wear(Wear { format: @layout.format(), erase_count: u64(erase_count) })
+    has_programmed(block, 0, header)
+  }
+
   Flash.erase(block)
   wear = Wear { format: @layout.format(), erase_count: u64(erase_count) }
   @program_padded(block, 0, headers.encode_wear(wear))
 }
 
 fn Medium.program_padded(edit self, block: Size, offset: Size, bytes: [u8]) {
+  // Nothing that an earlier call left in the buffer reaches the chip.
+  claim before Flash.program(target, start, pages) {
+    target == block
+      and start == offset
+      and bytes.is_prefix_of(pages)
+      and every at in bytes.size..pages.size { pages[at] == erased }
+  }
+
+  claim if succeeds { has_programmed(block, offset, bytes) }
+
   size = bytes.size.round_up(@layout.geometry.page_size)
   @pages[..bytes.size].copy_from(bytes)
   @pages[bytes.size..size].fill(erased)

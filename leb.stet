@@ -29,10 +29,23 @@ pub unique type Device {
   // Stays set if a change fails partway. Only attaching again can tell what reached the chip.
   is_changing: Bool = false,
 }
+  // A wear count never goes down.
+  claim every method { is_no_less_worn(@pool.erase_counts, old @pool.erase_counts) }
+
+spec fn is_no_less_worn(counts: [Int], earlier: [Int]) -> Bool {
+  counts.size == earlier.size and every block, count in earlier { counts[block] >= count }
+}
 
 // Erases the whole chip, and keeps its wear counts. If it's interrupted, some of the old data may
 // remain, so call it again.
 pub fn format() fails Error | NoResponse uses Flash {
+  // Each erase writes down one more than the block's count, and a lost count isn't started again.
+  claim never uses Flash.erase except [Medium.erase]
+  claim survey.read_wear_headers.calls.size <= 1
+  claim before Medium.erase(_, block, count) {
+    last survey.read_wear_headers returned found and survey.is_fair_count(found, block, count - 1)
+  }
+
   layout = survey.chip_layout()
   var chip = Medium.new(layout)
   for block, count in survey.erase_counts(survey.read_wear_headers(layout)) {
@@ -54,6 +67,15 @@ pub fn attach(volumes: [Volume], wear_threshold: Size) -> Device fails Error | N
   claim never uses Flash.read except [medium.read_wear, Medium.read_owner, Medium.read_data]
   claim Medium.read_data.calls.size <= 1
   claim if succeeds { result.wear_threshold == wear_threshold }
+
+  // A block whose wear count was lost is never treated as new.
+  claim if succeeds {
+    any survey.read_wear_headers(_) returned found {
+      result.erase_counts().size == found.size and every block, count in result.erase_counts() {
+        survey.is_fair_count(found, block, count)
+      }
+    }
+  }
 
   var declared = Map<u16, Volume>()
   for volume in volumes {
@@ -127,6 +149,8 @@ pub fn Device.read_into(self, volume: Volume, index: Int, edit data: List<u8>)
 // data.
 pub fn Device.replace(edit self, volume: Volume, index: Int, data: [u8]) fails Error | NoResponse
     uses Flash {
+  claim never uses Flash.erase except [Device.erase]
+
   // A copy takes over from the old one only once it has been written in full.
   claim before Pool.add_current(_, placed) {
     last Medium.write_copy(block: placed.block, owner: placed.owner) returned _
@@ -172,6 +196,8 @@ pub fn Device.discard(edit self, volume: Volume, index: Int) fails Error | NoRes
 // replacement was interrupted may still have both copies, and if the new one is damaged, the next
 // attach goes back to the old. It costs nothing if there are no leftovers.
 pub fn Device.recover(edit self) fails Error | NoResponse uses Flash {
+  claim never uses Flash.erase except [Device.erase]
+
   if @is_changing { fail Error.interrupted }
   @is_changing = true
   @erase_stale()
@@ -268,6 +294,14 @@ fn Device.make_blank(edit self, block: Size) {
 }
 
 fn Device.erase(edit self, block: Size) {
+  // An erase writes down one more than the block had, both on the chip and in memory.
+  claim before Medium.erase(_, target, count) {
+    target == block and (old @pool.erase_counts).get(block) is some(had) and count == had + 1
+  }
+
+  claim Medium.erase.calls.size == 1
+  claim @pool.erase_counts[block] == (old @pool.erase_counts)[block] + 1
+
   count = @pool.count_erase(block)
   @medium.erase(block, count)
 }

@@ -15,6 +15,16 @@ pub fn Medium.new(layout: Layout) -> Medium {
 
 // Returns none if the block is bad, or has no sound wear header.
 pub fn read_wear(block: Size) -> Wear? {
+  claim if succeeds {
+    (result is none and Flash.is_bad(block) returned true)
+      or any Flash.read(source, offset, bytes) returned _ {
+        source == block
+          and offset == 0
+          and bytes.size == header_size
+          and result == headers.decode_wear(bytes)
+      }
+  }
+
   if Flash.is_bad(block) { return none }
   var header = [u8(0); header_size]
   Flash.read(block, 0, edit header)

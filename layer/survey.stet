@@ -13,10 +13,29 @@ pub fn chip_layout() -> Layout {
 
 // Returns each block's wear header, if it has a sound one.
 pub fn read_wear_headers(layout: Layout) -> List<Wear?> {
+  claim if succeeds {
+    result.size == layout.geometry.block_count and every block, header in result {
+      any medium.read_wear(source) returned found { source == block and found == header }
+    }
+  }
+
   List.filled_by(layout.geometry.block_count, block => medium.read_wear(block))
 }
 
+// Whether a block that has been erased `count` times agrees with the chip's wear headers. A count
+// that survives has to be kept, and a lost one has to be above zero and above all that survive.
+pub spec fn is_fair_count(wear_headers: [Wear?], block: Int, count: Int) -> Bool {
+  header = wear_headers.get(block) else return false
+  if header is some(kept) and kept.erase_count <= max_count { return count == kept.erase_count }
+  count > 0 and every other in wear_headers {
+    if other is some(kept) and kept.erase_count <= max_count { count > kept.erase_count }
+  }
+}
+
 pub fn erase_counts(wear_headers: [Wear?]) -> List<Int> {
+  claim result.size == wear_headers.size
+  claim every block, count in result { is_fair_count(wear_headers, block, count) }
+
   wear.fill_in_lost(wear_headers.map(header => stored_count(try header)))
 }
 

@@ -71,9 +71,7 @@ pub fn attach(volumes: [Volume], wear_threshold: Size) -> Device fails Error | N
   // A block whose wear count was lost is never treated as new.
   claim if succeeds {
     any survey.read_wear_headers(_) returned found {
-      result.erase_counts().size == found.size and every block, count in result.erase_counts() {
-        survey.is_fair_count(found, block, count)
-      }
+      survey.are_fair_counts(found, result.erase_counts())
     }
   }
 
@@ -250,6 +248,7 @@ fn Device.level_wear(edit self) {
 
 // A move is a replacement with the same data, so it's just as safe from a power cut.
 fn Device.move_copy(edit self, move: Move) {
+  proved require @pool.is_current(move.from) and @pool.is_free(move.to)
   proved require @pool.erase_counts[move.to] - @pool.erase_counts[move.from.block] > @wear_threshold
   claim before Medium.write_copy(_, block, copied, _) {
     block == move.to and copied.address == move.from.owner.address
@@ -284,16 +283,24 @@ fn Device.erase_stale(edit self) {
 }
 
 fn Device.retire(edit self, block: Size) {
+  proved require @pool.is_taken(block)
+
   Flash.mark_bad(block)
   @pool.count_bad()
 }
 
 // Makes sure that a block that was taken as free really is.
 fn Device.make_blank(edit self, block: Size) {
+  proved require @pool.is_taken(block)
+  claim @pool.roles == old @pool.roles
+
   if @pool.take_unchecked(block) and not @medium.is_blank(block, edit @buffer) { @erase(block) }
 }
 
 fn Device.erase(edit self, block: Size) {
+  proved require @pool.is_taken(block)
+  claim @pool.roles == old @pool.roles
+
   // An erase writes down one more than the block had, both on the chip and in memory.
   claim before Medium.erase(_, target, count) {
     target == block and (old @pool.erase_counts).get(block) is some(had) and count == had + 1

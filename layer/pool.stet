@@ -1,7 +1,7 @@
 // Keeps track, in memory, of what each physical block is used for. A block goes round from free, to
 // holding the current copy of a logical block, to stale, and is free again once it has been erased.
 
-import sorted { SortedMap, SortedSet }
+import sorted { SortedMap }
 import splitmix
 import ./headers { Address, Owner }
 import ./wear
@@ -18,6 +18,10 @@ pub data Placed { block: Size, owner: Owner }
 // A copy of undisturbed data, and the free block that it should go to.
 pub data Move { from: Placed, to: Size }
 
+// A block that's `taken` is in none of the pool's lists. Its taker may write it, and then adds it
+// again unless it has gone bad.
+pub type Role = taken | free | stale | holding(Address)
+
 pub type Pool {
   pub readonly erase_counts: List<Int>,
   pub readonly current: Map<Address, Placed> = Map(),
@@ -28,22 +32,66 @@ pub type Pool {
   // The free blocks that were found at attach. An interrupted erase can leave data behind headers
   // that look clean, so each is read through before its first use.
   unchecked: Set<Size> = Set(),
-  // In order of wear, as (erase count, block).
-  free: SortedSet<(Int, Size)> = SortedSet.new(),
+  // In order of wear, as (erase count, block). It isn't a SortedSet, since that has no claims.
+  free: SortedMap<(Int, Size), ()> = SortedMap.new(),
   // In the order in which they're to be erased.
   stale: Deque<Size> = Deque(),
   // The copies that were written lately, oldest first. Some may have been replaced since.
   recent: Deque<Placed> = Deque(),
   // The current copies that are older than those, by (erase count, block).
   undisturbed: SortedMap<(Int, Size), Placed> = SortedMap.new(),
+  pub readonly roles: ProofOnly<List<Role>>,
+}
+  // No block has two roles, so one that holds a current copy is never given out.
+  claim @roles.size == @erase_counts.size and @free.is_valid() and @undisturbed.is_valid()
+  claim every address, placed in @current {
+    @roles.get(placed.block) == Role.holding(address)
+      and placed.owner.address == address
+      and placed.owner.sequence < @next_sequence
+      and placed.owner.data_size > 0
+  }
+  claim every entry in @free.entries() {
+    @roles.get(entry.key.1) == Role.free and @erase_counts.get(entry.key.1) == entry.key.0
+  }
+  claim every block in @stale.items() { @roles.get(block) == Role.stale }
+  claim every later in 0..@stale.items().size {
+    every earlier in 0..later { @stale.items()[earlier] != @stale.items()[later] }
+  }
+  // A copy that has been replaced is never moved, which would bring its old data back.
+  claim every entry in @undisturbed.entries() {
+    @current.get(entry.value.owner.address) == entry.value
+      and entry.key.1 == entry.value.block
+      and @erase_counts.get(entry.key.1) == entry.key.0
+  }
+
+pub spec fn Pool.is_taken(self, block: Size) -> Bool { @roles.get(block) == Role.taken }
+pub spec fn Pool.is_free(self, block: Size) -> Bool { @roles.get(block) == Role.free }
+
+pub spec fn Pool.is_current(self, placed: Placed) -> Bool {
+  @current.get(placed.owner.address) == placed
 }
 
 // Returns a pool to which no block has been added yet.
-pub fn Pool.new(take erase_counts: List<Int>) -> Pool { Pool { erase_counts } }
+pub fn Pool.new(take erase_counts: List<Int>) -> Pool {
+  claim result.erase_counts == old erase_counts
+  claim every block in 0..result.erase_counts.size { result.is_taken(block) }
 
-pub fn Pool.add_free(edit self, block: Size) { _ = @free.add(@by_wear(block)) }
+  spec roles = erase_counts.map(_ => Role.taken)
+  Pool { erase_counts, roles: proof_only(roles) }
+}
+
+pub fn Pool.add_free(edit self, block: Size) {
+  proved require @is_taken(block)
+  claim @roles == (old @roles).with_item_at(block, :free)
+
+  _ = @free.put(@by_wear(block), ())
+  @roles = proof_only(@roles.with_item_at(block, :free))
+}
 
 pub fn Pool.add_seemingly_free(edit self, block: Size) {
+  proved require @is_taken(block)
+  claim @roles == (old @roles).with_item_at(block, :free)
+
   @add_free(block)
   _ = @unchecked.add(block)
 }
@@ -51,7 +99,13 @@ pub fn Pool.add_seemingly_free(edit self, block: Size) {
 // Whether a block that has been taken has to be checked for leftovers. It's true only once.
 pub fn Pool.take_unchecked(edit self, block: Size) -> Bool { @unchecked.swap_remove(block) }
 
-pub fn Pool.add_stale(edit self, block: Size) { @stale.push_back(block) }
+pub fn Pool.add_stale(edit self, block: Size) {
+  proved require @is_taken(block)
+  claim @roles == (old @roles).with_item_at(block, :stale)
+
+  @stale.push_back(block)
+  @roles = proof_only(@roles.with_item_at(block, :stale))
+}
 
 pub fn Pool.has_stale(self) -> Bool { not @stale.is_empty() }
 
@@ -68,22 +122,31 @@ fn Pool.is_wary(self) -> Bool { @next_sequence < @wary_until }
 // until that one has been erased, so it's next in line.
 pub fn Pool.add_current(edit self, placed: Placed) {
   require placed.owner.sequence >= @next_sequence
-
-  address = placed.owner.address
-  if @current.swap_remove(address) is some(replaced) {
-    _ = @undisturbed.remove(@by_wear(replaced.block))
-    @stale.push_back(replaced.block)
+  proved require @is_taken(placed.block)
+  claim every block: Size {
+    if block != placed.block and (old self).is_taken(block) { @is_taken(block) }
   }
 
+  address = placed.owner.address
+  @next_sequence = placed.owner.sequence + 1
+  @make_stale(address)
   if placed.owner.data_size == 0 {
-    @stale.push_back(placed.block)
+    @add_stale(placed.block)
   } else {
     @current[address] = placed
     @recent.push_back(placed)
+    @roles = proof_only(@roles.with_item_at(placed.block, :holding(address)))
   }
 
-  @next_sequence = placed.owner.sequence + 1
   @settle()
+}
+
+// Makes a logical block's current copy stale, if it has one.
+fn Pool.make_stale(edit self, address: Address) {
+  block = (@current.swap_remove(address) else return).block
+  _ = @undisturbed.remove((@erase_counts[block], block))
+  @stale.push_back(block)
+  @roles = proof_only(@roles.with_item_at(block, :stale))
 }
 
 // Notes the copies that have now lasted long enough to count as undisturbed.
@@ -107,7 +170,9 @@ pub fn Pool.next_move(self, threshold: Size) -> Move? {
     @erase_counts[move.to] - @erase_counts[move.from.block] > threshold
   }
 
-  (_, most_worn) = try @free.last()
+  claim if result is some(move) { @is_current(move.from) and @is_free(move.to) }
+
+  (_, most_worn) = (try @free.last()).key
   working = if @is_wary() { most_worn } else { try @most_worn_working(threshold) }
   from = try @pick_undisturbed(below: @erase_counts[working] - threshold)
   is_further_ahead = @erase_counts[most_worn] > @erase_counts[working]
@@ -121,9 +186,11 @@ pub fn Pool.next_move(self, threshold: Size) -> Move? {
 // Returns the most worn free block, leaving out those that are far ahead of the other free ones.
 // They're resting already, and data that turned out to be short-lived would wear them further.
 fn Pool.most_worn_working(self, threshold: Size) -> Size? {
-  (least, _) = try @free.first()
+  claim if result is some(block) { @is_free(block) }
+
+  (least, _) = (try @free.first()).key
   var working = @free.iter().less_than((least + threshold + 2, 0)).descending()
-  (try working.next()).1
+  (try working.next()).key.1
 }
 
 // Picks an undisturbed copy whose block's count is below a limit: the less worn of two that are
@@ -150,8 +217,14 @@ fn Pool.draw_undisturbed(self, below: Int, edit seed: u64) -> Placed? {
   none
 }
 
-// Takes a free block that a move is to go to.
-pub fn Pool.take_block(edit self, block: Size) { _ = @free.remove(@by_wear(block)) }
+// Takes a particular free block.
+pub fn Pool.take_block(edit self, block: Size) {
+  proved require @is_free(block)
+  claim @roles == (old @roles).with_item_at(block, :taken)
+
+  _ = @free.remove(@by_wear(block))
+  @roles = proof_only(@roles.with_item_at(block, :taken))
+}
 
 // Stops proposing to move the copy that's in a block.
 pub fn Pool.pin(edit self, block: Size) { _ = @undisturbed.remove(@by_wear(block)) }
@@ -162,9 +235,10 @@ pub fn Pool.count_bad(edit self) { @bad_count += 1 }
 // Takes a free block for a new copy. A first copy gives no block back, so it can't have the last
 // one, or nothing could be replaced again.
 pub fn Pool.take_free(edit self, is_first: Bool) -> Size? {
-  if is_first and @free.size() == 1 { return none }
-  if not @is_wary() { return (try @free.pop_first()).1 }
-  block = try @draw_free()
+  claim if result is some(block) { @is_taken(block) }
+
+  if is_first and @free.size == 1 { return none }
+  block = if @is_wary() { try @draw_free() } else { (try @free.first()).key.1 }
   @take_block(block)
   block
 }
@@ -172,16 +246,26 @@ pub fn Pool.take_free(edit self, is_first: Bool) -> Size? {
 // Draws one of the least worn free blocks, so that none stays in step with the cuts. The most worn
 // is left out, unless that would leave no choice.
 fn Pool.draw_free(self) -> Size? {
+  claim if result is some(block) { @is_free(block) }
+
   if @free.is_empty() { return none }
-  choices = min(@free.size(), (@free.size() - 1).clamp(2, max_choices))
+  choices = min(@free.size, (@free.size - 1).clamp(2, max_choices))
   var seed = ~@next_sequence
-  (try @free.iter().get(Int(splitmix.next(edit seed) % u64(choices)))).1
+  (try @free.iter().get(Int(splitmix.next(edit seed) % u64(choices)))).key.1
 }
 
-pub fn Pool.take_stale(edit self) -> Size? { @stale.pop_front() }
+pub fn Pool.take_stale(edit self) -> Size? {
+  claim if result is some(block) { @is_taken(block) }
+
+  block = try @stale.pop_front()
+  @roles = proof_only(@roles.with_item_at(block, :taken))
+  block
+}
 
 // Counts an erase of a block that has been taken, and returns its new count.
 pub fn Pool.count_erase(edit self, block: Size) -> Int {
+  proved require @is_taken(block)
+
   @erase_counts[block] += 1
   @erase_counts[block]
 }

@@ -32,9 +32,13 @@ pub spec fn is_fair_count(wear_headers: [Wear?], block: Int, count: Int) -> Bool
   }
 }
 
+pub spec fn are_fair_counts(wear_headers: [Wear?], counts: [Int]) -> Bool {
+  counts.size == wear_headers.size
+    and every block, count in counts { is_fair_count(wear_headers, block, count) }
+}
+
 pub fn erase_counts(wear_headers: [Wear?]) -> List<Int> {
-  claim result.size == wear_headers.size
-  claim every block, count in result { is_fair_count(wear_headers, block, count) }
+  claim are_fair_counts(wear_headers, result)
 
   wear.fill_in_lost(wear_headers.map(header => stored_count(try header)))
 }
@@ -45,9 +49,46 @@ fn stored_count(header: Wear) -> StoredCount? {
 
 // Finds the use of every block.
 pub fn scan(chip: Medium) -> Pool {
+  claim Medium.read_data.calls.size <= 1
+  claim if succeeds {
+    any read_wear_headers(_) returned found { are_fair_counts(found, result.erase_counts) }
+  }
+
   wear_headers = read_wear_headers(chip.layout)
-  var pool = Pool.new(erase_counts(wear_headers)), copies = List<Placed>()
+  var pool = Pool.new(erase_counts(wear_headers))
+  var copies = find_copies(chip, wear_headers, edit pool)
+
+  // Callers answer this by formatting, so any header at all rules it out. So does a chip that's
+  // down to one good block, where a single interrupted erase can take the last header.
+  has_no_headers = copies.is_empty() and wear_headers.all(header => header is none)
+  if has_no_headers and wear_headers.size - pool.bad_count > 1 { fail Error.not_formatted }
+
+  copies.sort_by(placed => placed.owner.sequence)
+  check_copies(copies, chip.layout)
+  drop_torn_copy(chip, edit copies, edit pool)
+  add_copies(copies, edit pool)
+  if pool.has_stale() { pool.note_power_cut() }
+  pool
+}
+
+// Whether each copy has a block of its own, which hasn't been added to the pool.
+spec fn are_unlisted(copies: [Placed], pool: Pool) -> Bool {
+  every at, placed in copies {
+    pool.is_taken(placed.block)
+      and every other in 0..copies.size { other == at or copies[other].block != placed.block }
+  }
+}
+
+// Returns the copies that are on the chip, and adds every other block to the pool.
+fn find_copies(chip: Medium, wear_headers: [Wear?], edit pool: Pool) -> List<Placed> {
+  proved require every block in 0..wear_headers.size { pool.is_taken(block) }
+  claim if succeeds { are_unlisted(result, pool) }
+
+  var copies = List<Placed>()
   for block, header in wear_headers {
+    invariant every later in block..wear_headers.size { pool.is_taken(later) }
+    invariant are_unlisted(copies, pool) and every placed in copies { placed.block < block }
+
     if header is none and Flash.is_bad(block) {
       pool.count_bad()
       continue
@@ -64,21 +105,29 @@ pub fn scan(chip: Medium) -> Pool {
     }
   }
 
-  // Callers answer this by formatting, so any header at all rules it out. So does a chip that's
-  // down to one good block, where a single interrupted erase can take the last header.
-  has_no_headers = copies.is_empty() and wear_headers.all(header => header is none)
-  if has_no_headers and wear_headers.size - pool.bad_count > 1 { fail Error.not_formatted }
+  copies
+}
 
-  copies.sort_by(placed => placed.owner.sequence)
-  check_copies(copies, chip.layout)
+fn drop_torn_copy(chip: Medium, edit copies: List<Placed>, edit pool: Pool) {
+  proved require are_unlisted(copies, pool)
+  claim are_unlisted(copies, pool)
+  claim Medium.read_data.calls.size <= 1
+
   if copies.last() is some(newest) and is_doubtful(copies) and not is_whole(chip, newest) {
     pool.add_stale(newest.block)
     _ = copies.pop()
   }
+}
 
-  for placed in copies { pool.add_current(placed) }
-  if pool.has_stale() { pool.note_power_cut() }
-  pool
+// Adds copies in the order in which they were written, so that each replaces the one before.
+fn add_copies(copies: [Placed], edit pool: Pool) {
+  proved require are_unlisted(copies, pool)
+
+  for at, placed in copies {
+    invariant every later in at..copies.size { pool.is_taken(copies[later].block) }
+
+    pool.add_current(placed)
+  }
 }
 
 // Whether the newest copy may have been cut short. No other can have been, since every stale block

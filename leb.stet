@@ -29,8 +29,39 @@ pub unique type Device {
   // Stays set if a change fails partway. Only attaching again can tell what reached the chip.
   is_changing: Bool = false,
 }
+  // Wherever the power fails, each logical block has a whole copy: the block that holds one isn't
+  // touched until a newer copy has been written in full.
+  claim every method {
+    before Flash.erase(block) { is_expendable(block, old @pool) }
+  }
+  claim every method {
+    before Flash.program(block, _, _) { is_expendable(block, old @pool) }
+  }
+  claim every method {
+    before Flash.mark_bad(block) { is_expendable(block, old @pool) }
+  }
   // A wear count never goes down.
   claim every method { is_no_less_worn(@pool.erase_counts, old @pool.erase_counts) }
+
+// Whether a newer copy of the same logical block has been written in full during this call.
+spec fn is_superseded(owner: Owner) -> Bool {
+  any Medium.write_copy(_, _, newer, _) returned _ {
+    newer.address == owner.address and newer.sequence > owner.sequence
+  }
+}
+
+// Whether a block has no data that's still needed, among the copies that were current when this
+// call began, and those that it has written since.
+spec fn is_expendable(block: Size, at_start: Pool) -> Bool {
+  was_spare = every _, placed in at_start.current {
+    placed.block != block or is_superseded(placed.owner)
+  }
+
+  was_spare
+    and every Medium.write_copy(_, target, owner, _) returned _ {
+      target != block or owner.data_size == 0 or is_superseded(owner)
+    }
+}
 
 spec fn is_no_less_worn(counts: [Int], earlier: [Int]) -> Bool {
   counts.size == earlier.size and every block, count in earlier { counts[block] >= count }

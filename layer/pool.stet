@@ -123,6 +123,17 @@ fn Pool.is_wary(self) -> Bool { @next_sequence < @wary_until }
 pub fn Pool.add_current(edit self, placed: Placed) {
   require placed.owner.sequence >= @next_sequence
   proved require @is_taken(placed.block)
+  claim @next_sequence == placed.owner.sequence + 1
+  claim if placed.owner.data_size > 0 {
+    @is_current(placed)
+  } else {
+    not @current.has(placed.owner.address)
+  }
+
+  claim every other: Address {
+    other == placed.owner.address or @current.get(other) == (old @current).get(other)
+  }
+
   claim every block: Size {
     if block != placed.block and (old self).is_taken(block) { @is_taken(block) }
   }

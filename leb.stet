@@ -40,6 +40,10 @@ pub unique type Device {
   claim every method {
     before Flash.mark_bad(block) { is_expendable(block, old @pool) }
   }
+  // A copy's header matches its data, so a move can't pass off damaged data as sound.
+  claim every method {
+    before Medium.write_copy(_, _, owner, bytes) { owner.describes(bytes) }
+  }
   // A wear count never goes down.
   claim every method { is_no_less_worn(@pool.erase_counts, old @pool.erase_counts) }
 
@@ -61,6 +65,11 @@ spec fn is_expendable(block: Size, at_start: Pool) -> Bool {
     and every Medium.write_copy(_, target, owner, _) returned _ {
       target != block or owner.data_size == 0 or is_superseded(owner)
     }
+}
+
+// Whether this call has put what a block held beyond the reach of any later attach.
+spec fn is_gone(block: Size) -> Bool {
+  Flash.erase(block) returned _ or Flash.mark_bad(block) returned _
 }
 
 spec fn is_no_less_worn(counts: [Int], earlier: [Int]) -> Bool {
@@ -158,6 +167,8 @@ pub fn Device.read_into(self, volume: Volume, index: Int, edit data: List<u8>)
     data.size == placed.owner.data_size and headers.checksum(data) == placed.owner.data_checksum
   }
 
+  claim if succeeds and not @pool.current.has(@address(volume, index)) { data.is_empty() }
+
   data.clear()
   address = @address(volume, index)
   placed = @pool.current.get(address) else return
@@ -183,6 +194,16 @@ pub fn Device.replace(edit self, volume: Volume, index: Int, data: [u8]) fails E
   // A copy takes over from the old one only once it has been written in full.
   claim before Pool.add_current(_, placed) {
     last Medium.write_copy(block: placed.block, owner: placed.owner) returned _
+  }
+
+  // The block gets the new data, or keeps the old if the call is refused. No other block changes.
+  claim every each: Address {
+    is_unchanged = @pool.fingerprint(each) == (old @pool).fingerprint(each)
+    if each.volume != volume.id or each.index != index or fails Error(_) {
+      is_unchanged
+    } else {
+      @pool.holds(each, data) or (fails and is_unchanged)
+    }
   }
 
   // Once a change has been interrupted, nothing more is written.
@@ -253,6 +274,25 @@ fn Device.is_declared(self, address: Address) -> Bool {
 // Writes a new copy, and only then erases the old one. Returns false if there's no good block for
 // it.
 fn Device.store(edit self, owner: Owner, data: [u8]) -> Bool {
+  proved require not @pool.has_stale() and owner.sequence == @pool.next_sequence
+  proved require owner.is_first == not @pool.current.has(owner.address) and owner.describes(data)
+  claim if succeeds { not @pool.has_stale() }
+  claim every other: Address {
+    other == owner.address or @pool.current.get(other) == (old @pool).current.get(other)
+  }
+
+  claim every Medium.write_copy(_, block, written, _) returned _ {
+    written == owner and (data.is_empty() or @pool.is_current(Placed { block, owner }))
+  }
+
+  claim if succeeds and result { Medium.write_copy(owner: owner) returned _ }
+
+  claim {
+    is_unchanged = @pool.fingerprint(owner.address) == (old @pool).fingerprint(owner.address)
+    is_new = @pool.holds(owner.address, data)
+    if fails { is_unchanged or is_new } else if result { is_new } else { is_unchanged }
+  }
+
   while @pool.take_free(owner.is_first) is some(block) {
     {
       @make_blank(block)
@@ -271,6 +311,11 @@ fn Device.store(edit self, owner: Owner, data: [u8]) -> Bool {
 }
 
 fn Device.level_wear(edit self) {
+  proved require not @pool.has_stale()
+  claim every address: Address {
+    @pool.fingerprint(address) == (old @pool).fingerprint(address)
+  }
+
   move = @pool.next_move(@wear_threshold) else return
 
   // The next most worn block may be within the threshold, so it's left to the next change to look.
@@ -281,8 +326,14 @@ fn Device.level_wear(edit self) {
 fn Device.move_copy(edit self, move: Move) {
   proved require @pool.is_current(move.from) and @pool.is_free(move.to)
   proved require @pool.erase_counts[move.to] - @pool.erase_counts[move.from.block] > @wear_threshold
+  proved require not @pool.has_stale()
+  claim if fails WornOut { @pool.is_taken(move.to) }
+  claim every address: Address {
+    @pool.fingerprint(address) == (old @pool).fingerprint(address)
+  }
+
   claim before Medium.write_copy(_, block, copied, _) {
-    block == move.to and copied.address == move.from.owner.address
+    block == move.to and copied.address == move.from.owner.address and not copied.is_first
   }
 
   @pool.take_block(move.to)
@@ -303,7 +354,16 @@ fn Device.move_copy(edit self, move: Move) {
 }
 
 fn Device.erase_stale(edit self) {
+  claim before Pool.add_free(_, block) { Medium.erase(block: block) returned _ }
+  claim if succeeds {
+    not @pool.has_stale() and every block in (old @pool).stale_blocks() { is_gone(block) }
+  }
+
   while @pool.take_stale() is some(block) {
+    invariant every stale in (old @pool).stale_blocks() {
+      is_gone(stale) or @pool.stale_blocks().has(stale)
+    }
+
     @erase(block) catch WornOut(_) {
       @retire(block)
       continue

@@ -64,6 +64,10 @@ pub data Owner {
 
 pub fn checksum(bytes: [u8]) -> u32 { crc.crc32c(0, bytes) }
 
+pub spec fn Owner.describes(self, data: [u8]) -> Bool {
+  data.size == @data_size and checksum(data) == @data_checksum
+}
+
 pub fn encode_wear(wear: Wear) -> Header {
   claim decode_wear(result) == wear
 

@@ -71,6 +71,20 @@ pub spec fn Pool.is_current(self, placed: Placed) -> Bool {
   @current.get(placed.owner.address) == placed
 }
 
+pub spec fn Pool.stale_blocks(self) -> [Size] { @stale.items() }
+
+// The size and checksum of a logical block's data, or none if it's empty.
+pub spec fn Pool.fingerprint(self, address: Address) -> (u32, u32)? {
+  placed = @current.get(address) else return none
+  (placed.owner.data_size, placed.owner.data_checksum)
+}
+
+// Whether a logical block is on record as having this data, as far as its checksum can tell.
+pub spec fn Pool.holds(self, address: Address, data: [u8]) -> Bool {
+  (size, sum) = @fingerprint(address) else return data.size == 0
+  size == data.size and sum == headers.checksum(data)
+}
+
 // Returns a pool to which no block has been added yet.
 pub fn Pool.new(take erase_counts: List<Int>) -> Pool {
   claim result.erase_counts == old erase_counts
@@ -228,9 +242,11 @@ fn Pool.draw_undisturbed(self, below: Int, edit seed: u64) -> Placed? {
   none
 }
 
-// Takes a particular free block.
+// Takes a particular free block. Attaching checks only the newest copy, so a torn one has to be
+// erased before another is begun.
 pub fn Pool.take_block(edit self, block: Size) {
   proved require @is_free(block)
+  proved require not @has_stale()
   claim @roles == (old @roles).with_item_at(block, :taken)
 
   _ = @free.remove(@by_wear(block))
@@ -246,6 +262,7 @@ pub fn Pool.count_bad(edit self) { @bad_count += 1 }
 // Takes a free block for a new copy. A first copy gives no block back, so it can't have the last
 // one, or nothing could be replaced again.
 pub fn Pool.take_free(edit self, is_first: Bool) -> Size? {
+  proved require not @has_stale()
   claim if result is some(block) { @is_taken(block) }
 
   if is_first and @free.size == 1 { return none }
@@ -266,6 +283,12 @@ fn Pool.draw_free(self) -> Size? {
 }
 
 pub fn Pool.take_stale(edit self) -> Size? {
+  claim if result is some(block) {
+    (old self).stale_blocks() == [block] + @stale_blocks()
+  } else {
+    not (old self).has_stale() and not @has_stale()
+  }
+
   claim if result is some(block) { @is_taken(block) }
 
   block = try @stale.pop_front()

@@ -108,6 +108,10 @@ pub fn attach(volumes: [Volume], wear_threshold: Size) -> Device fails Error | N
   claim Medium.read_data.calls.size <= 1
   claim if succeeds { result.wear_threshold == wear_threshold }
 
+  claim if succeeds {
+    last survey.find_copies returned found and survey.has_newest_whole_copies(result.pool, found)
+  }
+
   // A block whose wear count was lost is never treated as new.
   claim if succeeds {
     any survey.read_wear_headers(_) returned found {

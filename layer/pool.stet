@@ -71,6 +71,12 @@ pub spec fn Pool.is_current(self, placed: Placed) -> Bool {
   @current.get(placed.owner.address) == placed
 }
 
+// Whether a copy is the one that its logical block reads as. An empty one isn't kept on record.
+pub spec fn Pool.has_adopted(self, placed: Placed) -> Bool {
+  if placed.owner.data_size == 0 { return not @current.has(placed.owner.address) }
+  @is_current(placed)
+}
+
 pub spec fn Pool.stale_blocks(self) -> [Size] { @stale.items() }
 
 // The size and checksum of a logical block's data, or none if it's empty.
@@ -87,6 +93,7 @@ pub spec fn Pool.holds(self, address: Address, data: [u8]) -> Bool {
 
 // Returns a pool to which no block has been added yet.
 pub fn Pool.new(take erase_counts: List<Int>) -> Pool {
+  claim result.current.is_empty()
   claim result.erase_counts == old erase_counts
   claim every block in 0..result.erase_counts.size { result.is_taken(block) }
 
@@ -115,6 +122,7 @@ pub fn Pool.take_unchecked(edit self, block: Size) -> Bool { @unchecked.swap_rem
 
 pub fn Pool.add_stale(edit self, block: Size) {
   proved require @is_taken(block)
+  claim @stale_blocks() == (old self).stale_blocks() + [block]
   claim @roles == (old @roles).with_item_at(block, :stale)
 
   @stale.push_back(block)
@@ -138,10 +146,13 @@ pub fn Pool.add_current(edit self, placed: Placed) {
   require placed.owner.sequence >= @next_sequence
   proved require @is_taken(placed.block)
   claim @next_sequence == placed.owner.sequence + 1
-  claim if placed.owner.data_size > 0 {
-    @is_current(placed)
-  } else {
-    not @current.has(placed.owner.address)
+  claim @has_adopted(placed)
+  claim {
+    replaced = (old @current).get(placed.owner.address)
+    @stale_blocks()
+      == (old self).stale_blocks()
+        + (if replaced is some(earlier) { [earlier.block] } else { [] })
+        + (if placed.owner.data_size == 0 { [placed.block] } else { [] })
   }
 
   claim every other: Address {

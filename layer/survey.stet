@@ -1,5 +1,7 @@
 // Works out what's on a chip from its headers. Nothing here writes to it.
 
+part survey_terms
+
 import ../flash { Flash }
 import ./errors { Error }
 import ./headers { Layout, Wear, max_count }
@@ -47,11 +49,35 @@ fn stored_count(header: Wear) -> StoredCount? {
   if header.erase_count <= max_count { Int(header.erase_count) } else { none }
 }
 
+// Whether each logical block reads as its newest copy that isn't torn, or as empty if it has none.
+pub spec fn has_newest_whole_copies(pool: Pool, copies: [Placed]) -> Bool {
+  are_real = every _, kept in pool.current { copies.has(kept) and not is_torn(kept) }
+  are_real and every placed in copies {
+    if is_newest_whole(placed, copies) { pool.has_adopted(placed) }
+  }
+}
+
 // Finds the use of every block.
 pub fn scan(chip: Medium) -> Pool {
   claim Medium.read_data.calls.size <= 1
   claim if succeeds {
     any read_wear_headers(_) returned found { are_fair_counts(found, result.erase_counts) }
+  }
+
+  claim if succeeds {
+    last find_copies returned found and has_newest_whole_copies(result, found)
+  }
+
+  // It checks the data of just those copies that may be unfinished.
+  claim if succeeds {
+    last find_copies returned found
+      and every placed in found { is_checked(placed) == may_be_unfinished(placed, found) }
+  }
+
+  // Every copy that isn't kept is due to be erased.
+  claim if succeeds {
+    last find_copies returned found
+      and every placed in found { is_current_or_stale(placed, result) }
   }
 
   wear_headers = read_wear_headers(chip.layout)
@@ -63,25 +89,45 @@ pub fn scan(chip: Medium) -> Pool {
   has_no_headers = copies.is_empty() and wear_headers.all(header => header is none)
   if has_no_headers and wear_headers.size - pool.bad_count > 1 { fail Error.not_formatted }
 
+  spec unsorted = copies
   copies.sort_by(placed => placed.owner.sequence)
+  spec in_sequence = copies
+  prove every placed in unsorted { in_sequence.has(placed) }
+  prove every placed in in_sequence { unsorted.has(placed) }
   check_copies(copies, chip.layout)
   drop_torn_copy(chip, edit copies, edit pool)
+  prove every placed in unsorted {
+    if is_newest_whole(placed, unsorted) { copies.has(placed) and not is_replaced(placed, copies) }
+  }
+
   add_copies(copies, edit pool)
   if pool.has_stale() { pool.note_power_cut() }
-  pool
-}
-
-// Whether each copy has a block of its own, which hasn't been added to the pool.
-spec fn are_unlisted(copies: [Placed], pool: Pool) -> Bool {
-  every at, placed in copies {
-    pool.is_taken(placed.block)
-      and every other in 0..copies.size { other == at or copies[other].block != placed.block }
+  prove every placed in in_sequence { is_current_or_stale(placed, pool) }
+  prove every placed in unsorted {
+    if is_newest_whole(placed, unsorted) { pool.has_adopted(placed) }
   }
+
+  prove has_newest_whole_copies(pool, unsorted)
+  prove every placed in unsorted {
+    may_be_unfinished(placed, unsorted) == may_be_unfinished(placed, in_sequence)
+  }
+
+  pool
 }
 
 // Returns the copies that are on the chip, and adds every other block to the pool.
 fn find_copies(chip: Medium, wear_headers: [Wear?], edit pool: Pool) -> List<Placed> {
   proved require every block in 0..wear_headers.size { pool.is_taken(block) }
+  claim if succeeds {
+    every placed in result {
+      Medium.read_owner(block: placed.block) returned :owned(placed.owner)
+    }
+  }
+
+  claim if succeeds {
+    every block in 0..wear_headers.size { is_surveyed(block, result) }
+  }
+
   claim if succeeds { are_unlisted(result, pool) }
 
   var copies = List<Placed>()
@@ -110,6 +156,22 @@ fn find_copies(chip: Medium, wear_headers: [Wear?], edit pool: Pool) -> List<Pla
 
 fn drop_torn_copy(chip: Medium, edit copies: List<Placed>, edit pool: Pool) {
   proved require are_unlisted(copies, pool)
+  proved require are_in_sequence(copies)
+  claim are_in_sequence(copies)
+  claim if succeeds {
+    every placed in copies { (old copies).has(placed) and not is_torn(placed) }
+  }
+
+  claim if succeeds {
+    every placed in old copies {
+      if is_torn(placed) { pool.stale_blocks().has(placed.block) } else { copies.has(placed) }
+    }
+  }
+
+  claim if succeeds {
+    every placed in old copies { is_checked(placed) == may_be_unfinished(placed, old copies) }
+  }
+
   claim are_unlisted(copies, pool)
   claim Medium.read_data.calls.size <= 1
 
@@ -122,9 +184,14 @@ fn drop_torn_copy(chip: Medium, edit copies: List<Placed>, edit pool: Pool) {
 // Adds copies in the order in which they were written, so that each replaces the one before.
 fn add_copies(copies: [Placed], edit pool: Pool) {
   proved require are_unlisted(copies, pool)
+  proved require are_in_sequence(copies) and pool.current.is_empty()
+  claim has_added(pool, copies)
+  claim every block in (old pool).stale_blocks() { pool.stale_blocks().has(block) }
 
   for at, placed in copies {
     invariant every later in at..copies.size { pool.is_taken(copies[later].block) }
+    invariant has_added(pool, copies[..at])
+    invariant every block in (old pool).stale_blocks() { pool.stale_blocks().has(block) }
 
     pool.add_current(placed)
   }
@@ -134,8 +201,11 @@ fn add_copies(copies: [Placed], edit pool: Pool) {
 // is erased before another copy is begun. And if the copy that it replaced is gone, it was
 // finished.
 fn is_doubtful(copies: [Placed]) -> Bool {
+  proved require are_in_sequence(copies)
+  claim result == (copies.last() is some(placed) and may_be_unfinished(placed, copies))
+
   newest = (copies.last() else return false).owner
-  newest.is_first or copies.count(placed => placed.owner.address == newest.address) > 1
+  newest.is_first or copies[..copies.size - 1].any(older => older.owner.address == newest.address)
 }
 
 fn is_whole(chip: Medium, placed: Placed) -> Bool {
@@ -146,7 +216,15 @@ fn is_whole(chip: Medium, placed: Placed) -> Bool {
 // Refuses headers that have sound checksums, but that this layer would never have written. The
 // copies are in order of sequence.
 fn check_copies(copies: [Placed], layout: Layout) {
+  proved require every at in 1..copies.size {
+    copies[at - 1].owner.sequence <= copies[at].owner.sequence
+  }
+
+  claim if succeeds { are_in_sequence(copies) }
+
   for at, placed in copies {
+    invariant are_in_sequence(copies[..at])
+
     owner = placed.owner
     is_repeat = at > 0 and copies[at - 1].owner.sequence == owner.sequence
     if is_repeat or owner.sequence > max_count or owner.data_size > layout.capacity {

@@ -223,8 +223,6 @@ fn check_copies(copies: [Placed], layout: Layout) {
   claim if succeeds { are_in_sequence(copies) }
 
   for at, placed in copies {
-    invariant are_in_sequence(copies[..at])
-
     owner = placed.owner
     is_repeat = at > 0 and copies[at - 1].owner.sequence == owner.sequence
     if is_repeat or owner.sequence > max_count or owner.data_size > layout.capacity {

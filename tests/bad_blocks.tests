@@ -94,3 +94,8 @@ test "a chip whose last good block loses its header is worn out, and not unforma
   expect device.read(events, 0).is_empty()
   expect device.replace(events, 0, sample(0)) fails :out_of_good_blocks
 }
+
+test "a blank chip with just two good blocks is unformatted" {
+  for block in 0..8 { Flash.mark_bad(block) }
+  expect reattach() fails :not_formatted
+}

@@ -122,6 +122,17 @@ test "soon after a power cut, only long-lived data is moved" {
   expect device.move_count == 4 and is_filled(device, firmware)
 }
 
+test "soon after a power cut, the gap is measured from the most worn free block of all" {
+  var device = formatted()
+  fill(edit device, firmware)
+  log(edit device, 40)
+  var medium = Medium.new(survey.chip_layout())
+  medium.erase(try [4, 5].first_where(block => block != home(device, events, 0)), 500)
+  lose_a_count(edit device, threshold: 100)
+  log(edit device, 1)
+  expect device.move_count == 1
+}
+
 test "for 32 writes after a power cut, a copy may go to any free block but the most worn" {
   var device = formatted(), ranks = List<Int>()
   log(edit device, 1)
@@ -146,6 +157,12 @@ test "a damaged copy stays where it is, and doesn't hold up the others" {
   log(edit device, 100)
   expect device.read(firmware, 0) fails :damaged(_)
   expect home(device, firmware, 0) == block and Flash.erase_counts.count(count => count < 10) == 1
+
+  // It isn't tried again, and nor is any free block read through again.
+  bytes_read = Flash.bytes_read
+  move_count = device.move_count
+  log(edit device, 100)
+  expect Flash.bytes_read - bytes_read == 64 * (device.move_count - move_count)
 
   // The fault was in the reading, and has passed.
   Flash.flip_bits(block, 100, 1)

@@ -105,6 +105,25 @@ test "a block that only looks erased is erased again before it's used" {
   expect device.read(events, 0) == sample(0)
 }
 
+test "so is one whose only leftovers are in the padding of its owner header" {
+  var chip = Chip.new(Geometry { block_count: 8, block_size: 512, page_size: 128 })
+  with Flash = edit chip { leb.format() }
+  chip.flip_bits(0, 255, 1)
+  with Flash = edit chip {
+    var device = reattach()
+    device.replace(events, 0, sample(0))
+  }
+
+  expect chip.erase_counts[0] == 2
+}
+
+test "recovering erases a block whose owner header was torn" {
+  var device = formatted()
+  _ = replace_with_cut(edit device, sample(0), 0, :only(0, 8))
+  device.recover()
+  expect Flash.erase_counts == [2, 1, 1, 1, 1, 1, 1, 1]
+}
+
 // Returns how many bytes an attach reads, beyond the 96 of each block's headers.
 fn data_read_by_attach() -> Int {
   before = Flash.bytes_read

@@ -3,7 +3,7 @@
 ## Open questions about the spec
 - **Should a block take appends?** The spec only speaks of replacing whole blocks, so that's the only write. An event log pays one erase each time that it saves, and should save its events in batches.
 - **Who remembers the volumes?** Attaching may read only headers, so there's no table of volumes on the chip. The program declares its volumes each time that it attaches.
-- **What should a lost wear count become?** It's one more than the highest that survives. The mean could hand a tired block the most work. The cost is that frequent cuts during erases push the recorded counts far above the real ones. Placing copies at random after a cut makes up for that, if `spare_blocks()` is at least 1: with one save in seven cut, the most worn block has under 1.5 times the erases that it has with none. With no spare block there's no choice of where to write, and cuts that keep in step with the log can still cost it 10 to 20 times.
+- **What should a lost wear count become?** It's one more than the highest that survives. The mean could hand a tired block the most work. The cost is that frequent cuts during erases push the recorded counts far above the real ones. Placing copies at random after a cut makes up for that, if `spare_blocks()` is at least 1. In trials of 200,000 saves with one in seven cut, the most worn block had under 1.5 times the erases that it had with none. With no spare block there's no choice of where to write, and cuts that keep in step with the log can still cost it 3 to 20 times. A cut is only remembered until the next clean attach, so a program that attaches for every save gets little of this help. To cure both, the chip would have to keep a second copy of each count.
 - **How even must the wear be?** The spec says when data may move, and gives no bound on the gap. Under most loads it stays within a few erases of the threshold. It can keep growing if the chip has one or two free blocks and next to no long-lived data, since no move can then rest a worn block for long. In trials of the policy, the worst such load opened a gap of about one and a half times the mean wear. Leaving more blocks spare helps.
 - **Should damage to the newest copy always be reported?** If the newest copy on the chip is also its logical block's first, damage to it looks just like an interrupted write, so attaching finds that block empty. Any later write ends the doubt, unless it's discarded again.
 - **Should attaching finish an interrupted replacement?** It writes nothing (rule 6), so both copies stay until `recover` or the next change. If the new one is damaged meanwhile, it can be byte for byte what a torn write leaves, so the next attach gives the old bytes with no failure. If it then reads well again, the attach after that gives the new. Calling `recover` straight after attaching ends the doubt. Attaching could do that itself, if the owner would give up "changes nothing".
@@ -12,7 +12,7 @@
 1. Whenever the power fails, a block that was being replaced is the whole old one or the whole new one. It stays that way, unless the new copy is damaged or misread before the chip has been recovered.
 2. A block reads back as what I last put in it, whatever happens to other blocks and volumes. If its data has been damaged, I'm never given the wrong bytes, and I'm told. The exceptions are damage that looks like an interrupted write: the two cases above, and the loss of both owner headers.
 3. Undisturbed data moves only when the gap in wear exceeds my threshold.
-4. A log that never stops doesn't wear out a few blocks while firmware sits on fresh ones.
+4. A log that never stops doesn't wear out a few blocks while firmware sits on fresh ones. The questions above give the loads for which that isn't met yet.
 5. A block whose wear count was lost is never treated as new.
 6. Attaching reads only headers and doubtful copies, and changes nothing.
 

@@ -56,17 +56,33 @@ After each replacement, at most one block of undisturbed data is moved:
 A block whose wear count was lost is taken to be more worn than every block that kept its count. Frequent power cuts therefore push the counts far above the real wear. So if attaching finds that a change was interrupted, the next four writes for every block trust them less: a replacement goes to a random one of the least worn free blocks, and only data that has outlasted as many writes is moved, to the most worn free block of all.
 
 ## What's proved
-- Data is only moved to a block whose count is higher than its own block's by more than the threshold, and one replacement makes at most one move. That the counts are right is only tested.
-- A lost count is filled in above zero and above every surviving count, and those are left as they are. Spotting a lost count, and writing the estimate back, are only tested.
-- A new copy takes over from the old one only after the call that writes it has succeeded. Once a replacement has failed with `NoResponse`, later ones on that device are refused, and neither program nor erase.
-- Attaching never changes the chip. Apart from calling the two header readers, it reads the data of at most one copy. How many bytes those read, and that the copy is a doubtful one, are only tested.
-- The bytes that `read_into` gives have the size and checksum that are on record for that block, and it gives none if it fails.
+Each proof is about one call, whatever the chip answers. None assumes that the chip keeps what it's given, so what carries over from one attach to the next is only tested.
+
+Changing a block:
+- A device never erases, programs or marks bad a block that holds a current copy, until a newer copy of the same logical block is whole. *Whole* means that the chip has reported success for its header and every byte of its data. This covers replacements, discards, moves and recovery, however they end.
+- No copy is begun until every leftover that the device knows of has been erased or marked bad.
+- After a replacement, the block has the new data's size and checksum on record. If the call is refused, it has the old ones, and if it's interrupted, one or the other. No other block's size or checksum changes, even in a move. That a valid replacement is accepted is only tested.
+- The bytes that `read_into` gives have the size and checksum that are on record for that block. It gives none if the block is empty, or if it fails.
+- Each copy that's written matches its header's size and checksum, and its padding is all erased bytes. Only a current copy is moved.
+- Once a replacement has failed with `NoResponse`, later ones on that device are refused, and neither program nor erase.
+
+Attaching:
+- Each logical block gets its newest copy on a good block, leaving out one that was checked and found torn. Every copy that isn't kept is noted as a leftover.
+- It never changes the chip, and reads the data of at most one copy. If it succeeds, it has checked a copy just when that's the newest on the chip, and either is its block's first or has an older one beside it. Otherwise it only calls the two header readers. How many bytes those read, and that the owner header is read from the right place, are only tested.
 - Both headers decode to what was encoded, and no bytes can make their decoders panic.
 
+Wear:
+- `attach` and `format` keep each count whose header decodes, unless it's too large to be real. Every other block gets a count above zero and above all of those.
+- Each erase that succeeds writes down one more than the block had, and no count goes down while the chip is attached.
+- Data is only moved to a block whose count is higher than its own block's by more than the threshold, and one replacement makes at most one move. Those are the recorded counts, which may be estimates.
+
 ## What's only tested
-- **That an interrupted replacement, discard or move leaves the whole old block or the whole new one.** The tests cut the power at every operation, tearing it in nine ways, and again during the recovery. Random histories with cuts and worn-out blocks are compared with a plain list.
-- **That wear stays even.** Each placement is compared with a plain search, and the gap is measured under logs of several lengths. No bound holds for every load: see NOTES.md.
-- That the rules of raw flash are kept, which the simulated chip checks on every write, and that bad blocks are retired without losing data.
+- **That the next attach after a power cut gives the whole old block or the whole new one.** The order of the writes and the choice among copies are each proved above, but no proof joins them across a torn operation. The tests cut the power at every operation of a replacement, a discard and a move, tearing it in nine ways, and again during the recovery. Random histories with cuts and worn-out blocks are compared with a plain list.
+- **That wear stays even.** Without cuts, each placement is compared with a plain search, and the gap is measured under logs of several lengths. test/wear_under_cuts.stet counts real erases over 200,000 saves, with up to one in seven cut, and allows the most worn block 1.5 times what it has with no cuts. No bound holds for every load, least of all with no spare block: see NOTES.md.
+- That the rules of raw flash are kept, which the simulated chip checks on every write, and that blocks which wear out are retired and counted in `spare_blocks()`.
+
+## What's checked at run time
+Indexes and arithmetic that the compiler can't prove safe keep a guard, which panics if it fails. Only layer/headers.stet and layer/wear.stet are proved never to panic.
 
 A torn write is told from a whole one by its CRC-32C, which misses about one in four billion.
 

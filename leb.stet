@@ -29,8 +29,7 @@ pub unique type Device {
   // Stays set if a change fails partway. Only attaching again can tell what reached the chip.
   is_changing: Bool = false,
 }
-  // Wherever the power fails, each logical block has a whole copy: the block that holds one isn't
-  // touched until a newer copy has been written in full.
+  // A block that holds a current copy isn't touched until a newer copy has been written in full.
   claim every method {
     before Flash.erase(block) { is_expendable(block, old @pool) }
   }
@@ -108,6 +107,7 @@ pub fn attach(volumes: [Volume], wear_threshold: Size) -> Device fails Error | N
   claim Medium.read_data.calls.size <= 1
   claim if succeeds { result.wear_threshold == wear_threshold }
 
+  // Each logical block reads as its newest copy, leaving out one that was found to be torn.
   claim if succeeds {
     last survey.find_copies returned found and survey.has_newest_whole_copies(result.pool, found)
   }

@@ -66,6 +66,6 @@ fn compare(firmware_blocks: u32, ring_blocks: u32) {
 fn main() {
   compare(40, 20)
   compare(40, 5)
-  compare(57, 5)  // This leaves one block spare, which is the least that works: see NOTES.md.
+  compare(57, 5)  // This leaves one block spare. With none, the bound doesn't hold: see NOTES.md.
   compare(0, 20)
 }

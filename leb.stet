@@ -194,6 +194,7 @@ pub fn Device.read_into(self, volume: Volume, index: Int, edit data: List<u8>)
 pub fn Device.replace(edit self, volume: Volume, index: Int, data: [u8]) fails Error | NoResponse
     uses Flash {
   claim never uses Flash.erase except [Device.erase]
+  claim never uses Pool.take_stale except [Device.erase_stale]
 
   // A copy takes over from the old one only once it has been written in full.
   claim before Pool.add_current(_, placed) {
@@ -235,6 +236,12 @@ pub fn Device.replace(edit self, volume: Volume, index: Int, data: [u8]) fails E
   }
 
   is_stored = @store(owner, data)
+
+  // Each copy that was current still is, or has been superseded, so a move can't lose one.
+  prove every _, placed in (old @pool).current {
+    if is_stored { @pool.is_current(placed) or is_superseded(placed.owner) }
+  }
+
   if is_stored { @level_wear() }
   @is_changing = false
   if not is_stored { fail Error.out_of_good_blocks }
@@ -251,6 +258,8 @@ pub fn Device.discard(edit self, volume: Volume, index: Int) fails Error | NoRes
 // attach goes back to the old. It costs nothing if there are no leftovers.
 pub fn Device.recover(edit self) fails Error | NoResponse uses Flash {
   claim never uses Flash.erase except [Device.erase]
+  claim never uses Pool.take_stale except [Device.erase_stale]
+  claim identical(@pool.current, old @pool.current) and Medium.write_copy never called
 
   if @is_changing { fail Error.interrupted }
   @is_changing = true

@@ -1,3 +1,4 @@
+import crc
 import ../flash { Flash, Geometry, NoResponse }
 import ../leb { Device, Volume }
 import ../simulated { Chip, Tear }
@@ -38,6 +39,20 @@ test "two power cuts in a row, at any two points, leave a whole block" {
   for _ in 0..2 { fill(edit device, firmware) }
   device = reattach()
   expect device.read(events, 0) == kept and is_filled(device, firmware)
+}
+
+// Eight erased bytes are such a record too, so a tear between records leaves the block's CRC as is.
+test "a log of counters that each carry their own CRC-32C is left whole too" {
+  var records = List<u8>()
+  for counter in 0..8 {
+    bytes = u32(counter).le_bytes()
+    records.extend(bytes)
+    records.put_le32(crc.crc32c(0, bytes))
+  }
+
+  var device = formatted()
+  if each(false, true) { fill(edit device, events) }
+  _ = replace_with_cut(edit device, records, each(0..4), each(tears))
 }
 
 test "an interrupted discard leaves the whole block or nothing, and it never comes back" {

@@ -41,8 +41,22 @@ pub fn Medium.read_owner(self, block: Size) -> Contents {
   if headers.decode_owner(pair) is some(owner) { :owned(owner) } else { :debris }
 }
 
+// Whether some of the bits that were to be programmed are erased, as a power cut can leave them.
+spec fn is_torn_from(found: [u8], written: [u8]) -> Bool {
+  found.size == written.size
+    and found != written
+    and every at, byte in written { (found[at] & byte) == byte }
+}
+
 // Reads a copy's data into the start of `buffer`, and returns whether it matches its checksum.
 pub fn Medium.read_data(self, block: Size, owner: Owner, edit buffer: [u8]) -> Bool {
+  // On a block of up to 4 KiB, a torn copy never passes for a whole one, whatever its data.
+  claim every written: [u8] {
+    if succeeds and result and owner.describes(written) and written.size <= 4000 {
+      not is_torn_from(buffer[..written.size], written)
+    }
+  }
+
   if owner.data_size > 0 {
     Flash.read(block, @layout.data_offset, edit buffer[..owner.data_size])
   }

@@ -55,6 +55,49 @@ test "a log of counters that each carry their own CRC-32C is left whole too" {
   _ = replace_with_cut(edit device, records, each(0..4), each(tears))
 }
 
+// Returns bytes that have the same CRC-32C as erased ones. Each shift adds in its polynomial.
+fn forged(size: Size, shifts: [u32]) -> List<u8> {
+  var bytes = List.filled(size, flash.erased)
+  for shift in shifts {
+    start = Int(shift) % (8 * size - 32)
+    for bit in 0..33 {
+      if (0x1_05ec_76f1 >> bit) % 2 == 1 {
+        bytes[(start + bit) / 8] ^= u8(1) << ((start + bit) % 8)
+      }
+    }
+  }
+
+  expect crc.crc32c(0, bytes) == crc.crc32c(0, List.filled(size, flash.erased))
+  bytes
+}
+
+type Offset = Int where 0 <= it <= 24
+type Length = Int where 5 <= it <= 40
+
+test "so is any data whose tear its CRC can't show" (
+  from: Offset,
+  size: Length,
+  shifts: List<u32>,
+) {
+  data = sample(7, from) + forged(size, shifts)
+  var device = formatted()
+  if each(false, true) { fill(edit device, events) }
+  _ = replace_with_cut(edit device, data, 1, :only(0, from))
+}
+
+// The log's write takes operations 0 to 3, and the move's header is the next.
+test "and so is such data as it's moved" (shifts: List<u32>) {
+  data = forged(64, shifts)
+  var device = formatted(2)
+  for index in 0..4 { device.replace(firmware, index, data) }
+  for round in 0..9 { device.replace(events, 0, sample(round)) }
+  Flash.cut_power(5, :nothing)
+  expect device.replace(events, 0, sample(9)) fails NoResponse {}
+  Flash.restore_power()
+  device = reattach()
+  for index in 0..4 { expect device.read(firmware, index) == data }
+}
+
 test "an interrupted discard leaves the whole block or nothing, and it never comes back" {
   var device = formatted()
   fill(edit device, events)

@@ -5,6 +5,7 @@
 - **Who remembers the volumes?** Attaching may read only headers, so there's no table of volumes on the chip. The program declares its volumes each time that it attaches.
 - **What should a lost wear count become?** It's one more than the highest that survives. The mean could hand a tired block the most work. The cost is that frequent cuts during erases push the recorded counts far above the real ones. Placing copies at random after a cut makes up for that, if `spare_blocks()` is at least 1. In trials of 200,000 saves with one in seven cut, the most worn block had under 1.5 times the erases that it had with none. With no spare block there's no choice of where to write, and cuts that keep in step with the log can still cost it 3 to 20 times. A cut is only remembered until the next clean attach, so a program that attaches for every save gets little of this help. To cure both, the chip would have to keep a second copy of each count.
 - **How even must the wear be?** The spec says when data may move, and gives no bound on the gap. Under most loads it stays within a few erases of the threshold. It can keep growing if the chip has one or two free blocks and next to no long-lived data, since no move can then rest a worn block for long. In trials of the policy, the worst such load opened a gap of about one and a half times the mean wear. Leaving more blocks spare helps.
+- **Should every tear be noticed on blocks of over 4 KiB too?** The owner header had 15 bits to spare, so the tally of zero bits is kept modulo 32,749, and README.md says what that can miss. A full count would miss nothing, but needs a new version of the format, which older programs would refuse.
 - **Should damage to the newest copy always be reported?** If the newest copy on the chip is also its logical block's first, damage to it looks just like an interrupted write, so attaching finds that block empty. Any later write ends the doubt, unless it's discarded again.
 - **Should attaching finish an interrupted replacement?** It writes nothing (rule 6), so both copies stay until `recover` or the next change. If the new one is damaged meanwhile, it can be byte for byte what a torn write leaves, so the next attach gives the old bytes with no failure. If it then reads well again, the attach after that gives the new. Calling `recover` straight after attaching ends the doubt. Attaching could do that itself, if the owner would give up "changes nothing".
 
@@ -24,5 +25,6 @@
 - The owner header is written twice over. If both are destroyed, the logical block reads as empty, or as its old copy if that hasn't been erased yet.
 - A block that fails a program or an erase is marked bad, and the write goes to another. When too few good blocks are left, changes fail with `out_of_good_blocks`, and the chip can still be attached and read.
 - A chip that was formatted with another block size, page size or version is refused, and not treated as empty.
+- A copy that was written before there were tallies is checked by its CRC alone, until it's replaced or moved. A program from that time can still use the chip, but reports a torn first copy that has a tally as damaged, and not as empty.
 - The first write to a free block after an attach reads it through, in case an interrupted erase left data in it.
 - A chip counts as unformatted only if it has no sound header of either kind, and has at least two good blocks.

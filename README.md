@@ -63,12 +63,13 @@ Changing a block:
 - No copy is begun until every leftover that the device knows of has been erased or marked bad.
 - After a replacement, the block has the new data's size and checksum on record. If the call is refused, it has the old ones, and if it's interrupted, one or the other. No other block's size or checksum changes, even in a move. That a valid replacement is accepted is only tested.
 - The bytes that `read_into` gives have the size and checksum that are on record for that block. It gives none if the block is empty, or if it fails.
-- Each copy that's written matches its header's size and checksum, and its padding is all erased bytes. Only a current copy is moved.
+- Each copy that's written matches its header's size, checksum and tally of zero bits, and its padding is all erased bytes. Only a current copy is moved.
 - Once a replacement has failed with `NoResponse`, later ones on that device are refused, and neither program nor erase.
 
 Attaching:
 - Each logical block gets its newest copy on a good block, leaving out one that was checked and found torn. Every copy that isn't kept is noted as a leftover.
 - It never changes the chip, and reads the data of at most one copy. If it succeeds, it has checked a copy just when that's the newest on the chip, and either is its block's first or has an older one beside it. Otherwise it only calls the two header readers. How many bytes those read, and that the owner header is read from the right place, are only tested.
+- A copy of up to 4,000 bytes, which is all that a 4 KiB block holds, never passes that check if its data was torn, whatever the data is. *Torn* means that some bits were left erased.
 - Both headers decode to what was encoded, and no bytes can make their decoders panic.
 
 Wear:
@@ -84,6 +85,6 @@ Wear:
 ## What's checked at run time
 Indexes and arithmetic that the compiler can't prove safe keep a guard, which panics if it fails. Only layer/headers.stet and layer/wear.stet are proved never to panic.
 
-A torn write is told from a whole one by its CRC-32C, which misses about one in four billion.
+A torn write is told from a whole one by its CRC-32C and by a tally of its zero bits, modulo 32,749. On blocks of over 4 KiB, a tear is missed if it leaves both unchanged. For most data that's next to impossible. But some, such as a list of 32-bit numbers that are each followed by their CRC-32C, has the same CRC when it's torn, and then about one tear in 32,749 is missed.
 
 test/large_chips.stet times chips of 128 and 256 MiB. With the simulated chip's own work included, replacing a 128 KiB block takes about 25 µs, and attaching takes about 0.5 µs a block.

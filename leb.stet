@@ -8,6 +8,7 @@ import ./layer/headers { Owner }
 import ./layer/medium { Medium }
 import ./layer/pool { Move, Placed, Pool }
 import ./layer/survey
+import ./layer/tally
 
 pub type Address = headers.Address
 pub type Error = errors.Error
@@ -233,6 +234,7 @@ pub fn Device.replace(edit self, volume: Volume, index: Int, data: [u8]) fails E
     is_first: not @pool.current.has(address),
     data_size: u32(data.size),
     data_checksum: headers.checksum(data),
+    data_tally: tally.of(data),
   }
 
   is_stored = @store(owner, data)
@@ -359,8 +361,15 @@ fn Device.move_copy(edit self, move: Move) {
     return
   }
 
-  owner = Owner { ..move.from.owner, sequence: @pool.next_sequence, is_first: false }
-  @medium.write_copy(move.to, owner, @buffer[..owner.data_size])
+  data = @buffer[..move.from.owner.data_size]
+  owner = Owner {
+    ..move.from.owner,
+    sequence: @pool.next_sequence,
+    is_first: false,
+    data_tally: tally.of(data),
+  }
+
+  @medium.write_copy(move.to, owner, data)
   @pool.add_current(Placed { block: move.to, owner })
   @move_count += 1
   @erase_stale()

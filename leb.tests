@@ -175,9 +175,30 @@ test "headers that this layer couldn't have written are refused" {
   device.replace(events, 0, "x")
   (sequence, data_size) = each((u64(0), u32(1)), (u64.max_value(), u32(1)), (u64(1), u32(65)))
   address = Address { volume: 2, index: 1 }
-  owner = Owner { address, sequence, is_first: true, data_size, data_checksum: 0 }
+  owner = Owner { address, sequence, is_first: true, data_size, data_checksum: 0, data_tally: 0 }
   device.medium.write_copy(7, owner, [])
   expect reattach() fails :incompatible(7)
+}
+
+test "a copy from before there were tallies is read, and gets one when it's moved" {
+  var device = formatted()
+  address = Address { volume: firmware.id, index: 0 }
+  owner = Owner {
+    address,
+    sequence: 0,
+    is_first: true,
+    data_size: 9,
+    data_checksum: 0xe306_9283,
+    data_tally: none,
+  }
+
+  device.medium.write_copy(7, owner, "123456789")
+  device = reattach(threshold: 0)
+  expect device.read(firmware, 0) == "123456789".bytes
+  for round in 0..10 { device.replace(events, 0, sample(round)) }
+  device = reattach()
+  expect device.pool.current.get(address)?.owner.data_tally == 39
+  expect device.read(firmware, 0) == "123456789".bytes
 }
 
 test "a wear count that no chip could reach is taken as lost" {

@@ -10,6 +10,7 @@ must not panic
 
 import crc
 import ../flash { Geometry }
+import ./tally { Tally }
 
 pub const header_size = 32
 
@@ -60,12 +61,17 @@ pub data Owner {
   is_first: Bool,
   data_size: u32,
   data_checksum: u32,
+  // Copies that were written before there were tallies have none.
+  data_tally: Tally?,
 }
 
 pub fn checksum(bytes: [u8]) -> u32 { crc.crc32c(0, bytes) }
 
 pub spec fn Owner.describes(self, data: [u8]) -> Bool {
-  data.size == @data_size and checksum(data) == @data_checksum
+  data.size == @data_size
+    and checksum(data) == @data_checksum
+    and @data_tally is some(zeros)
+    and zeros == tally.zero_count(data) % tally.modulus
 }
 
 pub fn encode_wear(wear: Wear) -> Header {
@@ -97,9 +103,10 @@ pub fn decode_wear(header: [u8]) -> Wear? {
 pub fn encode_owner(owner: Owner) -> [u8; owner_size] {
   claim decode_owner(result) == owner
 
+  tally_code = if owner.data_tally is some(zeros) { zeros + 1 } else { 0 }
   var header = [u8(0); header_size]
   header.store_le32(0, owner_magic)
-  header.store_le16(4, if owner.is_first { 1 } else { 0 })
+  header.store_le16(4, u16(2 * tally_code + Int(owner.is_first)))
   header.store_le16(6, owner.address.volume)
   header.store_le32(8, owner.address.index)
   header.store_le64(12, owner.sequence)
@@ -123,12 +130,14 @@ fn decode_one_owner(header: [u8]) -> Owner? {
   require header.size == header_size
 
   if not is_sealed(header, owner_magic) { return none }
+  packed = Int(header.load_le16(4))
   Owner {
-    is_first: header.load_le16(4) == 1,
+    is_first: packed % 2 == 1,
     address: Address { volume: header.load_le16(6), index: header.load_le32(8) },
     sequence: header.load_le64(12),
     data_size: header.load_le32(20),
     data_checksum: header.load_le32(24),
+    data_tally: Tally.of(packed / 2 - 1),
   }
 }
 

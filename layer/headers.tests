@@ -11,6 +11,7 @@ const sample_owner = Owner {
   is_first: true,
   data_size: 9,
   data_checksum: checksum("123456789"),
+  data_tally: none,
 }
 
 // These were worked out separately. Chips in the field depend on them.
@@ -19,6 +20,8 @@ test "the bytes on the chip don't change" {
     == "4c454257010000000010000000010000070000000000000000000000fb4454ec"
   expect codec.hex(encode_owner(sample_owner))
     == "4c45424f0100020003000000040000000000000009000000839206e30d0b9902".repeat(2)
+  expect codec.hex(encode_owner(Owner { ..sample_owner, data_tally: tally.of("123456789") }))
+    == "4c45424f5100020003000000040000000000000009000000839206e378f3469a".repeat(2)
 }
 
 test "headers read back as they were written" (wear: Wear, owner: Owner) {

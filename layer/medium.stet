@@ -2,6 +2,7 @@
 
 import ../flash { Flash, erased }
 import ./headers { Layout, Owner, Wear, header_size, owner_size }
+import ./tally
 
 pub type Medium {
   pub readonly layout: Layout,
@@ -41,19 +42,12 @@ pub fn Medium.read_owner(self, block: Size) -> Contents {
   if headers.decode_owner(pair) is some(owner) { :owned(owner) } else { :debris }
 }
 
-// Whether some of the bits that were to be programmed are erased, as a power cut can leave them.
-spec fn is_torn_from(found: [u8], written: [u8]) -> Bool {
-  found.size == written.size
-    and found != written
-    and every at, byte in written { (found[at] & byte) == byte }
-}
-
-// Reads a copy's data into the start of `buffer`, and returns whether it matches its checksum.
+// Reads a copy's data into the start of `buffer`, and returns whether it matches its header.
 pub fn Medium.read_data(self, block: Size, owner: Owner, edit buffer: [u8]) -> Bool {
   // On a block of up to 4 KiB, a torn copy never passes for a whole one, whatever its data.
   claim every written: [u8] {
     if succeeds and result and owner.describes(written) and written.size <= 4000 {
-      not is_torn_from(buffer[..written.size], written)
+      not tally.is_torn_from(buffer[..written.size], written)
     }
   }
 
@@ -61,7 +55,17 @@ pub fn Medium.read_data(self, block: Size, owner: Owner, edit buffer: [u8]) -> B
     Flash.read(block, @layout.data_offset, edit buffer[..owner.data_size])
   }
 
-  headers.checksum(buffer[..owner.data_size]) == owner.data_checksum
+  data = buffer[..owner.data_size]
+  prove every written: [u8] {
+    if tally.is_torn_from(data, written) {
+      0 <= tally.zero_count(data) < tally.zero_count(written) <= 8 * written.size
+    }
+  } by {
+    if tally.is_torn_from(data, written) { tally.a_tear_loses_zeros(data, written) }
+  }
+
+  headers.checksum(data) == owner.data_checksum
+    and (owner.data_tally is none or owner.data_tally == tally.of(data))
 }
 
 // Whether everything after the wear header is erased. `buffer` has a block's capacity.

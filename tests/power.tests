@@ -42,17 +42,41 @@ test "two power cuts in a row, at any two points, leave a whole block" {
 }
 
 // Eight erased bytes are such a record too, so a tear between records leaves the block's CRC as is.
-test "a log of counters that each carry their own CRC-32C is left whole too" {
+fn counters(count: Size) -> List<u8> {
   var records = List<u8>()
-  for counter in 0..8 {
+  for counter in 0..count {
     bytes = u32(counter).le_bytes()
     records.extend(bytes)
     records.put_le32(crc.crc32c(0, bytes))
   }
 
+  records
+}
+
+test "a log of counters that each carry their own CRC-32C is left whole too" {
   var device = formatted()
   if each(false, true) { fill(edit device, events) }
-  _ = replace_with_cut(edit device, records, each(0..4), each(tears))
+  _ = replace_with_cut(edit device, counters(8), each(0..4), each(tears))
+}
+
+test "so is one that fills a block of NAND, at whichever page the power fails" {
+  volume = Volume { id: 1, block_count: 1 }
+  var chip = Chip.new(Geometry { block_count: 2, block_size: 128 << 10, page_size: 2048 })
+  var device = with Flash = edit chip {
+    leb.format()
+    leb.attach([volume], wear_threshold: 0)
+  }
+
+  with Flash = edit chip { device.replace(volume, 0, "old") }
+  chip.cut_power(1, :only(0, 2048 * each(0..62)))
+  with Flash = edit chip {
+    expect device.replace(volume, 0, counters(62 * 256)) fails NoResponse {}
+  }
+
+  chip.restore_power()
+  with Flash = edit chip {
+    expect leb.attach([volume], wear_threshold: 0).read(volume, 0) == "old".bytes
+  }
 }
 
 // Returns bytes that have the same CRC-32C as erased ones. Each shift adds in its polynomial.

@@ -1,0 +1,81 @@
+// Measures real erases while the power keeps failing. test/wear_under_cuts.stet has longer runs.
+
+import random
+import ../flash { Flash, Geometry, NoResponse }
+import ../leb { Device, Volume }
+import ../simulated { Chip }
+import ./fixtures { fill, is_filled, small }
+
+with Flash = Chip.new(Geometry { ..small, block_count: 32 })
+
+const threshold = 10
+
+// A ring overwrites its oldest block. A queue discards each one as soon as it has been sent.
+type Log = ring(u32) | queue
+
+// One save in `period` is cut, during an operation that's drawn from `points`. A save programs its
+// copy in operations 0 and 1. A ring then erases the old one in 2 and 3, and a move takes 4 to 7. A
+// queue discards its copy in 2 to 6.
+data Load {
+  firmware_blocks: u32,
+  log: Log,
+  period: Size,
+  points: List<Size>,
+  is_attached_for_each_save: Bool = false,
+}
+
+fn Load.volumes(self) -> [Volume; 2] {
+  log_blocks = if @log is :ring(size) { size } else { 1 }
+  [Volume { id: 1, block_count: @firmware_blocks }, Volume { id: 2, block_count: log_blocks }]
+}
+
+fn Load.boot(self) -> Device {
+  var device = leb.attach(@volumes(), threshold)
+  device.recover()
+  device
+}
+
+fn Load.save(self, edit device: Device, number: Int) {
+  events = @volumes()[1]
+  index = number % Int(events.block_count)
+  device.replace(events, index, "event")
+  if @log is :queue { device.discard(events, index) }
+}
+
+fn Load.run(self, saves: Size) {
+  leb.format()
+  var device = @boot(), rng = random.new(1)
+  fill(edit device, @volumes()[0])
+  for number in 1..=saves {
+    if @is_attached_for_each_save { device = @boot() }
+    if number % @period == 0 {
+      Flash.cut_power(@points[rng.below(@points.size)], :scattered(number))
+    }
+
+    @save(edit device, number) catch NoResponse(_) {
+      Flash.restore_power()
+      device = @boot()
+    }
+
+    // The cut is called off if the save didn't get that far.
+    Flash.restore_power()
+  }
+
+  expect is_filled(device, @volumes()[0])
+}
+
+// Returns the erases of the most worn block, as a percentage of the mean.
+fn worst_wear() -> Int {
+  100 * (Flash.erase_counts.max() else 0) * 32 / Flash.erase_counts.sum()
+}
+
+test "a queue that's often empty when the power fails still wears the chip evenly" {
+  Load { firmware_blocks: each(u32(26), u32(0)), log: :queue, period: 10, points: [5] }.run(3000)
+  expect worst_wear() <= 125
+}
+
+test "so does a program that attaches for every save" {
+  load = Load { firmware_blocks: 20, log: :ring(5), period: 10, points: [2] }
+  Load { ..load, is_attached_for_each_save: true }.run(3000)
+  expect worst_wear() <= 125
+}

@@ -79,3 +79,32 @@ test "so does a program that attaches for every save" {
   Load { ..load, is_attached_for_each_save: true }.run(3000)
   expect worst_wear() <= 125
 }
+
+type FirmwareBlocks = Int where 0 <= it <= 24
+type RingBlocks = Int where 0 <= it <= 6  // With none, the log is a queue.
+type Period = Int where 4 <= it <= 20
+type Point = Int where 0 <= it <= 7
+
+// Everything that levels the wear relies on the counts, so they mustn't drift from the real erases.
+test "under any cuts, the counts keep up with the real wear, and that stays even" (
+  firmware_blocks: FirmwareBlocks,
+  ring_blocks: RingBlocks,
+  period: Period,
+  points: [Point; 2],
+  is_attached_for_each_save: Bool,
+) {
+  set_time_limit(120s)
+  load = Load {
+    firmware_blocks: u32(firmware_blocks),
+    log: if ring_blocks == 0 { :queue } else { :ring(u32(ring_blocks)) },
+    period,
+    points: points.map(point => Size(point)),
+    is_attached_for_each_save,
+  }
+
+  load.run(1000)
+  real = Flash.erase_counts.sorted()
+  recorded = load.boot().erase_counts().sorted()
+  expect (recorded[31] - real[31]).abs() <= threshold
+  expect real[31] - real[0] <= 2 * threshold
+}

@@ -3,7 +3,8 @@
 ## Open questions about the spec
 - **Should a block take appends?** The spec only speaks of replacing whole blocks, so that's the only write. An event log pays one erase each time that it saves, and should save its events in batches.
 - **Who remembers the volumes?** Attaching may read only headers, so there's no table of volumes on the chip. The program declares its volumes each time that it attaches.
-- **What should a lost wear count become?** It's one more than the highest that survives. The mean could hand a tired block the most work. The cost is that frequent cuts during erases push the recorded counts far above the real ones. Placing copies at random after a cut makes up for that, if `spare_blocks()` is at least 1. In trials of 200,000 saves with one in seven cut, the most worn block had under 1.5 times the erases that it had with none. With no spare block there's no choice of where to write, and cuts that keep in step with the log can still cost it 3 to 20 times. A cut is only remembered until the next clean attach, so a program that attaches for every save gets little of this help. To cure both, the chip would have to keep a second copy of each count.
+- **What should a lost wear count become?** One that a cut takes is worked out from the totals in the other headers, and then kept above the lowest count that survives and at most one above the highest. Any other becomes one more than the highest, since the mean could hand a tired block the most work.
+- **Should a chip with no spare block be refused?** There's then no choice of where to write, and a save that's cut makes no move. So cuts that keep in step with the log can hit the same blocks every time. A ring of 20 with every seventh save cut wore its worst block 6 times as fast. One spare block cures that.
 - **How even must the wear be?** The spec says when data may move, and gives no bound on the gap. Under most loads it stays within a few erases of the threshold. It can keep growing if the chip has one or two free blocks and next to no long-lived data, since no move can then rest a worn block for long. In trials of the policy, the worst such load opened a gap of about one and a half times the mean wear. Leaving more blocks spare helps.
 - **Should every tear be noticed on blocks of over 4 KiB too?** The owner header had 15 bits to spare, so the tally of zero bits is kept modulo 32,749, and README.md says what that can miss. A full count would miss nothing, but needs a new version of the format, which older programs would refuse.
 - **Should damage to the newest copy always be reported?** If the newest copy on the chip is also its logical block's first, damage to it looks just like an interrupted write, so attaching finds that block empty. Any later write ends the doubt, unless it's discarded again.

@@ -53,7 +53,7 @@ After each replacement, at most one block of undisturbed data is moved:
 - Data moves only if the target has been erased over the threshold more times than its own block. Among the blocks that qualify, it's picked at random, with a leaning to the less worn.
 - Data that has outlasted four writes for every block goes to the most worn free block of all.
 
-A block whose wear count was lost is taken to be more worn than every block that kept its count. Frequent power cuts therefore push the counts far above the real wear. So if attaching finds that a change was interrupted, the next four writes for every block trust them less: a replacement goes to a random one of the least worn free blocks, and only data that has outlasted as many writes is moved, to the most worn free block of all.
+A cut during an erase loses that block's wear count. Each wear header also has the sum of all the counts when it was written, so attaching works the lost one out from the rest. Where it can't, as when several are lost, the block is taken to be more worn than every block that kept its count.
 
 ## What's proved
 Each proof is about one call, whatever the chip answers. None assumes that the chip keeps what it's given, so what carries over from one attach to the next is only tested.
@@ -73,13 +73,13 @@ Attaching:
 - Both headers decode to what was encoded, and no bytes can make their decoders panic.
 
 Wear:
-- `attach` and `format` keep each count whose header decodes, unless it's too large to be real. Every other block gets a count above zero and above all of those.
+- `attach` and `format` keep each count whose header decodes, unless it's too large to be real. Every other block gets a count above zero and above all of those, except that a leftover's may be worked out, and is then above the lowest of those. That it comes out as the real count is only tested.
 - Each erase that succeeds writes down one more than the block had, and no count goes down while the chip is attached.
 - Data is only moved to a block whose count is higher than its own block's by more than the threshold, and one replacement makes at most one move. Those are the recorded counts, which may be estimates.
 
 ## What's only tested
 - **That the next attach after a power cut gives the whole old block or the whole new one.** The order of the writes and the choice among copies are each proved above, but no proof joins them across a torn operation. The tests cut the power at every operation of a replacement, a discard and a move, tearing it in nine ways, and again during the recovery. Random histories with cuts and worn-out blocks are compared with a plain list.
-- **That wear stays even.** Without cuts, each placement is compared with a plain search, and the gap is measured under logs of several lengths. test/wear_under_cuts.stet counts real erases over 200,000 saves, with up to one in seven cut, and allows the most worn block 1.5 times what it has with no cuts. No bound holds for every load, least of all with no spare block: see NOTES.md.
+- **That wear stays even.** Without cuts, each placement is compared with a plain search, and the gap is measured under logs of several lengths. test/wear_under_cuts.stet counts real erases over 200,000 saves, with up to one in seven cut, and allows the most worn block 1.25 times what it has with no cuts. Shorter runs draw other loads, with discards and frequent attaches. No bound holds for every load, least of all with no spare block: see NOTES.md.
 - That the rules of raw flash are kept, which the simulated chip checks on every write, and that blocks which wear out are retired and counted in `spare_blocks()`.
 
 ## What's checked at run time

@@ -87,8 +87,9 @@ pub fn format() fails Error | NoResponse uses Flash {
   }
 
   layout = survey.chip_layout()
-  var chip = Medium.new(layout)
-  for block, count in survey.erase_counts(survey.read_wear_headers(layout)) {
+  wear_headers = survey.read_wear_headers(layout)
+  var chip = Medium.new(layout, survey.stored_counts(wear_headers))
+  for block, count in survey.erase_counts(wear_headers) {
     if Flash.is_bad(block) { continue }
     chip.erase(block, count + 1) catch WornOut(_) { Flash.mark_bad(block) }
   }
@@ -115,9 +116,7 @@ pub fn attach(volumes: [Volume], wear_threshold: Size) -> Device fails Error | N
 
   // A block whose wear count was lost is never treated as new.
   claim if succeeds {
-    any survey.read_wear_headers(_) returned found {
-      survey.are_fair_counts(found, result.erase_counts())
-    }
+    any survey.read_wear_headers(_) returned found { survey.has_fair_counts(result.pool, found) }
   }
 
   var declared = Map<u16, Volume>()
@@ -127,8 +126,9 @@ pub fn attach(volumes: [Volume], wear_threshold: Size) -> Device fails Error | N
   }
 
   layout = survey.chip_layout()
-  chip = Medium.new(layout)
-  pool = survey.scan(chip)
+  wear_headers = survey.read_wear_headers(layout)
+  chip = Medium.new(layout, survey.stored_counts(wear_headers))
+  pool = survey.scan(chip, wear_headers)
   buffer = List.filled(layout.capacity, u8(0))
   device = Device { medium: chip, pool, volumes: declared, wear_threshold, buffer }
 

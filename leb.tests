@@ -159,14 +159,19 @@ test "a chip that has lost every wear count still has its data" {
 test "a chip that was formatted for another geometry is refused" {
   format()
   geometry = each(Geometry { ..small, page_size: 32 }, Geometry { ..small, block_size: 320 })
-  var other = Medium.new(try headers.Layout.new(geometry))
+  var other = Medium.new(try headers.Layout.new(geometry), List.filled(8, none))
   other.erase(5, 9)
   expect reattach() fails :incompatible(5)
 }
 
 test "so is one that was formatted by a later version" {
   later = headers.Format { ..survey.chip_layout().format(), version: 2 }
-  Flash.program(5, 0, headers.encode_wear(headers.Wear { format: later, erase_count: 9 }))
+  Flash.program(5, 0, headers.encode_wear(headers.Wear {
+    format: later,
+    erase_count: 9,
+    chip_total: 9,
+  }))
+
   expect reattach() fails :incompatible(5)
 }
 

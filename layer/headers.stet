@@ -47,7 +47,13 @@ pub fn Layout.format(self) -> Format {
   Format { version, block_size: u32(@geometry.block_size), page_size: u32(@geometry.page_size) }
 }
 
-pub data Wear { format: Format, erase_count: u64 }
+pub data Wear {
+  format: Format,
+  erase_count: u64,
+  // The low bits of the sum of all the counts on the chip, once this one had been written. Headers
+  // from before there were totals have 0, which is behind any real sum.
+  chip_total: u32,
+}
 
 // Names a logical block.
 pub data Address { volume: u16, index: u32 }
@@ -83,6 +89,7 @@ pub fn encode_wear(wear: Wear) -> Header {
   header.store_le32(8, wear.format.block_size)
   header.store_le32(12, wear.format.page_size)
   header.store_le64(16, wear.erase_count)
+  header.store_le32(24, wear.chip_total)
   seal(edit header)
   header
 }
@@ -97,7 +104,7 @@ pub fn decode_wear(header: [u8]) -> Wear? {
     page_size: header.load_le32(12),
   }
 
-  Wear { format, erase_count: header.load_le64(16) }
+  Wear { format, erase_count: header.load_le64(16), chip_total: header.load_le32(24) }
 }
 
 pub fn encode_owner(owner: Owner) -> [u8; owner_size] {

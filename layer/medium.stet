@@ -3,15 +3,24 @@
 import ../flash { Flash, erased }
 import ./headers { Layout, Owner, Wear, header_size, owner_size }
 import ./tally
+import ./wear { StoredCount }
 
 pub type Medium {
   pub readonly layout: Layout,
   // Holds whatever has to be padded to whole pages before it's programmed.
   pages: List<u8>,
+  // The low bits of the count in each block's wear header, or 0 if it has none, and of their sum.
+  counts: List<u32>,
+  total: u32,
 }
 
-pub fn Medium.new(layout: Layout) -> Medium {
-  Medium { layout, pages: List.filled(layout.data_offset, erased) }
+pub fn Medium.new(layout: Layout, stored: [StoredCount?]) -> Medium {
+  Medium {
+    layout,
+    pages: List.filled(layout.data_offset, erased),
+    counts: stored.map(count => u32.wrap(count else 0)),
+    total: wear.total(stored),
+  }
 }
 
 // Returns none if the block is bad, or has no sound wear header.
@@ -116,13 +125,15 @@ pub fn Medium.erase(edit self, block: Size, erase_count: Int) {
   claim before Flash.erase(target) { target == block }
   claim before Flash.program(target, _, _) { target == block and Flash.erase returned _ }
   claim if succeeds {
-    header = headers.encode_wear(Wear { format: @layout.format(), erase_count: u64(erase_count) })
-    has_programmed(block, 0, header)
+    header = Wear { format: @layout.format(), erase_count: u64(erase_count), chip_total: @total }
+    has_programmed(block, 0, headers.encode_wear(header))
   }
 
   Flash.erase(block)
-  wear = Wear { format: @layout.format(), erase_count: u64(erase_count) }
-  @program_padded(block, 0, headers.encode_wear(wear))
+  @total = @total -% @counts[block] +% u32.wrap(erase_count)
+  @counts[block] = u32.wrap(erase_count)
+  header = Wear { format: @layout.format(), erase_count: u64(erase_count), chip_total: @total }
+  @program_padded(block, 0, headers.encode_wear(header))
 }
 
 fn Medium.program_padded(edit self, block: Size, offset: Size, bytes: [u8]) {

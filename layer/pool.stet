@@ -9,9 +9,6 @@ import ./wear
 // How many blocks are tried in one draw of data to move. More tries level the wear no better.
 const draw_tries = 8
 
-// How many of the least worn free blocks a new copy may go to, after a power cut.
-const max_choices = 8
-
 // A copy of a logical block, and the physical block that it's in.
 pub data Placed { block: Size, owner: Owner }
 
@@ -27,15 +24,13 @@ pub type Pool {
   pub readonly current: Map<Address, Placed> = Map(),
   pub readonly next_sequence: u64 = 0,
   pub readonly bad_count: Size = 0,
-  // The sequence at which the last power cut stops counting as recent.
-  wary_until: u64 = 0,
   // The free blocks that were found at attach. An interrupted erase can leave data behind headers
   // that look clean, so each is read through before its first use.
   unchecked: Set<Size> = Set(),
   // In order of wear, as (erase count, block). It isn't a SortedSet, since that has no claims.
   free: SortedMap<(Int, Size), ()> = SortedMap.new(),
   // In the order in which they're to be erased.
-  stale: Deque<Size> = Deque(),
+  pub readonly stale: Deque<Size> = Deque(),
   // The copies that were written lately, oldest first. Some may have been replaced since.
   recent: Deque<Placed> = Deque(),
   // The current copies that are older than those, by (erase count, block).
@@ -131,14 +126,13 @@ pub fn Pool.add_stale(edit self, block: Size) {
 
 pub fn Pool.has_stale(self) -> Bool { not @stale.is_empty() }
 
-// Trusts the counts less for a while. Each estimate of a lost count tops the one before, so under
-// frequent cuts they run far ahead of the real wear. A block that the cuts happen to miss then
-// looks fresh however often it's erased, and mustn't be given all the work.
-pub fn Pool.note_power_cut(edit self) {
-  @wary_until = @next_sequence + wear.wary_writes(@erase_counts.size)
-}
+// Replaces the guess at a stale block's count.
+pub fn Pool.revise_count(edit self, block: Size, count: Int) {
+  proved require @stale_blocks().has(block)
+  claim @erase_counts == (old @erase_counts).with_item_at(block, count)
 
-fn Pool.is_wary(self) -> Bool { @next_sequence < @wary_until }
+  @erase_counts[block] = count
+}
 
 // Makes a copy the current one, and the one that it replaces stale. An empty copy is only needed
 // until that one has been erased, so it's next in line.
@@ -209,13 +203,10 @@ pub fn Pool.next_move(self, threshold: Size) -> Move? {
   claim if result is some(move) { @is_current(move.from) and @is_free(move.to) }
 
   (_, most_worn) = (try @free.last()).key
-  working = if @is_wary() { most_worn } else { try @most_worn_working(threshold) }
+  working = try @most_worn_working(threshold)
   from = try @pick_undisturbed(below: @erase_counts[working] - threshold)
   is_further_ahead = @erase_counts[most_worn] > @erase_counts[working]
   is_long_lived = wear.is_long_lived(@age(from), @erase_counts.size)
-
-  // Moving a log off a block that only looks fresh would get that block erased again at once.
-  if @is_wary() and not is_long_lived { return none }
   Move { from, to: if is_further_ahead and is_long_lived { most_worn } else { working } }
 }
 
@@ -270,27 +261,16 @@ pub fn Pool.pin(edit self, block: Size) { _ = @undisturbed.remove(@by_wear(block
 // Counts a block that will never be added again.
 pub fn Pool.count_bad(edit self) { @bad_count += 1 }
 
-// Takes a free block for a new copy. A first copy gives no block back, so it can't have the last
-// one, or nothing could be replaced again.
+// Takes the least worn free block, for a new copy. A first copy gives no block back, so it can't
+// have the last one, or nothing could be replaced again.
 pub fn Pool.take_free(edit self, is_first: Bool) -> Size? {
   proved require not @has_stale()
   claim if result is some(block) { @is_taken(block) }
 
   if is_first and @free.size == 1 { return none }
-  block = if @is_wary() { try @draw_free() } else { (try @free.first()).key.1 }
+  block = (try @free.first()).key.1
   @take_block(block)
   block
-}
-
-// Draws one of the least worn free blocks, so that none stays in step with the cuts. The most worn
-// is left out, unless that would leave no choice.
-fn Pool.draw_free(self) -> Size? {
-  claim if result is some(block) { @is_free(block) }
-
-  if @free.is_empty() { return none }
-  choices = min(@free.size, (@free.size - 1).clamp(2, max_choices))
-  var seed = ~@next_sequence
-  (try @free.iter().get(Int(splitmix.next(edit seed) % u64(choices)))).key.1
 }
 
 pub fn Pool.take_stale(edit self) -> Size? {

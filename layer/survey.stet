@@ -39,10 +39,26 @@ pub spec fn are_fair_counts(wear_headers: [Wear?], counts: [Int]) -> Bool {
     and every block, count in counts { is_fair_count(wear_headers, block, count) }
 }
 
+// The same, except that a leftover's lost count may have been worked out. It then has to be above
+// the least that survives.
+pub spec fn has_fair_counts(pool: Pool, wear_headers: [Wear?]) -> Bool {
+  pool.erase_counts.size == wear_headers.size and every block, count in pool.erase_counts {
+    is_worked_out = wear_headers[block] is none
+      and pool.stale_blocks().has(block)
+      and any other in wear_headers { other is some(kept) and count > kept.erase_count }
+
+    is_fair_count(wear_headers, block, count) or is_worked_out
+  }
+}
+
 pub fn erase_counts(wear_headers: [Wear?]) -> List<Int> {
   claim are_fair_counts(wear_headers, result)
 
-  wear.fill_in_lost(wear_headers.map(header => stored_count(try header)))
+  wear.fill_in_lost(stored_counts(wear_headers))
+}
+
+pub fn stored_counts(wear_headers: [Wear?]) -> List<StoredCount?> {
+  wear_headers.map(header => stored_count(try header))
 }
 
 fn stored_count(header: Wear) -> StoredCount? {
@@ -58,12 +74,9 @@ pub spec fn has_newest_whole_copies(pool: Pool, copies: [Placed]) -> Bool {
 }
 
 // Finds the use of every block.
-pub fn scan(chip: Medium) -> Pool {
+pub fn scan(chip: Medium, wear_headers: [Wear?]) -> Pool {
   claim Medium.read_data.calls.size <= 1
-  claim if succeeds {
-    any read_wear_headers(_) returned found { are_fair_counts(found, result.erase_counts) }
-  }
-
+  claim if succeeds { has_fair_counts(result, wear_headers) }
   claim if succeeds {
     last find_copies returned found and has_newest_whole_copies(result, found)
   }
@@ -80,7 +93,6 @@ pub fn scan(chip: Medium) -> Pool {
       and every placed in found { is_current_or_stale(placed, result) }
   }
 
-  wear_headers = read_wear_headers(chip.layout)
   var pool = Pool.new(erase_counts(wear_headers))
   var copies = find_copies(chip, wear_headers, edit pool)
 
@@ -101,7 +113,7 @@ pub fn scan(chip: Medium) -> Pool {
   }
 
   add_copies(copies, edit pool)
-  if pool.has_stale() { pool.note_power_cut() }
+  restore_count(wear_headers, edit pool)
   prove every placed in in_sequence { is_current_or_stale(placed, pool) }
   prove every placed in unsorted {
     if is_newest_whole(placed, unsorted) { pool.has_adopted(placed) }
@@ -195,6 +207,19 @@ fn add_copies(copies: [Placed], edit pool: Pool) {
 
     pool.add_current(placed)
   }
+}
+
+// A cut takes at most one count, from a block that was being erased. If more leftovers have lost
+// theirs, the totals can't say which had what, so the guesses stand.
+fn restore_count(wear_headers: [Wear?], edit pool: Pool) {
+  proved require are_fair_counts(wear_headers, pool.erase_counts)
+  claim has_fair_counts(pool, wear_headers)
+
+  lost = pool.stale.filter(block => wear_headers[block] is none)
+  if lost.size != 1 { return }
+  totals = wear_headers.filter_map(header => header?.chip_total)
+  count = wear.work_out_lost(stored_counts(wear_headers), totals) else return
+  pool.revise_count(lost[0], count)
 }
 
 // Whether the newest copy may have been cut short. No other can have been, since every stale block

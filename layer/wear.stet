@@ -34,13 +34,38 @@ pub fn fill_in_lost(stored: [StoredCount?]) -> List<Int> {
   stored.map(entry => if entry is some(count) { Int(count) } else { highest + 1 })
 }
 
+// Returns the low bits of the sum of the counts that survive.
+pub fn total(stored: [StoredCount?]) -> u32 {
+  var sum: u32 = 0
+  for entry in stored { sum +%= u32.wrap(entry else 0) }
+  sum
+}
+
+// Works out the count of a block whose erase was interrupted, from the totals in the other blocks'
+// headers. The latest total is the highest, and exceeds the counts that survive by the one that was
+// lost. Returns none if no total includes it.
+//
+// A guess won't do here. Under frequent cuts each one would top the one before, and a block that
+// the cuts happened to miss would look fresh however often it was erased.
+pub fn work_out_lost(stored: [StoredCount?], totals: [u32]) -> Int? {
+  // Whatever the totals say, the block doesn't become the freshest, or run ahead of the rest.
+  claim if result is some(count) {
+    (any entry in stored { entry is some(other) and count > other })
+      and any entry in stored { entry is some(other) and count <= other + 1 }
+  }
+
+  surviving = total(stored)
+  missing = try totals.map(each => Int(i32.wrap(each -% surviving))).max()
+  if missing <= 0 { return none }
+
+  // Too much is missing for a while after a block has gone bad, since its count has gone too.
+  counts = stored.filter_map(entry => entry)
+  min(max(missing, try counts.min()), try counts.max()) + 1
+}
+
 // Data is undisturbed once it has outlasted one write for every eight blocks of the chip. Until
 // then it's likely to be replaced anyway, and moving it would only add wear.
 pub fn is_undisturbed(age: u64, block_count: Size) -> Bool { age >= block_count.ceil_div(8) }
 
 // Data that has outlasted four writes for every block is expected to stay, as firmware does.
 pub fn is_long_lived(age: u64, block_count: Size) -> Bool { age >= 4 * block_count }
-
-// How many writes a power cut counts as recent for. If cuts are rarer than that, real wear outruns
-// the estimates that they cause.
-pub fn wary_writes(block_count: Size) -> u64 { 4 * u64(block_count) }

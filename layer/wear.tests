@@ -4,6 +4,16 @@ test "a lost count is put above the highest that survives" {
   expect fill_in_lost([max_count, none]) == [max_count, max_count + 1]
 }
 
+test work_out_lost {
+  [5, none, 90], [100, 135]             => 41
+  [5, none, 90], [96, 0]                => 6     // It's never the freshest,
+  [5, none, 90], [100, 500]             => 91    // and never far ahead.
+  [5, none, 90], [0, 0]                 => none  // These headers are from before there were totals.
+  [5, none, 90], [0, 95]                => none
+  [5, none, 1 << 32], [0xffff_fff0, 45] => 41  // The total has wrapped around.
+  [none, none], []                      => none
+}
+
 test is_long_lived {
   31, 8 => false
   32, 8 => true

@@ -1,6 +1,5 @@
-// Measures how often blocks are really erased while the power keeps failing. The counts that the
-// layer records can't show it, since each cut may turn one into an estimate. It takes a whole life
-// of saves, as chance outweighs the policy in a short one.
+// Measures how often blocks are really erased while the power keeps failing, over a whole life of
+// saves.
 import random
 import ../flash { Flash, Geometry, NoResponse }
 import ../leb { Volume }
@@ -59,13 +58,14 @@ fn compare(firmware_blocks: u32, ring_blocks: u32) {
   for period in [7, 10, 100] {
     worst = cut_points.map(points => worst_wear(firmware, ring, Cuts { period, points }))
     Console.print("  one save in {period} cut: {worst}")
-    if worst.any(erases => erases > uncut * 3 / 2) { panic("the cuts wore out a block") }
+    if worst.any(erases => erases > uncut * 5 / 4) { panic("the cuts wore out a block") }
   }
 }
 
 fn main() {
   compare(40, 20)
   compare(40, 5)
-  compare(57, 5)  // This leaves one block spare. With none, the bound doesn't hold: see NOTES.md.
+  compare(57, 5)
+  compare(58, 5)  // This leaves no block spare. NOTES.md has such a load that breaks the bound.
   compare(0, 20)
 }

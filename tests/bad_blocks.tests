@@ -1,9 +1,7 @@
 import ../flash { Flash, Geometry, NoResponse }
-import ../layer/medium { Medium }
-import ../layer/survey
 import ../simulated { Chip }
 import ./fixtures {
-  events, fill, firmware, formatted, home, is_filled, reattach, sample, small, tears,
+  events, fill, firmware, formatted, home, is_filled, reattach, sample, set_count, small, tears,
 }
 
 // The volumes leave two blocks to spare.
@@ -40,8 +38,7 @@ test "a move's target that wears out is counted, and the data stays where it was
   // Only a move would go to a block that's this far ahead.
   used = List.filled_by(3, index => home(device, events, index))
   target = try [4, 5, 6, 7].first_where(block => not used.has(block))
-  var medium = Medium.new(survey.chip_layout())
-  medium.erase(target, 500)
+  set_count(target, 500)
   Flash.wear_out(target, each(tears))
   device = reattach(2)
   device.replace(events, 0, sample(0))

@@ -1,4 +1,6 @@
 import ../flash { Geometry }
+import ../layer/medium { Medium }
+import ../layer/survey
 import ../leb { Device, Volume }
 import ../simulated { Tear }
 
@@ -34,6 +36,13 @@ pub fn is_filled(device: Device, volume: Volume) -> Bool {
 
 pub fn home(device: Device, volume: Volume, index: Int) -> Size {
   device.locate(volume, index) else panic("the block is empty")
+}
+
+// Erases a block behind the layer's back, and gives it this count.
+pub fn set_count(block: Size, count: Int) {
+  layout = survey.chip_layout()
+  var chip = Medium.new(layout, survey.stored_counts(survey.read_wear_headers(layout)))
+  chip.erase(block, count)
 }
 
 // On the small chip, the wear header ends at 32, and the owner headers at 64 and 96. So for an

@@ -1,10 +1,9 @@
 import ../flash { Flash, Geometry, NoResponse }
-import ../layer/medium { Medium }
-import ../layer/survey
 import ../leb { Device, Volume }
 import ../simulated { Chip }
 import ./fixtures {
-  events, fill, firmware, formatted, home, is_filled, no_moves, reattach, sample, small, tears,
+  events, fill, firmware, formatted, home, is_filled, no_moves, reattach, sample, set_count, small,
+  tears,
 }
 
 with Flash = Chip.new(small)
@@ -95,58 +94,10 @@ test "long-lived firmware goes to the most worn block, even one that's far ahead
   fill(edit device, firmware)
   log(edit device, 40)
   worn = try [4, 5, 6, 7].first_where(block => block != home(device, events, 0))
-  var medium = Medium.new(survey.chip_layout())
-  medium.erase(worn, 500)
+  set_count(worn, 500)
   device = reattach(2)
   log(edit device, 1)
   expect [0, 1, 2, 3].any(index => home(device, firmware, index) == worn)
-}
-
-// Cuts the power as the log's old copy is erased, so that its block's count is lost.
-fn lose_a_count(edit device: Device, threshold: Size) {
-  Flash.cut_power(2, :everything)
-  expect device.replace(events, 0, sample(0)) fails NoResponse {}
-  Flash.restore_power()
-  device = reattach(threshold)
-}
-
-// The oldest firmware has outlasted 14 writes when the power fails, and is long-lived at 32.
-test "soon after a power cut, only long-lived data is moved" {
-  var device = formatted()
-  fill(edit device, firmware)
-  log(edit device, 10)
-  lose_a_count(edit device, threshold: 0)
-  log(edit device, 17)
-  expect device.move_count == 0
-  log(edit device, 10)
-  expect device.move_count == 4 and is_filled(device, firmware)
-}
-
-test "soon after a power cut, the gap is measured from the most worn free block of all" {
-  var device = formatted()
-  fill(edit device, firmware)
-  log(edit device, 40)
-  var medium = Medium.new(survey.chip_layout())
-  medium.erase(try [4, 5].first_where(block => block != home(device, events, 0)), 500)
-  lose_a_count(edit device, threshold: 100)
-  log(edit device, 1)
-  expect device.move_count == 1
-}
-
-test "for 32 writes after a power cut, a copy may go to any free block but the most worn" {
-  var device = formatted(), ranks = List<Int>()
-  log(edit device, 1)
-  lose_a_count(edit device, no_moves)
-  log(edit device, 1)
-  for _ in 0..60 {
-    counts = copy device.erase_counts()
-    free = [0, 1, 2, 3, 4, 5, 6, 7].filter(block => block != home(device, events, 0))
-    log(edit device, 1)
-    ranks.push(try free.sorted_by(block => counts[block]).find(home(device, events, 0)))
-  }
-
-  expect Set.of(ranks[..31]) == Set.of([0, 1, 2, 3, 4, 5])
-  expect ranks[31..].all(rank => rank == 0)
 }
 
 test "a damaged copy stays where it is, and doesn't hold up the others" {
@@ -186,8 +137,7 @@ fn lead_after_logging(firmware_blocks: u32, ring_blocks: u32) -> Int {
   cursor = Volume { id: 3, block_count: 1 }
   with Flash = edit chip {
     leb.format()
-    var medium = Medium.new(survey.chip_layout())
-    for count in 3..15 { medium.erase(63, count) }
+    for count in 3..15 { set_count(63, count) }
     var device = leb.attach([image, ring, cursor], wear_threshold: 8)
     fill(edit device, image)
     for round in 0..3000 {

@@ -3,7 +3,7 @@ import ../flash { Flash, Geometry, NoResponse }
 import ../leb { Device, Volume }
 import ../simulated { Chip, Tear }
 import ./fixtures {
-  events, fill, firmware, formatted, home, is_filled, reattach, sample, small, tears,
+  events, fill, firmware, formatted, home, is_filled, reattach, sample, set_count, small, tears,
 }
 
 with Flash = Chip.new(small)
@@ -166,16 +166,40 @@ test "a read that gets no response leaves nothing in the list, and can be tried 
   expect is_filled(device, events)
 }
 
-test "a count that's lost to a power cut comes back as the highest" {
+test "a count that's lost to a power cut is worked out, and the erase is counted" {
   var device = formatted()
+  fill(edit device, firmware)
+  set_count(7, 50)
+  device = reattach()
   for round in 0..41 { device.replace(events, 0, sample(round)) }
   block = home(device, events, 0)
+  counts = copy device.erase_counts()
   _ = replace_with_cut(edit device, sample(7, 50), 3, each(Tear.everything, Tear.scattered(1)))
-  expect device.erase_counts() == List.filled_by(8, at => if at == block { 8 } else { 7 })
+  expect device.erase_counts() == List.filled_by(8, at => counts[at] + Int(at == block))
 
-  // The next change writes the estimate down, and gives the work to another block.
+  // The next change writes it down, and gives the work to another block.
   device.replace(events, 1, sample(1))
-  expect reattach().erase_counts()[block] == 9 and home(device, events, 1) != block
+  expect reattach().erase_counts()[block] == counts[block] + 2 and home(device, events, 1) != block
+}
+
+test "so it is beside a block whose wear header is damaged, which is taken to be the most worn" {
+  var device = formatted()
+  fill(edit device, firmware)
+  set_count(7, 50)
+  Flash.flip_bits(0, 16, 1)
+  device = reattach()
+  for round in 0..41 { device.replace(events, 0, sample(round)) }
+  block = home(device, events, 0)
+  had = device.erase_counts()[block]
+  _ = replace_with_cut(edit device, sample(7, 50), 3, :everything)
+  expect device.erase_counts()[block] == had + 1 and device.erase_counts()[0] == 51
+}
+
+test "counts that are lost together come back as the highest" {
+  leb.format()
+  set_count(7, 50)
+  for block in [2, 3] { Flash.erase(block) }
+  expect reattach().erase_counts() == [2, 2, 51, 51, 2, 2, 2, 50]
 }
 
 test "a block that only looks erased is erased again before it's used" {

@@ -80,6 +80,12 @@ test "so does a program that attaches for every save" {
   expect worst_wear() <= 125
 }
 
+test "firmware grows old even if every later copy is discarded before the next attach" {
+  load = Load { firmware_blocks: 2, log: :queue, period: 10_000, points: [] }
+  Load { ..load, is_attached_for_each_save: true }.run(1000)
+  expect (Flash.erase_counts.min() else 0) > 3 * threshold
+}
+
 type FirmwareBlocks = Int where 0 <= it <= 24
 type RingBlocks = Int where 0 <= it <= 6  // With none, the log is a queue.
 type Period = Int where 4 <= it <= 20

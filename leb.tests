@@ -192,18 +192,18 @@ test "a copy from before there were tallies is read, and gets one when it's move
     address,
     sequence: 0,
     is_first: true,
-    data_size: 9,
-    data_checksum: 0xe306_9283,
+    data_size: 64,
+    data_checksum: headers.checksum(sample(1)),
     data_tally: none,
   }
 
-  device.medium.write_copy(7, owner, "123456789")
+  device.medium.write_copy(7, owner, sample(1))
   device = reattach(threshold: 0)
-  expect device.read(firmware, 0) == "123456789".bytes
+  expect device.read(firmware, 0) == sample(1)
   for round in 0..10 { device.replace(events, 0, sample(round)) }
   device = reattach()
-  expect device.pool.current.get(address)?.owner.data_tally == 39
-  expect device.read(firmware, 0) == "123456789".bytes
+  expect device.pool.current.get(address)?.owner.data_tally == tally.of(sample(1))
+  expect device.read(firmware, 0) == sample(1)
 }
 
 test "a wear count that no chip could reach is taken as lost" {

@@ -61,7 +61,7 @@ pub data Address { volume: u16, index: u32 }
 // Describes one copy of a logical block.
 pub data Owner {
   address: Address,
-  // Goes up by one with each copy that's written, anywhere on the chip.
+  // Goes up with each copy that's written, anywhere on the chip.
   sequence: u64,
   // Whether the logical block had no other copy when this one was written.
   is_first: Bool,

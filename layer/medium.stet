@@ -11,7 +11,7 @@ pub type Medium {
   pages: List<u8>,
   // The low bits of the count in each block's wear header, or 0 if it has none, and of their sum.
   counts: List<u32>,
-  total: u32,
+  pub readonly total: u32,
 }
 
 pub fn Medium.new(layout: Layout, stored: [StoredCount?]) -> Medium {

@@ -171,6 +171,14 @@ pub fn Pool.add_current(edit self, placed: Placed) {
   @settle()
 }
 
+// Allows for copies that have been discarded, and so left no sequence on the chip. Each copy that
+// was ever written is still there, or has added one to a count, and the counts start at 2.
+pub fn Pool.catch_up(edit self, total_count: u32) {
+  written = @current.size + total_count - 2 * (@erase_counts.size - @bad_count)
+  if written > @next_sequence { @next_sequence = u64(written) }
+  @settle()
+}
+
 // Makes a logical block's current copy stale, if it has one.
 fn Pool.make_stale(edit self, address: Address) {
   block = (@current.swap_remove(address) else return).block

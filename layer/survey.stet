@@ -114,6 +114,7 @@ pub fn scan(chip: Medium, wear_headers: [Wear?]) -> Pool {
 
   add_copies(copies, edit pool)
   restore_count(wear_headers, edit pool)
+  pool.catch_up(chip.total)
   prove every placed in in_sequence { is_current_or_stale(placed, pool) }
   prove every placed in unsorted {
     if is_newest_whole(placed, unsorted) { pool.has_adopted(placed) }

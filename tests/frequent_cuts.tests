@@ -86,6 +86,12 @@ test "firmware grows old even if every later copy is discarded before the next a
   expect (Flash.erase_counts.min() else 0) > 3 * threshold
 }
 
+// Each save then costs at most two erases, which the twelve blocks without firmware should share.
+test "if the power lasts for a save but never for a move, no block takes all the tries" {
+  Load { firmware_blocks: 20, log: :ring(5), period: 1, points: [5] }.run(1200)
+  expect (Flash.erase_counts.max() else 0) <= 2 * 1200 / 12 + 2 * threshold
+}
+
 type FirmwareBlocks = Int where 0 <= it <= 24
 type RingBlocks = Int where 0 <= it <= 6  // With none, the log is a queue.
 type Period = Int where 4 <= it <= 20

@@ -97,6 +97,15 @@ type RingBlocks = Int where 0 <= it <= 6  // With none, the log is a queue.
 type Period = Int where 4 <= it <= 20
 type Point = Int where 0 <= it <= 7
 
+fn drawn(firmware: FirmwareBlocks, ring: RingBlocks, period: Size, points: [Point]) -> Load {
+  Load {
+    firmware_blocks: u32(firmware),
+    log: if ring == 0 { :queue } else { :ring(u32(ring)) },
+    period,
+    points: points.map(point => Size(point)),
+  }
+}
+
 // Everything that levels the wear relies on the counts, so they mustn't drift from the real erases.
 test "under any cuts, the counts keep up with the real wear, and that stays even" (
   firmware_blocks: FirmwareBlocks,
@@ -106,17 +115,25 @@ test "under any cuts, the counts keep up with the real wear, and that stays even
   is_attached_for_each_save: Bool,
 ) {
   set_time_limit(120s)
-  load = Load {
-    firmware_blocks: u32(firmware_blocks),
-    log: if ring_blocks == 0 { :queue } else { :ring(u32(ring_blocks)) },
-    period,
-    points: points.map(point => Size(point)),
-    is_attached_for_each_save,
-  }
-
+  load = Load { ..drawn(firmware_blocks, ring_blocks, period, points), is_attached_for_each_save }
   load.run(1000)
   real = Flash.erase_counts.sorted()
   recorded = load.boot().erase_counts().sorted()
   expect (recorded[31] - real[31]).abs() <= threshold
   expect real[31] - real[0] <= 2 * threshold
+}
+
+type ShortPeriod = Int where 1 <= it <= 3
+
+// Only a try shows whether a move can finish, so the most worn block may pay for some that don't.
+test "if nearly every save is cut, the blocks without firmware still share the wear" (
+  firmware_blocks: FirmwareBlocks,
+  ring_blocks: RingBlocks,
+  period: ShortPeriod,
+  points: [Point; 2],
+) {
+  set_time_limit(120s)
+  drawn(firmware_blocks, ring_blocks, period, points).run(600)
+  fair_share = Flash.erase_counts.sum() / (32 - firmware_blocks)
+  expect (Flash.erase_counts.max() else 0) <= fair_share + 15 * threshold
 }

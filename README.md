@@ -51,7 +51,7 @@ After each replacement, at most one block of undisturbed data is moved:
 - Data is *undisturbed* once it has outlasted one write for every eight blocks of the chip.
 - The target is the most worn free block, leaving out those that are more than the threshold plus one ahead of the least worn free block.
 - Data moves only if the target has been erased over the threshold more times than its own block. Among the blocks that qualify, it's picked at random, with a leaning to the less worn.
-- Data that has outlasted four writes for every block goes to the most worn free block of all.
+- Data that has outlasted four writes for every block goes to the most worn free block of all. A move that's cut only wears that block further, so if it's several thresholds ahead of the target above, the move waits up to as many writes.
 
 A cut during an erase loses that block's wear count. Each wear header also has the sum of all the counts when it was written, so attaching works the lost one out from the rest. Where it can't, as when several are lost, the block is taken to be more worn than every block that kept its count.
 

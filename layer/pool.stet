@@ -213,9 +213,13 @@ pub fn Pool.next_move(self, threshold: Size) -> Move? {
   (_, most_worn) = (try @free.last()).key
   working = try @most_worn_working(threshold)
   from = try @pick_undisturbed(below: @erase_counts[working] - threshold)
-  is_further_ahead = @erase_counts[most_worn] > @erase_counts[working]
-  is_long_lived = wear.is_long_lived(@age(from), @erase_counts.size)
-  Move { from, to: if is_further_ahead and is_long_lived { most_worn } else { working } }
+  lead = @erase_counts[most_worn] - @erase_counts[working]
+  if lead <= 0 or not wear.is_long_lived(@age(from), @erase_counts.size) {
+    return Move { from, to: working }
+  }
+
+  if not wear.is_turn_of_most_worn(@next_sequence, u64(lead), threshold) { return none }
+  Move { from, to: most_worn }
 }
 
 // Returns the most worn free block, leaving out those that are far ahead of the other free ones.

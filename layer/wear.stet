@@ -69,3 +69,9 @@ pub fn is_undisturbed(age: u64, block_count: Size) -> Bool { age >= block_count.
 
 // Data that has outlasted four writes for every block is expected to stay, as firmware does.
 pub fn is_long_lived(age: u64, block_count: Size) -> Bool { age >= 4 * block_count }
+
+// Whether this write may try to move data onto a block that's `lead` erases ahead of those in use.
+// A move that's cut gets its target erased again, so the further ahead it is, the rarer the tries.
+pub fn is_turn_of_most_worn(sequence: u64, lead: u64, threshold: Size) -> Bool {
+  sequence % max(lead / u64(threshold + 1), 1) == 0
+}

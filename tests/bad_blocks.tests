@@ -38,7 +38,7 @@ test "a move's target that wears out is counted, and the data stays where it was
   // Only a move would go to a block that's this far ahead.
   used = List.filled_by(3, index => home(device, events, index))
   target = try [4, 5, 6, 7].first_where(block => not used.has(block))
-  set_count(target, 500)
+  set_count(target, 14)
   Flash.wear_out(target, each(tears))
   device = reattach(2)
   device.replace(events, 0, sample(0))

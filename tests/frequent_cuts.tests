@@ -89,7 +89,7 @@ test "firmware grows old even if every later copy is discarded before the next a
 // Each save then costs at most two erases, which the twelve blocks without firmware should share.
 test "if the power lasts for a save but never for a move, no block takes all the tries" {
   Load { firmware_blocks: 20, log: :ring(5), period: 1, points: [5] }.run(1200)
-  expect (Flash.erase_counts.max() else 0) <= 2 * 1200 / 12 + 2 * threshold
+  expect (Flash.erase_counts.max() else 0) <= 2 * 1200 / 12 + 3 * threshold
 }
 
 type FirmwareBlocks = Int where 0 <= it <= 24

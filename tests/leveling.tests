@@ -96,7 +96,12 @@ test "long-lived firmware goes to the most worn block, even one that's far ahead
   worn = try [4, 5, 6, 7].first_where(block => block != home(device, events, 0))
   set_count(worn, 500)
   device = reattach(2)
-  log(edit device, 1)
+
+  // A block that's this far ahead has a turn once in about 500 / 3 writes.
+  for _ in 0..167 {
+    if device.move_count == 0 { log(edit device, 1) }
+  }
+
   expect [0, 1, 2, 3].any(index => home(device, firmware, index) == worn)
 }
 

@@ -126,17 +126,24 @@ fn PlainChip.write(edit self, slot: Int, block: Size) {
   @written_at[slot] = @writes
 }
 
-// Returns each move that's allowed now, as a slot and the block that it would go to.
-fn PlainChip.allowed_moves(self, threshold: Size) -> List<(Int, Size)> {
+// Returns each move that's allowed now, as a slot and the block that it would go to, or none if it
+// would have to wait.
+fn PlainChip.allowed_moves(self, threshold: Size) -> List<(Int, Size?)> {
   free = @free_by_wear()
   working = free.filter(block => @wear[block] <= @wear[free[0]] + threshold + 1)
   target = working[working.size - 1]
-  var moves = List<(Int, Size)>()
+  most_worn = free[free.size - 1]
+  wait = (@wear[most_worn] - @wear[target]) / (threshold + 1)
+  var moves = List<(Int, Size?)>()
   for slot, entry in @homes {
     block = entry else continue
     age = @writes - @written_at[slot]
     if 8 * age >= @wear.size and @wear[target] - @wear[block] > threshold {
-      moves.push((slot, if age >= 4 * @wear.size { free[free.size - 1] } else { target }))
+      if age < 4 * @wear.size {
+        moves.push((slot, target))
+      } else {
+        moves.push((slot, if wait == 0 or @writes % wait == 0 { most_worn } else { none }))
+      }
     }
   }
 
@@ -166,9 +173,10 @@ test "every block goes where a plain search would allow" (seed: Int, threshold: 
 
     found = homes(device)
     allowed = plain.allowed_moves(chosen)
-    if not allowed.is_empty() {
-      (moved, block) = try allowed.first_where(((other, to)) => found[other] == to)
+    if allowed.first_where(((other, to)) => found[other] == to) is some((moved, some(block))) {
       plain.write(moved, block)
+    } else {
+      expect allowed.is_empty() or allowed.any(((_, to)) => to is none)
     }
 
     expect found == plain.homes and Flash.erase_counts == plain.wear

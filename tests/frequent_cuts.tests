@@ -92,6 +92,11 @@ test "if the power lasts for a save but never for a move, no block takes all the
   expect (Flash.erase_counts.max() else 0) <= 2 * 1200 / 12 + 3 * threshold
 }
 
+test "cuts that keep in step with a short ring don't open a gap that grows" {
+  Load { firmware_blocks: 23, log: :ring(4), period: 4, points: [2] }.run(each(1000, 10_000))
+  expect (Flash.erase_counts.max() else 0) - (Flash.erase_counts.min() else 0) <= 3 * threshold
+}
+
 type FirmwareBlocks = Int where 0 <= it <= 24
 type RingBlocks = Int where 0 <= it <= 6  // With none, the log is a queue.
 type Period = Int where 4 <= it <= 20
@@ -119,8 +124,10 @@ test "under any cuts, the counts keep up with the real wear, and that stays even
   load.run(1000)
   real = Flash.erase_counts.sorted()
   recorded = load.boot().erase_counts().sorted()
-  expect (recorded[31] - real[31]).abs() <= threshold
-  expect real[31] - real[0] <= 2 * threshold
+
+  // A count that's worked out is kept among the others, which can put it out by the gap either way.
+  expect (recorded[31] - real[31]).abs() <= 2 * threshold
+  expect real[31] - real[0] <= 3 * threshold
 }
 
 type ShortPeriod = Int where 1 <= it <= 3

@@ -64,12 +64,12 @@ Changing a block:
 - After a replacement, the block has the new data's size and checksum on record. If the call is refused, it has the old ones, and if it's interrupted, one or the other. No other block's size or checksum changes, even in a move. That a valid replacement is accepted is only tested.
 - The bytes that `read_into` gives have the size and checksum that are on record for that block. It gives none if the block is empty, or if it fails.
 - Each copy that's written matches its header's size, checksum and tally of zero bits, and its padding is all erased bytes. Only a current copy is moved.
-- Once a replacement has failed with `NoResponse`, later ones on that device are refused, and neither program nor erase.
+- Once a replacement has failed with `NoResponse`, later ones on that device are refused, and neither program nor erase. Recovering doesn't lift that.
 
 Attaching:
 - Each logical block gets its newest copy on a good block, leaving out one that was checked and found torn. Every copy that isn't kept is noted as a leftover.
-- It never changes the chip, and reads the data of at most one copy. If it succeeds, it has checked a copy just when that's the newest on the chip, and either is its block's first or has an older one beside it. Otherwise it only calls the two header readers. How many bytes those read, and that the owner header is read from the right place, are only tested.
-- A copy of up to 4,000 bytes, which is all that a 4 KiB block holds, never passes that check if its data was torn, whatever the data is. *Torn* means that some bits were left erased.
+- It never changes the chip, and reads the data of at most one copy. If it succeeds, it has checked a copy just when that's the newest on the chip, and either is its block's first or has an older one beside it. Otherwise it only calls the two header readers. That those read nothing more than the headers is only tested.
+- A whole copy always passes that check. A torn one, with some of its bits left erased, never does if it has up to 4,000 bytes, which is all that a 4 KiB block holds. That's so for any data, but not for a copy that was written before there were tallies.
 - Both headers decode to what was encoded, and no bytes can make their decoders panic.
 
 Wear:

@@ -262,6 +262,7 @@ pub fn Device.recover(edit self) fails Error | NoResponse uses Flash {
   claim never uses Flash.erase except [Device.erase]
   claim never uses Pool.take_stale except [Device.erase_stale]
   claim identical(@pool.current, old @pool.current) and Medium.write_copy never called
+  claim if old @is_changing or fails { fails and @is_changing }
 
   if @is_changing { fail Error.interrupted }
   @is_changing = true

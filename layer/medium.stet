@@ -45,6 +45,17 @@ pub type Contents = nothing | owned(Owner) | debris
 
 // Says what a block's owner header shows it to contain.
 pub fn Medium.read_owner(self, block: Size) -> Contents {
+  claim if succeeds {
+    any Flash.read(source, offset, bytes) returned _ {
+      source == block
+        and offset == @layout.owner_offset
+        and bytes.size == owner_size
+        and (flash.is_blank(bytes) or every owner: Owner {
+          (result == :owned(owner)) == (headers.decode_owner(bytes) == owner)
+        })
+    }
+  }
+
   var pair = [u8(0); owner_size]
   Flash.read(block, @layout.owner_offset, edit pair)
   if flash.is_blank(pair) { return :nothing }
@@ -53,6 +64,8 @@ pub fn Medium.read_owner(self, block: Size) -> Contents {
 
 // Reads a copy's data into the start of `buffer`, and returns whether it matches its header.
 pub fn Medium.read_data(self, block: Size, owner: Owner, edit buffer: [u8]) -> Bool {
+  claim if succeeds and owner.describes(buffer[..owner.data_size]) { result }
+
   // On a block of up to 4 KiB, a torn copy never passes for a whole one, whatever its data.
   claim every written: [u8] {
     if succeeds and result and owner.describes(written) and written.size <= 4000 {

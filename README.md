@@ -53,7 +53,7 @@ After each replacement, at most one block of undisturbed data is moved:
 - Data moves only if the target has been erased over the threshold more times than its own block. Among the blocks that qualify, it's picked at random, with a leaning to the less worn.
 - Data that has outlasted four writes for every block goes to the most worn free block of all. A move that's cut only wears that block further, so if it's several thresholds ahead of the target above, the move waits up to as many writes.
 
-A cut during an erase loses that block's wear count. Each wear header also has the sum of all the counts when it was written, so attaching works the lost one out from the rest. Where it can't, as when several are lost, the block is taken to be more worn than every block that kept its count.
+A cut during an erase can lose that block's wear count. Each wear header also has the sum of all the counts when it was written, so attaching works the lost one out from the rest. Where it can't, as when several are lost, the block is taken to be more worn than every block that kept its count.
 
 ## What's proved
 Each proof is about one call, whatever the chip answers. None assumes that the chip keeps what it's given, so what carries over from one attach to the next is only tested.
@@ -79,12 +79,12 @@ Wear:
 
 ## What's only tested
 - **That the next attach after a power cut gives the whole old block or the whole new one.** The order of the writes and the choice among copies are each proved above, but no proof joins them across a torn operation. The tests cut the power at every operation of a replacement, a discard and a move, tearing it in nine ways, and again during the recovery. Random histories with cuts and worn-out blocks are compared with a plain list.
-- **That wear stays even.** Without cuts, each placement is compared with a plain search, and the gap is measured under logs of several lengths. test/wear_under_cuts.stet counts real erases over 200,000 saves, with up to one in seven cut, and allows the most worn block 1.25 times what it has with no cuts. Shorter runs draw other loads, with discards and frequent attaches. No bound holds for every load, least of all with no spare block: see NOTES.md.
+- **That wear stays even.** Without cuts, each placement is compared with a plain search, and the gap is measured under logs of several lengths. test/wear_under_cuts.stet counts real erases over 200,000 saves, with up to one in seven cut, and allows the most worn block 1.25 times what it has with no cuts. Shorter runs draw other loads, with discards, frequent attaches and up to every save cut. No bound holds for every load, least of all with no spare block: see NOTES.md.
 - That the rules of raw flash are kept, which the simulated chip checks on every write, and that blocks which wear out are retired and counted in `spare_blocks()`.
 
 ## What's checked at run time
-Indexes and arithmetic that the compiler can't prove safe keep a guard, which panics if it fails. Only layer/headers.stet and layer/wear.stet are proved never to panic.
+Indexes and arithmetic that the compiler can't prove safe keep a guard, which panics if it fails. Only headers.stet, tally.stet and wear.stet, in layer/, are proved never to panic.
 
 A torn write is told from a whole one by its CRC-32C and by a tally of its zero bits, modulo 32,749. On blocks of over 4 KiB, a tear is missed if it leaves both unchanged. For most data that's next to impossible. But some, such as a list of 32-bit numbers that are each followed by their CRC-32C, has the same CRC when it's torn, and then about one tear in 32,749 is missed.
 
-test/large_chips.stet times chips of 128 and 256 MiB. With the simulated chip's own work included, replacing a 128 KiB block takes about 25 µs, and attaching takes about 0.5 µs a block.
+test/large_chips.stet times chips of 128 and 256 MiB. With the simulated chip's own work included, replacing a 128 KiB block takes about 35 µs, and attaching takes under 1 µs a block.

@@ -33,7 +33,7 @@ pub port Flash {
   read(block: Size, offset: Size, edit into: [u8]) fails NoResponse
 
   // Programs whole pages. Between erases, the layer programs each page of a block at most once, and
-  // in ascending order.
+  // in ascending order. But if a power cut leaves a page reading as erased, it's taken to be.
   program(block: Size, offset: Size, data: [u8]) keeps fails NoResponse | WornOut
 
   erase(block: Size) keeps fails NoResponse | WornOut

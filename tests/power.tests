@@ -8,6 +8,8 @@ import ./fixtures {
 
 with Flash = Chip.new(small)
 
+const nand = Geometry { block_count: 8, block_size: 128 << 10, page_size: 2048 }
+
 // Replaces the first block of events while the power fails, and attaches again. Checks that the
 // block is then wholly old or wholly new, and returns which.
 fn replace_with_cut(edit device: Device, data: [u8], after: Size, tear: Tear) -> List<u8> {
@@ -42,9 +44,9 @@ test "two power cuts in a row, at any two points, leave a whole block" {
 }
 
 // Eight erased bytes are such a record too, so a tear between records leaves the block's CRC as is.
-fn counters(count: Size) -> List<u8> {
+fn counters(count: Size, from: Size = 0) -> List<u8> {
   var records = List<u8>()
-  for counter in 0..count {
+  for counter in from..from + count {
     bytes = u32(counter).le_bytes()
     records.extend(bytes)
     records.put_le32(crc.crc32c(0, bytes))
@@ -77,6 +79,14 @@ test "so is one that fills a block of NAND, at whichever page the power fails" {
   with Flash = edit chip {
     expect leb.attach([volume], wear_threshold: 0).read(volume, 0) == "old".bytes
   }
+}
+
+// The pages that this loses have a multiple of 32,749 zero bits.
+test "even if the tear would get past the tally of version 1" with Flash = Chip.new(nand) {
+  var device = formatted()
+  device.replace(events, 0, "old")
+  data = counters(62 * 256, from: 1066)
+  expect replace_with_cut(edit device, data, 1, :only(0, 43 * 2048)) == "old".bytes
 }
 
 // Returns bytes that have the same CRC-32C as erased ones. Each shift adds in its polynomial.

@@ -66,9 +66,9 @@ pub fn Medium.read_owner(self, block: Size) -> Contents {
 pub fn Medium.read_data(self, block: Size, owner: Owner, edit buffer: [u8]) -> Bool {
   claim if succeeds and owner.describes(buffer[..owner.data_size]) { result }
 
-  // On a block of up to 4 KiB, a torn copy never passes for a whole one, whatever its data.
+  // A torn copy never passes for a whole one, whatever its size and data.
   claim every written: [u8] {
-    if succeeds and result and owner.describes(written) and written.size <= 4000 {
+    if succeeds and result and owner.describes(written) {
       not tally.is_torn_from(buffer[..written.size], written)
     }
   }

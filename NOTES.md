@@ -6,14 +6,13 @@
 - **What should a lost wear count become?** One that a cut takes is worked out from the totals in the other headers, and then kept above the lowest count that survives and at most one above the highest. Any other becomes one more than the highest, since the mean could hand a tired block the most work.
 - **Should a chip with no spare block be refused?** There's then no choice of where to write, and a save that's cut makes no move. So cuts that keep in step with the log can hit the same blocks every time. A ring of 20 with every seventh save cut wore its worst block 6 times as fast. With one spare block, no such load in trials put a block over 1.25 times the mean.
 - **How even must the wear be?** The spec says when data may move, and gives no bound on the gap. Under most loads it stays within a few erases of the threshold. It can keep growing if the chip has one or two free blocks and next to no long-lived data, since no move can then rest a worn block for long. In trials of the policy, the worst such load opened a gap of about one and a half times the mean wear. Leaving more blocks spare helps.
-- **Should every tear be noticed on blocks of over 4 KiB too?** The owner header had 15 bits to spare, so the tally of zero bits is kept modulo 32,749, and README.md says what that can miss. A full count would miss nothing, but needs a new version of the format, which older programs would refuse.
 - **Should damage to the newest copy always be reported?** If the newest copy on the chip is also its logical block's first, damage to it looks just like an interrupted write, so attaching finds that block empty, and `recover` erases it. One misread bit is enough, long after the write succeeded. Any later write ends the doubt, unless it's discarded again. Writing an empty copy before each first one would end it for good, at one more erase for each.
 - **Should attaching finish an interrupted replacement?** It writes nothing (rule 6), so both copies stay until `recover` or the next change. If the new one is damaged meanwhile, it can be byte for byte what a torn write leaves, so the next attach gives the old bytes with no failure. If it then reads well again, the attach after that gives the new. Calling `recover` straight after attaching ends the doubt. Attaching could do that itself, if the owner would give up "changes nothing".
 - **Should a copy be read back before the old one is erased?** It isn't, so if a program reports success and stores the wrong bits, the old copy is gone and the block reads as damaged. The simulated chip can't show that, since programming overwrites a flipped bit. Reading back would cost one more read for each write.
 - **Should a chip whose block count has changed be refused?** The headers don't record it. If a driver reports fewer blocks than before, the logical blocks that were beyond them read as empty, with no failure.
 
 ## Rules that must always hold
-1. Whenever the power fails, a block that was being replaced is the whole old one or the whole new one. It stays that way, unless the new copy is damaged or misread before the chip has been recovered. On blocks of over 4 KiB, a rare tear is still missed, as the questions above say.
+1. Whenever the power fails, a block that was being replaced is the whole old one or the whole new one. It stays that way, unless the new copy is damaged or misread before the chip has been recovered.
 2. A block reads back as what I last put in it, whatever happens to other blocks and volumes. If its data has been damaged, I'm never given the wrong bytes, and I'm told. The exceptions are damage that looks like an interrupted write: the two cases above, and the loss of both owner headers.
 3. Undisturbed data moves only when the gap in wear exceeds my threshold.
 4. A log that never stops doesn't wear out a few blocks while firmware sits on fresh ones, if the power ever lasts for a move. The questions above give the loads for which that isn't met yet.
@@ -29,6 +28,6 @@
 - The owner header is written twice over. If both are destroyed, the logical block reads as empty, or as its old copy if that hasn't been erased yet.
 - A block that fails a program or an erase is marked bad, and the write goes to another. When too few good blocks are left, changes fail with `out_of_good_blocks`, and the chip can still be attached and read.
 - A chip that was formatted with another block size, page size or version is refused, and not treated as empty.
-- A copy that was written before there were tallies is checked by its CRC alone, until it's replaced or moved. A program from that time can still use the chip, but reports a torn first copy that has a tally as damaged, and not as empty.
+- A copy from version 1 of the format keeps that version's checks until it's replaced or moved. An older program refuses a chip that has a newer copy, with `incompatible`.
 - The first write to a free block after an attach reads it through, in case an interrupted erase left data in it.
 - A chip counts as unformatted only if it has no sound header of either kind, and has at least two good blocks.

@@ -69,7 +69,7 @@ Changing a block:
 Attaching:
 - Each logical block gets its newest copy on a good block, leaving out one that was checked and found torn. Every copy that isn't kept is noted as a leftover.
 - It never changes the chip, and reads the data of at most one copy. If it succeeds, it has checked a copy just when that's the newest on the chip, and either is its block's first or has an older one beside it. Otherwise it only calls the two header readers. That those read nothing more than the headers is only tested.
-- A whole copy always passes that check. A torn one, with some of its bits left erased, never does if it has up to 4,000 bytes, which is all that a 4 KiB block holds. That's so for any data, but not for a copy that was written before there were tallies.
+- A whole copy always passes that check. A torn one, with some of its bits left erased, never does. That's so for any size and any data, but not for a copy from version 1 of the format.
 - Both headers decode to what was encoded, and no bytes can make their decoders panic.
 
 Wear:
@@ -85,6 +85,6 @@ Wear:
 ## What's checked at run time
 Indexes and arithmetic that the compiler can't prove safe keep a guard, which panics if it fails. Only headers.stet, tally.stet and wear.stet, in layer/, are proved never to panic.
 
-A torn write is told from a whole one by its CRC-32C and by a tally of its zero bits, modulo 32,749. On blocks of over 4 KiB, a tear is missed if it leaves both unchanged. For most data that's next to impossible. But some, such as a list of 32-bit numbers that are each followed by their CRC-32C, has the same CRC when it's torn, and then about one tear in 32,749 is missed.
+A torn write is told from a whole one by a tally of its zero bits, and other damage by that and its CRC-32C.
 
 test/large_chips.stet times chips of 128 and 256 MiB. With the simulated chip's own work included, replacing a 128 KiB block takes about 35 µs, and attaching takes under 1 µs a block.

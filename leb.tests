@@ -178,14 +178,22 @@ test "so is one that was formatted by a later version" {
 test "headers that this layer couldn't have written are refused" {
   var device = formatted()
   device.replace(events, 0, "x")
-  (sequence, data_size) = each((u64(0), u32(1)), (u64.max_value(), u32(1)), (u64(1), u32(65)))
+  (sequence, data_size) = each((u64(0), u32(1)), (u64((1 << 43) - 1), u32(1)), (u64(1), u32(65)))
   address = Address { volume: 2, index: 1 }
-  owner = Owner { address, sequence, is_first: true, data_size, data_checksum: 0, data_tally: 0 }
+  owner = Owner {
+    address,
+    sequence,
+    is_first: true,
+    data_size,
+    data_checksum: 0,
+    data_tally: :full(0),
+  }
+
   device.medium.write_copy(7, owner, [])
   expect reattach() fails :incompatible(7)
 }
 
-test "a copy from before there were tallies is read, and gets one when it's moved" {
+test "a copy with a short tally or none is read, and gets a full one when it's moved" {
   var device = formatted()
   address = Address { volume: firmware.id, index: 0 }
   owner = Owner {
@@ -194,7 +202,7 @@ test "a copy from before there were tallies is read, and gets one when it's move
     is_first: true,
     data_size: 64,
     data_checksum: headers.checksum(sample(1)),
-    data_tally: none,
+    data_tally: each(tally.Tally.missing, :short(sample(1).sum(byte => (~byte).count_ones()))),
   }
 
   device.medium.write_copy(7, owner, sample(1))

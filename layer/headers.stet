@@ -5,12 +5,16 @@
 //     data            written straight after the owner header
 //
 // Numbers are little-endian, and each header ends with the CRC-32C of the rest of it.
+//
+// Version 2 needed more fields in the same room. It marks a header by a bit that version 1 never
+// sets, and keeps the magic number and the CRC. So an older program finds a sound header that it
+// has to refuse, and doesn't take the block for debris, or the chip for unformatted.
 
 must not panic
 
 import crc
 import ../flash { Geometry }
-import ./tally { Tally }
+import ./tally { Remainder, Tally }
 
 pub const header_size = 32
 
@@ -25,6 +29,12 @@ const checksum_offset = header_size - 4
 // No chip could be written this often, so a larger count didn't come from this layer. Refusing one
 // leaves room to go on counting.
 pub const max_count = 1 << 62
+pub const max_sequence = 1 << 42
+
+// In version 2, the sequence shares its 64 bits with the mark and the high 20 bits of the tally.
+const sequence_limit = 1 << 43
+const owner_mark: u64 = 1 << 63
+const low_tally_limit = 1 << 15
 
 pub type Header = [u8; header_size]
 
@@ -67,17 +77,16 @@ pub data Owner {
   is_first: Bool,
   data_size: u32,
   data_checksum: u32,
-  // Copies that were written before there were tallies have none.
-  data_tally: Tally?,
-}
+  data_tally: Tally,
+} where sequence < (if data_tally is :full(_) { u64(sequence_limit) } else { owner_mark })
 
 pub fn checksum(bytes: [u8]) -> u32 { crc.crc32c(0, bytes) }
 
 pub spec fn Owner.describes(self, data: [u8]) -> Bool {
   data.size == @data_size
     and checksum(data) == @data_checksum
-    and @data_tally is some(zeros)
-    and zeros == tally.zero_count(data) % tally.modulus
+    and @data_tally is :full(zeros)
+    and zeros == tally.zero_count(data)
 }
 
 pub fn encode_wear(wear: Wear) -> Header {
@@ -110,13 +119,20 @@ pub fn decode_wear(header: [u8]) -> Wear? {
 pub fn encode_owner(owner: Owner) -> [u8; owner_size] {
   claim decode_owner(result) == owner
 
-  tally_code = if owner.data_tally is some(zeros) { zeros + 1 } else { 0 }
+  (tally_code, above_sequence) = match owner.data_tally {
+    :full(zeros) => {
+      (zeros % low_tally_limit, owner_mark + u64(zeros / low_tally_limit * sequence_limit))
+    }
+    :short(remainder) => (remainder + 1, u64(0))
+    :missing => (0, u64(0))
+  }
+
   var header = [u8(0); header_size]
   header.store_le32(0, owner_magic)
   header.store_le16(4, u16(2 * tally_code + Int(owner.is_first)))
   header.store_le16(6, owner.address.volume)
   header.store_le32(8, owner.address.index)
-  header.store_le64(12, owner.sequence)
+  header.store_le64(12, above_sequence + owner.sequence)
   header.store_le32(20, owner.data_size)
   header.store_le32(24, owner.data_checksum)
   seal(edit header)
@@ -138,14 +154,26 @@ fn decode_one_owner(header: [u8]) -> Owner? {
 
   if not is_sealed(header, owner_magic) { return none }
   packed = Int(header.load_le16(4))
+  (sequence, data_tally) = decode_sequence_and_tally(header.load_le64(12), packed / 2)
   Owner {
     is_first: packed % 2 == 1,
     address: Address { volume: header.load_le16(6), index: header.load_le32(8) },
-    sequence: header.load_le64(12),
+    sequence,
     data_size: header.load_le32(20),
     data_checksum: header.load_le32(24),
-    data_tally: Tally.of(packed / 2 - 1),
+    data_tally,
   }
+}
+
+fn decode_sequence_and_tally(word: u64, tally_code: Int) -> (u64, Tally) {
+  require 0 <= tally_code < low_tally_limit
+
+  if word >= owner_mark {
+    high = Int((word - owner_mark) / sequence_limit)
+    return (word % sequence_limit, :full(high * low_tally_limit + tally_code))
+  }
+
+  (word, if Remainder.of(tally_code - 1) is some(remainder) { :short(remainder) } else { :missing })
 }
 
 fn seal(edit header: Header) {

@@ -12,7 +12,7 @@ const sample_owner = Owner {
   is_first: true,
   data_size: 9,
   data_checksum: checksum("123456789"),
-  data_tally: none,
+  data_tally: :missing,
 }
 
 // These were worked out separately. Chips in the field depend on them.
@@ -23,8 +23,16 @@ test "the bytes on the chip don't change" {
     == "4c45425701000000001000000001000007000000000000002c0100001b905613"
   expect codec.hex(encode_owner(sample_owner))
     == "4c45424f0100020003000000040000000000000009000000839206e30d0b9902".repeat(2)
-  expect codec.hex(encode_owner(Owner { ..sample_owner, data_tally: tally.of("123456789") }))
+  expect codec.hex(encode_owner(Owner { ..sample_owner, data_tally: :short(39) }))
     == "4c45424f5100020003000000040000000000000009000000839206e378f3469a".repeat(2)
+  expect codec.hex(encode_owner(Owner { ..sample_owner, data_tally: :full(1_000_000) }))
+    == "4c45424f81840200030000000400000000f0008009000000839206e3f5f5f310".repeat(2)
+}
+
+// Version 1 fails with `incompatible` for a sound header whose sequence is over 2^62.
+test "an older program refuses a copy that has a full tally" (zeros: tally.ZeroCount) {
+  pair = encode_owner(Owner { ..sample_owner, data_tally: :full(zeros) })
+  expect is_sealed(pair[..header_size], owner_magic) and pair.load_le64(12) > 1 << 62
 }
 
 test "headers read back as they were written" (wear: Wear, owner: Owner) {

@@ -79,15 +79,12 @@ pub fn Medium.read_data(self, block: Size, owner: Owner, edit buffer: [u8]) -> B
 
   data = buffer[..owner.data_size]
   prove every written: [u8] {
-    if tally.is_torn_from(data, written) {
-      0 <= tally.zero_count(data) < tally.zero_count(written) <= 8 * written.size
-    }
+    if tally.is_torn_from(data, written) { tally.zero_count(data) < tally.zero_count(written) }
   } by {
     if tally.is_torn_from(data, written) { tally.a_tear_loses_zeros(data, written) }
   }
 
-  headers.checksum(data) == owner.data_checksum
-    and (owner.data_tally is none or owner.data_tally == tally.of(data))
+  headers.checksum(data) == owner.data_checksum and owner.data_tally.matches(data)
 }
 
 // Whether everything after the wear header is erased. `buffer` has a block's capacity.

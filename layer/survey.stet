@@ -4,7 +4,7 @@ part survey_terms
 
 import ../flash { Flash }
 import ./errors { Error }
-import ./headers { Layout, Wear, max_count }
+import ./headers { Layout, Wear, max_count, max_sequence }
 import ./medium { Medium }
 import ./pool { Placed, Pool }
 import ./wear { StoredCount }
@@ -251,7 +251,7 @@ fn check_copies(copies: [Placed], layout: Layout) {
   for at, placed in copies {
     owner = placed.owner
     is_repeat = at > 0 and copies[at - 1].owner.sequence == owner.sequence
-    if is_repeat or owner.sequence > max_count or owner.data_size > layout.capacity {
+    if is_repeat or owner.sequence > max_sequence or owner.data_size > layout.capacity {
       fail Error.incompatible(placed.block)
     }
   }

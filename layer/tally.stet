@@ -4,21 +4,38 @@
 
 must not panic
 
-// The largest prime that fits in the header's 15 bits. With a prime, a run of equal pages can't add
-// up to a multiple unless each of them does.
-pub const modulus = 32_749
+// Enough for every bit of the largest block.
+pub type ZeroCount = Int where 0 <= it < 1 << 35
 
-// How many bits of some data are zero, modulo that.
-pub type Tally = Int where 0 <= it < modulus
+const modulus = 32_749
+pub type Remainder = Int where 0 <= it < modulus
+
+// How many bits of a copy's data are zero. Version 1 of the format kept only a remainder, which
+// some tears leave the same, and its earliest copies have nothing.
+pub type Tally = full(ZeroCount) | short(Remainder) | missing
 
 pub spec fn zero_count(data: [u8]) -> Int { data.sum(byte => (~byte).count_ones()) }
 
-pub simd fn of(data: [u8]) -> Tally {
-  claim result == zero_count(data) % modulus
+pub fn of(data: [u8]) -> Tally {
+  require data.size <= u32.max_value()
+
+  :full(count_zeros(data))
+}
+
+pub fn Tally.matches(self, data: [u8]) -> Bool {
+  match self {
+    :full(zeros) => zeros == count_zeros(data)
+    :short(remainder) => remainder == count_zeros(data) % modulus
+    :missing => true
+  }
+}
+
+simd fn count_zeros(data: [u8]) -> Int {
+  claim result == zero_count(data) and 0 <= result <= 8 * data.size
 
   var zeros = 0
   for byte in data { zeros += (~byte).count_ones() }
-  zeros % modulus
+  zeros
 }
 
 // Whether some of the bits that were to be programmed are erased, as a power cut can leave them.

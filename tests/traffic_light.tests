@@ -25,7 +25,10 @@ pub fn save(edit device: Device, number: Int) {
 
 // Checks every block, once the ring has been filled.
 pub fn expect_contents(device: Device, saves: Size) {
-  for index in 0..40 { expect device.read(firmware, index) == "v1 part {index}".bytes }
+  for index in 0..40 {
+    expect device.read(firmware, index) == "v1 part {index}".bytes
+  }
+
   for number in saves - 20..saves {
     expect device.read(events, number % 20) == "event {number}".bytes
   }

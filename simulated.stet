@@ -15,6 +15,7 @@ pub type Tear =
 
 type Power = on | failing(Size, Tear) | off
 type Health = good | worn_out(Tear) | marked_bad
+data WeakCells { block: Size, offset: Size, mask: u8 }
 
 // It's shared so that the helpers in a test can cut its power.
 pub shared type Chip {
@@ -26,6 +27,7 @@ pub shared type Chip {
   // For each block, the offset from which it may still be programmed.
   frontiers: List<Size>,
   health: List<Health>,
+  weak_cells: List<WeakCells> = [],
   power: Power = :on,
 }
 
@@ -57,6 +59,11 @@ pub fn Chip.flip_bits(edit self, block: Size, offset: Size, mask: u8) {
   @blocks[block][offset] ^= mask
 }
 
+// Makes the bits of a byte that are set in `mask` stay 1, though its programs report success.
+pub fn Chip.weaken_bits(edit self, block: Size, offset: Size, mask: u8) {
+  @weak_cells.push(WeakCells { block, offset, mask })
+}
+
 pub Chip is Flash {
   fn geometry(self) -> Geometry { @shape }
 
@@ -72,6 +79,7 @@ pub Chip is Flash {
     if not @can_program(block, offset, data.size) { panic("broke a rule of raw flash") }
     if tear is some(how) { @interrupt(block, offset, data, how) }
     @blocks[block][offset..offset + data.size].copy_from(data)
+    @drop_weak_bits(block, offset, data.size)
     @frontiers[block] = offset + data.size
   }
 
@@ -107,6 +115,14 @@ fn Chip.wear_fault(self, block: Size) -> Tear? {
   }
 }
 
+fn Chip.drop_weak_bits(edit self, block: Size, offset: Size, size: Size) {
+  for weak in @weak_cells {
+    if weak.block == block and offset <= weak.offset < offset + size {
+      @blocks[block][weak.offset] |= weak.mask
+    }
+  }
+}
+
 // Raw flash takes only whole pages, each of them once, in ascending order.
 fn Chip.can_program(self, block: Size, offset: Size, size: Size) -> Bool {
   offset % @shape.page_size == 0 and size % @shape.page_size == 0 and offset >= @frontiers[block]
@@ -136,8 +152,10 @@ fn Chip.interrupt(edit self, block: Size, offset: Size, goal: [u8], tear: Tear)
     cells[offset + at] = (goal[at] & mask) | (cells[offset + at] & ~mask)
   }
 
+  @drop_weak_bits(block, offset, goal.size)
+
   // A page that's left blank can be programmed, since nothing could tell it from an erased one.
-  used = (cells.find_last_where(byte => byte != erased) else -1) + 1
+  used = (@blocks[block].find_last_where(byte => byte != erased) else -1) + 1
   @frontiers[block] = used.round_up(@shape.page_size)
   if @power is :off { fail NoResponse {} }
   fail WornOut {}

@@ -58,3 +58,13 @@ test "a worn-out block fails its programs and erases, and can be marked" {
   Flash.mark_bad(0)
   expect Flash.is_bad(0) and not Flash.is_bad(1)
 }
+
+test "a weak bit stays 1, whether its program succeeds or is cut" {
+  Flash.weaken_bits(0, 1, 0x80)
+  Flash.weaken_bits(0, 2, 0x80)
+  Flash.program(0, 0, [1, 2])
+  Flash.cut_power(after: 0, tear: :everything)
+  expect Flash.program(0, 2, [3, 4]) fails NoResponse {}
+  Flash.restore_power()
+  expect contents(0)[..4] == [1, 0x82, 0x83, 4]
+}

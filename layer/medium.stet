@@ -107,6 +107,16 @@ pub spec fn has_programmed(block: Size, offset: Int, bytes: [u8]) -> Bool {
     }
 }
 
+// Whether the chip has given back these bytes, as all or part of a read.
+spec fn has_read(block: Size, offset: Int, bytes: [u8]) -> Bool {
+  any Flash.read(source, start, found) returned _ {
+    source == block
+      and start <= offset
+      and offset + bytes.size <= start + found.size
+      and found[offset - start..offset - start + bytes.size] == bytes
+  }
+}
+
 // Writes a copy into an erased block. Only a last page that isn't full is copied on the way.
 pub fn Medium.write_copy(edit self, block: Size, owner: Owner, data: [u8]) {
   spec last_page = data.size - data.size % (old @layout).geometry.page_size
@@ -120,6 +130,13 @@ pub fn Medium.write_copy(edit self, block: Size, owner: Owner, data: [u8]) {
       and has_programmed(block, @layout.owner_offset, headers.encode_owner(owner))
       and has_programmed(block, @layout.data_offset, data[..last_page])
       and has_programmed(block, @layout.data_offset + last_page, data[last_page..])
+  }
+
+  // And only if it has then given them all back.
+  claim before Flash.program(_, _, _) { Flash.read never called }
+  claim if succeeds {
+    has_read(block, @layout.owner_offset, headers.encode_owner(owner))
+      and has_read(block, @layout.data_offset, data)
   }
 
   @program_padded(block, @layout.owner_offset, headers.encode_owner(owner))

@@ -13,6 +13,7 @@ type Slot = Int where 0 <= it < 7
 type DataSize = Int where 0 <= it <= 64
 type Threshold = Int where 0 <= it <= 3
 type Block = Int where 0 <= it < 10
+type Offset = Int where 0 <= it < 160
 type Delay = Int where 0 <= it <= 12
 
 type Step =
@@ -21,6 +22,7 @@ type Step =
   | restart
   | cut_power(Delay, Tear)
   | wear_out(Block, Tear)
+  | weaken(Block, Offset, u8)
 
 fn place(slot: Int) -> (Volume, Int) {
   if slot < 4 { (firmware, slot) } else { (events, slot - 4) }
@@ -76,6 +78,7 @@ fn agrees_with_a_list(steps: [Step], threshold: Size) {
       :restart => device = reattach(threshold)
       :cut_power(after, tear) => Flash.cut_power(after, tear)
       :wear_out(block, tear) => Flash.wear_out(block, tear)
+      :weaken(block, offset, mask) => Flash.weaken_bits(block, offset, mask)
     }
 
     expect contents(device) == model
@@ -101,6 +104,7 @@ test "so they do in a long life that's mostly logging" (seed: Int, threshold: Th
       5..=14 => :restart
       15..=44 => :cut_power(rng.below(13), tear)
       45..=64 => :replace(rng.below(7), rng.below(65))
+      65 => :weaken(rng.below(10), rng.below(160), u8(1) << rng.below(8))
       else => :replace(5 + rng.below(2), rng.below(65))
     })
   }

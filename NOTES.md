@@ -8,7 +8,6 @@
 - **How even must the wear be?** The spec says when data may move, and gives no bound on the gap. Under most loads it stays within a few erases of the threshold. It can keep growing if the chip has one or two free blocks and next to no long-lived data, since no move can then rest a worn block for long. In trials of the policy, the worst such load opened a gap of about one and a half times the mean wear. Leaving more blocks spare helps.
 - **Should damage to the newest copy always be reported?** If the newest copy on the chip is also its logical block's first, damage to it looks just like an interrupted write, so attaching finds that block empty, and `recover` erases it. One misread bit is enough, long after the write succeeded. Any later write ends the doubt, unless it's discarded again. Writing an empty copy before each first one would end it for good, at one more erase for each.
 - **Should attaching finish an interrupted replacement?** It writes nothing (rule 6), so both copies stay until `recover` or the next change. If the new one is damaged meanwhile, it can be byte for byte what a torn write leaves, so the next attach gives the old bytes with no failure. If it then reads well again, the attach after that gives the new. Calling `recover` straight after attaching ends the doubt. Attaching could do that itself, if the owner would give up "changes nothing".
-- **Should a copy be read back before the old one is erased?** It isn't, so if a program reports success and stores the wrong bits, the old copy is gone and the block reads as damaged. The simulated chip can't show that, since programming overwrites a flipped bit. Reading back would cost one more read for each write.
 - **Should a chip whose block count has changed be refused?** The headers don't record it. If a driver reports fewer blocks than before, the logical blocks that were beyond them read as empty, with no failure.
 
 ## Rules that must always hold
@@ -18,6 +17,7 @@
 4. A log that never stops doesn't wear out a few blocks while firmware sits on fresh ones, if the power ever lasts for a move. The questions above give the loads for which that isn't met yet.
 5. A block whose wear count was lost is never treated as new.
 6. Attaching reads only headers and doubtful copies, and changes nothing.
+7. A good copy is never given up for a bad one.
 
 ## Other rules
 - Even a blank chip's counts are treated as lost, since it may have been wiped. So they start at 2 after its first format.
@@ -26,7 +26,7 @@
 - A replacement that fails with `NoResponse` may have taken effect. Attach again and read it to find out.
 - A block whose data fails its checksum isn't moved, and isn't tried again until the next attach.
 - The owner header is written twice over. If both are destroyed, the logical block reads as empty, or as its old copy if that hasn't been erased yet.
-- A block that fails a program or an erase is marked bad, and the write goes to another. When too few good blocks are left, changes fail with `out_of_good_blocks`, and the chip can still be attached and read.
+- A block that fails a program or an erase, or whose new copy or wear header doesn't read back as written, is marked bad, and the write goes to another. If the driver keeps no marks, it's erased, and left out until the next attach. When too few good blocks are left, changes fail with `out_of_good_blocks`, and the chip can still be attached and read.
 - A chip that was formatted with another block size, page size or version is refused, and not treated as empty.
 - A copy from version 1 of the format keeps that version's checks until it's replaced or moved. An older program refuses a chip that has a newer copy, with `incompatible`.
 - The first write to a free block after an attach reads it through, in case an interrupted erase left data in it.

@@ -42,10 +42,10 @@ fn main() {
 - **After a power cut** a change fails with `flash.NoResponse`, and the device refuses to read or write until you attach again. Other failures are a `leb.Error`.
 - **Call `recover` after attaching,** before you act on what you read. An interrupted replacement can leave both copies on the chip. If the new one is then damaged, it looks torn, and the next attach gives the old bytes with no failure, even if you've read the new. NOTES.md has two other kinds of damage that go unreported.
 - **The volumes** are declared at each attach, and known by their ids. Together they must leave one block to spare, and you should leave more for blocks that wear out. You can add or grow one at any attach. To shrink or drop one, discard its blocks first, since blocks that aren't declared are kept.
-- **For a real chip,** provide the `Flash` port in flash.stet, in place of the simulated chip. In tests, that one can cut the power partway through any write, flip bits and wear blocks out.
+- **For a real chip,** provide the `Flash` port in flash.stet, in place of the simulated chip. In tests, that one can cut the power partway through any write, flip or weaken bits and wear blocks out.
 
 ## How it works
-Each physical block starts with a wear header and an owner header (layer/headers.stet). They take 96 bytes, or two pages if those are larger. A replacement is written to the least worn free block, and then the old copy is erased. So only the newest copy on the chip can be unfinished, and attaching checks its data only if it may be.
+Each physical block starts with a wear header and an owner header (layer/headers.stet). They take 96 bytes, or two pages if those are larger. A replacement is written to the least worn free block and read back, and then the old copy is erased. So only the newest copy on the chip can be unfinished, and attaching checks its data only if it may be.
 
 After each replacement, at most one block of undisturbed data is moved:
 - Data is *undisturbed* once it has outlasted one write for every eight blocks of the chip.
@@ -59,7 +59,7 @@ A cut during an erase can lose that block's wear count. Each wear header also ha
 Each proof is about one call, whatever the chip answers. None assumes that the chip keeps what it's given, so what carries over from one attach to the next is only tested.
 
 Changing a block:
-- A device never erases, programs or marks bad a block that holds a current copy, until a newer copy of the same logical block is whole. *Whole* means that the chip has reported success for its header and every byte of its data. This covers replacements, discards, moves and recovery, however they end.
+- A device never erases, programs or marks bad a block that holds a current copy, until a newer copy of the same logical block is whole. *Whole* means that the chip has reported success for its header and every byte of its data, and has then given them all back. This covers replacements, discards, moves and recovery, however they end.
 - No copy is begun until every leftover that the device knows of has been erased or marked bad.
 - After a replacement, the block has the new data's size and checksum on record. If the call is refused, it has the old ones, and if it's interrupted, one or the other. No other block's size or checksum changes, even in a move. That a valid replacement is accepted is only tested.
 - The bytes that `read_into` gives have the size and checksum that are on record for that block. It gives none if the block is empty, or if it fails.

@@ -42,6 +42,7 @@ pub port Flash {
   // driver that has nowhere to keep marks returns false, and never fails with WornOut.
   is_bad(block: Size) readonly -> Bool fails NoResponse
 
+  // It's also called for a block that reads back wrongly. A driver with no marks does nothing.
   mark_bad(block: Size) keeps fails NoResponse
 }
 

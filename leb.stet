@@ -401,6 +401,12 @@ fn Device.retire(edit self, block: Size) {
 
   Flash.mark_bad(block)
   @pool.count_bad()
+
+  // A driver may have nowhere to keep marks, and the next attach mustn't find a bad copy. Its
+  // erases don't fail, so WornOut here only means that the new wear header didn't read back.
+  if not Flash.is_bad(block) {
+    @erase(block) catch WornOut(_) {}
+  }
 }
 
 // Makes sure that a block that was taken as free really is.

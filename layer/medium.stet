@@ -1,13 +1,13 @@
 // Reads and writes the parts of one physical block.
 
-import ../flash { Flash, erased }
+import ../flash { Flash, WornOut, erased }
 import ./headers { Layout, Owner, Wear, header_size, owner_size }
 import ./tally
 import ./wear { StoredCount }
 
 pub type Medium {
   pub readonly layout: Layout,
-  // Holds whatever has to be padded to whole pages before it's programmed.
+  // Has room for a block. It holds what has to be padded to whole pages, and what's read back.
   pages: List<u8>,
   // The low bits of the count in each block's wear header, or 0 if it has none, and of their sum.
   counts: List<u32>,
@@ -17,7 +17,7 @@ pub type Medium {
 pub fn Medium.new(layout: Layout, stored: [StoredCount?]) -> Medium {
   Medium {
     layout,
-    pages: List.filled(layout.data_offset, erased),
+    pages: List.filled(layout.geometry.block_size, erased),
     counts: stored.map(count => u32.wrap(count else 0)),
     total: wear.total(stored),
   }
@@ -117,7 +117,7 @@ spec fn has_read(block: Size, offset: Int, bytes: [u8]) -> Bool {
   }
 }
 
-// Writes a copy into an erased block. Only a last page that isn't full is copied on the way.
+// Writes a copy into an erased block. If it doesn't read back as written, that's a failed program.
 pub fn Medium.write_copy(edit self, block: Size, owner: Owner, data: [u8]) {
   spec last_page = data.size - data.size % (old @layout).geometry.page_size
 
@@ -139,12 +139,18 @@ pub fn Medium.write_copy(edit self, block: Size, owner: Owner, data: [u8]) {
       and has_read(block, @layout.data_offset, data)
   }
 
-  @program_padded(block, @layout.owner_offset, headers.encode_owner(owner))
+  pair = headers.encode_owner(owner)
+  @program_padded(block, @layout.owner_offset, pair)
   whole = data.size - data.size % @layout.geometry.page_size
   if whole > 0 { Flash.program(block, @layout.data_offset, data[..whole]) }
   if whole < data.size {
     @program_padded(block, @layout.data_offset + whole, data[whole..])
   }
+
+  start = @layout.data_offset - @layout.owner_offset
+  edit found = @pages[..start + data.size]
+  Flash.read(block, @layout.owner_offset, edit found)
+  if found[..owner_size] != pair or found[start..] != data { fail WornOut {} }
 }
 
 // Erases a block, and records its new count. If the power fails in between, the count is lost.
@@ -154,13 +160,19 @@ pub fn Medium.erase(edit self, block: Size, erase_count: Int) {
   claim if succeeds {
     header = Wear { format: @layout.format(), erase_count: u64(erase_count), chip_total: @total }
     has_programmed(block, 0, headers.encode_wear(header))
+      and has_read(block, 0, headers.encode_wear(header))
   }
 
   Flash.erase(block)
   @total = @total -% @counts[block] +% u32.wrap(erase_count)
   @counts[block] = u32.wrap(erase_count)
   header = Wear { format: @layout.format(), erase_count: u64(erase_count), chip_total: @total }
-  @program_padded(block, 0, headers.encode_wear(header))
+  bytes = headers.encode_wear(header)
+  @program_padded(block, 0, bytes)
+
+  // A block that can't keep its header would look for ever as if its erase had been cut.
+  Flash.read(block, 0, edit @pages[..header_size])
+  if @pages[..header_size] != bytes { fail WornOut {} }
 }
 
 fn Medium.program_padded(edit self, block: Size, offset: Size, bytes: [u8]) {

@@ -36,18 +36,41 @@ test "a move onto a weak cell leaves the firmware where it was" {
   light.expect_contents(light.boot(), saves)
 }
 
-test "a replacement that's given a weak cell succeeds in another block" {
-  var twin = Chip.new(light.geometry)
-  target = with Flash = edit twin {
-    var other = light.installed()
-    other.replace(light.firmware, 0, "v2")
-    home(other, light.firmware, 0)
+// Returns the block that the first replacement after an install is given.
+fn next_target() -> Size {
+  var chip = Chip.new(light.geometry)
+  with Flash = edit chip {
+    var device = light.installed()
+    device.replace(light.firmware, 0, "v2")
+    home(device, light.firmware, 0)
   }
+}
 
+test "a replacement that's given a weak cell succeeds in another block" {
+  target = next_target()
   var device = light.installed()
   Flash.weaken_bits(target, light.data_offset, 0x80)
   device.replace(light.firmware, 0, "v2")
   expect device.read(light.firmware, 0) == "v2".bytes
   expect Flash.is_bad(target) and device.spare_blocks() == 2
   expect light.boot().read(light.firmware, 0) == "v2".bytes
+}
+
+test "a bad copy never comes back, even if the driver has nowhere to keep marks" {
+  var device = light.installed()
+  target = next_target()
+  Flash.weaken_bits(target, light.data_offset, 0x80)
+  if each(false, true) { Flash.weaken_bits(target, 0, 1) }
+  Flash.mark_bad.answer_next(())
+  device.replace(light.firmware, 0, "v2")
+  expect Flash.mark_bad(target) called and not Flash.is_bad(target)
+  expect light.boot().read(light.firmware, 0) == "v2".bytes
+}
+
+test "a block that can't keep its wear header is retired" {
+  var device = light.installed()
+  block = home(device, light.firmware, 0)
+  Flash.weaken_bits(block, 0, 1)
+  device.replace(light.firmware, 0, "v2")
+  expect Flash.is_bad(block) and device.spare_blocks() == 2
 }

@@ -23,6 +23,7 @@ type Step =
   | cut_power(Delay, Tear)
   | wear_out(Block, Tear)
   | weaken(Block, Offset, u8)
+  | misread(Slot)
 
 fn place(slot: Int) -> (Volume, Int) {
   if slot < 4 { (firmware, slot) } else { (events, slot - 4) }
@@ -69,6 +70,18 @@ fn change(
   model[slot] = copy data
 }
 
+// Attaches while a bit of a block's data reads wrongly, and then puts the bit right.
+fn misread(edit device: Device, slot: Slot, threshold: Size) {
+  (volume, index) = place(slot)
+  block = device.locate(volume, index) else return
+  Flash.restore_power()
+  device.recover()
+  Flash.flip_bits(block, 96, 1)
+  device = reattach(threshold)
+  expect device.read(volume, index) fails :damaged(_)
+  Flash.flip_bits(block, 96, 1)
+}
+
 fn agrees_with_a_list(steps: [Step], threshold: Size) {
   var device = formatted(threshold), model = List.filled(7, List<u8>())
   for at, step in steps {
@@ -79,6 +92,7 @@ fn agrees_with_a_list(steps: [Step], threshold: Size) {
       :cut_power(after, tear) => Flash.cut_power(after, tear)
       :wear_out(block, tear) => Flash.wear_out(block, tear)
       :weaken(block, offset, mask) => Flash.weaken_bits(block, offset, mask)
+      :misread(slot) => misread(edit device, slot, threshold)
     }
 
     expect contents(device) == model
@@ -112,6 +126,7 @@ test "so they do in a long life that's mostly logging" (seed: Int, threshold: Th
       15..=44 => :cut_power(rng.below(13), tear)
       45..=64 => :replace(rng.below(7), rng.below(65))
       65 => :weaken(rng.below(10), rng.below(160), u8(1) << rng.below(8))
+      66..=75 => :misread(rng.below(7))
       else => :replace(5 + rng.below(2), rng.below(65))
     })
   }

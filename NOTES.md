@@ -6,13 +6,12 @@
 - **What should a lost wear count become?** One that a cut takes is worked out from the totals in the other headers, and then kept above the lowest count that survives and at most one above the highest. Any other becomes one more than the highest, since the mean could hand a tired block the most work.
 - **Should a chip with no spare block be refused?** There's then no choice of where to write, and a save that's cut makes no move. So cuts that keep in step with the log can hit the same blocks every time. A ring of 20 with every seventh save cut wore its worst block 6 times as fast. With one spare block, no such load in trials put a block over 1.25 times the mean.
 - **How even must the wear be?** The spec says when data may move, and gives no bound on the gap. Under most loads it stays within a few erases of the threshold. It can keep growing if the chip has one or two free blocks and next to no long-lived data, since no move can then rest a worn block for long. In trials of the policy, the worst such load opened a gap of about one and a half times the mean wear. Leaving more blocks spare helps.
-- **Should damage to the newest copy always be reported?** If the newest copy on the chip is also its logical block's first, damage to it looks just like an interrupted write, so attaching finds that block empty, and `recover` erases it. One misread bit is enough, long after the write succeeded. Any later write ends the doubt, unless it's discarded again. Writing an empty copy before each first one would end it for good, at one more erase for each.
 - **Should attaching finish an interrupted replacement?** It writes nothing (rule 6), so both copies stay until `recover` or the next change. If the new one is damaged meanwhile, it can be byte for byte what a torn write leaves, so the next attach gives the old bytes with no failure. If it then reads well again, the attach after that gives the new. Calling `recover` straight after attaching ends the doubt. Attaching could do that itself, if the owner would give up "changes nothing".
 - **Should a chip whose block count has changed be refused?** The headers don't record it. If a driver reports fewer blocks than before, the logical blocks that were beyond them read as empty, with no failure.
 
 ## Rules that must always hold
 1. Whenever the power fails, a block that was being replaced is the whole old one or the whole new one. It stays that way, unless the new copy is damaged or misread before the chip has been recovered.
-2. A block reads back as what I last put in it, whatever happens to other blocks and volumes. If its data has been damaged, I'm never given the wrong bytes, and I'm told. The exceptions are damage that looks like an interrupted write: the two cases above, and the loss of both owner headers.
+2. A block reads back as what I last put in it, whatever happens to other blocks and volumes. If its data has been damaged, I'm never given the wrong bytes, and I'm told. The exceptions are damage that looks like an interrupted write: the case above, and the loss of both owner headers.
 3. Undisturbed data moves only when the gap in wear exceeds my threshold.
 4. A log that never stops doesn't wear out a few blocks while firmware sits on fresh ones, if the power ever lasts for a move. The questions above give the loads for which that isn't met yet.
 5. A block whose wear count was lost is never treated as new.
@@ -22,6 +21,7 @@
 ## Other rules
 - Even a blank chip's counts are treated as lost, since it may have been wiped. So they start at 2 after its first format.
 - An erase that's cut and leaves the wear header sound isn't counted. In trials with one save in seven cut like that, the most worn block had up to twice the mean wear.
+- A block's first write counts as two toward the age of other data.
 - Replacing a block with no bytes discards it. Discarding costs two erases, or none if the block is empty already, though it still recovers the chip.
 - A replacement that fails with `NoResponse` may have taken effect. Attach again and read it to find out.
 - A block whose data fails its checksum isn't moved, and isn't tried again until the next attach.

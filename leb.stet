@@ -8,7 +8,6 @@ import ./layer/headers { Owner }
 import ./layer/medium { Medium }
 import ./layer/pool { Move, Placed, Pool }
 import ./layer/survey
-import ./layer/tally
 
 pub type Address = headers.Address
 pub type Error = errors.Error
@@ -43,6 +42,10 @@ pub unique type Device {
   // A copy's header matches its data, so a move can't pass off damaged data as sound.
   claim every method {
     before Medium.write_copy(_, _, owner, bytes) { owner.describes(bytes) }
+  }
+  // No copy is marked as a first one, which attaching would doubt even after it was finished.
+  claim every method {
+    before Medium.write_copy(_, _, owner, _) { not owner.is_first }
   }
   // A wear count never goes down.
   claim every method { is_no_less_worn(@pool.erase_counts, old @pool.erase_counts) }
@@ -199,7 +202,11 @@ pub fn Device.replace(edit self, volume: Volume, index: Int, data: [u8]) fails E
 
   // A copy takes over from the old one only once it has been written in full.
   claim before Pool.add_current(_, placed) {
-    last Medium.write_copy(block: placed.block, owner: placed.owner) returned _
+    if placed.owner.data_size == 0 and not (old @pool).current.has(placed.owner.address) {
+      Medium.write_copy(block: placed.block, owner: placed.owner) returned _
+    } else {
+      last Medium.write_copy(block: placed.block, owner: placed.owner) returned _
+    }
   }
 
   // The block gets the new data, or keeps the old if the call is refused. No other block changes.
@@ -228,16 +235,7 @@ pub fn Device.replace(edit self, volume: Volume, index: Int, data: [u8]) fails E
   if data.is_empty() and not @pool.current.has(address) { return }
 
   @is_changing = true
-  owner = Owner {
-    address,
-    sequence: @pool.next_sequence,
-    is_first: not @pool.current.has(address),
-    data_size: u32(data.size),
-    data_checksum: headers.checksum(data),
-    data_tally: tally.of(data),
-  }
-
-  is_stored = @store(owner, data)
+  is_stored = @store(address, data)
 
   // Each copy that was current still is, or has been superseded, so a move can't lose one.
   prove every _, placed in (old @pool).current {
@@ -289,27 +287,62 @@ fn Device.is_declared(self, address: Address) -> Bool {
 
 // Writes a new copy, and only then erases the old one. Returns false if there's no good block for
 // it.
-fn Device.store(edit self, owner: Owner, data: [u8]) -> Bool {
-  proved require not @pool.has_stale() and owner.sequence == @pool.next_sequence
-  proved require owner.is_first == not @pool.current.has(owner.address) and owner.describes(data)
+fn Device.store(edit self, address: Address, data: [u8]) -> Bool {
+  proved require not @pool.has_stale()
   claim if succeeds { not @pool.has_stale() }
   claim every other: Address {
-    other == owner.address or @pool.current.get(other) == (old @pool).current.get(other)
+    other == address or @pool.current.get(other) == (old @pool).current.get(other)
   }
 
-  claim every Medium.write_copy(_, block, written, _) returned _ {
-    written == owner and (data.is_empty() or @pool.is_current(Placed { block, owner }))
+  claim every Medium.write_copy(_, block, owner, _) returned _ {
+    owner.address == address and (owner.data_size == 0 or @pool.is_current(Placed { block, owner }))
   }
 
-  claim if succeeds and result { Medium.write_copy(owner: owner) returned _ }
+  claim if succeeds and result and (old @pool).current.get(address) is some(replaced) {
+    is_superseded(replaced.owner)
+  }
 
   claim {
-    is_unchanged = @pool.fingerprint(owner.address) == (old @pool).fingerprint(owner.address)
-    is_new = @pool.holds(owner.address, data)
+    is_unchanged = @pool.fingerprint(address) == (old @pool).fingerprint(address)
+    is_new = @pool.holds(address, data)
     if fails { is_unchanged or is_new } else if result { is_new } else { is_unchanged }
   }
 
-  while @pool.take_free(owner.is_first) is some(block) {
+  // Attaching knows that a copy was finished when the one that it replaced is gone. So a first copy
+  // is given an empty one to replace, or later damage to it would look like a tear.
+  var sequence = @pool.next_sequence, placeholder: Placed? = none
+  if not @pool.current.has(address) {
+    placeholder = @place(Owner.new(address, sequence, []), [], is_first: true)
+    if placeholder is none { return false }
+    sequence += 1
+  }
+
+  written = @place(Owner.new(address, sequence, data), data, is_first: false)
+  if placeholder is some(placed) { @pool.add_current(placed) }
+  if written is some(placed) { @pool.add_current(placed) }
+  @erase_stale()
+  written is not none
+}
+
+// Writes a copy into the least worn free block that will take it.
+fn Device.place(edit self, owner: Owner, data: [u8], is_first: Bool) -> Placed? {
+  proved require not @pool.has_stale() and owner.describes(data) and not owner.is_first
+  claim if succeeds and result is some(placed) {
+    placed.owner == owner
+      and @pool.is_taken(placed.block)
+      and not (old @pool).is_taken(placed.block)
+      and last Medium.write_copy(block: placed.block, owner: owner) returned _
+  }
+
+  claim every Medium.write_copy(_, block, written, _) returned _ {
+    written == owner and succeeds and result == Placed { block, owner }
+  }
+
+  claim every block: Size {
+    if (old @pool).is_taken(block) { @pool.is_taken(block) }
+  }
+
+  while @pool.take_free(is_first) is some(block) {
     {
       @make_blank(block)
       @medium.write_copy(block, owner, data)
@@ -318,12 +351,10 @@ fn Device.store(edit self, owner: Owner, data: [u8]) -> Bool {
       continue
     }
 
-    @pool.add_current(Placed { block, owner })
-    @erase_stale()
-    return true
+    return Placed { block, owner }
   }
 
-  false
+  none
 }
 
 fn Device.level_wear(edit self) {
@@ -363,13 +394,7 @@ fn Device.move_copy(edit self, move: Move) {
   }
 
   data = @buffer[..move.from.owner.data_size]
-  owner = Owner {
-    ..move.from.owner,
-    sequence: @pool.next_sequence,
-    is_first: false,
-    data_tally: tally.of(data),
-  }
-
+  owner = Owner.new(move.from.owner.address, @pool.next_sequence, data)
   @medium.write_copy(move.to, owner, data)
   @pool.add_current(Placed { block: move.to, owner })
   @move_count += 1

@@ -1,4 +1,5 @@
 import ./flash { Geometry }
+import ./layer/tally
 import ./simulated { Chip }
 import ./tests/fixtures {
   events, fill, firmware, formatted, home, is_filled, no_moves, reattach, sample, small,
@@ -70,7 +71,7 @@ test "padding is left erased, so no block holds another's bytes" {
 
 test "replacements take turns among the free blocks" {
   var device = formatted()
-  for round in 0..81 { device.replace(events, 0, sample(round)) }
+  for round in 0..80 { device.replace(events, 0, sample(round)) }
   expect Flash.erase_counts == [11; 8]
 }
 
@@ -116,6 +117,12 @@ test "discarding a volume's blocks makes room for another to grow" {
   expect is_filled(device, longer)
 }
 
+test "a first write costs one erase, as any other does" {
+  var device = formatted()
+  device.replace(events, 0, "x")
+  expect Flash.erase_counts == [2, 1, 1, 1, 1, 1, 1, 1] and home(device, events, 0) == 1
+}
+
 test "discarding an empty block costs no wear" {
   var device = formatted()
   device.discard(events, 0)
@@ -145,7 +152,7 @@ test "a block keeps its data when its wear count is lost" {
   block = home(device, events, 0)
   Flash.flip_bits(block, 16, 1)
   device = reattach()
-  expect is_filled(device, events) and device.erase_counts()[block] == 3
+  expect is_filled(device, events) and device.erase_counts()[block] == 4
 }
 
 test "a chip that has lost every wear count still has its data" {
@@ -178,7 +185,7 @@ test "so is one that was formatted by a later version" {
 test "headers that this layer couldn't have written are refused" {
   var device = formatted()
   device.replace(events, 0, "x")
-  (sequence, data_size) = each((u64(0), u32(1)), (u64((1 << 43) - 1), u32(1)), (u64(1), u32(65)))
+  (sequence, data_size) = each((u64(1), u32(1)), (u64((1 << 43) - 1), u32(1)), (u64(2), u32(65)))
   address = Address { volume: 2, index: 1 }
   owner = Owner {
     address,
@@ -212,6 +219,14 @@ test "a copy with a short tally or none is read, and gets a full one when it's m
   device = reattach()
   expect device.pool.current.get(address)?.owner.data_tally == tally.of(sample(1))
   expect device.read(firmware, 0) == sample(1)
+}
+
+test "a torn first copy from version 1, which has no placeholder, reads as empty" {
+  var device = formatted()
+  whole = Owner.new(Address { volume: firmware.id, index: 0 }, 0, sample(1))
+  owner = Owner { ..whole, is_first: true, data_tally: :missing }
+  device.medium.write_copy(7, owner, sample(1, 16))
+  expect reattach().read(firmware, 0).is_empty()
 }
 
 test "a wear count that no chip could reach is taken as lost" {

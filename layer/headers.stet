@@ -73,7 +73,7 @@ pub data Owner {
   address: Address,
   // Goes up with each copy that's written, anywhere on the chip.
   sequence: u64,
-  // Whether the logical block had no other copy when this one was written.
+  // Whether the logical block had no other copy when this one was written. Only version 1 did that.
   is_first: Bool,
   data_size: u32,
   data_checksum: u32,
@@ -81,6 +81,19 @@ pub data Owner {
 } where sequence < (if data_tally is :full(_) { u64(sequence_limit) } else { owner_mark })
 
 pub fn checksum(bytes: [u8]) -> u32 { crc.crc32c(0, bytes) }
+
+pub fn Owner.new(address: Address, sequence: u64, data: [u8]) -> Owner {
+  require sequence < sequence_limit, data.size <= u32.max_value()
+
+  Owner {
+    address,
+    sequence,
+    is_first: false,
+    data_size: u32(data.size),
+    data_checksum: checksum(data),
+    data_tally: tally.of(data),
+  }
+}
 
 pub spec fn Owner.describes(self, data: [u8]) -> Bool {
   data.size == @data_size

@@ -13,9 +13,9 @@ const threshold = 10
 // A ring overwrites its oldest block. A queue discards each one as soon as it has been sent.
 type Log = ring(u32) | queue
 
-// One save in `period` is cut, during an operation that's drawn from `points`. A save programs its
-// copy in operations 0 and 1. A ring then erases the old one in 2 and 3, and a move takes 4 to 7. A
-// queue discards its copy in 2 to 6.
+// One save in `period` is cut, during an operation that's drawn from `points`. A ring programs its
+// copy in operations 0 and 1, and erases the old one in 2 and 3, and a move takes 4 to 7. A queue's
+// first write takes 0 to 4, and its discard 5 to 9.
 data Load {
   firmware_blocks: u32,
   log: Log,
@@ -70,7 +70,7 @@ fn worst_wear() -> Int {
 }
 
 test "a queue that's often empty when the power fails still wears the chip evenly" {
-  Load { firmware_blocks: each(u32(26), u32(0)), log: :queue, period: 10, points: [5] }.run(3000)
+  Load { firmware_blocks: each(u32(26), u32(0)), log: :queue, period: 10, points: [8] }.run(3000)
   expect worst_wear() <= 125
 }
 
@@ -100,7 +100,7 @@ test "cuts that keep in step with a short ring don't open a gap that grows" {
 type FirmwareBlocks = Int where 0 <= it <= 24
 type RingBlocks = Int where 0 <= it <= 6  // With none, the log is a queue.
 type Period = Int where 4 <= it <= 20
-type Point = Int where 0 <= it <= 7
+type Point = Int where 0 <= it <= 9
 
 fn drawn(firmware: FirmwareBlocks, ring: RingBlocks, period: Size, points: [Point]) -> Load {
   Load {
@@ -127,7 +127,9 @@ test "under any cuts, the counts keep up with the real wear, and that stays even
 
   // A count that's worked out is kept among the others, which can put it out by the gap either way.
   expect (recorded[31] - real[31]).abs() <= 2 * threshold
-  expect real[31] - real[0] <= 3 * threshold
+
+  // It's put above the lowest, so cuts that keep hitting the least worn block give that one a rest.
+  expect real[31] - real[1] <= 3 * threshold and real[31] - recorded[0] <= 3 * threshold
 }
 
 type ShortPeriod = Int where 1 <= it <= 3

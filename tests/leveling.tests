@@ -14,13 +14,13 @@ fn log(edit device: Device, rounds: Size) {
   for round in 0..rounds { device.replace(events, 0, sample(round)) }
 }
 
-// The log has the four blocks that the firmware doesn't, and its first write erases none of them.
-// So write number 4 * threshold + 2 is the first to open a gap of more than the threshold.
+// The log has the four blocks that the firmware doesn't, each of which the install has erased once.
+// So write number 4 * threshold - 3 is the first to open a gap of more than the threshold.
 test "firmware stays while the gap equals the threshold, and then moves to the most worn block" {
   threshold = each(2, 3, 10)
   var device = formatted(threshold)
   fill(edit device, firmware)
-  log(edit device, 4 * threshold + 1)
+  log(edit device, 4 * threshold - 4)
   expect spread(Flash.erase_counts) == threshold and device.move_count == 0
 
   if each(false, true) { device = reattach(threshold) }
@@ -79,7 +79,7 @@ test "a log's own blocks aren't moved, and the moves add little wear" {
 test "a move that's interrupted at any point loses nothing" {
   var device = formatted(2)
   fill(edit device, firmware)
-  log(edit device, 9)
+  log(edit device, 4)
   Flash.cut_power(each(4..8), each(tears))
   expect device.replace(events, 0, sample(99)) fails NoResponse {}
   Flash.restore_power()
@@ -93,7 +93,7 @@ test "long-lived firmware goes to the most worn block, even one that's far ahead
   var device = formatted()
   fill(edit device, firmware)
   log(edit device, 40)
-  worn = try [4, 5, 6, 7].first_where(block => block != home(device, events, 0))
+  worn = try [0, 2, 4, 6].first_where(block => block != home(device, events, 0))
   set_count(worn, 500)
   device = reattach(2)
 

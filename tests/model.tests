@@ -152,6 +152,12 @@ fn PlainChip.write(edit self, slot: Int, block: Size) {
   @written_at[slot] = @writes
 }
 
+// A first write replaces an empty copy, which it has to write beforehand.
+fn PlainChip.replace(edit self, slot: Int) {
+  if @homes[slot] is none { @write(slot, @free_by_wear()[0]) }
+  @write(slot, @free_by_wear()[0])
+}
+
 // Returns each move that's allowed now, as a slot and the block that it would go to, or none if it
 // would have to wait.
 fn PlainChip.allowed_moves(self, threshold: Size) -> List<(Int, Size?)> {
@@ -195,7 +201,7 @@ test "every block goes where a plain search would allow" (seed: Int, threshold: 
     slot = if rng.chance(0.05) { rng.below(7) } else { 5 + rng.below(2) }
     (volume, index) = place(slot)
     device.replace(volume, index, "x")
-    plain.write(slot, plain.free_by_wear()[0])
+    plain.replace(slot)
 
     found = homes(device)
     allowed = plain.allowed_moves(chosen)

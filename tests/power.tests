@@ -29,13 +29,13 @@ fn replace_with_cut(edit device: Device, data: [u8], after: Size, tear: Tear) ->
   found
 }
 
-// A replacement takes five operations, and one that has to clean up first takes up to nine.
+// A first write takes six operations, and one that has to clean up first takes up to ten.
 test "two power cuts in a row, at any two points, leave a whole block" {
   var device = formatted()
   fill(edit device, firmware)
   if each(false, true) { fill(edit device, events) }
-  _ = replace_with_cut(edit device, sample(7, 50), each(0..6), each(tears))
-  kept = replace_with_cut(edit device, sample(8, 50), each(0..10), each(tears))
+  _ = replace_with_cut(edit device, sample(7, 50), each(0..7), each(tears))
+  kept = replace_with_cut(edit device, sample(8, 50), each(0..11), each(tears))
 
   // A torn copy mustn't be taken for a whole one once it's no longer the newest.
   for _ in 0..2 { fill(edit device, firmware) }
@@ -115,8 +115,9 @@ test "so is any data whose tear its CRC can't show" (
 ) {
   data = sample(7, from) + forged(size, shifts)
   var device = formatted()
-  if each(false, true) { fill(edit device, events) }
-  _ = replace_with_cut(edit device, data, 1, :only(0, from))
+  is_first = each(false, true)
+  if not is_first { fill(edit device, events) }
+  _ = replace_with_cut(edit device, data, 1 + Int(is_first), :only(0, from))
 }
 
 // The log's write takes operations 0 to 3, and the move's header is the next.
@@ -124,7 +125,7 @@ test "and so is such data as it's moved" (shifts: List<u32>) {
   data = forged(64, shifts)
   var device = formatted(2)
   for index in 0..4 { device.replace(firmware, index, data) }
-  for round in 0..9 { device.replace(events, 0, sample(round)) }
+  for round in 0..4 { device.replace(events, 0, sample(round)) }
   Flash.cut_power(5, :nothing)
   expect device.replace(events, 0, sample(9)) fails NoResponse {}
   Flash.restore_power()
@@ -179,7 +180,7 @@ test "a read that gets no response leaves nothing in the list, and can be tried 
 test "a count that's lost to a power cut is worked out, and the erase is counted" {
   var device = formatted()
   fill(edit device, firmware)
-  set_count(7, 50)
+  set_count(6, 50)
   device = reattach()
   for round in 0..41 { device.replace(events, 0, sample(round)) }
   block = home(device, events, 0)
@@ -188,21 +189,21 @@ test "a count that's lost to a power cut is worked out, and the erase is counted
   expect device.erase_counts() == List.filled_by(8, at => counts[at] + Int(at == block))
 
   // The next change writes it down, and gives the work to another block.
-  device.replace(events, 1, sample(1))
-  expect reattach().erase_counts()[block] == counts[block] + 2 and home(device, events, 1) != block
+  device.replace(events, 0, sample(1))
+  expect reattach().erase_counts()[block] == counts[block] + 2 and home(device, events, 0) != block
 }
 
 test "so it is beside a block whose wear header is damaged, which is taken to be the most worn" {
   var device = formatted()
   fill(edit device, firmware)
-  set_count(7, 50)
-  Flash.flip_bits(0, 16, 1)
+  set_count(6, 50)
+  Flash.flip_bits(1, 16, 1)
   device = reattach()
   for round in 0..41 { device.replace(events, 0, sample(round)) }
   block = home(device, events, 0)
   had = device.erase_counts()[block]
   _ = replace_with_cut(edit device, sample(7, 50), 3, :everything)
-  expect device.erase_counts()[block] == had + 1 and device.erase_counts()[0] == 51
+  expect device.erase_counts()[block] == had + 1 and device.erase_counts()[1] == 51
 }
 
 test "counts that are lost together come back as the highest" {
@@ -214,23 +215,23 @@ test "counts that are lost together come back as the highest" {
 
 test "a block that only looks erased is erased again before it's used" {
   _ = formatted()
-  Flash.flip_bits(0, each(96, 159), 1)
+  Flash.flip_bits(1, each(96, 159), 1)
   var device = reattach()
   device.replace(events, 0, sample(0))
-  expect home(device, events, 0) == 0 and Flash.erase_counts[0] == 2
+  expect home(device, events, 0) == 1 and Flash.erase_counts[1] == 2
   expect device.read(events, 0) == sample(0)
 }
 
 test "so is one whose only leftovers are in the padding of its owner header" {
   var chip = Chip.new(Geometry { block_count: 8, block_size: 512, page_size: 128 })
   with Flash = edit chip { leb.format() }
-  chip.flip_bits(0, 255, 1)
+  chip.flip_bits(1, 255, 1)
   with Flash = edit chip {
     var device = reattach()
     device.replace(events, 0, sample(0))
   }
 
-  expect chip.erase_counts[0] == 2
+  expect chip.erase_counts[1] == 2
 }
 
 test "recovering erases a block whose owner header was torn" {
@@ -250,11 +251,9 @@ fn data_read_by_attach() -> Int {
 test "attaching reads only the headers, and a newest copy that may be unfinished" {
   var device = formatted()
   expect data_read_by_attach() == 0
-
-  // A first copy has no older one, whose absence would show that it was finished.
   fill(edit device, firmware)
   device.replace(events, 0, sample(0, 20))
-  expect data_read_by_attach() == 20
+  expect data_read_by_attach() == 0
   device.replace(events, 0, sample(1))
   expect data_read_by_attach() == 0
   _ = replace_with_cut(edit device, sample(2, 50), each(1, 3), :nothing)
@@ -334,8 +333,8 @@ test "a discarded block doesn't come back when a copy that was misread reads wel
 test "a moved copy isn't doubtful, even if it was its block's first" {
   var device = formatted(2)
   fill(edit device, firmware)
-  for round in 0..10 { device.replace(events, 0, sample(round)) }
-  moved = try [0, 1, 2, 3].first_where(index => home(device, firmware, index) != index)
+  for round in 0..5 { device.replace(events, 0, sample(round)) }
+  moved = try [0, 1, 2, 3].first_where(index => home(device, firmware, index) != 2 * index + 1)
   expect device.move_count == 1 and data_read_by_attach() == 0
   Flash.flip_bits(home(device, firmware, moved), 100, 1)
   expect reattach().read(firmware, moved) fails :damaged(_)

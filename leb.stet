@@ -29,6 +29,8 @@ pub unique type Device {
   // Stays set if a change fails partway. Only attaching again can tell what reached the chip.
   is_changing: Bool = false,
 }
+  // A device that can be read has no leftovers, which a later attach could judge differently.
+  claim @is_changing or not @pool.has_stale()
   // A block that holds a current copy isn't touched until a newer copy has been written in full.
   claim every method {
     before Flash.erase(block) { is_expendable(block, old @pool) }

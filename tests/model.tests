@@ -75,7 +75,6 @@ fn misread(edit device: Device, slot: Slot, threshold: Size) {
   (volume, index) = place(slot)
   block = device.locate(volume, index) else return
   Flash.restore_power()
-  device.recover()
   Flash.flip_bits(block, 96, 1)
   device = reattach(threshold)
   expect device.read(volume, index) fails :damaged(_)

@@ -6,28 +6,27 @@
 - **What should a lost wear count become?** One that a cut takes is worked out from the totals in the other headers, and then kept above the lowest count that survives and at most one above the highest. Any other becomes one more than the highest, since the mean could hand a tired block the most work.
 - **Should a chip with no spare block be refused?** There's then no choice of where to write, and a save that's cut makes no move. So cuts that keep in step with the log can hit the same blocks every time. A ring of 20 with every seventh save cut wore its worst block 6 times as fast. With one spare block, no such load in trials put a block over 1.25 times the mean.
 - **How even must the wear be?** The spec says when data may move, and gives no bound on the gap. Under most loads it stays within a few erases of the threshold. It can keep growing if the chip has one or two free blocks and next to no long-lived data, since no move can then rest a worn block for long. In trials of the policy, the worst such load opened a gap of about one and a half times the mean wear. Leaving more blocks spare helps.
-- **Should attaching finish an interrupted replacement?** It writes nothing (rule 6), so both copies stay until `recover` or the next change. If the new one is damaged meanwhile, it can be byte for byte what a torn write leaves, so the next attach gives the old bytes with no failure. If it then reads well again, the attach after that gives the new. Calling `recover` straight after attaching ends the doubt. Attaching could do that itself, if the owner would give up "changes nothing".
 - **Should a chip whose block count has changed be refused?** The headers don't record it. If a driver reports fewer blocks than before, the logical blocks that were beyond them read as empty, with no failure.
 
 ## Rules that must always hold
-1. Whenever the power fails, a block that was being replaced is the whole old one or the whole new one. It stays that way, unless the new copy is damaged or misread before the chip has been recovered.
-2. A block reads back as what I last put in it, whatever happens to other blocks and volumes. If its data has been damaged, I'm never given the wrong bytes, and I'm told. The exceptions are damage that looks like an interrupted write: the case above, and the loss of both owner headers.
+1. After a power cut, a block of any size is wholly old or wholly new, and stays so until I change it.
+2. A block reads back as what I last put in it, whatever happens to other blocks and volumes. Once a write has succeeded or a read has shown it, damage to its data is reported, and never reads as empty or as older bytes.
 3. Undisturbed data moves only when the gap in wear exceeds my threshold.
 4. A log that never stops doesn't wear out a few blocks while firmware sits on fresh ones, if the power ever lasts for a move. The questions above give the loads for which that isn't met yet.
 5. A block whose wear count was lost is never treated as new.
-6. Attaching reads only headers and doubtful copies, and changes nothing.
+6. Attaching reads only headers and doubtful copies. It writes only to finish what a cut left behind, and never to a chip that it refuses.
 7. A good copy is never given up for a bad one.
 
 ## Other rules
 - Even a blank chip's counts are treated as lost, since it may have been wiped. So they start at 2 after its first format.
 - An erase that's cut and leaves the wear header sound isn't counted. In trials with one save in seven cut like that, the most worn block had up to twice the mean wear.
 - A block's first write counts as two toward the age of other data.
-- Replacing a block with no bytes discards it. Discarding costs two erases, or none if the block is empty already, though it still recovers the chip.
+- Replacing a block with no bytes discards it. Discarding costs two erases, or none if the block is empty already.
 - A replacement that fails with `NoResponse` may have taken effect. Attach again and read it to find out.
 - A block whose data fails its checksum isn't moved, and isn't tried again until the next attach.
-- The owner header is written twice over. If both are destroyed, the logical block reads as empty, or as its old copy if that hasn't been erased yet.
 - A block that fails a program or an erase, or whose new copy or wear header doesn't read back as written, is marked bad, and the write goes to another. If the driver keeps no marks, it's erased, and left out until the next attach. When too few good blocks are left, changes fail with `out_of_good_blocks`, and the chip can still be attached and read.
 - A chip that was formatted with another block size, page size or version is refused, and not treated as empty.
 - A copy from version 1 of the format keeps that version's checks until it's replaced or moved. An older program refuses a chip that has a newer copy, with `incompatible`.
+- A free block whose wear header is damaged looks as if its erase was cut, so attaching erases it.
 - The first write to a free block after an attach reads it through, in case an interrupted erase left data in it.
 - A chip counts as unformatted only if it has no sound header of either kind, and has at least two good blocks.

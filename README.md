@@ -19,7 +19,6 @@ fn main() {
       leb.attach([firmware, events], wear_threshold: 100)
     }
 
-    device.recover()
     device.replace(firmware, 0, "version 1")
     device.replace(events, 0, "red, green, amber")
     Console.print(device.read(events, 0).utf8_lossy())
@@ -32,15 +31,15 @@ fn main() {
 | Call | What it does |
 |-|-|
 | `leb.format()` | Erases the chip, and keeps its wear counts. If it's interrupted, call it again. |
-| `leb.attach(volumes, wear_threshold)` | Finds the volumes' blocks, and returns a Device. Have only one at a time for a chip. |
-| `device.recover()` | Erases what a power cut left behind. Every change does that first. |
+| `leb.attach(volumes, wear_threshold)` | Finds the volumes' blocks, erases what a power cut left behind, and returns a Device. Have only one at a time for a chip. |
+| `device.recover()` | Isn't needed, since attaching does its work. It's kept for programs that call it. |
 | `device.replace(volume, index, data)` | Replaces a block with up to `device.block_capacity()` bytes. |
 | `device.read(volume, index)` | Returns a block's bytes, or fails if they're damaged. A block that was never written is empty. `read_into` reuses a list. |
 | `device.discard(volume, index)` | Empties a block, just as atomically. |
 | `device.erase_counts()`, `move_count`, `spare_blocks()`, `locate(volume, index)` | Show the chip's health, and where a block is. |
 
-- **After a power cut** a change fails with `flash.NoResponse`, and the device refuses to read or write until you attach again. Other failures are a `leb.Error`.
-- **Call `recover` after attaching,** before you act on what you read. An interrupted replacement can leave both copies on the chip. If the new one is then damaged, it looks torn, and the next attach gives the old bytes with no failure, even if you've read the new. NOTES.md has two other kinds of damage that go unreported.
+- **After a power cut** a change fails with `flash.NoResponse`, and the device refuses to read or write until you attach again. If attaching is cut too, just try it again. Other failures are a `leb.Error`.
+- **One kind of loss can go unreported.** Each copy's owner header is written twice over. If both are destroyed, its logical block reads as empty, or as its old copy if that hasn't been erased yet, and attaching erases the data.
 - **The volumes** are declared at each attach, and known by their ids. Together they must leave one block to spare, and you should leave more for blocks that wear out. You can add or grow one at any attach. To shrink or drop one, discard its blocks first, since blocks that aren't declared are kept.
 - **For a real chip,** provide the `Flash` port in flash.stet, in place of the simulated chip. In tests, that one can cut the power partway through any write, flip or weaken bits and wear blocks out.
 
@@ -59,7 +58,7 @@ A cut during an erase can lose that block's wear count. Each wear header also ha
 Each proof is about one call, whatever the chip answers. None assumes that the chip keeps what it's given, so what carries over from one attach to the next is only tested.
 
 Changing a block:
-- A device never erases, programs or marks bad a block that holds a current copy, until a newer copy of the same logical block is whole. *Whole* means that the chip has reported success for its header and every byte of its data, and has then given them all back. This covers replacements, discards, moves and recovery, however they end.
+- A device never erases, programs or marks bad a block that holds a current copy, until a newer copy of the same logical block is whole. *Whole* means that the chip has reported success for its header and every byte of its data, and has then given them all back. This covers replacements, discards, moves and the erasing of leftovers, however they end.
 - No copy is begun until every leftover that the device knows of has been erased or marked bad.
 - After a replacement, the block has the new data's size and checksum on record. If the call is refused, it has the old ones, and if it's interrupted, one or the other. No other block's size or checksum changes, even in a move. That a valid replacement is accepted is only tested.
 - The bytes that `read_into` gives have the size and checksum that are on record for that block. It gives none if the block is empty, or if it fails.
@@ -68,7 +67,8 @@ Changing a block:
 
 Attaching:
 - Each logical block gets its newest copy on a good block, leaving out one that was checked and found torn. Every copy that isn't kept is noted as a leftover.
-- It never changes the chip, and reads the data of at most one copy. If it succeeds, it has checked a copy just when that's the newest on the chip, and either is its block's first or has an older one beside it. Otherwise it only calls the two header readers. That those read nothing more than the headers is only tested.
+- It erases, programs or marks bad only blocks that it has noted as leftovers, and writes nothing to a chip that it refuses. If it succeeds, they're all gone. That a chip with no cut behind it has no leftovers is only tested.
+- It reads the data of at most one copy. If it succeeds, it has checked a copy just when that's the newest on the chip, and either is its block's first or has an older one beside it. Otherwise it only calls the two header readers, and reads back the wear headers that it writes. That those read nothing more than the headers is only tested.
 - A whole copy always passes that check. A torn one, with some of its bits left erased, never does. That's so for any size and any data, but not for a copy from version 1 of the format.
 - Both headers decode to what was encoded, and no bytes can make their decoders panic.
 
@@ -78,7 +78,7 @@ Wear:
 - Data is only moved to a block whose count is higher than its own block's by more than the threshold, and one replacement makes at most one move. Those are the recorded counts, which may be estimates.
 
 ## What's only tested
-- **That the next attach after a power cut gives the whole old block or the whole new one.** The order of the writes and the choice among copies are each proved above, but no proof joins them across a torn operation. The tests cut the power at every operation of a replacement, a discard and a move, tearing it in nine ways, and again during the recovery. Random histories with cuts and worn-out blocks are compared with a plain list.
+- **That the next attach after a power cut gives the whole old block or the whole new one.** The order of the writes and the choice among copies are each proved above, but no proof joins them across a torn operation. The tests cut the power at every operation of a replacement, a discard and a move, tearing it in nine ways, and again during the attach. Random histories with cuts and worn-out blocks are compared with a plain list.
 - **That wear stays even.** Without cuts, each placement is compared with a plain search, and the gap is measured under logs of several lengths. test/wear_under_cuts.stet counts real erases over 200,000 saves, with up to one in seven cut, and allows the most worn block 1.25 times what it has with no cuts. Shorter runs draw other loads, with discards, frequent attaches and up to every save cut. No bound holds for every load, least of all with no spare block: see NOTES.md.
 - That the rules of raw flash are kept, which the simulated chip checks on every write, and that blocks which wear out are retired and counted in `spare_blocks()`.
 

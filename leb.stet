@@ -27,7 +27,7 @@ pub unique type Device {
   // Has room for one block's data.
   buffer: List<u8>,
   // Stays set if a change fails partway. Only attaching again can tell what reached the chip.
-  is_changing: Bool = false,
+  is_changing: Bool,
 }
   // A device that can be read has no leftovers, which a later attach could judge differently.
   claim @is_changing or not @pool.has_stale()
@@ -77,6 +77,10 @@ spec fn is_gone(block: Size) -> Bool {
   Flash.erase(block) returned _ or Flash.mark_bad(block) returned _
 }
 
+spec fn is_leftover(block: Size) -> Bool {
+  last survey.scan returned found and found.stale_blocks().has(block)
+}
+
 spec fn is_no_less_worn(counts: [Int], earlier: [Int]) -> Bool {
   counts.size == earlier.size and every block, count in earlier { counts[block] >= count }
 }
@@ -101,16 +105,32 @@ pub fn format() fails Error | NoResponse uses Flash {
 }
 
 // Finds the volumes' blocks on a formatted chip. Blocks that are outside these volumes are kept,
-// and take up room. It writes nothing: what a power cut left behind is erased by `recover`, or by
-// the next change.
+// and take up room. It erases what a power cut left behind, and writes nothing else.
 //
 // Undisturbed data is moved when a free block has been erased over `wear_threshold` times more
 // often than the block that it's in. A lower threshold gives more even wear, but spends more on
 // moves.
 pub fn attach(volumes: [Volume], wear_threshold: Size) -> Device fails Error | NoResponse
     uses Flash {
-  claim Flash.program never called and Flash.erase never called and Flash.mark_bad never called
-  claim never uses Flash.read except [medium.read_wear, Medium.read_owner, Medium.read_data]
+  // It writes only to get rid of leftovers, and not at all to a chip that it refuses.
+  claim before Flash.erase(block) { is_leftover(block) }
+  claim before Flash.program(block, _, _) { is_leftover(block) }
+  claim before Flash.mark_bad(block) { is_leftover(block) }
+  claim never uses Flash.program except [Device.erase]
+  claim if fails Error(_) {
+    Flash.program never called and Flash.erase never called and Flash.mark_bad never called
+  }
+
+  claim if succeeds {
+    last survey.scan returned found and every block in found.stale_blocks() { is_gone(block) }
+  }
+
+  claim never uses Flash.read except [
+    medium.read_wear,
+    Medium.read_owner,
+    Medium.read_data,
+    Medium.erase,
+  ]
   claim Medium.read_data.calls.size <= 1
   claim if succeeds { result.wear_threshold == wear_threshold }
 
@@ -121,7 +141,12 @@ pub fn attach(volumes: [Volume], wear_threshold: Size) -> Device fails Error | N
 
   // A block whose wear count was lost is never treated as new.
   claim if succeeds {
-    any survey.read_wear_headers(_) returned found { survey.has_fair_counts(result.pool, found) }
+    last survey.scan returned pool
+      and is_no_less_worn(result.pool.erase_counts, pool.erase_counts)
+      and (every block, count in pool.erase_counts {
+        (result.pool.erase_counts[block] > count) == pool.stale_blocks().has(block)
+      })
+      and any survey.read_wear_headers(_) returned found { survey.has_fair_counts(pool, found) }
   }
 
   var declared = Map<u16, Volume>()
@@ -135,12 +160,22 @@ pub fn attach(volumes: [Volume], wear_threshold: Size) -> Device fails Error | N
   chip = Medium.new(layout, survey.stored_counts(wear_headers))
   pool = survey.scan(chip, wear_headers)
   buffer = List.filled(layout.capacity, u8(0))
-  device = Device { medium: chip, pool, volumes: declared, wear_threshold, buffer }
+  var device = Device {
+    medium: chip,
+    pool,
+    volumes: declared,
+    wear_threshold,
+    buffer,
+    is_changing: true,
+  }
 
   // Bad blocks aren't held against the volumes here, so that a chip that wears out can still be
   // read.
   needed = device.blocks_needed()
   if needed > layout.geometry.block_count { fail Error.chip_too_small(needed) }
+
+  device.erase_stale()
+  device.is_changing = false
   device
 }
 
@@ -231,9 +266,6 @@ pub fn Device.replace(edit self, volume: Volume, index: Int, data: [u8]) fails E
 
   address = @address(volume, index)
   if data.size > @block_capacity() { fail Error.too_much_data(@block_capacity()) }
-
-  // Even a block that reads as empty may have left a doubtful copy, which mustn't come back.
-  @recover()
   if data.is_empty() and not @pool.current.has(address) { return }
 
   @is_changing = true
@@ -255,19 +287,12 @@ pub fn Device.discard(edit self, volume: Volume, index: Int) fails Error | NoRes
   @replace(volume, index, [])
 }
 
-// Erases what a power cut left behind, as every change does first. Until then, a block whose
-// replacement was interrupted may still have both copies, and if the new one is damaged, the next
-// attach goes back to the old. It costs nothing if there are no leftovers.
+// Has nothing left to do, since attaching erases what a power cut left behind. It's kept for the
+// programs that call it.
 pub fn Device.recover(edit self) fails Error | NoResponse uses Flash {
-  claim never uses Flash.erase except [Device.erase]
-  claim never uses Pool.take_stale except [Device.erase_stale]
-  claim identical(@pool.current, old @pool.current) and Medium.write_copy never called
-  claim if old @is_changing or fails { fails and @is_changing }
+  claim identical(self, old self) and fails == @is_changing
 
   if @is_changing { fail Error.interrupted }
-  @is_changing = true
-  @erase_stale()
-  @is_changing = false
 }
 
 fn Device.address(self, volume: Volume, index: Int) -> Address {
@@ -290,7 +315,7 @@ fn Device.is_declared(self, address: Address) -> Bool {
 // Writes a new copy, and only then erases the old one. Returns false if there's no good block for
 // it.
 fn Device.store(edit self, address: Address, data: [u8]) -> Bool {
-  proved require not @pool.has_stale()
+  proved require @is_changing and not @pool.has_stale()
   claim if succeeds { not @pool.has_stale() }
   claim every other: Address {
     other == address or @pool.current.get(other) == (old @pool).current.get(other)
@@ -360,7 +385,7 @@ fn Device.place(edit self, owner: Owner, data: [u8], is_first: Bool) -> Placed? 
 }
 
 fn Device.level_wear(edit self) {
-  proved require not @pool.has_stale()
+  proved require @is_changing and not @pool.has_stale()
   claim every address: Address {
     @pool.fingerprint(address) == (old @pool).fingerprint(address)
   }
@@ -375,7 +400,7 @@ fn Device.level_wear(edit self) {
 fn Device.move_copy(edit self, move: Move) {
   proved require @pool.is_current(move.from) and @pool.is_free(move.to)
   proved require @pool.erase_counts[move.to] - @pool.erase_counts[move.from.block] > @wear_threshold
-  proved require not @pool.has_stale()
+  proved require @is_changing and not @pool.has_stale()
   claim if fails WornOut { @pool.is_taken(move.to) }
   claim every address: Address {
     @pool.fingerprint(address) == (old @pool).fingerprint(address)
@@ -404,12 +429,29 @@ fn Device.move_copy(edit self, move: Move) {
 }
 
 fn Device.erase_stale(edit self) {
+  proved require @is_changing
+  claim before Flash.erase(block) { (old @pool).stale_blocks().has(block) }
+  claim before Flash.program(block, _, _) { (old @pool).stale_blocks().has(block) }
+  claim before Flash.mark_bad(block) { (old @pool).stale_blocks().has(block) }
   claim before Pool.add_free(_, block) { Medium.erase(block: block) returned _ }
   claim if succeeds {
     not @pool.has_stale() and every block in (old @pool).stale_blocks() { is_gone(block) }
   }
 
+  claim every block, count in old @pool.erase_counts {
+    if succeeds {
+      (@pool.erase_counts[block] > count) == (old @pool).stale_blocks().has(block)
+    }
+  }
+
   while @pool.take_stale() is some(block) {
+    invariant every stale in @pool.stale_blocks() { (old @pool).stale_blocks().has(stale) }
+    invariant is_no_less_worn(@pool.erase_counts, old @pool.erase_counts)
+    invariant every each, count in old @pool.erase_counts {
+      (@pool.erase_counts[each] > count)
+        == ((old @pool).stale_blocks().has(each) and not @pool.stale_blocks().has(each))
+    }
+
     invariant every stale in (old @pool).stale_blocks() {
       is_gone(stale) or @pool.stale_blocks().has(stale)
     }

@@ -11,13 +11,10 @@ const events = Volume { id: 2, block_count: 3 }
 const saves = 3000
 
 fn boot(wear_threshold: Size) -> Device {
-  var device = leb.attach([firmware, events], wear_threshold) catch leb.Error.not_formatted {
+  leb.attach([firmware, events], wear_threshold) catch leb.Error.not_formatted {
     leb.format()
     leb.attach([firmware, events], wear_threshold)
   }
-
-  device.recover()
-  device
 }
 
 fn firmware_part(index: Int) -> Text { "firmware part {index}; ".repeat(100) }

@@ -87,6 +87,22 @@ test "a chip that has worn out refuses changes, and can still be read" {
   expect is_filled(device, firmware) and is_filled(reattach(), firmware)
 }
 
+test "so can one whose leftovers can't be erased" {
+  var device = formatted()
+  fill(edit device, firmware)
+  after = each(1, 2)
+  Flash.cut_power(after, :nothing)
+  expect device.replace(firmware, 0, sample(9)) fails NoResponse {}
+  Flash.restore_power()
+  tear = each(tears)
+  for block in 0..10 { Flash.wear_out(block, tear) }
+  for _ in 0..2 {
+    device = reattach()
+    expect device.read(firmware, 0) == sample(if after == 1 { 0 } else { 9 })
+    expect device.spare_blocks() == 1
+  }
+}
+
 test "a chip whose last good block loses its header is worn out, and not unformatted" {
   var device = formatted()
   device.replace(events, 0, sample(0))

@@ -10,10 +10,8 @@ with Flash = Chip.new(small)
 
 const nand = Geometry { block_count: 8, block_size: 128 << 10, page_size: 2048 }
 
-// Replaces the first block of events while the power fails, and attaches again. Checks that the
-// block is then wholly old or wholly new, and returns which.
-fn replace_with_cut(edit device: Device, data: [u8], after: Size, tear: Tear) -> List<u8> {
-  before = device.read(events, 0)
+// Replaces the first block of events while the power fails. Returns whether that finished first.
+fn interrupt(edit device: Device, data: [u8], after: Size, tear: Tear) -> Bool {
   Flash.cut_power(after, tear)
   is_done = {
     device.replace(events, 0, data)
@@ -23,19 +21,27 @@ fn replace_with_cut(edit device: Device, data: [u8], after: Size, tear: Tear) ->
   }
 
   Flash.restore_power()
+  is_done
+}
+
+// Does that, and attaches again. Checks that the block is then wholly old or wholly new, and
+// returns which.
+fn replace_with_cut(edit device: Device, data: [u8], after: Size, tear: Tear) -> List<u8> {
+  before = device.read(events, 0)
+  is_done = interrupt(edit device, data, after, tear)
   device = reattach()
   found = device.read(events, 0)
   expect found == data or (found == before and not is_done)
   found
 }
 
-// A first write takes six operations, and one that has to clean up first takes up to ten.
+// A first write takes six operations.
 test "two power cuts in a row, at any two points, leave a whole block" {
   var device = formatted()
   fill(edit device, firmware)
   if each(false, true) { fill(edit device, events) }
   _ = replace_with_cut(edit device, sample(7, 50), each(0..7), each(tears))
-  kept = replace_with_cut(edit device, sample(8, 50), each(0..11), each(tears))
+  kept = replace_with_cut(edit device, sample(8, 50), each(0..7), each(tears))
 
   // A torn copy mustn't be taken for a whole one once it's no longer the newest.
   for _ in 0..2 { fill(edit device, firmware) }
@@ -139,7 +145,7 @@ test "an interrupted discard leaves the whole block or nothing, and it never com
   _ = replace_with_cut(edit device, [], each(0..6), each(tears))
   expected = device.read(events, 0)
 
-  // The next change clears up, and may be interrupted too.
+  // The next change may be interrupted too.
   Flash.cut_power(each(0..6), each(tears))
   device.replace(firmware, 0, sample(0)) catch NoResponse(_) {}
   Flash.restore_power()
@@ -164,6 +170,7 @@ test "after an interruption, the device has to be attached again" {
   Flash.restore_power()
   expect device.read(events, 0) fails :interrupted
   expect device.replace(events, 1, sample(1)) fails :interrupted
+  expect device.recover() fails :interrupted
 }
 
 test "a read that gets no response leaves nothing in the list, and can be tried again" {
@@ -186,9 +193,12 @@ test "a count that's lost to a power cut is worked out, and the erase is counted
   block = home(device, events, 0)
   counts = copy device.erase_counts()
   _ = replace_with_cut(edit device, sample(7, 50), 3, each(Tear.everything, Tear.scattered(1)))
-  expect device.erase_counts() == List.filled_by(8, at => counts[at] + Int(at == block))
 
-  // The next change writes it down, and gives the work to another block.
+  // Attaching has erased it again, and written the count down.
+  expect device.erase_counts() == List.filled_by(8, at => counts[at] + 2 * Int(at == block))
+  expect reattach().erase_counts() == device.erase_counts()
+
+  // The next change gives the work to another block.
   device.replace(events, 0, sample(1))
   expect reattach().erase_counts()[block] == counts[block] + 2 and home(device, events, 0) != block
 }
@@ -203,14 +213,14 @@ test "so it is beside a block whose wear header is damaged, which is taken to be
   block = home(device, events, 0)
   had = device.erase_counts()[block]
   _ = replace_with_cut(edit device, sample(7, 50), 3, :everything)
-  expect device.erase_counts()[block] == had + 1 and device.erase_counts()[1] == 51
+  expect device.erase_counts()[block] == had + 2 and device.erase_counts()[1] == 51
 }
 
-test "counts that are lost together come back as the highest" {
+test "counts that are lost together come back as the highest, and are erased again" {
   leb.format()
   set_count(7, 50)
   for block in [2, 3] { Flash.erase(block) }
-  expect reattach().erase_counts() == [2, 2, 51, 51, 2, 2, 2, 50]
+  expect reattach().erase_counts() == [2, 2, 52, 52, 2, 2, 2, 50]
 }
 
 test "a block that only looks erased is erased again before it's used" {
@@ -234,10 +244,9 @@ test "so is one whose only leftovers are in the padding of its owner header" {
   expect chip.erase_counts[1] == 2
 }
 
-test "recovering erases a block whose owner header was torn" {
+test "attaching erases a block whose owner header was torn" {
   var device = formatted()
   _ = replace_with_cut(edit device, sample(0), 0, :only(0, 8))
-  device.recover()
   expect Flash.erase_counts == [2, 1, 1, 1, 1, 1, 1, 1]
 }
 
@@ -256,8 +265,10 @@ test "attaching reads only the headers, and a newest copy that may be unfinished
   expect data_read_by_attach() == 0
   device.replace(events, 0, sample(1))
   expect data_read_by_attach() == 0
-  _ = replace_with_cut(edit device, sample(2, 50), each(1, 3), :nothing)
-  expect data_read_by_attach() == 50
+
+  // It also reads back the wear header that it gives the leftover.
+  _ = interrupt(edit device, sample(2, 50), each(1, 3), :nothing)
+  expect data_read_by_attach() == 50 + 32
 }
 
 test "damage to a finished replacement is reported, even if it's the newest copy" {
@@ -267,56 +278,53 @@ test "damage to a finished replacement is reported, even if it's the newest copy
   expect reattach().read(events, 0) fails :damaged(_)
 }
 
-fn raw_blocks() -> List<List<u8>> {
-  List.filled_by(small.block_count, block => {
-    var bytes = List.filled(small.block_size, u8(0))
-    Flash.read(block, 0, edit bytes)
-    bytes
-  })
-}
-
-// No attach could tell these two chips apart, and a torn write has to give the old bytes.
-test "until its old copy is erased, a damaged replacement looks just like a torn one" {
-  data = sample(7, 63) + [0xfe]
-  var torn_chip = Chip.new(small)
-  var other = with Flash = edit torn_chip { formatted() }
-  with Flash = edit torn_chip { fill(edit other, events) }
-  torn_chip.cut_power(1, :only(0, 63))
-  with Flash = edit torn_chip { expect other.replace(events, 0, data) fails NoResponse {} }
-  torn_chip.restore_power()
-
+test "damage to an interrupted write that has been read is reported, with or without recovering" {
   var device = formatted()
-  fill(edit device, events)
-  expect replace_with_cut(edit device, data, 2, :nothing) == data
-  Flash.flip_bits(home(device, events, 0), 159, 1)
-  expect raw_blocks() == with Flash = edit torn_chip { raw_blocks() }
-  expect reattach().read(events, 0) == sample(0)
-}
-
-test "once the chip has been recovered, that damage is reported" {
-  var device = formatted()
-  fill(edit device, events)
-  expect replace_with_cut(edit device, sample(7), 2, :nothing) == sample(7)
-  if each(true, false) { device.recover() } else { device.discard(firmware, 0) }
+  is_first = each(false, true)
+  if not is_first { fill(edit device, events) }
+  expect replace_with_cut(edit device, sample(7), 2 + Int(is_first), each(tears)) == sample(7)
+  if each(false, true) { device.recover() }
   Flash.flip_bits(home(device, events, 0), each(96, 159), 1)
   expect reattach().read(events, 0) fails :damaged(_)
 }
 
-test "recovering changes no block's bytes, even if it's interrupted, and is only paid for once" {
-  var device = formatted()
-  fill(edit device, events)
-  kept = replace_with_cut(edit device, sample(7, each(0, 50)), each(0..5), each(tears))
-  Flash.cut_power(each(0..4), each(tears))
-  device.recover() catch NoResponse(_) { expect device.recover() fails :interrupted }
-  Flash.restore_power()
-  device = reattach()
-  device.recover()
-  expect device.read(events, 0) == kept
+fn writes_so_far() -> Int {
+  Flash.program.calls.size + Flash.erase.calls.size + Flash.mark_bad.calls.size
+}
 
-  counts = copy Flash.erase_counts
+// Starts again from a formatted chip, on which the block may have been written.
+fn prepared(is_first: Bool) -> Device {
+  var device = formatted()
+  if not is_first { fill(edit device, events) }
+  device
+}
+
+test "a cut while attaching changes no block's bytes, and the leftovers are only paid for once" {
+  is_first = each(false, true)
+  (data, after, tear) = (sample(7, each(0, 50)), each(0..6), each(tears))
+  var device = prepared(is_first)
+  kept = replace_with_cut(edit device, data, after, tear)
+
+  device = prepared(is_first)
+  _ = interrupt(edit device, data, after, tear)
+  Flash.cut_power(each(0..4), each(tears))
+  _ = reattach() catch NoResponse(_) {}
+  Flash.restore_power()
+  expect reattach().read(events, 0) == kept
+
+  writes = writes_so_far()
   device = reattach()
   device.recover()
-  expect device.read(events, 0) == kept and Flash.erase_counts == counts
+  expect device.read(events, 0) == kept and writes_so_far() == writes
+}
+
+test "a chip that's refused keeps its leftovers" {
+  var device = prepared(is_first: false)
+  _ = interrupt(edit device, sample(7), each(0..4), :scattered(1))
+  writes = writes_so_far()
+  expect leb.attach([events, events], 0) fails :duplicate_volume(_)
+  expect leb.attach([Volume { id: 1, block_count: 8 }], 0) fails :chip_too_small(_)
+  expect writes_so_far() == writes
 }
 
 test "a discarded block doesn't come back when a copy that was misread reads well again" {

@@ -64,6 +64,13 @@ pub fn Chip.weaken_bits(edit self, block: Size, offset: Size, mask: u8) {
   @weak_cells.push(WeakCells { block, offset, mask })
 }
 
+// Makes the chip report just its first blocks, as a driver with the wrong settings might.
+pub fn Chip.report_block_count(edit self, block_count: flash.Dimension) {
+  require block_count <= @erase_counts.size
+
+  @shape = Geometry { ..@shape, block_count }
+}
+
 pub Chip is Flash {
   fn geometry(self) -> Geometry { @shape }
 

@@ -1,4 +1,4 @@
-import ../flash { Geometry }
+import ../flash { Flash, Geometry }
 import ../layer/medium { Medium }
 import ../layer/survey
 import ../leb { Device, Volume }
@@ -43,6 +43,10 @@ pub fn set_count(block: Size, count: Int) {
   layout = survey.chip_layout()
   var chip = Medium.new(layout, survey.stored_counts(survey.read_wear_headers(layout)))
   chip.erase(block, count)
+}
+
+pub fn writes_so_far() -> Int {
+  Flash.program.calls.size + Flash.erase.calls.size + Flash.mark_bad.calls.size
 }
 
 // On the small chip, the wear header ends at 32, and the owner headers at 64 and 96. So for an

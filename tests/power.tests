@@ -4,6 +4,7 @@ import ../leb { Device, Volume }
 import ../simulated { Chip, Tear }
 import ./fixtures {
   events, fill, firmware, formatted, home, is_filled, reattach, sample, set_count, small, tears,
+  writes_so_far,
 }
 
 with Flash = Chip.new(small)
@@ -286,10 +287,6 @@ test "damage to an interrupted write that has been read is reported, with or wit
   if each(false, true) { device.recover() }
   Flash.flip_bits(home(device, events, 0), each(96, 159), 1)
   expect reattach().read(events, 0) fails :damaged(_)
-}
-
-fn writes_so_far() -> Int {
-  Flash.program.calls.size + Flash.erase.calls.size + Flash.mark_bad.calls.size
 }
 
 // Starts again from a formatted chip, on which the block may have been written.

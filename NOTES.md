@@ -6,7 +6,7 @@
 - **What should a lost wear count become?** One that a cut takes is worked out from the totals in the other headers, and then kept above the lowest count that survives and at most one above the highest. Any other becomes one more than the highest, since the mean could hand a tired block the most work.
 - **Should a chip with no spare block be refused?** There's then no choice of where to write, and a save that's cut makes no move. So cuts that keep in step with the log can hit the same blocks every time. A ring of 20 with every seventh save cut wore its worst block 6 times as fast. With one spare block, no such load in trials put a block over 1.25 times the mean.
 - **How even must the wear be?** The spec says when data may move, and gives no bound on the gap. Under most loads it stays within a few erases of the threshold. It can keep growing if the chip has one or two free blocks and next to no long-lived data, since no move can then rest a worn block for long. In trials of the policy, the worst such load opened a gap of about one and a half times the mean wear. Leaving more blocks spare helps.
-- **Should a chip whose block count has changed be refused?** The headers don't record it. If a driver reports fewer blocks than before, the logical blocks that were beyond them read as empty, with no failure.
+- **May an old chip's firmware be moved to record its block count?** Rule 3 says no, so the count goes in free blocks. Until the wear is leveled, a driver that reports so few blocks that it reaches none of those isn't refused with `incompatible`. It gets `chip_too_small`, unless bad blocks or smaller volumes make up the difference.
 
 ## Rules that must always hold
 1. After a power cut, a block of any size is wholly old or wholly new, and stays so until I change it.
@@ -25,8 +25,9 @@
 - A replacement that fails with `NoResponse` may have taken effect. Attach again and read it to find out.
 - A block whose data fails its checksum isn't moved, and isn't tried again until the next attach.
 - A block that fails a program or an erase, or whose new copy or wear header doesn't read back as written, is marked bad, and the write goes to another. If the driver keeps no marks, it's erased, and left out until the next attach. When too few good blocks are left, changes fail with `out_of_good_blocks`, and the chip can still be attached and read.
-- A chip that was formatted with another block size, page size or version is refused, and not treated as empty.
-- A copy from version 1 of the format keeps that version's checks until it's replaced or moved. An older program refuses a chip that has a newer copy, with `incompatible`.
+- A chip that was formatted with another block count, block size or page size, or by a later version, is refused, and not treated as empty.
+- A chip from version 1 of the format is given its block count by its first change, which erases its first two free blocks for that. Attaching leaves it in version 1.
+- A copy from version 1 of the format keeps that version's checks until it's replaced or moved. An older program refuses a chip that this one has formatted or changed, with `incompatible`.
 - A free block whose wear header is damaged looks as if its erase was cut, so attaching erases it.
 - The first write to a free block after an attach reads it through, in case an interrupted erase left data in it.
 - A chip counts as unformatted only if it has no sound header of either kind, and has at least two good blocks.

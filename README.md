@@ -41,6 +41,7 @@ fn main() {
 - **After a power cut** a change fails with `flash.NoResponse`, and the device refuses to read or write until you attach again. If attaching is cut too, just try it again. Other failures are a `leb.Error`.
 - **One kind of loss can go unreported.** Each copy's owner header is written twice over. If both are destroyed, its logical block reads as empty, or as its old copy if that hasn't been erased yet, and attaching erases the data.
 - **The volumes** are declared at each attach, and known by their ids. Together they must leave one block to spare, and you should leave more for blocks that wear out. You can add or grow one at any attach. To shrink or drop one, discard its blocks first, since blocks that aren't declared are kept.
+- **A chip whose geometry has changed** is refused with `incompatible`, even if only its block count has. A chip from version 1 of the format still works, with the limits that NOTES.md gives.
 - **For a real chip,** provide the `Flash` port in flash.stet, in place of the simulated chip. In tests, that one can cut the power partway through any write, flip or weaken bits and wear blocks out.
 
 ## How it works

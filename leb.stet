@@ -157,7 +157,8 @@ pub fn attach(volumes: [Volume], wear_threshold: Size) -> Device fails Error | N
 
   layout = survey.chip_layout()
   wear_headers = survey.read_wear_headers(layout)
-  chip = Medium.new(layout, survey.stored_counts(wear_headers))
+  is_old = survey.is_old_chip(layout, wear_headers)
+  chip = Medium.new(layout, survey.stored_counts(wear_headers), is_old)
   pool = survey.scan(chip, wear_headers)
   buffer = List.filled(layout.capacity, u8(0))
   var device = Device {
@@ -269,6 +270,7 @@ pub fn Device.replace(edit self, volume: Volume, index: Int, data: [u8]) fails E
   if data.is_empty() and not @pool.current.has(address) { return }
 
   @is_changing = true
+  if @medium.is_old { @record_block_count() }
   is_stored = @store(address, data)
 
   // Each copy that was current still is, or has been superseded, so a move can't lose one.
@@ -310,6 +312,17 @@ fn Device.blocks_needed(self) -> Int {
 
 fn Device.is_declared(self, address: Address) -> Bool {
   @volumes.get(address.volume) is some(volume) and address.index < volume.block_count
+}
+
+// Gives an old chip its block count, in the first two free blocks. A driver that reports too few is
+// the likeliest to reach those, and a cut takes at most one header.
+fn Device.record_block_count(edit self) {
+  proved require @is_changing
+  claim if succeeds { not @pool.has_stale() }
+
+  @medium.is_old = false
+  for _ in 0..2 { @pool.make_first_free_stale() }
+  @erase_stale()
 }
 
 // Writes a new copy, and only then erases the old one. Returns false if there's no good block for

@@ -174,7 +174,7 @@ test "a chip that was formatted for another geometry is refused" {
 }
 
 test "so is one that was formatted by a later version" {
-  later = headers.Format { ..survey.chip_layout().format(), version: 2 }
+  later = headers.Format { ..survey.chip_layout().format(), version: :numbered(3) }
   Flash.program(5, 0, headers.encode_wear(headers.Wear {
     format: later,
     erase_count: 9,

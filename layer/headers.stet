@@ -21,7 +21,6 @@ pub const header_size = 32
 // The owner header is written twice over. With one, a single bad bit would silently lose a block.
 pub const owner_size = 2 * header_size
 
-const version: u32 = 1
 const wear_magic: u32 = 0x5742_454c   // "LEBW"
 const owner_magic: u32 = 0x4f42_454c  // "LEBO"
 const checksum_offset = header_size - 4
@@ -36,10 +35,16 @@ const sequence_limit = 1 << 43
 const owner_mark: u64 = 1 << 63
 const low_tally_limit = 1 << 15
 
+// In version 2, the wear header has the block count in place of the version's number. The mark goes
+// beside the page size, which is at most a third of a block.
+const wear_mark: u32 = 1 << 31
+pub type PageSize = u32 where it < wear_mark
+
 pub type Header = [u8; header_size]
 
 // Where the parts of a block are, and how many bytes of data it holds.
 pub data Layout { geometry: Geometry, owner_offset: Size, data_offset: Size, capacity: Size }
+  where geometry.page_size < wear_mark
 
 // Returns none if the headers would leave no room for data.
 pub fn Layout.new(geometry: Geometry) -> Layout? {
@@ -49,13 +54,22 @@ pub fn Layout.new(geometry: Geometry) -> Layout? {
   Layout { geometry, owner_offset, data_offset, capacity: geometry.block_size - data_offset }
 }
 
+// Version 2 is the one with a block count. Version 1, and any later one, has its number.
+pub type Version = with_block_count(u32) | numbered(u32)
+
 // What decides where the rest of a block is found. If we guessed it wrong, the chip would look
 // empty, and its data would be erased.
-pub data Format { version: u32, block_size: u32, page_size: u32 }
+pub data Format { version: Version, block_size: u32, page_size: PageSize }
 
 pub fn Layout.format(self) -> Format {
-  Format { version, block_size: u32(@geometry.block_size), page_size: u32(@geometry.page_size) }
+  Format {
+    version: :with_block_count(u32(@geometry.block_count)),
+    block_size: u32(@geometry.block_size),
+    page_size: u32(@geometry.page_size),
+  }
 }
+
+pub fn Layout.old_format(self) -> Format { Format { ..@format(), version: :numbered(1) } }
 
 pub data Wear {
   format: Format,
@@ -105,11 +119,16 @@ pub spec fn Owner.describes(self, data: [u8]) -> Bool {
 pub fn encode_wear(wear: Wear) -> Header {
   claim decode_wear(result) == wear
 
+  (number, mark) = match wear.format.version {
+    :with_block_count(count) => (count, wear_mark)
+    :numbered(version) => (version, u32(0))
+  }
+
   var header = [u8(0); header_size]
   header.store_le32(0, wear_magic)
-  header.store_le32(4, wear.format.version)
+  header.store_le32(4, number)
   header.store_le32(8, wear.format.block_size)
-  header.store_le32(12, wear.format.page_size)
+  header.store_le32(12, mark + wear.format.page_size)
   header.store_le64(16, wear.erase_count)
   header.store_le32(24, wear.chip_total)
   seal(edit header)
@@ -120,10 +139,12 @@ pub fn decode_wear(header: [u8]) -> Wear? {
   require header.size == header_size
 
   if not is_sealed(header, wear_magic) { return none }
+  number = header.load_le32(4)
+  packed = header.load_le32(12)
   format = Format {
-    version: header.load_le32(4),
+    version: if packed >= wear_mark { :with_block_count(number) } else { :numbered(number) },
     block_size: header.load_le32(8),
-    page_size: header.load_le32(12),
+    page_size: packed % wear_mark,
   }
 
   Wear { format, erase_count: header.load_le64(16), chip_total: header.load_le32(24) }

@@ -1,7 +1,7 @@
 import codec
 
 const sample_wear = Wear {
-  format: Format { version: 1, block_size: 4096, page_size: 256 },
+  format: Format { version: :numbered(1), block_size: 4096, page_size: 256 },
   erase_count: 7,
   chip_total: 0,
 }
@@ -21,6 +21,9 @@ test "the bytes on the chip don't change" {
     == "4c454257010000000010000000010000070000000000000000000000fb4454ec"
   expect codec.hex(encode_wear(Wear { ..sample_wear, chip_total: 300 }))
     == "4c45425701000000001000000001000007000000000000002c0100001b905613"
+  counted = Format { ..sample_wear.format, version: :with_block_count(64) }
+  expect codec.hex(encode_wear(Wear { ..sample_wear, format: counted, chip_total: 300 }))
+    == "4c45425740000000001000000001008007000000000000002c0100008344d5ac"
   expect codec.hex(encode_owner(sample_owner))
     == "4c45424f0100020003000000040000000000000009000000839206e30d0b9902".repeat(2)
   expect codec.hex(encode_owner(Owner { ..sample_owner, data_tally: :short(39) }))

@@ -1,12 +1,15 @@
 // Reads and writes the parts of one physical block.
 
 import ../flash { Flash, WornOut, erased }
-import ./headers { Layout, Owner, Wear, header_size, owner_size }
+import ./headers { Format, Layout, Owner, Wear, header_size, owner_size }
 import ./tally
 import ./wear { StoredCount }
 
 pub type Medium {
   pub readonly layout: Layout,
+  // Whether wear headers are still written in version 1. Attaching mustn't record a block count
+  // that it couldn't check, or one wrong report would get the chip refused for good.
+  pub is_old: Bool,
   // Has room for a block. It holds what has to be padded to whole pages, and what's read back.
   pages: List<u8>,
   // The low bits of the count in each block's wear header, or 0 if it has none, and of their sum.
@@ -14,13 +17,18 @@ pub type Medium {
   pub readonly total: u32,
 }
 
-pub fn Medium.new(layout: Layout, stored: [StoredCount?]) -> Medium {
+pub fn Medium.new(layout: Layout, stored: [StoredCount?], is_old: Bool = false) -> Medium {
   Medium {
     layout,
+    is_old,
     pages: List.filled(layout.geometry.block_size, erased),
     counts: stored.map(count => u32.wrap(count else 0)),
     total: wear.total(stored),
   }
+}
+
+fn Medium.format(self) -> Format {
+  if @is_old { @layout.old_format() } else { @layout.format() }
 }
 
 // Returns none if the block is bad, or has no sound wear header.
@@ -158,7 +166,7 @@ pub fn Medium.erase(edit self, block: Size, erase_count: Int) {
   claim before Flash.erase(target) { target == block }
   claim before Flash.program(target, _, _) { target == block and Flash.erase returned _ }
   claim if succeeds {
-    header = Wear { format: @layout.format(), erase_count: u64(erase_count), chip_total: @total }
+    header = Wear { format: @format(), erase_count: u64(erase_count), chip_total: @total }
     has_programmed(block, 0, headers.encode_wear(header))
       and has_read(block, 0, headers.encode_wear(header))
   }
@@ -166,7 +174,7 @@ pub fn Medium.erase(edit self, block: Size, erase_count: Int) {
   Flash.erase(block)
   @total = @total -% @counts[block] +% u32.wrap(erase_count)
   @counts[block] = u32.wrap(erase_count)
-  header = Wear { format: @layout.format(), erase_count: u64(erase_count), chip_total: @total }
+  header = Wear { format: @format(), erase_count: u64(erase_count), chip_total: @total }
   bytes = headers.encode_wear(header)
   @program_padded(block, 0, bytes)
 

@@ -187,6 +187,17 @@ fn Pool.make_stale(edit self, address: Address) {
   @roles = proof_only(@roles.with_item_at(block, :stale))
 }
 
+// Makes the free block with the lowest number stale, so that it gets a new wear header.
+pub fn Pool.make_first_free_stale(edit self) {
+  for block in 0..@erase_counts.size {
+    if @free.get(@by_wear(block)) is none { continue }
+    _ = @free.remove(@by_wear(block))
+    @stale.push_back(block)
+    @roles = proof_only(@roles.with_item_at(block, :stale))
+    return
+  }
+}
+
 // Notes the copies that have now lasted long enough to count as undisturbed.
 fn Pool.settle(edit self) {
   while @recent.first() is some(oldest) {

@@ -24,6 +24,11 @@ pub fn read_wear_headers(layout: Layout) -> List<Wear?> {
   List.filled_by(layout.geometry.block_count, block => medium.read_wear(block))
 }
 
+// Whether the chip was formatted in version 1, and hasn't been given its block count since.
+pub fn is_old_chip(layout: Layout, wear_headers: [Wear?]) -> Bool {
+  not wear_headers.any(header => header?.format == layout.format())
+}
+
 // Whether a block that has been erased `count` times agrees with the chip's wear headers. A count
 // that survives has to be kept, and a lost one has to be above zero and above all that survive.
 pub spec fn is_fair_count(wear_headers: [Wear?], block: Int, count: Int) -> Bool {
@@ -153,7 +158,8 @@ fn find_copies(chip: Medium, wear_headers: [Wear?], edit pool: Pool) -> List<Pla
       continue
     }
 
-    if header is some(found) and found.format != chip.layout.format() {
+    if header is some(found)
+        and not [chip.layout.format(), chip.layout.old_format()].has(found.format) {
       fail Error.incompatible(block)
     }
 

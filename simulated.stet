@@ -13,7 +13,7 @@ pub type Tear =
   | only(Size, Size)  // Just the bytes in this range, counted from the start of the operation.
   | scattered(Int)    // About half of the bits, chosen by this seed.
 
-type Power = on | failing(Size, Tear) | off
+type Power = on | failing(Size, Tear) | failing_at_erase(Size, Tear) | off
 type Health = good | worn_out(Tear) | marked_bad
 data WeakCells { block: Size, offset: Size, mask: u8 }
 
@@ -45,6 +45,11 @@ pub fn Chip.new(geometry: Geometry) -> Chip {
 // Lets `after` more programs, erases or marks finish, and cuts the power during the next. Every
 // operation then fails until the power is restored.
 pub fn Chip.cut_power(edit self, after: Size, tear: Tear) { @power = :failing(after, tear) }
+
+// Cuts the power during the next erase of this block, however many operations come first.
+pub fn Chip.cut_power_at_erase(edit self, block: Size, tear: Tear) {
+  @power = :failing_at_erase(block, tear)
+}
 
 // Turns the power on, and calls off a cut that hasn't happened yet.
 pub fn Chip.restore_power(edit self) { @power = :on }
@@ -91,6 +96,7 @@ pub Chip is Flash {
   }
 
   fn erase(edit self, block: Size) fails NoResponse | WornOut {
+    if @power is :failing_at_erase(target, how) and target == block { @cut_power(0, how) }
     tear = @draw_power() else @wear_fault(block)
     @erase_counts[block] += 1
     if tear is some(how) {
@@ -138,7 +144,7 @@ fn Chip.can_program(self, block: Size, offset: Size, size: Size) -> Bool {
 // Begins an operation that changes the chip. If the power fails during it, returns how it tears.
 fn Chip.draw_power(edit self) -> Tear? fails NoResponse {
   match @power {
-    :on => none
+    :on | :failing_at_erase(_, _) => none
     :off => fail NoResponse {}
     :failing(0, tear) => {
       @power = :off

@@ -352,12 +352,12 @@ fn Device.store(edit self, address: Address, data: [u8]) -> Bool {
   // is given an empty one to replace, or later damage to it would look like a tear.
   var sequence = @pool.next_sequence, placeholder: Placed? = none
   if not @pool.current.has(address) {
-    placeholder = @place(Owner.new(address, sequence, []), [], is_first: true)
+    placeholder = @place(Owner.new(address, sequence, []), [], is_placeholder: true)
     if placeholder is none { return false }
     sequence += 1
   }
 
-  written = @place(Owner.new(address, sequence, data), data, is_first: false)
+  written = @place(Owner.new(address, sequence, data), data, is_placeholder: false)
   if placeholder is some(placed) { @pool.add_current(placed) }
   if written is some(placed) { @pool.add_current(placed) }
   @erase_stale()
@@ -365,7 +365,7 @@ fn Device.store(edit self, address: Address, data: [u8]) -> Bool {
 }
 
 // Writes a copy into the least worn free block that will take it.
-fn Device.place(edit self, owner: Owner, data: [u8], is_first: Bool) -> Placed? {
+fn Device.place(edit self, owner: Owner, data: [u8], is_placeholder: Bool) -> Placed? {
   proved require not @pool.has_stale() and owner.describes(data) and not owner.is_first
   claim if succeeds and result is some(placed) {
     placed.owner == owner
@@ -382,7 +382,7 @@ fn Device.place(edit self, owner: Owner, data: [u8], is_first: Bool) -> Placed? 
     if (old @pool).is_taken(block) { @pool.is_taken(block) }
   }
 
-  while @pool.take_free(is_first) is some(block) {
+  while @pool.take_free(is_placeholder) is some(block) {
     {
       @make_blank(block)
       @medium.write_copy(block, owner, data)

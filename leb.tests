@@ -120,7 +120,7 @@ test "discarding a volume's blocks makes room for another to grow" {
 test "a first write costs one erase, as any other does" {
   var device = formatted()
   device.replace(events, 0, "x")
-  expect Flash.erase_counts == [2, 1, 1, 1, 1, 1, 1, 1] and home(device, events, 0) == 1
+  expect Flash.erase_counts == [1, 2, 1, 1, 1, 1, 1, 1] and home(device, events, 0) == 0
 }
 
 test "discarding an empty block costs no wear" {
@@ -162,7 +162,7 @@ test "a chip that has lost every wear count still has its data" {
   device = reattach()
 
   // The free blocks look as if their erases were cut, and so are erased again.
-  expect is_filled(device, events) and device.erase_counts() == [2, 1, 2, 1, 2, 1, 2, 2]
+  expect is_filled(device, events) and device.erase_counts() == [1, 2, 1, 2, 1, 2, 2, 2]
 }
 
 test "a chip that was formatted for another geometry is refused" {

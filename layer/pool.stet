@@ -284,16 +284,23 @@ pub fn Pool.pin(edit self, block: Size) { _ = @undisturbed.remove(@by_wear(block
 // Counts a block that will never be added again.
 pub fn Pool.count_bad(edit self) { @bad_count += 1 }
 
-// Takes the least worn free block, for a new copy. A first copy gives no block back, so it can't
-// have the last one, or nothing could be replaced again.
-pub fn Pool.take_free(edit self, is_first: Bool) -> Size? {
+// Takes the least worn free block, for a new copy. A placeholder takes the second, and leaves that
+// one for its data. So a first write never uses up the last block, which replacements need.
+pub fn Pool.take_free(edit self, is_placeholder: Bool) -> Size? {
   proved require not @has_stale()
   claim if result is some(block) { @is_taken(block) }
 
-  if is_first and @free.size == 1 { return none }
-  block = (try @free.first()).key.1
+  block = try @next_free(is_placeholder)
   @take_block(block)
   block
+}
+
+fn Pool.next_free(self, is_placeholder: Bool) -> Size? {
+  claim if result is some(block) { @is_free(block) }
+
+  var by_wear = @free.iter()
+  if is_placeholder { _ = by_wear.next() }
+  (try by_wear.next()).key.1
 }
 
 pub fn Pool.take_stale(edit self) -> Size? {

@@ -37,7 +37,7 @@ test "a move's target that wears out is counted, and the data stays where it was
 
   // Only a move would go to a block that's this far ahead.
   used = List.filled_by(3, index => home(device, events, index))
-  target = try [0, 2, 4, 6].first_where(block => not used.has(block))
+  target = try [1, 3, 5, 7].first_where(block => not used.has(block))
   set_count(target, 14)
   Flash.wear_out(target, each(tears))
   device = reattach(2)
@@ -74,9 +74,9 @@ test "the last good block is kept for replacements" {
 test "a first write that has a block only for its placeholder is refused, and gives that back" {
   for block in 2..10 { Flash.mark_bad(block) }
   var device = formatted()
-  Flash.wear_out(1, each(tears))
+  Flash.wear_out(0, each(tears))
   expect device.replace(events, 0, sample(0)) fails :out_of_good_blocks
-  expect Flash.erase_counts[0] == 2 and reattach().read(events, 0).is_empty()
+  expect Flash.erase_counts[1] == 2 and reattach().read(events, 0).is_empty()
 }
 
 test "a chip that has worn out refuses changes, and can still be read" {

@@ -37,7 +37,7 @@ test "firmware stays while the gap equals the threshold, and then moves to the m
 
 test "a log that never stops wears the whole chip evenly, however often it restarts" {
   // At a threshold of 0 nearly every block qualifies to move, so the least worn may be passed over.
-  (threshold, widest_gap) = each((0, 5), (1, 3), (5, 7), (20, 22))
+  (threshold, widest_gap) = each((0, 7), (1, 3), (5, 7), (20, 22))
   restart_every = each(1, 7, 1000)
   ring = each(1, 3)
   var device = formatted(threshold)
@@ -93,7 +93,7 @@ test "long-lived firmware goes to the most worn block, even one that's far ahead
   var device = formatted()
   fill(edit device, firmware)
   log(edit device, 40)
-  worn = try [0, 2, 4, 6].first_where(block => block != home(device, events, 0))
+  worn = try [1, 3, 5, 7].first_where(block => block != home(device, events, 0))
   set_count(worn, 500)
   device = reattach(2)
 
@@ -162,4 +162,22 @@ test "no length of log wears out the block that's already the most worn" {
   ring_blocks = each(u32(4), u32(5), u32(31), u32(33), u32(35), u32(45))
   firmware_blocks = each(u32(0), 62 - ring_blocks)
   expect lead_after_logging(firmware_blocks, ring_blocks) <= 3 * 8
+}
+
+// Each first write uses both free blocks, so the more worn one is never resting.
+test "a log that discards each save wears a full chip evenly" {
+  var chip = Chip.new(Geometry { ..small, block_count: 64 })
+  image = Volume { id: 1, block_count: 62 }
+  queue = Volume { id: 2, block_count: 1 }
+  with Flash = edit chip {
+    leb.format()
+    var device = leb.attach([image, queue], wear_threshold: 0)
+    fill(edit device, image)
+    for _ in 0..3000 {
+      device.replace(queue, 0, "event")
+      device.discard(queue, 0)
+    }
+  }
+
+  expect spread(chip.erase_counts) <= 8
 }

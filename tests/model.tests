@@ -153,7 +153,7 @@ fn PlainChip.write(edit self, slot: Int, block: Size) {
 
 // A first write replaces an empty copy, which it has to write beforehand.
 fn PlainChip.replace(edit self, slot: Int) {
-  if @homes[slot] is none { @write(slot, @free_by_wear()[0]) }
+  if @homes[slot] is none { @write(slot, @free_by_wear()[1]) }
   @write(slot, @free_by_wear()[0])
 }
 

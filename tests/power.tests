@@ -188,7 +188,7 @@ test "a read that gets no response leaves nothing in the list, and can be tried 
 test "a count that's lost to a power cut is worked out, and the erase is counted" {
   var device = formatted()
   fill(edit device, firmware)
-  set_count(6, 50)
+  set_count(7, 50)
   device = reattach()
   for round in 0..41 { device.replace(events, 0, sample(round)) }
   block = home(device, events, 0)
@@ -207,14 +207,14 @@ test "a count that's lost to a power cut is worked out, and the erase is counted
 test "so it is beside a block whose wear header is damaged, which is taken to be the most worn" {
   var device = formatted()
   fill(edit device, firmware)
-  set_count(6, 50)
-  Flash.flip_bits(1, 16, 1)
+  set_count(7, 50)
+  Flash.flip_bits(0, 16, 1)
   device = reattach()
   for round in 0..41 { device.replace(events, 0, sample(round)) }
   block = home(device, events, 0)
   had = device.erase_counts()[block]
   _ = replace_with_cut(edit device, sample(7, 50), 3, :everything)
-  expect device.erase_counts()[block] == had + 2 and device.erase_counts()[1] == 51
+  expect device.erase_counts()[block] == had + 2 and device.erase_counts()[0] == 51
 }
 
 test "counts that are lost together come back as the highest, and are erased again" {
@@ -226,29 +226,29 @@ test "counts that are lost together come back as the highest, and are erased aga
 
 test "a block that only looks erased is erased again before it's used" {
   _ = formatted()
-  Flash.flip_bits(1, each(96, 159), 1)
+  Flash.flip_bits(0, each(96, 159), 1)
   var device = reattach()
   device.replace(events, 0, sample(0))
-  expect home(device, events, 0) == 1 and Flash.erase_counts[1] == 2
+  expect home(device, events, 0) == 0 and Flash.erase_counts[0] == 2
   expect device.read(events, 0) == sample(0)
 }
 
 test "so is one whose only leftovers are in the padding of its owner header" {
   var chip = Chip.new(Geometry { block_count: 8, block_size: 512, page_size: 128 })
   with Flash = edit chip { leb.format() }
-  chip.flip_bits(1, 255, 1)
+  chip.flip_bits(0, 255, 1)
   with Flash = edit chip {
     var device = reattach()
     device.replace(events, 0, sample(0))
   }
 
-  expect chip.erase_counts[1] == 2
+  expect chip.erase_counts[0] == 2
 }
 
 test "attaching erases a block whose owner header was torn" {
   var device = formatted()
   _ = replace_with_cut(edit device, sample(0), 0, :only(0, 8))
-  expect Flash.erase_counts == [2, 1, 1, 1, 1, 1, 1, 1]
+  expect Flash.erase_counts == [1, 2, 1, 1, 1, 1, 1, 1]
 }
 
 // Returns how many bytes an attach reads, beyond the 96 of each block's headers.
@@ -339,7 +339,7 @@ test "a moved copy isn't doubtful, even if it was its block's first" {
   var device = formatted(2)
   fill(edit device, firmware)
   for round in 0..5 { device.replace(events, 0, sample(round)) }
-  moved = try [0, 1, 2, 3].first_where(index => home(device, firmware, index) != 2 * index + 1)
+  moved = try [0, 1, 2, 3].first_where(index => home(device, firmware, index) != 2 * index)
   expect device.move_count == 1 and data_read_by_attach() == 0
   Flash.flip_bits(home(device, firmware, moved), 100, 1)
   expect reattach().read(firmware, moved) fails :damaged(_)

@@ -4,7 +4,7 @@
 - **Should a block take appends?** The spec only speaks of replacing whole blocks, so that's the only write. An event log pays one erase each time that it saves, and should save its events in batches.
 - **Who remembers the volumes?** Attaching may read only headers, so there's no table of volumes on the chip. The program declares its volumes each time that it attaches.
 - **What should a lost wear count become?** One that a cut takes is worked out from the totals in the other headers, and then kept above the lowest count that survives and at most one above the highest. Any other becomes one more than the highest, since the mean could hand a tired block the most work.
-- **Should a chip with no spare block be refused?** There's then no choice of where to write, and a save that's cut makes no move. So cuts that keep in step with the log can hit the same blocks every time. A ring of 20 with every seventh save cut wore its worst block 6 times as fast. With one spare block, no such load in trials put a block over 1.25 times the mean.
+- **May a move hold up a save on a chip with no spare block?** To rest a block that the cuts keep hitting, the first change after an attach sometimes makes its move before its own write. If the power lasts for only one of them, that save fails with `NoResponse` and the block keeps its old bytes. Tries that keep being cut get rarer, and held up fewer than one in 16 of 2,000 such saves.
 - **How even must the wear be?** The spec says when data may move, and gives no bound on the gap. Under most loads it stays within a few erases of the threshold. It can keep growing if the chip has one or two free blocks and next to no long-lived data, since no move can then rest a worn block for long. In trials of the policy, the worst such load opened a gap of about one and a half times the mean wear. Leaving more blocks spare helps.
 - **May an old chip's firmware be moved to record its block count?** Rule 3 says no, so the count goes in free blocks. Until the wear is leveled, a driver that reports so few blocks that it reaches none of those isn't refused with `incompatible`. It gets `chip_too_small`, unless bad blocks or smaller volumes make up the difference.
 
@@ -12,7 +12,7 @@
 1. After a power cut, a block of any size is wholly old or wholly new, and stays so until I change it.
 2. A block reads back as what I last put in it, whatever happens to other blocks and volumes. Once a write has succeeded or a read has shown it, damage to its data is reported, and never reads as empty or as older bytes.
 3. Undisturbed data moves only when the gap in wear exceeds my threshold.
-4. A log that never stops doesn't wear out a few blocks while firmware sits on fresh ones, if the power ever lasts for a move. The questions above give the loads for which that isn't met yet.
+4. A log that never stops doesn't wear out a few blocks while firmware sits on fresh ones, if the power ever lasts for a move. With no spare block and cuts in step with the log, no block gets more than twice the mean of the real erases over a long run.
 5. A block whose wear count was lost is never treated as new.
 6. Attaching reads only headers and doubtful copies. It writes only to finish what a cut left behind, and never to a chip that it refuses.
 7. A good copy is never given up for a bad one.

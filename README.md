@@ -47,11 +47,12 @@ fn main() {
 ## How it works
 Each physical block starts with a wear header and an owner header (layer/headers.stet). They take 96 bytes, or two pages if those are larger. A replacement is written to the least worn free block and read back, and then the old copy is erased. A block's first write puts down an empty copy beforehand, so that it too has an old one to erase. So only the newest copy on the chip can be unfinished, and only while its old one is still there. That's when attaching checks its data.
 
-After each replacement, at most one block of undisturbed data is moved:
+With each replacement, at most one block of undisturbed data is moved:
 - Data is *undisturbed* once it has outlasted one write for every eight blocks of the chip.
 - The target is the most worn free block, leaving out those that are more than the threshold plus one ahead of the least worn free block.
 - Data moves only if the target has been erased over the threshold more times than its own block. Among the blocks that qualify, it's picked at random, with a leaning to the less worn.
 - Data that has outlasted four writes for every block goes to the most worn free block of all. A move that's cut only wears that block further, so if it's several thresholds ahead of the target above, the move waits up to as many writes.
+- The move comes after the write. But with no spare block, the first change after an attach sometimes makes it first, onto the most worn free block, since a replacement that was cut never got to its own. That data must have outlasted one write for every block.
 
 A cut during an erase can lose that block's wear count. Each wear header also has the sum of all the counts when it was written, so attaching works the lost one out from the rest. Where it can't, as when several are lost, the block is taken to be more worn than every block that kept its count.
 

@@ -28,6 +28,7 @@ pub unique type Device {
   buffer: List<u8>,
   // Stays set if a change fails partway. Only attaching again can tell what reached the chip.
   is_changing: Bool,
+  has_changed: Bool = false,
 }
   // A device that can be read has no leftovers, which a later attach could judge differently.
   claim @is_changing or not @pool.has_stale()
@@ -69,6 +70,18 @@ spec fn is_expendable(block: Size, at_start: Pool) -> Bool {
   was_spare
     and every Medium.write_copy(_, target, owner, _) returned _ {
       target != block or owner.data_size == 0 or is_superseded(owner)
+    }
+}
+
+// Whether each of those same copies is still current, or has been superseded.
+spec fn has_lost_nothing(pool: Pool, at_start: Pool) -> Bool {
+  has_kept_old = every _, placed in at_start.current {
+    pool.is_current(placed) or is_superseded(placed.owner)
+  }
+
+  has_kept_old
+    and every Medium.write_copy(_, block, owner, _) returned _ {
+      owner.data_size == 0 or pool.is_current(Placed { block, owner }) or is_superseded(owner)
     }
 }
 
@@ -271,14 +284,16 @@ pub fn Device.replace(edit self, volume: Volume, index: Int, data: [u8]) fails E
 
   @is_changing = true
   if @medium.is_old { @record_block_count() }
+  overdue = @overdue_move(address)
+  @has_changed = true
+  if overdue is some(move) { @level_wear(move) }
+  prove has_lost_nothing(@pool, old @pool)
   is_stored = @store(address, data)
-
-  // Each copy that was current still is, or has been superseded, so a move can't lose one.
-  prove every _, placed in (old @pool).current {
-    if is_stored { @pool.is_current(placed) or is_superseded(placed.owner) }
+  prove has_lost_nothing(@pool, old @pool)
+  if is_stored and overdue is none and @pool.next_move(@wear_threshold) is some(move) {
+    @level_wear(move)
   }
 
-  if is_stored { @level_wear() }
   @is_changing = false
   if not is_stored { fail Error.out_of_good_blocks }
 }
@@ -342,6 +357,8 @@ fn Device.store(edit self, address: Address, data: [u8]) -> Bool {
     is_superseded(replaced.owner)
   }
 
+  claim if succeeds { has_lost_nothing(@pool, old @pool) }
+
   claim {
     is_unchanged = @pool.fingerprint(address) == (old @pool).fingerprint(address)
     is_new = @pool.holds(address, data)
@@ -397,13 +414,23 @@ fn Device.place(edit self, owner: Owner, data: [u8], is_placeholder: Bool) -> Pl
   none
 }
 
-fn Device.level_wear(edit self) {
+// A replacement that's cut never gets to its move. With no block to spare, the block that it freed
+// goes straight back to work, and under cuts in step with the log it would never rest. So the first
+// change after an attach may make that move before its own write.
+fn Device.overdue_move(self, address: Address) -> Move? {
+  claim if result is some(move) { @pool.allows(move, @wear_threshold) }
+
+  if @has_changed or @spare_blocks() > 0 { return none }
+  @pool.overdue_move(address, @wear_threshold)
+}
+
+fn Device.level_wear(edit self, move: Move) {
+  proved require @pool.allows(move, @wear_threshold)
   proved require @is_changing and not @pool.has_stale()
+  claim if succeeds { not @pool.has_stale() and has_lost_nothing(@pool, old @pool) }
   claim every address: Address {
     @pool.fingerprint(address) == (old @pool).fingerprint(address)
   }
-
-  move = @pool.next_move(@wear_threshold) else return
 
   // The next most worn block may be within the threshold, so it's left to the next change to look.
   @move_copy(move) catch WornOut(_) { @retire(move.to) }
@@ -415,6 +442,10 @@ fn Device.move_copy(edit self, move: Move) {
   proved require @pool.erase_counts[move.to] - @pool.erase_counts[move.from.block] > @wear_threshold
   proved require @is_changing and not @pool.has_stale()
   claim if fails WornOut { @pool.is_taken(move.to) }
+  claim if succeeds or fails WornOut(_) {
+    not @pool.has_stale() and has_lost_nothing(@pool, old @pool)
+  }
+
   claim every address: Address {
     @pool.fingerprint(address) == (old @pool).fingerprint(address)
   }
@@ -435,6 +466,7 @@ fn Device.move_copy(edit self, move: Move) {
 
   data = @buffer[..move.from.owner.data_size]
   owner = Owner.new(move.from.owner.address, @pool.next_sequence, data)
+  prove @pool.fingerprint(owner.address) == (owner.data_size, owner.data_checksum)
   @medium.write_copy(move.to, owner, data)
   @pool.add_current(Placed { block: move.to, owner })
   @move_count += 1

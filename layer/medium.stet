@@ -127,6 +127,7 @@ spec fn has_read(block: Size, offset: Int, bytes: [u8]) -> Bool {
 
 // Writes a copy into an erased block. If it doesn't read back as written, that's a failed program.
 pub fn Medium.write_copy(edit self, block: Size, owner: Owner, data: [u8]) {
+  require data.size <= @layout.capacity
   spec last_page = data.size - data.size % (old @layout).geometry.page_size
 
   claim before Flash.program(target, _, _) { target == block }

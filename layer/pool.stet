@@ -233,6 +233,27 @@ pub fn Pool.next_move(self, threshold: Size) -> Move? {
   Move { from, to: most_worn }
 }
 
+pub spec fn Pool.allows(self, move: Move, threshold: Size) -> Bool {
+  @is_current(move.from)
+    and @is_free(move.to)
+    and @erase_counts[move.to] - @erase_counts[move.from.block] > threshold
+}
+
+// Proposes, now and then, to rest the most worn free block before a write to this address.
+pub fn Pool.overdue_move(self, address: Address, threshold: Size) -> Move? {
+  claim if result is some(move) { @allows(move, threshold) }
+
+  (_, to) = (try @free.last()).key
+  limit = @erase_counts[to] - threshold
+  from = try @pick_undisturbed(below: limit)
+
+  // Data that's younger than one write for every block may be the log's own, and about to go.
+  if from.owner.address == address or @age(from) < @erase_counts.size { return none }
+  excess = limit - @erase_counts[from.block]
+  if not wear.is_turn_to_move_first(@next_sequence, u64(@erase_counts[to]), excess) { return none }
+  Move { from, to }
+}
+
 // Returns the most worn free block, leaving out those that are far ahead of the other free ones.
 // They're resting already, and data that turned out to be short-lived would wear them further.
 fn Pool.most_worn_working(self, threshold: Size) -> Size? {
@@ -290,17 +311,11 @@ pub fn Pool.take_free(edit self, is_placeholder: Bool) -> Size? {
   proved require not @has_stale()
   claim if result is some(block) { @is_taken(block) }
 
-  block = try @next_free(is_placeholder)
-  @take_block(block)
-  block
-}
-
-fn Pool.next_free(self, is_placeholder: Bool) -> Size? {
-  claim if result is some(block) { @is_free(block) }
-
   var by_wear = @free.iter()
   if is_placeholder { _ = by_wear.next() }
-  (try by_wear.next()).key.1
+  block = (try by_wear.next()).key.1
+  @take_block(block)
+  block
 }
 
 pub fn Pool.take_stale(edit self) -> Size? {

@@ -2,6 +2,7 @@
 
 must not panic
 
+import splitmix
 import ./headers { max_count }
 
 // An erase count as it's read from the chip.
@@ -74,4 +75,13 @@ pub fn is_long_lived(age: u64, block_count: Size) -> Bool { age >= 4 * block_cou
 // A move that's cut gets its target erased again, so the further ahead it is, the rarer the tries.
 pub fn is_turn_of_most_worn(sequence: u64, lead: u64, threshold: Size) -> Bool {
   sequence % max(lead / u64(threshold + 1), 1) == 0
+}
+
+// Whether a move may go ahead of the write that was asked for, and so perhaps use up its power. A
+// try that's cut raises the target's count, and with it the `excess` of the gap over the threshold.
+// So the next try is drawn afresh, and is less likely. A fixed turn could keep in step with the
+// log.
+pub fn is_turn_to_move_first(sequence: u64, target_count: u64, excess: Size) -> Bool {
+  var seed = (sequence <<% 32) ^ target_count
+  splitmix.next(edit seed) % u64(2 + excess.isqrt()) == 0
 }

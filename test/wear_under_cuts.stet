@@ -66,6 +66,6 @@ fn main() {
   compare(40, 20)
   compare(40, 5)
   compare(57, 5)
-  compare(58, 5)  // This leaves no block spare. NOTES.md has such a load that breaks the bound.
+  compare(58, 5)  // This leaves no block spare.
   compare(0, 20)
 }

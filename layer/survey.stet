@@ -44,16 +44,28 @@ pub spec fn are_fair_counts(wear_headers: [Wear?], counts: [Int]) -> Bool {
     and every block, count in counts { is_fair_count(wear_headers, block, count) }
 }
 
-// The same, except that a leftover's lost count may have been worked out. It then has to be above
-// the least that survives.
+// The same, except that a leftover's lost count may have been worked out.
 pub spec fn has_fair_counts(pool: Pool, wear_headers: [Wear?]) -> Bool {
   pool.erase_counts.size == wear_headers.size and every block, count in pool.erase_counts {
     is_worked_out = wear_headers[block] is none
       and pool.stale_blocks().has(block)
-      and any other in wear_headers { other is some(kept) and count > kept.erase_count }
+      and covers_totals(wear_headers, count)
 
     is_fair_count(wear_headers, block, count) or is_worked_out
   }
+}
+
+// Whether some total shows that erases are missing, and `count` is more than any of them shows. It
+// also has to be above the least count that survives.
+spec fn covers_totals(wear_headers: [Wear?], count: Int) -> Bool {
+  sum = wear.surviving_sum(wear_headers.map(header => stored_count(try header)))
+  (any header in wear_headers {
+    header is some(kept) and wear.surplus(kept.chip_total, sum) > 0
+  })
+    and (any header in wear_headers { header is some(kept) and count > kept.erase_count })
+    and every header in wear_headers {
+      if header is some(kept) { count > wear.surplus(kept.chip_total, sum) }
+    }
 }
 
 pub fn erase_counts(wear_headers: [Wear?]) -> List<Int> {

@@ -37,9 +37,23 @@ pub fn fill_in_lost(stored: [StoredCount?]) -> List<Int> {
 
 // Returns the low bits of the sum of the counts that survive.
 pub fn total(stored: [StoredCount?]) -> u32 {
+  claim result == surviving_sum(stored) % (1 << 32)
+
   var sum: u32 = 0
-  for entry in stored { sum +%= u32.wrap(entry else 0) }
+  for at, entry in stored {
+    invariant sum == surviving_sum(stored[..at]) % (1 << 32)
+
+    sum +%= u32.wrap(entry else 0)
+  }
+
   sum
+}
+
+pub spec fn surviving_sum(stored: [StoredCount?]) -> Int { stored.sum(entry => entry else 0) }
+
+// How far a header's total is ahead of a sum, or behind it, allowing for its having wrapped around.
+pub spec fn surplus(chip_total: u32, sum: Int) -> Int {
+  (chip_total - sum + (1 << 31)).floor_mod(1 << 32) - (1 << 31)
 }
 
 // Works out the count of a block whose erase was interrupted, from the totals in the other blocks'
@@ -53,6 +67,19 @@ pub fn work_out_lost(stored: [StoredCount?], totals: [u32]) -> Int? {
   claim if result is some(count) {
     (any entry in stored { entry is some(other) and count > other })
       and any entry in stored { entry is some(other) and count <= other + 1 }
+  }
+
+  // It's above whatever any total shows that the block had, or else above every other block.
+  claim if result is some(count) {
+    (every each in totals { count > surplus(each, surviving_sum(stored)) })
+      or every entry in stored {
+        if entry is some(other) { count > other }
+      }
+  }
+
+  // Nothing is worked out from totals that don't include the block.
+  claim if result is not none {
+    any each in totals { surplus(each, surviving_sum(stored)) > 0 }
   }
 
   surviving = total(stored)

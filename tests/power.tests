@@ -6,6 +6,7 @@ import ./fixtures {
   events, fill, firmware, formatted, home, is_filled, reattach, sample, set_count, small, tears,
   writes_so_far,
 }
+import ./traffic_light as light
 
 with Flash = Chip.new(small)
 
@@ -215,6 +216,17 @@ test "so it is beside a block whose wear header is damaged, which is taken to be
   had = device.erase_counts()[block]
   _ = replace_with_cut(edit device, sample(7, 50), 3, :everything)
   expect device.erase_counts()[block] == had + 2 and device.erase_counts()[0] == 51
+}
+
+test "a worn block isn't given the count of the firmware's" with Flash = Chip.new(light.geometry) {
+  var device = light.installed(threshold: 1000)
+  for number in 0..2400 { light.save(edit device, number) }
+  block = home(device, light.events, 0)
+  had = device.erase_counts()[block]
+  Flash.cut_power_at_erase(block, :everything)
+  expect light.save(edit device, 2400) fails NoResponse {}
+  Flash.restore_power()
+  expect had > 100 and light.boot(threshold: 1000).erase_counts()[block] == had + 2
 }
 
 test "counts that are lost together come back as the highest, and are erased again" {

@@ -1,12 +1,9 @@
 # Notes
 
 ## Open questions about the spec
-- **Should a block take appends?** The spec only speaks of replacing whole blocks, so that's the only write. An event log pays one erase each time that it saves, and should save its events in batches.
-- **Who remembers the volumes?** Attaching may read only headers, so there's no table of volumes on the chip. The program declares its volumes each time that it attaches.
-- **What should a lost wear count become?** One that a cut takes is worked out from the totals in the other headers, and then kept above the lowest count that survives and at most one above the highest. Any other becomes one more than the highest, since the mean could hand a tired block the most work.
 - **May a move hold up a save on a chip with no spare block?** To rest a block that the cuts keep hitting, the first change after an attach sometimes makes its move before its own write. If the power lasts for only one of them, that save fails with `NoResponse` and the block keeps its old bytes. Tries that keep being cut get rarer, and held up fewer than one in 16 of 2,000 such saves.
-- **How even must the wear be?** The spec says when data may move, and gives no bound on the gap. Under most loads it stays within a few erases of the threshold. It can keep growing if the chip has one or two free blocks and next to no long-lived data, since no move can then rest a worn block for long. In trials of the policy, the worst such load opened a gap of about one and a half times the mean wear. Leaving more blocks spare helps.
 - **May an old chip's firmware be moved to record its block count?** Rule 3 says no, so the count goes in free blocks. Until the wear is leveled, a driver that reports so few blocks that it reaches none of those isn't refused with `incompatible`. It gets `chip_too_small`, unless bad blocks or smaller volumes make up the difference.
+- **Which copy should be kept if both are bad?** If a cut has partly erased the old copy, and the very next attach misreads the new one, that looks like a torn write beside a damaged copy. The new one is erased, and the block is reported as `damaged`.
 
 ## Rules that must always hold
 1. After a power cut, a block of any size is wholly old or wholly new, and stays so until I change it.
@@ -18,6 +15,9 @@
 7. A good copy is never given up for a bad one.
 
 ## Other rules
+- There are no appends. An event log pays one erase each time that it saves, and should save its events in batches.
+- There's no general bound on the gap in wear. Under most loads it stays within a few erases of the threshold, but it can keep growing if the chip has one or two free blocks and next to no long-lived data.
+- A lost count is never put more than one above the highest that survives, even if the block was further ahead than that.
 - Even a blank chip's counts are treated as lost, since it may have been wiped. So they start at 2 after its first format.
 - An erase that's cut and leaves the wear header sound isn't counted. In trials with one save in seven cut like that, the most worn block had up to twice the mean wear.
 - A block's first write counts as two toward the age of other data.
@@ -27,7 +27,8 @@
 - A block that fails a program or an erase, or whose new copy or wear header doesn't read back as written, is marked bad, and the write goes to another. If the driver keeps no marks, it's erased, and left out until the next attach. When too few good blocks are left, changes fail with `out_of_good_blocks`, and the chip can still be attached and read.
 - A chip that was formatted with another block count, block size or page size, or by a later version, is refused, and not treated as empty.
 - A chip from version 1 of the format is given its block count by its first change, which erases its first two free blocks for that. Attaching leaves it in version 1.
-- A copy from version 1 of the format keeps that version's checks until it's replaced or moved. An older program refuses a chip that this one has formatted or changed, with `incompatible`.
+- A copy from version 1 of the format keeps that version's checks until it's replaced or moved. So a rare tear can pass on a block of over 4 KiB, and a damaged first copy that's the newest on the chip is taken for torn, and erased.
+- An older program refuses a chip that this one has formatted or changed, with `incompatible`.
 - A free block whose wear header is damaged looks as if its erase was cut, so attaching erases it.
 - The first write to a free block after an attach reads it through, in case an interrupted erase left data in it.
 - A chip counts as unformatted only if it has no sound header of either kind, and has at least two good blocks.

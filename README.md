@@ -70,7 +70,7 @@ Changing a block:
 Attaching:
 - Each logical block gets its newest copy on a good block, leaving out one that was checked and found torn. Every copy that isn't kept is noted as a leftover.
 - It erases, programs or marks bad only blocks that it has noted as leftovers, and writes nothing to a chip that it refuses. If it succeeds, they're all gone. That a chip with no cut behind it has no leftovers is only tested.
-- It reads the data of at most one copy. If it succeeds, it has checked a copy just when that's the newest on the chip, and either is its block's first or has an older one beside it. Otherwise it only calls the two header readers, and reads back the wear headers that it writes. That those read nothing more than the headers is only tested.
+- It reads the data of at most one copy. If it succeeds, it has checked a copy just when that's the newest on the chip, and either has an older one beside it or is marked as its block's first, as only version 1 did. Otherwise it only calls the two header readers, and reads back the wear headers that it writes. That those read nothing more than the headers is only tested.
 - A whole copy always passes that check. A torn one, with some of its bits left erased, never does. That's so for any size and any data, but not for a copy from version 1 of the format.
 - Both headers decode to what was encoded, and no bytes can make their decoders panic.
 
@@ -80,8 +80,10 @@ Wear:
 - Data is only moved to a block whose count is higher than its own block's by more than the threshold, and one replacement makes at most one move. Those are the recorded counts, which may be estimates.
 
 ## What's only tested
-- **That the next attach after a power cut gives the whole old block or the whole new one.** The order of the writes and the choice among copies are each proved above, but no proof joins them across a torn operation. The tests cut the power at every operation of a replacement, a discard and a move, tearing it in nine ways, and again during the attach. Random histories with cuts and worn-out blocks are compared with a plain list.
-- **That wear stays even.** Without cuts, each placement is compared with a plain search, and the gap is measured under logs of several lengths. test/wear_under_cuts.stet counts real erases over 200,000 saves, with up to one in seven cut, and allows the most worn block 1.25 times what it has with no cuts. Shorter runs draw other loads, with discards, frequent attaches and up to every save cut. No bound holds for every load, least of all with no spare block: see NOTES.md.
+- **That the next attach after a power cut gives the whole old block or the whole new one.** The order of the writes and the choice among copies are each proved above, but no proof joins them across a torn operation. The tests cut the power at every operation of a replacement, a discard and a move, tearing it in nine ways, and again during the attach. Random histories with cuts, worn-out blocks, weak cells and misread bits are compared with a plain list.
+- **That damage to a write that has succeeded, or been read, is still reported after the next attach,** even if it was the block's first.
+- **That wear stays even.** Without cuts, each placement is compared with a plain search, and the gap is measured under logs of several lengths. test/wear_under_cuts.stet counts real erases over 200,000 saves, with up to one in seven cut, and allows the most worn block 1.25 times what it has with no cuts. Shorter runs draw other loads, with discards, frequent attaches and up to every save cut. With no spare block, test/wear_with_no_spare.stet and drawn patterns of cuts allow it twice the mean. No bound holds for every load: see NOTES.md.
+- That a changed block count is refused, and that a chip which version 1 wrote attaches and takes changes.
 - That the rules of raw flash are kept, which the simulated chip checks on every write, and that blocks which wear out are retired and counted in `spare_blocks()`.
 
 ## What's checked at run time
@@ -89,4 +91,4 @@ Indexes and arithmetic that the compiler can't prove safe keep a guard, which pa
 
 A torn write is told from a whole one by a tally of its zero bits, and other damage by that and its CRC-32C.
 
-test/large_chips.stet times chips of 128 and 256 MiB. With the simulated chip's own work included, replacing a 128 KiB block takes about 35 µs, and attaching takes under 1 µs a block.
+test/large_chips.stet times chips of 128 and 256 MiB. With the simulated chip's own work included, replacing a 128 KiB block takes 30 to 45 µs, and attaching takes under 1 µs a block.

@@ -40,12 +40,7 @@ pub fn total(stored: [StoredCount?]) -> u32 {
   claim result == surviving_sum(stored) % (1 << 32)
 
   var sum: u32 = 0
-  for at, entry in stored {
-    invariant sum == surviving_sum(stored[..at]) % (1 << 32)
-
-    sum +%= u32.wrap(entry else 0)
-  }
-
+  for entry in stored { sum +%= u32.wrap(entry else 0) }
   sum
 }
 

@@ -75,7 +75,7 @@ Attaching:
 - Both headers decode to what was encoded, and no bytes can make their decoders panic.
 
 Wear:
-- `attach` and `format` keep each count whose header decodes, unless it's too large to be real. Every other block gets a count above zero and above all of those, except that a leftover's may be worked out, if some header's total is ahead of the sum of those. It's then above the lowest of them, and above what any total shows to be missing. That the totals keep up with the counts, so that it comes out as the real one, is only tested.
+- `attach` and `format` keep each count whose header decodes, unless it's too large to be real. Every other block gets a count above zero and above all of those, except that a leftover's may be worked out, if some header's total is ahead of the sum of those. It's then above the lowest of them, and above what any total shows to be missing. A leftover's count then goes up as it's erased. That the totals keep up with the counts, so that it comes out as the real one, is only tested.
 - Each erase that succeeds writes down one more than the block had, and no count goes down while the chip is attached.
 - Data is only moved to a block whose count is higher than its own block's by more than the threshold, and one replacement makes at most one move. Those are the recorded counts, which may be estimates.
 

@@ -28,6 +28,7 @@ pub unique type Device {
   buffer: List<u8>,
   // Stays set if a change fails partway. Only attaching again can tell what reached the chip.
   is_changing: Bool,
+  // Whether a change has been begun since the chip was attached.
   has_changed: Bool = false,
 }
   // A device that can be read has no leftovers, which a later attach could judge differently.
@@ -381,7 +382,7 @@ fn Device.store(edit self, address: Address, data: [u8]) -> Bool {
   written is not none
 }
 
-// Writes a copy into the least worn free block that will take it.
+// Writes a copy into a free block, retiring those that fail. It doesn't make the copy current.
 fn Device.place(edit self, owner: Owner, data: [u8], is_placeholder: Bool) -> Placed? {
   proved require not @pool.has_stale() and owner.describes(data) and not owner.is_first
   claim if succeeds and result is some(placed) {

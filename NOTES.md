@@ -1,9 +1,7 @@
 # Notes
 
 ## Open questions about the spec
-- **May a move hold up a save on a chip with no spare block?** To rest a block that the cuts keep hitting, the first change after an attach sometimes makes its move before its own write. If the power lasts for only one of them, that save fails with `NoResponse` and the block keeps its old bytes. Tries that keep being cut get rarer, and held up fewer than one in 16 of 2,000 such saves.
-- **May an old chip's firmware be moved to record its block count?** Rule 3 says no, so the count goes in free blocks. Until the wear is leveled, a driver that reports so few blocks that it reaches none of those isn't refused with `incompatible`. It gets `chip_too_small`, unless bad blocks or smaller volumes make up the difference.
-- **Which copy should be kept if both are bad?** If a cut has partly erased the old copy, and the very next attach misreads the new one, that looks like a torn write beside a damaged copy. The new one is erased, and the block is reported as `damaged`.
+- **Does the accepted loss of both owner headers extend to an update's own block?** An update gives all its room back, so only that block can say that it's unfinished. If both of its headers are destroyed and the chip is then attached, staged blocks take effect without a commit, or a cut commit is left partly done. Either header is enough, and the block has no data to damage. A second such block would close the gap, at the cost of another spare.
 
 ## Rules that must always hold
 1. After a power cut, a block of any size is wholly old or wholly new, and stays so until I change it.
@@ -13,6 +11,9 @@
 5. A block whose wear count was lost is never treated as new.
 6. Attaching reads only headers and doubtful copies. It writes only to finish what a cut left behind, and never to a chip that it refuses.
 7. A good copy is never given up for a bad one.
+8. Whenever the power fails, an update has taken effect in all of its blocks or in none.
+9. Once a commit has succeeded or an ordinary read has shown it, it's never undone. Later damage to a block's data is reported for that block alone.
+10. Bytes from an update that was abandoned or dropped never appear, even after a later one commits.
 
 ## Other rules
 - There are no appends. An event log pays one erase each time that it saves, and should save its events in batches.
@@ -28,7 +29,16 @@
 - A chip that was formatted with another block count, block size or page size, or by a later version, is refused, and not treated as empty.
 - A chip from version 1 of the format is given its block count by its first change, which erases its first two free blocks for that. Attaching leaves it in version 1.
 - A copy from version 1 of the format keeps that version's checks until it's replaced or moved. So a rare tear can pass on a block of over 4 KiB, and a damaged first copy that's the newest on the chip is taken for torn, and erased.
-- An older program refuses a chip that this one has formatted or changed, with `incompatible`.
+- A program from version 1 refuses a chip that this one has formatted or changed, with `incompatible`. One from version 2 does so while the chip has any copy that an update wrote, which after a commit is until they've all been replaced or moved.
 - A free block whose wear header is damaged looks as if its erase was cut, so attaching erases it.
 - The first write to a free block after an attach reads it through, in case an interrupted erase left data in it.
 - A chip counts as unformatted only if it has no sound header of either kind, and has at least two good blocks.
+- With no spare block, the first change after an attach sometimes makes its move before its own write. If the power lasts for only one of them, that save fails with `NoResponse` and the block keeps its old bytes. Tries that keep being cut get rarer, and held up fewer than one in 16 of 2,000 such saves.
+- A version 1 chip's firmware isn't moved to record its block count. So until the wear is leveled, a driver that reports too few blocks to reach the count isn't refused with `incompatible`. It gets `chip_too_small`, unless bad blocks or smaller volumes make up the difference.
+- If a cut has partly erased an old copy, and the very next attach misreads the new one, the new one is erased as torn, and the block is reported as `damaged`.
+- Beginning an update and staging a block may each move one block of undisturbed data, as a replacement may.
+- A block that's staged with no bytes takes a spare block, even if it's empty already.
+- Beginning or staging a further block with no spare fails with `no_room_for_update`, even if it's wear that took the spares. Room is judged before the write, so blocks that wear out during it can still take the count below 0.
+- A staging that's refused, or fails with `out_of_good_blocks`, keeps what was staged for that block before.
+- A staged block that has lost both owner headers counts as damaged at the commit.
+- A commit that fails with `NoResponse` may have taken effect. Attach again and read any of its blocks to find out.

@@ -50,7 +50,7 @@ Each physical block starts with a wear header and an owner header (layer/headers
 With each replacement, at most one block of undisturbed data is moved:
 - Data is *undisturbed* once it has outlasted one write for every eight blocks of the chip.
 - The target is the most worn free block, leaving out those that are more than the threshold plus one ahead of the least worn free block.
-- Data moves only if the target has been erased over the threshold more times than its own block. Among the blocks that qualify, it's picked at random, with a leaning to the less worn.
+- Data moves only if the target has been erased over the threshold more times than its own block. Among the blocks that qualify, it's picked at random, with a leaning to the less worn. But the least worn goes next if it's behind by over twice the threshold plus one.
 - Data that has outlasted four writes for every block goes to the most worn free block of all. A move that's cut only wears that block further, so if it's several thresholds ahead of the target above, the move waits up to as many writes.
 - The move comes after the write. But with no spare block, the first change after an attach sometimes makes it first, onto the most worn free block, since a replacement that was cut never got to its own. That data must have outlasted one write for every block.
 

@@ -223,7 +223,7 @@ pub fn Pool.next_move(self, threshold: Size) -> Move? {
 
   (_, most_worn) = (try @free.last()).key
   working = try @most_worn_working(threshold)
-  from = try @pick_undisturbed(below: @erase_counts[working] - threshold)
+  from = try @pick_undisturbed(@erase_counts[working] - threshold, threshold)
   lead = @erase_counts[most_worn] - @erase_counts[working]
   if lead <= 0 or not wear.is_long_lived(@age(from), @erase_counts.size) {
     return Move { from, to: working }
@@ -245,7 +245,7 @@ pub fn Pool.overdue_move(self, address: Address, threshold: Size) -> Move? {
 
   (_, to) = (try @free.last()).key
   limit = @erase_counts[to] - threshold
-  from = try @pick_undisturbed(below: limit)
+  from = try @pick_undisturbed(limit, threshold)
 
   // Data that's younger than one write for every block may be the log's own, and about to go.
   if from.owner.address == address or @age(from) < @erase_counts.size { return none }
@@ -267,9 +267,12 @@ fn Pool.most_worn_working(self, threshold: Size) -> Size? {
 // Picks an undisturbed copy whose block's count is below a limit: the less worn of two that are
 // drawn at random. Under any fixed order, some length of log has its blocks picked just before
 // they're replaced, and the worn block that they're moved to is erased over and over.
-fn Pool.pick_undisturbed(self, below: Int) -> Placed? {
+fn Pool.pick_undisturbed(self, below: Int, threshold: Size) -> Placed? {
   least_worn = (try @undisturbed.first()).value
   if @erase_counts[least_worn.block] >= below { return none }
+
+  // The draws can keep passing a block over, so one that has fallen twice as far behind goes next.
+  if below - @erase_counts[least_worn.block] > threshold + 1 { return least_worn }
 
   var seed = @next_sequence
   one = @draw_undisturbed(below, edit seed) else least_worn

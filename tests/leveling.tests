@@ -37,9 +37,12 @@ test "firmware stays while the gap equals the threshold, and then moves to the m
 
 test "a log that never stops wears the whole chip evenly, however often it restarts" {
   // At a threshold of 0 nearly every block qualifies to move, so the least worn may be passed over.
-  (threshold, widest_gap) = each((0, 7), (1, 3), (5, 7), (20, 22))
+  (threshold, widest_gap) = each((0, 5), (1, 3), (5, 7), (20, 22))
   restart_every = each(1, 7, 1000)
   ring = each(1, 3)
+
+  // Each format gives the random picks another starting point.
+  for _ in 0..each(0..4) { leb.format() }
   var device = formatted(threshold)
   fill(edit device, firmware)
   fill(edit device, events)

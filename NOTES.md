@@ -19,6 +19,7 @@
 - There are no appends. An event log pays one erase each time that it saves, and should save its events in batches.
 - There's no general bound on the gap in wear. Under most loads it stays within a few erases of the threshold, but it can keep growing if the chip has one or two free blocks and next to no long-lived data.
 - A lost count is never put more than one above the highest that survives, even if the block was further ahead than that.
+- For rule 5, a lost count is always put above the lowest that survives, so a cut that hits the least worn block rests it. In trials of 30,000 saves with cuts in step with the log, the least worn block ended up to 140 real erases behind, of about 3,000.
 - Even a blank chip's counts are treated as lost, since it may have been wiped. So they start at 2 after its first format.
 - An erase that's cut and leaves the wear header sound isn't counted. In trials with one save in seven cut like that, the most worn block had up to twice the mean wear.
 - A block's first write counts as two toward the age of other data.

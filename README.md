@@ -45,7 +45,7 @@ fn main() {
 - **For a real chip,** provide the `Flash` port in flash.stet, in place of the simulated chip. In tests, that one can cut the power partway through any write, flip or weaken bits and wear blocks out.
 
 ## How it works
-Each physical block starts with a wear header and an owner header (layer/headers.stet). They take 96 bytes, or two pages if those are larger. A replacement is written to the least worn free block and read back, and then the old copy is erased. A block's first write puts down an empty copy beforehand, so that it too has an old one to erase. So only the newest copy on the chip can be unfinished, and only while its old one is still there. That's when attaching checks its data.
+Each physical block starts with a wear header and an owner header (layer/headers.stet). They take 96 bytes, or two pages if those are larger. A replacement is written to the least worn free block and read back, and then the old copy is erased. Equally worn blocks take turns at going first. A block's first write puts down an empty copy beforehand, so that it too has an old one to erase. So only the newest copy on the chip can be unfinished, and only while its old one is still there. That's when attaching checks its data.
 
 With each replacement, at most one block of undisturbed data is moved:
 - Data is *undisturbed* once it has outlasted one write for every eight blocks of the chip.

@@ -19,6 +19,9 @@ pub data Move { from: Placed, to: Size }
 // again unless it has gone bad.
 pub type Role = taken | free | stale | holding(Address)
 
+// A free block's erase count, whether it goes late among those with that count, and its number.
+type Turn = (Int, Bool, Size)
+
 pub type Pool {
   pub readonly erase_counts: List<Int>,
   pub readonly current: Map<Address, Placed> = Map(),
@@ -27,8 +30,8 @@ pub type Pool {
   // The free blocks that were found at attach. An interrupted erase can leave data behind headers
   // that look clean, so each is read through before its first use.
   unchecked: Set<Size> = Set(),
-  // In order of wear, as (erase count, block). It isn't a SortedSet, since that has no claims.
-  free: SortedMap<(Int, Size), ()> = SortedMap.new(),
+  // In the order in which they're to be used. It isn't a SortedSet, since that has no claims.
+  free: SortedMap<Turn, ()> = SortedMap.new(),
   // In the order in which they're to be erased.
   pub readonly stale: Deque<Size> = Deque(),
   // The copies that were written lately, oldest first. Some may have been replaced since.
@@ -46,7 +49,10 @@ pub type Pool {
       and placed.owner.data_size > 0
   }
   claim every entry in @free.entries() {
-    @roles.get(entry.key.1) == Role.free and @erase_counts.get(entry.key.1) == entry.key.0
+    (count, is_late, block) = entry.key
+    @roles.get(block) == Role.free
+      and @erase_counts.get(block) == count
+      and is_late == wear.is_late_in_tie(block, count, @erase_counts.size)
   }
   claim every block in @stale.items() { @roles.get(block) == Role.stale }
   claim every later in 0..@stale.items().size {
@@ -100,7 +106,7 @@ pub fn Pool.add_free(edit self, block: Size) {
   proved require @is_taken(block)
   claim @roles == (old @roles).with_item_at(block, :free)
 
-  _ = @free.put(@by_wear(block), ())
+  _ = @free.put(@turn(block), ())
   @roles = proof_only(@roles.with_item_at(block, :free))
 }
 
@@ -190,8 +196,8 @@ fn Pool.make_stale(edit self, address: Address) {
 // Makes the free block with the lowest number stale, so that it gets a new wear header.
 pub fn Pool.make_first_free_stale(edit self) {
   for block in 0..@erase_counts.size {
-    if @free.get(@by_wear(block)) is none { continue }
-    _ = @free.remove(@by_wear(block))
+    if @free.get(@turn(block)) is none { continue }
+    _ = @free.remove(@turn(block))
     @stale.push_back(block)
     @roles = proof_only(@roles.with_item_at(block, :stale))
     return
@@ -221,7 +227,7 @@ pub fn Pool.next_move(self, threshold: Size) -> Move? {
 
   claim if result is some(move) { @is_current(move.from) and @is_free(move.to) }
 
-  (_, most_worn) = (try @free.last()).key
+  (_, _, most_worn) = (try @free.last()).key
   working = try @most_worn_working(threshold)
   from = try @pick_undisturbed(@erase_counts[working] - threshold, threshold)
   lead = @erase_counts[most_worn] - @erase_counts[working]
@@ -243,7 +249,7 @@ pub spec fn Pool.allows(self, move: Move, threshold: Size) -> Bool {
 pub fn Pool.overdue_move(self, address: Address, threshold: Size) -> Move? {
   claim if result is some(move) { @allows(move, threshold) }
 
-  (_, to) = (try @free.last()).key
+  (_, _, to) = (try @free.last()).key
   limit = @erase_counts[to] - threshold
   from = try @pick_undisturbed(limit, threshold)
 
@@ -259,9 +265,9 @@ pub fn Pool.overdue_move(self, address: Address, threshold: Size) -> Move? {
 fn Pool.most_worn_working(self, threshold: Size) -> Size? {
   claim if result is some(block) { @is_free(block) }
 
-  (least, _) = (try @free.first()).key
-  var working = @free.iter().less_than((least + threshold + 2, 0)).descending()
-  (try working.next()).key.1
+  (least, _, _) = (try @free.first()).key
+  var working = @free.iter().less_than((least + threshold + 2, false, 0)).descending()
+  (try working.next()).key.2
 }
 
 // Picks an undisturbed copy whose block's count is below a limit: the less worn of two that are
@@ -298,7 +304,7 @@ pub fn Pool.take_block(edit self, block: Size) {
   proved require not @has_stale()
   claim @roles == (old @roles).with_item_at(block, :taken)
 
-  _ = @free.remove(@by_wear(block))
+  _ = @free.remove(@turn(block))
   @roles = proof_only(@roles.with_item_at(block, :taken))
 }
 
@@ -316,7 +322,7 @@ pub fn Pool.take_free(edit self, is_placeholder: Bool) -> Size? {
 
   var by_wear = @free.iter()
   if is_placeholder { _ = by_wear.next() }
-  block = (try by_wear.next()).key.1
+  block = (try by_wear.next()).key.2
   @take_block(block)
   block
 }
@@ -344,3 +350,8 @@ pub fn Pool.count_erase(edit self, block: Size) -> Int {
 }
 
 fn Pool.by_wear(self, block: Size) -> (Int, Size) { (@erase_counts[block], block) }
+
+fn Pool.turn(self, block: Size) -> Turn {
+  count = @erase_counts[block]
+  (count, wear.is_late_in_tie(block, count, @erase_counts.size), block)
+}

@@ -86,6 +86,14 @@ pub fn work_out_lost(stored: [StoredCount?], totals: [u32]) -> Int? {
   min(max(missing, try counts.min()), try counts.max()) + 1
 }
 
+// Equally worn blocks are used in order, starting from block 0 on a new chip, whose counts are 2,
+// and from one further on with each erase. The last in line is for a while the least worn of all,
+// so a count that it loses is rounded up. If that were always the same block, it would be
+// under-used.
+pub fn is_late_in_tie(block: Size, count: Int, block_count: Size) -> Bool {
+  count > 2 and block < block_count and block < (count - 2) % block_count
+}
+
 // Data is undisturbed once it has outlasted one write for every eight blocks of the chip. Until
 // then it's likely to be replaced anyway, and moving it would only add wear.
 pub fn is_undisturbed(age: u64, block_count: Size) -> Bool { age >= block_count.ceil_div(8) }

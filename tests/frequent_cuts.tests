@@ -97,6 +97,15 @@ test "cuts that keep in step with a short ring don't open a gap that grows" {
   expect (Flash.erase_counts.max() else 0) - (Flash.erase_counts.min() else 0) <= 3 * threshold
 }
 
+// With ties always going the same way, one block had 2,003 erases here, and the rest about 3,000.
+test "nor do cuts that keep in step with a queue leave one block under-used" {
+  set_time_limit(120s)
+  (saves, is_attached_for_each_save) = each((30_000, false), (1000, true))
+  load = Load { firmware_blocks: 0, log: :queue, period: 6, points: [7], is_attached_for_each_save }
+  load.run(saves)
+  expect (Flash.erase_counts.max() else 0) - (Flash.erase_counts.min() else 0) <= 3 * threshold
+}
+
 type FirmwareBlocks = Int where 0 <= it <= 24
 type RingBlocks = Int where 0 <= it <= 6  // With none, the log is a queue.
 type Period = Int where 4 <= it <= 20
@@ -127,9 +136,7 @@ test "under any cuts, the counts keep up with the real wear, and that stays even
 
   // A count that's worked out is kept among the others, which can put it out by the gap either way.
   expect (recorded[31] - real[31]).abs() <= 2 * threshold
-
-  // It's put above the lowest, so cuts that keep hitting the least worn block give that one a rest.
-  expect real[31] - real[1] <= 3 * threshold and real[31] - recorded[0] <= 3 * threshold
+  expect real[31] - real[0] <= 3 * threshold and real[31] - recorded[0] <= 3 * threshold
 }
 
 type ShortPeriod = Int where 1 <= it <= 3

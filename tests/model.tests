@@ -133,15 +133,15 @@ test "so they do in a long life that's mostly logging" (seed: Int, threshold: Th
   agrees_with_a_list(steps, threshold)
 }
 
-// Wear leveling as README.md words it, by searching every block. Ties go to the lowest block when
-// the least worn is wanted, and to the highest when the most worn is.
+// Wear leveling as README.md words it, by searching every block. Equally worn blocks go round in
+// order, starting one block further on for each erase since the format.
 type PlainChip { wear: List<Size>, homes: List<Size?>, written_at: List<Int>, writes: Int = 0 }
 
 fn PlainChip.free_by_wear(self) -> List<Size> {
   List
     .filled_by(@wear.size, block => Size(block))
     .filter(block => not @homes.has(block))
-    .sorted_by(block => @wear[block])
+    .sorted_by(block => (@wear[block], (block - (@wear[block] - 1)).floor_mod(@wear.size)))
 }
 
 fn PlainChip.write(edit self, slot: Int, block: Size) {

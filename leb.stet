@@ -4,7 +4,7 @@ pub module
 
 import ./flash { Flash, NoResponse, WornOut }
 import ./layer/errors
-import ./layer/headers { Owner }
+import ./layer/headers { Owner, Slot }
 import ./layer/medium { Medium }
 import ./layer/pool { Move, Placed, Pool }
 import ./layer/survey
@@ -54,10 +54,10 @@ pub unique type Device {
   // A wear count never goes down.
   claim every method { is_no_less_worn(@pool.erase_counts, old @pool.erase_counts) }
 
-// Whether a newer copy of the same logical block has been written in full during this call.
+// Whether a newer copy of the same slot has been written in full during this call.
 spec fn is_superseded(owner: Owner) -> Bool {
   any Medium.write_copy(_, _, newer, _) returned _ {
-    newer.address == owner.address and newer.sequence > owner.sequence
+    newer.slot == owner.slot and newer.sequence > owner.sequence
   }
 }
 
@@ -70,7 +70,7 @@ spec fn is_expendable(block: Size, at_start: Pool) -> Bool {
 
   was_spare
     and every Medium.write_copy(_, target, owner, _) returned _ {
-      target != block or owner.data_size == 0 or is_superseded(owner)
+      target != block or owner.is_discard() or is_superseded(owner)
     }
 }
 
@@ -82,7 +82,7 @@ spec fn has_lost_nothing(pool: Pool, at_start: Pool) -> Bool {
 
   has_kept_old
     and every Medium.write_copy(_, block, owner, _) returned _ {
-      owner.data_size == 0 or pool.is_current(Placed { block, owner }) or is_superseded(owner)
+      owner.is_discard() or pool.is_current(Placed { block, owner }) or is_superseded(owner)
     }
 }
 
@@ -208,7 +208,7 @@ pub fn Device.spare_blocks(self) -> Int {
 
 // Returns the physical block that a logical one is in, or none if it's empty.
 pub fn Device.locate(self, volume: Volume, index: Int) -> Size? fails Error {
-  @pool.current.get(@address(volume, index))?.block
+  @pool.current.get(:logical(@address(volume, index)))?.block
 }
 
 // Returns what was last put in a logical block. One that was never written is empty.
@@ -223,15 +223,15 @@ pub fn Device.read(self, volume: Volume, index: Int) -> List<u8> fails Error | N
 pub fn Device.read_into(self, volume: Volume, index: Int, edit data: List<u8>)
     fails Error | NoResponse uses Flash {
   claim if fails { data.is_empty() }
-  claim if succeeds and @pool.current.get(@address(volume, index)) is some(placed) {
+  claim if succeeds and @pool.current.get(:logical(@address(volume, index))) is some(placed) {
     data.size == placed.owner.data_size and headers.checksum(data) == placed.owner.data_checksum
   }
 
-  claim if succeeds and not @pool.current.has(@address(volume, index)) { data.is_empty() }
+  claim if succeeds and not @pool.current.has(:logical(@address(volume, index))) { data.is_empty() }
 
   data.clear()
   address = @address(volume, index)
-  placed = @pool.current.get(address) else return
+  placed = @pool.current.get(:logical(address)) else return
   data.grow_to(placed.owner.data_size, 0)
   is_sound = @medium.read_data(placed.block, placed.owner, edit data) catch failure {
     data.clear()
@@ -254,7 +254,7 @@ pub fn Device.replace(edit self, volume: Volume, index: Int, data: [u8]) fails E
 
   // A copy takes over from the old one only once it has been written in full.
   claim before Pool.add_current(_, placed) {
-    if placed.owner.data_size == 0 and not (old @pool).current.has(placed.owner.address) {
+    if placed.owner.is_discard() and not (old @pool).current.has(placed.owner.slot) {
       Medium.write_copy(block: placed.block, owner: placed.owner) returned _
     } else {
       last Medium.write_copy(block: placed.block, owner: placed.owner) returned _
@@ -263,11 +263,11 @@ pub fn Device.replace(edit self, volume: Volume, index: Int, data: [u8]) fails E
 
   // The block gets the new data, or keeps the old if the call is refused. No other block changes.
   claim every each: Address {
-    is_unchanged = @pool.fingerprint(each) == (old @pool).fingerprint(each)
+    is_unchanged = @pool.fingerprint(:logical(each)) == (old @pool).fingerprint(:logical(each))
     if each.volume != volume.id or each.index != index or fails Error(_) {
       is_unchanged
     } else {
-      @pool.holds(each, data) or (fails and is_unchanged)
+      @pool.holds(:logical(each), data) or (fails and is_unchanged)
     }
   }
 
@@ -279,17 +279,17 @@ pub fn Device.replace(edit self, volume: Volume, index: Int, data: [u8]) fails E
 
   claim Device.move_copy.calls.size <= 1 and @wear_threshold == old @wear_threshold
 
-  address = @address(volume, index)
+  slot = Slot.logical(@address(volume, index))
   if data.size > @block_capacity() { fail Error.too_much_data(@block_capacity()) }
-  if data.is_empty() and not @pool.current.has(address) { return }
+  if data.is_empty() and not @pool.current.has(slot) { return }
 
   @is_changing = true
   if @medium.is_old { @record_block_count() }
-  overdue = @overdue_move(address)
+  overdue = @overdue_move(slot)
   @has_changed = true
   if overdue is some(move) { @level_wear(move) }
   prove has_lost_nothing(@pool, old @pool)
-  is_stored = @store(address, data)
+  is_stored = @store(slot, data)
   prove has_lost_nothing(@pool, old @pool)
   if is_stored and overdue is none and @pool.next_move(@wear_threshold) is some(move) {
     @level_wear(move)
@@ -322,7 +322,8 @@ fn Device.address(self, volume: Volume, index: Int) -> Address {
 
 // Counts the volumes' blocks, those that are kept outside them, and one for a replacement to go in.
 fn Device.blocks_needed(self) -> Int {
-  outside = @pool.current.count((address, _) => not @is_declared(address))
+  outside =
+    @pool.current.count((slot, _) => slot is :logical(address) and not @is_declared(address))
   @volumes.values().sum(volume => Int(volume.block_count)) + outside + 1
 }
 
@@ -343,39 +344,39 @@ fn Device.record_block_count(edit self) {
 
 // Writes a new copy, and only then erases the old one. Returns false if there's no good block for
 // it.
-fn Device.store(edit self, address: Address, data: [u8]) -> Bool {
+fn Device.store(edit self, slot: Slot, data: [u8]) -> Bool {
   proved require @is_changing and not @pool.has_stale()
   claim if succeeds { not @pool.has_stale() }
-  claim every other: Address {
-    other == address or @pool.current.get(other) == (old @pool).current.get(other)
+  claim every other: Slot {
+    other == slot or @pool.current.get(other) == (old @pool).current.get(other)
   }
 
   claim every Medium.write_copy(_, block, owner, _) returned _ {
-    owner.address == address and (owner.data_size == 0 or @pool.is_current(Placed { block, owner }))
+    owner.slot == slot and (owner.is_discard() or @pool.is_current(Placed { block, owner }))
   }
 
-  claim if succeeds and result and (old @pool).current.get(address) is some(replaced) {
+  claim if succeeds and result and (old @pool).current.get(slot) is some(replaced) {
     is_superseded(replaced.owner)
   }
 
   claim if succeeds { has_lost_nothing(@pool, old @pool) }
 
   claim {
-    is_unchanged = @pool.fingerprint(address) == (old @pool).fingerprint(address)
-    is_new = @pool.holds(address, data)
+    is_unchanged = @pool.fingerprint(slot) == (old @pool).fingerprint(slot)
+    is_new = @pool.holds(slot, data)
     if fails { is_unchanged or is_new } else if result { is_new } else { is_unchanged }
   }
 
   // Attaching knows that a copy was finished when the one that it replaced is gone. So a first copy
   // is given an empty one to replace, or later damage to it would look like a tear.
   var sequence = @pool.next_sequence, placeholder: Placed? = none
-  if not @pool.current.has(address) {
-    placeholder = @place(Owner.new(address, sequence, []), [], is_placeholder: true)
+  if slot is :logical(_) and not @pool.current.has(slot) {
+    placeholder = @place(Owner.new(slot, sequence, []), [], is_placeholder: true)
     if placeholder is none { return false }
     sequence += 1
   }
 
-  written = @place(Owner.new(address, sequence, data), data, is_placeholder: false)
+  written = @place(Owner.new(slot, sequence, data), data, is_placeholder: false)
   if placeholder is some(placed) { @pool.add_current(placed) }
   if written is some(placed) { @pool.add_current(placed) }
   @erase_stale()
@@ -418,20 +419,18 @@ fn Device.place(edit self, owner: Owner, data: [u8], is_placeholder: Bool) -> Pl
 // A replacement that's cut never gets to its move. With no block to spare, the block that it freed
 // goes straight back to work, and under cuts in step with the log it would never rest. So the first
 // change after an attach may make that move before its own write.
-fn Device.overdue_move(self, address: Address) -> Move? {
+fn Device.overdue_move(self, slot: Slot) -> Move? {
   claim if result is some(move) { @pool.allows(move, @wear_threshold) }
 
   if @has_changed or @spare_blocks() > 0 { return none }
-  @pool.overdue_move(address, @wear_threshold)
+  @pool.overdue_move(slot, @wear_threshold)
 }
 
 fn Device.level_wear(edit self, move: Move) {
   proved require @pool.allows(move, @wear_threshold)
   proved require @is_changing and not @pool.has_stale()
   claim if succeeds { not @pool.has_stale() and has_lost_nothing(@pool, old @pool) }
-  claim every address: Address {
-    @pool.fingerprint(address) == (old @pool).fingerprint(address)
-  }
+  claim every slot: Slot { @pool.fingerprint(slot) == (old @pool).fingerprint(slot) }
 
   // The next most worn block may be within the threshold, so it's left to the next change to look.
   @move_copy(move) catch WornOut(_) { @retire(move.to) }
@@ -447,12 +446,10 @@ fn Device.move_copy(edit self, move: Move) {
     not @pool.has_stale() and has_lost_nothing(@pool, old @pool)
   }
 
-  claim every address: Address {
-    @pool.fingerprint(address) == (old @pool).fingerprint(address)
-  }
+  claim every slot: Slot { @pool.fingerprint(slot) == (old @pool).fingerprint(slot) }
 
   claim before Medium.write_copy(_, block, copied, _) {
-    block == move.to and copied.address == move.from.owner.address and not copied.is_first
+    block == move.to and copied.slot == move.from.owner.slot and not copied.is_first
   }
 
   @pool.take_block(move.to)
@@ -466,8 +463,8 @@ fn Device.move_copy(edit self, move: Move) {
   }
 
   data = @buffer[..move.from.owner.data_size]
-  owner = Owner.new(move.from.owner.address, @pool.next_sequence, data)
-  prove @pool.fingerprint(owner.address) == (owner.data_size, owner.data_checksum)
+  owner = Owner.new(move.from.owner.slot, @pool.next_sequence, data)
+  prove @pool.fingerprint(owner.slot) == (owner.data_size, owner.data_checksum)
   @medium.write_copy(move.to, owner, data)
   @pool.add_current(Placed { block: move.to, owner })
   @move_count += 1

@@ -187,10 +187,9 @@ test "so is one that was formatted by a later version" {
 test "headers that this layer couldn't have written are refused" {
   var device = formatted()
   device.replace(events, 0, "x")
-  (sequence, data_size) = each((u64(1), u32(1)), (u64((1 << 43) - 1), u32(1)), (u64(2), u32(65)))
-  address = Address { volume: 2, index: 1 }
+  (sequence, data_size) = each((u64(1), u32(1)), (u64(1 << 42), u32(1)), (u64(2), u32(65)))
   owner = Owner {
-    address,
+    slot: :logical(Address { volume: 2, index: 1 }),
     sequence,
     is_first: true,
     data_size,
@@ -202,11 +201,17 @@ test "headers that this layer couldn't have written are refused" {
   expect reattach() fails :incompatible(7)
 }
 
+test "so is an update's header with the highest sequence that fits" {
+  var device = formatted()
+  device.medium.write_copy(7, Owner.new(:open(0), (1 << 42) - 2, []), [])
+  expect reattach() fails :incompatible(7)
+}
+
 test "a copy with a short tally or none is read, and gets a full one when it's moved" {
   var device = formatted()
-  address = Address { volume: firmware.id, index: 0 }
+  slot = Slot.logical(Address { volume: firmware.id, index: 0 })
   owner = Owner {
-    address,
+    slot,
     sequence: 0,
     is_first: true,
     data_size: 64,
@@ -219,13 +224,13 @@ test "a copy with a short tally or none is read, and gets a full one when it's m
   expect device.read(firmware, 0) == sample(1)
   for round in 0..10 { device.replace(events, 0, sample(round)) }
   device = reattach()
-  expect device.pool.current.get(address)?.owner.data_tally == tally.of(sample(1))
+  expect device.pool.current.get(slot)?.owner.data_tally == tally.of(sample(1))
   expect device.read(firmware, 0) == sample(1)
 }
 
 test "a torn first copy from version 1, which has no placeholder, reads as empty" {
   var device = formatted()
-  whole = Owner.new(Address { volume: firmware.id, index: 0 }, 0, sample(1))
+  whole = Owner.new(:logical(Address { volume: firmware.id, index: 0 }), 0, sample(1))
   owner = Owner { ..whole, is_first: true, data_tally: :missing }
   device.medium.write_copy(7, owner, sample(1, 16))
   expect reattach().read(firmware, 0).is_empty()

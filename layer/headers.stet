@@ -9,6 +9,9 @@
 // Version 2 needed more fields in the same room. It marks a header by a bit that version 1 never
 // sets, and keeps the magic number and the CRC. So an older program finds a sound header that it
 // has to refuse, and doesn't take the block for debris, or the chip for unformatted.
+//
+// Version 3 adds the owner headers that an update writes, and changes no others. It marks them in
+// the same way, by a sequence that version 2 refuses.
 
 must not panic
 
@@ -28,12 +31,16 @@ const checksum_offset = header_size - 4
 // No chip could be written this often, so a larger count didn't come from this layer. Refusing one
 // leaves room to go on counting.
 pub const max_count = 1 << 62
-pub const max_sequence = 1 << 42
+pub const max_sequence = 1 << 41
 
 // In version 2, the sequence shares its 64 bits with the mark and the high 20 bits of the tally.
 const sequence_limit = 1 << 43
 const owner_mark: u64 = 1 << 63
 const low_tally_limit = 1 << 15
+
+// This is added to the sequence in an update's headers. It's the lowest that version 2 refuses.
+const update_mark = (1 << 42) + 1
+const update_sequence_limit = sequence_limit - update_mark
 
 // In version 2, the wear header has the block count in place of the version's number. The mark goes
 // beside the page size, which is at most a third of a block.
@@ -82,9 +89,16 @@ pub data Wear {
 // Names a logical block.
 pub data Address { volume: u16, index: u32 }
 
-// Describes one copy of a logical block.
+// The sequence at which an update was begun. Whatever it stages has a higher one.
+pub type UpdateId = u64 where it < 1 << 47
+
+// What a copy is of. A staged one keeps its header after the commit, until it's replaced or moved.
+// The last two are an update's records, which have no data, and are gone once it has ended.
+pub type Slot = logical(Address) | staged(Address) | open(UpdateId) | committed(UpdateId)
+
+// Describes one copy.
 pub data Owner {
-  address: Address,
+  slot: Slot,
   // Goes up with each copy that's written, anywhere on the chip.
   sequence: u64,
   // Whether the logical block had no other copy when this one was written. Only version 1 did that.
@@ -92,15 +106,23 @@ pub data Owner {
   data_size: u32,
   data_checksum: u32,
   data_tally: Tally,
-} where sequence < (if data_tally is :full(_) { u64(sequence_limit) } else { owner_mark })
+} where can_encode(slot, sequence, is_first, data_tally)
+
+fn can_encode(slot: Slot, sequence: u64, is_first: Bool, data_tally: Tally) -> Bool {
+  if slot is not :logical(_) {
+    return data_tally is :full(_) and sequence < update_sequence_limit and not is_first
+  }
+
+  sequence < (if data_tally is :full(_) { u64(update_mark) } else { owner_mark })
+}
 
 pub fn checksum(bytes: [u8]) -> u32 { crc.crc32c(0, bytes) }
 
-pub fn Owner.new(address: Address, sequence: u64, data: [u8]) -> Owner {
-  require sequence < sequence_limit, data.size <= u32.max_value()
+pub fn Owner.new(slot: Slot, sequence: u64, data: [u8]) -> Owner {
+  require sequence < update_sequence_limit, data.size <= u32.max_value()
 
   Owner {
-    address,
+    slot,
     sequence,
     is_first: false,
     data_size: u32(data.size),
@@ -108,6 +130,10 @@ pub fn Owner.new(address: Address, sequence: u64, data: [u8]) -> Owner {
     data_tally: tally.of(data),
   }
 }
+
+// Whether the copy only says that its logical block is empty, and so needn't outlast the older
+// ones.
+pub fn Owner.is_discard(self) -> Bool { @data_size == 0 and @slot is :logical(_) }
 
 pub spec fn Owner.describes(self, data: [u8]) -> Bool {
   data.size == @data_size
@@ -153,6 +179,11 @@ pub fn decode_wear(header: [u8]) -> Wear? {
 pub fn encode_owner(owner: Owner) -> [u8; owner_size] {
   claim decode_owner(result) == owner
 
+  // Version 2 refuses a sequence of over 2^42, which an update's headers have, and no others do.
+  claim if owner.data_tally is :full(_) {
+    (result.load_le64(12) % (1 << 43) > 1 << 42) == (owner.slot is not :logical(_))
+  }
+
   (tally_code, above_sequence) = match owner.data_tally {
     :full(zeros) => {
       (zeros % low_tally_limit, owner_mark + u64(zeros / low_tally_limit * sequence_limit))
@@ -161,12 +192,21 @@ pub fn encode_owner(owner: Owner) -> [u8; owner_size] {
     :missing => (0, u64(0))
   }
 
+  // An update has no first copies, so that flag tells its records from its staged blocks.
+  (address, flag) = match owner.slot {
+    :logical(named) => (named, owner.is_first)
+    :staged(named) => (named, false)
+    :open(id) => (encode_record(id, is_committed: false), true)
+    :committed(id) => (encode_record(id, is_committed: true), true)
+  }
+
+  sequence = if owner.slot is :logical(_) { owner.sequence } else { update_mark + owner.sequence }
   var header = [u8(0); header_size]
   header.store_le32(0, owner_magic)
-  header.store_le16(4, u16(2 * tally_code + Int(owner.is_first)))
-  header.store_le16(6, owner.address.volume)
-  header.store_le32(8, owner.address.index)
-  header.store_le64(12, above_sequence + owner.sequence)
+  header.store_le16(4, u16(2 * tally_code + Int(flag)))
+  header.store_le16(6, address.volume)
+  header.store_le32(8, address.index)
+  header.store_le64(12, above_sequence + sequence)
   header.store_le32(20, owner.data_size)
   header.store_le32(24, owner.data_checksum)
   seal(edit header)
@@ -189,14 +229,33 @@ fn decode_one_owner(header: [u8]) -> Owner? {
   if not is_sealed(header, owner_magic) { return none }
   packed = Int(header.load_le16(4))
   (sequence, data_tally) = decode_sequence_and_tally(header.load_le64(12), packed / 2)
+  address = Address { volume: header.load_le16(6), index: header.load_le32(8) }
+  flag = packed % 2 == 1
+  is_update = data_tally is :full(_) and sequence >= update_mark
   Owner {
-    is_first: packed % 2 == 1,
-    address: Address { volume: header.load_le16(6), index: header.load_le32(8) },
-    sequence,
+    slot: if not is_update {
+      :logical(address)
+    } else if flag {
+      decode_record(address)
+    } else {
+      :staged(address)
+    },
+    sequence: if is_update { sequence - update_mark } else { sequence },
+    is_first: flag and not is_update,
     data_size: header.load_le32(20),
     data_checksum: header.load_le32(24),
     data_tally,
   }
+}
+
+// A record names no block, so it goes where the address would. There it's written twice over.
+fn encode_record(id: UpdateId, is_committed: Bool) -> Address {
+  Address { volume: u16(2 * (id / (1 << 32)) + u64(is_committed)), index: u32(id % (1 << 32)) }
+}
+
+fn decode_record(address: Address) -> Slot {
+  id = u64(address.volume / 2) * (1 << 32) + address.index
+  if address.volume % 2 == 1 { :committed(id) } else { :open(id) }
 }
 
 fn decode_sequence_and_tally(word: u64, tally_code: Int) -> (u64, Tally) {

@@ -7,7 +7,7 @@ const sample_wear = Wear {
 }
 
 const sample_owner = Owner {
-  address: Address { volume: 2, index: 3 },
+  slot: :logical(Address { volume: 2, index: 3 }),
   sequence: 4,
   is_first: true,
   data_size: 9,
@@ -30,6 +30,16 @@ test "the bytes on the chip don't change" {
     == "4c45424f5100020003000000040000000000000009000000839206e378f3469a".repeat(2)
   expect codec.hex(encode_owner(Owner { ..sample_owner, data_tally: :full(1_000_000) }))
     == "4c45424f81840200030000000400000000f0008009000000839206e3f5f5f310".repeat(2)
+}
+
+test "nor do those of an update" {
+  expect codec.hex(
+    encode_owner(Owner.new(:staged(Address { volume: 2, index: 3 }), 4, "123456789"))
+  ) == "4c45424f4e00020003000000050000000004008009000000839206e30ca26ef4".repeat(2)
+  expect codec.hex(encode_owner(Owner.new(:open(0), 0, [])))
+    == "4c45424f0100000000000000010000000004008000000000000000005933c931".repeat(2)
+  expect codec.hex(encode_owner(Owner.new(:committed((5 << 32) + 6), 6 << 32, [])))
+    == "4c45424f01000b000600000001000000060400800000000000000000e9512c2a".repeat(2)
 }
 
 // Version 1 fails with `incompatible` for a sound header whose sequence is over 2^62.

@@ -1,15 +1,15 @@
 // Keeps track, in memory, of what each physical block is used for. A block goes round from free, to
-// holding the current copy of a logical block, to stale, and is free again once it has been erased.
+// holding the current copy of a slot, to stale, and is free again once it has been erased.
 
 import sorted { SortedMap }
 import splitmix
-import ./headers { Address, Owner }
+import ./headers { Owner, Slot }
 import ./wear
 
 // How many blocks are tried in one draw of data to move. More tries level the wear no better.
 const draw_tries = 8
 
-// A copy of a logical block, and the physical block that it's in.
+// A copy, and the physical block that it's in.
 pub data Placed { block: Size, owner: Owner }
 
 // A copy of undisturbed data, and the free block that it should go to.
@@ -17,14 +17,14 @@ pub data Move { from: Placed, to: Size }
 
 // A block that's `taken` is in none of the pool's lists. Its taker may write it, and then adds it
 // again unless it has gone bad.
-pub type Role = taken | free | stale | holding(Address)
+pub type Role = taken | free | stale | holding(Slot)
 
 // A free block's erase count, whether it goes late among those with that count, and its number.
 type Turn = (Int, Bool, Size)
 
 pub type Pool {
   pub readonly erase_counts: List<Int>,
-  pub readonly current: Map<Address, Placed> = Map(),
+  pub readonly current: Map<Slot, Placed> = Map(),
   pub readonly next_sequence: u64 = 0,
   pub readonly bad_count: Size = 0,
   // The free blocks that were found at attach. An interrupted erase can leave data behind headers
@@ -42,11 +42,11 @@ pub type Pool {
 }
   // No block has two roles, so one that holds a current copy is never given out.
   claim @roles.size == @erase_counts.size and @free.is_valid() and @undisturbed.is_valid()
-  claim every address, placed in @current {
-    @roles.get(placed.block) == Role.holding(address)
-      and placed.owner.address == address
+  claim every slot, placed in @current {
+    @roles.get(placed.block) == Role.holding(slot)
+      and placed.owner.slot == slot
       and placed.owner.sequence < @next_sequence
-      and placed.owner.data_size > 0
+      and not placed.owner.is_discard()
   }
   claim every entry in @free.entries() {
     (count, is_late, block) = entry.key
@@ -60,7 +60,7 @@ pub type Pool {
   }
   // A copy that has been replaced is never moved, which would bring its old data back.
   claim every entry in @undisturbed.entries() {
-    @current.get(entry.value.owner.address) == entry.value
+    @current.get(entry.value.owner.slot) == entry.value
       and entry.key.1 == entry.value.block
       and @erase_counts.get(entry.key.1) == entry.key.0
   }
@@ -69,26 +69,26 @@ pub spec fn Pool.is_taken(self, block: Size) -> Bool { @roles.get(block) == Role
 pub spec fn Pool.is_free(self, block: Size) -> Bool { @roles.get(block) == Role.free }
 
 pub spec fn Pool.is_current(self, placed: Placed) -> Bool {
-  @current.get(placed.owner.address) == placed
+  @current.get(placed.owner.slot) == placed
 }
 
-// Whether a copy is the one that its logical block reads as. An empty one isn't kept on record.
+// Whether a copy is the one that its slot reads as. A discard isn't kept on record.
 pub spec fn Pool.has_adopted(self, placed: Placed) -> Bool {
-  if placed.owner.data_size == 0 { return not @current.has(placed.owner.address) }
+  if placed.owner.is_discard() { return not @current.has(placed.owner.slot) }
   @is_current(placed)
 }
 
 pub spec fn Pool.stale_blocks(self) -> [Size] { @stale.items() }
 
-// The size and checksum of a logical block's data, or none if it's empty.
-pub spec fn Pool.fingerprint(self, address: Address) -> (u32, u32)? {
-  placed = @current.get(address) else return none
+// The size and checksum of a slot's data, or none if it has no copy.
+pub spec fn Pool.fingerprint(self, slot: Slot) -> (u32, u32)? {
+  placed = @current.get(slot) else return none
   (placed.owner.data_size, placed.owner.data_checksum)
 }
 
-// Whether a logical block is on record as having this data, as far as its checksum can tell.
-pub spec fn Pool.holds(self, address: Address, data: [u8]) -> Bool {
-  (size, sum) = @fingerprint(address) else return data.size == 0
+// Whether a slot is on record as having this data, as far as its checksum can tell.
+pub spec fn Pool.holds(self, slot: Slot, data: [u8]) -> Bool {
+  (size, sum) = @fingerprint(slot) else return data.size == 0
   size == data.size and sum == headers.checksum(data)
 }
 
@@ -140,7 +140,7 @@ pub fn Pool.revise_count(edit self, block: Size, count: Int) {
   @erase_counts[block] = count
 }
 
-// Makes a copy the current one, and the one that it replaces stale. An empty copy is only needed
+// Makes a copy the current one, and the one that it replaces stale. A discard is only needed
 // until that one has been erased, so it's next in line.
 pub fn Pool.add_current(edit self, placed: Placed) {
   require placed.owner.sequence >= @next_sequence
@@ -148,30 +148,30 @@ pub fn Pool.add_current(edit self, placed: Placed) {
   claim @next_sequence == placed.owner.sequence + 1
   claim @has_adopted(placed)
   claim {
-    replaced = (old @current).get(placed.owner.address)
+    replaced = (old @current).get(placed.owner.slot)
     @stale_blocks()
       == (old self).stale_blocks()
         + (if replaced is some(earlier) { [earlier.block] } else { [] })
-        + (if placed.owner.data_size == 0 { [placed.block] } else { [] })
+        + (if placed.owner.is_discard() { [placed.block] } else { [] })
   }
 
-  claim every other: Address {
-    other == placed.owner.address or @current.get(other) == (old @current).get(other)
+  claim every other: Slot {
+    other == placed.owner.slot or @current.get(other) == (old @current).get(other)
   }
 
   claim every block: Size {
     if block != placed.block and (old self).is_taken(block) { @is_taken(block) }
   }
 
-  address = placed.owner.address
+  slot = placed.owner.slot
   @next_sequence = placed.owner.sequence + 1
-  @make_stale(address)
-  if placed.owner.data_size == 0 {
+  @make_stale(slot)
+  if placed.owner.is_discard() {
     @add_stale(placed.block)
   } else {
-    @current[address] = placed
+    @current[slot] = placed
     @recent.push_back(placed)
-    @roles = proof_only(@roles.with_item_at(placed.block, :holding(address)))
+    @roles = proof_only(@roles.with_item_at(placed.block, :holding(slot)))
   }
 
   @settle()
@@ -185,9 +185,9 @@ pub fn Pool.catch_up(edit self, total_count: u32) {
   @settle()
 }
 
-// Makes a logical block's current copy stale, if it has one.
-fn Pool.make_stale(edit self, address: Address) {
-  block = (@current.swap_remove(address) else return).block
+// Makes a slot's current copy stale, if it has one.
+fn Pool.make_stale(edit self, slot: Slot) {
+  block = (@current.swap_remove(slot) else return).block
   _ = @undisturbed.remove((@erase_counts[block], block))
   @stale.push_back(block)
   @roles = proof_only(@roles.with_item_at(block, :stale))
@@ -208,7 +208,7 @@ pub fn Pool.make_first_free_stale(edit self) {
 fn Pool.settle(edit self) {
   while @recent.first() is some(oldest) {
     if not wear.is_undisturbed(@age(oldest), @erase_counts.size) { return }
-    if @current.get(oldest.owner.address) == oldest {
+    if @current.get(oldest.owner.slot) == oldest {
       _ = @undisturbed.put(@by_wear(oldest.block), oldest)
     }
 
@@ -245,8 +245,8 @@ pub spec fn Pool.allows(self, move: Move, threshold: Size) -> Bool {
     and @erase_counts[move.to] - @erase_counts[move.from.block] > threshold
 }
 
-// Proposes, now and then, to rest the most worn free block before a write to this address.
-pub fn Pool.overdue_move(self, address: Address, threshold: Size) -> Move? {
+// Proposes, now and then, to rest the most worn free block before a write to this slot.
+pub fn Pool.overdue_move(self, slot: Slot, threshold: Size) -> Move? {
   claim if result is some(move) { @allows(move, threshold) }
 
   (_, _, to) = (try @free.last()).key
@@ -254,7 +254,7 @@ pub fn Pool.overdue_move(self, address: Address, threshold: Size) -> Move? {
   from = try @pick_undisturbed(limit, threshold)
 
   // Data that's younger than one write for every block may be the log's own, and about to go.
-  if from.owner.address == address or @age(from) < @erase_counts.size { return none }
+  if from.owner.slot == slot or @age(from) < @erase_counts.size { return none }
   excess = limit - @erase_counts[from.block]
   if not wear.is_turn_to_move_first(@next_sequence, u64(@erase_counts[to]), excess) { return none }
   Move { from, to }

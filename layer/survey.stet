@@ -249,7 +249,7 @@ fn is_doubtful(copies: [Placed]) -> Bool {
   claim result == (copies.last() is some(placed) and may_be_unfinished(placed, copies))
 
   newest = (copies.last() else return false).owner
-  newest.is_first or copies[..copies.size - 1].any(older => older.owner.address == newest.address)
+  newest.is_first or copies[..copies.size - 1].any(older => older.owner.slot == newest.slot)
 }
 
 fn is_whole(chip: Medium, placed: Placed) -> Bool {

@@ -12,7 +12,7 @@ spec fn is_torn(placed: Placed) -> Bool {
 }
 
 spec fn replaces(newer: Placed, older: Placed) -> Bool {
-  newer.owner.address == older.owner.address and newer.owner.sequence > older.owner.sequence
+  newer.owner.slot == older.owner.slot and newer.owner.sequence > older.owner.sequence
 }
 
 spec fn is_newest_whole(placed: Placed, copies: [Placed]) -> Bool {

@@ -2,9 +2,11 @@
 
 pub module
 
+part updates
+
 import ./flash { Flash, NoResponse, WornOut }
 import ./layer/errors
-import ./layer/headers { Owner, Slot }
+import ./layer/headers { Owner, Slot, UpdateId }
 import ./layer/medium { Medium }
 import ./layer/pool { Move, Placed, Pool }
 import ./layer/survey
@@ -21,7 +23,9 @@ pub unique type Device {
   medium: Medium,
   pool: Pool,
   volumes: Map<u16, Volume>,
+  blocks_needed: Int,
   wear_threshold: Size,
+  update: Update? = none,
   // How many blocks of undisturbed data have been moved since the chip was attached.
   pub readonly move_count: Size = 0,
   // Has room for one block's data.
@@ -119,7 +123,8 @@ pub fn format() fails Error | NoResponse uses Flash {
 }
 
 // Finds the volumes' blocks on a formatted chip. Blocks that are outside these volumes are kept,
-// and take up room. It erases what a power cut left behind, and writes nothing else.
+// and take up room. It erases what a power cut or an unfinished update left behind, and writes
+// nothing else.
 //
 // Undisturbed data is moved when a free block has been erased over `wear_threshold` times more
 // often than the block that it's in. A lower threshold gives more even wear, but spends more on
@@ -174,20 +179,22 @@ pub fn attach(volumes: [Volume], wear_threshold: Size) -> Device fails Error | N
   is_old = survey.is_old_chip(layout, wear_headers)
   chip = Medium.new(layout, survey.stored_counts(wear_headers), is_old)
   pool = survey.scan(chip, wear_headers)
+
+  // Bad blocks aren't held against the volumes here, so that a chip that wears out can still be
+  // read.
+  needed = blocks_needed(declared, pool)
+  if needed > layout.geometry.block_count { fail Error.chip_too_small(needed) }
+
   buffer = List.filled(layout.capacity, u8(0))
   var device = Device {
     medium: chip,
     pool,
     volumes: declared,
+    blocks_needed: needed,
     wear_threshold,
     buffer,
     is_changing: true,
   }
-
-  // Bad blocks aren't held against the volumes here, so that a chip that wears out can still be
-  // read.
-  needed = device.blocks_needed()
-  if needed > layout.geometry.block_count { fail Error.chip_too_small(needed) }
 
   device.erase_stale()
   device.is_changing = false
@@ -201,9 +208,11 @@ pub fn Device.block_capacity(self) -> Size { @medium.layout.capacity }
 pub fn Device.erase_counts(self) -> [Int] { @pool.erase_counts }
 
 // How many more blocks can wear out before the volumes no longer fit. Once it's below 0, a change
-// may fail with `out_of_good_blocks`.
+// may fail with `out_of_good_blocks`. An open update takes one, and one for each block it has
+// staged.
 pub fn Device.spare_blocks(self) -> Int {
-  @medium.layout.geometry.block_count - @pool.bad_count - @blocks_needed()
+  held = if @update is some(update) { 1 + update.staged.size } else { 0 }
+  @medium.layout.geometry.block_count - @pool.bad_count - @blocks_needed - held
 }
 
 // Returns the physical block that a logical one is in, or none if it's empty.
@@ -232,16 +241,7 @@ pub fn Device.read_into(self, volume: Volume, index: Int, edit data: List<u8>)
   data.clear()
   address = @address(volume, index)
   placed = @pool.current.get(:logical(address)) else return
-  data.grow_to(placed.owner.data_size, 0)
-  is_sound = @medium.read_data(placed.block, placed.owner, edit data) catch failure {
-    data.clear()
-    fail failure
-  }
-
-  if not is_sound {
-    data.clear()
-    fail Error.damaged(address)
-  }
+  if not @read_copy(placed, edit data) { fail Error.damaged(address) }
 }
 
 // Replaces all that's in a logical block. If that's interrupted, the block is left wholly old or
@@ -280,21 +280,12 @@ pub fn Device.replace(edit self, volume: Volume, index: Int, data: [u8]) fails E
   claim Device.move_copy.calls.size <= 1 and @wear_threshold == old @wear_threshold
 
   slot = Slot.logical(@address(volume, index))
+  if @update?.volume.id == volume.id { fail Error.volume_being_updated(volume.id) }
   if data.size > @block_capacity() { fail Error.too_much_data(@block_capacity()) }
   if data.is_empty() and not @pool.current.has(slot) { return }
 
   @is_changing = true
-  if @medium.is_old { @record_block_count() }
-  overdue = @overdue_move(slot)
-  @has_changed = true
-  if overdue is some(move) { @level_wear(move) }
-  prove has_lost_nothing(@pool, old @pool)
-  is_stored = @store(slot, data)
-  prove has_lost_nothing(@pool, old @pool)
-  if is_stored and overdue is none and @pool.next_move(@wear_threshold) is some(move) {
-    @level_wear(move)
-  }
-
+  is_stored = @store_and_level(slot, data)
   @is_changing = false
   if not is_stored { fail Error.out_of_good_blocks }
 }
@@ -313,22 +304,55 @@ pub fn Device.recover(edit self) fails Error | NoResponse uses Flash {
   if @is_changing { fail Error.interrupted }
 }
 
-fn Device.address(self, volume: Volume, index: Int) -> Address {
+fn Device.check_volume(self, volume: Volume) {
   if @is_changing { fail Error.interrupted }
   if @volumes.get(volume.id) != volume { fail Error.unknown_volume(volume.id) }
+}
+
+fn Device.address(self, volume: Volume, index: Int) -> Address {
+  @check_volume(volume)
   if not 0 <= index < volume.block_count { fail Error.no_such_block(volume.id, index) }
   Address { volume: volume.id, index: u32(index) }
 }
 
 // Counts the volumes' blocks, those that are kept outside them, and one for a replacement to go in.
-fn Device.blocks_needed(self) -> Int {
-  outside =
-    @pool.current.count((slot, _) => slot is :logical(address) and not @is_declared(address))
-  @volumes.values().sum(volume => Int(volume.block_count)) + outside + 1
+fn blocks_needed(volumes: Map<u16, Volume>, pool: Pool) -> Int {
+  outside = pool.current.count((slot, _) => slot is :logical(at) and not is_declared(at, volumes))
+  volumes.values().sum(volume => Int(volume.block_count)) + outside + 1
 }
 
-fn Device.is_declared(self, address: Address) -> Bool {
-  @volumes.get(address.volume) is some(volume) and address.index < volume.block_count
+fn is_declared(address: Address, volumes: Map<u16, Volume>) -> Bool {
+  volumes.get(address.volume) is some(volume) and address.index < volume.block_count
+}
+
+// Reads a copy into an empty list, and returns whether it's sound. If not, the list stays empty.
+fn Device.read_copy(self, placed: Placed, edit data: List<u8>) -> Bool {
+  data.grow_to(placed.owner.data_size, 0)
+  is_sound = @medium.read_data(placed.block, placed.owner, edit data) catch failure {
+    data.clear()
+    fail failure
+  }
+
+  if not is_sound { data.clear() }
+  is_sound
+}
+
+// Stores a copy, and makes at most one move. Returns false if there's no good block for the copy.
+fn Device.store_and_level(edit self, slot: Slot, data: [u8]) -> Bool {
+  proved require @is_changing and not @pool.has_stale()
+
+  if @medium.is_old { @record_block_count() }
+  overdue = @overdue_move(slot)
+  @has_changed = true
+  if overdue is some(move) { @level_wear(move) }
+  prove has_lost_nothing(@pool, old @pool)
+  is_stored = @store(slot, data)
+  prove has_lost_nothing(@pool, old @pool)
+  if is_stored and overdue is none and @pool.next_move(@wear_threshold) is some(move) {
+    @level_wear(move)
+  }
+
+  is_stored
 }
 
 // Gives an old chip its block count, in the first two free blocks. A driver that reports too few is

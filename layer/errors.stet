@@ -12,6 +12,10 @@ pub type Error =
   | damaged(Address)
   | interrupted
   | out_of_good_blocks
+  | update_already_open(u16)  // The volume that's being updated.
+  | volume_being_updated(u16)
+  | no_update
+  | no_room_for_update
 
 pub Error is Shown {
   fn text(self) -> Text {
@@ -27,6 +31,10 @@ pub Error is Shown {
       :damaged(address) => "block {address.index} of volume {address.volume} is damaged"
       :interrupted => "a change was interrupted, so the chip has to be attached again"
       :out_of_good_blocks => "too many of the chip's blocks have worn out"
+      :update_already_open(id) => "an update of volume {id} is already open"
+      :volume_being_updated(id) => "volume {id} can only be changed through its open update"
+      :no_update => "no update is open"
+      :no_room_for_update => "there's no spare block for the update to take"
     }
   }
 }

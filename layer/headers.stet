@@ -96,6 +96,14 @@ pub type UpdateId = u64 where it < 1 << 47
 // The last two are an update's records, which have no data, and are gone once it has ended.
 pub type Slot = logical(Address) | staged(Address) | open(UpdateId) | committed(UpdateId)
 
+// Returns none for a record.
+pub fn Slot.address(self) -> Address? {
+  match self {
+    :logical(address) | :staged(address) => address
+    :open(_) | :committed(_) => none
+  }
+}
+
 // Describes one copy.
 pub data Owner {
   slot: Slot,

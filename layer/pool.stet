@@ -3,7 +3,7 @@
 
 import sorted { SortedMap }
 import splitmix
-import ./headers { Owner, Slot }
+import ./headers { Address, Owner, Slot }
 import ./wear
 
 // How many blocks are tried in one draw of data to move. More tries level the wear no better.
@@ -11,6 +11,12 @@ const draw_tries = 8
 
 // A copy, and the physical block that it's in.
 pub data Placed { block: Size, owner: Owner }
+
+// Once it's committed, a staged copy is treated as any other copy of its logical block.
+pub fn Placed.as_committed(self) -> Placed {
+  :staged(address) = @owner.slot else return self
+  Placed { block: @block, owner: Owner { ..@owner, slot: :logical(address) } }
+}
 
 // A copy of undisturbed data, and the free block that it should go to.
 pub data Move { from: Placed, to: Size }
@@ -102,6 +108,12 @@ pub fn Pool.new(take erase_counts: List<Int>) -> Pool {
   Pool { erase_counts, roles: proof_only(roles) }
 }
 
+// Returns the copy that a logical block will read as, if what's staged is committed.
+pub fn Pool.after_commit(self, address: Address) -> Placed? {
+  staged = @current.get(:staged(address)) else return @current.get(:logical(address))
+  if staged.owner.data_size == 0 { none } else { staged.as_committed() }
+}
+
 pub fn Pool.add_free(edit self, block: Size) {
   proved require @is_taken(block)
   claim @roles == (old @roles).with_item_at(block, :free)
@@ -186,7 +198,7 @@ pub fn Pool.catch_up(edit self, total_count: u32) {
 }
 
 // Makes a slot's current copy stale, if it has one.
-fn Pool.make_stale(edit self, slot: Slot) {
+pub fn Pool.make_stale(edit self, slot: Slot) {
   block = (@current.swap_remove(slot) else return).block
   _ = @undisturbed.remove((@erase_counts[block], block))
   @stale.push_back(block)

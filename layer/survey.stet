@@ -1,10 +1,10 @@
 // Works out what's on a chip from its headers. Nothing here writes to it.
 
-part survey_terms
+part survey_terms, survey_updates
 
 import ../flash { Flash }
 import ./errors { Error }
-import ./headers { Layout, Wear, max_count, max_sequence }
+import ./headers { Layout, UpdateId, Wear, max_count, max_sequence }
 import ./medium { Medium }
 import ./pool { Placed, Pool }
 import ./wear { StoredCount }
@@ -124,6 +124,7 @@ pub fn scan(chip: Medium, wear_headers: [Wear?]) -> Pool {
   prove every placed in unsorted { in_sequence.has(placed) }
   prove every placed in in_sequence { unsorted.has(placed) }
   check_copies(copies, chip.layout)
+  copies = settle_update(copies, edit pool)
   drop_torn_copy(chip, edit copies, edit pool)
   prove every placed in unsorted {
     if is_newest_whole(placed, unsorted) { copies.has(placed) and not is_replaced(placed, copies) }

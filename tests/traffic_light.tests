@@ -4,6 +4,10 @@ import ../flash { Geometry }
 import ../leb { Device, Volume }
 
 pub const geometry = Geometry { block_count: 64, block_size: 4096, page_size: 256 }
+
+// This one has room to stage all of the firmware.
+pub const roomy = Geometry { ..geometry, block_count: 128 }
+pub const owner_offset = 256
 pub const data_offset = 512
 
 pub const firmware = Volume { id: 1, block_count: 40 }
@@ -32,4 +36,15 @@ pub fn expect_contents(device: Device, saves: Size) {
   for number in saves - 20..saves {
     expect device.read(events, number % 20) == "event {number}".bytes
   }
+}
+
+pub fn stage_v2(edit device: Device, from: Int, to: Int) {
+  for index in from..to { device.stage(index, "v2 part {index}") }
+}
+
+// Returns every block of one version of the firmware.
+pub fn version(number: Int) -> List<Text> { List.filled_by(40, index => "v{number} part {index}") }
+
+pub fn texts(device: Device, volume: Volume) -> List<Text> {
+  List.filled_by(volume.block_count, index => device.read(volume, index).utf8_lossy())
 }

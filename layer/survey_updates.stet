@@ -1,0 +1,39 @@
+// Decides what becomes of an update that a cut or a restart left on the chip.
+//
+// An update's first write is its `open` record, and its last is to erase a record. So a staged copy
+// belongs to an unfinished update if it's newer than a record's id. Any other was committed, since
+// an update that's given up has all its copies erased before its record.
+
+part of survey
+
+// The order of the erases matters, since the next attach has to decide the same from what's left.
+type Fate = kept | erased | erased_last
+
+// Returns the copies that count, each as a copy of its logical block, and makes the others stale.
+fn settle_update(found: [Placed], edit pool: Pool) -> List<Placed> {
+  fates = judge(found)
+  for turn in [Fate.erased, :erased_last] {
+    for at, placed in found {
+      if fates[at] == turn { pool.add_stale(placed.block) }
+    }
+  }
+
+  var copies = List<Placed>()
+  for at, placed in found {
+    if fates[at] == :kept { copies.push(placed.as_committed()) }
+  }
+
+  copies
+}
+
+fn judge(found: [Placed]) -> List<Fate> {
+  record = found.last_where(placed => placed.owner.slot.address() is none)?.owner.slot
+  found.map(placed => {
+    if placed.owner.slot.address() is none { return Fate.erased_last }
+    if record is some(:open(id)) and is_staged_by(placed, id) { :erased } else { :kept }
+  })
+}
+
+fn is_staged_by(placed: Placed, id: UpdateId) -> Bool {
+  placed.owner.slot is :staged(_) and placed.owner.sequence > id
+}

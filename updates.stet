@@ -53,15 +53,34 @@ pub fn Device.preview_into(self, index: Int, edit data: List<u8>) fails Error | 
   if not @read_copy(placed, edit data) { fail Error.damaged(address) }
 }
 
+// Makes every staged block current at once. If one is damaged, or the chip is worn out, the update
+// stays open. If it's interrupted, the next attach gives all the old blocks or all the new.
+pub fn Device.commit_update(edit self) fails Error | NoResponse uses Flash {
+  id = @open_update().id
+  staged = @open_update().staged.keys().sorted_by(address => address.index)
+  if staged.is_empty() { return @abandon_update() }
+  for address in staged {
+    if not @is_intact(@pool.current[:staged(address)]) { fail Error.damaged(address) }
+  }
+
+  // The update takes effect as soon as this record is on the chip.
+  @is_changing = true
+  if not @store(:committed(id), []) {
+    @is_changing = false
+    fail Error.out_of_good_blocks
+  }
+
+  @pool.make_stale(:open(id))
+  for address in staged { @pool.commit(address) }
+  @end_update(:committed(id))
+}
+
 // Ends the update, and keeps the old data. It needs no free block, so it works on a worn-out chip.
 pub fn Device.abandon_update(edit self) fails Error | NoResponse uses Flash {
   id = @open_update().id
   staged = @open_update().staged.keys()
-
-  // The record goes last, since without it the staged copies would pass for committed ones.
   @is_changing = true
   for address in staged { @pool.make_stale(:staged(address)) }
-  @erase_stale()
   @end_update(:open(id))
 }
 
@@ -70,8 +89,15 @@ fn Device.open_update(self) -> read Update {
   @update else fail Error.no_update
 }
 
-// Erases the last of the update's records.
+// Checks a copy's header too, since the next attach would lose a copy that has none.
+fn Device.is_intact(edit self, placed: Placed) -> Bool {
+  @medium.read_owner(placed.block) == :owned(placed.owner)
+    and @medium.read_data(placed.block, placed.owner, edit @buffer)
+}
+
+// Erases the copies that have been given up, and only then the record that says which they are.
 fn Device.end_update(edit self, record: Slot) {
+  @erase_stale()
   @pool.make_stale(record)
   @erase_stale()
   @update = none

@@ -40,7 +40,8 @@ pub type Pool {
   free: SortedMap<Turn, ()> = SortedMap.new(),
   // In the order in which they're to be erased.
   pub readonly stale: Deque<Size> = Deque(),
-  // The copies that were written lately, oldest first. Some may have been replaced since.
+  // The copies that were written or committed lately, oldest first. Some may have been replaced
+  // since.
   recent: Deque<Placed> = Deque(),
   // The current copies that are older than those, by (erase count, block).
   undisturbed: SortedMap<(Int, Size), Placed> = SortedMap.new(),
@@ -187,6 +188,22 @@ pub fn Pool.add_current(edit self, placed: Placed) {
   }
 
   @settle()
+}
+
+// Makes a block's staged copy its current one, and the one that it replaces stale.
+pub fn Pool.commit(edit self, address: Address) {
+  placed = (@current.get(:staged(address)) else return).as_committed()
+  @make_stale(:logical(address))
+  if placed.owner.is_discard() {
+    @make_stale(:staged(address))
+    return
+  }
+
+  _ = @current.swap_remove(:staged(address))
+  _ = @undisturbed.remove((@erase_counts[placed.block], placed.block))
+  @current[:logical(address)] = placed
+  @recent.push_back(placed)
+  @roles = proof_only(@roles.with_item_at(placed.block, :holding(:logical(address))))
 }
 
 // Allows for copies that have been discarded, and so left no sequence on the chip. Each copy that

@@ -4,7 +4,7 @@ part survey_terms, survey_updates
 
 import ../flash { Flash }
 import ./errors { Error }
-import ./headers { Layout, UpdateId, Wear, max_count, max_sequence }
+import ./headers { Address, Layout, Slot, UpdateId, Wear, max_count, max_sequence }
 import ./medium { Medium }
 import ./pool { Placed, Pool }
 import ./wear { StoredCount }

@@ -7,12 +7,13 @@
 part of survey
 
 // The order of the erases matters, since the next attach has to decide the same from what's left.
-type Fate = kept | erased | erased_last
+// So the record that decides goes last, and one that it overrules goes first.
+type Fate = kept | erased_first | erased | erased_last
 
 // Returns the copies that count, each as a copy of its logical block, and makes the others stale.
 fn settle_update(found: [Placed], edit pool: Pool) -> List<Placed> {
   fates = judge(found)
-  for turn in [Fate.erased, :erased_last] {
+  for turn in [Fate.erased_first, :erased, :erased_last] {
     for at, placed in found {
       if fates[at] == turn { pool.add_stale(placed.block) }
     }
@@ -27,11 +28,29 @@ fn settle_update(found: [Placed], edit pool: Pool) -> List<Placed> {
 }
 
 fn judge(found: [Placed]) -> List<Fate> {
-  record = found.last_where(placed => placed.owner.slot.address() is none)?.owner.slot
-  found.map(placed => {
-    if placed.owner.slot.address() is none { return Fate.erased_last }
-    if record is some(:open(id)) and is_staged_by(placed, id) { :erased } else { :kept }
-  })
+  newest = found.last_where(placed => placed.owner.slot.address() is none)
+  record = newest?.owner.slot else return List.filled(found.size, Fate.kept)
+  var updated = Set<Address>()
+  for placed in found {
+    if record is :committed(id)
+        and is_staged_by(placed, id)
+        and placed.owner.slot is :staged(address) {
+      _ = updated.add(address)
+    }
+  }
+
+  found.map(placed => fate(placed, record, updated))
+}
+
+fn fate(placed: Placed, record: Slot, updated: Set<Address>) -> Fate {
+  if placed.owner.slot == record { return :erased_last }
+  address = placed.owner.slot.address() else return :erased_first
+  match record {
+    :open(id) if is_staged_by(placed, id) => :erased
+    // An old copy loses even if it's the newer, as it is if it was moved after the staging.
+    :committed(id) if updated.has(address) and not is_staged_by(placed, id) => :erased
+    else => :kept
+  }
 }
 
 fn is_staged_by(placed: Placed, id: UpdateId) -> Bool {

@@ -3,8 +3,11 @@
 import ../flash { Flash, Geometry, NoResponse }
 import ../leb { Device, Volume }
 import ../simulated { Chip }
-import ./fixtures { sample, tears, writes_so_far }
-import ./traffic_light { boot, events, firmware, installed, roomy, save, stage_v2, texts, version }
+import ./fixtures { home, sample, tears, writes_so_far }
+import ./traffic_light {
+  boot, data_offset, events, firmware, installed, owner_offset, roomy, save, stage_v2, texts,
+  version,
+}
 
 with Flash = Chip.new(roomy)
 
@@ -52,6 +55,7 @@ test "an update can't be used unless one is open, or begun on an unknown volume"
   expect device.begin_update(Volume { id: 1, block_count: 41 }) fails :unknown_volume(1)
   expect device.stage(0, "x") fails :no_update
   expect device.preview(0) fails :no_update
+  expect device.commit_update() fails :no_update
   expect device.abandon_update() fails :no_update
   expect writes_so_far() == writes
 }
@@ -64,6 +68,7 @@ test "an update can't be used after an interruption" {
   expect device.begin_update(events) fails :interrupted
   expect device.stage(0, "x") fails :interrupted
   expect device.preview(0) fails :interrupted
+  expect device.commit_update() fails :interrupted
   expect device.abandon_update() fails :interrupted
 }
 
@@ -76,14 +81,19 @@ test "with no spare block, beginning is refused"
   expect device.spare_blocks() == 0 and writes_so_far() == writes
 }
 
-test "on a chip that has worn out, staging fails and abandoning works" {
+test "on a chip that has worn out, staging and committing fail, and abandoning works" {
   var device = updating()
   stage_v2(edit device, 0, 10)
   tear = each(tears[..3])
   for block in 0..128 { Flash.wear_out(block, tear) }
-  expect device.stage(each(0, 10), "v3") fails :out_of_good_blocks
+  if each(false, true) {
+    expect device.stage(each(0, 10), "v3") fails :out_of_good_blocks
+  }
+
+  expect device.commit_update() fails :out_of_good_blocks
+  expect texts(device, firmware) == version(1)
   expect device.preview(0) == "v2 part 0".bytes and device.preview(10) == "v1 part 10".bytes
-  device.abandon_update()
+  if each(false, true) { device.abandon_update() } else { device = boot() }
   expect_ended(device, version(1), spare: -21)
 }
 
@@ -93,4 +103,142 @@ test "a beginning that finds the chip worn out opens no update" {
   expect device.begin_update(firmware) fails :out_of_good_blocks
   expect device.abandon_update() fails :no_update
   expect_ended(device, version(1), spare: -21)
+}
+
+test "all the firmware is updated while the log runs" {
+  var device = updating()
+  for number in 0..40 {
+    stage_v2(edit device, 39 - number, 40 - number)
+    save(edit device, number)
+  }
+
+  expect device.spare_blocks() == 26
+  expect device.read(firmware, 7) == "v1 part 7".bytes and device.preview(7) == "v2 part 7".bytes
+  device.commit_update()
+  expect device.read(events, 0) == "event 20".bytes
+  expect_ended(device, version(2))
+}
+
+test "the last bytes staged count, and nothing else may change the volume" {
+  var device = updating(), expected = version(1)
+  device.stage(3, "a")
+  device.stage(3, "b")
+  device.stage(4, [])
+  writes = writes_so_far()
+  expect device.replace(firmware, 9, "x") fails :volume_being_updated(1)
+  expect device.discard(firmware, 9) fails :volume_being_updated(1)
+  expect device.begin_update(each(events, firmware)) fails :update_already_open(1)
+  expect device.stage(40, "x") fails :no_such_block(1, 40)
+  expect device.stage(3, sample(0, 3585)) fails :too_much_data(3584)
+  expect writes_so_far() == writes and device.spare_blocks() == 64
+
+  device.commit_update()
+  expected[3] = "b"
+  expected[4] = ""
+  expect device.locate(firmware, 4) is none
+  expect device.commit_update() fails :no_update
+  expect_ended(device, expected)
+}
+
+test "a later commit doesn't bring back what was abandoned or dropped" {
+  var device = updating(), expected = version(1)
+  stage_v2(edit device, 0, 10)
+  device.abandon_update()
+  device.begin_update(firmware)
+  stage_v2(edit device, 10, 20)
+  device = boot()
+  device.begin_update(firmware)
+  device.stage(20, "v3")
+  device.commit_update()
+  expected[20] = "v3"
+  expect_ended(device, expected)
+}
+
+test "nor does giving up a later update undo a commit" {
+  var device = updating()
+  stage_v2(edit device, 0, 40)
+  device.commit_update()
+  if each(false, true) { device = boot() }
+  device.begin_update(firmware)
+  device.stage(39, "v3")
+  if each(false, true) { device.abandon_update() } else { device = boot() }
+  expect_ended(device, version(2))
+}
+
+test "with nothing staged, a commit succeeds, even on a chip that has worn out" {
+  var device = updating()
+  is_worn_out = each(false, true)
+  for block in 0..128 {
+    if is_worn_out { Flash.wear_out(block, :nothing) }
+  }
+
+  device.commit_update()
+  expect_ended(device, version(1), spare: 67 - Int(is_worn_out))
+}
+
+// Returns the block that these bytes were last programmed into.
+fn block_with(text: Str) -> Size {
+  call = Flash.program.calls.last_where(call => call.args.data.starts_with(text))
+  (call else panic("that was never written")).args.block
+}
+
+test "damage stops a commit until it's staged again, and later harms only its own block" {
+  var device = updating()
+  stage_v2(edit device, 20, 40)
+  stage_v2(edit device, 0, 20)
+  for index in [12, 30] {
+    Flash.flip_bits(block_with("v2 part {index}"), data_offset, 1)
+  }
+
+  for index in [12, 30] {
+    address = leb.Address { volume: 1, index: u32(index) }
+    expect device.preview(index) fails :damaged(address)
+    expect device.commit_update() fails :damaged(address)
+    expect texts(device, firmware) == version(1)
+    stage_v2(edit device, index, index + 1)
+  }
+
+  device.commit_update()
+  block = home(device, firmware, 30)
+  Flash.flip_bits(block, data_offset, 1)
+  device = boot()
+  expect device.read(firmware, 30) fails :damaged(leb.Address { volume: 1, index: 30 })
+  for index, text in version(2) {
+    if index != 30 { expect device.read(firmware, index) == text.bytes }
+  }
+
+  Flash.flip_bits(block, data_offset, 1)
+  expect_ended(device, version(2))
+}
+
+test "a staged block that has lost both its owner headers stops a commit too" {
+  var device = updating()
+  stage_v2(edit device, 0, 3)
+  for offset in [0, 32] {
+    Flash.flip_bits(block_with("v2 part 1"), owner_offset + offset, 1)
+  }
+
+  expect device.commit_update() fails :damaged(leb.Address { volume: 1, index: 1 })
+  expect_ended(boot(), version(1))
+}
+
+test "one sound header is enough to show that an update was left open" {
+  var device = updating()
+  record = block_with("LEBO")
+  stage_v2(edit device, 0, 3)
+  for offset in [0, owner_offset + each(8, 40), data_offset] { Flash.flip_bits(record, offset, 1) }
+  expect_ended(boot(), version(1))
+}
+
+test "an update that takes every spare block leaves room for the log and the commit"
+    with Flash = Chip.new(Geometry { ..roomy, block_count: 64 }) {
+  var device = updating()
+  stage_v2(edit device, 0, 2)
+  writes = writes_so_far()
+  expect device.stage(2, each("", "v2 part 2")) fails :no_room_for_update
+  expect device.spare_blocks() == 0 and writes_so_far() == writes
+  stage_v2(edit device, 1, 2)
+  for number in 0..1000 { save(edit device, number) }
+  device.commit_update()
+  expect_ended(device, version(2)[..2] + version(1)[2..], spare: 3)
 }

@@ -4,12 +4,16 @@ import random
 import ../flash { Flash, Geometry, NoResponse }
 import ../leb { Device, Volume }
 import ../simulated { Chip, Tear }
-import ./fixtures { events, firmware, formatted, reattach, sample, small, tears }
+import ./fixtures { events, firmware, formatted, reattach, sample, small, tears, writes_so_far }
 
 with Flash = Chip.new(Geometry { ..small, block_count: 10 })
 
+// This one has room to update all of either volume.
+const roomy = Geometry { ..small, block_count: 14 }
+
 // Numbers the blocks of both volumes together.
 type Slot = Int where 0 <= it < 7
+type Index = Int where 0 <= it < 4
 type DataSize = Int where 0 <= it <= 64
 type Threshold = Int where 0 <= it <= 3
 type Block = Int where 0 <= it < 10
@@ -24,6 +28,14 @@ type Step =
   | wear_out(Block, Tear)
   | weaken(Block, Offset, u8)
   | misread(Slot)
+  | begin_update(Slot)  // Of that slot's volume.
+  | stage(Index, DataSize)
+  | commit
+  | abandon
+
+// An open update is the whole list as it will be, and the slots that have been staged.
+data PlainUpdate { volume: Volume, blocks: List<List<u8>>, staged: Set<Int> = Set() }
+data Model { blocks: List<List<u8>>, update: PlainUpdate? = none }
 
 fn place(slot: Int) -> (Volume, Int) {
   if slot < 4 { (firmware, slot) } else { (events, slot - 4) }
@@ -43,31 +55,89 @@ fn homes(device: Device) -> List<Size?> {
   })
 }
 
+fn PlainUpdate.slot(self, index: Int) -> Int {
+  if @volume == firmware { index } else { 4 + index }
+}
+
+fn Model.spare_blocks(self) -> Int {
+  good =
+    List.filled_by(Flash.geometry().block_count, block => Flash.is_bad(block)).count(bad => not bad)
+  good - 8 - (if @update is some(update) { 1 + update.staged.size } else { 0 })
+}
+
+// Makes a change in the plain list, or returns why it has to be refused.
+fn Model.apply(edit self, step: Step, seed: Int) -> leb.Error? {
+  has_room = @spare_blocks() > 0
+  match step {
+    :replace(slot, size) => {
+      volume = place(slot).0
+      if @update?.volume == volume { return :volume_being_updated(volume.id) }
+      @blocks[slot] = sample(seed, size)
+      if edit @update is some(update) { update.blocks[slot] = sample(seed, size) }
+    }
+    :discard(slot) => return @apply(:replace(slot, 0), seed)
+    :begin_update(slot) => {
+      if @update is some(update) { return :update_already_open(update.volume.id) }
+      if not has_room { return :no_room_for_update }
+      @update = PlainUpdate { volume: place(slot).0, blocks: @blocks }
+    }
+    :stage(index, size) => {
+      edit update = @update else return :no_update
+      if index >= update.volume.block_count { return :no_such_block(update.volume.id, index) }
+      slot = update.slot(index)
+      if not has_room and not update.staged.has(slot) { return :no_room_for_update }
+      update.blocks[slot] = sample(seed, size)
+      _ = update.staged.add(slot)
+    }
+    :commit => @blocks = (@update.take() else return :no_update).blocks
+    :abandon => _ = @update.take() else return :no_update
+    else => panic("that step isn't a change")
+  }
+
+  none
+}
+
+fn apply(edit device: Device, step: Step, seed: Int) {
+  match step {
+    :replace(slot, size) => device.replace(place(slot).0, place(slot).1, sample(seed, size))
+    :discard(slot) => device.discard(place(slot).0, place(slot).1)
+    :begin_update(slot) => device.begin_update(place(slot).0)
+    :stage(index, size) => device.stage(index, sample(seed, size))
+    :commit => device.commit_update()
+    :abandon => device.abandon_update()
+    else => panic("that step isn't a change")
+  }
+}
+
 // Makes a change on the chip and in a plain list. After a power cut, the list takes the change only
 // if the chip did, so anything but the whole old data or the whole new is a mismatch.
-fn change(
-  edit device: Device,
-  edit model: List<List<u8>>,
-  slot: Slot,
-  data: [u8],
-  threshold: Size,
-) {
-  (volume, index) = place(slot)
-  device.replace(volume, index, data) catch failure {
+fn change(edit device: Device, edit model: Model, step: Step, seed: Int, threshold: Size) {
+  var changed = copy model
+  refusal = changed.apply(step, seed)
+  if refusal is some(reason) {
+    writes = writes_so_far()
+    expect apply(edit device, step, seed) fails leb.Error(reason)
+    expect writes_so_far() == writes
+    return
+  }
+
+  apply(edit device, step, seed) catch failure {
     match failure {
       NoResponse(_) => {
         Flash.restore_power()
         device = reattach(threshold)
-        if device.read(volume, index) != data { return }
+        model.update = none
+        if contents(device) == changed.blocks { model.blocks = changed.blocks }
       }
       leb.Error(error) => {
-        expect error == :out_of_good_blocks and device.spare_blocks() < 0
-        return
+        expect error == :out_of_good_blocks and device.spare_blocks() < 0 and step != :abandon
       }
     }
+
+    return
   }
 
-  model[slot] = copy data
+  model = changed
 }
 
 // Attaches while a bit of a block's data reads wrongly, and then puts the bit right.
@@ -81,25 +151,39 @@ fn misread(edit device: Device, slot: Slot, threshold: Size) {
   Flash.flip_bits(block, 96, 1)
 }
 
+// Dropping an update takes erases, so a cut that's due may come during the attach.
+fn restart(threshold: Size) -> Device {
+  reattach(threshold) catch NoResponse(_) {
+    Flash.restore_power()
+    reattach(threshold)
+  }
+}
+
 fn agrees_with_a_list(steps: [Step], threshold: Size) {
-  var device = formatted(threshold), model = List.filled(7, List<u8>())
+  var device = formatted(threshold), model = Model { blocks: List.filled(7, List<u8>()) }
   for at, step in steps {
     match step {
-      :replace(slot, size) => change(edit device, edit model, slot, sample(at, size), threshold)
-      :discard(slot) => change(edit device, edit model, slot, [], threshold)
-      :restart => device = reattach(threshold)
+      :restart => {
+        device = if model.update.take() is none { reattach(threshold) } else { restart(threshold) }
+      }
       :cut_power(after, tear) => Flash.cut_power(after, tear)
       :wear_out(block, tear) => Flash.wear_out(block, tear)
       :weaken(block, offset, mask) => Flash.weaken_bits(block, offset, mask)
-      :misread(slot) => misread(edit device, slot, threshold)
+      :misread(slot) => {
+        misread(edit device, slot, threshold)
+        if not model.blocks[slot].is_empty() { model.update = none }
+      }
+      else => change(edit device, edit model, step, at, threshold)
     }
 
-    expect contents(device) == model
-    expect device.spare_blocks()
-      == 2 - List.filled_by(10, block => Flash.is_bad(block)).count(is_bad => is_bad)
+    expect contents(device) == model.blocks and device.spare_blocks() == model.spare_blocks()
+    update = model.update else continue
+    for index in 0..Int(update.volume.block_count) {
+      expect device.preview(index) == update.blocks[update.slot(index)]
+    }
   }
 
-  expect contents(reattach()) == model
+  expect contents(restart(threshold)) == model.blocks
 }
 
 test "the volumes behave like a list, whatever fails" (steps: List<Step>, threshold: Threshold) {
@@ -127,6 +211,30 @@ test "so they do in a long life that's mostly logging" (seed: Int, threshold: Th
       65 => :weaken(rng.below(10), rng.below(160), u8(1) << rng.below(8))
       66..=75 => :misread(rng.below(7))
       else => :replace(5 + rng.below(2), rng.below(65))
+    })
+  }
+
+  agrees_with_a_list(steps, threshold)
+}
+
+test "and in one with many updates" (seed: Int, threshold: Threshold) with Flash = Chip.new(roomy) {
+  set_time_limit(120s)
+  var rng = random.new(seed), steps = List<Step>()
+  for _ in 0..400 {
+    tear = tears[rng.below(tears.size)]
+    steps.push(match rng.below(200) {
+      0 => :wear_out(rng.below(10), tear)
+      1 => :weaken(rng.below(10), rng.below(160), u8(1) << rng.below(8))
+      2..=4 => :restart
+      5..=7 => :misread(rng.below(7))
+      8..=22 => :cut_power(rng.below(13), tear)
+      23..=27 => :discard(rng.below(7))
+      28..=62 => :begin_update(rng.below(5))
+      63..=112 => :stage(rng.below(4), rng.below(65))
+      113..=122 => :stage(rng.below(4), 0)
+      123..=142 => :commit
+      143..=146 => :abandon
+      else => :replace(rng.below(7), rng.below(65))
     })
   }
 

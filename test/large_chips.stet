@@ -1,6 +1,6 @@
 // Fills chips of real sizes, logs to them until the firmware has had to move, and prints the times.
 import random
-import ../flash { Flash, Geometry }
+import ../flash { Flash, Geometry, NoResponse }
 import ../leb { Device, Volume }
 import ../simulated { Chip }
 
@@ -20,6 +20,14 @@ fn write_all(edit device: Device, volume: Volume, count: Int, edit data: [u8]) {
   for number in 0..count {
     stamp(edit data, number)
     device.replace(volume, number % Int(volume.block_count), data)
+  }
+}
+
+fn stage_all(edit device: Device, volume: Volume, edit data: [u8]) {
+  device.begin_update(volume)
+  for index in 0..Int(volume.block_count) {
+    stamp(edit data, index)
+    device.stage(index, data)
   }
 }
 
@@ -54,7 +62,39 @@ fn exercise(geometry: Geometry) {
   if counts[blocks - 1] - counts[0] > threshold + 4 { panic("the wear is uneven") }
 }
 
+// The largest update takes half of the chip.
+fn update(geometry: Geometry) {
+  blocks = geometry.block_count / 2 - 1
+  firmware = Volume { id: 1, block_count: u32(blocks) }
+  var chip = Chip.new(geometry), rng = random.new(1)
+  var device = with Flash = edit chip {
+    leb.format()
+    leb.attach([firmware], threshold)
+  }
+
+  var data = rng.bytes(device.block_capacity())
+  with Flash = edit chip {
+    write_all(edit device, firmware, blocks, edit data[..8])
+    timed("blocks staged", blocks, () => stage_all(edit device, firmware, edit data))
+    timed("blocks committed", blocks, () => device.commit_update())
+    check_all(device, firmware, edit data)
+    data = rng.bytes(data.size)
+    stage_all(edit device, firmware, edit data)
+  }
+
+  chip.cut_power(after: 1, tear: :nothing)
+  with Flash = edit chip { device.commit_update() } catch NoResponse(_) { chip.restore_power() }
+  with Flash = edit chip {
+    timed("committed by an attach", blocks, () => { device = leb.attach([firmware], threshold) })
+    check_all(device, firmware, edit data)
+  }
+}
+
 fn main() {
-  exercise(Geometry { block_count: 1024, block_size: 128 << 10, page_size: 2048 })  // 1 Gbit NAND
-  exercise(Geometry { block_count: 65536, block_size: 4096, page_size: 1 })         // 2 Gbit NOR
+  nand = Geometry { block_count: 1024, block_size: 128 << 10, page_size: 2048 }  // 1 Gbit
+  nor = Geometry { block_count: 65536, block_size: 4096, page_size: 1 }          // 2 Gbit
+  for geometry in [nand, nor] {
+    exercise(geometry)
+    update(geometry)
+  }
 }

@@ -116,9 +116,9 @@ pub fn format() fails Error | NoResponse uses Flash {
   layout = survey.chip_layout()
   wear_headers = survey.read_wear_headers(layout)
   var chip = Medium.new(layout, survey.stored_counts(wear_headers))
-  for block, count in survey.erase_counts(wear_headers) {
-    if Flash.is_bad(block) { continue }
-    chip.erase(block, count + 1) catch WornOut(_) { Flash.mark_bad(block) }
+  counts = survey.erase_counts(wear_headers)
+  for block in survey.format_order(chip) {
+    chip.erase(block, counts[block] + 1) catch WornOut(_) { Flash.mark_bad(block) }
   }
 }
 

@@ -56,3 +56,16 @@ fn fate(placed: Placed, record: Slot, updated: Set<Address>) -> Fate {
 fn is_staged_by(placed: Placed, id: UpdateId) -> Bool {
   placed.owner.slot is :staged(_) and placed.owner.sequence > id
 }
+
+// Returns the good blocks, with those that hold records last. Otherwise a format that was cut could
+// leave staged copies that would pass for committed ones.
+pub fn format_order(chip: Medium) -> List<Size> {
+  var blocks = List<Size>(), records = List<Size>()
+  for block in 0..chip.layout.geometry.block_count {
+    if Flash.is_bad(block) { continue }
+    is_record = chip.read_owner(block) is :owned(owner) and owner.slot.address() is none
+    if is_record { records.push(block) } else { blocks.push(block) }
+  }
+
+  blocks + records
+}

@@ -123,3 +123,11 @@ test "attaching reads no data to drop an update or to finish a commit" {
   _ = reattach()
   expect Flash.bytes_read - bytes == 12 * 96 + 32 * (Flash.erase.calls.size - erases)
 }
+
+test "a format that's cut doesn't let an open update's bytes appear" {
+  _ = staged(saves: each(0..12))
+  Flash.cut_power(each(0..24), each(tears[..3]))
+  expect leb.format() fails NoResponse {}
+  Flash.restore_power()
+  expect not settled().any(text => text.starts_with("new"))
+}

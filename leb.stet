@@ -2,7 +2,7 @@
 
 pub module
 
-part updates
+part update_terms, updates
 
 import ./flash { Flash, NoResponse, WornOut }
 import ./layer/errors
@@ -23,7 +23,7 @@ pub unique type Device {
   medium: Medium,
   pool: Pool,
   volumes: Map<u16, Volume>,
-  blocks_needed: Int,
+  blocks_needed: Size,
   wear_threshold: Size,
   update: Update? = none,
   // How many blocks of undisturbed data have been moved since the chip was attached.
@@ -37,14 +37,17 @@ pub unique type Device {
 }
   // A device that can be read has no leftovers, which a later attach could judge differently.
   claim @is_changing or not @pool.has_stale()
+  // Its only staged copies are the open update's, so no commit can pick up an earlier one's.
+  claim @is_changing or has_just_staged(@pool, @update)
   // A block that holds a current copy isn't touched until a newer copy has been written in full.
-  claim every method {
+  // The methods that end an update have rules of their own.
+  claim every method except [commit_update, finish_commit, abandon_update, end_update] {
     before Flash.erase(block) { is_expendable(block, old @pool) }
   }
-  claim every method {
+  claim every method except [commit_update, finish_commit, abandon_update, end_update] {
     before Flash.program(block, _, _) { is_expendable(block, old @pool) }
   }
-  claim every method {
+  claim every method except [commit_update, finish_commit, abandon_update, end_update] {
     before Flash.mark_bad(block) { is_expendable(block, old @pool) }
   }
   // A copy's header matches its data, so a move can't pass off damaged data as sound.
@@ -153,9 +156,13 @@ pub fn attach(volumes: [Volume], wear_threshold: Size) -> Device fails Error | N
   claim Medium.read_data.calls.size <= 1
   claim if succeeds { result.wear_threshold == wear_threshold }
 
-  // Each logical block reads as its newest copy, leaving out one that was found to be torn.
+  // Each logical block reads as its newest copy, leaving out those that an unfinished update rules
+  // out, and one that was found to be torn.
   claim if succeeds {
-    last survey.find_copies returned found and survey.has_newest_whole_copies(result.pool, found)
+    last survey.find_copies returned found
+      and last survey.settle_update returned settled
+      and survey.are_those_that_count(settled, found)
+      and survey.has_newest_whole_copies(result.pool, settled)
   }
 
   // A block whose wear count was lost is never treated as new.
@@ -277,6 +284,9 @@ pub fn Device.replace(edit self, volume: Volume, index: Int, data: [u8]) fails E
     fails and @is_changing and Flash.program never called and Flash.erase never called
   }
 
+  // A volume that's being updated can't be changed in this way.
+  claim if (old @update)?.volume.id == volume.id { fails Error(_) and has_written_nothing() }
+
   claim Device.move_copy.calls.size <= 1 and @wear_threshold == old @wear_threshold
 
   slot = Slot.logical(@address(volume, index))
@@ -340,6 +350,17 @@ fn Device.read_copy(self, placed: Placed, edit data: List<u8>) -> Bool {
 // Stores a copy, and makes at most one move. Returns false if there's no good block for the copy.
 fn Device.store_and_level(edit self, slot: Slot, data: [u8]) -> Bool {
   proved require @is_changing and not @pool.has_stale()
+  claim if succeeds { not @pool.has_stale() }
+  claim Device.move_copy.calls.size <= 1
+  claim every other: Slot {
+    other == slot or @pool.fingerprint(other) == (old @pool).fingerprint(other)
+  }
+
+  claim {
+    is_unchanged = @pool.fingerprint(slot) == (old @pool).fingerprint(slot)
+    is_new = @pool.holds(slot, data)
+    if fails { is_unchanged or is_new } else if result { is_new } else { is_unchanged }
+  }
 
   if @medium.is_old { @record_block_count() }
   overdue = @overdue_move(slot)
@@ -377,6 +398,10 @@ fn Device.store(edit self, slot: Slot, data: [u8]) -> Bool {
 
   claim every Medium.write_copy(_, block, owner, _) returned _ {
     owner.slot == slot and (owner.is_discard() or @pool.is_current(Placed { block, owner }))
+  }
+
+  claim if succeeds and result {
+    any Medium.write_copy(_, _, owner, _) returned _ { owner.slot == slot }
   }
 
   claim if succeeds and result and (old @pool).current.get(slot) is some(replaced) {

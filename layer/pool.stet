@@ -95,8 +95,21 @@ pub spec fn Pool.fingerprint(self, slot: Slot) -> (u32, u32)? {
 
 // Whether a slot is on record as having this data, as far as its checksum can tell.
 pub spec fn Pool.holds(self, slot: Slot, data: [u8]) -> Bool {
-  (size, sum) = @fingerprint(slot) else return data.size == 0
+  (size, sum) = @fingerprint(slot) else return data.size == 0 and slot is :logical(_)
   size == data.size and sum == headers.checksum(data)
+}
+
+// The fingerprint that a logical block is to have once what's staged is committed.
+pub spec fn Pool.next_fingerprint(self, address: Address) -> (u32, u32)? {
+  (size, sum) = @fingerprint(:staged(address)) else return @fingerprint(:logical(address))
+  if size == 0 { none } else { (size, sum) }
+}
+
+// Whether a block holds the copy that a staged one is to replace, or a staged one with no bytes.
+pub spec fn Pool.is_freed_by_commit(self, block: Size, address: Address) -> Bool {
+  staged = @current.get(:staged(address)) else return false
+  @current.get(:logical(address))?.block == block
+    or (staged.block == block and staged.owner.data_size == 0)
 }
 
 // Returns a pool to which no block has been added yet.
@@ -190,8 +203,67 @@ pub fn Pool.add_current(edit self, placed: Placed) {
   @settle()
 }
 
-// Makes a block's staged copy its current one, and the one that it replaces stale.
-pub fn Pool.commit(edit self, address: Address) {
+// Makes these blocks' staged copies stale.
+pub fn Pool.drop_staged(edit self, addresses: [Address]) {
+  claim @has_dropped(addresses, old self)
+
+  for at, address in addresses {
+    invariant @has_dropped(addresses[..at], old self)
+
+    @make_stale(:staged(address))
+  }
+}
+
+pub spec fn Pool.has_dropped(self, addresses: [Address], at_start: Pool) -> Bool {
+  every slot: Slot {
+    if slot is :staged(address) and addresses.has(address) {
+      not @current.has(slot)
+        and if at_start.current.get(slot) is some(placed) { @stale_blocks().has(placed.block) }
+    } else {
+      @current.get(slot) == at_start.current.get(slot)
+    }
+  }
+}
+
+// Makes these blocks' staged copies their current ones, and those that they replace stale.
+pub fn Pool.commit_staged(edit self, addresses: [Address]) {
+  claim @has_committed(addresses, old self)
+
+  for at, address in addresses {
+    invariant @has_committed(addresses[..at], old self)
+
+    @commit(address)
+  }
+}
+
+pub spec fn Pool.has_committed(self, addresses: [Address], at_start: Pool) -> Bool {
+  are_current = every address in addresses {
+    not @current.has(:staged(address))
+      and @fingerprint(:logical(address)) == at_start.next_fingerprint(address)
+  }
+
+  are_others_kept = every slot: Slot {
+    (slot.address() is some(address) and addresses.has(address))
+      or @current.get(slot) == at_start.current.get(slot)
+  }
+
+  are_current and are_others_kept and every block in @stale_blocks() {
+    at_start.stale_blocks().has(block)
+      or any address in addresses { at_start.is_freed_by_commit(block, address) }
+  }
+}
+
+fn Pool.commit(edit self, address: Address) {
+  claim @fingerprint(:logical(address)) == (old self).next_fingerprint(address)
+  claim not @current.has(:staged(address))
+  claim every other: Slot {
+    other.address() == address or @current.get(other) == (old @current).get(other)
+  }
+
+  claim every block in @stale_blocks() {
+    (old self).stale_blocks().has(block) or (old self).is_freed_by_commit(block, address)
+  }
+
   placed = (@current.get(:staged(address)) else return).as_committed()
   @make_stale(:logical(address))
   if placed.owner.is_discard() {

@@ -90,24 +90,41 @@ pub spec fn has_newest_whole_copies(pool: Pool, copies: [Placed]) -> Bool {
   }
 }
 
+// Whether these are just the copies that no unfinished update rules out.
+pub spec fn are_those_that_count(settled: [Placed], found: [Placed]) -> Bool {
+  (every placed in found {
+    if counts(placed, found) { settled.has(placed.as_committed()) }
+  })
+    and every kept in settled {
+      any placed in found { counts(placed, found) and kept == placed.as_committed() }
+    }
+}
+
 // Finds the use of every block.
 pub fn scan(chip: Medium, wear_headers: [Wear?]) -> Pool {
   claim Medium.read_data.calls.size <= 1
   claim if succeeds { has_fair_counts(result, wear_headers) }
   claim if succeeds {
-    last find_copies returned found and has_newest_whole_copies(result, found)
+    last find_copies returned found
+      and last settle_update returned settled
+      and are_those_that_count(settled, found)
+      and has_newest_whole_copies(result, settled)
   }
 
   // It checks the data of just those copies that may be unfinished.
   claim if succeeds {
-    last find_copies returned found
-      and every placed in found { is_checked(placed) == may_be_unfinished(placed, found) }
+    last settle_update returned settled
+      and every placed in settled { is_checked(placed) == may_be_unfinished(placed, settled) }
   }
 
   // Every copy that isn't kept is due to be erased.
   claim if succeeds {
     last find_copies returned found
-      and every placed in found { is_current_or_stale(placed, result) }
+      and every placed in found { is_current_or_stale(placed.as_committed(), result) }
+  }
+
+  claim if succeeds {
+    every slot, _ in result.current { slot is :logical(_) }
   }
 
   var pool = Pool.new(erase_counts(wear_headers))
@@ -125,23 +142,23 @@ pub fn scan(chip: Medium, wear_headers: [Wear?]) -> Pool {
   prove every placed in in_sequence { unsorted.has(placed) }
   check_copies(copies, chip.layout)
   copies = settle_update(copies, edit pool)
+  spec settled = copies
+  proof order_is_ignored(settled, in_sequence, unsorted)
   drop_torn_copy(chip, edit copies, edit pool)
-  prove every placed in unsorted {
-    if is_newest_whole(placed, unsorted) { copies.has(placed) and not is_replaced(placed, copies) }
+  prove every placed in settled {
+    if is_newest_whole(placed, settled) { copies.has(placed) and not is_replaced(placed, copies) }
   }
 
   add_copies(copies, edit pool)
   restore_count(wear_headers, edit pool)
   pool.catch_up(chip.total)
-  prove every placed in in_sequence { is_current_or_stale(placed, pool) }
-  prove every placed in unsorted {
-    if is_newest_whole(placed, unsorted) { pool.has_adopted(placed) }
+  prove every placed in settled { is_current_or_stale(placed, pool) }
+  prove every placed in settled {
+    if is_newest_whole(placed, settled) { pool.has_adopted(placed) }
   }
 
-  prove has_newest_whole_copies(pool, unsorted)
-  prove every placed in unsorted {
-    may_be_unfinished(placed, unsorted) == may_be_unfinished(placed, in_sequence)
-  }
+  prove has_newest_whole_copies(pool, settled)
+  prove every placed in in_sequence { is_current_or_stale(placed.as_committed(), pool) }
 
   pool
 }
@@ -205,6 +222,7 @@ fn drop_torn_copy(chip: Medium, edit copies: List<Placed>, edit pool: Pool) {
   }
 
   claim are_unlisted(copies, pool)
+  claim every block in (old pool).stale_blocks() { pool.stale_blocks().has(block) }
   claim Medium.read_data.calls.size <= 1
 
   if copies.last() is some(newest) and is_doubtful(copies) and not is_whole(chip, newest) {

@@ -68,3 +68,74 @@ spec fn has_added(pool: Pool, copies: [Placed]) -> Bool {
     is_current_or_stale(placed, pool) and (pool.has_adopted(placed) or is_replaced(placed, copies))
   }
 }
+
+spec fn is_record(placed: Placed) -> Bool { placed.owner.slot is :open(_) | :committed(_) }
+
+spec fn is_newest_record(record: Placed, found: [Placed]) -> Bool {
+  is_record(record) and every other in found {
+    if is_record(other) { other.owner.sequence <= record.owner.sequence }
+  }
+}
+
+spec fn has_staged(found: [Placed], id: UpdateId, address: Address) -> Bool {
+  any placed in found {
+    placed.owner.slot == :staged(address) and placed.owner.sequence > id
+  }
+}
+
+// An open update's record rules out all that it staged. A committed one's rules out every other
+// copy of the blocks that it staged.
+spec fn rules_out(record: Slot, placed: Placed, found: [Placed]) -> Bool {
+  is_staged = placed.owner.slot is :staged(_)
+  match record {
+    :open(id) => is_staged and placed.owner.sequence > id
+    :committed(id) if placed.owner.slot is :logical(address) | :staged(address) => {
+      has_staged(found, id, address) and not (is_staged and placed.owner.sequence > id)
+    }
+    else => false
+  }
+}
+
+spec fn counts(placed: Placed, found: [Placed]) -> Bool {
+  not is_record(placed) and every record in found {
+    if is_newest_record(record, found) { not rules_out(record.owner.slot, placed, found) }
+  }
+}
+
+// Whether those of the first `done` copies that have this fate have been made stale, and no others.
+spec fn has_added_leftovers(
+  pool: Pool,
+  at_start: Pool,
+  found: [Placed],
+  fates: [Fate],
+  turn: Fate,
+  done: Int,
+) -> Bool {
+  (every block in at_start.stale_blocks() { pool.stale_blocks().has(block) })
+    and every at, placed in found {
+      if at < done and fates.get(at) == turn {
+        pool.stale_blocks().has(placed.block)
+      } else {
+        pool.is_taken(placed.block) == at_start.is_taken(placed.block)
+      }
+    }
+}
+
+proof fn order_is_ignored(settled: [Placed], found: [Placed], reordered: [Placed]) {
+  require every placed in found { reordered.has(placed) }
+  require every placed in reordered { found.has(placed) }
+  require are_those_that_count(settled, found)
+  claim are_those_that_count(settled, reordered)
+
+  prove every record in found {
+    is_newest_record(record, found) == is_newest_record(record, reordered)
+  }
+
+  prove every record in found {
+    every placed in found {
+      rules_out(record.owner.slot, placed, found) == rules_out(record.owner.slot, placed, reordered)
+    }
+  }
+
+  prove every placed in found { counts(placed, found) == counts(placed, reordered) }
+}

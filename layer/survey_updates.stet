@@ -11,35 +11,90 @@ part of survey
 type Fate = kept | erased_first | erased | erased_last
 
 // Returns the copies that count, each as a copy of its logical block, and makes the others stale.
-fn settle_update(found: [Placed], edit pool: Pool) -> List<Placed> {
-  fates = judge(found)
-  for turn in [Fate.erased_first, :erased, :erased_last] {
-    for at, placed in found {
-      if fates[at] == turn { pool.add_stale(placed.block) }
-    }
+pub fn settle_update(found: [Placed], edit pool: Pool) -> List<Placed> {
+  proved require are_unlisted(found, pool) and are_in_sequence(found)
+  claim are_unlisted(result, pool) and are_in_sequence(result)
+  claim are_those_that_count(result, found)
+  claim every placed in found {
+    counts(placed, found) or pool.stale_blocks().has(placed.block)
   }
+
+  fates = judge(found)
+  add_leftovers(found, fates, :erased_first, edit pool)
+  add_leftovers(found, fates, :erased, edit pool)
+  add_leftovers(found, fates, :erased_last, edit pool)
 
   var copies = List<Placed>()
   for at, placed in found {
+    invariant every earlier in 0..at {
+      if fates[earlier] == :kept { copies.has(found[earlier].as_committed()) }
+    }
+
+    invariant every kept in copies {
+      any earlier in 0..at {
+        fates[earlier] == :kept and kept == found[earlier].as_committed()
+      }
+    }
+
+    invariant every kept in copies {
+      every later in at..found.size {
+        kept.block != found[later].block and kept.owner.sequence < found[later].owner.sequence
+      }
+    }
+
+    invariant are_unlisted(copies, pool) and are_in_sequence(copies)
+
     if fates[at] == :kept { copies.push(placed.as_committed()) }
   }
 
   copies
 }
 
+fn add_leftovers(found: [Placed], fates: [Fate], turn: Fate, edit pool: Pool) {
+  proved require fates.size == found.size and every at, placed in found {
+    (fates[at] != turn or pool.is_taken(placed.block))
+      and every other in 0..found.size { other == at or found[other].block != placed.block }
+  }
+
+  claim has_added_leftovers(pool, old pool, found, fates, turn, found.size)
+
+  for at, placed in found {
+    invariant has_added_leftovers(pool, old pool, found, fates, turn, at)
+
+    if fates[at] == turn { pool.add_stale(placed.block) }
+  }
+}
+
 fn judge(found: [Placed]) -> List<Fate> {
+  proved require are_in_sequence(found)
+  claim result.size == found.size
+  claim every at, placed in found { (result[at] == :kept) == counts(placed, found) }
+
   newest = found.last_where(placed => placed.owner.slot.address() is none)
   record = newest?.owner.slot else return List.filled(found.size, Fate.kept)
-  var updated = Set<Address>()
-  for placed in found {
-    if record is :committed(id)
-        and is_staged_by(placed, id)
-        and placed.owner.slot is :staged(address) {
-      _ = updated.add(address)
-    }
+  prove every other in found { is_newest_record(other, found) == (newest == other) }
+  updated = if record is :committed(id) { staged_addresses(found, id) } else { Set<Address>() }
+  prove every placed in found {
+    (fate(placed, record, updated) == :kept)
+      == (not is_record(placed) and not rules_out(record, placed, found))
   }
 
   found.map(placed => fate(placed, record, updated))
+}
+
+fn staged_addresses(found: [Placed], id: UpdateId) -> Set<Address> {
+  claim every address: Address { result.has(address) == has_staged(found, id, address) }
+
+  var addresses = Set<Address>()
+  for at, placed in found {
+    invariant every each: Address { addresses.has(each) == has_staged(found[..at], id, each) }
+
+    if placed.owner.slot is :staged(address) and is_staged_by(placed, id) {
+      _ = addresses.add(address)
+    }
+  }
+
+  addresses
 }
 
 fn fate(placed: Placed, record: Slot, updated: Set<Address>) -> Fate {

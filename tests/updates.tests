@@ -72,6 +72,17 @@ test "an update can't be used after an interruption" {
   expect device.abandon_update() fails :interrupted
 }
 
+test "nor can it if the power fails while a commit is checking the staged blocks" {
+  var device = updating()
+  device.stage(0, "x")
+  Flash.cut_power(0, :nothing)
+  expect Flash.erase(127) fails NoResponse {}
+  expect device.commit_update() fails NoResponse {}
+  Flash.restore_power()
+  expect device.commit_update() fails :interrupted
+  expect_ended(boot(), version(1))
+}
+
 test "with no spare block, beginning is refused"
     with Flash = Chip.new(Geometry { ..roomy, block_count: 61 }) {
   var device = installed()

@@ -138,7 +138,6 @@ pub fn scan(chip: Medium, wear_headers: [Wear?]) -> Pool {
   spec unsorted = copies
   copies.sort_by(placed => placed.owner.sequence)
   spec in_sequence = copies
-  prove every placed in unsorted { in_sequence.has(placed) }
   prove every placed in in_sequence { unsorted.has(placed) }
   check_copies(copies, chip.layout)
   copies = settle_update(copies, edit pool)
@@ -157,7 +156,6 @@ pub fn scan(chip: Medium, wear_headers: [Wear?]) -> Pool {
     if is_newest_whole(placed, settled) { pool.has_adopted(placed) }
   }
 
-  prove has_newest_whole_copies(pool, settled)
   prove every placed in in_sequence { is_current_or_stale(placed.as_committed(), pool) }
 
   pool

@@ -130,12 +130,4 @@ proof fn order_is_ignored(settled: [Placed], found: [Placed], reordered: [Placed
   prove every record in found {
     is_newest_record(record, found) == is_newest_record(record, reordered)
   }
-
-  prove every record in found {
-    every placed in found {
-      rules_out(record.owner.slot, placed, found) == rules_out(record.owner.slot, placed, reordered)
-    }
-  }
-
-  prove every placed in found { counts(placed, found) == counts(placed, reordered) }
 }

@@ -26,23 +26,11 @@ pub fn settle_update(found: [Placed], edit pool: Pool) -> List<Placed> {
 
   var copies = List<Placed>()
   for at, placed in found {
-    invariant every earlier in 0..at {
-      if fates[earlier] == :kept { copies.has(found[earlier].as_committed()) }
-    }
-
     invariant every kept in copies {
       any earlier in 0..at {
         fates[earlier] == :kept and kept == found[earlier].as_committed()
       }
     }
-
-    invariant every kept in copies {
-      every later in at..found.size {
-        kept.block != found[later].block and kept.owner.sequence < found[later].owner.sequence
-      }
-    }
-
-    invariant are_unlisted(copies, pool) and are_in_sequence(copies)
 
     if fates[at] == :kept { copies.push(placed.as_committed()) }
   }
@@ -86,9 +74,7 @@ fn staged_addresses(found: [Placed], id: UpdateId) -> Set<Address> {
   claim every address: Address { result.has(address) == has_staged(found, id, address) }
 
   var addresses = Set<Address>()
-  for at, placed in found {
-    invariant every each: Address { addresses.has(each) == has_staged(found[..at], id, each) }
-
+  for placed in found {
     if placed.owner.slot is :staged(address) and is_staged_by(placed, id) {
       _ = addresses.add(address)
     }

@@ -9,7 +9,7 @@
 3. Undisturbed data moves only when the gap in wear exceeds my threshold.
 4. A log that never stops doesn't wear out a few blocks while firmware sits on fresh ones, if the power ever lasts for a move. With no spare block and cuts in step with the log, no block gets more than twice the mean of the real erases over a long run.
 5. A block whose wear count was lost is never treated as new.
-6. Attaching reads only headers and doubtful copies. It writes only to finish what a cut left behind, and never to a chip that it refuses.
+6. Attaching reads only headers and doubtful copies. It writes only to finish what a cut or an unfinished update left behind, and never to a chip that it refuses.
 7. A good copy is never given up for a bad one.
 8. Whenever the power fails, an update has taken effect in all of its blocks or in none.
 9. Once a commit has succeeded or an ordinary read has shown it, it's never undone. Later damage to a block's data is reported for that block alone.

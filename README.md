@@ -1,5 +1,5 @@
 # leb
-Shares one raw flash chip among several volumes of logical erase blocks. A block is replaced atomically, and can be anywhere on the chip. Data that hardly changes, such as firmware, is moved onto the most worn blocks, so that a log that never stops wears the whole chip evenly.
+Shares one raw flash chip among several volumes of logical erase blocks. A block is replaced atomically, alone or with others of its volume, and can be anywhere on the chip. Data that hardly changes, such as firmware, is moved onto the most worn blocks, so that a log that never stops wears the whole chip evenly.
 
 Add it to a program with `stet add PATH/TO/THIS/FOLDER local/leb`. This one runs on the simulated chip that comes with the package:
 
@@ -12,7 +12,7 @@ const firmware = Volume { id: 1, block_count: 40 }
 const events = Volume { id: 2, block_count: 20 }
 
 fn main() {
-  var chip = Chip.new(Geometry { block_count: 64, block_size: 4096, page_size: 256 })
+  var chip = Chip.new(Geometry { block_count: 128, block_size: 4096, page_size: 256 })
   with Flash = edit chip {
     var device = leb.attach([firmware, events], wear_threshold: 100) catch leb.Error.not_formatted {
       leb.format()
@@ -31,23 +31,47 @@ fn main() {
 | Call | What it does |
 |-|-|
 | `leb.format()` | Erases the chip, and keeps its wear counts. If it's interrupted, call it again. |
-| `leb.attach(volumes, wear_threshold)` | Finds the volumes' blocks, erases what a power cut left behind, and returns a Device. Have only one at a time for a chip. |
+| `leb.attach(volumes, wear_threshold)` | Finds the volumes' blocks, erases what a power cut or an unfinished update left behind, and returns a Device. Have only one at a time for a chip. |
 | `device.recover()` | Isn't needed, since attaching does its work. It's kept for programs that call it. |
 | `device.replace(volume, index, data)` | Replaces a block with up to `device.block_capacity()` bytes. |
 | `device.read(volume, index)` | Returns a block's bytes, or fails if they're damaged. A block that was never written is empty. `read_into` reuses a list. |
 | `device.discard(volume, index)` | Empties a block, just as atomically. |
+| `device.begin_update(volume)` | Opens an update of one volume. Only one can be open at a time. |
+| `device.stage(index, data)` | Sets what a block of that volume will hold. With no bytes, it will be empty. |
+| `device.preview(index)` | Reads any block of that volume as it will be after the commit. `preview_into` reuses a list. |
+| `device.commit_update()` | Makes every staged block current at once. |
+| `device.abandon_update()` | Keeps the old data. It works even on a worn-out chip. |
 | `device.erase_counts()`, `move_count`, `spare_blocks()`, `locate(volume, index)` | Show the chip's health, and where a block is. |
 
 - **After a power cut** a change fails with `flash.NoResponse`, and the device refuses to read or write until you attach again. If attaching is cut too, just try it again. Other failures are a `leb.Error`.
-- **One kind of loss can go unreported.** Each copy's owner header is written twice over. If both are destroyed, its logical block reads as empty, or as its old copy if that hasn't been erased yet, and attaching erases the data.
+- **One kind of loss can go unreported.** Each copy's owner header is written twice over. If both are destroyed, its logical block reads as empty, or as its old copy if that hasn't been erased yet, and attaching erases the data. If that happens to the block that an update takes for itself, attaching can't tell that the update was unfinished, and may leave part of it in effect.
 - **The volumes** are declared at each attach, and known by their ids. Together they must leave one block to spare, and you should leave more for blocks that wear out. You can add or grow one at any attach. To shrink or drop one, discard its blocks first, since blocks that aren't declared are kept.
 - **A chip whose geometry has changed** is refused with `incompatible`, even if only its block count has. A chip from version 1 of the format still works, with the limits that NOTES.md gives.
 - **For a real chip,** provide the `Flash` port in flash.stet, in place of the simulated chip. In tests, that one can cut the power partway through any write, flip or weaken bits and wear blocks out.
 
+## Updating several blocks as one
+```stet
+device.begin_update(firmware)
+for index in 0..40 {
+  device.stage(index, "version 2, part {index}")
+  device.replace(events, index % 20, "got part {index}")
+}
+
+if device.preview(0).starts_with("version 2") { device.commit_update() } else { device.abandon_update() }
+```
+
+- **Until the commit** the volume reads as before, and replacing or discarding its blocks fails with `volume_being_updated`. Beginning a second update fails with `update_already_open`, and using one when none is open with `no_update`.
+- **It needs room:** one spare block, and one more for each block that's staged, until it ends. Without that, beginning or staging fails with `no_room_for_update`.
+- **A commit reads all the staged blocks first.** If it fails with `damaged`, stage that block again. After that failure or `out_of_good_blocks`, the update is still open.
+- **After a cut or a restart,** attaching drops an update whose commit hadn't begun. A commit that was cut leaves all the old blocks or all the new.
+- **An older program** can attach the chip until an update is begun, if it has version 2 of the format. It refuses the chip with `incompatible` for as long as anything that an update wrote is on it. So don't use an update to install such a program.
+
 ## How it works
 Each physical block starts with a wear header and an owner header (layer/headers.stet). They take 96 bytes, or two pages if those are larger. A replacement is written to the least worn free block and read back, and then the old copy is erased. Equally worn blocks take turns at going first. A block's first write puts down an empty copy beforehand, so that it too has an old one to erase. So only the newest copy on the chip can be unfinished, and only while its old one is still there. That's when attaching checks its data.
 
-With each replacement, at most one block of undisturbed data is moved:
+An update begins by writing a record, which is an owner header with no data. Its staged copies are marked as such, and they and the record are moved like any other data. Committing writes a second record, erases the first and the old copies, and then erases the second. So attaching drops the staged copies if it finds only the first record, finishes the commit if it finds the second, and otherwise takes them as committed. It reads no data to decide.
+
+With each replacement, beginning or staging, at most one block of undisturbed data is moved:
 - Data is *undisturbed* once it has outlasted one write for every eight blocks of the chip.
 - The target is the most worn free block, leaving out those that are more than the threshold plus one ahead of the least worn free block.
 - Data moves only if the target has been erased over the threshold more times than its own block. Among the blocks that qualify, it's picked at random, with a leaning to the less worn. But the least worn goes next if it's behind by over twice the threshold plus one.
@@ -60,17 +84,26 @@ A cut during an erase can lose that block's wear count. Each wear header also ha
 Each proof is about one call, whatever the chip answers. None assumes that the chip keeps what it's given, so what carries over from one attach to the next is only tested.
 
 Changing a block:
-- A device never erases, programs or marks bad a block that holds a current copy, until a newer copy of the same logical block is whole. *Whole* means that the chip has reported success for its header and every byte of its data, and has then given them all back. This covers replacements, discards, moves and the erasing of leftovers, however they end.
+- A device never erases, programs or marks bad a block that holds a current copy, until a newer copy of the same logical block is whole. *Whole* means that the chip has reported success for its header and every byte of its data, and has then given them all back. This covers replacements, discards, beginning and staging, moves and the erasing of leftovers, however they end. Committing and abandoning have their own rules, below.
 - No copy is begun until every leftover that the device knows of has been erased or marked bad.
 - After a replacement, the block has the new data's size and checksum on record. If the call is refused, it has the old ones, and if it's interrupted, one or the other. No other block's size or checksum changes, even in a move. That a valid replacement is accepted is only tested.
 - The bytes that `read_into` gives have the size and checksum that are on record for that block. It gives none if the block is empty, or if it fails.
 - Each copy that's written matches its header's size, checksum and tally of zero bits, and its padding is all erased bytes. Only a current copy is moved.
 - Once a replacement has failed with `NoResponse`, later ones on that device are refused, and neither program nor erase. Recovering doesn't lift that.
 
+Updates, where a block's data again means the size and checksum that are on record:
+- Beginning, staging and abandoning change no block's current data. While an update is open, a second one and any replacement in its volume are refused, and write nothing. So is beginning with no spare block.
+- Staging sets what that block is to get, and no other. If it's refused, that stays as it was. `preview_into` gives what the block is to get, or fails.
+- After a commit that succeeds, every block has just that. After one that's refused, they all have their old data, and the update is still open. After one that's interrupted, the device has to be attached again.
+- A commit writes its record only once every staged copy's data has been read and found sound. It touches no data until that record is whole, and then only the copies that it replaces, and empty staged ones. If it fails with `damaged`, it has written nothing, and every lower staged block was sound.
+- Abandoning touches no block that holds current data, and fails only if no update is open, the device was interrupted or the chip doesn't respond. If it succeeds, every staged copy has been erased or marked bad.
+- Either way, the last record isn't touched until the copies that were given up have gone. A device's only staged copies are those of its open update.
+- An update's headers have a sequence that version 2 refuses, and no others that are written now do.
+
 Attaching:
-- Each logical block gets its newest copy on a good block, leaving out one that was checked and found torn. Every copy that isn't kept is noted as a leftover.
+- Each logical block gets its newest copy on a good block, leaving out one that was checked and found torn, and those that an unfinished update rules out. If the newest record is an open update's, those are all that it staged. If it's a commit's, they're all other copies of the staged blocks. Every copy that isn't kept is noted as a leftover.
 - It erases, programs or marks bad only blocks that it has noted as leftovers, and writes nothing to a chip that it refuses. If it succeeds, they're all gone. That a chip with no cut behind it has no leftovers is only tested.
-- It reads the data of at most one copy. If it succeeds, it has checked a copy just when that's the newest on the chip, and either has an older one beside it or is marked as its block's first, as only version 1 did. Otherwise it only calls the two header readers, and reads back the wear headers that it writes. That those read nothing more than the headers is only tested.
+- It reads the data of at most one copy. If it succeeds, it has checked a copy just when that's the newest that no update rules out, and either has an older one beside it or is marked as its block's first, as only version 1 did. Otherwise it only calls the two header readers, and reads back the wear headers that it writes. That those read nothing more than the headers is only tested.
 - A whole copy always passes that check. A torn one, with some of its bits left erased, never does. That's so for any size and any data, but not for a copy from version 1 of the format.
 - Both headers decode to what was encoded, and no bytes can make their decoders panic.
 
@@ -81,9 +114,11 @@ Wear:
 
 ## What's only tested
 - **That the next attach after a power cut gives the whole old block or the whole new one.** The order of the writes and the choice among copies are each proved above, but no proof joins them across a torn operation. The tests cut the power at every operation of a replacement, a discard and a move, tearing it in nine ways, and again during the attach. Random histories with cuts, worn-out blocks, weak cells and misread bits are compared with a plain list.
+- **That the next attach gives all of an update or none, never undoes a commit, and never shows what was abandoned or dropped.** No proof joins the calls here either, or covers the order in which attaching and formatting erase. test/update_under_cuts.stet cuts a 40-block update at every operation in nine ways, and then the attach at every operation. Smaller updates are cut with moves, emptied blocks and worn-out ones, and the random histories include updates.
+- That a valid beginning, staging or commit is accepted, that staging is refused with no spare block, and that `spare_blocks()` counts an update's room and gets it back.
 - **That damage to a write that has succeeded, or been read, is still reported after the next attach,** even if it was the block's first.
-- **That wear stays even.** Without cuts, each placement is compared with a plain search, and the gap is measured under logs of several lengths. test/wear_under_cuts.stet counts real erases over 200,000 saves, with up to one in seven cut, and allows the most worn block 1.25 times what it has with no cuts. Shorter runs draw other loads, with discards, frequent attaches and up to every save cut. With no spare block, test/wear_with_no_spare.stet and drawn patterns of cuts allow it twice the mean. No bound holds for every load: see NOTES.md.
-- That a changed block count is refused, and that a chip which version 1 wrote attaches and takes changes.
+- **That wear stays even.** Without cuts, each placement is compared with a plain search, and the gap is measured under logs of several lengths. test/wear_under_cuts.stet counts real erases over 200,000 saves, with up to one in seven cut, and allows the most worn block 1.25 times what it has with no cuts. Shorter runs draw other loads, with discards, frequent attaches and up to every save cut. With no spare block, test/wear_with_no_spare.stet and drawn patterns of cuts allow it twice the mean. test/wear_with_updates.stet allows 1.25 times the mean with an update left open, or with nothing but updates. No bound holds for every load: see NOTES.md.
+- That a changed block count is refused, and that a chip which version 1 or 2 wrote attaches, and takes changes and updates. What version 2 would make of a chip is tested with a short stand-in for it.
 - That the rules of raw flash are kept, which the simulated chip checks on every write, and that blocks which wear out are retired and counted in `spare_blocks()`.
 
 ## What's checked at run time
@@ -91,4 +126,4 @@ Indexes and arithmetic that the compiler can't prove safe keep a guard, which pa
 
 A torn write is told from a whole one by a tally of its zero bits, and other damage by that and its CRC-32C.
 
-test/large_chips.stet times chips of 128 and 256 MiB. With the simulated chip's own work included, replacing a 128 KiB block takes 30 to 45 µs, and attaching takes under 1 µs a block.
+test/large_chips.stet times chips of 128 and 256 MiB. With the simulated chip's own work included, replacing a 128 KiB block takes 30 to 45 µs, and attaching takes under 1 µs a block. Staging such a block and committing it each take about as long as replacing it.

@@ -18,8 +18,11 @@ const version_1: [u8] = embed "version_1_chip.hex"
 // And this in version 2, on 128 blocks: the firmware and 100 saves.
 const version_2: [u8] = embed "version_2_chip.hex"
 
+type OldFormat = version_1 | version_2
+
 // Puts one on the chip, and returns the counts in its wear headers.
-fn load_old_chip(image: [u8]) -> List<Int> {
+fn load_old_chip(format: OldFormat) -> List<Int> {
+  image = if format is :version_1 { version_1 } else { version_2 }
   var counts = List<Int>()
   for block, line in image.utf8_lossy().lines() {
     for page, word in line.words().list() {
@@ -34,7 +37,7 @@ fn load_old_chip(image: [u8]) -> List<Int> {
 }
 
 test "an old chip attaches with its data and counts, and takes changes" {
-  counts = load_old_chip(version_1)
+  counts = load_old_chip(:version_1)
   var device = boot()
   expect_contents(device, saves: 100)
   for block, count in counts {
@@ -47,7 +50,7 @@ test "an old chip attaches with its data and counts, and takes changes" {
 
 // The first free block is number 44.
 test "its first change records its block count, without moving any data" {
-  _ = load_old_chip(version_1)
+  _ = load_old_chip(:version_1)
   var device = boot()
   device.replace(events, 19, each("", "event"))
   expect device.move_count == 0 and Flash.erase_counts[..40] == [0; 40]
@@ -56,7 +59,7 @@ test "its first change records its block count, without moving any data" {
 }
 
 test "attaching it once with the wrong count doesn't record that" {
-  _ = load_old_chip(version_1)
+  _ = load_old_chip(:version_1)
   Flash.report_block_count(62)
   _ = boot()
   Flash.report_block_count(64)
@@ -64,7 +67,7 @@ test "attaching it once with the wrong count doesn't record that" {
 }
 
 test "its first change can be cut at any point" {
-  _ = load_old_chip(version_1)
+  _ = load_old_chip(:version_1)
   var device = boot()
   Flash.cut_power(each(0..8), each(tears))
   expect device.replace(firmware, 0, "v2") fails NoResponse {}
@@ -80,7 +83,7 @@ test "its first change can be cut at any point" {
 }
 
 test "it takes an update, which records its block count as any change does" {
-  _ = load_old_chip(version_1)
+  _ = load_old_chip(:version_1)
   var device = boot()
   device.begin_update(firmware)
   stage_v2(edit device, 0, 2)
@@ -114,7 +117,7 @@ fn firmware_seen_by_version_2() -> List<Text>? {
 test "version 2 attaches its chip until an update begins, and never sees a mixture"
     with Flash = Chip.new(roomy) {
   set_time_limit(120s)
-  counts = load_old_chip(version_2)
+  counts = load_old_chip(:version_2)
   var device = boot()
   expect_contents(device, saves: 100)
   expect device.erase_counts() == counts
@@ -142,7 +145,7 @@ test "version 2 attaches its chip until an update begins, and never sees a mixtu
 }
 
 test "it attaches the chip again once an update has been given up" with Flash = Chip.new(roomy) {
-  _ = load_old_chip(version_2)
+  _ = load_old_chip(:version_2)
   var device = boot()
   device.begin_update(firmware)
   stage_v2(edit device, 0, 40)

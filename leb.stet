@@ -451,6 +451,11 @@ fn Device.place(edit self, owner: Owner, data: [u8], is_placeholder: Bool) -> Pl
   }
 
   while @pool.take_free(is_placeholder) is some(block) {
+    // The proof takes over a minute without this.
+    invariant every each: Size {
+      if (old @pool).is_taken(each) { @pool.is_taken(each) }
+    }
+
     {
       @make_blank(block)
       @medium.write_copy(block, owner, data)

@@ -419,7 +419,7 @@ pub fn Pool.count_bad(edit self) { @bad_count += 1 }
 // one for its data. So a first write never uses up the last block, which replacements need.
 pub fn Pool.take_free(edit self, is_placeholder: Bool) -> Size? {
   proved require not @has_stale()
-  claim if result is some(block) { @is_taken(block) }
+  claim if result is some(block) { @is_taken(block) and (old self).is_free(block) }
 
   var by_wear = @free.iter()
   if is_placeholder { _ = by_wear.next() }

@@ -1,7 +1,8 @@
 # Notes
 
 ## Open questions about the spec
-- **Does the accepted loss of both owner headers extend to an update's own block?** An update gives all its room back, so only that block can say that it's unfinished. If both of its headers are destroyed and the chip is then attached, staged blocks take effect without a commit, or a cut commit is left partly done. Either header is enough, and the block has no data to damage. A second such block would close the gap, at the cost of another spare.
+- **May a cut `replace` or first write of a firmware block keep the bootloader from reading that block?** It does: the read fails with `unsettled` until an ordinary attach. Both copies are still on the chip, so one bad bit could turn the next attach to the other, and showing either would break rule 1 or 2. Firmware that's changed by updates is never affected.
+- **Is it acceptable that a cut replacement can pass for a cut move?** That takes old and new data with the same size, CRC and tally of zero bits, and one of the two copies misreading for the reader. It then shows the other, and a later attach that reads the first well may keep that, against rule 1 or 2. Refusing it would also refuse firmware whose move was cut, against rule 13.
 
 ## Rules that must always hold
 1. After a power cut, a block of any size is wholly old or wholly new, and stays so until I change it.
@@ -12,8 +13,11 @@
 6. Attaching reads only headers and doubtful copies. It writes only to finish what a cut or an unfinished update left behind, and never to a chip that it refuses.
 7. A good copy is never given up for a bad one.
 8. Whenever the power fails, an update has taken effect in all of its blocks or in none.
-9. Once a commit has succeeded or an ordinary read has shown it, it's never undone. Later damage to a block's data is reported for that block alone.
+9. Once a commit has succeeded or any read but a preview has shown it, it's never undone. Later damage to a block's data is reported for that block alone.
 10. Bytes from an update that was abandoned or dropped never appear, even after a later one commits.
+11. Neither a read-only attach nor anything done through it ever programs, erases or marks a block.
+12. A read-only attach never gives bytes that an ordinary attach of the same chip wouldn't. On a chip with nothing left unfinished, all of its answers are the same.
+13. Attached read-only, a cut while changing one volume never keeps me from reading another. Nor does an update that was left open, or cut at any point, keep me from reading its volume.
 
 ## Other rules
 - There are no appends. An event log pays one erase each time that it saves, and should save its events in batches.
@@ -43,3 +47,7 @@
 - A staging that's refused, or fails with `out_of_good_blocks`, keeps what was staged for that block before.
 - A staged block that has lost both owner headers counts as damaged at the commit.
 - A commit that fails with `NoResponse` may have taken effect. Attach again and read any of its blocks to find out.
+- The accepted loss of both owner headers extends to an update's own block, and no second spare is taken to guard it. If they're destroyed and the chip is then attached in either way, staged blocks can take effect without a commit, or a cut commit can be undone or left partly done.
+- A reader's wear counts leave out the erases that an ordinary attach would make, so each leftover's is one lower.
+- A reader locates an `unsettled` block where an ordinary attach would.
+- After a cut move, a reader reads both copies each time that it reads that block, to see that they don't differ.

@@ -2,7 +2,7 @@
 
 pub module
 
-part update_terms, updates
+part reader, update_terms, updates
 
 import ./flash { Flash, NoResponse, WornOut }
 import ./layer/errors
@@ -175,29 +175,13 @@ pub fn attach(volumes: [Volume], wear_threshold: Size) -> Device fails Error | N
       and any survey.read_wear_headers(_) returned found { survey.has_fair_counts(pool, found) }
   }
 
-  var declared = Map<u16, Volume>()
-  for volume in volumes {
-    if declared.has(volume.id) { fail Error.duplicate_volume(volume.id) }
-    declared[volume.id] = volume
-  }
-
-  layout = survey.chip_layout()
-  wear_headers = survey.read_wear_headers(layout)
-  is_old = survey.is_old_chip(layout, wear_headers)
-  chip = Medium.new(layout, survey.stored_counts(wear_headers), is_old)
-  pool = survey.scan(chip, wear_headers)
-
-  // Bad blocks aren't held against the volumes here, so that a chip that wears out can still be
-  // read.
-  needed = blocks_needed(declared, pool)
-  if needed > layout.geometry.block_count { fail Error.chip_too_small(needed) }
-
-  buffer = List.filled(layout.capacity, u8(0))
+  reader = attach_read_only(volumes)
+  buffer = List.filled(reader.block_capacity(), u8(0))
   var device = Device {
-    medium: chip,
-    pool,
-    volumes: declared,
-    blocks_needed: needed,
+    medium: take reader.medium,
+    pool: take reader.pool,
+    volumes: take reader.volumes,
+    blocks_needed: reader.blocks_needed,
     wear_threshold,
     buffer,
     is_changing: true,
@@ -248,7 +232,7 @@ pub fn Device.read_into(self, volume: Volume, index: Int, edit data: List<u8>)
   data.clear()
   address = @address(volume, index)
   placed = @pool.current.get(:logical(address)) else return
-  if not @read_copy(placed, edit data) { fail Error.damaged(address) }
+  if not read_copy(@medium, placed, edit data) { fail Error.damaged(address) }
 }
 
 // Replaces all that's in a logical block. If that's interrupted, the block is left wholly old or
@@ -316,11 +300,20 @@ pub fn Device.recover(edit self) fails Error | NoResponse uses Flash {
 
 fn Device.check_volume(self, volume: Volume) {
   if @is_changing { fail Error.interrupted }
-  if @volumes.get(volume.id) != volume { fail Error.unknown_volume(volume.id) }
+  check_declared(@volumes, volume)
 }
 
 fn Device.address(self, volume: Volume, index: Int) -> Address {
-  @check_volume(volume)
+  if @is_changing { fail Error.interrupted }
+  address_in(@volumes, volume, index)
+}
+
+fn check_declared(volumes: Map<u16, Volume>, volume: Volume) {
+  if volumes.get(volume.id) != volume { fail Error.unknown_volume(volume.id) }
+}
+
+fn address_in(volumes: Map<u16, Volume>, volume: Volume, index: Int) -> Address {
+  check_declared(volumes, volume)
   if not 0 <= index < volume.block_count { fail Error.no_such_block(volume.id, index) }
   Address { volume: volume.id, index: u32(index) }
 }
@@ -336,9 +329,9 @@ fn is_declared(address: Address, volumes: Map<u16, Volume>) -> Bool {
 }
 
 // Reads a copy into an empty list, and returns whether it's sound. If not, the list stays empty.
-fn Device.read_copy(self, placed: Placed, edit data: List<u8>) -> Bool {
+fn read_copy(chip: Medium, placed: Placed, edit data: List<u8>) -> Bool {
   data.grow_to(placed.owner.data_size, 0)
-  is_sound = @medium.read_data(placed.block, placed.owner, edit data) catch failure {
+  is_sound = chip.read_data(placed.block, placed.owner, edit data) catch failure {
     data.clear()
     fail failure
   }

@@ -76,7 +76,7 @@ pub fn Device.preview_into(self, index: Int, edit data: List<u8>) fails Error | 
   data.clear()
   address = @address(@open_update().volume, index)
   placed = @pool.after_commit(address) else return
-  if not @read_copy(placed, edit data) { fail Error.damaged(address) }
+  if not read_copy(@medium, placed, edit data) { fail Error.damaged(address) }
 }
 
 // Makes every staged block current at once. If one is damaged, or the chip is worn out, the update

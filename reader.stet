@@ -1,0 +1,63 @@
+// Attaches a chip just to read it. An ordinary attach starts from this, and then erases the
+// leftovers.
+
+part of leb
+
+// A chip as it was when it was attached read-only. Don't use one once the chip has been written to.
+pub type Reader { medium: Medium, pool: Pool, volumes: Map<u16, Volume>, blocks_needed: Size }
+
+// Finds the volumes' blocks as `attach` does, and refuses what that refuses, but never programs,
+// erases or marks a block. What a power cut or an unfinished update left behind stays on the chip.
+pub fn attach_read_only(volumes: [Volume]) -> Reader fails Error | NoResponse uses Flash {
+  var declared = Map<u16, Volume>()
+  for volume in volumes {
+    if declared.has(volume.id) { fail Error.duplicate_volume(volume.id) }
+    declared[volume.id] = volume
+  }
+
+  layout = survey.chip_layout()
+  wear_headers = survey.read_wear_headers(layout)
+  is_old = survey.is_old_chip(layout, wear_headers)
+  chip = Medium.new(layout, survey.stored_counts(wear_headers), is_old)
+  pool = survey.scan(chip, wear_headers)
+
+  // Bad blocks aren't held against the volumes here, so that a chip that wears out can still be
+  // read.
+  needed = blocks_needed(declared, pool)
+  if needed > layout.geometry.block_count { fail Error.chip_too_small(needed) }
+  Reader { medium: chip, pool, volumes: declared, blocks_needed: needed }
+}
+
+// The most bytes that a logical block holds.
+pub fn Reader.block_capacity(self) -> Size { @medium.layout.capacity }
+
+// How often each physical block has been erased. Where a count was lost, it's an estimate.
+pub fn Reader.erase_counts(self) -> [Int] { @pool.erase_counts }
+
+// How many more blocks can wear out before the volumes no longer fit. Those that an ordinary attach
+// would erase count as spare.
+pub fn Reader.spare_blocks(self) -> Int {
+  @medium.layout.geometry.block_count - @pool.bad_count - @blocks_needed
+}
+
+// Returns the physical block that a logical one is in, or none if it's empty.
+pub fn Reader.locate(self, volume: Volume, index: Int) -> Size? fails Error {
+  @pool.current.get(:logical(address_in(@volumes, volume, index)))?.block
+}
+
+// Returns what a logical block would hold after an ordinary attach.
+pub fn Reader.read(self, volume: Volume, index: Int) -> List<u8> fails Error | NoResponse
+    uses Flash {
+  var data = List<u8>()
+  @read_into(volume, index, edit data)
+  data
+}
+
+// The same as `read`, but reuses a list's memory. If it fails, the list is left empty.
+pub fn Reader.read_into(self, volume: Volume, index: Int, edit data: List<u8>)
+    fails Error | NoResponse uses Flash {
+  data.clear()
+  address = address_in(@volumes, volume, index)
+  placed = @pool.current.get(:logical(address)) else return
+  if not read_copy(@medium, placed, edit data) { fail Error.damaged(address) }
+}

@@ -99,7 +99,7 @@ spec fn is_gone(block: Size) -> Bool {
 }
 
 spec fn is_leftover(block: Size) -> Bool {
-  last survey.scan returned found and found.stale_blocks().has(block)
+  last survey.scan returned found and found.pool.stale_blocks().has(block)
 }
 
 spec fn is_no_less_worn(counts: [Int], earlier: [Int]) -> Bool {
@@ -144,7 +144,7 @@ pub fn attach(volumes: [Volume], wear_threshold: Size) -> Device fails Error | N
   }
 
   claim if succeeds {
-    last survey.scan returned found and every block in found.stale_blocks() { is_gone(block) }
+    last survey.scan returned found and every block in found.pool.stale_blocks() { is_gone(block) }
   }
 
   claim never uses Flash.read except [
@@ -167,12 +167,14 @@ pub fn attach(volumes: [Volume], wear_threshold: Size) -> Device fails Error | N
 
   // A block whose wear count was lost is never treated as new.
   claim if succeeds {
-    last survey.scan returned pool
-      and is_no_less_worn(result.pool.erase_counts, pool.erase_counts)
-      and (every block, count in pool.erase_counts {
-        (result.pool.erase_counts[block] > count) == pool.stale_blocks().has(block)
+    last survey.scan returned scanned
+      and is_no_less_worn(result.pool.erase_counts, scanned.pool.erase_counts)
+      and (every block, count in scanned.pool.erase_counts {
+        (result.pool.erase_counts[block] > count) == scanned.pool.stale_blocks().has(block)
       })
-      and any survey.read_wear_headers(_) returned found { survey.has_fair_counts(pool, found) }
+      and any survey.read_wear_headers(_) returned found {
+        survey.has_fair_counts(scanned.pool, found)
+      }
   }
 
   reader = attach_read_only(volumes)

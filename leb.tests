@@ -220,6 +220,7 @@ test "a copy with a short tally or none is read, and gets a full one when it's m
   }
 
   device.medium.write_copy(7, owner, sample(1))
+  expect attach_read_only([firmware]).read(firmware, 0) == sample(1)
   device = reattach(threshold: 0)
   expect device.read(firmware, 0) == sample(1)
   for round in 0..10 { device.replace(events, 0, sample(round)) }
@@ -233,6 +234,7 @@ test "a torn first copy from version 1, which has no placeholder, reads as empty
   whole = Owner.new(:logical(Address { volume: firmware.id, index: 0 }), 0, sample(1))
   owner = Owner { ..whole, is_first: true, data_tally: :missing }
   device.medium.write_copy(7, owner, sample(1, 16))
+  expect attach_read_only([firmware]).read(firmware, 0) fails :unsettled(_)
   expect reattach().read(firmware, 0).is_empty()
 }
 
@@ -245,4 +247,6 @@ test "a wear count that no chip could reach is taken as lost" {
 test "a failure's message names what was wrong" {
   expect "{Error.damaged(Address { volume: 2, index: 5 })}" == "block 5 of volume 2 is damaged"
   expect "{Error.no_such_block(2, 5)}" == "volume 2 has no block 5"
+  expect "{Error.unsettled(Address { volume: 2, index: 5 })}"
+    == "block 5 of volume 2 needs an ordinary attach after a cut"
 }

@@ -4,7 +4,14 @@
 part of leb
 
 // A chip as it was when it was attached read-only. Don't use one once the chip has been written to.
-pub type Reader { medium: Medium, pool: Pool, volumes: Map<u16, Volume>, blocks_needed: Size }
+pub type Reader {
+  medium: Medium,
+  pool: Pool,
+  volumes: Map<u16, Volume>,
+  blocks_needed: Size,
+  // A leftover that a later attach could yet keep, in place of its block's current copy.
+  rival: Placed?,
+}
 
 // Finds the volumes' blocks as `attach` does, and refuses what that refuses, but never programs,
 // erases or marks a block. What a power cut or an unfinished update left behind stays on the chip.
@@ -19,13 +26,13 @@ pub fn attach_read_only(volumes: [Volume]) -> Reader fails Error | NoResponse us
   wear_headers = survey.read_wear_headers(layout)
   is_old = survey.is_old_chip(layout, wear_headers)
   chip = Medium.new(layout, survey.stored_counts(wear_headers), is_old)
-  pool = survey.scan(chip, wear_headers)
+  survey.Findings { pool, rival } = survey.scan(chip, wear_headers)
 
   // Bad blocks aren't held against the volumes here, so that a chip that wears out can still be
   // read.
   needed = blocks_needed(declared, pool)
   if needed > layout.geometry.block_count { fail Error.chip_too_small(needed) }
-  Reader { medium: chip, pool, volumes: declared, blocks_needed: needed }
+  Reader { medium: chip, pool, volumes: declared, blocks_needed: needed, rival }
 }
 
 // The most bytes that a logical block holds.
@@ -45,7 +52,9 @@ pub fn Reader.locate(self, volume: Volume, index: Int) -> Size? fails Error {
   @pool.current.get(:logical(address_in(@volumes, volume, index)))?.block
 }
 
-// Returns what a logical block would hold after an ordinary attach.
+// Returns what a logical block would hold after an ordinary attach. It fails with `unsettled` if a
+// cut replacement has left the block with two copies that differ. One bad bit could turn that
+// attach from either to the other, and what has been shown must never change by itself.
 pub fn Reader.read(self, volume: Volume, index: Int) -> List<u8> fails Error | NoResponse
     uses Flash {
   var data = List<u8>()
@@ -58,6 +67,24 @@ pub fn Reader.read_into(self, volume: Volume, index: Int, edit data: List<u8>)
     fails Error | NoResponse uses Flash {
   data.clear()
   address = address_in(@volumes, volume, index)
-  placed = @pool.current.get(:logical(address)) else return
-  if not read_copy(@medium, placed, edit data) { fail Error.damaged(address) }
+  if @pool.current.get(:logical(address)) is some(placed) {
+    if not read_copy(@medium, placed, edit data) { fail Error.damaged(address) }
+  }
+
+  @check_settled(address, data) catch failure {
+    data.clear()
+    fail failure
+  }
+}
+
+// Fails if a later attach could give the block other bytes than these. A cut move has to pass,
+// since a change to any volume may have begun it.
+fn Reader.check_settled(self, address: Address, data: [u8]) {
+  rival = @rival else return
+  if rival.owner.slot != :logical(address) { return }
+  if not rival.owner.matches(data) { fail Error.unsettled(address) }
+
+  // Headers alone won't do, since records that end with their own CRC all have the same checksum.
+  var other = List<u8>()
+  if read_copy(@medium, rival, edit other) and other != data { fail Error.unsettled(address) }
 }

@@ -16,6 +16,7 @@ pub type Error =
   | volume_being_updated(u16)
   | no_update
   | no_room_for_update
+  | unsettled(Address)
 
 pub Error is Shown {
   fn text(self) -> Text {
@@ -35,6 +36,9 @@ pub Error is Shown {
       :volume_being_updated(id) => "volume {id} can only be changed through its open update"
       :no_update => "no update is open"
       :no_room_for_update => "there's no spare block for the update to take"
+      :unsettled(address) => {
+        "block {address.index} of volume {address.volume} needs an ordinary attach after a cut"
+      }
     }
   }
 }

@@ -143,6 +143,11 @@ pub fn Owner.new(slot: Slot, sequence: u64, data: [u8]) -> Owner {
 // ones.
 pub fn Owner.is_discard(self) -> Bool { @data_size == 0 and @slot is :logical(_) }
 
+// Whether these could be the copy's bytes, as far as its header can tell.
+pub fn Owner.matches(self, data: [u8]) -> Bool {
+  data.size == @data_size and checksum(data) == @data_checksum and @data_tally.matches(data)
+}
+
 pub spec fn Owner.describes(self, data: [u8]) -> Bool {
   data.size == @data_size
     and checksum(data) == @data_checksum

@@ -92,7 +92,7 @@ pub fn Medium.read_data(self, block: Size, owner: Owner, edit buffer: [u8]) -> B
     if tally.is_torn_from(data, written) { tally.a_tear_loses_zeros(data, written) }
   }
 
-  headers.checksum(data) == owner.data_checksum and owner.data_tally.matches(data)
+  owner.matches(data)
 }
 
 // Whether everything after the wear header is erased. `buffer` has a block's capacity.

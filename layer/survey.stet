@@ -100,15 +100,22 @@ pub spec fn are_those_that_count(settled: [Placed], found: [Placed]) -> Bool {
     }
 }
 
+pub data Findings {
+  pool: Pool,
+  // The copy that lost when a doubtful one's data was checked. Until it's erased, a later attach
+  // that reads that data differently would keep it instead.
+  rival: Placed?,
+}
+
 // Finds the use of every block.
-pub fn scan(chip: Medium, wear_headers: [Wear?]) -> Pool {
+pub fn scan(chip: Medium, wear_headers: [Wear?]) -> Findings {
   claim Medium.read_data.calls.size <= 1
-  claim if succeeds { has_fair_counts(result, wear_headers) }
+  claim if succeeds { has_fair_counts(result.pool, wear_headers) }
   claim if succeeds {
     last find_copies returned found
       and last settle_update returned settled
       and are_those_that_count(settled, found)
-      and has_newest_whole_copies(result, settled)
+      and has_newest_whole_copies(result.pool, settled)
   }
 
   // It checks the data of just those copies that may be unfinished.
@@ -120,11 +127,11 @@ pub fn scan(chip: Medium, wear_headers: [Wear?]) -> Pool {
   // Every copy that isn't kept is due to be erased.
   claim if succeeds {
     last find_copies returned found
-      and every placed in found { is_current_or_stale(placed.as_committed(), result) }
+      and every placed in found { is_current_or_stale(placed.as_committed(), result.pool) }
   }
 
   claim if succeeds {
-    every slot, _ in result.current { slot is :logical(_) }
+    every slot, _ in result.pool.current { slot is :logical(_) }
   }
 
   var pool = Pool.new(erase_counts(wear_headers))
@@ -143,7 +150,7 @@ pub fn scan(chip: Medium, wear_headers: [Wear?]) -> Pool {
   copies = settle_update(copies, edit pool)
   spec settled = copies
   proof order_is_ignored(settled, in_sequence, unsorted)
-  drop_torn_copy(chip, edit copies, edit pool)
+  rival = drop_torn_copy(chip, edit copies, edit pool)
   prove every placed in settled {
     if is_newest_whole(placed, settled) { copies.has(placed) and not is_replaced(placed, copies) }
   }
@@ -158,7 +165,7 @@ pub fn scan(chip: Medium, wear_headers: [Wear?]) -> Pool {
 
   prove every placed in in_sequence { is_current_or_stale(placed.as_committed(), pool) }
 
-  pool
+  Findings { pool, rival }
 }
 
 // Returns the copies that are on the chip, and adds every other block to the pool.
@@ -201,7 +208,8 @@ fn find_copies(chip: Medium, wear_headers: [Wear?], edit pool: Pool) -> List<Pla
   copies
 }
 
-fn drop_torn_copy(chip: Medium, edit copies: List<Placed>, edit pool: Pool) {
+// Checks the newest copy if it's doubtful, and returns the one that loses by that check.
+fn drop_torn_copy(chip: Medium, edit copies: List<Placed>, edit pool: Pool) -> Placed? {
   proved require are_unlisted(copies, pool)
   proved require are_in_sequence(copies)
   claim are_in_sequence(copies)
@@ -223,10 +231,16 @@ fn drop_torn_copy(chip: Medium, edit copies: List<Placed>, edit pool: Pool) {
   claim every block in (old pool).stale_blocks() { pool.stale_blocks().has(block) }
   claim Medium.read_data.calls.size <= 1
 
-  if copies.last() is some(newest) and is_doubtful(copies) and not is_whole(chip, newest) {
+  newest = try copies.last()
+  if not is_doubtful(copies) { return none }
+  if not is_whole(chip, newest) {
     pool.add_stale(newest.block)
-    _ = copies.pop()
+    return copies.pop()
   }
+
+  // A discard has no data that could fail a later check.
+  if newest.owner.is_discard() { return none }
+  copies[..copies.size - 1].last_where(older => older.owner.slot == newest.owner.slot)
 }
 
 // Adds copies in the order in which they were written, so that each replaces the one before.

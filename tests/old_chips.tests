@@ -3,10 +3,12 @@
 import codec
 import crc
 import ../flash { Flash, NoResponse }
+import ../leb
 import ../simulated { Chip }
 import ./fixtures { tears }
 import ./traffic_light {
-  boot, events, expect_contents, firmware, geometry, roomy, save, stage_v2, texts, version,
+  boot, events, expect_contents, firmware, geometry, read_all, roomy, save, stage_v2, texts,
+  version,
 }
 
 with Flash = Chip.new(geometry)
@@ -91,6 +93,19 @@ test "it takes an update, which records its block count as any change does" {
   expect texts(boot(), firmware) == version(2)[..2] + version(1)[2..]
   Flash.report_block_count(62)
   expect boot() fails :incompatible(_)
+}
+
+// The two copies have different kinds of tally.
+test "a reader takes its firmware's cut move for a move" {
+  _ = load_old_chip(:version_1)
+  var device = boot(threshold: 0)
+  Flash.cut_power_at_erase(try device.locate(firmware, 1), each(tears))
+  loop {
+    save(edit device, 0) catch NoResponse(_) { break }
+  }
+
+  Flash.restore_power()
+  expect read_all(leb.attach_read_only([firmware]), firmware) == version(1)
 }
 
 fn is_sound(header: [u8], magic: Str) -> Bool {

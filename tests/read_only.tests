@@ -1,18 +1,14 @@
-// Attaching just to read.
+// Attaching just to read. read_only_cuts.tests has the chips that a power cut left unfinished.
 
 import ../flash { Flash, NoResponse }
 import ../leb { Reader, Volume }
 import ../simulated { Chip }
 import ./fixtures { home, writes_so_far }
 import ./traffic_light {
-  boot, data_offset, events, firmware, installed, roomy, save, stage_v2, texts, version,
+  boot, data_offset, events, firmware, installed, read_all, roomy, save, stage_v2, texts, version,
 }
 
 with Flash = Chip.new(roomy)
-
-pub fn read_all(reader: Reader, volume: Volume) -> List<Text> {
-  List.filled_by(volume.block_count, index => reader.read(volume, index).utf8_lossy())
-}
 
 test "with nothing unfinished, a reader's answers are those of an ordinary attach" {
   var device = installed()

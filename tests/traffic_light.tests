@@ -1,7 +1,7 @@
 // A chip and a load of a realistic size.
 
 import ../flash { Geometry }
-import ../leb { Device, Volume }
+import ../leb { Device, Reader, Volume }
 
 pub const geometry = Geometry { block_count: 64, block_size: 4096, page_size: 256 }
 
@@ -47,4 +47,8 @@ pub fn version(number: Int) -> List<Text> { List.filled_by(40, index => "v{numbe
 
 pub fn texts(device: Device, volume: Volume) -> List<Text> {
   List.filled_by(volume.block_count, index => device.read(volume, index).utf8_lossy())
+}
+
+pub fn read_all(reader: Reader, volume: Volume) -> List<Text> {
+  List.filled_by(volume.block_count, index => reader.read(volume, index).utf8_lossy())
 }

@@ -31,13 +31,29 @@ fn stage_all(edit device: Device, volume: Volume, edit data: [u8]) {
   }
 }
 
-fn check_all(device: Device, volume: Volume, edit data: [u8]) {
+fn check_all<E>(volume: Volume, edit data: [u8], read_into: fn(Int, edit List<u8>) fails E)
+    fails E {
   var found = List<u8>()
   for index in 0..Int(volume.block_count) {
     stamp(edit data, index)
-    device.read_into(volume, index, edit found)
+    read_into(index, edit found)
     if found != data { panic("block {index} didn't read back") }
   }
+}
+
+fn check_device(device: Device, volume: Volume, edit data: [u8]) {
+  check_all(volume, edit data, (index, edit found) => device.read_into(volume, index, edit found))
+}
+
+fn check_read_only(volume: Volume, edit data: [u8]) {
+  timed("blocks attached read-only", Flash.geometry().block_count, () => {
+    _ = leb.attach_read_only([volume])
+  })
+
+  reader = leb.attach_read_only([volume])
+  timed("read-only reads", volume.block_count, () => {
+    check_all(volume, edit data, (index, edit found) => reader.read_into(volume, index, edit found))
+  })
 }
 
 fn exercise(geometry: Geometry) {
@@ -53,8 +69,9 @@ fn exercise(geometry: Geometry) {
     timed("first writes", blocks - 9, () => write_all(edit device, firmware, blocks - 9, edit data))
     timed("log writes", 6 * blocks, () => write_all(edit device, events, 6 * blocks, edit data))
     Console.print("  with {device.move_count} moves")
+    check_read_only(firmware, edit data)
     timed("blocks attached", blocks, () => { device = leb.attach([firmware, events], threshold) })
-    timed("reads", blocks - 9, () => check_all(device, firmware, edit data))
+    timed("reads", blocks - 9, () => check_device(device, firmware, edit data))
   }
 
   counts = chip.erase_counts.sorted()
@@ -77,7 +94,7 @@ fn update(geometry: Geometry) {
     write_all(edit device, firmware, blocks, edit data[..8])
     timed("blocks staged", blocks, () => stage_all(edit device, firmware, edit data))
     timed("blocks committed", blocks, () => device.commit_update())
-    check_all(device, firmware, edit data)
+    check_device(device, firmware, edit data)
     data = rng.bytes(data.size)
     stage_all(edit device, firmware, edit data)
   }
@@ -85,8 +102,9 @@ fn update(geometry: Geometry) {
   chip.cut_power(after: 1, tear: :nothing)
   with Flash = edit chip { device.commit_update() } catch NoResponse(_) { chip.restore_power() }
   with Flash = edit chip {
+    check_read_only(firmware, edit data)
     timed("committed by an attach", blocks, () => { device = leb.attach([firmware], threshold) })
-    check_all(device, firmware, edit data)
+    check_device(device, firmware, edit data)
   }
 }
 

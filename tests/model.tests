@@ -2,9 +2,9 @@
 
 import random
 import ../flash { Flash, Geometry, NoResponse }
-import ../leb { Device, Volume }
+import ../leb { Device, Reader, Volume }
 import ../simulated { Chip, Tear }
-import ./fixtures { events, firmware, formatted, reattach, sample, small, tears, writes_so_far }
+import ./fixtures { events, firmware, formatted, sample, small, tears, writes_so_far }
 
 with Flash = Chip.new(Geometry { ..small, block_count: 10 })
 
@@ -109,6 +109,37 @@ fn apply(edit device: Device, step: Step, seed: Int) {
   }
 }
 
+type Answer = bytes(List<u8>) | refusal(leb.Error)
+
+fn answers(reading: fn(Volume, Int) -> List<u8> fails leb.Error | NoResponse) -> List<Answer> {
+  List.filled_by(7, slot => {
+    (volume, index) = place(slot)
+    Answer.bytes(reading(volume, index)) catch leb.Error(error) { Answer.refusal(error) }
+  })
+}
+
+// Attaches read-only and then in the ordinary way. Their answers have to agree, except that the
+// reader may refuse a slot whose replacement was cut.
+fn reattach(threshold: Size, cut_slot: Slot? = none) -> Device {
+  (writes, start) = (writes_so_far(), Flash.bytes_read)
+  reader = leb.attach_read_only([firmware, events])
+  bytes_read = Flash.bytes_read - start
+  shown = answers((volume, index) => reader.read(volume, index))
+  expect writes_so_far() == writes and reader.spare_blocks() == Model { blocks: [] }.spare_blocks()
+
+  middle = Flash.bytes_read
+  device = leb.attach([firmware, events], threshold)
+  expect bytes_read <= Flash.bytes_read - middle
+  if writes_so_far() == writes { expect reader.erase_counts() == device.erase_counts() }
+  for slot, answer in answers((volume, index) => device.read(volume, index)) {
+    (volume, index) = place(slot)
+    expect shown[slot] == answer or (cut_slot == slot and shown[slot] is :refusal(:unsettled(_)))
+    expect reader.locate(volume, index) == device.locate(volume, index)
+  }
+
+  device
+}
+
 // Makes a change on the chip and in a plain list. After a power cut, the list takes the change only
 // if the chip did, so anything but the whole old data or the whole new is a mismatch.
 fn change(edit device: Device, edit model: Model, step: Step, seed: Int, threshold: Size) {
@@ -125,7 +156,7 @@ fn change(edit device: Device, edit model: Model, step: Step, seed: Int, thresho
     match failure {
       NoResponse(_) => {
         Flash.restore_power()
-        device = reattach(threshold)
+        device = reattach(threshold, cut_slot: if step is :replace(slot, _) { slot } else { none })
         model.update = none
         if contents(device) == changed.blocks { model.blocks = changed.blocks }
       }

@@ -1,9 +1,9 @@
-// Attaching just to read. read_only_cuts.tests has the chips that a power cut left unfinished.
+// Attaching just to read. read_only_cuts.tests has the blocks that a cut left with two copies.
 
 import ../flash { Flash, NoResponse }
 import ../leb { Reader, Volume }
 import ../simulated { Chip }
-import ./fixtures { home, writes_so_far }
+import ./fixtures { home, tears, writes_so_far }
 import ./traffic_light {
   boot, data_offset, events, firmware, installed, read_all, roomy, save, stage_v2, texts, version,
 }
@@ -94,4 +94,22 @@ test "a reader gives no bytes for a block that's empty, undeclared or out of rea
   expect Flash.erase(127) fails NoResponse {}
   expect reader.read_into(firmware, 0, edit data) fails NoResponse {}
   expect data.is_empty()
+}
+
+// The commit takes 85 operations.
+test "wherever a commit is cut, a reader gives the whole version that an ordinary attach does" {
+  var device = installed()
+  device.begin_update(firmware)
+  stage_v2(edit device, 0, 40)
+  after = each(0..=85)
+  Flash.cut_power(after, each(tears))
+  device.commit_update() catch NoResponse(_) { expect after < 85 }
+  Flash.restore_power()
+
+  writes = writes_so_far()
+  reader = leb.attach_read_only([firmware, events])
+  shown = read_all(reader, firmware)
+  expect shown == version(1) or shown == version(2)
+  expect reader.spare_blocks() == 67 and writes_so_far() == writes
+  expect texts(boot(), firmware) == shown
 }

@@ -4,7 +4,7 @@ import ../flash { Flash, Geometry, NoResponse }
 import ../leb { Device }
 import ../simulated { Chip, Tear }
 import ./fixtures { events, firmware, formatted, home, reattach, small, tears, writes_so_far }
-import ./traffic_light { texts }
+import ./traffic_light { read_all, texts }
 
 with Flash = Chip.new(Geometry { ..small, block_count: 12 })
 
@@ -30,9 +30,11 @@ fn attach_with_cut(operations: Size, tear: Tear) {
   Flash.restore_power()
 }
 
-// Attaches, and returns the firmware. Another attach has to find the same, and nothing to erase.
+// Returns the firmware that a reader finds. Two ordinary attaches have to find the same, and the
+// second nothing to erase.
 fn settled() -> List<Text> {
-  found = texts(reattach(), firmware)
+  found = read_all(leb.attach_read_only([firmware]), firmware)
+  expect texts(reattach(), firmware) == found
   writes = writes_so_far()
   expect texts(reattach(), firmware) == found and writes_so_far() == writes
   found

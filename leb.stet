@@ -156,6 +156,19 @@ pub fn attach(volumes: [Volume], wear_threshold: Size) -> Device fails Error | N
   claim Medium.read_data.calls.size <= 1
   claim if succeeds { result.wear_threshold == wear_threshold }
 
+  // It refuses just what a read-only attach does, and has every block where that has it. With no
+  // leftovers, their other answers are the same too.
+  claim if fails Error(error) { attach_read_only failed Error(error) }
+  claim if succeeds {
+    last attach_read_only returned reader
+      and identical(result.pool.current, reader.pool.current)
+      and result.block_capacity() == reader.block_capacity()
+      and if not reader.pool.has_stale() {
+        result.erase_counts() == reader.erase_counts()
+          and result.spare_blocks() == reader.spare_blocks()
+      }
+  }
+
   // Each logical block reads as its newest copy, leaving out those that an unfinished update rules
   // out, and one that was found to be torn.
   claim if succeeds {
@@ -526,6 +539,7 @@ fn Device.erase_stale(edit self) {
   claim before Flash.program(block, _, _) { (old @pool).stale_blocks().has(block) }
   claim before Flash.mark_bad(block) { (old @pool).stale_blocks().has(block) }
   claim before Pool.add_free(_, block) { Medium.erase(block: block) returned _ }
+  claim (old @pool).has_stale() or @pool.bad_count == old @pool.bad_count
   claim if succeeds {
     not @pool.has_stale() and every block in (old @pool).stale_blocks() { is_gone(block) }
   }
@@ -538,6 +552,7 @@ fn Device.erase_stale(edit self) {
 
   while @pool.take_stale() is some(block) {
     invariant every stale in @pool.stale_blocks() { (old @pool).stale_blocks().has(stale) }
+    invariant (old @pool).has_stale() or @pool.bad_count == old @pool.bad_count
     invariant is_no_less_worn(@pool.erase_counts, old @pool.erase_counts)
     invariant every each, count in old @pool.erase_counts {
       (@pool.erase_counts[each] > count)

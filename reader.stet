@@ -12,10 +12,19 @@ pub type Reader {
   // A leftover that a later attach could yet keep, in place of its block's current copy.
   rival: Placed?,
 }
+  // So no block is unsettled on a chip that has no leftovers.
+  claim if @rival is some(rival) { @pool.stale_blocks().has(rival.block) }
 
 // Finds the volumes' blocks as `attach` does, and refuses what that refuses, but never programs,
 // erases or marks a block. What a power cut or an unfinished update left behind stays on the chip.
 pub fn attach_read_only(volumes: [Volume]) -> Reader fails Error | NoResponse uses Flash {
+  claim has_written_nothing()
+  claim never uses Flash.read except [medium.read_wear, Medium.read_owner, Medium.read_data]
+  claim Medium.read_data.calls.size <= 1
+  claim if succeeds {
+    last survey.settle_update returned settled and survey.is_the_rival(result.rival, settled)
+  }
+
   var declared = Map<u16, Volume>()
   for volume in volumes {
     if declared.has(volume.id) { fail Error.duplicate_volume(volume.id) }
@@ -57,6 +66,8 @@ pub fn Reader.locate(self, volume: Volume, index: Int) -> Size? fails Error {
 // attach from either to the other, and what has been shown must never change by itself.
 pub fn Reader.read(self, volume: Volume, index: Int) -> List<u8> fails Error | NoResponse
     uses Flash {
+  claim never uses Flash except [Flash.read]
+
   var data = List<u8>()
   @read_into(volume, index, edit data)
   data
@@ -65,6 +76,33 @@ pub fn Reader.read(self, volume: Volume, index: Int) -> List<u8> fails Error | N
 // The same as `read`, but reuses a list's memory. If it fails, the list is left empty.
 pub fn Reader.read_into(self, volume: Volume, index: Int, edit data: List<u8>)
     fails Error | NoResponse uses Flash {
+  claim never uses Flash except [Flash.read]
+  claim if fails { data.is_empty() }
+  claim if succeeds {
+    @pool.holds(:logical(address_in(@volumes, volume, index)), data)
+  }
+
+  // It shows nothing that the block's other copy is known to contradict.
+  claim if succeeds
+      and @rival is some(rival)
+      and rival.owner.slot == :logical(address_in(@volumes, volume, index)) {
+    rival.owner.matches(data) and any read_copy(_, placed, other) returned is_sound {
+      placed == rival and (not is_sound or other == data)
+    }
+  }
+
+  // A declared block is refused only if its own copy reads badly, or it has the rival.
+  claim if fails Error(error)
+      and @volumes.get(volume.id) == volume
+      and 0 <= index < volume.block_count {
+    address = Address { volume: volume.id, index: u32(index) }
+    is_damaged = @pool.current.get(:logical(address)) is some(placed)
+      and Medium.read_data(block: placed.block, owner: placed.owner) returned false
+
+    (error == :damaged(address) and is_damaged)
+      or (error == :unsettled(address) and @rival?.owner.slot == Slot.logical(address))
+  }
+
   data.clear()
   address = address_in(@volumes, volume, index)
   if @pool.current.get(:logical(address)) is some(placed) {

@@ -100,6 +100,21 @@ pub spec fn are_those_that_count(settled: [Placed], found: [Placed]) -> Bool {
     }
 }
 
+// Whether this is the copy that lost by the check of a doubtful one: that one if it was torn, or
+// else the one that it replaces. A discard is never doubted again, so it leaves none.
+pub spec fn is_the_rival(rival: Placed?, copies: [Placed]) -> Bool {
+  match copies.last() {
+    some(newest) => if is_torn(newest) {
+      rival == newest
+    } else if newest.owner.is_discard() {
+      rival is none
+    } else {
+      is_next_newest(rival, newest, copies)
+    }
+    none => rival is none
+  }
+}
+
 pub data Findings {
   pool: Pool,
   // The copy that lost when a doubtful one's data was checked. Until it's erased, a later attach
@@ -123,6 +138,12 @@ pub fn scan(chip: Medium, wear_headers: [Wear?]) -> Findings {
     last settle_update returned settled
       and every placed in settled { is_checked(placed) == may_be_unfinished(placed, settled) }
   }
+
+  claim if succeeds {
+    last settle_update returned settled and is_the_rival(result.rival, settled)
+  }
+
+  claim if succeeds and result.rival is some(rival) { result.pool.stale_blocks().has(rival.block) }
 
   // Every copy that isn't kept is due to be erased.
   claim if succeeds {
@@ -155,7 +176,14 @@ pub fn scan(chip: Medium, wear_headers: [Wear?]) -> Findings {
     if is_newest_whole(placed, settled) { copies.has(placed) and not is_replaced(placed, copies) }
   }
 
+  prove if rival is some(lost) {
+    pool.stale_blocks().has(lost.block)
+      or (copies.has(lost) and copies.last() is some(newest) and replaces(newest, lost))
+  }
+
   add_copies(copies, edit pool)
+  prove if rival is some(lost) { pool.stale_blocks().has(lost.block) }
+  prove every placed in settled { is_current_or_stale(placed, pool) }
   restore_count(wear_headers, edit pool)
   pool.catch_up(chip.total)
   prove every placed in settled { is_current_or_stale(placed, pool) }
@@ -227,6 +255,12 @@ fn drop_torn_copy(chip: Medium, edit copies: List<Placed>, edit pool: Pool) -> P
     every placed in old copies { is_checked(placed) == may_be_unfinished(placed, old copies) }
   }
 
+  claim if succeeds { is_the_rival(result, old copies) }
+  claim if succeeds and result is some(lost) {
+    pool.stale_blocks().has(lost.block)
+      or (copies.has(lost) and copies.last() is some(newest) and replaces(newest, lost))
+  }
+
   claim are_unlisted(copies, pool)
   claim every block in (old pool).stale_blocks() { pool.stale_blocks().has(block) }
   claim Medium.read_data.calls.size <= 1
@@ -248,6 +282,12 @@ fn add_copies(copies: [Placed], edit pool: Pool) {
   proved require are_unlisted(copies, pool)
   proved require are_in_sequence(copies) and pool.current.is_empty()
   claim has_added(pool, copies)
+  claim every placed in copies {
+    if copies.last() is some(newest) and replaces(newest, placed) {
+      pool.stale_blocks().has(placed.block)
+    }
+  }
+
   claim every block in (old pool).stale_blocks() { pool.stale_blocks().has(block) }
 
   for at, placed in copies {

@@ -15,6 +15,14 @@ spec fn replaces(newer: Placed, older: Placed) -> Bool {
   newer.owner.slot == older.owner.slot and newer.owner.sequence > older.owner.sequence
 }
 
+// Whether this is the latest of the copies that `newest` replaces, or none if it replaces none.
+spec fn is_next_newest(older: Placed?, newest: Placed, copies: [Placed]) -> Bool {
+  next = older else return every other in copies { not replaces(newest, other) }
+  copies.has(next)
+    and replaces(newest, next)
+    and every other in copies { not (replaces(newest, other) and replaces(other, next)) }
+}
+
 spec fn is_newest_whole(placed: Placed, copies: [Placed]) -> Bool {
   not is_torn(placed) and every other in copies { is_torn(other) or not replaces(other, placed) }
 }

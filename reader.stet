@@ -86,9 +86,12 @@ pub fn Reader.read_into(self, volume: Volume, index: Int, edit data: List<u8>)
   claim if succeeds
       and @rival is some(rival)
       and rival.owner.slot == :logical(address_in(@volumes, volume, index)) {
-    rival.owner.matches(data) and any read_copy(_, placed, other) returned is_sound {
-      placed == rival and (not is_sound or other == data)
-    }
+    data.size == rival.owner.data_size
+      and headers.checksum(data) == rival.owner.data_checksum
+      and rival.owner.data_tally.matches(data)
+      and any read_copy(_, placed, other) returned is_sound {
+        placed == rival and (not is_sound or other == data)
+      }
   }
 
   // A declared block is refused only if its own copy reads badly, or it has the rival.

@@ -32,6 +32,7 @@ fn main() {
 |-|-|
 | `leb.format()` | Erases the chip, and keeps its wear counts. If it's interrupted, call it again. |
 | `leb.attach(volumes, wear_threshold)` | Finds the volumes' blocks, erases what a power cut or an unfinished update left behind, and returns a Device. Have only one at a time for a chip. |
+| `leb.attach_read_only(volumes)` | Finds the same blocks without writing to the chip, and returns a Reader. |
 | `device.recover()` | Isn't needed, since attaching does its work. It's kept for programs that call it. |
 | `device.replace(volume, index, data)` | Replaces a block with up to `device.block_capacity()` bytes. |
 | `device.read(volume, index)` | Returns a block's bytes, or fails if they're damaged. A block that was never written is empty. `read_into` reuses a list. |
@@ -66,10 +67,32 @@ if device.preview(0).starts_with("version 2") { device.commit_update() } else { 
 - **After a cut or a restart,** attaching drops an update whose commit hadn't begun. A commit that was cut leaves all the old blocks or all the new.
 - **An older program** can attach the chip until an update is begun, if it has version 2 of the format. It refuses the chip with `incompatible` for as long as anything that an update wrote is on it. So don't use an update to install such a program.
 
+## Attaching just to read
+An ordinary attach may write, and on a write-protected chip it can mark good blocks bad. So a bootloader attaches read-only:
+
+```stet
+reader = leb.attach_read_only([firmware])
+var image = List<u8>()
+for index in 0..40 { image.extend(reader.read(firmware, index)) }
+```
+
+The main program then lifts the write protection, and attaches in the ordinary way:
+
+```stet
+var device = leb.attach([firmware, events], wear_threshold: 100)
+device.replace(events, 0, "booted")
+```
+
+- **A reader offers** `read`, `read_into`, `locate`, `block_capacity`, `erase_counts` and `spare_blocks`, and no call that makes a change. Blocks that an ordinary attach would erase count as spare. It knows the chip as it was when it was attached, so don't use it once the chip has been written to.
+- **A read gives what it would after an ordinary attach, or fails.** A cut while changing another volume never stops it, and nor does an update that was left open or cut.
+- **A cut `replace` can leave its own block `unsettled`.** Reading that one block then fails until an ordinary attach has kept one of its copies and erased the other. So change what a bootloader needs with an update, even if it's a single block.
+
 ## How it works
 Each physical block starts with a wear header and an owner header (layer/headers.stet). They take 96 bytes, or two pages if those are larger. A replacement is written to the least worn free block and read back, and then the old copy is erased. Equally worn blocks take turns at going first. A block's first write puts down an empty copy beforehand, so that it too has an old one to erase. So only the newest copy on the chip can be unfinished, and only while its old one is still there. That's when attaching checks its data.
 
 An update begins by writing a record, which is an owner header with no data. Its staged copies are marked as such, and they and the record are moved like any other data. Committing writes a second record, erases the first and the old copies, and then erases the second. So attaching drops the staged copies if it finds only the first record, finishes the commit if it finds the second, and otherwise takes them as committed. It reads no data to decide.
+
+An ordinary attach is a read-only one, followed by the erasing of leftovers. Until then, the copy that lost when a doubtful one was checked could still win a later check. So a reader refuses that block if the loser's header is for other bytes, or if its data is sound and differs. A move has the same bytes in both copies, and a discard has none to doubt.
 
 With each replacement, beginning or staging, at most one block of undisturbed data is moved:
 - Data is *undisturbed* once it has outlasted one write for every eight blocks of the chip.
@@ -107,6 +130,12 @@ Attaching:
 - A whole copy always passes that check. A torn one, with some of its bits left erased, never does. That's so for any size and any data, but not for a copy from version 1 of the format.
 - Both headers decode to what was encoded, and no bytes can make their decoders panic.
 
+Attaching read-only:
+- Neither it nor a reader's reads ever program, erase or mark a block. A reader's other calls don't use the chip. The attach reads the data of at most one copy, and otherwise only calls the two header readers.
+- An ordinary attach succeeds only if its read-only part does, and is refused only for that part's reason. It then has every logical block in the same place, with the same size and checksum on record, and the same capacity. With no leftovers, the wear counts and spare blocks are the same too.
+- The bytes that a reader's `read_into` gives have that size and checksum, and it gives none if it fails. If a copy of that block lost when a doubtful one with data was checked, they match its header too, and its data unless that reads badly.
+- If the chip responds, a declared block's read fails only with `damaged`, when its own copy has read badly, or with `unsettled`, when it's the one block with such a loser. A chip with no leftovers has none.
+
 Wear:
 - `attach` and `format` keep each count whose header decodes, unless it's too large to be real. Every other block gets a count above zero and above all of those, except that a leftover's may be worked out, if some header's total is ahead of the sum of those. It's then above the lowest of them, and above what any total shows to be missing. A leftover's count then goes up as it's erased. That the totals keep up with the counts, so that it comes out as the real one, is only tested.
 - Each erase that succeeds writes down one more than the block had, and no count goes down while the chip is attached.
@@ -115,6 +144,7 @@ Wear:
 ## What's only tested
 - **That the next attach after a power cut gives the whole old block or the whole new one.** The order of the writes and the choice among copies are each proved above, but no proof joins them across a torn operation. The tests cut the power at every operation of a replacement, a discard and a move, tearing it in nine ways, and again during the attach. Random histories with cuts, worn-out blocks, weak cells and misread bits are compared with a plain list.
 - **That the next attach gives all of an update or none, never undoes a commit, and never shows what was abandoned or dropped.** No proof joins the calls here either, or covers the order in which attaching and formatting erase. test/update_under_cuts.stet cuts a 40-block update at every operation in nine ways, and then the attach at every operation. Smaller updates are cut with moves, emptied blocks and worn-out ones, and the random histories include updates.
+- **That a reader gives the bytes that a later ordinary attach does, and that only a cut replacement leaves a block unsettled.** test/boot_under_cuts.stet reads moving firmware after cutting every operation of 100 saves in nine ways. Commits and abandons are cut in the same way, and the random histories compare a reader with each attach after a cut, a restart or a misread. That what a reader has shown isn't changed by a later bad bit is tested too, and NOTES.md has the exceptions.
 - That a valid beginning, staging or commit is accepted, that staging is refused with no spare block, and that `spare_blocks()` counts an update's room and gets it back.
 - **That damage to a write that has succeeded, or been read, is still reported after the next attach,** even if it was the block's first.
 - **That wear stays even.** Without cuts, each placement is compared with a plain search, and the gap is measured under logs of several lengths. test/wear_under_cuts.stet counts real erases over 200,000 saves, with up to one in seven cut, and allows the most worn block 1.25 times what it has with no cuts. Shorter runs draw other loads, with discards, frequent attaches and up to every save cut. With no spare block, test/wear_with_no_spare.stet and drawn patterns of cuts allow it twice the mean. test/wear_with_updates.stet allows 1.25 times the mean with an update left open, or with nothing but updates. No bound holds for every load: see NOTES.md.

@@ -104,50 +104,56 @@ With each replacement, beginning or staging, at most one block of undisturbed da
 A cut during an erase can lose that block's wear count. Each wear header also has the sum of all the counts when it was written, so attaching works the lost one out from the rest. Where it can't, as when several are lost, the block is taken to be more worn than every block that kept its count.
 
 ## What's proved
-Each proof is about one call, whatever the chip answers. None assumes that the chip keeps what it's given, so what carries over from one attach to the next is only tested.
+Each proof is about one call, whatever the chip answers. The rules below share three gaps:
+- No proof assumes that the chip keeps what it's given, so what carries over from one attach to the next is only tested.
+- Most would still hold if the call were refused. That a sound chip attaches with the volumes that you declared, and that a device accepts a valid read or change, is only tested.
+- The rules on reading are proved of `read_into` and `preview_into`. `read` and `preview`, which call those, are only tested, and so is `locate`.
+
+A *leftover* is a physical block that's waiting to be erased, such as one with a replaced or torn copy. What's *on record* for a block is the size and checksum that the device or reader has in memory.
 
 Changing a block:
 - A device never erases, programs or marks bad a block that holds a current copy, until a newer copy of the same logical block is whole. *Whole* means that the chip has reported success for its header and every byte of its data, and has then given them all back. This covers replacements, discards, beginning and staging, moves and the erasing of leftovers, however they end. Committing and abandoning have their own rules, below.
 - No copy is begun until every leftover that the device knows of has been erased or marked bad.
-- After a replacement, the block has the new data's size and checksum on record. If the call is refused, it has the old ones, and if it's interrupted, one or the other. No other block's size or checksum changes, even in a move. That a valid replacement is accepted is only tested.
+- After a replacement, the block has the new data's size and checksum on record. If the call is refused, it has the old ones, and if it's interrupted, one or the other. No other block's size or checksum changes, even in a move.
 - The bytes that `read_into` gives have the size and checksum that are on record for that block. It gives none if the block is empty, or if it fails.
 - Each copy that's written matches its header's size, checksum and tally of zero bits, and its padding is all erased bytes. Only a current copy is moved.
 - Once a replacement has failed with `NoResponse`, later ones on that device are refused, and neither program nor erase. Recovering doesn't lift that.
 
-Updates, where a block's data again means the size and checksum that are on record:
+Updates, where a block's data means what's on record for it:
 - Beginning, staging and abandoning change no block's current data. While an update is open, a second one and any replacement in its volume are refused, and write nothing. So is beginning with no spare block.
 - Staging sets what that block is to get, and no other. If it's refused, that stays as it was. `preview_into` gives what the block is to get, or fails.
-- After a commit that succeeds, every block has just that. After one that's refused, they all have their old data, and the update is still open. After one that's interrupted, the device has to be attached again.
+- After a commit that succeeds, each staged block has what was staged, and the rest keep their data. After one that's refused, they all have their old data, and the update is still open. After one that's interrupted, the device has to be attached again.
 - A commit writes its record only once every staged copy's data has been read and found sound. It touches no data until that record is whole, and then only the copies that it replaces, and empty staged ones. If it fails with `damaged`, it has written nothing, and every lower staged block was sound.
 - Abandoning touches no block that holds current data, and fails only if no update is open, the device was interrupted or the chip doesn't respond. If it succeeds, every staged copy has been erased or marked bad.
-- Either way, the last record isn't touched until the copies that were given up have gone. A device's only staged copies are those of its open update.
-- An update's headers have a sequence that version 2 refuses, and no others that are written now do.
+- In a commit or an abandon, the update's last record isn't touched until the copies that were given up have gone. A device's only staged copies are those of its open update.
+- An update's headers have a sequence number that's too high for version 2. No other header that's written now does.
 
 Attaching:
-- Each logical block gets its newest copy on a good block, leaving out one that was checked and found torn, and those that an unfinished update rules out. If the newest record is an open update's, those are all that it staged. If it's a commit's, they're all other copies of the staged blocks. Every copy that isn't kept is noted as a leftover.
+- Each logical block gets its newest copy that's on a good block and still has a sound owner header, leaving out one that was checked and found torn, and those that an unfinished update rules out. If the newest record is an open update's, those are all that it staged. If it's a commit's, they're all other copies of the staged blocks. Every copy that isn't kept is noted as a leftover.
 - It erases, programs or marks bad only blocks that it has noted as leftovers, and writes nothing to a chip that it refuses. If it succeeds, they're all gone. That a chip with no cut behind it has no leftovers is only tested.
-- It reads the data of at most one copy. If it succeeds, it has checked a copy just when that's the newest that no update rules out, and either has an older one beside it or is marked as its block's first, as only version 1 did. Otherwise it only calls the two header readers, and reads back the wear headers that it writes. That those read nothing more than the headers is only tested.
-- A whole copy always passes that check. A torn one, with some of its bits left erased, never does. That's so for any size and any data, but not for a copy from version 1 of the format.
+- It reads the data of at most one copy. That's the newest copy that no update rules out. It's checked if, and only if, its block also has an older copy, or version 1 marked it as the block's first. Otherwise it only calls the two header readers, and reads back the wear headers that it writes. That those read nothing more than the headers is only tested.
+- Whole data always passes that check. Torn data, with some of its bits left erased, never does. That's so for any size and any data, but not for a copy from version 1 of the format. The check leaves out the owner headers, so a copy or a commit's record can be kept with only one of its two written (bug 3 in REVIEWS.md).
 - Both headers decode to what was encoded, and no bytes can make their decoders panic.
 
 Attaching read-only:
 - Neither it nor a reader's reads ever program, erase or mark a block. A reader's other calls don't use the chip. The attach reads the data of at most one copy, and otherwise only calls the two header readers.
 - An ordinary attach succeeds only if its read-only part does, and is refused only for that part's reason. It then has every logical block in the same place, with the same size and checksum on record, and the same capacity. With no leftovers, the wear counts and spare blocks are the same too.
-- The bytes that a reader's `read_into` gives have that size and checksum, and it gives none if it fails. If a copy of that block lost when a doubtful one with data was checked, they match its header too, and its data unless that reads badly.
-- If the chip responds, a declared block's read fails only with `damaged`, when its own copy has read badly, or with `unsettled`, when it's the one block with such a loser. A chip with no leftovers has none.
+- The bytes that a reader's `read_into` gives have that size and checksum, and it gives none if it fails. If a cut left the block with two copies for attaching to choose between, the bytes also match the other copy's header, and its data unless that reads badly. A cut discard isn't compared in this way.
+- If the chip responds, a declared block's read fails only with `damaged`, when its own copy has read badly, or with `unsettled`, when it's the one block with two such copies. No block is unsettled on a chip with no leftovers.
 
 Wear:
-- `attach` and `format` keep each count whose header decodes, unless it's too large to be real. Every other block gets a count above zero and above all of those, except that a leftover's may be worked out, if some header's total is ahead of the sum of those. It's then above the lowest of them, and above what any total shows to be missing. A leftover's count then goes up as it's erased. That the totals keep up with the counts, so that it comes out as the real one, is only tested.
+- `attach` and `format` keep each count whose header decodes, unless it's too large to be real. A lost count is put above zero and above all that survive, unless it's worked out.
+- Attaching may work out a leftover's lost count, if the totals in the other headers show that erases are missing. It's then above the lowest that survives, and above what any total shows to be missing. That it's near the real count is only tested, and it can be far too low if one block took many erases in a row (see REVIEWS.md).
 - Each erase that succeeds writes down one more than the block had, and no count goes down while the chip is attached.
-- Data is only moved to a block whose count is higher than its own block's by more than the threshold, and one replacement makes at most one move. Those are the recorded counts, which may be estimates.
+- Data is only moved to a block whose count is higher than its own block's by more than the threshold, and one replacement makes at most one move. Those are the recorded counts, which may be estimates. No proof says that data ever does move, and REVIEWS.md has two loads under which it stops (bugs 1 and 2).
 
 ## What's only tested
 - **That the next attach after a power cut gives the whole old block or the whole new one.** The order of the writes and the choice among copies are each proved above, but no proof joins them across a torn operation. The tests cut the power at every operation of a replacement, a discard and a move, tearing it in nine ways, and again during the attach. Random histories with cuts, worn-out blocks, weak cells and misread bits are compared with a plain list.
 - **That the next attach gives all of an update or none, never undoes a commit, and never shows what was abandoned or dropped.** No proof joins the calls here either, or covers the order in which attaching and formatting erase. test/update_under_cuts.stet cuts a 40-block update at every operation in nine ways, and then the attach at every operation. Smaller updates are cut with moves, emptied blocks and worn-out ones, and the random histories include updates.
-- **That a reader gives the bytes that a later ordinary attach does, and that only a cut replacement leaves a block unsettled.** test/boot_under_cuts.stet reads moving firmware after cutting every operation of 100 saves in nine ways. Commits and abandons are cut in the same way, and the random histories compare a reader with each attach after a cut, a restart or a misread. That what a reader has shown isn't changed by a later bad bit is tested too, and NOTES.md has the exceptions.
+- **That a reader gives the bytes that a later ordinary attach does, and that only a cut replacement leaves a block unsettled.** test/boot_under_cuts.stet reads moving firmware after cutting every operation of 100 saves in nine ways. Commits and abandons are cut in the same way, and the random histories compare a reader with each attach after a cut, a restart or a misread. That what a reader has shown isn't changed by a later bad bit is tested too, and NOTES.md and REVIEWS.md have the exceptions.
 - That a valid beginning, staging or commit is accepted, that staging is refused with no spare block, and that `spare_blocks()` counts an update's room and gets it back.
 - **That damage to a write that has succeeded, or been read, is still reported after the next attach,** even if it was the block's first.
-- **That wear stays even.** Without cuts, each placement is compared with a plain search, and the gap is measured under logs of several lengths. test/wear_under_cuts.stet counts real erases over 200,000 saves, with up to one in seven cut, and allows the most worn block 1.25 times what it has with no cuts. Shorter runs draw other loads, with discards, frequent attaches and up to every save cut. With no spare block, test/wear_with_no_spare.stet and drawn patterns of cuts allow it twice the mean. test/wear_with_updates.stet allows 1.25 times the mean with an update left open, or with nothing but updates. No bound holds for every load: see NOTES.md.
+- **That wear stays even.** Without cuts, each placement is compared with a plain search, and the gap is measured under logs of several lengths. test/wear_under_cuts.stet counts real erases over 200,000 saves, with up to one in seven cut, and allows the most worn block 1.25 times what it has with no cuts. Shorter runs draw other loads, with discards, frequent attaches and up to every save cut. With no spare block, test/wear_with_no_spare.stet and drawn patterns of cuts allow it twice the mean. test/wear_with_updates.stet allows 1.25 times the mean with an update left open, or with nothing but updates. No bound holds for every load: see NOTES.md and REVIEWS.md.
 - That a changed block count is refused, and that a chip which version 1 or 2 wrote attaches, and takes changes and updates. What version 2 would make of a chip is tested with a short stand-in for it.
 - That the rules of raw flash are kept, which the simulated chip checks on every write, and that blocks which wear out are retired and counted in `spare_blocks()`.
 

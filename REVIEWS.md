@@ -20,7 +20,7 @@ Below, the chip is freshly formatted, with blocks of 4,096 bytes in pages of 256
 - Right: even wear, since the power lasts for a move in every second save (rule 4). With 62 of firmware and so no spare, the worst block has 6,445 erases against a mean of 6,252. NOTES.md excuses only a chip with next to no long-lived data.
 - Got: three blocks have about 99,000 erases each, 21 times the mean, and the median block has 6. There are 105 moves, and still only 105 after 1,000,000 saves. With 2 or 3 spare, the worst has 31,859 or 28,844.
 - At a threshold of 10: take 128 blocks, with 122 of firmware and a ring of 3. Of every four saves, cut the first three after 4, 4 and 2 operations, and call off a cut that the save doesn't reach. The worst has 49,880, the mean is 2,345 and the median is 2.
-- At a threshold of 100, the worst long run had 1.4 times the mean.
+- At a threshold of 100 the wear caught up. The worst load gave one block 2.7 times the mean after 60,000 saves, and 1.4 times after 200,000.
 
 **3. A cut in an owner header, and then one bad bit, silently undoes a commit that was read, or empties a block.**
 - Input: 128 blocks, with 40 of firmware. Stage "v2 part N" in all 40, and commit under `cut_power(0, :only(0, 40))`. A reader gives "v2 part 7". Flip one bit at offset 256 of the block that the cut hit, and attach in the ordinary way.

@@ -14,8 +14,11 @@ pub type Tear =
   | scattered(Int)    // About half of the bits, chosen by this seed.
 
 type Power = on | failing(Size, Tear) | failing_at_erase(Size, Tear) | off
-type Health = good | worn_out(Tear) | marked_bad
+type Health = good | worn_out(Tear) | dead(Tear) | marked_bad
 data WeakCells { block: Size, offset: Size, mask: u8 }
+
+// Which programs and erases are dropped, counting from the first that the chip was sent.
+data Protection { from: Size, to: Size? }
 
 // It's shared so that the helpers in a test can cut its power.
 pub shared type Chip {
@@ -29,6 +32,9 @@ pub shared type Chip {
   health: List<Health>,
   weak_cells: List<WeakCells> = [],
   power: Power = :on,
+  protection: Protection? = none,
+  write_count: Size = 0,
+  keeps_marks: Bool = true,
 }
 
 // Returns a blank chip, as it comes from the factory.
@@ -59,6 +65,23 @@ pub fn Chip.wear_out(edit self, block: Size, tear: Tear) {
   if @health[block] is not :marked_bad { @health[block] = :worn_out(tear) }
 }
 
+// The same as `wear_out`, but those programs and erases report success.
+pub fn Chip.deaden(edit self, block: Size, tear: Tear = :nothing) {
+  if @health[block] is not :marked_bad { @health[block] = :dead(tear) }
+}
+
+// Lets `after` more programs or erases through. Later ones report success and do nothing, until
+// `lasting` of them have been dropped or the protection is lifted. Marks still take.
+pub fn Chip.protect(edit self, after: Size = 0, lasting: Size? = none) {
+  from = @write_count + after
+  @protection = Protection { from, to: lasting.map(count => Size(from + count)) }
+}
+
+pub fn Chip.lift_protection(edit self) { @protection = none }
+
+// Makes the chip act as a driver that has nowhere to keep marks. Call it before any is made.
+pub fn Chip.keep_no_marks(edit self) { @keeps_marks = false }
+
 // Damages a byte, by inverting the bits that are set in `mask`.
 pub fn Chip.flip_bits(edit self, block: Size, offset: Size, mask: u8) {
   @blocks[block][offset] ^= mask
@@ -88,8 +111,14 @@ pub Chip is Flash {
 
   fn program(edit self, block: Size, offset: Size, data: [u8]) fails NoResponse | WornOut {
     tear = @draw_power() else @wear_fault(block)
-    if not @can_program(block, offset, data.size) { panic("broke a rule of raw flash") }
-    if tear is some(how) { @interrupt(block, offset, data, how) }
+    if not @admit_write(block) { return }
+
+    // A user can't be blamed for what an erase has silently left behind.
+    if not @can_program(block, offset, data.size) and not @fails_silently(block) {
+      panic("broke a rule of raw flash")
+    }
+
+    if tear is some(how) { return @interrupt(block, offset, data, how) }
     @blocks[block][offset..offset + data.size].copy_from(data)
     @drop_weak_bits(block, offset, data.size)
     @frontiers[block] = offset + data.size
@@ -98,9 +127,10 @@ pub Chip is Flash {
   fn erase(edit self, block: Size) fails NoResponse | WornOut {
     if @power is :failing_at_erase(target, how) and target == block { @cut_power(0, how) }
     tear = @draw_power() else @wear_fault(block)
+    if not @admit_write(block) { return }
     @erase_counts[block] += 1
     if tear is some(how) {
-      @interrupt(block, 0, List.filled(@shape.block_size, erased), how)
+      return @interrupt(block, 0, List.filled(@shape.block_size, erased), how)
     }
 
     @blocks[block].fill(erased)
@@ -114,18 +144,34 @@ pub Chip is Flash {
 
   fn mark_bad(edit self, block: Size) fails NoResponse {
     tear = @draw_power()
-    if tear != Tear.nothing { @health[block] = :marked_bad }
+    if @keeps_marks and tear != Tear.nothing { @health[block] = :marked_bad }
     if tear is not none { fail NoResponse {} }
   }
 }
 
-// If a block is worn out, returns how its programs and erases tear.
+// If a block is worn out or dead, returns how its programs and erases tear.
 fn Chip.wear_fault(self, block: Size) -> Tear? {
   match @health[block] {
     :good => none
-    :worn_out(tear) => tear
+    :worn_out(tear) | :dead(tear) => tear
     :marked_bad => panic("wrote to a bad block")
   }
+}
+
+fn Chip.fails_silently(self, block: Size) -> Bool {
+  @health[block] is :dead(_) or (@health[block] is :worn_out(_) and not @keeps_marks)
+}
+
+// Counts a program or an erase, and returns whether it reaches the block.
+fn Chip.admit_write(edit self, block: Size) -> Bool fails NoResponse {
+  is_protected = @protection is some(span)
+    and span.from <= @write_count
+    and not (span.to is some(end) and end <= @write_count)
+
+  @write_count += 1
+  if not is_protected and @health[block] is not :dead(:nothing) { return true }
+  if @power is :off { fail NoResponse {} }
+  false
 }
 
 fn Chip.drop_weak_bits(edit self, block: Size, offset: Size, size: Size) {
@@ -157,7 +203,7 @@ fn Chip.draw_power(edit self) -> Tear? fails NoResponse {
   }
 }
 
-// Takes some bits of a block to their values in `goal`, and fails.
+// Takes some bits of a block to their values in `goal`, and fails unless it's to keep quiet.
 fn Chip.interrupt(edit self, block: Size, offset: Size, goal: [u8], tear: Tear)
     fails NoResponse | WornOut {
   edit cells = @blocks[block]
@@ -171,7 +217,7 @@ fn Chip.interrupt(edit self, block: Size, offset: Size, goal: [u8], tear: Tear)
   used = (@blocks[block].find_last_where(byte => byte != erased) else -1) + 1
   @frontiers[block] = used.round_up(@shape.page_size)
   if @power is :off { fail NoResponse {} }
-  fail WornOut {}
+  if not @fails_silently(block) { fail WornOut {} }
 }
 
 // Returns a mask for each byte of an interrupted operation.

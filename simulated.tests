@@ -68,3 +68,40 @@ test "a weak bit stays 1, whether its program succeeds or is cut" {
   Flash.restore_power()
   expect contents(0)[..4] == [1, 0x82, 0x83, 4]
 }
+
+test "a protected chip drops programs and erases without a word, and still takes marks" {
+  Flash.protect(after: 1)
+  Flash.program(0, 0, [1, 2])
+  Flash.program(0, 2, [3, 4])
+  Flash.erase(0)
+  Flash.mark_bad(1)
+  expect contents(0)[..4] == [1, 2, 255, 255] and Flash.erase_counts == [0, 0] and Flash.is_bad(1)
+  Flash.lift_protection()
+  Flash.erase(0)
+  expect flash.is_blank(contents(0))
+}
+
+test "protection can end by itself" {
+  Flash.protect(after: 1, lasting: 2)
+  for page in 0..4 { Flash.program(0, 2 * page, [1, 2]) }
+  expect contents(0) == [1, 2, 255, 255, 255, 255, 1, 2]
+}
+
+test "a dead block drops its own, wholly or in part" {
+  Flash.program(0, 0, [1, 2])
+  Flash.deaden(0)
+  Flash.erase(0)
+  Flash.program(0, 2, [3, 4])
+  expect contents(0)[..4] == [1, 2, 255, 255] and Flash.erase_counts == [0, 0]
+  Flash.deaden(0, :only(0, 1))
+  Flash.erase(0)
+  expect contents(0)[..2] == [255, 2]
+}
+
+test "a driver with no marks calls no block bad or worn out" {
+  Flash.keep_no_marks()
+  Flash.wear_out(0, :nothing)
+  Flash.program(0, 0, [1, 2])
+  Flash.mark_bad(0)
+  expect not Flash.is_bad(0) and flash.is_blank(contents(0))
+}

@@ -249,4 +249,5 @@ test "a failure's message names what was wrong" {
   expect "{Error.no_such_block(2, 5)}" == "volume 2 has no block 5"
   expect "{Error.unsettled(Address { volume: 2, index: 5 })}"
     == "block 5 of volume 2 needs an ordinary attach after a cut"
+  expect "{Error.not_taking_writes}" == "the chip isn't taking writes"
 }

@@ -17,6 +17,7 @@ pub type Error =
   | no_update
   | no_room_for_update
   | unsettled(Address)
+  | not_taking_writes
 
 pub Error is Shown {
   fn text(self) -> Text {
@@ -39,6 +40,7 @@ pub Error is Shown {
       :unsettled(address) => {
         "block {address.index} of volume {address.volume} needs an ordinary attach after a cut"
       }
+      :not_taking_writes => "the chip isn't taking writes"
     }
   }
 }

@@ -49,6 +49,12 @@ pub fn writes_so_far() -> Int {
   Flash.program.calls.size + Flash.erase.calls.size + Flash.mark_bad.calls.size
 }
 
+pub fn marked_blocks() -> List<Size> {
+  List
+    .filled_by(Flash.geometry().block_count, block => Size(block))
+    .filter(block => Flash.is_bad(block))
+}
+
 // On the small chip, the wear header ends at 32, and the owner headers at 64 and 96. So for an
 // erase, these spare or take each of them, and the data.
 pub const tears: List<Tear> = [

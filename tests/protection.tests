@@ -1,9 +1,10 @@
 // A write-protected chip reports success for programs and erases, and does none of them.
 
-import ../flash { Flash }
+import ../flash { Flash, Geometry, NoResponse }
 import ../leb { Device }
 import ../simulated { Chip }
-import ./fixtures { marked_blocks }
+import ./changes { Change, Kind, ample, blocks }
+import ./fixtures { marked_blocks, reattach, small, tears }
 import ./traffic_light {
   boot, events, expect_contents, firmware, installed, read_all, roomy, save, stage_v2, texts,
   version,
@@ -56,4 +57,61 @@ test "so does an attach that has an update to drop, and the next update works" {
   device.commit_update()
   expect read_all(leb.attach_read_only([firmware, events]), firmware) == version(2)
   expect texts(boot(), firmware) == version(2)
+}
+
+// Returns whether the work succeeded. It may only fail because of the protection.
+fn is_done(work: fn() fails leb.Error | NoResponse) -> Bool {
+  work() catch leb.Error(error) {
+    expect error == :not_taking_writes
+    return false
+  }
+
+  true
+}
+
+test "protection that begins and ends at any point of any change costs no block and no data"
+    with Flash = Chip.new(ample) {
+  change = Change { kind: each(Kind.all) }
+  Flash.report_block_count(change.block_count(spare: each(0, 2)))
+  if each(false, true) { Flash.keep_no_marks() }
+  var device = change.prepare()
+  Flash.protect(after: each(0..16), lasting: each(1, 2, 3, 4, 1000))
+  is_made = is_done(() => change.make(edit device))
+
+  Flash.lift_protection()
+  found = blocks(reattach())
+  expect found == change.new_blocks() or (found == change.old_blocks() and not is_made)
+  expect Flash.mark_bad never called
+}
+
+test "nor does it in the attach after a cut" with Flash = Chip.new(ample) {
+  set_time_limit(120s)
+  change = Change { kind: each(Kind.all) }
+  Flash.report_block_count(change.block_count(spare: each(0, 2)))
+  var device = change.prepare()
+  Flash.cut_power(each(0..16), each(tears))
+  change.make(edit device) catch NoResponse(_) {}
+  Flash.restore_power()
+  Flash.protect(after: each(0..4), lasting: each(1, 2, 1000))
+  if not is_done(() => { device = reattach() }) {
+    Flash.lift_protection()
+    device = reattach()
+  }
+
+  // These go through every free block.
+  Flash.lift_protection()
+  for _ in 0..8 { fixtures.fill(edit device, fixtures.events) }
+  found = blocks(reattach())
+  expect found == change.new_blocks() or found == change.old_blocks()
+  expect Flash.mark_bad never called
+}
+
+test "or in a format" with Flash = Chip.new(small) {
+  _ = Change { kind: :replacement }.prepare()
+  Flash.protect(after: each(0..16), lasting: each(1, 2, 3, 1000))
+  is_formatted = is_done(() => leb.format())
+  Flash.lift_protection()
+  if not is_formatted { leb.format() }
+  expect blocks(reattach()).all(data => data.is_empty())
+  expect Flash.mark_bad never called
 }

@@ -18,6 +18,7 @@
 11. Neither a read-only attach nor anything done through it ever programs, erases or marks a block.
 12. A read-only attach never gives bytes that an ordinary attach of the same chip wouldn't. On a chip with nothing left unfinished, all of its answers are the same.
 13. Attached read-only, a cut while changing one volume never keeps me from reading another. Nor does an update that was left open, or cut at any point, keep me from reading its volume.
+14. Write protection never costs me a good block or any data.
 
 ## Other rules
 - There are no appends. An event log pays one erase each time that it saves, and should save its events in batches.
@@ -31,6 +32,7 @@
 - A replacement that fails with `NoResponse` may have taken effect. Attach again and read it to find out.
 - A block whose data fails its checksum isn't moved, and isn't tried again until the next attach.
 - A block that fails a program or an erase, or whose new copy or wear header doesn't read back as written, is marked bad, and the write goes to another. If the driver keeps no marks, it's erased, and left out until the next attach. When too few good blocks are left, changes fail with `out_of_good_blocks`, and the chip can still be attached and read.
+- A block that ignores a write gets a second try before it's retired, and that costs one erase of another block. With no marks, it does so again after each attach.
 - A chip that was formatted with another block count, block size or page size, or by a later version, is refused, and not treated as empty.
 - A chip from version 1 of the format is given its block count by its first change, which erases its first two free blocks for that. Attaching leaves it in version 1.
 - A copy from version 1 of the format keeps that version's checks until it's replaced or moved. So a rare tear can pass on a block of over 4 KiB, and a damaged first copy that's the newest on the chip is taken for torn, and erased.

@@ -21,8 +21,8 @@ NoResponse is Shown {
 }
 
 // The chip reported that a program or an erase failed, and the block can't be trusted again. A
-// driver mustn't use this for a fault of the whole chip, such as write protection, or good blocks
-// are lost.
+// driver mustn't use this for a fault of the whole chip, or good blocks are lost. On a
+// write-protected chip it reports success, and the layer finds that nothing was written.
 pub data WornOut {}
 
 pub port Flash {

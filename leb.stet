@@ -7,7 +7,7 @@ part reader, update_terms, updates
 import ./flash { Flash, NoResponse, WornOut }
 import ./layer/errors
 import ./layer/headers { Owner, Slot, UpdateId }
-import ./layer/medium { Medium }
+import ./layer/medium { Ignored, Medium }
 import ./layer/pool { Move, Placed, Pool }
 import ./layer/survey
 
@@ -32,6 +32,8 @@ pub unique type Device {
   buffer: List<u8>,
   // Stays set if a change fails partway. Only attaching again can tell what reached the chip.
   is_changing: Bool,
+  // Whether that was because the chip took no writes, which later calls then go on saying.
+  seems_protected: Bool = false,
   // Whether a change has been begun since the chip was attached.
   has_changed: Bool = false,
 }
@@ -98,8 +100,17 @@ spec fn is_gone(block: Size) -> Bool {
   Flash.erase(block) returned _ or Flash.mark_bad(block) returned _
 }
 
-spec fn is_leftover(block: Size) -> Bool {
-  last survey.scan returned found and found.pool.stale_blocks().has(block)
+// Whether a block is a leftover. Once an erase has failed, a free one may be tried too.
+spec fn may_clear(block: Size, pool: Pool) -> Bool {
+  pool.stale_blocks().has(block) or is_on_trial(block, pool)
+}
+
+spec fn is_on_trial(block: Size, pool: Pool) -> Bool {
+  pool.is_free(block) and Medium.erase failed _
+}
+
+spec fn attach_may_touch(block: Size) -> Bool {
+  last survey.scan returned found and may_clear(block, found.pool)
 }
 
 spec fn is_no_less_worn(counts: [Int], earlier: [Int]) -> Bool {
@@ -111,18 +122,29 @@ spec fn is_no_less_worn(counts: [Int], earlier: [Int]) -> Bool {
 pub fn format() fails Error | NoResponse uses Flash {
   // Each erase writes down one more than the block's count, and a lost count isn't started again.
   claim never uses Flash.erase except [Medium.erase]
+  claim never uses Medium.erase except [Device.erase_once]
+  claim never uses Device.erase_once except [Device.erase_stale]
   claim survey.read_wear_headers.calls.size <= 1
-  claim before Medium.erase(_, block, count) {
-    last survey.read_wear_headers returned found and survey.is_fair_count(found, block, count - 1)
+  claim before Device.erase_stale(eraser) {
+    last survey.read_wear_headers returned found
+      and survey.are_fair_counts(found, eraser.pool.erase_counts)
   }
 
   layout = survey.chip_layout()
   wear_headers = survey.read_wear_headers(layout)
-  var chip = Medium.new(layout, survey.stored_counts(wear_headers))
-  counts = survey.erase_counts(wear_headers)
-  for block in survey.format_order(chip) {
-    chip.erase(block, counts[block] + 1) catch WornOut(_) { Flash.mark_bad(block) }
+  chip = Medium.new(layout, survey.stored_counts(wear_headers))
+  pool = survey.all_stale(chip, wear_headers)
+  var device = Device {
+    medium: chip,
+    pool,
+    volumes: Map(),
+    blocks_needed: 0,
+    wear_threshold: 0,
+    buffer: [],
+    is_changing: true,
   }
+
+  device.erase_stale()
 }
 
 // Finds the volumes' blocks on a formatted chip. Blocks that are outside these volumes are kept,
@@ -135,14 +157,11 @@ pub fn format() fails Error | NoResponse uses Flash {
 pub fn attach(volumes: [Volume], wear_threshold: Size) -> Device fails Error | NoResponse
     uses Flash {
   // It writes only to get rid of leftovers, and not at all to a chip that it refuses.
-  claim before Flash.erase(block) { is_leftover(block) }
-  claim before Flash.program(block, _, _) { is_leftover(block) }
-  claim before Flash.mark_bad(block) { is_leftover(block) }
-  claim never uses Flash.program except [Device.erase]
-  claim if fails Error(_) {
-    Flash.program never called and Flash.erase never called and Flash.mark_bad never called
-  }
-
+  claim before Flash.erase(block) { attach_may_touch(block) }
+  claim before Flash.program(block, _, _) { attach_may_touch(block) }
+  claim before Flash.mark_bad(block) { attach_may_touch(block) }
+  claim never uses Flash.program except [Device.erase_once]
+  claim if fails Error(error) and not error.is_fault() { has_written_nothing() }
   claim if succeeds {
     last survey.scan returned found and every block in found.pool.stale_blocks() { is_gone(block) }
   }
@@ -158,7 +177,11 @@ pub fn attach(volumes: [Volume], wear_threshold: Size) -> Device fails Error | N
 
   // It refuses just what a read-only attach does, and has every block where that has it. With no
   // leftovers, their other answers are the same too.
-  claim if fails Error(error) { attach_read_only failed Error(error) }
+  claim if fails Error(error) {
+    attach_read_only failed Error(error)
+      or (error.is_fault() and last attach_read_only returned reader and reader.pool.has_stale())
+  }
+
   claim if succeeds {
     last attach_read_only returned reader
       and identical(result.pool.current, reader.pool.current)
@@ -184,6 +207,7 @@ pub fn attach(volumes: [Volume], wear_threshold: Size) -> Device fails Error | N
       and is_no_less_worn(result.pool.erase_counts, scanned.pool.erase_counts)
       and (every block, count in scanned.pool.erase_counts {
         (result.pool.erase_counts[block] > count) == scanned.pool.stale_blocks().has(block)
+          or is_on_trial(block, scanned.pool)
       })
       and any survey.read_wear_headers(_) returned found {
         survey.has_fair_counts(scanned.pool, found)
@@ -255,7 +279,7 @@ pub fn Device.read_into(self, volume: Volume, index: Int, edit data: List<u8>)
 // data.
 pub fn Device.replace(edit self, volume: Volume, index: Int, data: [u8]) fails Error | NoResponse
     uses Flash {
-  claim never uses Flash.erase except [Device.erase]
+  claim never uses Flash.erase except [Device.erase_once]
   claim never uses Pool.take_stale except [Device.erase_stale]
 
   // A copy takes over from the old one only once it has been written in full.
@@ -270,7 +294,9 @@ pub fn Device.replace(edit self, volume: Volume, index: Int, data: [u8]) fails E
   // The block gets the new data, or keeps the old if the call is refused. No other block changes.
   claim every each: Address {
     is_unchanged = @pool.fingerprint(:logical(each)) == (old @pool).fingerprint(:logical(each))
-    if each.volume != volume.id or each.index != index or fails Error(_) {
+    if each.volume != volume.id
+        or each.index != index
+        or (fails Error(error) and not error.is_fault()) {
       is_unchanged
     } else {
       @pool.holds(:logical(each), data) or (fails and is_unchanged)
@@ -278,7 +304,7 @@ pub fn Device.replace(edit self, volume: Volume, index: Int, data: [u8]) fails E
   }
 
   // Once a change has been interrupted, nothing more is written.
-  claim if fails NoResponse { @is_changing }
+  claim if fails NoResponse or (fails Error(error) and error.is_fault()) { @is_changing }
   claim if old @is_changing {
     fails and @is_changing and Flash.program never called and Flash.erase never called
   }
@@ -310,16 +336,21 @@ pub fn Device.discard(edit self, volume: Volume, index: Int) fails Error | NoRes
 pub fn Device.recover(edit self) fails Error | NoResponse uses Flash {
   claim identical(self, old self) and fails == @is_changing
 
-  if @is_changing { fail Error.interrupted }
+  @check_usable()
+}
+
+fn Device.check_usable(self) {
+  if not @is_changing { return }
+  fail if @seems_protected { Error.not_taking_writes } else { Error.interrupted }
 }
 
 fn Device.check_volume(self, volume: Volume) {
-  if @is_changing { fail Error.interrupted }
+  @check_usable()
   check_declared(@volumes, volume)
 }
 
 fn Device.address(self, volume: Volume, index: Int) -> Address {
-  if @is_changing { fail Error.interrupted }
+  @check_usable()
   address_in(@volumes, volume, index)
 }
 
@@ -466,7 +497,7 @@ fn Device.place(edit self, owner: Owner, data: [u8], is_placeholder: Bool) -> Pl
 
     {
       @make_blank(block)
-      @medium.write_copy(block, owner, data)
+      @write_copy(block, owner, data)
     } catch WornOut(_) {
       @retire(block)
       continue
@@ -518,16 +549,16 @@ fn Device.move_copy(edit self, move: Move) {
   @make_blank(move.to)
 
   // A copy that reads badly stays where it is, since a later read of it may yet succeed.
-  if not @medium.read_data(move.from.block, move.from.owner, edit @buffer) {
+  var data = List<u8>()
+  if not read_copy(@medium, move.from, edit data) {
     @pool.pin(move.from.block)
     @pool.add_free(move.to)
     return
   }
 
-  data = @buffer[..move.from.owner.data_size]
   owner = Owner.new(move.from.owner.slot, @pool.next_sequence, data)
   prove @pool.fingerprint(owner.slot) == (owner.data_size, owner.data_checksum)
-  @medium.write_copy(move.to, owner, data)
+  @write_copy(move.to, owner, data)
   @pool.add_current(Placed { block: move.to, owner })
   @move_count += 1
   @erase_stale()
@@ -578,11 +609,8 @@ fn Device.retire(edit self, block: Size) {
   Flash.mark_bad(block)
   @pool.count_bad()
 
-  // A driver may have nowhere to keep marks, and the next attach mustn't find a bad copy. Its
-  // erases don't fail, so WornOut here only means that the new wear header didn't read back.
-  if not Flash.is_bad(block) {
-    @erase(block) catch WornOut(_) {}
-  }
+  // A driver may have nowhere to keep marks, and the next attach mustn't find a bad copy.
+  if not Flash.is_bad(block) { _ = @try_erase(block) }
 }
 
 // Makes sure that a block that was taken as free really is.
@@ -593,8 +621,60 @@ fn Device.make_blank(edit self, block: Size) {
   if @pool.take_unchecked(block) and not @medium.is_blank(block, edit @buffer) { @erase(block) }
 }
 
+// Writes a copy into a blank block. It fails with WornOut only if the block itself is at fault.
+fn Device.write_copy(edit self, block: Size, owner: Owner, data: [u8]) {
+  proved require @pool.is_taken(block) and owner.describes(data) and not owner.is_first
+
+  @medium.write_copy(block, owner, data) catch Ignored(_) {
+    // This succeeds only on a chip that's taking writes.
+    @erase(block)
+    @medium.write_copy(block, owner, data) catch Ignored(_) { fail WornOut {} }
+  }
+}
+
+// Erases a block. It fails with WornOut only if the block itself is at fault: one that ignores the
+// erase has to do so again, just after another block has taken one.
 fn Device.erase(edit self, block: Size) {
   proved require @pool.is_taken(block)
+  claim @pool.roles == old @pool.roles
+
+  @erase_once(block) catch Ignored(_) {
+    @check_takes_writes()
+    @erase_once(block) catch Ignored(_) { fail WornOut {} }
+  }
+}
+
+// Erases blocks that hold nothing of use, until one shows that the chip is taking writes.
+fn Device.check_takes_writes(edit self) {
+  claim @pool.roles == old @pool.roles
+
+  for block in @pool.free_blocks() {
+    @pool.add_unchecked(block)
+    if @try_erase(block) { return }
+  }
+
+  // A copy with no data has to wait its turn, since it says that others don't count.
+  for at in reverse 0..@pool.stale.size {
+    block = @pool.stale[at]
+    must_wait = @medium.read_owner(block) is :owned(owner) and owner.data_size == 0
+    if not must_wait and @try_erase(block) { return }
+  }
+
+  @seems_protected = true
+  fail Error.not_taking_writes
+}
+
+// Returns whether the erase took.
+fn Device.try_erase(edit self, block: Size) -> Bool {
+  proved require @pool.is_idle(block)
+  claim @pool.roles == old @pool.roles
+
+  @erase_once(block) catch Ignored(_) | WornOut(_) { return false }
+  true
+}
+
+fn Device.erase_once(edit self, block: Size) {
+  proved require @pool.is_idle(block)
   claim @pool.roles == old @pool.roles
 
   // An erase writes down one more than the block had, both on the chip and in memory.

@@ -151,7 +151,7 @@ pub fn Device.abandon_update(edit self) fails Error | NoResponse uses Flash {
 }
 
 fn Device.open_update(self) -> read Update {
-  if @is_changing { fail Error.interrupted }
+  @check_usable()
   @update else fail Error.no_update
 }
 

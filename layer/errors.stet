@@ -19,6 +19,9 @@ pub type Error =
   | unsettled(Address)
   | not_taking_writes
 
+// Whether the error stops a change partway, as a power cut does. Any other is a refusal.
+pub spec fn Error.is_fault(self) -> Bool { self is :not_taking_writes }
+
 pub Error is Shown {
   fn text(self) -> Text {
     match self {

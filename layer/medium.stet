@@ -5,6 +5,13 @@ import ./headers { Format, Layout, Owner, Wear, header_size, owner_size }
 import ./tally
 import ./wear { StoredCount }
 
+// An erase that leaves more zeros than this in a wear header didn't take. Fewer may be stuck cells.
+const max_stuck_bits = 8
+
+// The chip reported success for a program or an erase that shows no sign of having been done.
+// Either the block is dead, or the whole chip is protected.
+pub data Ignored {}
+
 pub type Medium {
   pub readonly layout: Layout,
   // Whether wear headers are still written in version 1. Attaching mustn't record a block count
@@ -159,7 +166,19 @@ pub fn Medium.write_copy(edit self, block: Size, owner: Owner, data: [u8]) {
   start = @layout.data_offset - @layout.owner_offset
   edit found = @pages[..start + data.size]
   Flash.read(block, @layout.owner_offset, edit found)
-  if found[..owner_size] != pair or found[start..] != data { fail WornOut {} }
+  if found[..owner_size] == pair and found[start..] == data { return }
+  if is_missing(pair, found[..owner_size])
+      or is_missing(data[..whole], found[start..start + whole])
+      or is_missing(data[whole..], found[start + whole..]) {
+    fail Ignored {}
+  }
+
+  fail WornOut {}
+}
+
+// Whether a program left no trace in pages that were erased.
+fn is_missing(written: [u8], found: [u8]) -> Bool {
+  flash.is_blank(found) and not flash.is_blank(written)
 }
 
 // Erases a block, and records its new count. If the power fails in between, the count is lost.
@@ -173,6 +192,11 @@ pub fn Medium.erase(edit self, block: Size, erase_count: Int) {
   }
 
   Flash.erase(block)
+
+  var left = [u8(0); header_size]
+  Flash.read(block, 0, edit left)
+  if tally.count_zeros(left) > max_stuck_bits or @read_owner(block) is :owned(_) { fail Ignored {} }
+
   @total = @total -% @counts[block] +% u32.wrap(erase_count)
   @counts[block] = u32.wrap(erase_count)
   header = Wear { format: @format(), erase_count: u64(erase_count), chip_total: @total }
@@ -181,6 +205,7 @@ pub fn Medium.erase(edit self, block: Size, erase_count: Int) {
 
   // A block that can't keep its header would look for ever as if its erase had been cut.
   Flash.read(block, 0, edit @pages[..header_size])
+  if @pages[..header_size] == left { fail Ignored {} }
   if @pages[..header_size] != bytes { fail WornOut {} }
 }
 

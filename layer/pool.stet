@@ -33,8 +33,8 @@ pub type Pool {
   pub readonly current: Map<Slot, Placed> = Map(),
   pub readonly next_sequence: u64 = 0,
   pub readonly bad_count: Size = 0,
-  // The free blocks that were found at attach. An interrupted erase can leave data behind headers
-  // that look clean, so each is read through before its first use.
+  // The blocks whose last erase may not have been whole, such as the free ones that were found at
+  // attach. That can leave data behind headers that look clean, so each is read through before use.
   unchecked: Set<Size> = Set(),
   // In the order in which they're to be used. It isn't a SortedSet, since that has no claims.
   free: SortedMap<Turn, ()> = SortedMap.new(),
@@ -74,6 +74,9 @@ pub type Pool {
 
 pub spec fn Pool.is_taken(self, block: Size) -> Bool { @roles.get(block) == Role.taken }
 pub spec fn Pool.is_free(self, block: Size) -> Bool { @roles.get(block) == Role.free }
+
+// Whether a block is on the chip, and holds no current copy.
+pub spec fn Pool.is_idle(self, block: Size) -> Bool { @roles.get(block) is :taken | :free | :stale }
 
 pub spec fn Pool.is_current(self, placed: Placed) -> Bool {
   @current.get(placed.owner.slot) == placed
@@ -141,8 +144,10 @@ pub fn Pool.add_seemingly_free(edit self, block: Size) {
   claim @roles == (old @roles).with_item_at(block, :free)
 
   @add_free(block)
-  _ = @unchecked.add(block)
+  @add_unchecked(block)
 }
+
+pub fn Pool.add_unchecked(edit self, block: Size) { _ = @unchecked.add(block) }
 
 // Whether a block that has been taken has to be checked for leftovers. It's true only once.
 pub fn Pool.take_unchecked(edit self, block: Size) -> Bool { @unchecked.swap_remove(block) }
@@ -157,6 +162,13 @@ pub fn Pool.add_stale(edit self, block: Size) {
 }
 
 pub fn Pool.has_stale(self) -> Bool { not @stale.is_empty() }
+
+// Returns the free blocks, least worn first.
+pub fn Pool.free_blocks(self) -> List<Size> {
+  claim every block in result { @is_free(block) }
+
+  @free.iter().map((turn, _) => turn.2)
+}
 
 // Replaces the guess at a stale block's count.
 pub fn Pool.revise_count(edit self, block: Size, count: Int) {
@@ -442,11 +454,13 @@ pub fn Pool.take_stale(edit self) -> Size? {
   block
 }
 
-// Counts an erase of a block that has been taken, and returns its new count.
+// Counts an erase, and returns the block's new count.
 pub fn Pool.count_erase(edit self, block: Size) -> Int {
-  proved require @is_taken(block)
+  proved require @is_idle(block)
 
+  is_free = @free.remove(@turn(block)) is not none
   @erase_counts[block] += 1
+  if is_free { _ = @free.put(@turn(block), ()) }
   @erase_counts[block]
 }
 

@@ -226,6 +226,8 @@ fn find_copies(chip: Medium, wear_headers: [Wear?], edit pool: Pool) -> List<Pla
       fail Error.incompatible(block)
     }
 
+    // With no wear header to lose, the block won't show whether its next erase was ignored.
+    if header is none { pool.add_unchecked(block) }
     match chip.read_owner(block) {
       :owned(owner) => copies.push(Placed { block, owner })
       :nothing if header is not none => pool.add_seemingly_free(block)

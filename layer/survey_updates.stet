@@ -98,15 +98,20 @@ fn is_staged_by(placed: Placed, id: UpdateId) -> Bool {
   placed.owner.slot is :staged(_) and placed.owner.sequence > id
 }
 
-// Returns the good blocks, with those that hold records last. Otherwise a format that was cut could
-// leave staged copies that would pass for committed ones.
-pub fn format_order(chip: Medium) -> List<Size> {
-  var blocks = List<Size>(), records = List<Size>()
-  for block in 0..chip.layout.geometry.block_count {
-    if Flash.is_bad(block) { continue }
-    is_record = chip.read_owner(block) is :owned(owner) and owner.slot.address() is none
-    if is_record { records.push(block) } else { blocks.push(block) }
+// Returns a pool in which every good block is stale, with those that hold records last. Otherwise a
+// format that was cut could leave staged copies that would pass for committed ones.
+pub fn all_stale(chip: Medium, wear_headers: [Wear?]) -> Pool {
+  claim if succeeds {
+    result.current.is_empty() and are_fair_counts(wear_headers, result.erase_counts)
   }
 
-  blocks + records
+  var pool = Pool.new(erase_counts(wear_headers)), records = Set<Size>()
+  for block in 0..wear_headers.size {
+    if Flash.is_bad(block) { continue }
+    is_record = chip.read_owner(block) is :owned(owner) and owner.slot.address() is none
+    if is_record { _ = records.add(block) } else { pool.add_stale(block) }
+  }
+
+  for block in records { pool.add_stale(block) }
+  pool
 }

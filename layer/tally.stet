@@ -30,7 +30,7 @@ pub fn Tally.matches(self, data: [u8]) -> Bool {
   }
 }
 
-simd fn count_zeros(data: [u8]) -> Int {
+pub simd fn count_zeros(data: [u8]) -> Int {
   claim result == zero_count(data) and 0 <= result <= 8 * data.size
 
   var zeros = 0

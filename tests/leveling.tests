@@ -118,11 +118,11 @@ test "a damaged copy stays where it is, and doesn't hold up the others" {
   expect home(device, firmware, 0) == block and Flash.erase_counts.count(count => count < 10) == 1
 
   // It isn't tried again, and nor is any free block read through again. Each write reads back a
-  // copy and a wear header, and a move reads its data too.
+  // copy, an erased block's headers and its new wear header, and a move reads its data too.
   bytes_read = Flash.bytes_read
   move_count = device.move_count
   log(edit device, 100)
-  expect Flash.bytes_read - bytes_read == 100 * 160 + (160 + 64) * (device.move_count - move_count)
+  expect Flash.bytes_read - bytes_read == 100 * 256 + (256 + 64) * (device.move_count - move_count)
 
   // The fault was in the reading, and has passed.
   Flash.flip_bits(block, 100, 1)

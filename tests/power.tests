@@ -279,9 +279,9 @@ test "attaching reads only the headers, and a newest copy that may be unfinished
   device.replace(events, 0, sample(1))
   expect data_read_by_attach() == 0
 
-  // It also reads back the wear header that it gives the leftover.
+  // It also reads back the leftover's erased headers, and the wear header that it gives it.
   _ = interrupt(edit device, sample(2, 50), each(1, 3), :nothing)
-  expect data_read_by_attach() == 50 + 32
+  expect data_read_by_attach() == 50 + 96 + 32
 }
 
 test "damage to a finished replacement is reported, even if it's the newest copy" {

@@ -106,6 +106,21 @@ test "nor does it in the attach after a cut" with Flash = Chip.new(ample) {
   expect Flash.mark_bad never called
 }
 
+test "even if a cut erase has left only data, whose survival the headers can't show"
+    with Flash = Chip.new(small) {
+  leb.format()
+  Flash.erase(0)
+  Flash.flip_bits(0, 159, 1)
+  Flash.protect(lasting: 1)
+  var device = reattach()
+  for _ in 0..30 {
+    device.replace(fixtures.events, 0, "event")
+    var last_byte = [u8(0)]
+    Flash.read(fixtures.home(device, fixtures.events, 0), 159, edit last_byte)
+    expect flash.is_blank(last_byte)
+  }
+}
+
 test "or in a format" with Flash = Chip.new(small) {
   _ = Change { kind: :replacement }.prepare()
   Flash.protect(after: each(0..16), lasting: each(1, 2, 3, 1000))
@@ -114,4 +129,55 @@ test "or in a format" with Flash = Chip.new(small) {
   if not is_formatted { leb.format() }
   expect blocks(reattach()).all(data => data.is_empty())
   expect Flash.mark_bad never called
+}
+
+test "one dead block among good ones is still retired, in any change" with Flash = Chip.new(ample) {
+  change = Change { kind: each(Kind.all) }
+  Flash.report_block_count(change.block_count(spare: 1))
+  var device = change.prepare()
+  dead = each(0..change.block_count(spare: 1))
+  Flash.deaden(dead)
+  change.make(edit device)
+  expect blocks(reattach()) == change.new_blocks()
+
+  device = reattach(threshold: 0)
+  for _ in 0..30 { fixtures.fill(edit device, fixtures.events) }
+  expect marked_blocks() == [dead] and blocks(reattach()) == change.new_blocks()
+}
+
+test "so are several, by a format" with Flash = Chip.new(ample) {
+  if each(false, true) { _ = Change { kind: :replacement }.prepare() }
+  first = each(0..14)
+  dead = List.filled_by(each(1, 3), at => Size(first + 2 - at)).reversed()
+  for block in dead { Flash.deaden(block) }
+  leb.format()
+  expect marked_blocks() == dead and blocks(reattach()).all(data => data.is_empty())
+}
+
+test "and by a save, if just one free block is good" {
+  var device = installed()
+  for block in 0..128 {
+    if block != 1 and (block % 2 == 1 or block >= 80) { Flash.deaden(block) }
+  }
+
+  device.replace(firmware, 0, "v2")
+  expect not Flash.is_bad(1) and boot().read(firmware, 0) == "v2".bytes
+}
+
+// Its data then looks as if it had been dropped.
+test "the last free block is retired if a weak cell swallows all of its data"
+    with Flash = Chip.new(small) {
+  var device = Change { kind: :replacement }.prepare()
+  for block in 0..8 { Flash.weaken_bits(block, 96, 1) }
+  expect device.replace(fixtures.events, 0, [0xfe]) fails :out_of_good_blocks
+  expect marked_blocks().size == 1
+}
+
+test "with no other block to try, a dead one is taken for protection" with Flash = Chip.new(small) {
+  change = Change { kind: :replacement }
+  var device = change.prepare()
+  Flash.deaden(fixtures.home(device, fixtures.firmware, 0))
+  expect change.make(edit device) fails :not_taking_writes
+  expect reattach() fails :not_taking_writes
+  expect marked_blocks().is_empty()
 }

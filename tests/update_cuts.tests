@@ -123,7 +123,7 @@ test "attaching reads no data to drop an update or to finish a commit" {
   Flash.restore_power()
   (bytes, erases) = (Flash.bytes_read, Flash.erase.calls.size)
   _ = reattach()
-  expect Flash.bytes_read - bytes == 12 * 96 + 32 * (Flash.erase.calls.size - erases)
+  expect Flash.bytes_read - bytes == 12 * 96 + (96 + 32) * (Flash.erase.calls.size - erases)
 }
 
 test "a format that's cut doesn't let an open update's bytes appear" {

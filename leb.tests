@@ -250,4 +250,5 @@ test "a failure's message names what was wrong" {
   expect "{Error.unsettled(Address { volume: 2, index: 5 })}"
     == "block 5 of volume 2 needs an ordinary attach after a cut"
   expect "{Error.not_taking_writes}" == "the chip isn't taking writes"
+  expect "{Error.cannot_erase(80)}" == "physical block 80 can be neither erased nor marked bad"
 }

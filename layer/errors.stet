@@ -18,9 +18,10 @@ pub type Error =
   | no_room_for_update
   | unsettled(Address)
   | not_taking_writes
+  | cannot_erase(Size)  // A physical block.
 
 // Whether the error stops a change partway, as a power cut does. Any other is a refusal.
-pub spec fn Error.is_fault(self) -> Bool { self is :not_taking_writes }
+pub spec fn Error.is_fault(self) -> Bool { self is :not_taking_writes | :cannot_erase(_) }
 
 pub Error is Shown {
   fn text(self) -> Text {
@@ -44,6 +45,7 @@ pub Error is Shown {
         "block {address.index} of volume {address.volume} needs an ordinary attach after a cut"
       }
       :not_taking_writes => "the chip isn't taking writes"
+      :cannot_erase(block) => "physical block {block} can be neither erased nor marked bad"
     }
   }
 }

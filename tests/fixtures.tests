@@ -38,6 +38,12 @@ pub fn home(device: Device, volume: Volume, index: Int) -> Size {
   device.locate(volume, index) else panic("the block is empty")
 }
 
+// Returns the block that these bytes were last programmed into.
+pub fn block_with(text: Str) -> Size {
+  call = Flash.program.calls.last_where(call => call.args.data.starts_with(text))
+  (call else panic("that was never written")).args.block
+}
+
 // Erases a block behind the layer's back, and gives it this count.
 pub fn set_count(block: Size, count: Int) {
   layout = survey.chip_layout()

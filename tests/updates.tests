@@ -3,7 +3,7 @@
 import ../flash { Flash, Geometry, NoResponse }
 import ../leb { Device, Volume }
 import ../simulated { Chip }
-import ./fixtures { home, sample, tears, writes_so_far }
+import ./fixtures { block_with, home, sample, tears, writes_so_far }
 import ./traffic_light {
   boot, data_offset, events, firmware, installed, owner_offset, roomy, save, stage_v2, texts,
   version,
@@ -185,12 +185,6 @@ test "with nothing staged, a commit succeeds, even on a chip that has worn out" 
 
   device.commit_update()
   expect_ended(device, version(1), spare: 67 - Int(is_worn_out))
-}
-
-// Returns the block that these bytes were last programmed into.
-fn block_with(text: Str) -> Size {
-  call = Flash.program.calls.last_where(call => call.args.data.starts_with(text))
-  (call else panic("that was never written")).args.block
 }
 
 test "damage stops a commit until it's staged again, and later harms only its own block" {

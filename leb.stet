@@ -95,9 +95,11 @@ spec fn has_lost_nothing(pool: Pool, at_start: Pool) -> Bool {
     }
 }
 
-// Whether this call has put what a block held beyond the reach of any later attach.
+// Whether this call has seen that what a block held is beyond the reach of any later attach. Sending
+// an erase or a mark isn't enough, since the chip may ignore either.
 spec fn is_gone(block: Size) -> Bool {
-  Flash.erase(block) returned _ or Flash.mark_bad(block) returned _
+  Flash.is_bad(block) returned true
+    or any Medium.read_owner(_, source) returned found { source == block and found is not :owned(_) }
 }
 
 // Whether a block is a leftover. Once an erase has failed, a free one may be tried too.

@@ -1,7 +1,7 @@
 // Every kind of change, on a small chip, for the tests that put a fault in the way of each.
 
 import ../flash { Flash, Geometry }
-import ../leb { Device }
+import ../leb { Device, Reader }
 import ../simulated { Chip }
 import ./fixtures { events, fill, firmware, formatted, no_moves, reattach, sample, small }
 
@@ -58,12 +58,18 @@ pub fn Change.prepare(self) -> Device {
 }
 
 pub fn Change.make(self, edit device: Device) {
-  if @is_update() {
-    device.begin_update(firmware)
-    device.stage(0, @bytes(40))
-    device.stage(1, [])
-  }
+  @begin(edit device)
+  @finish(edit device)
+}
 
+pub fn Change.begin(self, edit device: Device) {
+  if not @is_update() { return }
+  device.begin_update(firmware)
+  device.stage(0, @bytes(40))
+  device.stage(1, [])
+}
+
+pub fn Change.finish(self, edit device: Device) {
   match @kind {
     :first_write | :replacement | :move => device.replace(firmware, 0, @bytes(40))
     :discard => device.discard(firmware, 0)
@@ -76,6 +82,24 @@ pub fn Change.make(self, edit device: Device) {
 pub fn blocks(device: Device) -> Blocks {
   List.filled_by(4, index => device.read(firmware, index))
     + List.filled_by(3, index => device.read(events, index))
+}
+
+// Returns none for a block that's unsettled.
+pub fn shown_blocks(reader: Reader) -> List<List<u8>?> {
+  var shown = List<List<u8>?>()
+  for volume in [firmware, events] {
+    for index in 0..Int(volume.block_count) {
+      shown.push(reader.read(volume, index)) catch leb.Error.unsettled(_) { shown.push(none) }
+    }
+  }
+
+  shown
+}
+
+// Whether a reader showed these blocks. It may refuse only the one that's being replaced.
+pub fn Change.agrees(self, shown: [List<u8>?], expected: Blocks) -> Bool {
+  is_excused = shown[0] is none and @kind is :first_write | :replacement | :move
+  (is_excused or shown[0] == expected[0]) and shown[1..].filter_map(data => data) == expected[1..]
 }
 
 test "with no fault, each change turns the old blocks into the new" with Flash = Chip.new(ample) {

@@ -1,9 +1,10 @@
 // Blocks that report success for an erase, and keep what they had.
 
-import ../flash { Flash }
+import ../flash { Flash, NoResponse }
 import ../leb { Device }
 import ../simulated { Chip }
-import ./fixtures { block_with, home, marked_blocks }
+import ./changes { Change, Kind, ample, blocks, shown_blocks }
+import ./fixtures { block_with, home, look, marked_blocks, reattach, tears }
 import ./traffic_light { boot, firmware, installed, read_all, roomy, stage_v2, texts, version }
 
 with Flash = Chip.new(roomy)
@@ -61,4 +62,51 @@ test "and an abandoned update doesn't come back" {
   expect loaded() == version(1)
   expect boot() fails :cannot_erase(block)
   expect loaded() == version(1)
+}
+
+// Returns whether the work succeeded. It may only fail because of this block, and with no marks.
+fn is_done(dead: Size, has_marks: Bool, work: fn() fails leb.Error | NoResponse) -> Bool {
+  work() catch leb.Error(error) {
+    expect error == :cannot_erase(dead) and not has_marks
+    return false
+  }
+
+  true
+}
+
+test "whichever block erases only in part or not at all, no change that succeeded is undone"
+    with Flash = Chip.new(ample) {
+  set_time_limit(120s)
+  change = Change { kind: each(Kind.all) }
+  Flash.report_block_count(change.block_count(spare: 1))
+  has_marks = each(false, true)
+  if not has_marks { Flash.keep_no_marks() }
+  var device = change.prepare()
+  (dead, tear) = (each(0..change.block_count(spare: 1)), each(tears))
+  if each(false, true) { Flash.deaden(dead, tear) }
+  is_made = is_done(dead, has_marks, () => {
+    change.begin(edit device)
+    Flash.deaden(dead, tear)
+    change.finish(edit device)
+  })
+
+  is_new = is_made or not change.agrees(shown_blocks(look()), change.old_blocks())
+  expected = if is_new { change.new_blocks() } else { change.old_blocks() }
+  for _ in 0..2 {
+    expect change.agrees(shown_blocks(look()), expected)
+    _ = is_done(dead, has_marks, () => { expect blocks(reattach()) == expected })
+  }
+}
+
+test "and nor is a format" with Flash = Chip.new(ample) {
+  has_marks = each(false, true)
+  if not has_marks { Flash.keep_no_marks() }
+  change = Change { kind: :commit }
+  var device = change.prepare()
+  change.begin(edit device)
+  dead = each(0..16)
+  Flash.deaden(dead, each(tears))
+  if is_done(dead, has_marks, () => leb.format()) {
+    expect blocks(reattach()).all(data => data.is_empty())
+  }
 }

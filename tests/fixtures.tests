@@ -1,7 +1,7 @@
 import ../flash { Flash, Geometry }
 import ../layer/medium { Medium }
 import ../layer/survey
-import ../leb { Device, Volume }
+import ../leb { Device, Reader, Volume }
 import ../simulated { Tear }
 
 // Each block holds 64 bytes of data.
@@ -14,6 +14,8 @@ pub const events = Volume { id: 2, block_count: 3 }
 pub const no_moves = 1_000_000
 
 pub fn reattach(threshold: Size = no_moves) -> Device { leb.attach([firmware, events], threshold) }
+
+pub fn look() -> Reader { leb.attach_read_only([firmware, events]) }
 
 pub fn formatted(threshold: Size = no_moves) -> Device {
   leb.format()

@@ -3,15 +3,13 @@
 import crc
 import ../flash { Flash, NoResponse }
 import ../layer/headers { Owner }
-import ../leb { Address, Reader }
+import ../leb { Address }
 import ../simulated { Chip, Tear }
 import ./fixtures {
-  events, firmware, formatted, home, reattach, sample, small, tears, writes_so_far,
+  events, firmware, formatted, home, look, reattach, sample, small, tears, writes_so_far,
 }
 
 with Flash = Chip.new(small)
-
-fn look() -> Reader { leb.attach_read_only([firmware, events]) }
 
 // Replaces firmware block 0, and cuts the power unless that's done in time.
 fn replace_with_cut(from: [u8], to: [u8], after: Size, tear: Tear) {

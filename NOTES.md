@@ -19,6 +19,7 @@
 12. A read-only attach never gives bytes that an ordinary attach of the same chip wouldn't. On a chip with nothing left unfinished, all of its answers are the same.
 13. Attached read-only, a cut while changing one volume never keeps me from reading another. Nor does an update that was left open, or cut at any point, keep me from reading its volume.
 14. Write protection never costs me a good block or any data.
+15. A change that has succeeded is never undone by a block that wouldn't erase, whether or not the driver keeps marks.
 
 ## Other rules
 - There are no appends. An event log pays one erase each time that it saves, and should save its events in batches.

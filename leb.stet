@@ -95,11 +95,13 @@ spec fn has_lost_nothing(pool: Pool, at_start: Pool) -> Bool {
     }
 }
 
-// Whether this call has seen that what a block held is beyond the reach of any later attach. Sending
-// an erase or a mark isn't enough, since the chip may ignore either.
+// Whether this call has seen that what a block held is beyond the reach of any later attach.
+// Sending an erase or a mark isn't enough, since the chip may ignore either.
 spec fn is_gone(block: Size) -> Bool {
   Flash.is_bad(block) returned true
-    or any Medium.read_owner(_, source) returned found { source == block and found is not :owned(_) }
+    or any Medium.read_owner(_, source) returned found {
+      source == block and found is not :owned(_)
+    }
 }
 
 // Whether a block is a leftover. Once an erase has failed, a free one may be tried too.
@@ -611,8 +613,10 @@ fn Device.retire(edit self, block: Size) {
   Flash.mark_bad(block)
   @pool.count_bad()
 
-  // A driver may have nowhere to keep marks, and the next attach mustn't find a bad copy.
-  if not Flash.is_bad(block) { _ = @try_erase(block) }
+  // A driver may have nowhere to keep marks, and then the next attach finds any copy that won't
+  // erase. So the change has to stop, while whatever overrules that copy is still on the chip.
+  if Flash.is_bad(block) or @try_erase(block) { return }
+  if @medium.read_owner(block) is :owned(_) { fail Error.cannot_erase(block) }
 }
 
 // Makes sure that a block that was taken as free really is.

@@ -94,7 +94,7 @@ test "whichever block erases only in part or not at all, no change that succeede
   expected = if is_new { change.new_blocks() } else { change.old_blocks() }
   for _ in 0..2 {
     expect change.agrees(shown_blocks(look()), expected)
-    _ = is_done(dead, has_marks, () => { expect blocks(reattach()) == expected })
+    if is_done(dead, has_marks, () => { device = reattach() }) { expect blocks(device) == expected }
   }
 }
 

@@ -20,6 +20,7 @@
 13. Attached read-only, a cut while changing one volume never keeps me from reading another. Nor does an update that was left open, or cut at any point, keep me from reading its volume.
 14. Write protection never costs me a good block or any data.
 15. A change that has succeeded is never undone by a block that wouldn't erase, whether or not the driver keeps marks.
+16. Damaged data in one block never keeps the others from sharing the wear, however often I attach.
 
 ## Other rules
 - There are no appends. An event log pays one erase each time that it saves, and should save its events in batches.
@@ -31,7 +32,7 @@
 - A block's first write counts as two toward the age of other data.
 - Replacing a block with no bytes discards it. Discarding costs two erases, or none if the block is empty already.
 - A replacement that fails with `NoResponse` may have taken effect. Attach again and read it to find out.
-- A block whose data fails its checksum isn't moved, and isn't tried again until the next attach.
+- A block whose data fails its checksum isn't moved, and isn't tried again until the next attach. So the first changes after each attach may read every damaged block once.
 - A block that fails a program or an erase, or whose new copy or wear header doesn't read back as written, is marked bad, and the write goes to another. If the driver keeps no marks, it's erased, and left out until the next attach. When too few good blocks are left, changes fail with `out_of_good_blocks`, and the chip can still be attached and read.
 - A block that ignores a write gets a second try before it's retired, and that costs one erase of another block. With no marks, it does so again after each attach.
 - A chip that was formatted with another block count, block size or page size, or by a later version, is refused, and not treated as empty.

@@ -406,16 +406,16 @@ fn Device.store_and_level(edit self, slot: Slot, data: [u8]) -> Bool {
   }
 
   if @medium.is_old { @record_block_count() }
-  overdue = @overdue_move(slot)
+
+  // A replacement that's cut never gets to its move. With no block to spare, the block that it
+  // freed goes straight back to work, and under cuts in step with the log it would never rest. So
+  // the first change after an attach may make that move before its own write.
+  has_moved = not @has_changed and @spare_blocks() <= 0 and @level_wear(:before_writing(slot))
   @has_changed = true
-  if overdue is some(move) { @level_wear(move) }
   prove has_lost_nothing(@pool, old @pool)
   is_stored = @store(slot, data)
   prove has_lost_nothing(@pool, old @pool)
-  if is_stored and overdue is none and @pool.next_move(@wear_threshold) is some(move) {
-    @level_wear(move)
-  }
-
+  if is_stored and not has_moved { _ = @level_wear(:after_writing) }
   is_stored
 }
 
@@ -513,28 +513,51 @@ fn Device.place(edit self, owner: Owner, data: [u8], is_placeholder: Bool) -> Pl
   none
 }
 
-// A replacement that's cut never gets to its move. With no block to spare, the block that it freed
-// goes straight back to work, and under cuts in step with the log it would never rest. So the first
-// change after an attach may make that move before its own write.
-fn Device.overdue_move(self, slot: Slot) -> Move? {
+type MoveTime = before_writing(Slot) | after_writing
+
+fn Device.next_move(self, time: MoveTime) -> Move? {
   claim if result is some(move) { @pool.allows(move, @wear_threshold) }
 
-  if @has_changed or @spare_blocks() > 0 { return none }
-  @pool.overdue_move(slot, @wear_threshold)
+  match time {
+    :before_writing(slot) => @pool.overdue_move(slot, @wear_threshold)
+    :after_writing => @pool.next_move(@wear_threshold)
+  }
 }
 
-fn Device.level_wear(edit self, move: Move) {
-  proved require @pool.allows(move, @wear_threshold)
+// Tries to move one sound copy, and returns whether any was due.
+fn Device.level_wear(edit self, time: MoveTime) -> Bool {
   proved require @is_changing and not @pool.has_stale()
   claim if succeeds { not @pool.has_stale() and has_lost_nothing(@pool, old @pool) }
   claim every slot: Slot { @pool.fingerprint(slot) == (old @pool).fingerprint(slot) }
+  claim Device.move_copy.calls.size <= 1
+  claim if succeeds and not result { Device.move_copy never called }
 
-  // The next most worn block may be within the threshold, so it's left to the next change to look.
-  @move_copy(move) catch WornOut(_) { @retire(move.to) }
+  var data = List<u8>()
+  while @next_move(time) is some(move) {
+    // A copy that reads badly stays where it is, since a later read of it may yet succeed. It
+    // mustn't use up the turn, because the next attach forgets that it was tried.
+    if not read_copy(@medium, move.from, edit data) {
+      @pool.pin(move.from.block)
+      continue
+    }
+
+    // This is drawn only for a sound copy, or a damaged one's growing gap would make it rare.
+    if time is :before_writing(_) and not @pool.is_turn_to_move_first(move, @wear_threshold) {
+      return false
+    }
+
+    // The next most worn block may be within the threshold, so it's left to the next change to
+    // look.
+    @move_copy(move, data) catch WornOut(_) { @retire(move.to) }
+    return true
+  }
+
+  false
 }
 
 // A move is a replacement with the same data, so it's just as safe from a power cut.
-fn Device.move_copy(edit self, move: Move) {
+fn Device.move_copy(edit self, move: Move, data: [u8]) {
+  proved require move.from.owner.matches(data)
   proved require @pool.is_current(move.from) and @pool.is_free(move.to)
   proved require @pool.erase_counts[move.to] - @pool.erase_counts[move.from.block] > @wear_threshold
   proved require @is_changing and not @pool.has_stale()
@@ -551,15 +574,6 @@ fn Device.move_copy(edit self, move: Move) {
 
   @pool.take_block(move.to)
   @make_blank(move.to)
-
-  // A copy that reads badly stays where it is, since a later read of it may yet succeed.
-  var data = List<u8>()
-  if not read_copy(@medium, move.from, edit data) {
-    @pool.pin(move.from.block)
-    @pool.add_free(move.to)
-    return
-  }
-
   owner = Owner.new(move.from.owner.slot, @pool.next_sequence, data)
   prove @pool.fingerprint(owner.slot) == (owner.data_size, owner.data_checksum)
   @write_copy(move.to, owner, data)

@@ -358,19 +358,22 @@ pub spec fn Pool.allows(self, move: Move, threshold: Size) -> Bool {
     and @erase_counts[move.to] - @erase_counts[move.from.block] > threshold
 }
 
-// Proposes, now and then, to rest the most worn free block before a write to this slot.
+// Proposes to rest the most worn free block before a write to this slot.
 pub fn Pool.overdue_move(self, slot: Slot, threshold: Size) -> Move? {
   claim if result is some(move) { @allows(move, threshold) }
 
   (_, _, to) = (try @free.last()).key
-  limit = @erase_counts[to] - threshold
-  from = try @pick_undisturbed(limit, threshold)
+  from = try @pick_undisturbed(@erase_counts[to] - threshold, threshold)
 
   // Data that's younger than one write for every block may be the log's own, and about to go.
   if from.owner.slot == slot or @age(from) < @erase_counts.size { return none }
-  excess = limit - @erase_counts[from.block]
-  if not wear.is_turn_to_move_first(@next_sequence, u64(@erase_counts[to]), excess) { return none }
   Move { from, to }
+}
+
+// Whether such a move is to be made this time.
+pub fn Pool.is_turn_to_move_first(self, move: Move, threshold: Size) -> Bool {
+  excess = @erase_counts[move.to] - @erase_counts[move.from.block] - threshold
+  wear.is_turn_to_move_first(@next_sequence, u64(@erase_counts[move.to]), excess)
 }
 
 // Returns the most worn free block, leaving out those that are far ahead of the other free ones.

@@ -109,7 +109,33 @@ fn keep_cutting(staged: Size, period: Size) {
   check_wear("updates of {staged}, one save in {period} cut", chip.erase_counts, max_percent: 200)
 }
 
+// A program keeps finding no new firmware, and every seventh abandon is cut.
+fn keep_abandoning() {
+  var chip = Chip.new(geometry)
+  var device = with Flash = edit chip { installed() }
+  for number in 0..100 {
+    with Flash = edit chip { save(edit device, number) }
+  }
+
+  for number in 0..60_000 {
+    with Flash = edit chip { device.begin_update(firmware) }
+    if number % 7 == 0 { chip.cut_power(0, :scattered(number)) }
+    with Flash = edit chip { device.abandon_update() } catch NoResponse(_) {
+      chip.restore_power()
+      device = with Flash = edit chip { boot() }
+    }
+  }
+
+  device = with Flash = edit chip { boot() }
+  with Flash = edit chip { check_firmware(device, 1) }
+  worst = chip.erase_counts.find_max_by(count => count) else panic("the chip has no blocks")
+  recorded = device.erase_counts()[worst]
+  check_wear("abandons cut, the worst recorded as {recorded}", chip.erase_counts, max_percent: 200)
+  if 2 * recorded < chip.erase_counts[worst] { panic("a worn block passes for a fresh one") }
+}
+
 fn main() {
+  keep_abandoning()
   for ending in Ending.all { stay_open(ending) }
   for staged in [0, 1, 3] {
     for ending in Ending.all { keep_updating(staged, ending) }

@@ -493,7 +493,7 @@ fn Device.place(edit self, owner: Owner, data: [u8], is_placeholder: Bool) -> Pl
     if (old @pool).is_taken(block) { @pool.is_taken(block) }
   }
 
-  while @pool.take_free(is_placeholder) is some(block) {
+  while @pool.take_free(is_placeholder, @medium.block_to_rest()) is some(block) {
     // The proof takes over a minute without this.
     invariant every each: Size {
       if (old @pool).is_taken(each) { @pool.is_taken(each) }

@@ -34,7 +34,8 @@ pub fn attach_read_only(volumes: [Volume]) -> Reader fails Error | NoResponse us
   layout = survey.chip_layout()
   wear_headers = survey.read_wear_headers(layout)
   is_old = survey.is_old_chip(layout, wear_headers)
-  chip = Medium.new(layout, survey.stored_counts(wear_headers), is_old)
+  totals = wear_headers.map(header => header?.chip_total)
+  chip = Medium.new(layout, survey.stored_counts(wear_headers), is_old, totals)
   survey.Findings { pool, rival } = survey.scan(chip, wear_headers)
 
   // Bad blocks aren't held against the volumes here, so that a chip that wears out can still be

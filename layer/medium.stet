@@ -3,7 +3,7 @@
 import ../flash { Flash, WornOut, erased }
 import ./headers { Format, Layout, Owner, Wear, header_size, owner_size }
 import ./tally
-import ./wear { StoredCount }
+import ./wear { LastErase, StoredCount }
 
 // An erase that leaves more zeros than this in a wear header didn't take. Fewer may be stuck cells.
 const max_stuck_bits = 8
@@ -22,16 +22,31 @@ pub type Medium {
   // The low bits of the count in each block's wear header, or 0 if it has none, and of their sum.
   counts: List<u32>,
   pub readonly total: u32,
+  last_erase: LastErase?,
 }
 
-pub fn Medium.new(layout: Layout, stored: [StoredCount?], is_old: Bool = false) -> Medium {
+pub fn Medium.new(
+  layout: Layout,
+  stored: [StoredCount?],
+  is_old: Bool = false,
+  totals: [u32?] = [],
+) -> Medium {
+  total = wear.total(stored)
   Medium {
     layout,
     is_old,
     pages: List.filled(layout.geometry.block_size, erased),
     counts: stored.map(count => u32.wrap(count else 0)),
-    total: wear.total(stored),
+    total,
+    last_erase: wear.find_last_erase(totals, total),
   }
+}
+
+// Returns the block that has had the last two erases, if one has. A cut in its next would lose
+// those from its count, so if it stayed first in line, it could go on passing for the least worn.
+pub fn Medium.block_to_rest(self) -> Size? {
+  last = try @last_erase
+  if last.is_repeat { last.block } else { none }
 }
 
 fn Medium.format(self) -> Format {
@@ -197,6 +212,8 @@ pub fn Medium.erase(edit self, block: Size, erase_count: Int) {
   Flash.read(block, 0, edit left)
   if tally.count_zeros(left) > max_stuck_bits or @read_owner(block) is :owned(_) { fail Ignored {} }
 
+  // If the count was lost, that was most likely by an erase that was cut.
+  is_repeat = @last_erase?.block == block or @counts[block] == 0
   @total = @total -% @counts[block] +% u32.wrap(erase_count)
   @counts[block] = u32.wrap(erase_count)
   header = Wear { format: @format(), erase_count: u64(erase_count), chip_total: @total }
@@ -207,6 +224,7 @@ pub fn Medium.erase(edit self, block: Size, erase_count: Int) {
   Flash.read(block, 0, edit @pages[..header_size])
   if @pages[..header_size] == left { fail Ignored {} }
   if @pages[..header_size] != bytes { fail WornOut {} }
+  @last_erase = LastErase { block, is_repeat }
 }
 
 fn Medium.program_padded(edit self, block: Size, offset: Size, bytes: [u8]) {

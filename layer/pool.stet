@@ -431,14 +431,16 @@ pub fn Pool.pin(edit self, block: Size) { _ = @undisturbed.remove(@by_wear(block
 pub fn Pool.count_bad(edit self) { @bad_count += 1 }
 
 // Takes the least worn free block, for a new copy. A placeholder takes the second, and leaves that
-// one for its data. So a first write never uses up the last block, which replacements need.
-pub fn Pool.take_free(edit self, is_placeholder: Bool) -> Size? {
+// one for its data. So a first write never uses up the last block, which replacements need. A
+// block that's `resting` is passed over, if there's one after it.
+pub fn Pool.take_free(edit self, is_placeholder: Bool, resting: Size?) -> Size? {
   proved require not @has_stale()
   claim if result is some(block) { @is_taken(block) and (old self).is_free(block) }
 
   var by_wear = @free.iter()
   if is_placeholder { _ = by_wear.next() }
-  block = (try by_wear.next()).key.2
+  var block = (try by_wear.next()).key.2
+  if block == resting and by_wear.next() is some(next) { block = next.key.2 }
   @take_block(block)
   block
 }

@@ -86,6 +86,19 @@ pub fn work_out_lost(stored: [StoredCount?], totals: [u32]) -> Int? {
   min(max(missing, try counts.min()), try counts.max()) + 1
 }
 
+// The block that was erased last. Until another is, no other header's total has that erase.
+pub data LastErase {
+  block: Size,
+  // Whether they lack an earlier one of its erases too.
+  is_repeat: Bool,
+}
+
+// Finds that from each block's total, given the sum of the counts. Returns none if they don't show
+// it.
+pub fn find_last_erase(totals: [u32?], sum: u32) -> LastErase? {
+  LastErase { block: try totals.find(sum), is_repeat: not totals.has(sum -% 1) }
+}
+
 // Equally worn blocks are used in order, starting from block 0 on a new chip, whose counts are 2,
 // and from one further on with each erase. The last in line is for a while the least worn of all,
 // so a count that it loses is rounded up. If that were always the same block, it would be

@@ -14,6 +14,13 @@ test work_out_lost {
   [none, none], []                      => none
 }
 
+test find_last_erase {
+  [38, 40, 39], 40          => LastErase { block: 1, is_repeat: false }
+  [38, 40, 37], 40          => LastErase { block: 1, is_repeat: true }
+  [0, none, 0xffff_ffff], 0 => LastErase { block: 0, is_repeat: false }
+  [38, none, 39], 26        => none
+}
+
 test is_turn_of_most_worn {
   7, 21, 10 => true
   7, 22, 10 => false

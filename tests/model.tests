@@ -274,7 +274,13 @@ test "and in one with many updates" (seed: Int, threshold: Threshold) with Flash
 
 // Wear leveling as README.md words it, by searching every block. Equally worn blocks go round in
 // order, starting one block further on for each erase since the format.
-type PlainChip { wear: List<Size>, homes: List<Size?>, written_at: List<Int>, writes: Int = 0 }
+type PlainChip {
+  wear: List<Size>,
+  homes: List<Size?>,
+  written_at: List<Int>,
+  writes: Int = 0,
+  erased: List<Size> = [],
+}
 
 fn PlainChip.free_by_wear(self) -> List<Size> {
   List
@@ -284,16 +290,26 @@ fn PlainChip.free_by_wear(self) -> List<Size> {
 }
 
 fn PlainChip.write(edit self, slot: Int, block: Size) {
-  if @homes[slot] is some(left) { @wear[left] += 1 }
+  if @homes[slot] is some(left) {
+    @wear[left] += 1
+    @erased.push(left)
+  }
+
   @homes[slot] = block
   @writes += 1
   @written_at[slot] = @writes
 }
 
+// Of the free blocks from this rank on, returns the first that hasn't had the last two erases.
+fn PlainChip.target(self, rank: Size) -> Size {
+  free = @free_by_wear()
+  free[rank..].first_where(block => @erased.last_items(2) != [block, block]) else free[rank]
+}
+
 // A first write replaces an empty copy, which it has to write beforehand.
 fn PlainChip.replace(edit self, slot: Int) {
-  if @homes[slot] is none { @write(slot, @free_by_wear()[1]) }
-  @write(slot, @free_by_wear()[0])
+  if @homes[slot] is none { @write(slot, @target(1)) }
+  @write(slot, @target(0))
 }
 
 // Returns each move that's allowed now, as a slot and the block that it would go to, or none if it

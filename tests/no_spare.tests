@@ -27,7 +27,7 @@ test "no pattern of cuts gives a block over twice the mean wear" (
   if has_bad_block { Flash.mark_bad(0) }
   var device = leb.attach([firmware, ring], threshold)
   for volume in [firmware, ring] { fill(edit device, volume) }
-  for number in 0..1500 {
+  for number in 0..3000 {
     if is_attached_for_each_save { device = leb.attach([firmware, ring], threshold) }
     index = number % Int(ring_blocks)
     if pattern[number % pattern.size] {

@@ -4,7 +4,8 @@
 import ../flash { Flash, NoResponse }
 import ../leb
 import ../simulated { Chip }
-import ./fixtures { block_with, home }
+import ./changes { Blocks, Change, Filling, Kind, ample, blocks, shown_blocks }
+import ./fixtures { block_with, home, look, reattach }
 import ./traffic_light {
   boot, firmware, geometry, installed, owner_offset, read_all, roomy, save, stage_v2, texts,
   version,
@@ -59,4 +60,92 @@ test "a block of padding whose move was cut isn't emptied by one" with Flash = C
   expect device.read(firmware, 39) == padding
   flip_header_bit(home(device, firmware, 39), 0)
   expect boot().read(firmware, 39) == padding
+}
+
+// The bits that a cut leaves erased in a header's first byte, which is an L.
+table Shortfall | mask: u8 {
+  whole         | 0
+  one_bit       | 0x01
+  two_bits      | 0x03
+  many_bits     | 0xb3
+}
+
+// Cuts any change as it programs or erases any owner headers, and leaves them this far from whole.
+// Returns none if the chosen operation is some other.
+fn change_with_tear(first: Shortfall, second: Shortfall) -> Change? {
+  change = Change { kind: each(Kind.all), filling: each(Filling.all) }
+  Flash.report_block_count(change.block_count(spare: 0))
+  var device = change.prepare()
+  is_erase = each(false, true)
+  Flash.cut_power(each(0..15), if is_erase { :nothing } else { :everything })
+  change.make(edit device) catch NoResponse(_) {
+    Flash.restore_power()
+    block = try torn_block(is_erase)
+    Flash.flip_bits(block, 32, first.mask)
+    Flash.flip_bits(block, 64, second.mask)
+    return change
+  }
+
+  none
+}
+
+fn torn_block(is_erase: Bool) -> Size? {
+  // Each erase that finishes is followed by a wear header.
+  was_erasing = Flash.erase.calls.size > Flash.program.calls.count(call => call.args.offset == 0)
+  if was_erasing != is_erase { return none }
+  if is_erase { return (try Flash.erase.calls.last()).args.block }
+  program = (try Flash.program.calls.last()).args
+  if program.offset == 32 { program.block } else { none }
+}
+
+// These are in the wear header, both owner headers and the data. Some undo a shortfall.
+const bad_bits: List<(Size, u8)> = [
+  (0, 1),
+  (32, 1),
+  (32, 4),
+  (40, 1),
+  (63, 0x80),
+  (64, 1),
+  (64, 4),
+  (76, 2),
+  (96, 1),
+]
+
+// Checks that with any one of those, each block reads as expected or fails.
+fn expect_firm(expected: [List<u8>?]) {
+  for block in 0..Flash.geometry().block_count {
+    for (offset, mask) in bad_bits {
+      Flash.flip_bits(block, offset, mask)
+      reader = look()
+      for at, data in expected {
+        (volume, index) = if at < 4 { (fixtures.firmware, at) } else { (fixtures.events, at - 4) }
+        found = reader.read(volume, index) catch leb.Error(error) {
+          expect error is :damaged(_) | :unsettled(_)
+          continue
+        }
+
+        expect data is none or data == found
+      }
+
+      Flash.flip_bits(block, offset, mask)
+    }
+  }
+}
+
+test "after an ordinary attach, no bad bit changes a block, however its headers were torn"
+    with Flash = Chip.new(ample) {
+  set_time_limit(120s)
+  change = change_with_tear(each(Shortfall.all), each(Shortfall.all)) else return
+  found = blocks(reattach())
+  expect found == change.old_blocks() or found == change.new_blocks()
+  expect_firm(found.map(data => some(data)))
+}
+
+test "nor what a reader has shown, if either header is whole or both are far from it"
+    with Flash = Chip.new(ample) {
+  set_time_limit(120s)
+  (first, second) = (each(Shortfall.all), each(Shortfall.all))
+  if (first, second) is not (:whole, _) | (_, :whole) | (:many_bits, :many_bits) { return }
+  _ = change_with_tear(first, second) else return
+  expect_firm(shown_blocks(look()))
 }

@@ -21,6 +21,7 @@
 14. Write protection never costs me a good block or any data.
 15. A change that has succeeded is never undone by a block that wouldn't erase, whether or not the driver keeps marks.
 16. Damaged data in one block never keeps the others from sharing the wear, however often I attach.
+17. After an ordinary attach, one bad bit never makes a block read as empty or as other bytes, however a cut tore it. Copies from version 1 keep their limits.
 
 ## Other rules
 - There are no appends. An event log pays one erase each time that it saves, and should save its events in batches.

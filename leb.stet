@@ -100,7 +100,7 @@ spec fn has_lost_nothing(pool: Pool, at_start: Pool) -> Bool {
 spec fn is_gone(block: Size) -> Bool {
   Flash.is_bad(block) returned true
     or any Medium.read_owner(_, source) returned found {
-      source == block and found is not :owned(_)
+      source == block and found is :nothing | :debris
     }
 }
 
@@ -630,7 +630,7 @@ fn Device.retire(edit self, block: Size) {
   // A driver may have nowhere to keep marks, and then the next attach finds any copy that won't
   // erase. So the change has to stop, while whatever overrules that copy is still on the chip.
   if Flash.is_bad(block) or @try_erase(block) { return }
-  if @medium.read_owner(block) is :owned(_) { fail Error.cannot_erase(block) }
+  if @medium.read_owner(block).owner() is not none { fail Error.cannot_erase(block) }
 }
 
 // Makes sure that a block that was taken as free really is.
@@ -676,7 +676,7 @@ fn Device.check_takes_writes(edit self) {
   // A copy with no data has to wait its turn, since it says that others don't count.
   for at in reverse 0..@pool.stale.size {
     block = @pool.stale[at]
-    must_wait = @medium.read_owner(block) is :owned(owner) and owner.data_size == 0
+    must_wait = @medium.read_owner(block).owner()?.data_size == 0
     if not must_wait and @try_erase(block) { return }
   }
 

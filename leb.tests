@@ -207,6 +207,13 @@ test "so is an update's header with the highest sequence that fits" {
   expect reattach() fails :incompatible(7)
 }
 
+test "but one that's only a bad bit away from such a header is debris" {
+  var device = formatted()
+  device.medium.write_copy(7, Owner.new(:open(0), (1 << 42) - 2, []), [])
+  for offset in [32, 64] { Flash.flip_bits(7, offset, 1) }
+  expect reattach().erase_counts()[7] == 3
+}
+
 test "a copy with a short tally or none is read, and gets a full one when it's moved" {
   var device = formatted()
   slot = Slot.logical(Address { volume: firmware.id, index: 0 })

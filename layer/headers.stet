@@ -21,7 +21,7 @@ import ./tally { Remainder, Tally }
 
 pub const header_size = 32
 
-// The owner header is written twice over. With one, a single bad bit would silently lose a block.
+// The owner header is written twice over. With one, a single bad byte would silently lose a block.
 pub const owner_size = 2 * header_size
 
 const wear_magic: u32 = 0x5742_454c   // "LEBW"
@@ -143,6 +143,11 @@ pub fn Owner.new(slot: Slot, sequence: u64, data: [u8]) -> Owner {
 // ones.
 pub fn Owner.is_discard(self) -> Bool { @data_size == 0 and @slot is :logical(_) }
 
+// Whether this layer could have written the header on such a chip.
+pub fn Owner.fits(self, layout: Layout) -> Bool {
+  @sequence <= max_sequence and @data_size <= layout.capacity
+}
+
 // Whether these could be the copy's bytes, as far as its header can tell.
 pub fn Owner.matches(self, data: [u8]) -> Bool {
   data.size == @data_size and checksum(data) == @data_checksum and @data_tally.matches(data)
@@ -234,6 +239,27 @@ pub fn decode_owner(pair: [u8]) -> Owner? {
   require pair.size == owner_size
 
   decode_one_owner(pair[..header_size]) else decode_one_owner(pair[header_size..])
+}
+
+// Decodes a header that's one bit from sound, for a pair that has none better. The CRC keeps sound
+// headers at least six bits apart, so it can't be one bit from another.
+pub fn mend_owner(pair: [u8]) -> Owner? {
+  require pair.size == owner_size
+
+  mend_one_owner(pair[..header_size]) else mend_one_owner(pair[header_size..])
+}
+
+fn mend_one_owner(header: [u8]) -> Owner? {
+  require header.size == header_size
+
+  var guess = [u8(0); header_size]
+  for bit in 0..8 * header_size {
+    guess.copy_from(header)
+    guess[bit / 8] ^= u8(1) << (bit % 8)
+    if decode_one_owner(guess) is some(owner) { return owner }
+  }
+
+  none
 }
 
 fn decode_one_owner(header: [u8]) -> Owner? {

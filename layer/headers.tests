@@ -74,6 +74,25 @@ test "an owner header survives damage to either half, but not to both" {
   expect decode_owner(pair) is none
 }
 
+test "a header with one bad bit is mended, whatever has become of the other" (owner: Owner) {
+  half = each(0, header_size)
+  var pair = encode_owner(owner)
+  pair[header_size - half..owner_size - half].fill(each(u8(0), flash.erased))
+  for bit in 0..8 * header_size {
+    var damaged = copy pair
+    damaged[half + bit / 8] ^= u8(1) << (bit % 8)
+    expect mend_owner(damaged) == owner
+  }
+}
+
+test "one with two isn't taken for another" {
+  var pair = encode_owner(sample_owner)
+  pair[header_size..].fill(flash.erased)
+  later = each(1..8 * header_size)
+  for bit in [each(0..later), later] { pair[bit / 8] ^= u8(1) << (bit % 8) }
+  expect mend_owner(pair) is none
+}
+
 fn capacity(block_size: flash.Dimension, page_size: flash.Dimension) -> Size? {
   Layout.new(Geometry { block_count: 1, block_size, page_size })?.capacity
 }

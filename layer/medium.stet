@@ -71,7 +71,16 @@ pub fn read_wear(block: Size) -> Wear? {
   headers.decode_wear(header)
 }
 
-pub type Contents = nothing | owned(Owner) | debris
+// A copy is `mended` if neither of its owner headers is sound, but one has just one bad bit.
+pub type Contents = nothing | owned(Owner) | mended(Owner) | debris
+
+// Returns the header of the copy that an attach would find.
+pub fn Contents.owner(self) -> Owner? {
+  match self {
+    :owned(owner) | :mended(owner) => owner
+    :nothing | :debris => none
+  }
+}
 
 // Says what a block's owner header shows it to contain.
 pub fn Medium.read_owner(self, block: Size) -> Contents {
@@ -89,7 +98,11 @@ pub fn Medium.read_owner(self, block: Size) -> Contents {
   var pair = [u8(0); owner_size]
   Flash.read(block, @layout.owner_offset, edit pair)
   if flash.is_blank(pair) { return :nothing }
-  if headers.decode_owner(pair) is some(owner) { :owned(owner) } else { :debris }
+  if headers.decode_owner(pair) is some(owner) { return :owned(owner) }
+
+  // Debris that's one bit from a sound checksum by chance mustn't get the chip refused.
+  if headers.mend_owner(pair) is some(owner) and owner.fits(@layout) { return :mended(owner) }
+  :debris
 }
 
 // Reads a copy's data into the start of `buffer`, and returns whether it matches its header.
@@ -210,7 +223,9 @@ pub fn Medium.erase(edit self, block: Size, erase_count: Int) {
 
   var left = [u8(0); header_size]
   Flash.read(block, 0, edit left)
-  if tally.count_zeros(left) > max_stuck_bits or @read_owner(block) is :owned(_) { fail Ignored {} }
+  if tally.count_zeros(left) > max_stuck_bits or @read_owner(block).owner() is not none {
+    fail Ignored {}
+  }
 
   // If the count was lost, that was most likely by an erase that was cut.
   is_repeat = @last_erase?.block == block or @counts[block] == 0

@@ -9,13 +9,13 @@ import ./wear
 // How many blocks are tried in one draw of data to move. More tries level the wear no better.
 const draw_tries = 8
 
-// A copy, and the physical block that it's in.
-pub data Placed { block: Size, owner: Owner }
+// A copy, the physical block that it's in, and whether attaching had to mend its header.
+pub data Placed { block: Size, owner: Owner, is_mended: Bool = false }
 
 // Once it's committed, a staged copy is treated as any other copy of its logical block.
 pub fn Placed.as_committed(self) -> Placed {
   :staged(address) = @owner.slot else return self
-  Placed { block: @block, owner: Owner { ..@owner, slot: :logical(address) } }
+  Placed { ..self, owner: Owner { ..@owner, slot: :logical(address) } }
 }
 
 // A copy of undisturbed data, and the free block that it should go to.

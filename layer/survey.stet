@@ -4,7 +4,7 @@ part survey_terms, survey_updates
 
 import ../flash { Flash }
 import ./errors { Error }
-import ./headers { Address, Layout, Slot, UpdateId, Wear, max_count, max_sequence }
+import ./headers { Address, Layout, Slot, UpdateId, Wear, max_count }
 import ./medium { Medium }
 import ./pool { Placed, Pool }
 import ./wear { StoredCount }
@@ -201,7 +201,11 @@ fn find_copies(chip: Medium, wear_headers: [Wear?], edit pool: Pool) -> List<Pla
   proved require every block in 0..wear_headers.size { pool.is_taken(block) }
   claim if succeeds {
     every placed in result {
-      Medium.read_owner(block: placed.block) returned :owned(placed.owner)
+      if placed.is_mended {
+        Medium.read_owner(block: placed.block) returned :mended(placed.owner)
+      } else {
+        Medium.read_owner(block: placed.block) returned :owned(placed.owner)
+      }
     }
   }
 
@@ -230,6 +234,7 @@ fn find_copies(chip: Medium, wear_headers: [Wear?], edit pool: Pool) -> List<Pla
     if header is none { pool.add_unchecked(block) }
     match chip.read_owner(block) {
       :owned(owner) => copies.push(Placed { block, owner })
+      :mended(owner) => copies.push(Placed { block, owner, is_mended: true })
       :nothing if header is not none => pool.add_seemingly_free(block)
       :nothing | :debris => pool.add_stale(block)
     }
@@ -327,7 +332,11 @@ fn is_doubtful(copies: [Placed]) -> Bool {
 
 fn is_whole(chip: Medium, placed: Placed) -> Bool {
   var data = List.filled(placed.owner.data_size, u8(0))
-  chip.read_data(placed.block, placed.owner, edit data)
+  if not chip.read_data(placed.block, placed.owner, edit data) { return false }
+
+  // One more bad bit could lose a copy that needed mending, so it mustn't take the old one's place.
+  // A discard is safe, since it's erased straight after that.
+  not placed.is_mended or placed.owner.is_discard()
 }
 
 // Refuses headers that have sound checksums, but that this layer would never have written. The
@@ -342,8 +351,6 @@ fn check_copies(copies: [Placed], layout: Layout) {
   for at, placed in copies {
     owner = placed.owner
     is_repeat = at > 0 and copies[at - 1].owner.sequence == owner.sequence
-    if is_repeat or owner.sequence > max_sequence or owner.data_size > layout.capacity {
-      fail Error.incompatible(placed.block)
-    }
+    if is_repeat or not owner.fits(layout) { fail Error.incompatible(placed.block) }
   }
 }

@@ -6,9 +6,11 @@ spec fn is_checked(placed: Placed) -> Bool {
   Medium.read_data(block: placed.block, owner: placed.owner) returned _
 }
 
-// Whether this call read a copy's data, and found that it didn't match its checksum.
+// Whether this call read a copy's data, and found that it didn't match its checksum. A copy with
+// data needs a sound owner header to pass, too.
 spec fn is_torn(placed: Placed) -> Bool {
   Medium.read_data(block: placed.block, owner: placed.owner) returned false
+    or (is_checked(placed) and placed.is_mended and not placed.owner.is_discard())
 }
 
 spec fn replaces(newer: Placed, older: Placed) -> Bool {
@@ -60,7 +62,9 @@ spec fn is_surveyed(block: Int, copies: [Placed]) -> Bool {
   is_bad
     or any Medium.read_owner(_, source) returned contents {
       source == block
-        and if contents is :owned(owner) { copies.has(Placed { block: source, owner }) }
+        and if contents.owner() is some(owner) {
+          copies.has(Placed { block: source, owner, is_mended: contents is :mended(_) })
+        }
     }
 }
 

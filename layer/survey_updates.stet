@@ -108,7 +108,7 @@ pub fn all_stale(chip: Medium, wear_headers: [Wear?]) -> Pool {
   var pool = Pool.new(erase_counts(wear_headers)), records = Set<Size>()
   for block in 0..wear_headers.size {
     if Flash.is_bad(block) { continue }
-    is_record = chip.read_owner(block) is :owned(owner) and owner.slot.address() is none
+    is_record = chip.read_owner(block).owner() is some(owner) and owner.slot.address() is none
     if is_record { _ = records.add(block) } else { pool.add_stale(block) }
   }
 

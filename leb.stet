@@ -95,6 +95,10 @@ spec fn has_lost_nothing(pool: Pool, at_start: Pool) -> Bool {
     }
 }
 
+spec fn holds_no_other(block: Size, slot: Slot, pool: Pool) -> Bool {
+  every other, placed in pool.current { placed.block != block or other == slot }
+}
+
 // Whether this call has seen that what a block held is beyond the reach of any later attach.
 // Sending an erase or a mark isn't enough, since the chip may ignore either.
 spec fn is_gone(block: Size) -> Bool {
@@ -110,7 +114,7 @@ spec fn may_clear(block: Size, pool: Pool) -> Bool {
 }
 
 spec fn is_on_trial(block: Size, pool: Pool) -> Bool {
-  pool.is_free(block) and Medium.erase failed _
+  pool.is_unused(block) and Medium.erase failed _
 }
 
 spec fn attach_may_touch(block: Size) -> Bool {
@@ -119,6 +123,20 @@ spec fn attach_may_touch(block: Size) -> Bool {
 
 spec fn is_no_less_worn(counts: [Int], earlier: [Int]) -> Bool {
   counts.size == earlier.size and every block, count in earlier { counts[block] >= count }
+}
+
+// Whether every block that's free or stale was one or the other already.
+spec fn has_freed_nothing(pool: Pool, at_start: Pool) -> Bool {
+  every block: Size {
+    if pool.is_unused(block) { at_start.is_unused(block) }
+  }
+}
+
+spec fn has_worn_only_unused(pool: Pool, at_start: Pool) -> Bool {
+  is_no_less_worn(pool.erase_counts, at_start.erase_counts)
+    and every block, count in at_start.erase_counts {
+      pool.erase_counts[block] == count or at_start.is_unused(block)
+    }
 }
 
 // Erases the whole chip, and keeps its wear counts. If it's interrupted, some of the old data may
@@ -163,7 +181,10 @@ pub fn attach(volumes: [Volume], wear_threshold: Size) -> Device fails Error | N
   // It writes only to get rid of leftovers, and not at all to a chip that it refuses.
   claim before Flash.erase(block) { attach_may_touch(block) }
   claim before Flash.program(block, _, _) { attach_may_touch(block) }
-  claim before Flash.mark_bad(block) { attach_may_touch(block) }
+  claim before Flash.mark_bad(block) {
+    last survey.scan returned found and found.pool.stale_blocks().has(block)
+  }
+
   claim never uses Flash.program except [Device.erase_once]
   claim if fails Error(error) and not error.is_fault() { has_written_nothing() }
   claim if succeeds {
@@ -210,8 +231,11 @@ pub fn attach(volumes: [Volume], wear_threshold: Size) -> Device fails Error | N
     last survey.scan returned scanned
       and is_no_less_worn(result.pool.erase_counts, scanned.pool.erase_counts)
       and (every block, count in scanned.pool.erase_counts {
-        (result.pool.erase_counts[block] > count) == scanned.pool.stale_blocks().has(block)
-          or is_on_trial(block, scanned.pool)
+        if result.pool.erase_counts[block] > count {
+          may_clear(block, scanned.pool)
+        } else {
+          not scanned.pool.stale_blocks().has(block)
+        }
       })
       and any survey.read_wear_headers(_) returned found {
         survey.has_fair_counts(scanned.pool, found)
@@ -394,6 +418,7 @@ fn read_copy(chip: Medium, placed: Placed, edit data: List<u8>) -> Bool {
 fn Device.store_and_level(edit self, slot: Slot, data: [u8]) -> Bool {
   proved require @is_changing and not @pool.has_stale()
   claim if succeeds { not @pool.has_stale() }
+  claim if fails Error(error) { error.is_fault() }
   claim Device.move_copy.calls.size <= 1
   claim every other: Slot {
     other == slot or @pool.fingerprint(other) == (old @pool).fingerprint(other)
@@ -439,6 +464,8 @@ fn Device.store(edit self, slot: Slot, data: [u8]) -> Bool {
     other == slot or @pool.current.get(other) == (old @pool).current.get(other)
   }
 
+  claim before Flash.erase(block) { holds_no_other(block, slot, old @pool) }
+  claim before Flash.program(block, _, _) { holds_no_other(block, slot, old @pool) }
   claim every Medium.write_copy(_, block, owner, _) returned _ {
     owner.slot == slot and (owner.is_discard() or @pool.is_current(Placed { block, owner }))
   }
@@ -452,6 +479,7 @@ fn Device.store(edit self, slot: Slot, data: [u8]) -> Bool {
   }
 
   claim if succeeds { has_lost_nothing(@pool, old @pool) }
+  claim if fails Error(error) { error.is_fault() }
 
   claim {
     is_unchanged = @pool.fingerprint(slot) == (old @pool).fingerprint(slot)
@@ -478,6 +506,10 @@ fn Device.store(edit self, slot: Slot, data: [u8]) -> Bool {
 // Writes a copy into a free block, retiring those that fail. It doesn't make the copy current.
 fn Device.place(edit self, owner: Owner, data: [u8], is_placeholder: Bool) -> Placed? {
   proved require not @pool.has_stale() and owner.describes(data) and not owner.is_first
+  claim if fails Error(error) { error.is_fault() }
+  claim before Flash.erase(block) { (old @pool).is_unused(block) }
+  claim before Flash.program(block, _, _) { (old @pool).is_unused(block) }
+  claim has_freed_nothing(@pool, old @pool)
   claim if succeeds and result is some(placed) {
     placed.owner == owner
       and @pool.is_taken(placed.block)
@@ -494,6 +526,8 @@ fn Device.place(edit self, owner: Owner, data: [u8], is_placeholder: Bool) -> Pl
   }
 
   while @pool.take_free(is_placeholder, @medium.block_to_rest()) is some(block) {
+    invariant has_freed_nothing(@pool, old @pool)
+
     // The proof takes over a minute without this.
     invariant every each: Size {
       if (old @pool).is_taken(each) { @pool.is_taken(each) }
@@ -530,7 +564,11 @@ fn Device.level_wear(edit self, time: MoveTime) -> Bool {
   claim if succeeds { not @pool.has_stale() and has_lost_nothing(@pool, old @pool) }
   claim every slot: Slot { @pool.fingerprint(slot) == (old @pool).fingerprint(slot) }
   claim Device.move_copy.calls.size <= 1
+  claim if fails Error(error) { error.is_fault() }
   claim if succeeds and not result { Device.move_copy never called }
+  claim before Pool.add_current(_, placed) {
+    last Medium.write_copy(block: placed.block, owner: placed.owner) returned _
+  }
 
   var data = List<u8>()
   while @next_move(time) is some(move) {
@@ -561,6 +599,7 @@ fn Device.move_copy(edit self, move: Move, data: [u8]) {
   proved require @pool.is_current(move.from) and @pool.is_free(move.to)
   proved require @pool.erase_counts[move.to] - @pool.erase_counts[move.from.block] > @wear_threshold
   proved require @is_changing and not @pool.has_stale()
+  claim if fails Error(error) { error.is_fault() }
   claim if fails WornOut { @pool.is_taken(move.to) }
   claim if succeeds or fails WornOut(_) {
     not @pool.has_stale() and has_lost_nothing(@pool, old @pool)
@@ -584,28 +623,42 @@ fn Device.move_copy(edit self, move: Move, data: [u8]) {
 
 fn Device.erase_stale(edit self) {
   proved require @is_changing
-  claim before Flash.erase(block) { (old @pool).stale_blocks().has(block) }
-  claim before Flash.program(block, _, _) { (old @pool).stale_blocks().has(block) }
+  claim before Flash.erase(block) { may_clear(block, old @pool) }
+  claim before Flash.program(block, _, _) { may_clear(block, old @pool) }
   claim before Flash.mark_bad(block) { (old @pool).stale_blocks().has(block) }
+  claim if fails Error(error) { error.is_fault() }
+  claim has_freed_nothing(@pool, old @pool)
   claim before Pool.add_free(_, block) { Medium.erase(block: block) returned _ }
-  claim (old @pool).has_stale() or @pool.bad_count == old @pool.bad_count
+  claim (old @pool).has_stale()
+    or (@pool.bad_count == old @pool.bad_count
+      and @pool.erase_counts == old @pool.erase_counts
+      and succeeds)
   claim if succeeds {
     not @pool.has_stale() and every block in (old @pool).stale_blocks() { is_gone(block) }
   }
 
   claim every block, count in old @pool.erase_counts {
     if succeeds {
-      (@pool.erase_counts[block] > count) == (old @pool).stale_blocks().has(block)
+      if @pool.erase_counts[block] > count {
+        may_clear(block, old @pool)
+      } else {
+        not (old @pool).stale_blocks().has(block)
+      }
     }
   }
 
   while @pool.take_stale() is some(block) {
     invariant every stale in @pool.stale_blocks() { (old @pool).stale_blocks().has(stale) }
-    invariant (old @pool).has_stale() or @pool.bad_count == old @pool.bad_count
+    invariant has_freed_nothing(@pool, old @pool)
+    invariant (old @pool).has_stale()
+      or (@pool.bad_count == old @pool.bad_count and @pool.erase_counts == old @pool.erase_counts)
     invariant is_no_less_worn(@pool.erase_counts, old @pool.erase_counts)
     invariant every each, count in old @pool.erase_counts {
-      (@pool.erase_counts[each] > count)
-        == ((old @pool).stale_blocks().has(each) and not @pool.stale_blocks().has(each))
+      if @pool.erase_counts[each] > count {
+        may_clear(each, old @pool)
+      } else {
+        (old @pool).stale_blocks().has(each) == @pool.stale_blocks().has(each)
+      }
     }
 
     invariant every stale in (old @pool).stale_blocks() {
@@ -623,6 +676,14 @@ fn Device.erase_stale(edit self) {
 
 fn Device.retire(edit self, block: Size) {
   proved require @pool.is_taken(block)
+  claim @pool.roles == old @pool.roles
+  claim if fails Error(error) { error.is_fault() }
+  claim before Flash.erase(target) { target == block }
+  claim before Flash.program(target, _, _) { target == block }
+  claim if succeeds { is_gone(block) }
+  claim every other, count in old @pool.erase_counts {
+    other == block or @pool.erase_counts[other] == count
+  }
 
   Flash.mark_bad(block)
   @pool.count_bad()
@@ -644,6 +705,17 @@ fn Device.make_blank(edit self, block: Size) {
 // Writes a copy into a blank block. It fails with WornOut only if the block itself is at fault.
 fn Device.write_copy(edit self, block: Size, owner: Owner, data: [u8]) {
   proved require @pool.is_taken(block) and owner.describes(data) and not owner.is_first
+  claim @pool.roles == old @pool.roles
+  claim if fails Error(error) { error.is_fault() }
+  claim before Flash.erase(target) { target == block or (old @pool).is_unused(target) }
+  claim before Flash.program(target, _, _) { target == block or (old @pool).is_unused(target) }
+  claim if succeeds {
+    last Medium.write_copy(block: block, owner: owner) returned _
+  }
+
+  claim every Medium.write_copy(_, target, written, _) returned _ {
+    succeeds and target == block and written == owner
+  }
 
   @medium.write_copy(block, owner, data) catch Ignored(_) {
     // This succeeds only on a chip that's taking writes.
@@ -657,6 +729,13 @@ fn Device.write_copy(edit self, block: Size, owner: Owner, data: [u8]) {
 fn Device.erase(edit self, block: Size) {
   proved require @pool.is_taken(block)
   claim @pool.roles == old @pool.roles
+  claim if fails Error(error) { error.is_fault() }
+  claim before Flash.erase(target) { target == block or is_on_trial(target, old @pool) }
+  claim before Flash.program(target, _, _) { target == block or is_on_trial(target, old @pool) }
+  claim if succeeds { Medium.erase(block: block) returned _ and is_gone(block) }
+  claim every each, count in old @pool.erase_counts {
+    (@pool.erase_counts[each] > count) == (each == block) or is_on_trial(each, old @pool)
+  }
 
   @erase_once(block) catch Ignored(_) {
     @check_takes_writes()
@@ -667,14 +746,23 @@ fn Device.erase(edit self, block: Size) {
 // Erases blocks that hold nothing of use, until one shows that the chip is taking writes.
 fn Device.check_takes_writes(edit self) {
   claim @pool.roles == old @pool.roles
+  claim if fails Error(error) { error.is_fault() }
+  claim before Flash.erase(block) { (old @pool).is_unused(block) }
+  claim before Flash.program(block, _, _) { (old @pool).is_unused(block) }
+  claim if succeeds { Medium.erase returned _ }
+  claim has_worn_only_unused(@pool, old @pool)
 
   for block in @pool.free_blocks() {
+    invariant has_worn_only_unused(@pool, old @pool)
+
     @pool.add_unchecked(block)
     if @try_erase(block) { return }
   }
 
   // A copy with no data has to wait its turn, since it says that others don't count.
   for at in reverse 0..@pool.stale.size {
+    invariant has_worn_only_unused(@pool, old @pool)
+
     block = @pool.stale[at]
     must_wait = @medium.read_owner(block).owner()?.data_size == 0
     if not must_wait and @try_erase(block) { return }
@@ -686,7 +774,7 @@ fn Device.check_takes_writes(edit self) {
 
 // Returns whether the erase took.
 fn Device.try_erase(edit self, block: Size) -> Bool {
-  proved require @pool.is_idle(block)
+  proved require @pool.is_taken(block) or @pool.is_unused(block)
   claim @pool.roles == old @pool.roles
 
   @erase_once(block) catch Ignored(_) | WornOut(_) { return false }
@@ -694,7 +782,7 @@ fn Device.try_erase(edit self, block: Size) -> Bool {
 }
 
 fn Device.erase_once(edit self, block: Size) {
-  proved require @pool.is_idle(block)
+  proved require @pool.is_taken(block) or @pool.is_unused(block)
   claim @pool.roles == old @pool.roles
 
   // An erase writes down one more than the block had, both on the chip and in memory.

@@ -29,12 +29,16 @@ pub fn Device.begin_update(edit self, volume: Volume) fails Error | NoResponse u
 // empty. Each block takes a spare one, however often it's staged.
 pub fn Device.stage(edit self, index: Int, data: [u8]) fails Error | NoResponse uses Flash {
   claim has_same_blocks(@pool, old @pool)
-  claim if fails Error(error) and error != :out_of_good_blocks { has_written_nothing() }
+  claim if fails Error(error) and error != :out_of_good_blocks and not error.is_fault() {
+    has_written_nothing()
+  }
 
   // The block is to get this data, unless the call is refused. No other block's future changes.
   claim every each: Address {
     is_unchanged = @pool.fingerprint(:staged(each)) == (old @pool).fingerprint(:staged(each))
-    if (old @update)?.volume.id != each.volume or each.index != index or fails Error(_) {
+    if (old @update)?.volume.id != each.volume
+        or each.index != index
+        or (fails Error(error) and not error.is_fault()) {
       is_unchanged
     } else {
       @pool.holds(:staged(each), data) or (fails and is_unchanged)
@@ -88,11 +92,11 @@ pub fn Device.commit_update(edit self) fails Error | NoResponse uses Flash {
 
   // Every block gets what was staged for it, or none does, or nothing can be read until an attach.
   claim if succeeds { @update is none and has_next_blocks(@pool, old @pool) }
-  claim if fails Error(_) {
+  claim if fails Error(error) and not error.is_fault() {
     has_same_blocks(@pool, old @pool) and identical(@update, old @update)
   }
 
-  claim if fails NoResponse { @is_changing }
+  claim if fails NoResponse or (fails Error(error) and error.is_fault()) { @is_changing }
 
   // A good copy is never given up for a bad one.
   claim before Medium.write_copy(_, _, _, _) {
@@ -122,6 +126,7 @@ pub fn Device.commit_update(edit self) fails Error | NoResponse uses Flash {
     fail Error.out_of_good_blocks
   }
 
+  prove any Medium.write_copy(_, _, owner, _) returned _ { owner.slot is :committed(_) }
   prove every block: Size {
     if is_outdated(block, @pool) { is_outdated(block, old @pool) }
   }
@@ -135,8 +140,12 @@ pub fn Device.abandon_update(edit self) fails Error | NoResponse uses Flash {
   claim before Flash.program(block, _, _) { is_unread(block, old @pool) }
   claim before Flash.mark_bad(block) { is_unread(block, old @pool) }
   claim has_same_blocks(@pool, old @pool)
-  claim (fails Error(_)) == (old @is_changing or old @update is none)
-  claim if fails NoResponse { @is_changing }
+  claim if old @is_changing or old @update is none {
+    fails Error(_)
+  } else if fails {
+    @is_changing and if fails Error(error) { error.is_fault() }
+  }
+
   claim if succeeds {
     @update is none and every slot, placed in (old @pool).current {
       if slot is :staged(_) { is_gone(placed.block) }
@@ -185,10 +194,14 @@ fn Device.finish_commit(edit self, id: UpdateId, staged: [Address]) {
   claim before Flash.program(block, _, _) { is_outdated(block, old @pool) }
   claim before Flash.mark_bad(block) { is_outdated(block, old @pool) }
   claim @is_changing == fails
+  claim if fails Error(error) { error.is_fault() }
   claim if succeeds { @update is none and has_next_blocks(@pool, old @pool) }
 
   @pool.make_stale(:open(id))
-  prove every block in @pool.stale_blocks() { is_outdated(block, old @pool) }
+  prove every block: Size {
+    if @pool.is_unused(block) { is_outdated(block, old @pool) }
+  }
+
   prove every block: Size {
     every address: Address {
       if @pool.is_freed_by_commit(block, address) { is_outdated(block, old @pool) }
@@ -196,7 +209,10 @@ fn Device.finish_commit(edit self, id: UpdateId, staged: [Address]) {
   }
 
   @pool.commit_staged(staged)
-  prove every block in @pool.stale_blocks() { is_outdated(block, old @pool) }
+  prove every block: Size {
+    if @pool.is_unused(block) { is_outdated(block, old @pool) }
+  }
+
   prove if @pool.current.get(:committed(id)) is some(record) {
     is_outdated(record.block, old @pool)
   }
@@ -207,14 +223,22 @@ fn Device.finish_commit(edit self, id: UpdateId, staged: [Address]) {
 // Erases the copies that have been given up, and only then the record that says which they are.
 fn Device.end_update(edit self, record: Slot) {
   proved require @is_changing and has_just_staged(@pool, none)
-  claim before Flash.erase(block) { is_due(block, record, old @pool) }
-  claim before Flash.program(block, _, _) { is_due(block, record, old @pool) }
+  claim before Flash.erase(block) {
+    is_due(block, record, old @pool) or is_on_trial(block, old @pool)
+  }
+
+  claim before Flash.program(block, _, _) {
+    is_due(block, record, old @pool) or is_on_trial(block, old @pool)
+  }
+
   claim before Flash.mark_bad(block) { is_due(block, record, old @pool) }
+
   claim every other: Slot {
     other == record or @pool.current.get(other) == (old @pool).current.get(other)
   }
 
   claim @is_changing == fails
+  claim if fails Error(error) { error.is_fault() }
   claim if succeeds {
     @update is none and every block in (old @pool).stale_blocks() { is_gone(block) }
   }

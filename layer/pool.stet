@@ -74,9 +74,7 @@ pub type Pool {
 
 pub spec fn Pool.is_taken(self, block: Size) -> Bool { @roles.get(block) == Role.taken }
 pub spec fn Pool.is_free(self, block: Size) -> Bool { @roles.get(block) == Role.free }
-
-// Whether a block is on the chip, and holds no current copy.
-pub spec fn Pool.is_idle(self, block: Size) -> Bool { @roles.get(block) is :taken | :free | :stale }
+pub spec fn Pool.is_unused(self, block: Size) -> Bool { @roles.get(block) is :free | :stale }
 
 pub spec fn Pool.is_current(self, placed: Placed) -> Bool {
   @current.get(placed.owner.slot) == placed
@@ -259,9 +257,11 @@ pub spec fn Pool.has_committed(self, addresses: [Address], at_start: Pool) -> Bo
       or @current.get(slot) == at_start.current.get(slot)
   }
 
-  are_current and are_others_kept and every block in @stale_blocks() {
-    at_start.stale_blocks().has(block)
-      or any address in addresses { at_start.is_freed_by_commit(block, address) }
+  are_current and are_others_kept and every block: Size {
+    if @is_unused(block) {
+      at_start.is_unused(block)
+        or any address in addresses { at_start.is_freed_by_commit(block, address) }
+    }
   }
 }
 
@@ -272,8 +272,8 @@ fn Pool.commit(edit self, address: Address) {
     other.address() == address or @current.get(other) == (old @current).get(other)
   }
 
-  claim every block in @stale_blocks() {
-    (old self).stale_blocks().has(block) or (old self).is_freed_by_commit(block, address)
+  claim every block: Size {
+    if @is_unused(block) { (old self).is_unused(block) or (old self).is_freed_by_commit(block, address) }
   }
 
   placed = (@current.get(:staged(address)) else return).as_committed()
@@ -461,7 +461,9 @@ pub fn Pool.take_stale(edit self) -> Size? {
 
 // Counts an erase, and returns the block's new count.
 pub fn Pool.count_erase(edit self, block: Size) -> Int {
-  proved require @is_idle(block)
+  proved require @is_taken(block) or @is_unused(block)
+  claim result == (old @erase_counts)[block] + 1
+  claim @erase_counts == (old @erase_counts).with_item_at(block, result)
 
   is_free = @free.remove(@turn(block)) is not none
   @erase_counts[block] += 1

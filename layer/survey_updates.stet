@@ -107,11 +107,21 @@ pub fn all_stale(chip: Medium, wear_headers: [Wear?]) -> Pool {
 
   var pool = Pool.new(erase_counts(wear_headers)), records = Set<Size>()
   for block in 0..wear_headers.size {
+    invariant every later in block..wear_headers.size { pool.is_taken(later) }
+    invariant every record in records { record < block and pool.is_taken(record) }
+
     if Flash.is_bad(block) { continue }
     is_record = chip.read_owner(block).owner() is some(owner) and owner.slot.address() is none
     if is_record { _ = records.add(block) } else { pool.add_stale(block) }
   }
 
-  for block in records { pool.add_stale(block) }
+  for block in records {
+    invariant every record in records {
+      if _rest.has(record) { pool.is_taken(record) }
+    }
+
+    pool.add_stale(block)
+  }
+
   pool
 }

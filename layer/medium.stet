@@ -5,9 +5,6 @@ import ./headers { Format, Layout, Owner, Wear, header_size, owner_size }
 import ./tally
 import ./wear { LastErase, StoredCount }
 
-// An erase that leaves more zeros than this in a wear header didn't take. Fewer may be stuck cells.
-const max_stuck_bits = 8
-
 // The chip reported success for a program or an erase that shows no sign of having been done.
 // Either the block is dead, or the whole chip is protected.
 pub data Ignored {}
@@ -204,10 +201,11 @@ pub fn Medium.write_copy(edit self, block: Size, owner: Owner, data: [u8]) {
   fail WornOut {}
 }
 
+// It allows for a few bits that are stuck, or have gone bad.
+fn looks_erased(bytes: [u8]) -> Bool { tally.count_zeros(bytes) <= 8 }
+
 // Whether a program left no trace in pages that were erased.
-fn is_missing(written: [u8], found: [u8]) -> Bool {
-  flash.is_blank(found) and not flash.is_blank(written)
-}
+fn is_missing(written: [u8], found: [u8]) -> Bool { found != written and looks_erased(found) }
 
 // Erases a block, and records its new count. If the power fails in between, the count is lost.
 pub fn Medium.erase(edit self, block: Size, erase_count: Int) {
@@ -223,9 +221,7 @@ pub fn Medium.erase(edit self, block: Size, erase_count: Int) {
 
   var left = [u8(0); header_size]
   Flash.read(block, 0, edit left)
-  if tally.count_zeros(left) > max_stuck_bits or @read_owner(block).owner() is not none {
-    fail Ignored {}
-  }
+  if not looks_erased(left) or @read_owner(block).owner() is not none { fail Ignored {} }
 
   // If the count was lost, that was most likely by an erase that was cut.
   is_repeat = @last_erase?.block == block or @counts[block] == 0

@@ -273,7 +273,9 @@ fn Pool.commit(edit self, address: Address) {
   }
 
   claim every block: Size {
-    if @is_unused(block) { (old self).is_unused(block) or (old self).is_freed_by_commit(block, address) }
+    if @is_unused(block) {
+      (old self).is_unused(block) or (old self).is_freed_by_commit(block, address)
+    }
   }
 
   placed = (@current.get(:staged(address)) else return).as_committed()

@@ -121,7 +121,17 @@ test "even if a cut erase has left only data, whose survival the headers can't s
   }
 }
 
-test "or in a format" with Flash = Chip.new(small) {
+test "or a bit has gone bad in a block that was known to be blank" with Flash = Chip.new(small) {
+  var device = Change { kind: :replacement }.prepare()
+  freed = fixtures.home(device, fixtures.events, 0)
+  device.replace(fixtures.events, 0, "event")
+  Flash.flip_bits(freed, 32, 1)
+  Flash.protect()
+  expect device.discard(fixtures.events, 0) fails :not_taking_writes
+  expect Flash.mark_bad never called
+}
+
+test "nor does it in a format" with Flash = Chip.new(small) {
   _ = Change { kind: :replacement }.prepare()
   Flash.protect(after: each(0..16), lasting: each(1, 2, 3, 1000))
   is_formatted = is_done(() => leb.format())

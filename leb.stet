@@ -170,8 +170,8 @@ pub fn format() fails Error | NoResponse uses Flash {
 }
 
 // Finds the volumes' blocks on a formatted chip. Blocks that are outside these volumes are kept,
-// and take up room. It erases what a power cut or an unfinished update left behind, and writes
-// nothing else.
+// and take up room. It erases what a power cut or an unfinished update left behind. If there's
+// nothing of that kind, it doesn't write.
 //
 // Undisturbed data is moved when a free block has been erased over `wear_threshold` times more
 // often than the block that it's in. A lower threshold gives more even wear, but spends more on

@@ -5,7 +5,9 @@ import ../leb { Device }
 import ../simulated { Chip }
 import ./changes { Change, Kind, ample, blocks, shown_blocks }
 import ./fixtures { block_with, home, look, marked_blocks, reattach, tears }
-import ./traffic_light { boot, firmware, installed, read_all, roomy, stage_v2, texts, version }
+import ./traffic_light {
+  boot, events, firmware, installed, read_all, roomy, save, stage_v2, texts, v1_without, version,
+}
 
 with Flash = Chip.new(roomy)
 
@@ -109,4 +111,49 @@ test "and nor is a format" with Flash = Chip.new(ample) {
   if is_done(dead, has_marks, () => leb.format()) {
     expect blocks(reattach()).all(data => data.is_empty())
   }
+}
+
+// Only the discard's own copy could be erased as a trial, and that would bring the old data back.
+test "with no spare block, a discard from a dead block fails, and isn't undone by a trial erase" {
+  Flash.report_block_count(61)
+  var device = installed()
+  for number in 0..20 { save(edit device, number) }
+  expect home(device, firmware, 7) == 14
+  Flash.deaden(14)
+  erases = copy Flash.erase_counts
+  expect device.discard(firmware, 7) fails :not_taking_writes
+  expect Flash.erase_counts == erases and marked_blocks().is_empty()
+  expect loaded() == v1_without(7)
+}
+
+test "with no spare block, a dead one stops ordinary attaches until the driver marks it" {
+  Flash.report_block_count(61)
+  var device = installed()
+  for number in 0..20 { save(edit device, number) }
+  dead = home(device, firmware, 0)
+  Flash.deaden(dead)
+  expect device.replace(firmware, 0, "v2") fails :not_taking_writes
+  expect boot() fails :not_taking_writes
+  reader = leb.attach_read_only([firmware, events])
+  expect reader.read(firmware, 0) fails :unsettled(leb.Address { volume: 1, index: 0 })
+  for index in 1..40 {
+    expect reader.read(firmware, index) == version(1)[index].bytes
+  }
+
+  Flash.mark_bad(dead)
+  device = boot()
+  expect device.spare_blocks() == -1 and device.read(firmware, 0) == "v2".bytes
+  expect save(edit device, 20) fails :out_of_good_blocks
+  expect device.read(events, 0) == "event 0".bytes
+}
+
+test "with no marks, a block that won't erase interrupts the device, and stops a format" {
+  Flash.keep_no_marks()
+  var device = installed()
+  Flash.deaden(14)
+  expect device.discard(firmware, 7) fails :cannot_erase(14)
+  expect device.read(firmware, 0) fails :interrupted
+  expect save(edit device, 0) fails :interrupted
+  expect device.begin_update(firmware) fails :interrupted
+  expect leb.format() fails :cannot_erase(14)
 }

@@ -39,6 +39,19 @@ test "a call that has to write to a protected chip says so, and marks nothing" {
   expect_contents(boot(), saves: 101)
 }
 
+test "a device that found the chip protected goes on saying so, until it's attached again" {
+  var device = installed()
+  for number in 0..100 { save(edit device, number) }
+  Flash.protect()
+  expect save(edit device, 100) fails :not_taking_writes
+  Flash.lift_protection()
+  expect device.read(firmware, 0) fails :not_taking_writes
+  expect device.locate(firmware, 0) fails :not_taking_writes
+  expect device.recover() fails :not_taking_writes
+  expect save(edit device, 100) fails :not_taking_writes
+  expect boot().read(firmware, 0) == "v1 part 0".bytes
+}
+
 test "so does an attach that has an update to drop, and the next update works" {
   if each(false, true) { Flash.keep_no_marks() }
   var device = installed()

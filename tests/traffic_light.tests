@@ -45,6 +45,13 @@ pub fn stage_v2(edit device: Device, from: Int, to: Int) {
 // Returns every block of one version of the firmware.
 pub fn version(number: Int) -> List<Text> { List.filled_by(40, index => "v{number} part {index}") }
 
+// Returns every block of version 1, with one of them empty.
+pub fn v1_without(index: Int) -> List<Text> {
+  var parts = version(1)
+  parts[index] = ""
+  parts
+}
+
 pub fn texts(device: Device, volume: Volume) -> List<Text> {
   List.filled_by(volume.block_count, index => device.read(volume, index).utf8_lossy())
 }

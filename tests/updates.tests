@@ -6,7 +6,7 @@ import ../simulated { Chip }
 import ./fixtures { block_with, home, sample, tears, writes_so_far }
 import ./traffic_light {
   boot, data_offset, events, firmware, installed, owner_offset, roomy, save, stage_v2, texts,
-  version,
+  v1_without, version,
 }
 
 with Flash = Chip.new(roomy)
@@ -149,6 +149,38 @@ test "the last bytes staged count, and nothing else may change the volume" {
   expect device.locate(firmware, 4) is none
   expect device.commit_update() fails :no_update
   expect_ended(device, expected)
+}
+
+test "a block that's empty already can be staged with no bytes, and takes a spare one" {
+  var device = installed()
+  erases = Flash.erase_counts.sum()
+  for _ in 0..2 {
+    device.discard(firmware, 7)
+    expect Flash.erase_counts.sum() == erases + 2
+  }
+
+  device.begin_update(firmware)
+  device.stage(7, [])
+  expect device.spare_blocks() == 65
+  device.commit_update()
+  expect device.locate(firmware, 7) is none
+  expect_ended(device, v1_without(7))
+}
+
+test "a volume that's left out, or updated while it's declared with no blocks, keeps its data" {
+  _ = installed()
+  var device = leb.attach([], wear_threshold: 100)
+  expect device.spare_blocks() == 87
+  expect device.read(firmware, 0) fails :unknown_volume(1)
+
+  shrunk = Volume { id: 1, block_count: 0 }
+  device = leb.attach([shrunk], wear_threshold: 100)
+  expect device.spare_blocks() == 87
+  expect device.read(shrunk, 0) fails :no_such_block(1, 0)
+  device.begin_update(shrunk)
+  expect device.stage(0, "x") fails :no_such_block(1, 0)
+  device.commit_update()
+  expect_ended(boot(), version(1))
 }
 
 test "a later commit doesn't bring back what was abandoned or dropped" {

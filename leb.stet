@@ -221,9 +221,9 @@ pub fn attach(volumes: [Volume], wear_threshold: Size) -> Device fails Error | N
   // out, and one that was found to be torn.
   claim if succeeds {
     last survey.find_copies returned found
-      and last survey.settle_update returned settled
-      and survey.are_those_that_count(settled, found)
-      and survey.has_newest_whole_copies(result.pool, settled)
+      and last survey.resolve_update returned counted
+      and survey.are_those_that_count(counted, found)
+      and survey.has_newest_whole_copies(result.pool, counted)
   }
 
   // A block whose wear count was lost is never treated as new.
@@ -759,12 +759,12 @@ fn Device.check_takes_writes(edit self) {
     if @try_erase(block) { return }
   }
 
-  // A copy with no data has to wait its turn, since it says that others don't count.
+  // A copy that overrules others has to wait its turn, or they would count again.
   for at in reverse 0..@pool.stale.size {
     invariant has_worn_only_unused(@pool, old @pool)
 
     block = @pool.stale[at]
-    must_wait = @medium.read_owner(block).owner()?.data_size == 0
+    must_wait = @medium.read_owner(block).owner() is some(owner) and owner.overrules_others()
     if not must_wait and @try_erase(block) { return }
   }
 

@@ -22,7 +22,7 @@ pub fn attach_read_only(volumes: [Volume]) -> Reader fails Error | NoResponse us
   claim never uses Flash.read except [medium.read_wear, Medium.read_owner, Medium.read_data]
   claim Medium.read_data.calls.size <= 1
   claim if succeeds {
-    last survey.settle_update returned settled and survey.is_the_rival(result.rival, settled)
+    last survey.resolve_update returned counted and survey.is_the_rival(result.rival, counted)
   }
 
   var declared = Map<u16, Volume>()
@@ -119,8 +119,8 @@ pub fn Reader.read_into(self, volume: Volume, index: Int, edit data: List<u8>)
   }
 }
 
-// Fails if a later attach could give the block other bytes than these. A cut move has to pass,
-// since a change to any volume may have begun it.
+// Fails with `unsettled` if a later attach could give the block other bytes than these. A cut move
+// has to pass, since a change to any volume may have begun it.
 fn Reader.check_settled(self, address: Address, data: [u8]) {
   rival = @rival else return
   if rival.owner.slot != :logical(address) { return }

@@ -44,9 +44,7 @@ spec fn is_outdated(block: Size, pool: Pool) -> Bool {
 // A commit touches no data until its record is whole, and then only what the update has replaced.
 spec fn commit_may_touch(block: Size, at_start: Pool) -> Bool {
   is_recorded = any Medium.write_copy(_, _, owner, _) returned _ { owner.slot is :committed(_) }
-  has_no_data = every slot, placed in at_start.current {
-    placed.block != block or slot.address() is none
-  }
+  has_no_data = every slot, placed in at_start.current { placed.block != block or slot.is_record() }
 
   has_no_data or (is_recorded and is_outdated(block, at_start))
 }

@@ -96,6 +96,8 @@ pub type UpdateId = u64 where it < 1 << 47
 // The last two are an update's records, which have no data, and are gone once it has ended.
 pub type Slot = logical(Address) | staged(Address) | open(UpdateId) | committed(UpdateId)
 
+pub fn Slot.is_record(self) -> Bool { self is :open(_) | :committed(_) }
+
 // Returns none for a record.
 pub fn Slot.address(self) -> Address? {
   match self {
@@ -139,9 +141,15 @@ pub fn Owner.new(slot: Slot, sequence: u64, data: [u8]) -> Owner {
   }
 }
 
-// Whether the copy only says that its logical block is empty, and so needn't outlast the older
-// ones.
-pub fn Owner.is_discard(self) -> Bool { @data_size == 0 and @slot is :logical(_) }
+// A copy with no data is there only to say that others don't count. It's either an update's record,
+// or a copy that empties its block.
+pub fn Owner.overrules_others(self) -> Bool { @data_size == 0 }
+
+// Whether the copy says that its logical block is empty, or will be once it's committed.
+pub fn Owner.empties_block(self) -> Bool { @overrules_others() and not @slot.is_record() }
+
+// Whether it says that the block is empty now, and so needn't outlast the older copies.
+pub fn Owner.is_discard(self) -> Bool { @empties_block() and @slot is :logical(_) }
 
 // Whether this layer could have written the header on such a chip.
 pub fn Owner.fits(self, layout: Layout) -> Bool {

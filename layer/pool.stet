@@ -126,7 +126,7 @@ pub fn Pool.new(take erase_counts: List<Int>) -> Pool {
 // Returns the copy that a logical block will read as, if what's staged is committed.
 pub fn Pool.after_commit(self, address: Address) -> Placed? {
   staged = @current.get(:staged(address)) else return @current.get(:logical(address))
-  if staged.owner.data_size == 0 { none } else { staged.as_committed() }
+  if staged.owner.empties_block() { none } else { staged.as_committed() }
 }
 
 pub fn Pool.add_free(edit self, block: Size) {
@@ -210,7 +210,7 @@ pub fn Pool.add_current(edit self, placed: Placed) {
     @roles = proof_only(@roles.with_item_at(placed.block, :holding(slot)))
   }
 
-  @settle()
+  @note_undisturbed()
 }
 
 // Makes these blocks' staged copies stale.
@@ -297,7 +297,7 @@ fn Pool.commit(edit self, address: Address) {
 pub fn Pool.catch_up(edit self, total_count: u32) {
   written = @current.size + total_count - 2 * (@erase_counts.size - @bad_count)
   if written > @next_sequence { @next_sequence = u64(written) }
-  @settle()
+  @note_undisturbed()
 }
 
 // Makes a slot's current copy stale, if it has one.
@@ -320,7 +320,7 @@ pub fn Pool.make_first_free_stale(edit self) {
 }
 
 // Notes the copies that have now lasted long enough to count as undisturbed.
-fn Pool.settle(edit self) {
+fn Pool.note_undisturbed(edit self) {
   while @recent.first() is some(oldest) {
     if not wear.is_undisturbed(@age(oldest), @erase_counts.size) { return }
     if @current.get(oldest.owner.slot) == oldest {

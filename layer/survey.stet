@@ -91,11 +91,11 @@ pub spec fn has_newest_whole_copies(pool: Pool, copies: [Placed]) -> Bool {
 }
 
 // Whether these are just the copies that no unfinished update rules out.
-pub spec fn are_those_that_count(settled: [Placed], found: [Placed]) -> Bool {
+pub spec fn are_those_that_count(counted: [Placed], found: [Placed]) -> Bool {
   (every placed in found {
-    if counts(placed, found) { settled.has(placed.as_committed()) }
+    if counts(placed, found) { counted.has(placed.as_committed()) }
   })
-    and every kept in settled {
+    and every kept in counted {
       any placed in found { counts(placed, found) and kept == placed.as_committed() }
     }
 }
@@ -128,19 +128,19 @@ pub fn scan(chip: Medium, wear_headers: [Wear?]) -> Findings {
   claim if succeeds { has_fair_counts(result.pool, wear_headers) }
   claim if succeeds {
     last find_copies returned found
-      and last settle_update returned settled
-      and are_those_that_count(settled, found)
-      and has_newest_whole_copies(result.pool, settled)
+      and last resolve_update returned counted
+      and are_those_that_count(counted, found)
+      and has_newest_whole_copies(result.pool, counted)
   }
 
   // It checks the data of just those copies that may be unfinished.
   claim if succeeds {
-    last settle_update returned settled
-      and every placed in settled { is_checked(placed) == may_be_unfinished(placed, settled) }
+    last resolve_update returned counted
+      and every placed in counted { is_checked(placed) == may_be_unfinished(placed, counted) }
   }
 
   claim if succeeds {
-    last settle_update returned settled and is_the_rival(result.rival, settled)
+    last resolve_update returned counted and is_the_rival(result.rival, counted)
   }
 
   claim if succeeds and result.rival is some(rival) { result.pool.stale_blocks().has(rival.block) }
@@ -168,12 +168,12 @@ pub fn scan(chip: Medium, wear_headers: [Wear?]) -> Findings {
   spec in_sequence = copies
   prove every placed in in_sequence { unsorted.has(placed) }
   check_copies(copies, chip.layout)
-  copies = settle_update(copies, edit pool)
-  spec settled = copies
-  proof order_is_ignored(settled, in_sequence, unsorted)
+  copies = resolve_update(copies, edit pool)
+  spec counted = copies
+  proof order_is_ignored(counted, in_sequence, unsorted)
   rival = drop_torn_copy(chip, edit copies, edit pool)
-  prove every placed in settled {
-    if is_newest_whole(placed, settled) { copies.has(placed) and not is_replaced(placed, copies) }
+  prove every placed in counted {
+    if is_newest_whole(placed, counted) { copies.has(placed) and not is_replaced(placed, copies) }
   }
 
   prove if rival is some(lost) {
@@ -183,12 +183,12 @@ pub fn scan(chip: Medium, wear_headers: [Wear?]) -> Findings {
 
   add_copies(copies, edit pool)
   prove if rival is some(lost) { pool.stale_blocks().has(lost.block) }
-  prove every placed in settled { is_current_or_stale(placed, pool) }
+  prove every placed in counted { is_current_or_stale(placed, pool) }
   restore_count(wear_headers, edit pool)
   pool.catch_up(chip.total)
-  prove every placed in settled { is_current_or_stale(placed, pool) }
-  prove every placed in settled {
-    if is_newest_whole(placed, settled) { pool.has_adopted(placed) }
+  prove every placed in counted { is_current_or_stale(placed, pool) }
+  prove every placed in counted {
+    if is_newest_whole(placed, counted) { pool.has_adopted(placed) }
   }
 
   prove every placed in in_sequence { is_current_or_stale(placed.as_committed(), pool) }
@@ -274,7 +274,7 @@ fn drop_torn_copy(chip: Medium, edit copies: List<Placed>, edit pool: Pool) -> P
 
   newest = try copies.last()
   if not is_doubtful(copies) { return none }
-  if not is_whole(chip, newest) {
+  if not can_take_over(chip, newest) {
     pool.add_stale(newest.block)
     return copies.pop()
   }
@@ -330,12 +330,14 @@ fn is_doubtful(copies: [Placed]) -> Bool {
   newest.is_first or copies[..copies.size - 1].any(older => older.owner.slot == newest.slot)
 }
 
-fn is_whole(chip: Medium, placed: Placed) -> Bool {
+// Whether a doubtful copy can take the place of the one before it. Its data has to be whole, and
+// one of its owner headers has to be sound without mending.
+fn can_take_over(chip: Medium, placed: Placed) -> Bool {
   var data = List.filled(placed.owner.data_size, u8(0))
   if not chip.read_data(placed.block, placed.owner, edit data) { return false }
 
-  // One more bad bit could lose a copy that needed mending, so it mustn't take the old one's place.
-  // A discard is safe, since it's erased straight after that.
+  // One more bad bit could lose a copy that needed mending. A discard is safe, since it's erased
+  // straight after the old copy.
   not placed.is_mended or placed.owner.is_discard()
 }
 

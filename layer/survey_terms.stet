@@ -133,11 +133,11 @@ spec fn has_added_leftovers(
     }
 }
 
-proof fn order_is_ignored(settled: [Placed], found: [Placed], reordered: [Placed]) {
+proof fn order_is_ignored(counted: [Placed], found: [Placed], reordered: [Placed]) {
   require every placed in found { reordered.has(placed) }
   require every placed in reordered { found.has(placed) }
-  require are_those_that_count(settled, found)
-  claim are_those_that_count(settled, reordered)
+  require are_those_that_count(counted, found)
+  claim are_those_that_count(counted, reordered)
 
   prove every record in found {
     is_newest_record(record, found) == is_newest_record(record, reordered)

@@ -11,7 +11,7 @@ part of survey
 type Fate = kept | erased_first | erased | erased_last
 
 // Returns the copies that count, each as a copy of its logical block, and makes the others stale.
-pub fn settle_update(found: [Placed], edit pool: Pool) -> List<Placed> {
+pub fn resolve_update(found: [Placed], edit pool: Pool) -> List<Placed> {
   proved require are_unlisted(found, pool) and are_in_sequence(found)
   claim are_unlisted(result, pool) and are_in_sequence(result)
   claim are_those_that_count(result, found)
@@ -58,7 +58,7 @@ fn judge(found: [Placed]) -> List<Fate> {
   claim result.size == found.size
   claim every at, placed in found { (result[at] == :kept) == counts(placed, found) }
 
-  newest = found.last_where(placed => placed.owner.slot.address() is none)
+  newest = found.last_where(placed => placed.owner.slot.is_record())
   record = newest?.owner.slot else return List.filled(found.size, Fate.kept)
   prove every other in found { is_newest_record(other, found) == (newest == other) }
   updated = if record is :committed(id) { staged_addresses(found, id) } else { Set<Address>() }
@@ -111,7 +111,7 @@ pub fn all_stale(chip: Medium, wear_headers: [Wear?]) -> Pool {
     invariant every record in records { record < block and pool.is_taken(record) }
 
     if Flash.is_bad(block) { continue }
-    is_record = chip.read_owner(block).owner() is some(owner) and owner.slot.address() is none
+    is_record = chip.read_owner(block).owner() is some(owner) and owner.slot.is_record()
     if is_record { _ = records.add(block) } else { pool.add_stale(block) }
   }
 

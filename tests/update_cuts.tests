@@ -32,7 +32,7 @@ fn attach_with_cut(operations: Size, tear: Tear) {
 
 // Returns the firmware that a reader finds. Two ordinary attaches have to find the same, and the
 // second nothing to erase.
-fn settled() -> List<Text> {
+fn firmware_after_restart() -> List<Text> {
   found = read_all(leb.attach_read_only([firmware]), firmware)
   expect texts(reattach(), firmware) == found
   writes = writes_so_far()
@@ -53,7 +53,7 @@ test "a commit that's cut leaves all old or all new, wherever the attach is cut"
 
   // These tears leave one of the record's two headers whole.
   is_recorded = operations > 0 or tear is :everything | :only(0, 40) | :only(8 | 32, _)
-  expect settled() == if is_recorded { after } else { before }
+  expect firmware_after_restart() == if is_recorded { after } else { before }
 }
 
 test "abandoning leaves all old, wherever it and the attach are cut" {
@@ -62,13 +62,13 @@ test "abandoning leaves all old, wherever it and the attach are cut" {
   Flash.cut_power(each(0..8), each(tears))
   expect device.abandon_update() fails NoResponse {}
   attach_with_cut(each(0..=8), each(tears))
-  expect settled() == before
+  expect firmware_after_restart() == before
 
   device = reattach()
   device.begin_update(firmware)
   device.stage(2, before[2])
   device.commit_update()
-  expect settled() == before
+  expect firmware_after_restart() == before
 }
 
 test "so does a cut in a save, a staging or the move that follows either" {
@@ -84,7 +84,7 @@ test "so does a cut in a save, a staging or the move that follows either" {
   }
 
   Flash.restore_power()
-  expect settled() == before
+  expect firmware_after_restart() == before
 }
 
 test "any block can wear out during a commit that's cut" {
@@ -93,7 +93,7 @@ test "any block can wear out during a commit that's cut" {
   Flash.cut_power(each(0..11), each(tears[..3]))
   expect device.commit_update() fails NoResponse {}
   Flash.restore_power()
-  found = settled()
+  found = firmware_after_restart()
   expect found == before or found == after
 }
 
@@ -102,7 +102,7 @@ test "damage after a cut commit is reported for that block alone" {
   Flash.cut_power(each(1..11), each(tears))
   expect device.commit_update() fails NoResponse {}
   Flash.restore_power()
-  if each(false, true) { expect settled() == after }
+  if each(false, true) { expect firmware_after_restart() == after }
   call = try Flash.program.calls.last_where(call => call.args.data.starts_with("new 0"))
   Flash.flip_bits(call.args.block, 96, 1)
   device = reattach()
@@ -131,5 +131,5 @@ test "a format that's cut doesn't let an open update's bytes appear" {
   Flash.cut_power(each(0..24), each(tears[..3]))
   expect leb.format() fails NoResponse {}
   Flash.restore_power()
-  expect not settled().any(text => text.starts_with("new"))
+  expect not firmware_after_restart().any(text => text.starts_with("new"))
 }

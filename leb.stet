@@ -8,7 +8,7 @@ import ./flash { Flash, NoResponse, WornOut }
 import ./layer/errors
 import ./layer/headers { Owner, Slot, UpdateId }
 import ./layer/medium { Ignored, Medium }
-import ./layer/pool { Move, Placed, Pool }
+import ./layer/pool { Move, MoveTime, Placed, Pool }
 import ./layer/survey
 
 pub type Address = headers.Address
@@ -435,12 +435,12 @@ fn Device.store_and_level(edit self, slot: Slot, data: [u8]) -> Bool {
   // A replacement that's cut never gets to its move. With no block to spare, the block that it
   // freed goes straight back to work, and under cuts in step with the log it would never rest. So
   // the first change after an attach may make that move before its own write.
-  has_moved = not @has_changed and @spare_blocks() <= 0 and @level_wear(:before_writing(slot))
+  has_tried_move = not @has_changed and @spare_blocks() <= 0 and @try_move(:before_writing(slot))
   @has_changed = true
   prove has_lost_nothing(@pool, old @pool)
   is_stored = @store(slot, data)
   prove has_lost_nothing(@pool, old @pool)
-  if is_stored and not has_moved { _ = @level_wear(:after_writing) }
+  if is_stored and not has_tried_move { _ = @try_move(:after_writing) }
   is_stored
 }
 
@@ -547,19 +547,9 @@ fn Device.place(edit self, owner: Owner, data: [u8], is_placeholder: Bool) -> Pl
   none
 }
 
-type MoveTime = before_writing(Slot) | after_writing
-
-fn Device.next_move(self, time: MoveTime) -> Move? {
-  claim if result is some(move) { @pool.allows(move, @wear_threshold) }
-
-  match time {
-    :before_writing(slot) => @pool.overdue_move(slot, @wear_threshold)
-    :after_writing => @pool.next_move(@wear_threshold)
-  }
-}
-
-// Tries to move one sound copy, and returns whether any was due.
-fn Device.level_wear(edit self, time: MoveTime) -> Bool {
+// Makes the first move that the pool proposes for a sound copy. Returns whether it tried one, even
+// if the target then wore out.
+fn Device.try_move(edit self, time: MoveTime) -> Bool {
   proved require @is_changing and not @pool.has_stale()
   claim if succeeds { not @pool.has_stale() and has_lost_nothing(@pool, old @pool) }
   claim every slot: Slot { @pool.fingerprint(slot) == (old @pool).fingerprint(slot) }
@@ -571,7 +561,7 @@ fn Device.level_wear(edit self, time: MoveTime) -> Bool {
   }
 
   var data = List<u8>()
-  while @next_move(time) is some(move) {
+  while @pool.next_move(time, @wear_threshold) is some(move) {
     // A copy that reads badly stays where it is, since a later read of it may yet succeed. It
     // mustn't use up the turn, because the next attach forgets that it was tried.
     if not read_copy(@medium, move.from, edit data) {
@@ -579,10 +569,7 @@ fn Device.level_wear(edit self, time: MoveTime) -> Bool {
       continue
     }
 
-    // This is drawn only for a sound copy, or a damaged one's growing gap would make it rare.
-    if time is :before_writing(_) and not @pool.is_turn_to_move_first(move, @wear_threshold) {
-      return false
-    }
+    if move.is_put_off { return false }
 
     // The next most worn block may be within the threshold, so it's left to the next change to
     // look.
@@ -596,8 +583,7 @@ fn Device.level_wear(edit self, time: MoveTime) -> Bool {
 // A move is a replacement with the same data, so it's just as safe from a power cut.
 fn Device.move_copy(edit self, move: Move, data: [u8]) {
   proved require move.from.owner.matches(data)
-  proved require @pool.is_current(move.from) and @pool.is_free(move.to)
-  proved require @pool.erase_counts[move.to] - @pool.erase_counts[move.from.block] > @wear_threshold
+  proved require @pool.allows(move, @wear_threshold)
   proved require @is_changing and not @pool.has_stale()
   claim if fails Error(error) { error.is_fault() }
   claim if fails WornOut { @pool.is_taken(move.to) }

@@ -1,13 +1,12 @@
 // Keeps track, in memory, of what each physical block is used for. A block goes round from free, to
 // holding the current copy of a slot, to stale, and is free again once it has been erased.
 
+part pool_moves
+
 import sorted { SortedMap }
 import splitmix
 import ./headers { Address, Owner, Slot }
 import ./wear
-
-// How many blocks are tried in one draw of data to move. More tries level the wear no better.
-const draw_tries = 8
 
 // A copy, the physical block that it's in, and whether attaching had to mend its header.
 pub data Placed { block: Size, owner: Owner, is_mended: Bool = false }
@@ -17,9 +16,6 @@ pub fn Placed.as_committed(self) -> Placed {
   :staged(address) = @owner.slot else return self
   Placed { ..self, owner: Owner { ..@owner, slot: :logical(address) } }
 }
-
-// A copy of undisturbed data, and the free block that it should go to.
-pub data Move { from: Placed, to: Size }
 
 // A block that's `taken` is in none of the pool's lists. Its taker may write it, and then adds it
 // again unless it has gone bad.
@@ -319,102 +315,6 @@ pub fn Pool.make_first_free_stale(edit self) {
   }
 }
 
-// Notes the copies that have now lasted long enough to count as undisturbed.
-fn Pool.note_undisturbed(edit self) {
-  while @recent.first() is some(oldest) {
-    if not wear.is_undisturbed(@age(oldest), @erase_counts.size) { return }
-    if @current.get(oldest.owner.slot) == oldest {
-      _ = @undisturbed.put(@by_wear(oldest.block), oldest)
-    }
-
-    _ = @recent.pop_front()
-  }
-}
-
-// How many copies have been written since this one.
-fn Pool.age(self, placed: Placed) -> u64 { @next_sequence - 1 - placed.owner.sequence }
-
-// Proposes to move undisturbed data onto a free block that's more worn by over the threshold.
-pub fn Pool.next_move(self, threshold: Size) -> Move? {
-  claim if result is some(move) {
-    @erase_counts[move.to] - @erase_counts[move.from.block] > threshold
-  }
-
-  claim if result is some(move) { @is_current(move.from) and @is_free(move.to) }
-
-  (_, _, most_worn) = (try @free.last()).key
-  working = try @most_worn_working(threshold)
-  from = try @pick_undisturbed(@erase_counts[working] - threshold, threshold)
-  lead = @erase_counts[most_worn] - @erase_counts[working]
-  if lead <= 0 or not wear.is_long_lived(@age(from), @erase_counts.size) {
-    return Move { from, to: working }
-  }
-
-  if not wear.is_turn_of_most_worn(@next_sequence, u64(lead), threshold) { return none }
-  Move { from, to: most_worn }
-}
-
-pub spec fn Pool.allows(self, move: Move, threshold: Size) -> Bool {
-  @is_current(move.from)
-    and @is_free(move.to)
-    and @erase_counts[move.to] - @erase_counts[move.from.block] > threshold
-}
-
-// Proposes to rest the most worn free block before a write to this slot.
-pub fn Pool.overdue_move(self, slot: Slot, threshold: Size) -> Move? {
-  claim if result is some(move) { @allows(move, threshold) }
-
-  (_, _, to) = (try @free.last()).key
-  from = try @pick_undisturbed(@erase_counts[to] - threshold, threshold)
-
-  // Data that's younger than one write for every block may be the log's own, and about to go.
-  if from.owner.slot == slot or @age(from) < @erase_counts.size { return none }
-  Move { from, to }
-}
-
-// Whether such a move is to be made this time.
-pub fn Pool.is_turn_to_move_first(self, move: Move, threshold: Size) -> Bool {
-  excess = @erase_counts[move.to] - @erase_counts[move.from.block] - threshold
-  wear.is_turn_to_move_first(@next_sequence, u64(@erase_counts[move.to]), excess)
-}
-
-// Returns the most worn free block, leaving out those that are far ahead of the other free ones.
-// They're resting already, and data that turned out to be short-lived would wear them further.
-fn Pool.most_worn_working(self, threshold: Size) -> Size? {
-  claim if result is some(block) { @is_free(block) }
-
-  (least, _, _) = (try @free.first()).key
-  var working = @free.iter().less_than((least + threshold + 2, false, 0)).descending()
-  (try working.next()).key.2
-}
-
-// Picks an undisturbed copy whose block's count is below a limit: the less worn of two that are
-// drawn at random. Under any fixed order, some length of log has its blocks picked just before
-// they're replaced, and the worn block that they're moved to is erased over and over.
-fn Pool.pick_undisturbed(self, below: Int, threshold: Size) -> Placed? {
-  least_worn = (try @undisturbed.first()).value
-  if @erase_counts[least_worn.block] >= below { return none }
-
-  // The draws can keep passing a block over, so one that has fallen twice as far behind goes next.
-  if below - @erase_counts[least_worn.block] > threshold + 1 { return least_worn }
-
-  var seed = @next_sequence
-  one = @draw_undisturbed(below, edit seed) else least_worn
-  other = @draw_undisturbed(below, edit seed) else least_worn
-  if @erase_counts[one.block] <= @erase_counts[other.block] { one } else { other }
-}
-
-// May return none if few blocks qualify.
-fn Pool.draw_undisturbed(self, below: Int, edit seed: u64) -> Placed? {
-  for _ in 0..draw_tries {
-    block = Size(splitmix.next(edit seed) % u64(@erase_counts.size))
-    placed = @undisturbed.get(@by_wear(block)) else continue
-    if @erase_counts[placed.block] < below { return placed }
-  }
-
-  none
-}
-
 // Takes a particular free block. Attaching checks only the newest copy, so a torn one has to be
 // erased before another is begun.
 pub fn Pool.take_block(edit self, block: Size) {
@@ -425,9 +325,6 @@ pub fn Pool.take_block(edit self, block: Size) {
   _ = @free.remove(@turn(block))
   @roles = proof_only(@roles.with_item_at(block, :taken))
 }
-
-// Stops proposing to move the copy that's in a block.
-pub fn Pool.pin(edit self, block: Size) { _ = @undisturbed.remove(@by_wear(block)) }
 
 // Counts a block that will never be added again.
 pub fn Pool.count_bad(edit self) { @bad_count += 1 }

@@ -1,8 +1,7 @@
-// The rules about wear.
+// The rules about wear counts.
 
 must not panic
 
-import splitmix
 import ./headers { max_count }
 
 // An erase count as it's read from the chip.
@@ -105,26 +104,4 @@ pub fn find_last_erase(totals: [u32?], sum: u32) -> LastErase? {
 // under-used.
 pub fn is_late_in_tie(block: Size, count: Int, block_count: Size) -> Bool {
   count > 2 and block < block_count and block < (count - 2) % block_count
-}
-
-// Data is undisturbed once it has outlasted one write for every eight blocks of the chip. Until
-// then it's likely to be replaced anyway, and moving it would only add wear.
-pub fn is_undisturbed(age: u64, block_count: Size) -> Bool { age >= block_count.ceil_div(8) }
-
-// Data that has outlasted four writes for every block is expected to stay, as firmware does.
-pub fn is_long_lived(age: u64, block_count: Size) -> Bool { age >= 4 * block_count }
-
-// Whether this write may try to move data onto a block that's `lead` erases ahead of those in use.
-// A move that's cut gets its target erased again, so the further ahead it is, the rarer the tries.
-pub fn is_turn_of_most_worn(sequence: u64, lead: u64, threshold: Size) -> Bool {
-  sequence % max(lead / u64(threshold + 1), 1) == 0
-}
-
-// Whether a move may go ahead of the write that was asked for, and so perhaps use up its power. A
-// try that's cut raises the target's count, and with it the `excess` of the gap over the threshold.
-// So the next try is drawn afresh, and is less likely. A fixed turn could keep in step with the
-// log.
-pub fn is_turn_to_move_first(sequence: u64, target_count: u64, excess: Size) -> Bool {
-  var seed = (sequence <<% 32) ^ target_count
-  splitmix.next(edit seed) % u64(2 + excess.isqrt()) == 0
 }

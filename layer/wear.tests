@@ -20,15 +20,3 @@ test find_last_erase {
   [0, none, 0xffff_ffff], 0 => LastErase { block: 0, is_repeat: false }
   [38, none, 39], 26        => none
 }
-
-test is_turn_of_most_worn {
-  7, 21, 10 => true
-  7, 22, 10 => false
-  8, 22, 10 => true
-  8, 33, 10 => false
-}
-
-test is_long_lived {
-  31, 8 => false
-  32, 8 => true
-}

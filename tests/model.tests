@@ -272,7 +272,7 @@ test "and in one with many updates" (seed: Int, threshold: Threshold) with Flash
   agrees_with_a_list(steps, threshold)
 }
 
-// Wear leveling as README.md words it, by searching every block. Equally worn blocks go round in
+// Wear leveling as NOTES.md words it, by searching every block. Equally worn blocks go round in
 // order, starting one block further on for each erase since the format.
 type PlainChip {
   wear: List<Size>,

@@ -2,7 +2,7 @@
 
 pub module
 
-part reader, update_terms, updates
+part reader, updates
 
 import ./flash { Flash, NoResponse, WornOut }
 import ./layer/errors
@@ -10,6 +10,13 @@ import ./layer/headers { Owner, Slot, UpdateId }
 import ./layer/medium { Ignored, Medium }
 import ./layer/pool { Move, MoveTime, Placed, Pool }
 import ./layer/survey
+import ./layer/terms {
+  attach_may_touch, has_freed_nothing, has_lost_nothing, has_worn_only_unused, has_written_nothing,
+  holds_no_other, is_expendable, is_gone, is_no_less_worn, is_on_trial, is_superseded, may_clear,
+}
+import ./layer/update_terms {
+  commit_may_touch, has_next_blocks, has_same_blocks, is_due, is_outdated, is_unread, is_verified,
+}
 
 pub type Address = headers.Address
 pub type Error = errors.Error
@@ -62,82 +69,6 @@ pub unique type Device {
   }
   // A wear count never goes down.
   claim every method { is_no_less_worn(@pool.erase_counts, old @pool.erase_counts) }
-
-// Whether a newer copy of the same slot has been written in full during this call.
-spec fn is_superseded(owner: Owner) -> Bool {
-  any Medium.write_copy(_, _, newer, _) returned _ {
-    newer.slot == owner.slot and newer.sequence > owner.sequence
-  }
-}
-
-// Whether a block has no data that's still needed, among the copies that were current when this
-// call began, and those that it has written since.
-spec fn is_expendable(block: Size, at_start: Pool) -> Bool {
-  was_spare = every _, placed in at_start.current {
-    placed.block != block or is_superseded(placed.owner)
-  }
-
-  was_spare
-    and every Medium.write_copy(_, target, owner, _) returned _ {
-      target != block or owner.is_discard() or is_superseded(owner)
-    }
-}
-
-// Whether each of those same copies is still current, or has been superseded.
-spec fn has_lost_nothing(pool: Pool, at_start: Pool) -> Bool {
-  has_kept_old = every _, placed in at_start.current {
-    pool.is_current(placed) or is_superseded(placed.owner)
-  }
-
-  has_kept_old
-    and every Medium.write_copy(_, block, owner, _) returned _ {
-      owner.is_discard() or pool.is_current(Placed { block, owner }) or is_superseded(owner)
-    }
-}
-
-spec fn holds_no_other(block: Size, slot: Slot, pool: Pool) -> Bool {
-  every other, placed in pool.current { placed.block != block or other == slot }
-}
-
-// Whether this call has seen that what a block held is beyond the reach of any later attach.
-// Sending an erase or a mark isn't enough, since the chip may ignore either.
-spec fn is_gone(block: Size) -> Bool {
-  Flash.is_bad(block) returned true
-    or any Medium.read_owner(_, source) returned found {
-      source == block and found is :nothing | :debris
-    }
-}
-
-// Whether a block is a leftover. Once an erase has failed, a free one may be tried too.
-spec fn may_clear(block: Size, pool: Pool) -> Bool {
-  pool.stale_blocks().has(block) or is_on_trial(block, pool)
-}
-
-spec fn is_on_trial(block: Size, pool: Pool) -> Bool {
-  pool.is_unused(block) and Medium.erase failed _
-}
-
-spec fn attach_may_touch(block: Size) -> Bool {
-  last survey.scan returned found and may_clear(block, found.pool)
-}
-
-spec fn is_no_less_worn(counts: [Int], earlier: [Int]) -> Bool {
-  counts.size == earlier.size and every block, count in earlier { counts[block] >= count }
-}
-
-// Whether every block that's free or stale was one or the other already.
-spec fn has_freed_nothing(pool: Pool, at_start: Pool) -> Bool {
-  every block: Size {
-    if pool.is_unused(block) { at_start.is_unused(block) }
-  }
-}
-
-spec fn has_worn_only_unused(pool: Pool, at_start: Pool) -> Bool {
-  is_no_less_worn(pool.erase_counts, at_start.erase_counts)
-    and every block, count in at_start.erase_counts {
-      pool.erase_counts[block] == count or at_start.is_unused(block)
-    }
-}
 
 // Erases the whole chip, and keeps its wear counts. If it's interrupted, some of the old data may
 // remain, so call it again.

@@ -5,6 +5,14 @@ part of leb
 
 data Update { volume: Volume, id: UpdateId, staged: Set<Address> = Set() }
 
+// Whether the pool's staged copies are just those of this update.
+spec fn has_just_staged(pool: Pool, update: Update?) -> Bool {
+  every address: Address {
+    (pool.fingerprint(:staged(address)) is not none)
+      == (update is some(open) and open.staged.has(address))
+  }
+}
+
 // Begins an update of one volume, which takes a spare block until it's committed or abandoned.
 // Meanwhile that volume reads as before, and can't be changed in any other way.
 pub fn Device.begin_update(edit self, volume: Volume) fails Error | NoResponse uses Flash {

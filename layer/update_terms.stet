@@ -1,39 +1,31 @@
-// The terms in which updates.stet's claims are written. None of this is built.
+// The terms that only the claims about updates use. None of this is built.
 
-part of leb
-
-spec fn has_just_staged(pool: Pool, update: Update?) -> Bool {
-  every address: Address {
-    (pool.fingerprint(:staged(address)) is not none)
-      == (update is some(open) and open.staged.has(address))
-  }
-}
+import ./headers { Address, Slot }
+import ./medium { Medium }
+import ./pool { Pool }
+import ./terms { is_gone }
 
 // Whether every block reads as it did.
-spec fn has_same_blocks(pool: Pool, at_start: Pool) -> Bool {
+pub spec fn has_same_blocks(pool: Pool, at_start: Pool) -> Bool {
   every address: Address {
     pool.fingerprint(:logical(address)) == at_start.fingerprint(:logical(address))
   }
 }
 
 // Whether every block reads as its preview did.
-spec fn has_next_blocks(pool: Pool, at_start: Pool) -> Bool {
+pub spec fn has_next_blocks(pool: Pool, at_start: Pool) -> Bool {
   every address: Address {
     pool.fingerprint(:logical(address)) == at_start.next_fingerprint(address)
   }
 }
 
-spec fn has_written_nothing() -> Bool {
-  Flash.program never called and Flash.erase never called and Flash.mark_bad never called
-}
-
 // Whether a block holds none of the data that ordinary reads give.
-spec fn is_unread(block: Size, pool: Pool) -> Bool {
+pub spec fn is_unread(block: Size, pool: Pool) -> Bool {
   every slot, placed in pool.current { placed.block != block or slot is not :logical(_) }
 }
 
 // Whether a block holds no data that's needed once what's staged is committed.
-spec fn is_outdated(block: Size, pool: Pool) -> Bool {
+pub spec fn is_outdated(block: Size, pool: Pool) -> Bool {
   every slot, placed in pool.current {
     if placed.block == block and slot.address() is some(address) {
       pool.is_freed_by_commit(block, address)
@@ -42,7 +34,7 @@ spec fn is_outdated(block: Size, pool: Pool) -> Bool {
 }
 
 // A commit touches no data until its record is whole, and then only what the update has replaced.
-spec fn commit_may_touch(block: Size, at_start: Pool) -> Bool {
+pub spec fn commit_may_touch(block: Size, at_start: Pool) -> Bool {
   is_recorded = any Medium.write_copy(_, _, owner, _) returned _ { owner.slot is :committed(_) }
   has_no_data = every slot, placed in at_start.current { placed.block != block or slot.is_record() }
 
@@ -50,13 +42,13 @@ spec fn commit_may_touch(block: Size, at_start: Pool) -> Bool {
 }
 
 // Whether a block was stale, or else holds the record and every stale one has gone.
-spec fn is_due(block: Size, record: Slot, at_start: Pool) -> Bool {
+pub spec fn is_due(block: Size, record: Slot, at_start: Pool) -> Bool {
   is_last = every stale in at_start.stale_blocks() { is_gone(stale) }
   at_start.stale_blocks().has(block) or (at_start.current.get(record)?.block == block and is_last)
 }
 
 // Whether this call has found a block's staged data to be sound, if it has any.
-spec fn is_verified(address: Address, pool: Pool) -> Bool {
+pub spec fn is_verified(address: Address, pool: Pool) -> Bool {
   if pool.current.get(:staged(address)) is some(placed) {
     Medium.read_data(block: placed.block, owner: placed.owner) returned true
   }

@@ -1,8 +1,10 @@
 import ./flash { Geometry }
+import ./layer/headers { Owner }
 import ./layer/tally
 import ./simulated { Chip }
 import ./tests/fixtures {
-  events, fill, firmware, formatted, home, is_filled, no_moves, reattach, sample, small,
+  events, fill, firmware, formatted, home, is_filled, no_moves, plant_copy, reattach, sample,
+  set_count, small,
 }
 
 with Flash = Chip.new(small)
@@ -197,19 +199,19 @@ test "headers that this layer couldn't have written are refused" {
     data_tally: :full(0),
   }
 
-  device.medium.write_copy(7, owner, [])
+  plant_copy(7, owner, [])
   expect reattach() fails :incompatible(7)
 }
 
 test "so is an update's header with the highest sequence that fits" {
-  var device = formatted()
-  device.medium.write_copy(7, Owner.new(:open(0), (1 << 42) - 2, []), [])
+  format()
+  plant_copy(7, Owner.new(:open(0), (1 << 42) - 2, []), [])
   expect reattach() fails :incompatible(7)
 }
 
 test "but one that's only a bad bit away from such a header is debris" {
-  var device = formatted()
-  device.medium.write_copy(7, Owner.new(:open(0), (1 << 42) - 2, []), [])
+  format()
+  plant_copy(7, Owner.new(:open(0), (1 << 42) - 2, []), [])
   for offset in [32, 64] { Flash.flip_bits(7, offset, 1) }
   expect reattach().erase_counts()[7] == 3
 }
@@ -226,28 +228,28 @@ test "a copy with a short tally or none is read, and gets a full one when it's m
     data_tally: each(tally.Tally.missing, :short(sample(1).sum(byte => (~byte).count_ones()))),
   }
 
-  device.medium.write_copy(7, owner, sample(1))
+  plant_copy(7, owner, sample(1))
   expect attach_read_only([firmware]).read(firmware, 0) == sample(1)
   device = reattach(threshold: 0)
   expect device.read(firmware, 0) == sample(1)
   for round in 0..10 { device.replace(events, 0, sample(round)) }
   device = reattach()
-  expect device.pool.current.get(slot)?.owner.data_tally == tally.of(sample(1))
+  expect device.store.pool.current.get(slot)?.owner.data_tally == tally.of(sample(1))
   expect device.read(firmware, 0) == sample(1)
 }
 
 test "a torn first copy from version 1, which has no placeholder, reads as empty" {
-  var device = formatted()
+  format()
   whole = Owner.new(:logical(Address { volume: firmware.id, index: 0 }), 0, sample(1))
   owner = Owner { ..whole, is_first: true, data_tally: :missing }
-  device.medium.write_copy(7, owner, sample(1, 16))
+  plant_copy(7, owner, sample(1, 16))
   expect attach_read_only([firmware]).read(firmware, 0) fails :unsettled(_)
   expect reattach().read(firmware, 0).is_empty()
 }
 
 test "a wear count that no chip could reach is taken as lost" {
-  var device = formatted()
-  device.medium.erase(3, Int.max_value())
+  format()
+  set_count(3, Int.max_value())
   expect reattach(threshold: 1 << 56).erase_counts() == [2, 2, 2, 3, 2, 2, 2, 2]
 }
 

@@ -5,15 +5,14 @@ part of leb
 
 // A chip as it was when it was attached read-only. Don't use one once the chip has been written to.
 pub type Reader {
-  medium: Medium,
-  pool: Pool,
+  store: Store,
   volumes: Map<u16, Volume>,
   blocks_needed: Size,
   // A leftover that a later attach could yet keep, in place of its block's current copy.
   rival: Placed?,
 }
   // So no block is unsettled on a chip that has no leftovers.
-  claim if @rival is some(rival) { @pool.stale_blocks().has(rival.block) }
+  claim if @rival is some(rival) { @store.pool.stale_blocks().has(rival.block) }
 
 // Finds the volumes' blocks as `attach` does, and refuses what that refuses, but never programs,
 // erases or marks a block. What a power cut or an unfinished update left behind stays on the chip.
@@ -42,24 +41,22 @@ pub fn attach_read_only(volumes: [Volume]) -> Reader fails Error | NoResponse us
   // read.
   needed = blocks_needed(declared, pool)
   if needed > layout.geometry.block_count { fail Error.chip_too_small(needed) }
-  Reader { medium: chip, pool, volumes: declared, blocks_needed: needed, rival }
+  Reader { store: Store.new(chip, pool), volumes: declared, blocks_needed: needed, rival }
 }
 
 // The most bytes that a logical block holds.
-pub fn Reader.block_capacity(self) -> Size { @medium.layout.capacity }
+pub fn Reader.block_capacity(self) -> Size { @store.capacity() }
 
 // How often each physical block has been erased. Where a count was lost, it's an estimate.
-pub fn Reader.erase_counts(self) -> [Int] { @pool.erase_counts }
+pub fn Reader.erase_counts(self) -> [Int] { @store.pool.erase_counts }
 
 // How many more blocks can wear out before the volumes no longer fit. Those that an ordinary attach
 // would erase count as spare.
-pub fn Reader.spare_blocks(self) -> Int {
-  @medium.layout.geometry.block_count - @pool.bad_count - @blocks_needed
-}
+pub fn Reader.spare_blocks(self) -> Int { @store.spare_blocks(@blocks_needed) }
 
 // Returns the physical block that a logical one is in, or none if it's empty.
 pub fn Reader.locate(self, volume: Volume, index: Int) -> Size? fails Error {
-  @pool.current.get(:logical(address_in(@volumes, volume, index)))?.block
+  @store.pool.current.get(:logical(address_in(@volumes, volume, index)))?.block
 }
 
 // Returns what a logical block would hold after an ordinary attach. It fails with `unsettled` if a
@@ -80,7 +77,7 @@ pub fn Reader.read_into(self, volume: Volume, index: Int, edit data: List<u8>)
   claim never uses Flash except [Flash.read]
   claim if fails { data.is_empty() }
   claim if succeeds {
-    @pool.holds(:logical(address_in(@volumes, volume, index)), data)
+    @store.pool.holds(:logical(address_in(@volumes, volume, index)), data)
   }
 
   // It shows nothing that the block's other copy is known to contradict.
@@ -90,7 +87,7 @@ pub fn Reader.read_into(self, volume: Volume, index: Int, edit data: List<u8>)
     data.size == rival.owner.data_size
       and headers.checksum(data) == rival.owner.data_checksum
       and rival.owner.data_tally.matches(data)
-      and any read_copy(_, placed, other) returned is_sound {
+      and any Store.read_copy(_, placed, other) returned is_sound {
         placed == rival and (not is_sound or other == data)
       }
   }
@@ -100,7 +97,7 @@ pub fn Reader.read_into(self, volume: Volume, index: Int, edit data: List<u8>)
       and @volumes.get(volume.id) == volume
       and 0 <= index < volume.block_count {
     address = Address { volume: volume.id, index: u32(index) }
-    is_damaged = @pool.current.get(:logical(address)) is some(placed)
+    is_damaged = @store.pool.current.get(:logical(address)) is some(placed)
       and Medium.read_data(block: placed.block, owner: placed.owner) returned false
 
     (error == :damaged(address) and is_damaged)
@@ -109,8 +106,8 @@ pub fn Reader.read_into(self, volume: Volume, index: Int, edit data: List<u8>)
 
   data.clear()
   address = address_in(@volumes, volume, index)
-  if @pool.current.get(:logical(address)) is some(placed) {
-    if not read_copy(@medium, placed, edit data) { fail Error.damaged(address) }
+  if @store.pool.current.get(:logical(address)) is some(placed) {
+    if not @store.read_copy(placed, edit data) { fail Error.damaged(address) }
   }
 
   @check_settled(address, data) catch failure {
@@ -128,5 +125,5 @@ fn Reader.check_settled(self, address: Address, data: [u8]) {
 
   // Headers alone won't do, since records that end with their own CRC all have the same checksum.
   var other = List<u8>()
-  if read_copy(@medium, rival, edit other) and other != data { fail Error.unsettled(address) }
+  if @store.read_copy(rival, edit other) and other != data { fail Error.unsettled(address) }
 }

@@ -196,6 +196,34 @@ pub fn scan(chip: Medium, wear_headers: [Wear?]) -> Findings {
   Findings { pool, rival }
 }
 
+// Returns a pool in which every good block is stale, with those that hold records last. Otherwise a
+// format that was cut could leave staged copies that would pass for committed ones.
+pub fn scan_for_format(chip: Medium, wear_headers: [Wear?]) -> Pool {
+  claim if succeeds {
+    result.current.is_empty() and are_fair_counts(wear_headers, result.erase_counts)
+  }
+
+  var pool = Pool.new(erase_counts(wear_headers)), records = Set<Size>()
+  for block in 0..wear_headers.size {
+    invariant every later in block..wear_headers.size { pool.is_taken(later) }
+    invariant every record in records { record < block and pool.is_taken(record) }
+
+    if Flash.is_bad(block) { continue }
+    has_record = chip.read_owner(block).owner() is some(owner) and owner.slot.is_record()
+    if has_record { _ = records.add(block) } else { pool.add_stale(block) }
+  }
+
+  for block in records {
+    invariant every record in records {
+      if _rest.has(record) { pool.is_taken(record) }
+    }
+
+    pool.add_stale(block)
+  }
+
+  pool
+}
+
 // Returns the copies that are on the chip, and adds every other block to the pool.
 fn find_copies(chip: Medium, wear_headers: [Wear?], edit pool: Pool) -> List<Placed> {
   proved require every block in 0..wear_headers.size { pool.is_taken(block) }

@@ -97,31 +97,3 @@ fn fate(placed: Placed, record: Slot, updated: Set<Address>) -> Fate {
 fn is_staged_by(placed: Placed, id: UpdateId) -> Bool {
   placed.owner.slot is :staged(_) and placed.owner.sequence > id
 }
-
-// Returns a pool in which every good block is stale, with those that hold records last. Otherwise a
-// format that was cut could leave staged copies that would pass for committed ones.
-pub fn all_stale(chip: Medium, wear_headers: [Wear?]) -> Pool {
-  claim if succeeds {
-    result.current.is_empty() and are_fair_counts(wear_headers, result.erase_counts)
-  }
-
-  var pool = Pool.new(erase_counts(wear_headers)), records = Set<Size>()
-  for block in 0..wear_headers.size {
-    invariant every later in block..wear_headers.size { pool.is_taken(later) }
-    invariant every record in records { record < block and pool.is_taken(record) }
-
-    if Flash.is_bad(block) { continue }
-    is_record = chip.read_owner(block).owner() is some(owner) and owner.slot.is_record()
-    if is_record { _ = records.add(block) } else { pool.add_stale(block) }
-  }
-
-  for block in records {
-    invariant every record in records {
-      if _rest.has(record) { pool.is_taken(record) }
-    }
-
-    pool.add_stale(block)
-  }
-
-  pool
-}

@@ -5,6 +5,15 @@ import ./medium { Medium }
 import ./pool { Pool }
 import ./terms { is_gone }
 
+// Whether these are the blocks that have staged copies, and no others do.
+pub spec fn are_all_staged(addresses: [Address], pool: Pool) -> Bool {
+  every address: Address { pool.current.has(:staged(address)) == addresses.has(address) }
+}
+
+pub spec fn has_ended_update(pool: Pool) -> Bool {
+  are_all_staged([], pool) and not pool.has_stale()
+}
+
 // Whether every block reads as it did.
 pub spec fn has_same_blocks(pool: Pool, at_start: Pool) -> Bool {
   every address: Address {

@@ -1,4 +1,5 @@
 import ../flash { Flash, Geometry }
+import ../layer/headers { Owner }
 import ../layer/medium { Medium }
 import ../layer/survey
 import ../leb { Device, Reader, Volume }
@@ -46,11 +47,21 @@ pub fn block_with(text: Str) -> Size {
   (call else panic("that was never written")).args.block
 }
 
+fn raw_chip() -> Medium {
+  layout = survey.chip_layout()
+  Medium.new(layout, survey.stored_counts(survey.read_wear_headers(layout)))
+}
+
 // Erases a block behind the layer's back, and gives it this count.
 pub fn set_count(block: Size, count: Int) {
-  layout = survey.chip_layout()
-  var chip = Medium.new(layout, survey.stored_counts(survey.read_wear_headers(layout)))
+  var chip = raw_chip()
   chip.erase(block, count)
+}
+
+// Writes a copy into a free block behind the layer's back.
+pub fn plant_copy(block: Size, owner: Owner, data: [u8]) {
+  var chip = raw_chip()
+  chip.write_copy(block, owner, data)
 }
 
 pub fn writes_so_far() -> Int {

@@ -9,6 +9,7 @@ import ./layer/errors
 import ./layer/headers { Slot, UpdateId }
 import ./layer/medium { Medium }
 import ./layer/pool { Placed, Pool }
+import ./layer/status { Status }
 import ./layer/store { Leveling, Store }
 import ./layer/survey
 import ./layer/terms {
@@ -34,15 +35,21 @@ pub unique type Device {
   update: Update? = none,
   // How many blocks of undisturbed data have been moved since the chip was attached.
   pub readonly move_count: Size = 0,
-  // Stays set if a change fails partway. Only attaching again can tell what reached the chip.
-  is_changing: Bool = false,
-  // Whether that was because the chip took no writes, which later calls then go on saying.
-  seems_protected: Bool = false,
+  status: Status = :usable,
 }
   // A device that can be read has no leftovers, which a later attach could judge differently.
-  claim @is_changing or not @store.pool.has_stale()
+  claim if @status is :usable { not @store.pool.has_stale() }
   // Its only staged copies are the open update's, so no commit can pick up an earlier one's.
-  claim @is_changing or has_just_staged(@store.pool, @update)
+  claim if @status is :usable { has_just_staged(@store.pool, @update) }
+  // Only a change that's interrupted makes it unusable, and after that nothing more is written.
+  claim every method {
+    is_interrupted = fails NoResponse or (fails Error(error) and error.is_interruption())
+    if old @status is :usable {
+      (@status is not :usable) == is_interrupted
+    } else {
+      fails Error(_) and has_written_nothing() and identical(self, old self)
+    }
+  }
   // A block that holds a current copy isn't touched until a newer copy has been written in full.
   // The methods that end an update have rules of their own.
   claim every method except [commit_update, abandon_update] {
@@ -104,7 +111,7 @@ pub fn attach(volumes: [Volume], wear_threshold: Size) -> Device fails Error | N
   }
 
   claim never uses Flash.program except [Store.count_and_erase]
-  claim if fails Error(error) and not error.is_fault() { has_written_nothing() }
+  claim if fails Error(error) and error.is_refusal() { has_written_nothing() }
   claim if succeeds {
     last survey.scan returned found and every block in found.pool.stale_blocks() { is_gone(block) }
   }
@@ -122,7 +129,7 @@ pub fn attach(volumes: [Volume], wear_threshold: Size) -> Device fails Error | N
   // leftovers, their other answers are the same too.
   claim if fails Error(error) {
     attach_read_only failed Error(error)
-      or (error.is_fault()
+      or (error.is_interruption()
         and last attach_read_only returned reader
         and reader.store.pool.has_stale())
   }
@@ -238,17 +245,11 @@ pub fn Device.replace(edit self, volume: Volume, index: Int, data: [u8]) fails E
       @store.pool.fingerprint(:logical(each)) == (old @store.pool).fingerprint(:logical(each))
     if each.volume != volume.id
         or each.index != index
-        or (fails Error(error) and not error.is_fault()) {
+        or (fails Error(error) and error.is_refusal()) {
       is_unchanged
     } else {
       @store.pool.holds(:logical(each), data) or (fails and is_unchanged)
     }
-  }
-
-  // Once a change has been interrupted, nothing more is written.
-  claim if fails NoResponse or (fails Error(error) and error.is_fault()) { @is_changing }
-  claim if old @is_changing {
-    fails and @is_changing and Flash.program never called and Flash.erase never called
   }
 
   // A volume that's being updated can't be changed in this way.
@@ -272,29 +273,18 @@ pub fn Device.discard(edit self, volume: Volume, index: Int) fails Error | NoRes
 // Has nothing left to do, since attaching erases what a power cut left behind. It's kept for the
 // programs that call it.
 pub fn Device.recover(edit self) fails Error | NoResponse uses Flash {
-  claim identical(self, old self) and fails == @is_changing
+  claim identical(self, old self) and succeeds == (@status is :usable)
 
-  @check_usable()
+  @status.check_usable()
 }
 
 // Writes a copy for a replacement, a beginning or a staging, and levels the wear.
 fn Device.write(edit self, slot: Slot, data: [u8]) {
-  proved require not @is_changing and (slot is not :staged(_) or @update is not none)
+  proved require @status is :usable and (slot is not :staged(_) or @update is not none)
 
   leveling = Leveling { threshold: @wear_threshold, blocks_needed: @blocks_in_demand() }
-  @is_changing = true
-  @store.write_and_level(slot, data, leveling, edit @move_count) catch Error(error) {
-    @note_failure(error)
-    fail error
-  }
-
+  @status.watch(() => @store.write_and_level(slot, data, leveling, edit @move_count))
   if slot is :staged(address) and edit @update is some(update) { _ = update.staged.add(address) }
-  @is_changing = false
-}
-
-fn Device.note_failure(edit self, error: Error) {
-  @is_changing = error is :not_taking_writes | :cannot_erase(_)
-  @seems_protected = error is :not_taking_writes
 }
 
 // Counts the blocks that the volumes need, and those that an open update has taken.
@@ -302,18 +292,13 @@ fn Device.blocks_in_demand(self) -> Int {
   @blocks_needed + if @update is some(update) { 1 + update.staged.size } else { 0 }
 }
 
-fn Device.check_usable(self) {
-  if not @is_changing { return }
-  fail if @seems_protected { Error.not_taking_writes } else { Error.interrupted }
-}
-
 fn Device.check_volume(self, volume: Volume) {
-  @check_usable()
+  @status.check_usable()
   check_declared(@volumes, volume)
 }
 
 fn Device.address(self, volume: Volume, index: Int) -> Address {
-  @check_usable()
+  @status.check_usable()
   address_in(@volumes, volume, index)
 }
 

@@ -17,7 +17,7 @@ spec fn has_just_staged(pool: Pool, update: Update?) -> Bool {
 // Meanwhile that volume reads as before, and can't be changed in any other way.
 pub fn Device.begin_update(edit self, volume: Volume) fails Error | NoResponse uses Flash {
   claim has_same_blocks(@store.pool, old @store.pool)
-  claim if old @update is not none or (old self).spare_blocks() < 1 or old @is_changing {
+  claim if old @update is not none or (old self).spare_blocks() < 1 {
     fails Error(_) and has_written_nothing() and identical(self, old self)
   }
 
@@ -34,7 +34,7 @@ pub fn Device.begin_update(edit self, volume: Volume) fails Error | NoResponse u
 // empty. Each block takes a spare one, however often it's staged.
 pub fn Device.stage(edit self, index: Int, data: [u8]) fails Error | NoResponse uses Flash {
   claim has_same_blocks(@store.pool, old @store.pool)
-  claim if fails Error(error) and error != :out_of_good_blocks and not error.is_fault() {
+  claim if fails Error(error) and error != :out_of_good_blocks and error.is_refusal() {
     has_written_nothing()
   }
 
@@ -44,7 +44,7 @@ pub fn Device.stage(edit self, index: Int, data: [u8]) fails Error | NoResponse 
       @store.pool.fingerprint(:staged(each)) == (old @store.pool).fingerprint(:staged(each))
     if (old @update)?.volume.id != each.volume
         or each.index != index
-        or (fails Error(error) and not error.is_fault()) {
+        or (fails Error(error) and error.is_refusal()) {
       is_unchanged
     } else {
       @store.pool.holds(:staged(each), data) or (fails and is_unchanged)
@@ -97,11 +97,9 @@ pub fn Device.commit_update(edit self) fails Error | NoResponse uses Flash {
     @update is none and has_next_blocks(@store.pool, old @store.pool)
   }
 
-  claim if fails Error(error) and not error.is_fault() {
+  claim if fails Error(error) and error.is_refusal() {
     has_same_blocks(@store.pool, old @store.pool) and identical(@update, old @update)
   }
-
-  claim if fails NoResponse or (fails Error(error) and error.is_fault()) { @is_changing }
 
   // A good copy is never given up for a bad one.
   claim before Medium.write_copy(_, _, _, _) {
@@ -117,14 +115,8 @@ pub fn Device.commit_update(edit self) fails Error | NoResponse uses Flash {
   id = @open_update().id
   staged = @open_update().staged.keys().sorted_by(address => address.index)
   if staged.is_empty() { return @abandon_update() }
-  @is_changing = true
-  @store.commit(id, staged) catch Error(error) {
-    @note_failure(error)
-    fail error
-  }
-
+  @status.watch(() => @store.commit(id, staged))
   @update = none
-  @is_changing = false
 }
 
 // Ends the update, and keeps the old data. It needs no free block, so it works on a worn-out chip.
@@ -133,11 +125,7 @@ pub fn Device.abandon_update(edit self) fails Error | NoResponse uses Flash {
   claim before Flash.program(block, _, _) { is_unread(block, old @store.pool) }
   claim before Flash.mark_bad(block) { is_unread(block, old @store.pool) }
   claim has_same_blocks(@store.pool, old @store.pool)
-  claim if old @is_changing or old @update is none {
-    fails Error(_)
-  } else if fails {
-    @is_changing and if fails Error(error) { error.is_fault() }
-  }
+  claim if old @update is none { fails Error(_) } else if fails { @status is not :usable }
 
   claim if succeeds {
     @update is none and every slot, placed in (old @store.pool).current {
@@ -147,17 +135,11 @@ pub fn Device.abandon_update(edit self) fails Error | NoResponse uses Flash {
 
   id = @open_update().id
   staged = @open_update().staged.keys()
-  @is_changing = true
-  @store.abandon(id, staged) catch Error(error) {
-    @note_failure(error)
-    fail error
-  }
-
+  @status.watch(() => @store.abandon(id, staged))
   @update = none
-  @is_changing = false
 }
 
 fn Device.open_update(self) -> read Update {
-  @check_usable()
+  @status.check_usable()
   @update else fail Error.no_update
 }

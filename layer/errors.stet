@@ -20,8 +20,11 @@ pub type Error =
   | not_taking_writes
   | cannot_erase(Size)  // A physical block.
 
-// Whether the error stops a change partway, as a power cut does. Any other is a refusal.
-pub spec fn Error.is_fault(self) -> Bool { self is :not_taking_writes | :cannot_erase(_) }
+// Whether the error stops a change partway, as a power cut does.
+pub spec fn Error.is_interruption(self) -> Bool { self is :not_taking_writes | :cannot_erase(_) }
+
+// Whether it means that the change wasn't made.
+pub spec fn Error.is_refusal(self) -> Bool { not @is_interruption() }
 
 pub Error is Shown {
   fn text(self) -> Text {

@@ -93,7 +93,7 @@ fn Store.write(edit self, slot: Slot, data: [u8]) -> Bool {
   }
 
   claim if succeeds { has_lost_nothing(@pool, old @pool) }
-  claim if fails Error(error) { error.is_fault() }
+  claim if fails Error(error) { error.is_interruption() }
 
   claim {
     is_unchanged = @pool.fingerprint(slot) == (old @pool).fingerprint(slot)
@@ -120,7 +120,7 @@ fn Store.write(edit self, slot: Slot, data: [u8]) -> Bool {
 // Writes a copy into a free block, retiring those that fail. It doesn't make the copy current.
 fn Store.place(edit self, owner: Owner, data: [u8], is_placeholder: Bool) -> Placed? {
   proved require not @pool.has_stale() and owner.describes(data) and not owner.is_first
-  claim if fails Error(error) { error.is_fault() }
+  claim if fails Error(error) { error.is_interruption() }
   claim before Flash.erase(block) { (old @pool).is_unused(block) }
   claim before Flash.program(block, _, _) { (old @pool).is_unused(block) }
   claim has_freed_nothing(@pool, old @pool)
@@ -176,7 +176,7 @@ pub fn Store.erase_stale(edit self) {
   claim before Flash.erase(block) { may_clear(block, old @pool) }
   claim before Flash.program(block, _, _) { may_clear(block, old @pool) }
   claim before Flash.mark_bad(block) { (old @pool).stale_blocks().has(block) }
-  claim if fails Error(error) { error.is_fault() }
+  claim if fails Error(error) { error.is_interruption() }
   claim has_freed_nothing(@pool, old @pool)
   claim before Pool.add_free(_, block) { Medium.erase(block: block) returned _ }
   claim (old @pool).has_stale()

@@ -6,7 +6,7 @@ part of store
 fn Store.write_with_retry(edit self, block: Size, owner: Owner, data: [u8]) {
   proved require @pool.is_taken(block) and owner.describes(data) and not owner.is_first
   claim @pool.roles == old @pool.roles
-  claim if fails Error(error) { error.is_fault() }
+  claim if fails Error(error) { error.is_interruption() }
   claim before Flash.erase(target) { target == block or (old @pool).is_unused(target) }
   claim before Flash.program(target, _, _) { target == block or (old @pool).is_unused(target) }
   claim if succeeds {
@@ -29,7 +29,7 @@ fn Store.write_with_retry(edit self, block: Size, owner: Owner, data: [u8]) {
 fn Store.erase_with_retry(edit self, block: Size) {
   proved require @pool.is_taken(block)
   claim @pool.roles == old @pool.roles
-  claim if fails Error(error) { error.is_fault() }
+  claim if fails Error(error) { error.is_interruption() }
   claim before Flash.erase(target) { target == block or is_on_trial(target, old @pool) }
   claim before Flash.program(target, _, _) { target == block or is_on_trial(target, old @pool) }
   claim if succeeds { Medium.erase(block: block) returned _ and is_gone(block) }
@@ -46,7 +46,7 @@ fn Store.erase_with_retry(edit self, block: Size) {
 // Erases blocks that hold nothing of use, until one shows that the chip is taking writes.
 fn Store.check_takes_writes(edit self) {
   claim @pool.roles == old @pool.roles
-  claim if fails Error(error) { error.is_fault() }
+  claim if fails Error(error) { error.is_interruption() }
   claim before Flash.erase(block) { (old @pool).is_unused(block) }
   claim before Flash.program(block, _, _) { (old @pool).is_unused(block) }
   claim if succeeds { Medium.erase returned _ }
@@ -74,7 +74,7 @@ fn Store.check_takes_writes(edit self) {
 fn Store.retire(edit self, block: Size) {
   proved require @pool.is_taken(block)
   claim @pool.roles == old @pool.roles
-  claim if fails Error(error) { error.is_fault() }
+  claim if fails Error(error) { error.is_interruption() }
   claim before Flash.erase(target) { target == block }
   claim before Flash.program(target, _, _) { target == block }
   claim if succeeds { is_gone(block) }

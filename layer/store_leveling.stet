@@ -15,7 +15,7 @@ pub fn Store.write_and_level(
 ) {
   proved require not @pool.has_stale()
   claim if succeeds or fails Error.out_of_good_blocks { not @pool.has_stale() }
-  claim if fails Error(error) { error.is_fault() or error is :out_of_good_blocks }
+  claim if fails Error(error) { error.is_interruption() or error is :out_of_good_blocks }
   claim Store.move_copy.calls.size <= 1
   claim every other: Slot {
     other == slot or @pool.fingerprint(other) == (old @pool).fingerprint(other)
@@ -51,7 +51,7 @@ fn Store.try_move(edit self, time: MoveTime, threshold: Size, edit move_count: S
   claim if succeeds { not @pool.has_stale() and has_lost_nothing(@pool, old @pool) }
   claim every slot: Slot { @pool.fingerprint(slot) == (old @pool).fingerprint(slot) }
   claim Store.move_copy.calls.size <= 1
-  claim if fails Error(error) { error.is_fault() }
+  claim if fails Error(error) { error.is_interruption() }
   claim if succeeds and not result { Store.move_copy never called }
   claim before Pool.add_current(_, placed) {
     last Medium.write_copy(block: placed.block, owner: placed.owner) returned _
@@ -82,7 +82,7 @@ fn Store.move_copy(edit self, move: Move, data: [u8], threshold: Size, edit move
   proved require move.from.owner.matches(data)
   proved require @pool.allows(move, threshold)
   proved require not @pool.has_stale()
-  claim if fails Error(error) { error.is_fault() }
+  claim if fails Error(error) { error.is_interruption() }
   claim if fails WornOut { @pool.is_taken(move.to) }
   claim if succeeds or fails WornOut(_) {
     not @pool.has_stale() and has_lost_nothing(@pool, old @pool)

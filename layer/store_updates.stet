@@ -54,7 +54,7 @@ fn Store.finish_commit(edit self, id: UpdateId, staged: [Address]) {
   claim before Flash.erase(block) { is_outdated(block, old @pool) }
   claim before Flash.program(block, _, _) { is_outdated(block, old @pool) }
   claim before Flash.mark_bad(block) { is_outdated(block, old @pool) }
-  claim if fails Error(error) { error.is_fault() }
+  claim if fails Error(error) { error.is_interruption() }
   claim if succeeds {
     has_ended_update(@pool) and has_next_blocks(@pool, old @pool)
   }
@@ -99,7 +99,7 @@ fn Store.end_update(edit self, record: Slot) {
     other == record or @pool.current.get(other) == (old @pool).current.get(other)
   }
 
-  claim if fails Error(error) { error.is_fault() }
+  claim if fails Error(error) { error.is_interruption() }
   claim if succeeds {
     has_ended_update(@pool) and every block in (old @pool).stale_blocks() { is_gone(block) }
   }

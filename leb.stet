@@ -2,7 +2,7 @@
 
 pub module
 
-part reader, updates
+part reader, updates, volumes
 
 import ./flash { Flash, NoResponse }
 import ./layer/errors
@@ -29,8 +29,7 @@ pub data Volume { id: u16, block_count: u32 }
 // An attached chip. It can't be copied, since two would give out the same free blocks.
 pub unique type Device {
   store: Store,
-  volumes: Map<u16, Volume>,
-  blocks_needed: Size,
+  volumes: Volumes,
   wear_threshold: Size,
   update: Update? = none,
   // How many blocks of undisturbed data have been moved since the chip was attached.
@@ -172,12 +171,7 @@ pub fn attach(volumes: [Volume], wear_threshold: Size) -> Device fails Error | N
   reader = attach_read_only(volumes)
   var store = take reader.store
   store.erase_stale()
-  Device {
-    store,
-    volumes: take reader.volumes,
-    blocks_needed: reader.blocks_needed,
-    wear_threshold,
-  }
+  Device { store, volumes: take reader.volumes, wear_threshold }
 }
 
 // The most bytes that a logical block holds.
@@ -289,35 +283,10 @@ fn Device.write(edit self, slot: Slot, data: [u8]) {
 
 // Counts the blocks that the volumes need, and those that an open update has taken.
 fn Device.blocks_in_demand(self) -> Int {
-  @blocks_needed + if @update is some(update) { 1 + update.staged.size } else { 0 }
-}
-
-fn Device.check_volume(self, volume: Volume) {
-  @status.check_usable()
-  check_declared(@volumes, volume)
+  @volumes.blocks_needed + if @update is some(update) { 1 + update.staged.size } else { 0 }
 }
 
 fn Device.address(self, volume: Volume, index: Int) -> Address {
   @status.check_usable()
-  address_in(@volumes, volume, index)
-}
-
-fn check_declared(volumes: Map<u16, Volume>, volume: Volume) {
-  if volumes.get(volume.id) != volume { fail Error.unknown_volume(volume.id) }
-}
-
-fn address_in(volumes: Map<u16, Volume>, volume: Volume, index: Int) -> Address {
-  check_declared(volumes, volume)
-  if not 0 <= index < volume.block_count { fail Error.no_such_block(volume.id, index) }
-  Address { volume: volume.id, index: u32(index) }
-}
-
-// Counts the volumes' blocks, those that are kept outside them, and one for a replacement to go in.
-fn blocks_needed(volumes: Map<u16, Volume>, pool: Pool) -> Int {
-  outside = pool.current.count((slot, _) => slot is :logical(at) and not is_declared(at, volumes))
-  volumes.values().sum(volume => Int(volume.block_count)) + outside + 1
-}
-
-fn is_declared(address: Address, volumes: Map<u16, Volume>) -> Bool {
-  volumes.get(address.volume) is some(volume) and address.index < volume.block_count
+  @volumes.address(volume, index)
 }

@@ -6,8 +6,7 @@ part of leb
 // A chip as it was when it was attached read-only. Don't use one once the chip has been written to.
 pub type Reader {
   store: Store,
-  volumes: Map<u16, Volume>,
-  blocks_needed: Size,
+  volumes: Volumes,
   // A leftover that a later attach could yet keep, in place of its block's current copy.
   rival: Placed?,
 }
@@ -24,24 +23,16 @@ pub fn attach_read_only(volumes: [Volume]) -> Reader fails Error | NoResponse us
     last survey.resolve_update returned counted and survey.is_the_rival(result.rival, counted)
   }
 
-  var declared = Map<u16, Volume>()
-  for volume in volumes {
-    if declared.has(volume.id) { fail Error.duplicate_volume(volume.id) }
-    declared[volume.id] = volume
-  }
-
+  by_id = index_by_id(volumes)
   layout = survey.chip_layout()
   wear_headers = survey.read_wear_headers(layout)
   is_old = survey.is_old_chip(layout, wear_headers)
   totals = wear_headers.map(header => header?.chip_total)
   chip = Medium.new(layout, survey.stored_counts(wear_headers), is_old, totals)
   survey.Findings { pool, rival } = survey.scan(chip, wear_headers)
-
-  // Bad blocks aren't held against the volumes here, so that a chip that wears out can still be
-  // read.
-  needed = blocks_needed(declared, pool)
-  if needed > layout.geometry.block_count { fail Error.chip_too_small(needed) }
-  Reader { store: Store.new(chip, pool), volumes: declared, blocks_needed: needed, rival }
+  store = Store.new(chip, pool)
+  declared = Volumes.new(by_id, store)
+  Reader { store, volumes: declared, rival }
 }
 
 // The most bytes that a logical block holds.
@@ -52,11 +43,11 @@ pub fn Reader.erase_counts(self) -> [Int] { @store.pool.erase_counts }
 
 // How many more blocks can wear out before the volumes no longer fit. Those that an ordinary attach
 // would erase count as spare.
-pub fn Reader.spare_blocks(self) -> Int { @store.spare_blocks(@blocks_needed) }
+pub fn Reader.spare_blocks(self) -> Int { @store.spare_blocks(@volumes.blocks_needed) }
 
 // Returns the physical block that a logical one is in, or none if it's empty.
 pub fn Reader.locate(self, volume: Volume, index: Int) -> Size? fails Error {
-  @store.pool.current.get(:logical(address_in(@volumes, volume, index)))?.block
+  @store.pool.current.get(:logical(@volumes.address(volume, index)))?.block
 }
 
 // Returns what a logical block would hold after an ordinary attach. It fails with `unsettled` if a
@@ -77,13 +68,13 @@ pub fn Reader.read_into(self, volume: Volume, index: Int, edit data: List<u8>)
   claim never uses Flash except [Flash.read]
   claim if fails { data.is_empty() }
   claim if succeeds {
-    @store.pool.holds(:logical(address_in(@volumes, volume, index)), data)
+    @store.pool.holds(:logical(@volumes.address(volume, index)), data)
   }
 
   // It shows nothing that the block's other copy is known to contradict.
   claim if succeeds
       and @rival is some(rival)
-      and rival.owner.slot == :logical(address_in(@volumes, volume, index)) {
+      and rival.owner.slot == :logical(@volumes.address(volume, index)) {
     data.size == rival.owner.data_size
       and headers.checksum(data) == rival.owner.data_checksum
       and rival.owner.data_tally.matches(data)
@@ -94,7 +85,7 @@ pub fn Reader.read_into(self, volume: Volume, index: Int, edit data: List<u8>)
 
   // A declared block is refused only if its own copy reads badly, or it has the rival.
   claim if fails Error(error)
-      and @volumes.get(volume.id) == volume
+      and @volumes.by_id.get(volume.id) == volume
       and 0 <= index < volume.block_count {
     address = Address { volume: volume.id, index: u32(index) }
     is_damaged = @store.pool.current.get(:logical(address)) is some(placed)
@@ -105,7 +96,7 @@ pub fn Reader.read_into(self, volume: Volume, index: Int, edit data: List<u8>)
   }
 
   data.clear()
-  address = address_in(@volumes, volume, index)
+  address = @volumes.address(volume, index)
   if @store.pool.current.get(:logical(address)) is some(placed) {
     if not @store.read_copy(placed, edit data) { fail Error.damaged(address) }
   }

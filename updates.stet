@@ -21,7 +21,8 @@ pub fn Device.begin_update(edit self, volume: Volume) fails Error | NoResponse u
     fails Error(_) and has_written_nothing() and identical(self, old self)
   }
 
-  @check_volume(volume)
+  @status.check_usable()
+  @volumes.check_declared(volume)
   if @update is some(update) { fail Error.update_already_open(update.volume.id) }
   if @spare_blocks() < 1 { fail Error.no_room_for_update }
 

@@ -9,11 +9,12 @@ import ./headers { Address, Owner, Slot, UpdateId }
 import ./medium { Ignored, Medium }
 import ./pool { Move, MoveTime, Placed, Pool }
 import ./terms {
-  has_freed_nothing, has_lost_nothing, has_worn_only_unused, holds_no_other, is_expendable, is_gone,
-  is_no_less_worn, is_on_trial, is_superseded, may_clear,
+  has_freed_nothing, has_lost_nothing, has_worn_only_unused, has_written_nothing, holds_no_other,
+  is_expendable, is_gone, is_no_less_worn, is_on_trial, is_superseded, may_clear,
 }
 import ./update_terms {
-  are_all_staged, has_ended_update, has_next_blocks, is_due, is_outdated, is_verified,
+  are_all_staged, commit_may_touch, has_ended_update, has_next_blocks, is_due, is_outdated,
+  is_verified,
 }
 
 // A chip, and what each of its physical blocks is used for.
@@ -110,6 +111,10 @@ fn Store.write(edit self, slot: Slot, data: [u8]) -> Bool {
     sequence += 1
   }
 
+  prove every block: Size {
+    if @pool.is_unused(block) { is_expendable(block, old @pool) }
+  }
+
   written = @place(Owner.new(slot, sequence, data), data, is_placeholder: false)
   if placeholder is some(placed) { @pool.add_current(placed) }
   if written is some(placed) { @pool.add_current(placed) }
@@ -165,6 +170,8 @@ fn Store.place(edit self, owner: Owner, data: [u8], is_placeholder: Bool) -> Pla
 fn Store.make_blank(edit self, block: Size) {
   proved require @pool.is_taken(block)
   claim @pool.roles == old @pool.roles
+  claim before Flash.erase(target) { target == block or (old @pool).is_unused(target) }
+  claim before Flash.program(target, _, _) { target == block or (old @pool).is_unused(target) }
 
   if not @pool.take_unchecked(block) { return }
   @buffer.grow_to(@capacity(), 0)

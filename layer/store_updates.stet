@@ -7,6 +7,27 @@ part of store
 // is.
 pub fn Store.commit(edit self, id: UpdateId, staged: [Address]) {
   proved require not @pool.has_stale() and are_all_staged(staged, @pool)
+  claim before Flash.erase(block) { commit_may_touch(block, old @pool) }
+  claim before Flash.program(block, _, _) { commit_may_touch(block, old @pool) }
+  claim before Flash.mark_bad(block) { commit_may_touch(block, old @pool) }
+  claim if succeeds {
+    has_ended_update(@pool) and has_next_blocks(@pool, old @pool)
+  }
+
+  claim if fails Error(error) and error.is_refusal() {
+    not @pool.has_stale()
+      and every slot: Slot { @pool.fingerprint(slot) == (old @pool).fingerprint(slot) }
+  }
+
+  claim before Medium.write_copy(_, _, _, _) {
+    every address: Address { is_verified(address, old @pool) }
+  }
+
+  claim if fails Error(error) and error is :damaged(address) {
+    has_written_nothing() and any end in 0..staged.size {
+      staged[end] == address and every at in 0..end { is_verified(staged[at], old @pool) }
+    }
+  }
 
   if @first_damaged(staged) is some(address) { fail Error.damaged(address) }
 

@@ -191,6 +191,11 @@ pub fn scan(chip: Medium, wear_headers: [Wear?]) -> Findings {
     if is_newest_whole(placed, counted) { pool.has_adopted(placed) }
   }
 
+  // The proof needs a long search without this.
+  prove every placed in in_sequence {
+    counts(placed, in_sequence) or pool.stale_blocks().has(placed.block)
+  }
+
   prove every placed in in_sequence { is_current_or_stale(placed.as_committed(), pool) }
 
   Findings { pool, rival }

@@ -2,14 +2,13 @@
 
 pub module
 
-part reader, updates, volumes
+part reader, status, updates, volumes
 
 import ./flash { Flash, NoResponse }
 import ./layer/errors
 import ./layer/headers { Slot, UpdateId }
 import ./layer/medium { Medium }
 import ./layer/pool { Placed, Pool }
-import ./layer/status { Status }
 import ./layer/store { Leveling, Store }
 import ./layer/survey
 import ./layer/terms {
@@ -67,6 +66,10 @@ pub unique type Device {
   // No copy is marked as a first one, which attaching would doubt even after it was finished.
   claim every method {
     before Medium.write_copy(_, _, owner, _) { not owner.is_first }
+  }
+  // Each move has to clear the threshold that the chip was attached with.
+  claim every method {
+    before Store.move_copy(_, _, _, threshold, _) { threshold == old @wear_threshold }
   }
   // A wear count never goes down.
   claim every method {
@@ -275,6 +278,7 @@ pub fn Device.recover(edit self) fails Error | NoResponse uses Flash {
 // Writes a copy for a replacement, a beginning or a staging, and levels the wear.
 fn Device.write(edit self, slot: Slot, data: [u8]) {
   proved require @status is :usable and (slot is not :staged(_) or @update is not none)
+  claim slot is :staged(_) or identical(@update, old @update)
 
   leveling = Leveling { threshold: @wear_threshold, blocks_needed: @blocks_in_demand() }
   @status.watch(() => @store.write_and_level(slot, data, leveling, edit @move_count))

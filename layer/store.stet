@@ -26,8 +26,7 @@ pub type Store {
   // For reading a block through. It's given its room at its first use, which a reader never makes.
   buffer: List<u8> = [],
 }
-  // A block that holds a current copy isn't touched until a newer copy has been written in full.
-  // The methods that end an update have rules of their own.
+  // leb.stet explains these on Device, whose proofs rely on each method here keeping them too.
   claim every method except [commit, finish_commit, abandon, end_update] {
     before Flash.erase(block) { is_expendable(block, old @pool) }
   }
@@ -37,15 +36,12 @@ pub type Store {
   claim every method except [commit, finish_commit, abandon, end_update] {
     before Flash.mark_bad(block) { is_expendable(block, old @pool) }
   }
-  // A copy's header matches its data, so a move can't pass off damaged data as sound.
   claim every method {
     before Medium.write_copy(_, _, owner, bytes) { owner.describes(bytes) }
   }
-  // No copy is marked as a first one, which attaching would doubt even after it was finished.
   claim every method {
     before Medium.write_copy(_, _, owner, _) { not owner.is_first }
   }
-  // A wear count never goes down.
   claim every method { is_no_less_worn(@pool.erase_counts, old @pool.erase_counts) }
 
 pub fn Store.new(take chip: Medium, take pool: Pool) -> Store { Store { medium: chip, pool } }
@@ -60,6 +56,8 @@ pub fn Store.spare_blocks(self, blocks_needed: Int) -> Int {
 
 // Reads a copy into an empty list, and returns whether it's sound. If not, the list stays empty.
 pub fn Store.read_copy(self, placed: Placed, edit data: List<u8>) -> Bool {
+  claim if succeeds and result and (old data).is_empty() { placed.owner.matches(data) }
+
   data.grow_to(placed.owner.data_size, 0)
   is_sound = @medium.read_data(placed.block, placed.owner, edit data) catch failure {
     data.clear()

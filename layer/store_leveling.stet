@@ -17,6 +17,7 @@ pub fn Store.write_and_level(
   claim if succeeds or fails Error.out_of_good_blocks { not @pool.has_stale() }
   claim if fails Error(error) { error.is_interruption() or error is :out_of_good_blocks }
   claim Store.move_copy.calls.size <= 1
+  claim before Store.move_copy(_, _, _, used, _) { used == leveling.threshold }
   claim every other: Slot {
     other == slot or @pool.fingerprint(other) == (old @pool).fingerprint(other)
   }
@@ -51,6 +52,7 @@ fn Store.try_move(edit self, time: MoveTime, threshold: Size, edit move_count: S
   claim if succeeds { not @pool.has_stale() and has_lost_nothing(@pool, old @pool) }
   claim every slot: Slot { @pool.fingerprint(slot) == (old @pool).fingerprint(slot) }
   claim Store.move_copy.calls.size <= 1
+  claim before Store.move_copy(_, _, _, used, _) { used == threshold }
   claim if fails Error(error) { error.is_interruption() }
   claim if succeeds and not result { Store.move_copy never called }
   claim before Pool.add_current(_, placed) {

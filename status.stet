@@ -1,13 +1,12 @@
 // Whether a device can still be used.
 
-import ../flash { NoResponse }
-import ./errors { Error }
+part of leb
 
 // Once a change has been interrupted, only attaching again can tell what reached the chip. Until
 // then, every read and change is refused.
-pub type Status = usable | interrupted | interrupted_by_protection
+type Status = usable | interrupted | interrupted_by_protection
 
-pub fn Status.check_usable(self) {
+fn Status.check_usable(self) {
   match self {
     :usable => {}
     :interrupted => fail Error.interrupted
@@ -16,7 +15,7 @@ pub fn Status.check_usable(self) {
 }
 
 // Makes a change, and notes if it's interrupted. One that's refused leaves the device usable.
-pub fn Status.watch(edit self, change: fn() fails Error | NoResponse) {
+fn Status.watch(edit self, change: fn() fails Error | NoResponse) {
   change() catch failure {
     match failure {
       Error.not_taking_writes => self = :interrupted_by_protection

@@ -2,9 +2,9 @@ import ./flash { Geometry }
 import ./layer/headers { Owner }
 import ./layer/tally
 import ./simulated { Chip }
+import ./tests/contents { fill, home, is_filled, sample }
 import ./tests/fixtures {
-  events, fill, firmware, formatted, home, is_filled, no_moves, plant_copy, reattach, sample,
-  set_count, small,
+  events, firmware, formatted, no_moves, plant_copy, reattach, set_count, small,
 }
 
 with Flash = Chip.new(small)

@@ -1,48 +1,14 @@
 // Updates 40 blocks of firmware beside a log, with a cut at each operation in turn, and another at
 // each operation of the attach that follows.
-import ../flash { Flash, Geometry, NoResponse }
-import ../leb { Device, Volume }
+import ../flash { Flash, NoResponse }
+import ../leb { Device }
 import ../simulated { Chip, Tear }
-
-const geometry = Geometry { block_count: 128, block_size: 4096, page_size: 256 }
-const firmware = Volume { id: 1, block_count: 40 }
-const events = Volume { id: 2, block_count: 20 }
-
-// These spare or take the wear header, either owner header and the data, in a program or an erase.
-const tears: List<Tear> = [
-  :nothing,
-  :everything,
-  :scattered(1),
-  :only(0, 8),
-  :only(0, 40),
-  :only(8, 4096),
-  :only(256, 288),
-  :only(256, 512),
-  :only(512, 4096),
-]
+import ../tests/contents { texts }
+import ../tests/traffic_light {
+  boot, events, firmware, installed, log_after, roomy, tears, version,
+}
 
 data Progress { saves_begun: Size = 0, saves_done: Size = 0, is_committing: Bool = false }
-
-fn boot() -> Device { leb.attach([firmware, events], wear_threshold: 100) }
-
-fn texts(device: Device, volume: Volume) -> List<Text> {
-  List.filled_by(volume.block_count, index => device.read(volume, index).utf8_lossy())
-}
-
-fn version(number: Int) -> List<Text> { List.filled_by(40, index => "v{number} part {index}") }
-
-fn log_after(saves: Size) -> List<Text> {
-  var ring = List<Text>.filled(20, "")
-  for number in 0..saves { ring[number % 20] = "event {number}" }
-  ring
-}
-
-fn installed() -> Device {
-  leb.format()
-  var device = boot()
-  for index, text in version(1) { device.replace(firmware, index, text) }
-  device
-}
 
 fn upgrade(edit device: Device, edit progress: Progress) {
   device.begin_update(firmware)
@@ -73,7 +39,7 @@ fn check(progress: Progress) {
 
 // Returns how many operations the attaches took, or none if the upgrade ended before its cut.
 fn trial(after: Size, tear: Tear, attach_cut: Size?) -> Int? {
-  var chip = Chip.new(geometry), progress = Progress {}
+  var chip = Chip.new(roomy), progress = Progress {}
   var device = with Flash = edit chip { installed() }
   chip.cut_power(after, tear)
   with Flash = edit chip { upgrade(edit device, edit progress) } catch NoResponse(_) {

@@ -1,25 +1,13 @@
 // Measures real erases while an update stays open, and while updates keep being made.
 import ../flash { Flash, Geometry, NoResponse }
-import ../leb { Device, Volume }
+import ../leb { Device }
 import ../simulated { Chip }
+import ../tests/contents { texts }
+import ../tests/traffic_light { boot, events, firmware, installed, roomy, save, stage_v2, version }
 
-const geometry = Geometry { block_count: 128, block_size: 4096, page_size: 256 }
-const firmware = Volume { id: 1, block_count: 40 }
-const events = Volume { id: 2, block_count: 20 }
 const rounds = 200_000
 
 type Ending = commit | abandon | restart
-
-fn boot() -> Device { leb.attach([firmware, events], wear_threshold: 100) }
-
-fn installed() -> Device {
-  leb.format()
-  var device = boot()
-  for index in 0..40 { device.replace(firmware, index, "v1 part {index}") }
-  device
-}
-
-fn save(edit device: Device, number: Int) { device.replace(events, number % 20, "event {number}") }
 
 fn end(edit device: Device, ending: Ending) {
   match ending {
@@ -29,12 +17,8 @@ fn end(edit device: Device, ending: Ending) {
   }
 }
 
-fn check_firmware(device: Device, version: Int) {
-  for index in 0..40 {
-    if device.read(firmware, index) != "v{version} part {index}".bytes {
-      panic("firmware block {index} isn't version {version}")
-    }
-  }
+fn check_firmware(device: Device, number: Int) {
+  if texts(device, firmware) != version(number) { panic("the firmware isn't version {number}") }
 }
 
 fn check_wear(label: Str, counts: [Size], max_percent: Int) {
@@ -44,17 +28,17 @@ fn check_wear(label: Str, counts: [Size], max_percent: Int) {
 }
 
 fn stay_open(ending: Ending) {
-  var chip = Chip.new(geometry)
+  var chip = Chip.new(roomy)
   with Flash = edit chip {
     var device = installed()
     device.begin_update(firmware)
-    for index in 0..40 { device.stage(index, "v2 part {index}") }
+    stage_v2(edit device, 0, 40)
     for number in 0..rounds { save(edit device, number) }
     check_firmware(device, 1)
     end(edit device, ending)
-    version = if ending is :commit { 2 } else { 1 }
-    check_firmware(device, version)
-    check_firmware(boot(), version)
+    expected = if ending is :commit { 2 } else { 1 }
+    check_firmware(device, expected)
+    check_firmware(boot(), expected)
   }
 
   check_wear("left open, then {ending}", chip.erase_counts, max_percent: 125)
@@ -63,7 +47,7 @@ fn stay_open(ending: Ending) {
 
 // The chip has just the room for these updates, and they're its only load.
 fn keep_updating(staged: Size, ending: Ending) {
-  var chip = Chip.new(Geometry { ..geometry, block_count: 62 + staged })
+  var chip = Chip.new(Geometry { ..roomy, block_count: 62 + staged })
   with Flash = edit chip {
     var device = installed()
     for number in 0..20 { save(edit device, number) }
@@ -81,7 +65,7 @@ fn keep_updating(staged: Size, ending: Ending) {
 
 // Each start begins an update that takes the last spare blocks, and ends in a save that's cut.
 fn keep_cutting(staged: Size, period: Size) {
-  var chip = Chip.new(Geometry { ..geometry, block_count: 62 + staged })
+  var chip = Chip.new(Geometry { ..roomy, block_count: 62 + staged })
   var device = with Flash = edit chip { installed() }
   for number in 0..20 {
     with Flash = edit chip { save(edit device, number) }
@@ -92,7 +76,7 @@ fn keep_cutting(staged: Size, period: Size) {
       with Flash = edit chip {
         device = boot()
         device.begin_update(firmware)
-        for index in 0..staged { device.stage(index, "v2 part {index}") }
+        stage_v2(edit device, 0, staged)
       }
     }
 
@@ -111,7 +95,7 @@ fn keep_cutting(staged: Size, period: Size) {
 
 // A program keeps finding no new firmware, and every seventh abandon is cut.
 fn keep_abandoning() {
-  var chip = Chip.new(geometry)
+  var chip = Chip.new(roomy)
   var device = with Flash = edit chip { installed() }
   for number in 0..100 {
     with Flash = edit chip { save(edit device, number) }

@@ -1,8 +1,7 @@
 import ../flash { Flash, Geometry, NoResponse }
 import ../simulated { Chip }
-import ./fixtures {
-  events, fill, firmware, formatted, home, is_filled, reattach, sample, set_count, small, tears,
-}
+import ./contents { fill, home, is_filled, sample }
+import ./fixtures { events, firmware, formatted, reattach, set_count, small, tears }
 
 // The volumes leave two blocks to spare.
 with Flash = Chip.new(Geometry { ..small, block_count: 10 })

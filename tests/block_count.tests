@@ -3,7 +3,7 @@
 import ../flash { Flash, NoResponse }
 import ../leb { Volume }
 import ../simulated { Chip, Tear }
-import ./traffic_light { boot, expect_contents, geometry, installed, save }
+import ./traffic_light { boot, geometry, installed, is_intact, save }
 import ./fixtures { writes_so_far }
 
 with Flash = Chip.new(geometry)
@@ -15,7 +15,7 @@ test "a chip that seems to have lost blocks is refused, and left as it is" {
   Flash.report_block_count(62)
   expect boot() fails :incompatible(_)
   Flash.report_block_count(64)
-  expect_contents(boot(), saves: 24)
+  expect is_intact(boot(), saves: 24)
   expect writes_so_far() == writes
 }
 

@@ -3,7 +3,8 @@
 import ../flash { Flash, Geometry }
 import ../leb { Device, Reader }
 import ../simulated { Chip }
-import ./fixtures { events, fill, firmware, formatted, no_moves, reattach, sample, small }
+import ./contents { fill, sample }
+import ./fixtures { events, firmware, formatted, no_moves, reattach, small }
 
 // Each test has it report as many blocks as it wants.
 pub const ample = Geometry { ..small, block_count: 16 }

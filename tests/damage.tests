@@ -3,10 +3,10 @@
 import ../flash { Flash, NoResponse }
 import ../leb
 import ../simulated { Chip }
-import ./fixtures { home }
+import ./contents { home, texts }
 import ./traffic_light {
-  boot, data_offset, events, firmware, geometry, installed, owner_offset, read_all, roomy, save,
-  texts, v1_without, version,
+  boot, data_offset, events, firmware, geometry, installed, owner_offset, roomy, save, v1_without,
+  version,
 }
 
 with Flash = Chip.new(geometry)
@@ -40,7 +40,7 @@ test "a copy with one bad bit in each owner header is read, and gets sound ones 
   expect home(installed(), firmware, 7) == 14
   flip_in_both_owner_headers(14, 0x01)
   erases = copy Flash.erase_counts
-  expect read_all(leb.attach_read_only([firmware, events]), firmware) == version(1)
+  expect texts(leb.attach_read_only([firmware, events]), firmware) == version(1)
   var device = boot()
   expect texts(device, firmware) == version(1) and Flash.erase_counts == erases
 
@@ -57,7 +57,7 @@ test "a copy with two bad bits in each owner header reads as empty, and only it 
   flip_in_both_owner_headers(14, 0x03)
   var erases = copy Flash.erase_counts
   reader = leb.attach_read_only([firmware, events])
-  expect read_all(reader, firmware) == v1_without(7) and reader.erase_counts()[14] == 2
+  expect texts(reader, firmware) == v1_without(7) and reader.erase_counts()[14] == 2
 
   device = boot()
   erases[14] += 1

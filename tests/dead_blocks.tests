@@ -4,14 +4,13 @@ import ../flash { Flash, NoResponse }
 import ../leb { Device }
 import ../simulated { Chip }
 import ./changes { Change, Kind, ample, blocks, shown_blocks }
-import ./fixtures { block_with, home, look, marked_blocks, reattach, tears }
+import ./contents { home, texts }
+import ./fixtures { block_with, look, marked_blocks, reattach, tears }
 import ./traffic_light {
-  boot, events, firmware, installed, read_all, roomy, save, stage_v2, texts, v1_without, version,
+  boot, events, firmware, installed, load_firmware, roomy, save, stage_v2, v1_without, version,
 }
 
 with Flash = Chip.new(roomy)
-
-fn loaded() -> List<Text> { read_all(leb.attach_read_only([firmware]), firmware) }
 
 // Returns the update's own block.
 fn stage_all(edit device: Device) -> Size {
@@ -27,9 +26,9 @@ test "with no marks, a commit whose own block won't erase loses no firmware" {
   record = stage_all(edit device)
   Flash.deaden(record)
   expect device.commit_update() fails :cannot_erase(record)
-  expect loaded() == version(2)
+  expect load_firmware() == version(2)
   expect boot() fails :cannot_erase(record)
-  expect loaded() == version(2)
+  expect load_firmware() == version(2)
 }
 
 test "with marks, it succeeds and retires just that block" {
@@ -51,7 +50,7 @@ test "with no marks, a discard fails if the block won't erase" {
   block = home(device, firmware, 7)
   Flash.deaden(block)
   expect device.discard(firmware, 7) fails :cannot_erase(block)
-  expect loaded()[7] == ""
+  expect load_firmware()[7] == ""
 }
 
 test "and an abandoned update doesn't come back" {
@@ -61,9 +60,9 @@ test "and an abandoned update doesn't come back" {
   block = block_with("v2 part 7")
   Flash.deaden(block)
   expect device.abandon_update() fails :cannot_erase(block)
-  expect loaded() == version(1)
+  expect load_firmware() == version(1)
   expect boot() fails :cannot_erase(block)
-  expect loaded() == version(1)
+  expect load_firmware() == version(1)
 }
 
 // Returns whether the work succeeded. It may only fail because of this block, and with no marks.
@@ -123,7 +122,7 @@ test "with no spare block, a discard from a dead block fails, and isn't undone b
   erases = copy Flash.erase_counts
   expect device.discard(firmware, 7) fails :not_taking_writes
   expect Flash.erase_counts == erases and marked_blocks().is_empty()
-  expect loaded() == v1_without(7)
+  expect load_firmware() == v1_without(7)
 }
 
 test "with no spare block, a dead one stops ordinary attaches until the driver marks it" {

@@ -23,24 +23,6 @@ pub fn formatted(threshold: Size = no_moves) -> Device {
   reattach(threshold)
 }
 
-// Returns bytes that differ with the seed, and from page to page.
-pub fn sample(seed: Int, size: Size = 64) -> List<u8> {
-  List.filled_by(size, at => u8.wrap(seed * 31 + at * 7))
-}
-
-pub fn fill(edit device: Device, volume: Volume) {
-  for index in 0..Int(volume.block_count) { device.replace(volume, index, sample(index)) }
-}
-
-pub fn is_filled(device: Device, volume: Volume) -> Bool {
-  List.filled_by(volume.block_count, index => device.read(volume, index))
-    == List.filled_by(volume.block_count, index => sample(index))
-}
-
-pub fn home(device: Device, volume: Volume, index: Int) -> Size {
-  device.locate(volume, index) else panic("the block is empty")
-}
-
 // Returns the block that these bytes were last programmed into.
 pub fn block_with(text: Str) -> Size {
   call = Flash.program.calls.last_where(call => call.args.data.starts_with(text))

@@ -4,7 +4,8 @@ import random
 import ../flash { Flash, Geometry, NoResponse }
 import ../leb { Device, Volume }
 import ../simulated { Chip }
-import ./fixtures { fill, is_filled, small }
+import ./contents { fill, is_filled }
+import ./fixtures { small }
 
 with Flash = Chip.new(Geometry { ..small, block_count: 32 })
 

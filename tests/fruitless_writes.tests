@@ -3,7 +3,8 @@
 import ../flash { Flash, Geometry, NoResponse }
 import ../leb { Device }
 import ../simulated { Chip }
-import ./fixtures { events, fill, firmware, reattach, sample, set_count, small }
+import ./contents { fill, sample }
+import ./fixtures { events, firmware, reattach, set_count, small }
 
 with Flash = Chip.new(Geometry { ..small, block_count: 12 })
 

@@ -1,10 +1,8 @@
 import ../flash { Flash, Geometry, NoResponse }
 import ../leb { Device, Volume }
 import ../simulated { Chip }
-import ./fixtures {
-  events, fill, firmware, formatted, home, is_filled, no_moves, reattach, sample, set_count, small,
-  tears,
-}
+import ./contents { fill, home, is_filled, sample }
+import ./fixtures { events, firmware, formatted, reattach, set_count, small, tears }
 
 with Flash = Chip.new(small)
 

@@ -5,7 +5,8 @@ import ../flash { Flash, NoResponse }
 import ../leb { Device }
 import ../simulated { Chip }
 import ./changes { Blocks, ample, blocks, shown_blocks }
-import ./fixtures { events, firmware, formatted, look, reattach, sample, tears }
+import ./contents { sample }
+import ./fixtures { events, firmware, formatted, look, reattach, tears }
 
 with Flash = Chip.new(ample)
 

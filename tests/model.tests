@@ -4,7 +4,8 @@ import random
 import ../flash { Flash, Geometry, NoResponse }
 import ../leb { Device, Reader, Volume }
 import ../simulated { Chip, Tear }
-import ./fixtures { events, firmware, formatted, sample, small, tears, writes_so_far }
+import ./contents { sample }
+import ./fixtures { events, firmware, formatted, small, tears, writes_so_far }
 
 with Flash = Chip.new(Geometry { ..small, block_count: 10 })
 

@@ -3,7 +3,8 @@
 import ../flash { Flash, Geometry, NoResponse }
 import ../leb { Volume }
 import ../simulated { Chip }
-import ./fixtures { fill, home, is_filled, sample, small }
+import ./contents { fill, home, is_filled, sample }
+import ./fixtures { small }
 
 with Flash = Chip.new(Geometry { ..small, block_count: 16 })
 

@@ -5,10 +5,10 @@ import crc
 import ../flash { Flash, NoResponse }
 import ../leb
 import ../simulated { Chip }
+import ./contents { texts }
 import ./fixtures { tears }
 import ./traffic_light {
-  boot, events, expect_contents, firmware, geometry, read_all, roomy, save, stage_v2, texts,
-  version,
+  boot, events, firmware, geometry, is_intact, load_firmware, roomy, save, stage_v2, version,
 }
 
 with Flash = Chip.new(geometry)
@@ -41,13 +41,13 @@ fn load_old_chip(format: OldFormat) -> List<Int> {
 test "an old chip attaches with its data and counts, and takes changes" {
   counts = load_old_chip(:version_1)
   var device = boot()
-  expect_contents(device, saves: 100)
+  expect is_intact(device, saves: 100)
   for block, count in counts {
     expect device.erase_counts()[block] == count + Flash.erase_counts[block]
   }
 
   for number in 100..10_100 { save(edit device, number) }
-  expect_contents(boot(), saves: 10_100)
+  expect is_intact(boot(), saves: 10_100)
 }
 
 // The first free block is number 44.
@@ -65,7 +65,7 @@ test "attaching it once with the wrong count doesn't record that" {
   Flash.report_block_count(62)
   _ = boot()
   Flash.report_block_count(64)
-  expect_contents(boot(), saves: 100)
+  expect is_intact(boot(), saves: 100)
 }
 
 test "its first change can be cut at any point" {
@@ -79,7 +79,7 @@ test "its first change can be cut at any point" {
   expect found == "v2".bytes or found == "v1 part 0".bytes
 
   device.replace(firmware, 0, "v1 part 0")
-  expect_contents(boot(), saves: 100)
+  expect is_intact(boot(), saves: 100)
   Flash.report_block_count(62)
   expect boot() fails :incompatible(_)
 }
@@ -105,7 +105,7 @@ test "a reader takes its firmware's cut move for a move" {
   }
 
   Flash.restore_power()
-  expect read_all(leb.attach_read_only([firmware]), firmware) == version(1)
+  expect load_firmware() == version(1)
 }
 
 fn is_sound(header: [u8], magic: Str) -> Bool {
@@ -134,7 +134,7 @@ test "version 2 attaches its chip until an update begins, and never sees a mixtu
   set_time_limit(120s)
   counts = load_old_chip(:version_2)
   var device = boot()
-  expect_contents(device, saves: 100)
+  expect is_intact(device, saves: 100)
   expect device.erase_counts() == counts
   for number in 100..200 { save(edit device, number) }
   expect firmware_seen_by_version_2() == version(1)

@@ -2,10 +2,8 @@ import crc
 import ../flash { Flash, Geometry, NoResponse }
 import ../leb { Device, Volume }
 import ../simulated { Chip, Tear }
-import ./fixtures {
-  events, fill, firmware, formatted, home, is_filled, reattach, sample, set_count, small, tears,
-  writes_so_far,
-}
+import ./contents { fill, home, is_filled, sample }
+import ./fixtures { events, firmware, formatted, reattach, set_count, small, tears, writes_so_far }
 import ./traffic_light as light
 
 with Flash = Chip.new(small)

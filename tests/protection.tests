@@ -4,10 +4,10 @@ import ../flash { Flash, Geometry, NoResponse }
 import ../leb { Device }
 import ../simulated { Chip }
 import ./changes { Change, Kind, ample, blocks }
+import ./contents { fill, home, texts }
 import ./fixtures { marked_blocks, reattach, small, tears }
 import ./traffic_light {
-  boot, events, expect_contents, firmware, installed, read_all, roomy, save, stage_v2, texts,
-  version,
+  boot, events, firmware, installed, is_intact, roomy, save, stage_v2, version,
 }
 
 with Flash = Chip.new(roomy)
@@ -34,9 +34,9 @@ test "a call that has to write to a protected chip says so, and marks nothing" {
   Flash.lift_protection()
   device = boot()
   expect marked_blocks().is_empty() and device.spare_blocks() == 67
-  expect_contents(device, saves: 100)
+  expect is_intact(device, saves: 100)
   save(edit device, 100)
-  expect_contents(boot(), saves: 101)
+  expect is_intact(boot(), saves: 101)
 }
 
 test "a device that found the chip protected goes on saying so, until it's attached again" {
@@ -59,7 +59,7 @@ test "so does an attach that has an update to drop, and the next update works" {
   stage_v2(edit device, 0, each(0, 10, 40))
   Flash.protect()
   expect boot() fails :not_taking_writes
-  expect read_all(leb.attach_read_only([firmware, events]), firmware) == version(1)
+  expect texts(leb.attach_read_only([firmware, events]), firmware) == version(1)
 
   Flash.lift_protection()
   device = boot()
@@ -68,7 +68,7 @@ test "so does an attach that has an update to drop, and the next update works" {
   device.begin_update(firmware)
   stage_v2(edit device, 0, 40)
   device.commit_update()
-  expect read_all(leb.attach_read_only([firmware, events]), firmware) == version(2)
+  expect texts(leb.attach_read_only([firmware, events]), firmware) == version(2)
   expect texts(boot(), firmware) == version(2)
 }
 
@@ -113,7 +113,7 @@ test "nor does it in the attach after a cut" with Flash = Chip.new(ample) {
 
   // These go through every free block.
   Flash.lift_protection()
-  for _ in 0..8 { fixtures.fill(edit device, fixtures.events) }
+  for _ in 0..8 { fill(edit device, fixtures.events) }
   found = blocks(reattach())
   expect found == change.new_blocks() or found == change.old_blocks()
   expect Flash.mark_bad never called
@@ -129,14 +129,14 @@ test "even if a cut erase has left only data, whose survival the headers can't s
   for _ in 0..30 {
     device.replace(fixtures.events, 0, "event")
     var last_byte = [u8(0)]
-    Flash.read(fixtures.home(device, fixtures.events, 0), 159, edit last_byte)
+    Flash.read(home(device, fixtures.events, 0), 159, edit last_byte)
     expect flash.is_blank(last_byte)
   }
 }
 
 test "or a bit has gone bad in a block that was known to be blank" with Flash = Chip.new(small) {
   var device = Change { kind: :replacement }.prepare()
-  freed = fixtures.home(device, fixtures.events, 0)
+  freed = home(device, fixtures.events, 0)
   device.replace(fixtures.events, 0, "event")
   Flash.flip_bits(freed, 32, 1)
   Flash.protect()
@@ -164,7 +164,7 @@ test "one dead block among good ones is still retired, in any change" with Flash
   expect blocks(reattach()) == change.new_blocks()
 
   device = reattach(threshold: 0)
-  for _ in 0..30 { fixtures.fill(edit device, fixtures.events) }
+  for _ in 0..30 { fill(edit device, fixtures.events) }
   expect marked_blocks() == [dead] and blocks(reattach()) == change.new_blocks()
 }
 
@@ -199,7 +199,7 @@ test "the last free block is retired if a weak cell swallows all of its data"
 test "with no other block to try, a dead one is taken for protection" with Flash = Chip.new(small) {
   change = Change { kind: :replacement }
   var device = change.prepare()
-  Flash.deaden(fixtures.home(device, fixtures.firmware, 0))
+  Flash.deaden(home(device, fixtures.firmware, 0))
   expect change.make(edit device) fails :not_taking_writes
   expect reattach() fails :not_taking_writes
   expect marked_blocks().is_empty()

@@ -3,9 +3,10 @@
 import ../flash { Flash, NoResponse }
 import ../leb { Reader, Volume }
 import ../simulated { Chip }
-import ./fixtures { home, tears, writes_so_far }
+import ./contents { home, texts }
+import ./fixtures { tears, writes_so_far }
 import ./traffic_light {
-  boot, data_offset, events, firmware, installed, read_all, roomy, save, stage_v2, texts, version,
+  boot, data_offset, events, firmware, installed, roomy, save, stage_v2, version,
 }
 
 with Flash = Chip.new(roomy)
@@ -16,8 +17,8 @@ test "with nothing unfinished, a reader's answers are those of an ordinary attac
   (writes, start) = (writes_so_far(), Flash.bytes_read)
   reader = leb.attach_read_only([firmware, events])
   expect Flash.bytes_read - start == 128 * 96
-  expect read_all(reader, firmware) == version(1)
-  expect read_all(reader, events) == List.filled_by(20, index => "event {80 + index}")
+  expect texts(reader, firmware) == version(1)
+  expect texts(reader, events) == List.filled_by(20, index => "event {80 + index}")
   expect reader.block_capacity() == 3584 and reader.spare_blocks() == 67
 
   device = boot()
@@ -38,7 +39,7 @@ test "a reader leaves an open update on the chip, and counts its blocks as spare
   (writes, erases) = (writes_so_far(), Flash.erase.calls.size)
   for _ in 0..2 {
     reader = leb.attach_read_only([firmware, events])
-    expect read_all(reader, firmware) == version(1) and reader.spare_blocks() == 67
+    expect texts(reader, firmware) == version(1) and reader.spare_blocks() == 67
     expect reader.erase_counts() == device.erase_counts() and writes_so_far() == writes
   }
 
@@ -108,7 +109,7 @@ test "wherever a commit is cut, a reader gives the whole version that an ordinar
 
   writes = writes_so_far()
   reader = leb.attach_read_only([firmware, events])
-  shown = read_all(reader, firmware)
+  shown = texts(reader, firmware)
   expect shown == version(1) or shown == version(2)
   expect reader.spare_blocks() == 67 and writes_so_far() == writes
   expect texts(boot(), firmware) == shown

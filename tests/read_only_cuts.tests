@@ -5,9 +5,8 @@ import ../flash { Flash, NoResponse }
 import ../layer/headers { Owner }
 import ../leb { Address }
 import ../simulated { Chip, Tear }
-import ./fixtures {
-  events, firmware, formatted, home, look, reattach, sample, small, tears, writes_so_far,
-}
+import ./contents { home, sample }
+import ./fixtures { events, firmware, formatted, look, reattach, small, tears, writes_so_far }
 
 with Flash = Chip.new(small)
 

@@ -5,10 +5,10 @@ import ../flash { Flash, NoResponse }
 import ../leb
 import ../simulated { Chip }
 import ./changes { Blocks, Change, Filling, Kind, ample, blocks, shown_blocks }
-import ./fixtures { block_with, home, look, reattach }
+import ./contents { home, texts }
+import ./fixtures { block_with, look, reattach }
 import ./traffic_light {
-  boot, firmware, geometry, installed, owner_offset, read_all, roomy, save, stage_v2, texts,
-  version,
+  boot, firmware, geometry, installed, load_firmware, owner_offset, roomy, save, stage_v2, version,
 }
 
 with Flash = Chip.new(roomy)
@@ -25,7 +25,7 @@ test "a cut commit that a reader has shown isn't undone by one bad bit" {
   Flash.cut_power(0, :only(0, written))
   expect device.commit_update() fails NoResponse {}
   Flash.restore_power()
-  expect read_all(leb.attach_read_only([firmware]), firmware) == version(2)
+  expect load_firmware() == version(2)
   flip_header_bit(block_with("LEBO"), each(0..8 * written))
   expect texts(boot(), firmware) == version(2)
 }

@@ -3,8 +3,8 @@
 import ../flash { Flash, Geometry, NoResponse }
 import ../leb { Device }
 import ../simulated { Chip, Tear }
-import ./fixtures { events, firmware, formatted, home, reattach, small, tears, writes_so_far }
-import ./traffic_light { read_all, texts }
+import ./contents { home, texts }
+import ./fixtures { events, firmware, formatted, reattach, small, tears, writes_so_far }
 
 with Flash = Chip.new(Geometry { ..small, block_count: 12 })
 
@@ -33,7 +33,7 @@ fn attach_with_cut(operations: Size, tear: Tear) {
 // Returns the firmware that a reader finds. Two ordinary attaches have to find the same, and the
 // second nothing to erase.
 fn firmware_after_restart() -> List<Text> {
-  found = read_all(leb.attach_read_only([firmware]), firmware)
+  found = texts(leb.attach_read_only([firmware]), firmware)
   expect texts(reattach(), firmware) == found
   writes = writes_so_far()
   expect texts(reattach(), firmware) == found and writes_so_far() == writes

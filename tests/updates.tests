@@ -3,10 +3,11 @@
 import ../flash { Flash, Geometry, NoResponse }
 import ../leb { Device, Volume }
 import ../simulated { Chip }
-import ./fixtures { block_with, home, sample, tears, writes_so_far }
+import ./contents { home, sample, texts }
+import ./fixtures { block_with, tears, writes_so_far }
 import ./traffic_light {
-  boot, data_offset, events, firmware, installed, owner_offset, roomy, save, stage_v2, texts,
-  v1_without, version,
+  boot, data_offset, events, firmware, installed, owner_offset, roomy, save, stage_v2, v1_without,
+  version,
 }
 
 with Flash = Chip.new(roomy)

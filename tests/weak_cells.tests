@@ -2,7 +2,7 @@
 
 import ../flash { Flash }
 import ../simulated { Chip }
-import ./fixtures { home }
+import ./contents { home }
 import ./traffic_light as light
 
 with Flash = Chip.new(light.geometry)
@@ -31,9 +31,9 @@ test "a move onto a weak cell leaves the firmware where it was" {
   // The save itself mustn't find the weak cell first.
   Flash.weaken_bits(target, light.data_offset, 0x80)
   light.save(edit device, saves - 1)
-  light.expect_contents(device, saves)
+  expect light.is_intact(device, saves)
   expect Flash.is_bad(target) and device.spare_blocks() == 2 and device.move_count == 0
-  light.expect_contents(light.boot(), saves)
+  expect light.is_intact(light.boot(), saves)
 }
 
 // Returns the block that the first replacement after an install is given.

@@ -3,7 +3,8 @@
 import ../flash { Flash, Geometry, NoResponse }
 import ../leb { Volume }
 import ../simulated { Chip }
-import ./fixtures { fill, home, small }
+import ./contents { fill, home }
+import ./fixtures { small }
 
 with Flash = Chip.new(Geometry { ..small, block_count: 16 })
 

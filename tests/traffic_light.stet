@@ -1,7 +1,9 @@
-// A chip and a load of a realistic size.
+// A chip and a load of a realistic size, for the tests and the scripts in test/.
 
 import ../flash { Geometry }
-import ../leb { Device, Reader, Volume }
+import ../leb { Device, Volume }
+import ../simulated { Tear }
+import ./contents { texts }
 
 pub const geometry = Geometry { block_count: 64, block_size: 4096, page_size: 256 }
 
@@ -12,6 +14,19 @@ pub const data_offset = 512
 
 pub const firmware = Volume { id: 1, block_count: 40 }
 pub const events = Volume { id: 2, block_count: 20 }
+
+// These spare or take the wear header, either owner header and the data, in a program or an erase.
+pub const tears: List<Tear> = [
+  :nothing,
+  :everything,
+  :scattered(1),
+  :only(0, 8),
+  :only(0, 40),
+  :only(8, 4096),
+  :only(256, 288),
+  :only(256, 512),
+  :only(512, 4096),
+]
 
 pub fn boot(threshold: Size = 100) -> Device { leb.attach([firmware, events], threshold) }
 
@@ -27,16 +42,20 @@ pub fn save(edit device: Device, number: Int) {
   device.replace(events, number % 20, "event {number}")
 }
 
-// Checks every block, once the ring has been filled.
-pub fn expect_contents(device: Device, saves: Size) {
-  for index in 0..40 {
-    expect device.read(firmware, index) == "v1 part {index}".bytes
-  }
-
-  for number in saves - 20..saves {
-    expect device.read(events, number % 20) == "event {number}".bytes
-  }
+// Returns every block of the ring after this many saves.
+pub fn log_after(saves: Size) -> List<Text> {
+  var ring = List<Text>.filled(20, "")
+  for number in 0..saves { ring[number % 20] = "event {number}" }
+  ring
 }
+
+// Whether every block is as the install and this many saves left it.
+pub fn is_intact(device: Device, saves: Size) -> Bool {
+  texts(device, firmware) == version(1) and texts(device, events) == log_after(saves)
+}
+
+// Reads the firmware as a bootloader does.
+pub fn load_firmware() -> List<Text> { texts(leb.attach_read_only([firmware]), firmware) }
 
 pub fn stage_v2(edit device: Device, from: Int, to: Int) {
   for index in from..to { device.stage(index, "v2 part {index}") }
@@ -50,12 +69,4 @@ pub fn v1_without(index: Int) -> List<Text> {
   var parts = version(1)
   parts[index] = ""
   parts
-}
-
-pub fn texts(device: Device, volume: Volume) -> List<Text> {
-  List.filled_by(volume.block_count, index => device.read(volume, index).utf8_lossy())
-}
-
-pub fn read_all(reader: Reader, volume: Volume) -> List<Text> {
-  List.filled_by(volume.block_count, index => reader.read(volume, index).utf8_lossy())
 }

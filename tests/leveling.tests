@@ -3,10 +3,9 @@ import ../leb { Device, Volume }
 import ../simulated { Chip }
 import ./contents { fill, home, is_filled, sample }
 import ./fixtures { events, firmware, formatted, reattach, set_count, small, tears }
+import ./loads { wear_of }
 
 with Flash = Chip.new(small)
-
-fn spread(counts: [Size]) -> Int { (counts.max() else 0) - (counts.min() else 0) }
 
 fn log(edit device: Device, rounds: Size) {
   for round in 0..rounds { device.replace(events, 0, sample(round)) }
@@ -19,7 +18,7 @@ test "firmware stays while the gap equals the threshold, and then moves to the m
   var device = formatted(threshold)
   fill(edit device, firmware)
   log(edit device, 4 * threshold - 4)
-  expect spread(Flash.erase_counts) == threshold and device.move_count == 0
+  expect wear_of(Flash.erase_counts).gap() == threshold and device.move_count == 0
 
   if each(false, true) { device = reattach(threshold) }
   before = List.filled_by(4, index => home(device, firmware, index))
@@ -47,7 +46,7 @@ test "a log that never stops wears the whole chip evenly, however often it resta
   for round in 0..600 {
     if round % restart_every == 0 { device = reattach(threshold) }
     device.replace(events, round % ring, sample(round))
-    expect spread(Flash.erase_counts) <= widest_gap
+    expect wear_of(Flash.erase_counts).gap() <= widest_gap
   }
 
   expect is_filled(device, firmware)
@@ -73,7 +72,7 @@ test "a log's own blocks aren't moved, and the moves add little wear" {
     expect is_filled(device, big_firmware) and 32 <= device.move_count <= 4000 / 15
   }
 
-  expect spread(chip.erase_counts) <= 12
+  expect wear_of(chip.erase_counts).gap() <= 12
 }
 
 // The log's write takes four operations, and the move four more.
@@ -132,7 +131,7 @@ test "blocks outside the declared volumes share the wear too" {
   fill(edit device, firmware)
   device = leb.attach([events], wear_threshold: 2)
   log(edit device, 100)
-  expect spread(Flash.erase_counts) <= 4 and is_filled(reattach(), firmware)
+  expect wear_of(Flash.erase_counts).gap() <= 4 and is_filled(reattach(), firmware)
 }
 
 // Runs a log that alternates with a block of its own bookkeeping, on a chip of 64 blocks of which
@@ -153,7 +152,8 @@ fn lead_after_logging(firmware_blocks: u32, ring_blocks: u32) -> Int {
     }
   }
 
-  (chip.erase_counts.max() else 0) - chip.erase_counts.sum() / 64
+  wear = wear_of(chip.erase_counts)
+  wear.worst - wear.mean
 }
 
 // If data counts as undisturbed just before its turn to be replaced, then moving it onto the most
@@ -180,5 +180,5 @@ test "a log that discards each save wears a full chip evenly" {
     }
   }
 
-  expect spread(chip.erase_counts) <= 8
+  expect wear_of(chip.erase_counts).gap() <= 8
 }

@@ -3,15 +3,14 @@
 import ../flash { Flash, Geometry, NoResponse }
 import ../leb { Volume }
 import ../simulated { Chip }
-import ./contents { fill, home, is_filled, sample }
+import ./contents { fill, is_filled, sample }
 import ./fixtures { small }
+import ./loads { Load, wear_of }
 
-with Flash = Chip.new(Geometry { ..small, block_count: 16 })
+const geometry = Geometry { ..small, block_count: 16 }
 
 type RingBlocks = u32 where 1 <= it <= 8
 type Threshold = Int where 0 <= it <= 20
-
-// Which saves are cut. It repeats for as long as the log runs.
 type Pattern = List<Bool> where 1 <= it.size <= 9
 
 test "no pattern of cuts gives a block over twice the mean wear" (
@@ -22,33 +21,29 @@ test "no pattern of cuts gives a block over twice the mean wear" (
   is_attached_for_each_save: Bool,
 ) {
   set_time_limit(120s)
-  firmware = Volume { id: 1, block_count: 15 - ring_blocks - u32(has_bad_block) }
-  ring = Volume { id: 2, block_count: ring_blocks }
-  leb.format()
-  if has_bad_block { Flash.mark_bad(0) }
-  var device = leb.attach([firmware, ring], threshold)
-  for volume in [firmware, ring] { fill(edit device, volume) }
-  for number in 0..3000 {
-    if is_attached_for_each_save { device = leb.attach([firmware, ring], threshold) }
-    index = number % Int(ring_blocks)
-    if pattern[number % pattern.size] {
-      Flash.cut_power_at_erase(home(device, ring, index), :scattered(number))
-    }
-
-    device.replace(ring, index, sample(number, 8)) catch NoResponse(_) {
-      Flash.restore_power()
-      device = leb.attach([firmware, ring], threshold)
-    }
-
-    expect device.read(ring, index) == sample(number, 8)
+  load = Load {
+    firmware_blocks: 15 - ring_blocks - u32(has_bad_block),
+    log: :ring(ring_blocks),
+    threshold,
+    cuts: pattern,
+    saves_per_attach: if is_attached_for_each_save { 1 } else { none },
   }
 
-  expect is_filled(device, firmware)
-  expect 16 * (Flash.erase_counts.max() else 0) <= 2 * Flash.erase_counts.sum()
+  var chip = Chip.new(geometry)
+  var device = with Flash = edit chip {
+    leb.format()
+    if has_bad_block { Flash.mark_bad(0) }
+    load.install()
+  }
+
+  with Flash = edit chip { fill(edit device, load.events()) }
+  load.keep_saving(edit chip, edit device, 0, 3000)
+  with Flash = edit chip { expect is_filled(device, load.firmware()) }
+  expect wear_of(chip.erase_counts).is_within(percent_of_mean: 200)
 }
 
 // A save is whole after two programs, and a move of this firmware would need three.
-test "moves that never get enough power hold up few of the saves" {
+test "moves that never get enough power hold up few of the saves" with Flash = Chip.new(geometry) {
   firmware = Volume { id: 1, block_count: 14 }
   ring = Volume { id: 2, block_count: 1 }
   leb.format()

@@ -1,12 +1,11 @@
 // Wear beside copies that can't be moved. test/wear_with_damage.stet has a longer run.
 
-import ../flash { Flash, Geometry, NoResponse }
-import ../leb { Volume }
+import ../flash { Flash, Geometry }
+import ../leb
 import ../simulated { Chip }
 import ./contents { fill, home }
 import ./fixtures { small }
-
-with Flash = Chip.new(Geometry { ..small, block_count: 16 })
+import ./loads { Load, one_in }
 
 type Index = Int where 0 <= it < 8
 type RingBlocks = u32 where 1 <= it <= 4
@@ -15,32 +14,32 @@ type Period = Int where 1 <= it <= 4
 type Threshold = Int where 0 <= it <= 10
 
 // The program restarts after every `period` saves.
-data Load { damaged: [Index; 3], ring_blocks: RingBlocks, period: Period, threshold: Threshold }
+data Trial { damaged: [Index; 3], ring_blocks: RingBlocks, period: Period, threshold: Threshold }
 
-// Returns the erases of each block that has no damaged data, as percentages of their mean.
-fn Load.shares(self, spare_blocks: SpareBlocks, is_cut: Bool) -> List<Int> {
-  firmware = Volume { id: 1, block_count: 15 - @ring_blocks - spare_blocks }
-  ring = Volume { id: 2, block_count: @ring_blocks }
-  leb.format()
-  var device = leb.attach([firmware, ring], @threshold)
-  for volume in [firmware, ring] { fill(edit device, volume) }
-  stuck = Set.of(@damaged.map(index => home(device, firmware, index)))
-  for block in stuck { Flash.flip_bits(block, 100, 1) }
-
-  for number in 1..=1200 {
-    (index, is_last) = (number % Int(@ring_blocks), number % @period == 0)
-    if is_cut and is_last {
-      Flash.cut_power_at_erase(home(device, ring, index), :scattered(number))
-    }
-
-    device.replace(ring, index, "event") catch NoResponse(_) {}
-    Flash.restore_power()
-    if is_last { device = leb.attach([firmware, ring], @threshold) }
+// Returns the erases of each block that has no damaged data, as percentages of their mean. If
+// `is_cut`, it's a power cut that causes each restart.
+fn Trial.shares(self, spare_blocks: SpareBlocks, is_cut: Bool) -> List<Int> {
+  var load = Load {
+    firmware_blocks: 15 - @ring_blocks - spare_blocks,
+    log: :ring(@ring_blocks),
+    threshold: @threshold,
   }
 
-  expect Set.of(@damaged.map(index => home(device, firmware, index))) == stuck
+  if is_cut { load.cuts = one_in(@period) } else { load.saves_per_attach = @period }
+  var chip = Chip.new(Geometry { ..small, block_count: 16 })
+  var device = with Flash = edit chip {
+    leb.format()
+    load.install()
+  }
+
+  with Flash = edit chip { fill(edit device, load.events()) }
+  stuck = Set.of(@damaged.map(index => home(device, load.firmware(), index)))
+  for block in stuck { chip.flip_bits(block, 100, 1) }
+  load.keep_saving(edit chip, edit device, 0, 1200)
+
+  expect Set.of(@damaged.map(index => home(device, load.firmware(), index))) == stuck
   var counts = List<Int>()
-  for block, count in Flash.erase_counts {
+  for block, count in chip.erase_counts {
     if not stuck.has(block) { counts.push(count) }
   }
 
@@ -48,14 +47,14 @@ fn Load.shares(self, spare_blocks: SpareBlocks, is_cut: Bool) -> List<Int> {
 }
 
 test "whichever blocks are damaged, the rest share the wear" (
-  load: Load,
+  trial: Trial,
   spare_blocks: SpareBlocks,
 ) {
   set_time_limit(120s)
-  for share in load.shares(spare_blocks, is_cut: false) { expect 75 <= share <= 125 }
+  for share in trial.shares(spare_blocks, is_cut: false) { expect 75 <= share <= 125 }
 }
 
-test "so they do under cuts, with no spare block" (load: Load) {
+test "so they do under cuts, with no spare block" (trial: Trial) {
   set_time_limit(120s)
-  for share in load.shares(spare_blocks: 0, is_cut: true) { expect share <= 200 }
+  for share in trial.shares(spare_blocks: 0, is_cut: true) { expect share <= 200 }
 }

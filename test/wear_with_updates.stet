@@ -3,7 +3,8 @@ import ../flash { Flash, Geometry, NoResponse }
 import ../leb { Device }
 import ../simulated { Chip }
 import ../tests/contents { texts }
-import ../tests/traffic_light { boot, events, firmware, installed, roomy, save, stage_v2, version }
+import ../tests/loads { Load, check_wear, one_in }
+import ../tests/traffic_light { boot, firmware, installed, roomy, save, stage_v2, version }
 
 const rounds = 200_000
 
@@ -21,12 +22,6 @@ fn check_firmware(device: Device, number: Int) {
   if texts(device, firmware) != version(number) { panic("the firmware isn't version {number}") }
 }
 
-fn check_wear(label: Str, counts: [Size], max_percent: Int) {
-  (worst, mean) = (counts.max() else 0, counts.sum() / counts.size)
-  Console.print("{label}: least {counts.min() else 0}, mean {mean}, worst {worst}")
-  if 100 * worst > max_percent * mean { panic("a block is wearing out") }
-}
-
 fn stay_open(ending: Ending) {
   var chip = Chip.new(roomy)
   with Flash = edit chip {
@@ -41,7 +36,7 @@ fn stay_open(ending: Ending) {
     check_firmware(boot(), expected)
   }
 
-  check_wear("left open, then {ending}", chip.erase_counts, max_percent: 125)
+  check_wear("left open, then {ending}", chip.erase_counts, percent_of_mean: 125)
   if chip.erase_counts.any(count => count < 1000) { panic("a block was left out") }
 }
 
@@ -60,7 +55,7 @@ fn keep_updating(staged: Size, ending: Ending) {
     check_firmware(boot(), 1)
   }
 
-  check_wear("updates of {staged}, then {ending}", chip.erase_counts, max_percent: 125)
+  check_wear("updates of {staged}, then {ending}", chip.erase_counts, percent_of_mean: 125)
 }
 
 // Each start begins an update that takes the last spare blocks, and ends in a save that's cut.
@@ -71,26 +66,23 @@ fn keep_cutting(staged: Size, period: Size) {
     with Flash = edit chip { save(edit device, number) }
   }
 
-  for number in 0..rounds / 2 {
-    if number % period == 0 {
-      with Flash = edit chip {
-        device = boot()
-        device.begin_update(firmware)
-        stage_v2(edit device, 0, staged)
-      }
+  load = Load { firmware_blocks: 40, log: :ring(20), threshold: 100, cuts: one_in(period) }
+  device = with Flash = edit chip { boot() }
+  for first in 0..rounds / 2 by period {
+    with Flash = edit chip {
+      device.begin_update(firmware)
+      stage_v2(edit device, 0, staged)
     }
 
-    if (number + 1) % period == 0 and device.locate(events, number % 20) is some(block) {
-      chip.cut_power_at_erase(block, :scattered(number))
-    }
-
-    with Flash = edit chip { save(edit device, number) } catch NoResponse(_) {
-      chip.restore_power()
-    }
+    load.keep_saving(edit chip, edit device, first, min(first + period, rounds / 2))
   }
 
   with Flash = edit chip { check_firmware(boot(), 1) }
-  check_wear("updates of {staged}, one save in {period} cut", chip.erase_counts, max_percent: 200)
+  check_wear(
+    "updates of {staged}, one save in {period} cut",
+    chip.erase_counts,
+    percent_of_mean: 200,
+  )
 }
 
 // A program keeps finding no new firmware, and every seventh abandon is cut.
@@ -114,7 +106,11 @@ fn keep_abandoning() {
   with Flash = edit chip { check_firmware(device, 1) }
   worst = chip.erase_counts.find_max_by(count => count) else panic("the chip has no blocks")
   recorded = device.erase_counts()[worst]
-  check_wear("abandons cut, the worst recorded as {recorded}", chip.erase_counts, max_percent: 200)
+  check_wear(
+    "abandons cut, the worst recorded as {recorded}",
+    chip.erase_counts,
+    percent_of_mean: 200,
+  )
   if 2 * recorded < chip.erase_counts[worst] { panic("a worn block passes for a fresh one") }
 }
 

@@ -1,10 +1,10 @@
 // Every kind of change, on a small chip, for the tests that put a fault in the way of each.
 
-import ../flash { Flash, Geometry }
+import ../flash { Flash, Geometry, NoResponse }
 import ../leb { Device, Reader }
 import ../simulated { Chip }
 import ./contents { fill, sample }
-import ./fixtures { events, firmware, formatted, no_moves, reattach, small }
+import ./fixtures { all_blocks, events, firmware, formatted, no_moves, reattach, small }
 
 // Each test has it report as many blocks as it wants.
 pub const ample = Geometry { ..small, block_count: 16 }
@@ -23,7 +23,7 @@ pub type Filling = text | padding
 
 pub data Change { kind: Kind, filling: Filling = :text }
 
-// The four blocks of firmware, and then the three of events.
+// What each of `all_blocks` holds.
 pub type Blocks = List<List<u8>>
 
 fn Change.is_update(self) -> Bool { @kind is :commit | :abandon | :restart }
@@ -81,20 +81,27 @@ pub fn Change.finish(self, edit device: Device) {
 }
 
 pub fn blocks(device: Device) -> Blocks {
-  List.filled_by(4, index => device.read(firmware, index))
-    + List.filled_by(3, index => device.read(events, index))
+  all_blocks.map(((volume, index)) => device.read(volume, index))
 }
 
 // Returns none for a block that's unsettled.
 pub fn shown_blocks(reader: Reader) -> List<List<u8>?> {
   var shown = List<List<u8>?>()
-  for volume in [firmware, events] {
-    for index in 0..Int(volume.block_count) {
-      shown.push(reader.read(volume, index)) catch leb.Error.unsettled(_) { shown.push(none) }
-    }
+  for (volume, index) in all_blocks {
+    shown.push(reader.read(volume, index)) catch leb.Error.unsettled(_) { shown.push(none) }
   }
 
   shown
+}
+
+// Returns whether the work succeeded. It may only fail with the error that's allowed.
+pub fn is_done(allowed: leb.Error?, work: fn() fails leb.Error | NoResponse) -> Bool {
+  work() catch leb.Error(error) {
+    expect error == allowed
+    return false
+  }
+
+  true
 }
 
 // Whether a reader showed these blocks. It may refuse only the one that's being replaced.

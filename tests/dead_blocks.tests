@@ -1,9 +1,9 @@
 // Blocks that report success for an erase, and keep what they had.
 
-import ../flash { Flash, NoResponse }
+import ../flash { Flash }
 import ../leb { Device }
 import ../simulated { Chip }
-import ./changes { Change, Kind, ample, blocks, shown_blocks }
+import ./changes { Change, Kind, ample, blocks, is_done, shown_blocks }
 import ./contents { home, texts }
 import ./fixtures { block_with, look, marked_blocks, reattach, tears }
 import ./traffic_light {
@@ -65,14 +65,9 @@ test "and an abandoned update doesn't come back" {
   expect load_firmware() == version(1)
 }
 
-// Returns whether the work succeeded. It may only fail because of this block, and with no marks.
-fn is_done(dead: Size, has_marks: Bool, work: fn() fails leb.Error | NoResponse) -> Bool {
-  work() catch leb.Error(error) {
-    expect error == :cannot_erase(dead) and not has_marks
-    return false
-  }
-
-  true
+// A dead block may stop a call only if it can't be marked.
+fn allowed_error(dead: Size, has_marks: Bool) -> leb.Error? {
+  if has_marks { none } else { :cannot_erase(dead) }
 }
 
 test "whichever block erases only in part or not at all, no change that succeeded is undone"
@@ -85,7 +80,8 @@ test "whichever block erases only in part or not at all, no change that succeede
   var device = change.prepare()
   (dead, tear) = (each(0..change.block_count(spare: 1)), each(tears))
   if each(false, true) { Flash.deaden(dead, tear) }
-  is_made = is_done(dead, has_marks, () => {
+  allowed = allowed_error(dead, has_marks)
+  is_made = is_done(allowed, () => {
     change.begin(edit device)
     Flash.deaden(dead, tear)
     change.finish(edit device)
@@ -95,7 +91,7 @@ test "whichever block erases only in part or not at all, no change that succeede
   expected = if is_new { change.new_blocks() } else { change.old_blocks() }
   for _ in 0..2 {
     expect change.agrees(shown_blocks(look()), expected)
-    if is_done(dead, has_marks, () => { device = reattach() }) { expect blocks(device) == expected }
+    if is_done(allowed, () => { device = reattach() }) { expect blocks(device) == expected }
   }
 }
 
@@ -107,7 +103,7 @@ test "and nor is a format" with Flash = Chip.new(ample) {
   change.begin(edit device)
   dead = each(0..16)
   Flash.deaden(dead, each(tears))
-  if is_done(dead, has_marks, () => leb.format()) {
+  if is_done(allowed_error(dead, has_marks), () => leb.format()) {
     expect blocks(reattach()).all(data => data.is_empty())
   }
 }

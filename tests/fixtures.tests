@@ -11,6 +11,11 @@ pub const small = Geometry { block_count: 8, block_size: 160, page_size: 16 }
 pub const firmware = Volume { id: 1, block_count: 4 }
 pub const events = Volume { id: 2, block_count: 3 }
 
+// Numbers the blocks of both volumes together.
+pub const all_blocks: List<(Volume, Int)> = [firmware, events].flat_map(volume => {
+  List.filled_by(volume.block_count, index => (volume, Int(index)))
+})
+
 // A threshold that no test reaches.
 pub const no_moves = 1_000_000
 

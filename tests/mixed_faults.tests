@@ -1,12 +1,12 @@
 // Long histories in which protection, dead blocks, cuts and bad bits all come together.
 
 import random
-import ../flash { Flash, NoResponse }
+import ../flash { Flash }
 import ../leb { Device }
 import ../simulated { Chip }
 import ./changes { Blocks, ample, blocks, shown_blocks }
 import ./contents { sample }
-import ./fixtures { events, firmware, formatted, look, reattach, tears }
+import ./fixtures { all_blocks, firmware, formatted, look, reattach, tears }
 
 with Flash = Chip.new(ample)
 
@@ -20,18 +20,19 @@ fn drawn_bytes(edit rng: random.Rng) -> List<u8> {
 
 // Draws a change, and makes it in `wanted` and then on the chip.
 fn make_change(edit device: Device, edit wanted: Blocks, edit rng: random.Rng) {
-  at = rng.below(9)
-  if at < 7 {
+  at = rng.below(all_blocks.size + 2)
+  if at < all_blocks.size {
     wanted[at] = drawn_bytes(edit rng)
-    (volume, index) = if at < 4 { (firmware, at) } else { (events, at - 4) }
+    (volume, index) = all_blocks[at]
     return device.replace(volume, index, wanted[at])
   }
 
+  is_commit = at == all_blocks.size
   staged = List.filled_by(rng.below(3), _ => drawn_bytes(edit rng))
-  if at == 7 { wanted = staged + wanted[staged.size..] }
+  if is_commit { wanted = staged + wanted[staged.size..] }
   device.begin_update(firmware)
   for index, data in staged { device.stage(index, data) }
-  if at == 7 { device.commit_update() } else { device.abandon_update() }
+  if is_commit { device.commit_update() } else { device.abandon_update() }
 }
 
 // Returns none if a dead block gets the attach refused.

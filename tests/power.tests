@@ -26,7 +26,7 @@ fn interrupt(edit device: Device, data: [u8], after: Size, tear: Tear) -> Bool {
 
 // Does that, and attaches again. Checks that the block is then wholly old or wholly new, and
 // returns which.
-fn replace_with_cut(edit device: Device, data: [u8], after: Size, tear: Tear) -> List<u8> {
+fn cut_and_reattach(edit device: Device, data: [u8], after: Size, tear: Tear) -> List<u8> {
   before = device.read(events, 0)
   is_done = interrupt(edit device, data, after, tear)
   device = reattach()
@@ -40,8 +40,8 @@ test "two power cuts in a row, at any two points, leave a whole block" {
   var device = formatted()
   fill(edit device, firmware)
   if each(false, true) { fill(edit device, events) }
-  _ = replace_with_cut(edit device, sample(7, 50), each(0..7), each(tears))
-  kept = replace_with_cut(edit device, sample(8, 50), each(0..7), each(tears))
+  _ = cut_and_reattach(edit device, sample(7, 50), each(0..7), each(tears))
+  kept = cut_and_reattach(edit device, sample(8, 50), each(0..7), each(tears))
 
   // A torn copy mustn't be taken for a whole one once it's no longer the newest.
   for _ in 0..2 { fill(edit device, firmware) }
@@ -64,7 +64,7 @@ fn counters(count: Size, from: Size = 0) -> List<u8> {
 test "a log of counters that each carry their own CRC-32C is left whole too" {
   var device = formatted()
   if each(false, true) { fill(edit device, events) }
-  _ = replace_with_cut(edit device, counters(8), each(0..4), each(tears))
+  _ = cut_and_reattach(edit device, counters(8), each(0..4), each(tears))
 }
 
 test "so is one that fills a block of NAND, at whichever page the power fails" {
@@ -92,7 +92,7 @@ test "even if the tear would get past the tally of version 1" with Flash = Chip.
   var device = formatted()
   device.replace(events, 0, "old")
   data = counters(62 * 256, from: 1066)
-  expect replace_with_cut(edit device, data, 1, :only(0, 43 * 2048)) == "old".bytes
+  expect cut_and_reattach(edit device, data, 1, :only(0, 43 * 2048)) == "old".bytes
 }
 
 // Returns bytes that have the same CRC-32C as erased ones. Each shift adds in its polynomial.
@@ -123,7 +123,7 @@ test "so is any data whose tear its CRC can't show" (
   var device = formatted()
   is_first = each(false, true)
   if not is_first { fill(edit device, events) }
-  _ = replace_with_cut(edit device, data, 1 + Int(is_first), :only(0, from))
+  _ = cut_and_reattach(edit device, data, 1 + Int(is_first), :only(0, from))
 }
 
 // The log's write takes operations 0 to 3, and the move's header is the next.
@@ -142,7 +142,7 @@ test "and so is such data as it's moved" (shifts: List<u32>) {
 test "an interrupted discard leaves the whole block or nothing, and it never comes back" {
   var device = formatted()
   fill(edit device, events)
-  _ = replace_with_cut(edit device, [], each(0..6), each(tears))
+  _ = cut_and_reattach(edit device, [], each(0..6), each(tears))
   expected = device.read(events, 0)
 
   // The next change may be interrupted too.
@@ -159,7 +159,7 @@ test "the new block counts from the moment that its last page is programmed" {
   var device = formatted()
   fill(edit device, events)
   after = each(0..6)
-  found = replace_with_cut(edit device, sample(7, 50), after, :nothing)
+  found = cut_and_reattach(edit device, sample(7, 50), after, :nothing)
   expect found == if after < 3 { sample(0) } else { sample(7, 50) }
 }
 
@@ -192,7 +192,7 @@ test "a count that's lost to a power cut is worked out, and the erase is counted
   for round in 0..41 { device.replace(events, 0, sample(round)) }
   block = home(device, events, 0)
   counts = copy device.erase_counts()
-  _ = replace_with_cut(edit device, sample(7, 50), 3, each(Tear.everything, Tear.scattered(1)))
+  _ = cut_and_reattach(edit device, sample(7, 50), 3, each(Tear.everything, Tear.scattered(1)))
 
   // Attaching has erased it again, and written the count down.
   expect device.erase_counts() == List.filled_by(8, at => counts[at] + 2 * Int(at == block))
@@ -212,7 +212,7 @@ test "so it is beside a block whose wear header is damaged, which is taken to be
   for round in 0..41 { device.replace(events, 0, sample(round)) }
   block = home(device, events, 0)
   had = device.erase_counts()[block]
-  _ = replace_with_cut(edit device, sample(7, 50), 3, :everything)
+  _ = cut_and_reattach(edit device, sample(7, 50), 3, :everything)
   expect device.erase_counts()[block] == had + 2 and device.erase_counts()[0] == 51
 }
 
@@ -257,7 +257,7 @@ test "so is one whose only leftovers are in the padding of its owner header" {
 
 test "attaching erases a block whose owner header was torn" {
   var device = formatted()
-  _ = replace_with_cut(edit device, sample(0), 0, :only(0, 8))
+  _ = cut_and_reattach(edit device, sample(0), 0, :only(0, 8))
   expect Flash.erase_counts == [1, 2, 1, 1, 1, 1, 1, 1]
 }
 
@@ -293,7 +293,7 @@ test "damage to an interrupted write that has been read is reported, with or wit
   var device = formatted()
   is_first = each(false, true)
   if not is_first { fill(edit device, events) }
-  expect replace_with_cut(edit device, sample(7), 2 + Int(is_first), each(tears)) == sample(7)
+  expect cut_and_reattach(edit device, sample(7), 2 + Int(is_first), each(tears)) == sample(7)
   if each(false, true) { device.recover() }
   Flash.flip_bits(home(device, events, 0), each(96, 159), 1)
   expect reattach().read(events, 0) fails :damaged(_)
@@ -310,7 +310,7 @@ test "a cut while attaching changes no block's bytes, and the leftovers are only
   is_first = each(false, true)
   (data, after, tear) = (sample(7, each(0, 50)), each(0..6), each(tears))
   var device = prepared(is_first)
-  kept = replace_with_cut(edit device, data, after, tear)
+  kept = cut_and_reattach(edit device, data, after, tear)
 
   device = prepared(is_first)
   _ = interrupt(edit device, data, after, tear)

@@ -1,9 +1,9 @@
 // A write-protected chip reports success for programs and erases, and does none of them.
 
-import ../flash { Flash, Geometry, NoResponse }
+import ../flash { Flash, NoResponse }
 import ../leb { Device }
 import ../simulated { Chip }
-import ./changes { Change, Kind, ample, blocks }
+import ./changes { Change, Kind, ample, blocks, is_done }
 import ./contents { fill, home, texts }
 import ./fixtures { marked_blocks, reattach, small, tears }
 import ./traffic_light {
@@ -72,16 +72,6 @@ test "so does an attach that has an update to drop, and the next update works" {
   expect texts(boot(), firmware) == version(2)
 }
 
-// Returns whether the work succeeded. It may only fail because of the protection.
-fn is_done(work: fn() fails leb.Error | NoResponse) -> Bool {
-  work() catch leb.Error(error) {
-    expect error == :not_taking_writes
-    return false
-  }
-
-  true
-}
-
 test "protection that begins and ends at any point of any change costs no block and no data"
     with Flash = Chip.new(ample) {
   change = Change { kind: each(Kind.all) }
@@ -89,7 +79,7 @@ test "protection that begins and ends at any point of any change costs no block 
   if each(false, true) { Flash.keep_no_marks() }
   var device = change.prepare()
   Flash.protect(after: each(0..16), lasting: each(1, 2, 3, 4, 1000))
-  is_made = is_done(() => change.make(edit device))
+  is_made = is_done(:not_taking_writes, () => change.make(edit device))
 
   Flash.lift_protection()
   found = blocks(reattach())
@@ -106,7 +96,7 @@ test "nor does it in the attach after a cut" with Flash = Chip.new(ample) {
   change.make(edit device) catch NoResponse(_) {}
   Flash.restore_power()
   Flash.protect(after: each(0..4), lasting: each(1, 2, 1000))
-  if not is_done(() => { device = reattach() }) {
+  if not is_done(:not_taking_writes, () => { device = reattach() }) {
     Flash.lift_protection()
     device = reattach()
   }
@@ -147,7 +137,7 @@ test "or a bit has gone bad in a block that was known to be blank" with Flash = 
 test "nor does it in a format" with Flash = Chip.new(small) {
   _ = Change { kind: :replacement }.prepare()
   Flash.protect(after: each(0..16), lasting: each(1, 2, 3, 1000))
-  is_formatted = is_done(() => leb.format())
+  is_formatted = is_done(:not_taking_writes, () => leb.format())
   Flash.lift_protection()
   if not is_formatted { leb.format() }
   expect blocks(reattach()).all(data => data.is_empty())

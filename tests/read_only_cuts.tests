@@ -10,8 +10,8 @@ import ./fixtures { events, firmware, formatted, look, reattach, small, tears, w
 
 with Flash = Chip.new(small)
 
-// Replaces firmware block 0, and cuts the power unless that's done in time.
-fn replace_with_cut(from: [u8], to: [u8], after: Size, tear: Tear) {
+// Formats the chip, and replaces firmware block 0 under a cut. It doesn't attach again.
+fn leave_cut_replacement(from: [u8], to: [u8], after: Size, tear: Tear) {
   var device = formatted()
   device.replace(events, 0, "event")
   device.replace(firmware, 1, "part 1")
@@ -23,7 +23,7 @@ fn replace_with_cut(from: [u8], to: [u8], after: Size, tear: Tear) {
 
 test "what a reader has shown never turns into other bytes, when a bit goes bad or comes right" {
   (from, to) = each((sample(0), sample(1)), (sample(0, 0), sample(1)), (sample(0), sample(1, 0)))
-  replace_with_cut(from, to, each(0..=5), each(tears))
+  leave_cut_replacement(from, to, each(0..=5), each(tears))
   (block, writes) = (each(0..8), writes_so_far())
   if each(false, true) { Flash.flip_bits(block, 96, 1) }
   shown = look().read(firmware, 0) catch leb.Error(error) {
@@ -45,7 +45,7 @@ test "what a reader has shown never turns into other bytes, when a bit goes bad 
 // The new copy's header is operation 0, its data is 1, and erasing the old copy is 2.
 test "a cut replacement leaves just its own block unsettled, until an ordinary attach" {
   (after, kept) = each((1, sample(0)), (2, sample(1)))
-  replace_with_cut(sample(0), sample(1), after, :nothing)
+  leave_cut_replacement(sample(0), sample(1), after, :nothing)
   (writes, start) = (writes_so_far(), Flash.bytes_read)
   reader = look()
   expect Flash.bytes_read - start == 8 * 96 + 64
@@ -61,7 +61,7 @@ test "a cut replacement leaves just its own block unsettled, until an ordinary a
 }
 
 test "a cut discard can be read, and so can a cut replacement with the same bytes" {
-  replace_with_cut(sample(0), sample(0, each(0, 64)), each(0..=5), each(tears))
+  leave_cut_replacement(sample(0), sample(0, each(0, 64)), each(0..=5), each(tears))
   shown = look().read(firmware, 0)
   expect reattach().read(firmware, 0) == shown
 }
@@ -74,7 +74,7 @@ test "a replacement doesn't pass for a move just because its header matches the 
   owner = Owner.new(:logical(Address { volume: 1, index: 0 }), 0, with_crc(1))
   var twin: u32 = 2
   while not owner.matches(with_crc(twin)) { twin += 1 }
-  replace_with_cut(with_crc(1), with_crc(twin), after: 2, tear: :nothing)
+  leave_cut_replacement(with_crc(1), with_crc(twin), after: 2, tear: :nothing)
   expect look().read(firmware, 0) fails :unsettled(_)
 }
 

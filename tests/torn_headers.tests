@@ -4,9 +4,9 @@
 import ../flash { Flash, NoResponse }
 import ../leb
 import ../simulated { Chip }
-import ./changes { Blocks, Change, Filling, Kind, ample, blocks, shown_blocks }
+import ./changes { Change, Filling, Kind, ample, blocks, shown_blocks }
 import ./contents { home, texts }
-import ./fixtures { block_with, look, reattach }
+import ./fixtures { all_blocks, block_with, look, reattach }
 import ./traffic_light {
   boot, firmware, geometry, installed, load_firmware, owner_offset, roomy, save, stage_v2, version,
 }
@@ -118,7 +118,7 @@ fn expect_firm(expected: [List<u8>?]) {
       Flash.flip_bits(block, offset, mask)
       reader = look()
       for at, data in expected {
-        (volume, index) = if at < 4 { (fixtures.firmware, at) } else { (fixtures.events, at - 4) }
+        (volume, index) = all_blocks[at]
         found = reader.read(volume, index) catch leb.Error(error) {
           expect error is :damaged(_) | :unsettled(_)
           continue

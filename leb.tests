@@ -4,7 +4,8 @@ import ./layer/tally
 import ./simulated { Chip }
 import ./tests/contents { fill, home, is_filled, sample }
 import ./tests/fixtures {
-  events, firmware, formatted, no_moves, plant_copy, reattach, set_count, small,
+  data_offset, erase_count_offset, events, firmware, formatted, header_size, last_offset, no_moves,
+  owner_offset, plant_copy, reattach, second_owner_offset, set_count, small,
 }
 
 with Flash = Chip.new(small)
@@ -59,14 +60,17 @@ test "padding is left erased, so no block holds another's bytes" {
   var chip = Chip.new(Geometry { block_count: 8, block_size: 512, page_size: 128 })
   with Flash = edit chip {
     var device = formatted(), raw = List.filled(512, u8(0))
+    (owner_page, data_page) = (128, 256)
     size = each(1, 129)
     for _ in 0..2 { device.replace(firmware, 0, sample(0, 127)) }
     device.replace(events, 0, sample(1, size))
     Flash.read(home(device, events, 0), 0, edit raw)
-    expect raw[256..256 + size] == sample(1, size) and flash.is_blank(raw[256 + size..])
+    expect raw[data_page..data_page + size] == sample(1, size)
+    expect flash.is_blank(raw[data_page + size..])
     for block in 0..8 {
       Flash.read(block, 0, edit raw)
-      expect flash.is_blank(raw[32..128]) and flash.is_blank(raw[192..256])
+      expect flash.is_blank(raw[header_size..owner_page])
+      expect flash.is_blank(raw[owner_page + 2 * header_size..data_page])
     }
   }
 }
@@ -140,7 +144,7 @@ test "formatting empties the volumes" {
 test "damaged data is reported, and can be replaced" {
   var device = formatted(), data: List<u8> = [1]
   fill(edit device, events)
-  Flash.flip_bits(home(device, events, 0), each(96, 159), 1)
+  Flash.flip_bits(home(device, events, 0), each(data_offset, last_offset), 1)
   device = reattach()
   expect device.read_into(events, 0, edit data) fails :damaged(Address { volume: 2, index: 0 })
   expect data.is_empty()
@@ -152,7 +156,7 @@ test "a block keeps its data when its wear count is lost" {
   var device = formatted()
   fill(edit device, events)
   block = home(device, events, 0)
-  Flash.flip_bits(block, 16, 1)
+  Flash.flip_bits(block, erase_count_offset, 1)
   device = reattach()
   expect is_filled(device, events) and device.erase_counts()[block] == 4
 }
@@ -160,7 +164,7 @@ test "a block keeps its data when its wear count is lost" {
 test "a chip that has lost every wear count still has its data" {
   var device = formatted()
   fill(edit device, events)
-  for block in 0..8 { Flash.flip_bits(block, 16, 1) }
+  for block in 0..8 { Flash.flip_bits(block, erase_count_offset, 1) }
   device = reattach()
 
   // The free blocks look as if their erases were cut, and so are erased again.
@@ -212,7 +216,7 @@ test "so is an update's header with the highest sequence that fits" {
 test "but one that's only a bad bit away from such a header is debris" {
   format()
   plant_copy(7, Owner.new(:open(0), (1 << 42) - 2, []), [])
-  for offset in [32, 64] { Flash.flip_bits(7, offset, 1) }
+  for offset in [owner_offset, second_owner_offset] { Flash.flip_bits(7, offset, 1) }
   expect reattach().erase_counts()[7] == 3
 }
 

@@ -5,8 +5,8 @@ import ../leb
 import ../simulated { Chip }
 import ./contents { home, texts }
 import ./traffic_light {
-  boot, data_offset, events, firmware, geometry, installed, owner_offset, roomy, save, v1_without,
-  version,
+  boot, data_offset, events, firmware, geometry, installed, owner_offset, roomy, save,
+  second_owner_offset, v1_without, version,
 }
 
 with Flash = Chip.new(geometry)
@@ -14,9 +14,7 @@ with Flash = Chip.new(geometry)
 test "a bad bit in the last block of an install is reported, and the copy is kept" {
   block = home(installed(), firmware, 39)
   Flash.flip_bits(block, data_offset, 1)
-  var device = boot()
-  device.recover()
-  expect device.read(firmware, 39) fails :damaged(_)
+  expect boot().read(firmware, 39) fails :damaged(_)
   Flash.flip_bits(block, data_offset, 1)
   expect boot().read(firmware, 39) == "v1 part 39".bytes
 }
@@ -33,7 +31,7 @@ test "a block that has been read as new never goes back to its old bytes" {
 }
 
 fn flip_in_both_owner_headers(block: Size, mask: u8) {
-  for offset in [owner_offset, owner_offset + 32] { Flash.flip_bits(block, offset, mask) }
+  for offset in [owner_offset, second_owner_offset] { Flash.flip_bits(block, offset, mask) }
 }
 
 test "a copy with one bad bit in each owner header is read, and gets sound ones when it moves" {

@@ -8,6 +8,18 @@ import ../simulated { Tear }
 // Each block holds 64 bytes of data.
 pub const small = Geometry { block_count: 8, block_size: 160, page_size: 16 }
 
+// The sizes of the headers on any chip. These and the offsets are written out, and not taken from
+// the layer, so that the tests would notice if they changed.
+pub const header_size = 32
+pub const all_headers_size = 3 * header_size
+
+// Where the parts of a block are on the small chip. The wear header is at 0.
+pub const erase_count_offset = 16
+pub const owner_offset = 32
+pub const second_owner_offset = 64
+pub const data_offset = 96
+pub const last_offset = 159
+
 pub const firmware = Volume { id: 1, block_count: 4 }
 pub const events = Volume { id: 2, block_count: 3 }
 
@@ -61,16 +73,15 @@ pub fn marked_blocks() -> List<Size> {
     .filter(block => Flash.is_bad(block))
 }
 
-// On the small chip, the wear header ends at 32, and the owner headers at 64 and 96. So for an
-// erase, these spare or take each of them, and the data.
+// These spare or take the wear header, either owner header and the data, in a program or an erase.
 pub const tears: List<Tear> = [
   :nothing,
   :everything,
   :scattered(1),
   :only(0, 8),
-  :only(0, 40),
-  :only(8, 160),
-  :only(32, 96),
-  :only(32, 128),
-  :only(96, 160),
+  :only(0, header_size + 8),
+  :only(8, small.block_size),
+  :only(owner_offset, data_offset),
+  :only(owner_offset, data_offset + 2 * small.page_size),
+  :only(data_offset, small.block_size),
 ]

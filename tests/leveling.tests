@@ -2,7 +2,10 @@ import ../flash { Flash, Geometry, NoResponse }
 import ../leb { Device, Volume }
 import ../simulated { Chip }
 import ./contents { fill, home, is_filled, sample }
-import ./fixtures { events, firmware, formatted, reattach, set_count, small, tears }
+import ./fixtures {
+  all_headers_size, data_offset, events, firmware, formatted, header_size, owner_offset, reattach,
+  set_count, small, tears,
+}
 import ./loads { wear_of }
 
 with Flash = Chip.new(small)
@@ -109,7 +112,7 @@ test "a damaged copy stays where it is, and doesn't hold up the others" {
   var device = formatted(2)
   fill(edit device, firmware)
   block = home(device, firmware, 0)
-  Flash.flip_bits(block, 100, 1)
+  Flash.flip_bits(block, data_offset + 4, 1)
   log(edit device, 100)
   expect device.read(firmware, 0) fails :damaged(_)
   expect home(device, firmware, 0) == block and Flash.erase_counts.count(count => count < 10) == 1
@@ -119,10 +122,13 @@ test "a damaged copy stays where it is, and doesn't hold up the others" {
   bytes_read = Flash.bytes_read
   move_count = device.move_count
   log(edit device, 100)
-  expect Flash.bytes_read - bytes_read == 100 * 256 + (256 + 64) * (device.move_count - move_count)
+  per_write = (small.block_size - owner_offset) + all_headers_size + header_size
+  per_move = per_write + device.block_capacity()
+  expect Flash.bytes_read - bytes_read
+    == 100 * per_write + per_move * (device.move_count - move_count)
 
   // The fault was in the reading, and has passed.
-  Flash.flip_bits(block, 100, 1)
+  Flash.flip_bits(block, data_offset + 4, 1)
   expect is_filled(device, firmware)
 }
 

@@ -6,7 +6,7 @@ import ../leb { Device }
 import ../simulated { Chip }
 import ./changes { Blocks, ample, blocks, shown_blocks }
 import ./contents { sample }
-import ./fixtures { all_blocks, firmware, formatted, look, reattach, tears }
+import ./fixtures { all_blocks, data_offset, firmware, formatted, look, reattach, tears }
 
 with Flash = Chip.new(ample)
 
@@ -89,7 +89,7 @@ test "every change is made wholly or not at all, and only dead blocks are marked
     }
 
     kept = wanted
-    (offset, mask) = (rng.below(96), u8(1) << rng.below(8))
+    (offset, mask) = (rng.below(data_offset), u8(1) << rng.below(8))
     Flash.flip_bits(block, offset, mask)
     expect blocks(device) == kept and is_shown(kept)
     Flash.flip_bits(block, offset, mask)

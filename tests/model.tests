@@ -5,7 +5,7 @@ import ../flash { Flash, Geometry, NoResponse }
 import ../leb { Device, Reader, Volume }
 import ../simulated { Chip, Tear }
 import ./contents { sample }
-import ./fixtures { events, firmware, formatted, small, tears, writes_so_far }
+import ./fixtures { data_offset, events, firmware, formatted, small, tears, writes_so_far }
 
 with Flash = Chip.new(Geometry { ..small, block_count: 10 })
 
@@ -177,10 +177,10 @@ fn misread(edit device: Device, slot: Slot, threshold: Size) {
   (volume, index) = place(slot)
   block = device.locate(volume, index) else return
   Flash.restore_power()
-  Flash.flip_bits(block, 96, 1)
+  Flash.flip_bits(block, data_offset, 1)
   device = reattach(threshold)
   expect device.read(volume, index) fails :damaged(_)
-  Flash.flip_bits(block, 96, 1)
+  Flash.flip_bits(block, data_offset, 1)
 }
 
 // Dropping an update takes erases, so a cut that's due may come during the attach.

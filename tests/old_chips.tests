@@ -29,8 +29,8 @@ fn load_old_chip(format: OldFormat) -> List<Int> {
   for block, line in image.utf8_lossy().lines() {
     for page, word in line.words().list() {
       var bytes = codec.from_hex(word) else panic("the image isn't hex")
-      bytes.grow_to(256, flash.erased)
-      Flash.program(block, 256 * page, bytes)
+      bytes.grow_to(geometry.page_size, flash.erased)
+      Flash.program(block, geometry.page_size * page, bytes)
       if page == 0 { counts.push(Int(bytes.load_le64(16))) }
     }
   }

@@ -3,7 +3,10 @@ import ../flash { Flash, Geometry, NoResponse }
 import ../leb { Device, Volume }
 import ../simulated { Chip, Tear }
 import ./contents { fill, home, is_filled, sample }
-import ./fixtures { events, firmware, formatted, reattach, set_count, small, tears, writes_so_far }
+import ./fixtures {
+  all_headers_size, data_offset, erase_count_offset, events, firmware, formatted, header_size,
+  last_offset, reattach, set_count, small, tears, writes_so_far,
+}
 import ./traffic_light as light
 
 with Flash = Chip.new(small)
@@ -207,7 +210,7 @@ test "so it is beside a block whose wear header is damaged, which is taken to be
   var device = formatted()
   fill(edit device, firmware)
   set_count(7, 50)
-  Flash.flip_bits(0, 16, 1)
+  Flash.flip_bits(0, erase_count_offset, 1)
   device = reattach()
   for round in 0..41 { device.replace(events, 0, sample(round)) }
   block = home(device, events, 0)
@@ -236,7 +239,7 @@ test "counts that are lost together come back as the highest, and are erased aga
 
 test "a block that only looks erased is erased again before it's used" {
   _ = formatted()
-  Flash.flip_bits(0, each(96, 159), 1)
+  Flash.flip_bits(0, each(data_offset, last_offset), 1)
   var device = reattach()
   device.replace(events, 0, sample(0))
   expect home(device, events, 0) == 0 and Flash.erase_counts[0] == 2
@@ -246,7 +249,8 @@ test "a block that only looks erased is erased again before it's used" {
 test "so is one whose only leftovers are in the padding of its owner header" {
   var chip = Chip.new(Geometry { block_count: 8, block_size: 512, page_size: 128 })
   with Flash = edit chip { leb.format() }
-  chip.flip_bits(0, 255, 1)
+  end_of_owner_page = 255
+  chip.flip_bits(0, end_of_owner_page, 1)
   with Flash = edit chip {
     var device = reattach()
     device.replace(events, 0, sample(0))
@@ -261,11 +265,11 @@ test "attaching erases a block whose owner header was torn" {
   expect Flash.erase_counts == [1, 2, 1, 1, 1, 1, 1, 1]
 }
 
-// Returns how many bytes an attach reads, beyond the 96 of each block's headers.
+// Returns how many bytes an attach reads, beyond each block's headers.
 fn data_read_by_attach() -> Int {
   before = Flash.bytes_read
   _ = reattach()
-  Flash.bytes_read - before - 96 * small.block_count
+  Flash.bytes_read - before - all_headers_size * small.block_count
 }
 
 test "attaching reads only the headers, and a newest copy that may be unfinished" {
@@ -279,13 +283,13 @@ test "attaching reads only the headers, and a newest copy that may be unfinished
 
   // It also reads back the leftover's erased headers, and the wear header that it gives it.
   _ = interrupt(edit device, sample(2, 50), each(1, 3), :nothing)
-  expect data_read_by_attach() == 50 + 96 + 32
+  expect data_read_by_attach() == 50 + all_headers_size + header_size
 }
 
 test "damage to a finished replacement is reported, even if it's the newest copy" {
   var device = formatted()
   for round in 0..2 { device.replace(events, 0, sample(round)) }
-  Flash.flip_bits(home(device, events, 0), 100, 1)
+  Flash.flip_bits(home(device, events, 0), data_offset + 4, 1)
   expect reattach().read(events, 0) fails :damaged(_)
 }
 
@@ -295,7 +299,7 @@ test "damage to an interrupted write that has been read is reported, with or wit
   if not is_first { fill(edit device, events) }
   expect cut_and_reattach(edit device, sample(7), 2 + Int(is_first), each(tears)) == sample(7)
   if each(false, true) { device.recover() }
-  Flash.flip_bits(home(device, events, 0), each(96, 159), 1)
+  Flash.flip_bits(home(device, events, 0), each(data_offset, last_offset), 1)
   expect reattach().read(events, 0) fails :damaged(_)
 }
 
@@ -338,10 +342,10 @@ test "a discarded block doesn't come back when a copy that was misread reads wel
   var device = formatted()
   device.replace(events, 0, sample(0))
   block = home(device, events, 0)
-  Flash.flip_bits(block, 100, 1)
+  Flash.flip_bits(block, data_offset + 4, 1)
   device = reattach()
   device.discard(events, 0)
-  Flash.flip_bits(block, 100, 1)
+  Flash.flip_bits(block, data_offset + 4, 1)
   expect reattach().read(events, 0).is_empty()
 }
 
@@ -351,7 +355,7 @@ test "a moved copy isn't doubtful, even if it was its block's first" {
   for round in 0..5 { device.replace(events, 0, sample(round)) }
   moved = try [0, 1, 2, 3].first_where(index => home(device, firmware, index) != 2 * index)
   expect device.move_count == 1 and data_read_by_attach() == 0
-  Flash.flip_bits(home(device, firmware, moved), 100, 1)
+  Flash.flip_bits(home(device, firmware, moved), data_offset + 4, 1)
   expect reattach().read(firmware, moved) fails :damaged(_)
 }
 
@@ -360,7 +364,8 @@ type PageCount = Int where 1 <= it <= 5
 
 // The smallest chip that works has one block for the volume, and one to spare.
 test "a cut is survived at any geometry" (page_size: PageSize, pages: PageCount, tear: Tear) {
-  block_size = 32.round_up(page_size) + 64.round_up(page_size) + pages * page_size
+  header_room = header_size.round_up(page_size) + (2 * header_size).round_up(page_size)
+  block_size = header_room + pages * page_size
   volume = Volume { id: 0xffff, block_count: 1 }
   before = sample(1, pages * page_size)
   wanted = sample(2, pages * page_size - 1)

@@ -5,7 +5,7 @@ import ../leb { Device }
 import ../simulated { Chip }
 import ./changes { Change, Kind, ample, blocks, is_done }
 import ./contents { fill, home, texts }
-import ./fixtures { marked_blocks, reattach, small, tears }
+import ./fixtures { data_offset, last_offset, marked_blocks, owner_offset, reattach, small, tears }
 import ./traffic_light {
   boot, events, firmware, installed, is_intact, roomy, save, stage_v2, version,
 }
@@ -113,13 +113,13 @@ test "even if a cut erase has left only data, whose survival the headers can't s
     with Flash = Chip.new(small) {
   leb.format()
   Flash.erase(0)
-  Flash.flip_bits(0, 159, 1)
+  Flash.flip_bits(0, last_offset, 1)
   Flash.protect(lasting: 1)
   var device = reattach()
   for _ in 0..30 {
     device.replace(fixtures.events, 0, "event")
     var last_byte = [u8(0)]
-    Flash.read(home(device, fixtures.events, 0), 159, edit last_byte)
+    Flash.read(home(device, fixtures.events, 0), last_offset, edit last_byte)
     expect flash.is_blank(last_byte)
   }
 }
@@ -128,7 +128,7 @@ test "or a bit has gone bad in a block that was known to be blank" with Flash = 
   var device = Change { kind: :replacement }.prepare()
   freed = home(device, fixtures.events, 0)
   device.replace(fixtures.events, 0, "event")
-  Flash.flip_bits(freed, 32, 1)
+  Flash.flip_bits(freed, owner_offset, 1)
   Flash.protect()
   expect device.discard(fixtures.events, 0) fails :not_taking_writes
   expect Flash.mark_bad never called
@@ -181,7 +181,7 @@ test "and by a save, if just one free block is good" {
 test "the last free block is retired if a weak cell swallows all of its data"
     with Flash = Chip.new(small) {
   var device = Change { kind: :replacement }.prepare()
-  for block in 0..8 { Flash.weaken_bits(block, 96, 1) }
+  for block in 0..8 { Flash.weaken_bits(block, data_offset, 1) }
   expect device.replace(fixtures.events, 0, [0xfe]) fails :out_of_good_blocks
   expect marked_blocks().size == 1
 }

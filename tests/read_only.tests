@@ -4,7 +4,7 @@ import ../flash { Flash, NoResponse }
 import ../leb { Reader, Volume }
 import ../simulated { Chip }
 import ./contents { home, texts }
-import ./fixtures { tears, writes_so_far }
+import ./fixtures { all_headers_size, tears, writes_so_far }
 import ./traffic_light {
   boot, data_offset, events, firmware, installed, roomy, save, stage_v2, version,
 }
@@ -16,7 +16,7 @@ test "with nothing unfinished, a reader's answers are those of an ordinary attac
   for number in 0..100 { save(edit device, number) }
   (writes, start) = (writes_so_far(), Flash.bytes_read)
   reader = leb.attach_read_only([firmware, events])
-  expect Flash.bytes_read - start == 128 * 96
+  expect Flash.bytes_read - start == 128 * all_headers_size
   expect texts(reader, firmware) == version(1)
   expect texts(reader, events) == List.filled_by(20, index => "event {80 + index}")
   expect reader.block_capacity() == 3584 and reader.spare_blocks() == 67

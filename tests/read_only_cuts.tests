@@ -6,7 +6,10 @@ import ../layer/headers { Owner }
 import ../leb { Address }
 import ../simulated { Chip, Tear }
 import ./contents { home, sample }
-import ./fixtures { events, firmware, formatted, look, reattach, small, tears, writes_so_far }
+import ./fixtures {
+  all_headers_size, data_offset, events, firmware, formatted, look, reattach, small, tears,
+  writes_so_far,
+}
 
 with Flash = Chip.new(small)
 
@@ -25,7 +28,7 @@ test "what a reader has shown never turns into other bytes, when a bit goes bad 
   (from, to) = each((sample(0), sample(1)), (sample(0, 0), sample(1)), (sample(0), sample(1, 0)))
   leave_cut_replacement(from, to, each(0..=5), each(tears))
   (block, writes) = (each(0..8), writes_so_far())
-  if each(false, true) { Flash.flip_bits(block, 96, 1) }
+  if each(false, true) { Flash.flip_bits(block, data_offset, 1) }
   shown = look().read(firmware, 0) catch leb.Error(error) {
     expect error is :unsettled(_) | :damaged(_)
     return
@@ -33,7 +36,7 @@ test "what a reader has shown never turns into other bytes, when a bit goes bad 
 
   expect writes_so_far() == writes
 
-  Flash.flip_bits(block, 96, 1)
+  Flash.flip_bits(block, data_offset, 1)
   later = reattach().read(firmware, 0) catch leb.Error(error) {
     expect error is :damaged(_)
     return
@@ -48,7 +51,7 @@ test "a cut replacement leaves just its own block unsettled, until an ordinary a
   leave_cut_replacement(sample(0), sample(1), after, :nothing)
   (writes, start) = (writes_so_far(), Flash.bytes_read)
   reader = look()
-  expect Flash.bytes_read - start == 8 * 96 + 64
+  expect Flash.bytes_read - start == 8 * all_headers_size + reader.block_capacity()
 
   var data: List<u8> = [1]
   expect reader.read_into(firmware, 0, edit data) fails :unsettled(Address { volume: 1, index: 0 })
@@ -89,6 +92,6 @@ test "a cut move can be read even if either of its copies is damaged" {
 
   Flash.restore_power()
   to = try look().locate(firmware, 0)
-  Flash.flip_bits(each(from, to), 97, 0xff)
+  Flash.flip_bits(each(from, to), data_offset + 1, 0xff)
   expect to != from and look().read(firmware, 0) == sample(0)
 }

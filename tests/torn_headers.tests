@@ -6,22 +6,25 @@ import ../leb
 import ../simulated { Chip }
 import ./changes { Change, Filling, Kind, ample, blocks, shown_blocks }
 import ./contents { home, texts }
-import ./fixtures { all_blocks, block_with, look, reattach }
+import ./fixtures {
+  all_blocks, block_with, data_offset, header_size, look, owner_offset, reattach,
+  second_owner_offset,
+}
 import ./traffic_light {
-  boot, firmware, geometry, installed, load_firmware, owner_offset, roomy, save, stage_v2, version,
+  boot, firmware, geometry, installed, load_firmware, roomy, save, stage_v2, version,
 }
 
 with Flash = Chip.new(roomy)
 
 fn flip_header_bit(block: Size, bit: Size) {
-  Flash.flip_bits(block, owner_offset + bit / 8, u8(1) << (bit % 8))
+  Flash.flip_bits(block, traffic_light.owner_offset + bit / 8, u8(1) << (bit % 8))
 }
 
 test "a cut commit that a reader has shown isn't undone by one bad bit" {
   var device = installed()
   device.begin_update(firmware)
   stage_v2(edit device, 0, 40)
-  written = each(32, 40)
+  written = each(header_size, header_size + 8)
   Flash.cut_power(0, :only(0, written))
   expect device.commit_update() fails NoResponse {}
   Flash.restore_power()
@@ -32,7 +35,7 @@ test "a cut commit that a reader has shown isn't undone by one bad bit" {
 
 test "nor is a cut discard" {
   var device = installed()
-  written = each(32, 40)
+  written = each(header_size, header_size + 8)
   Flash.cut_power(0, :only(0, written))
   expect device.discard(firmware, 7) fails NoResponse {}
   Flash.restore_power()
@@ -52,7 +55,7 @@ test "a block of padding whose move was cut isn't emptied by one" with Flash = C
   for number in 0..4521 { save(edit device, number) }
 
   after = each(0..8)
-  Flash.cut_power(after, :only(0, 40))
+  Flash.cut_power(after, :only(0, header_size + 8))
   expect save(edit device, 4521) fails NoResponse {}
   Flash.restore_power()
   device = boot()
@@ -81,8 +84,8 @@ fn change_with_tear(first: Shortfall, second: Shortfall) -> Change? {
   change.make(edit device) catch NoResponse(_) {
     Flash.restore_power()
     block = try torn_block(is_erase)
-    Flash.flip_bits(block, 32, first.mask)
-    Flash.flip_bits(block, 64, second.mask)
+    Flash.flip_bits(block, owner_offset, first.mask)
+    Flash.flip_bits(block, second_owner_offset, second.mask)
     return change
   }
 
@@ -95,20 +98,20 @@ fn torn_block(is_erase: Bool) -> Size? {
   if was_erasing != is_erase { return none }
   if is_erase { return (try Flash.erase.calls.last()).args.block }
   program = (try Flash.program.calls.last()).args
-  if program.offset == 32 { program.block } else { none }
+  if program.offset == owner_offset { program.block } else { none }
 }
 
 // These are in the wear header, both owner headers and the data. Some undo a shortfall.
 const bad_bits: List<(Size, u8)> = [
   (0, 1),
-  (32, 1),
-  (32, 4),
-  (40, 1),
-  (63, 0x80),
-  (64, 1),
-  (64, 4),
-  (76, 2),
-  (96, 1),
+  (owner_offset, 1),
+  (owner_offset, 4),
+  (owner_offset + 8, 1),
+  (second_owner_offset - 1, 0x80),
+  (second_owner_offset, 1),
+  (second_owner_offset, 4),
+  (second_owner_offset + 12, 2),
+  (data_offset, 1),
 ]
 
 // Checks that with any one of those, each block reads as expected or fails.

@@ -9,7 +9,10 @@ pub const geometry = Geometry { block_count: 64, block_size: 4096, page_size: 25
 
 // This one has room to stage all of the firmware.
 pub const roomy = Geometry { ..geometry, block_count: 128 }
+
+// Where the parts of a block are. The wear header is at 0.
 pub const owner_offset = 256
+pub const second_owner_offset = 288
 pub const data_offset = 512
 
 pub const firmware = Volume { id: 1, block_count: 40 }
@@ -20,12 +23,12 @@ pub const tears: List<Tear> = [
   :nothing,
   :everything,
   :scattered(1),
-  :only(0, 8),
-  :only(0, 40),
-  :only(8, 4096),
-  :only(256, 288),
-  :only(256, 512),
-  :only(512, 4096),
+  :only(0, 8),   // Part of one header.
+  :only(0, 40),  // All of one, and part of the next.
+  :only(8, geometry.block_size),
+  :only(owner_offset, second_owner_offset),
+  :only(owner_offset, data_offset),
+  :only(data_offset, geometry.block_size),
 ]
 
 pub fn boot(threshold: Size = 100) -> Device { leb.attach([firmware, events], threshold) }

@@ -4,7 +4,10 @@ import ../flash { Flash, Geometry, NoResponse }
 import ../leb { Device }
 import ../simulated { Chip, Tear }
 import ./contents { home, texts }
-import ./fixtures { events, firmware, formatted, reattach, small, tears, writes_so_far }
+import ./fixtures {
+  all_headers_size, data_offset, events, firmware, formatted, header_size, reattach, small, tears,
+  writes_so_far,
+}
 
 with Flash = Chip.new(Geometry { ..small, block_count: 12 })
 
@@ -104,7 +107,7 @@ test "damage after a cut commit is reported for that block alone" {
   Flash.restore_power()
   if each(false, true) { expect firmware_after_restart() == after }
   call = try Flash.program.calls.last_where(call => call.args.data.starts_with("new 0"))
-  Flash.flip_bits(call.args.block, 96, 1)
+  Flash.flip_bits(call.args.block, data_offset, 1)
   device = reattach()
   expect device.read(firmware, 0) fails :damaged(_)
   for index in 1..4 { expect device.read(firmware, index) == after[index].bytes }
@@ -112,7 +115,7 @@ test "damage after a cut commit is reported for that block alone" {
 
 test "an old copy that was moved beside a staged one isn't taken for torn when it's damaged" {
   device = staged(saves: each(1..30))
-  Flash.flip_bits(home(device, firmware, 0), 96, 1)
+  Flash.flip_bits(home(device, firmware, 0), data_offset, 1)
   expect reattach().read(firmware, 0) fails :damaged(_)
 }
 
@@ -123,7 +126,8 @@ test "attaching reads no data to drop an update or to finish a commit" {
   Flash.restore_power()
   (bytes, erases) = (Flash.bytes_read, Flash.erase.calls.size)
   _ = reattach()
-  expect Flash.bytes_read - bytes == 12 * 96 + (96 + 32) * (Flash.erase.calls.size - erases)
+  read_back = (all_headers_size + header_size) * (Flash.erase.calls.size - erases)
+  expect Flash.bytes_read - bytes == 12 * all_headers_size + read_back
 }
 
 test "a format that's cut doesn't let an open update's bytes appear" {

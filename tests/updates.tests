@@ -6,8 +6,8 @@ import ../simulated { Chip }
 import ./contents { home, sample, texts }
 import ./fixtures { block_with, tears, writes_so_far }
 import ./traffic_light {
-  boot, data_offset, events, firmware, installed, owner_offset, roomy, save, stage_v2, v1_without,
-  version,
+  boot, data_offset, events, firmware, installed, owner_offset, roomy, save, second_owner_offset,
+  stage_v2, v1_without, version,
 }
 
 with Flash = Chip.new(roomy)
@@ -252,8 +252,8 @@ test "damage stops a commit until it's staged again, and later harms only its ow
 test "a staged block that has lost both its owner headers stops a commit too" {
   var device = updating()
   stage_v2(edit device, 0, 3)
-  for offset in [0, 32] {
-    Flash.flip_bits(block_with("v2 part 1"), owner_offset + offset, 1)
+  for offset in [owner_offset, second_owner_offset] {
+    Flash.flip_bits(block_with("v2 part 1"), offset, 1)
   }
 
   expect device.commit_update() fails :damaged(leb.Address { volume: 1, index: 1 })
@@ -264,7 +264,10 @@ test "one sound header is enough to show that an update was left open" {
   var device = updating()
   record = block_with("LEBO")
   stage_v2(edit device, 0, 3)
-  for offset in [0, owner_offset + each(8, 40), data_offset] { Flash.flip_bits(record, offset, 1) }
+  for offset in [0, each(owner_offset, second_owner_offset) + 8, data_offset] {
+    Flash.flip_bits(record, offset, 1)
+  }
+
   expect_ended(boot(), version(1))
 }
 

@@ -57,11 +57,11 @@ test "a replacement that's given a weak cell succeeds in another block" {
 }
 
 test "a bad copy never comes back, even if the driver has nowhere to keep marks" {
+  Flash.keep_no_marks()
   var device = light.installed()
   target = next_target()
   Flash.weaken_bits(target, light.data_offset, 0x80)
   if each(false, true) { Flash.weaken_bits(target, 0, 1) }
-  Flash.mark_bad.answer_next(())
   device.replace(light.firmware, 0, "v2")
   expect Flash.mark_bad(target) called and not Flash.is_bad(target)
   expect light.boot().read(light.firmware, 0) == "v2".bytes

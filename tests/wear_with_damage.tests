@@ -4,7 +4,7 @@ import ../flash { Flash, Geometry }
 import ../leb
 import ../simulated { Chip }
 import ./contents { fill, home }
-import ./fixtures { small }
+import ./fixtures { data_offset, small }
 import ./loads { Load, one_in }
 
 type Index = Int where 0 <= it < 8
@@ -34,7 +34,7 @@ fn Trial.shares(self, spare_blocks: SpareBlocks, is_cut: Bool) -> List<Int> {
 
   with Flash = edit chip { fill(edit device, load.events()) }
   stuck = Set.of(@damaged.map(index => home(device, load.firmware(), index)))
-  for block in stuck { chip.flip_bits(block, 100, 1) }
+  for block in stuck { chip.flip_bits(block, data_offset + 4, 1) }
   load.keep_saving(edit chip, edit device, 0, 1200)
 
   expect Set.of(@damaged.map(index => home(device, load.firmware(), index))) == stuck

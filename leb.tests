@@ -179,7 +179,7 @@ test "a chip that was formatted for another geometry is refused" {
   expect reattach() fails :incompatible(5)
 }
 
-test "so is one that was formatted by a later version" {
+test "a chip that was formatted by a later version is refused" {
   later = headers.Format { ..survey.chip_layout().format(), version: :numbered(3) }
   Flash.program(5, 0, headers.encode_wear(headers.Wear {
     format: later,
@@ -207,13 +207,13 @@ test "headers that this layer couldn't have written are refused" {
   expect reattach() fails :incompatible(7)
 }
 
-test "so is an update's header with the highest sequence that fits" {
+test "an update's header with the highest sequence that fits is refused" {
   format()
   plant_copy(7, Owner.new(:open(0), (1 << 42) - 2, []), [])
   expect reattach() fails :incompatible(7)
 }
 
-test "but one that's only a bad bit away from such a header is debris" {
+test "a header that's only a bad bit away from one that would be refused is debris" {
   format()
   plant_copy(7, Owner.new(:open(0), (1 << 42) - 2, []), [])
   for offset in [owner_offset, second_owner_offset] { Flash.flip_bits(7, offset, 1) }

@@ -32,7 +32,7 @@ test "the bytes on the chip don't change" {
     == "4c45424f81840200030000000400000000f0008009000000839206e3f5f5f310".repeat(2)
 }
 
-test "nor do those of an update" {
+test "the bytes of an update's headers don't change" {
   expect codec.hex(
     encode_owner(Owner.new(:staged(Address { volume: 2, index: 3 }), 4, "123456789"))
   ) == "4c45424f4e00020003000000050000000004008009000000839206e30ca26ef4".repeat(2)
@@ -85,7 +85,7 @@ test "a header with one bad bit is mended, whatever has become of the other" (ow
   }
 }
 
-test "one with two isn't taken for another" {
+test "a header with two bad bits isn't taken for another" {
   var pair = encode_owner(sample_owner)
   pair[header_size..].fill(flash.erased)
   later = each(1..8 * header_size)

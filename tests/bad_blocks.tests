@@ -86,7 +86,7 @@ test "a chip that has worn out refuses changes, and can still be read" {
   expect is_filled(device, firmware) and is_filled(reattach(), firmware)
 }
 
-test "so can one whose leftovers can't be erased" {
+test "a worn-out chip whose leftovers can't be erased can still be read" {
   var device = formatted()
   fill(edit device, firmware)
   after = each(1, 2)

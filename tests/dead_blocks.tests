@@ -31,7 +31,7 @@ test "with no marks, a commit whose own block won't erase loses no firmware" {
   expect load_firmware() == version(2)
 }
 
-test "with marks, it succeeds and retires just that block" {
+test "with marks, a commit whose own block won't erase succeeds, and retires just that block" {
   // The smaller chip has no free block left at that point.
   block_count = each(128, 102)
   Flash.report_block_count(block_count)
@@ -53,7 +53,7 @@ test "with no marks, a discard fails if the block won't erase" {
   expect load_firmware()[7] == ""
 }
 
-test "and an abandoned update doesn't come back" {
+test "with no marks, an abandoned update doesn't come back if a staged block won't erase" {
   Flash.keep_no_marks()
   var device = installed()
   _ = stage_all(edit device)
@@ -95,7 +95,8 @@ test "whichever block erases only in part or not at all, no change that succeede
   }
 }
 
-test "and nor is a format" with Flash = Chip.new(ample) {
+test "whichever block erases only in part or not at all, a format that succeeded isn't undone"
+    with Flash = Chip.new(ample) {
   has_marks = each(false, true)
   if not has_marks { Flash.keep_no_marks() }
   change = Change { kind: :commit }

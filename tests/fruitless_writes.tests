@@ -36,7 +36,7 @@ type SpareBlocks = Int where 1 <= it <= 4
 type Lag = Int where 0 <= it <= 100
 type Period = Int where 1 <= it <= 20
 
-test "however such tries are cut, the free blocks share them, and their counts keep up" (
+test "however fruitless writes are cut, the free blocks share them, and their counts keep up" (
   tries: [Try; 2],
   spare_blocks: SpareBlocks,
   lags: [Lag; 12],

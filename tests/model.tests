@@ -223,14 +223,17 @@ test "the volumes behave like a list, whatever fails" (steps: List<Step>, thresh
 }
 
 // Without their wear headers, those two would make the chip look unformatted.
-test "so they do when the last two good blocks have weak cells" {
+test "the volumes behave like a list when the last two good blocks have weak cells" {
   var steps: List<Step> = [:weaken(0, 0, 1), :weaken(1, 0, 1), :replace(0, 1)]
   for block in 2..10 { steps.push(:wear_out(block, :nothing)) }
   agrees_with_a_list(steps + [:replace(0, 1), :discard(0), :restart], 0)
 }
 
 // Generated lists are too short and too evenly spread for data to lie undisturbed.
-test "so they do in a long life that's mostly logging" (seed: Int, threshold: Threshold) {
+test "the volumes behave like a list in a long life that's mostly logging" (
+  seed: Int,
+  threshold: Threshold,
+) {
   var rng = random.new(seed), steps = List<Step>()
   for _ in 0..400 {
     tear = tears[rng.below(tears.size)]
@@ -249,7 +252,10 @@ test "so they do in a long life that's mostly logging" (seed: Int, threshold: Th
   agrees_with_a_list(steps, threshold)
 }
 
-test "and in one with many updates" (seed: Int, threshold: Threshold) with Flash = Chip.new(roomy) {
+test "the volumes behave like a list in a long life with many updates" (
+  seed: Int,
+  threshold: Threshold,
+) with Flash = Chip.new(roomy) {
   set_time_limit(120s)
   var rng = random.new(seed), steps = List<Step>()
   for _ in 0..400 {

@@ -51,7 +51,7 @@ test "an old chip attaches with its data and counts, and takes changes" {
 }
 
 // The first free block is number 44.
-test "its first change records its block count, without moving any data" {
+test "a version 1 chip's first change records its block count, without moving any data" {
   _ = load_old_chip(:version_1)
   var device = boot()
   device.replace(events, 19, each("", "event"))
@@ -60,7 +60,7 @@ test "its first change records its block count, without moving any data" {
   expect boot() fails :incompatible(_)
 }
 
-test "attaching it once with the wrong count doesn't record that" {
+test "attaching a version 1 chip once with the wrong block count doesn't record that" {
   _ = load_old_chip(:version_1)
   Flash.report_block_count(62)
   _ = boot()
@@ -68,7 +68,7 @@ test "attaching it once with the wrong count doesn't record that" {
   expect is_intact(boot(), saves: 100)
 }
 
-test "its first change can be cut at any point" {
+test "a version 1 chip's first change can be cut at any point" {
   _ = load_old_chip(:version_1)
   var device = boot()
   Flash.cut_power(each(0..8), each(tears))
@@ -84,7 +84,7 @@ test "its first change can be cut at any point" {
   expect boot() fails :incompatible(_)
 }
 
-test "it takes an update, which records its block count as any change does" {
+test "a version 1 chip takes an update, which records its block count as any change does" {
   _ = load_old_chip(:version_1)
   var device = boot()
   device.begin_update(firmware)
@@ -96,7 +96,7 @@ test "it takes an update, which records its block count as any change does" {
 }
 
 // The two copies have different kinds of tally.
-test "a reader takes its firmware's cut move for a move" {
+test "a reader takes the cut move of a version 1 copy for a move" {
   _ = load_old_chip(:version_1)
   var device = boot(threshold: 0)
   Flash.cut_power_at_erase(try device.locate(firmware, 1), each(tears))
@@ -159,7 +159,8 @@ test "version 2 attaches its chip until an update begins, and never sees a mixtu
   if after == 326 { expect texts(boot(), firmware) == version(2) }
 }
 
-test "it attaches the chip again once an update has been given up" with Flash = Chip.new(roomy) {
+test "version 2 attaches its chip again once an update has been given up"
+    with Flash = Chip.new(roomy) {
   _ = load_old_chip(:version_2)
   var device = boot()
   device.begin_update(firmware)

@@ -64,13 +64,13 @@ fn counters(count: Size, from: Size = 0) -> List<u8> {
   records
 }
 
-test "a log of counters that each carry their own CRC-32C is left whole too" {
+test "a cut leaves whole a log of counters that each carry their own CRC-32C" {
   var device = formatted()
   if each(false, true) { fill(edit device, events) }
   _ = cut_and_reattach(edit device, counters(8), each(0..4), each(tears))
 }
 
-test "so is one that fills a block of NAND, at whichever page the power fails" {
+test "a NAND block of counters with their own CRCs is left whole, at whichever page it's cut" {
   volume = Volume { id: 1, block_count: 1 }
   var chip = Chip.new(Geometry { block_count: 2, block_size: 128 << 10, page_size: 2048 })
   var device = with Flash = edit chip {
@@ -91,7 +91,8 @@ test "so is one that fills a block of NAND, at whichever page the power fails" {
 }
 
 // The pages that this loses have a multiple of 32,749 zero bits.
-test "even if the tear would get past the tally of version 1" with Flash = Chip.new(nand) {
+test "a tear that would get past the tally of version 1 leaves the old block"
+    with Flash = Chip.new(nand) {
   var device = formatted()
   device.replace(events, 0, "old")
   data = counters(62 * 256, from: 1066)
@@ -117,7 +118,7 @@ fn forged(size: Size, shifts: [u32]) -> List<u8> {
 type Offset = Int where 0 <= it <= 24
 type Length = Int where 5 <= it <= 40
 
-test "so is any data whose tear its CRC can't show" (
+test "data whose tear its CRC can't show is left whole by a cut replacement" (
   from: Offset,
   size: Length,
   shifts: List<u32>,
@@ -130,7 +131,7 @@ test "so is any data whose tear its CRC can't show" (
 }
 
 // The log's write takes operations 0 to 3, and the move's header is the next.
-test "and so is such data as it's moved" (shifts: List<u32>) {
+test "data whose tear its CRC can't show is left whole by a cut move" (shifts: List<u32>) {
   data = forged(64, shifts)
   var device = formatted(2)
   for index in 0..4 { device.replace(firmware, index, data) }
@@ -206,7 +207,7 @@ test "a count that's lost to a power cut is worked out, and the erase is counted
   expect reattach().erase_counts()[block] == counts[block] + 2 and home(device, events, 0) != block
 }
 
-test "so it is beside a block whose wear header is damaged, which is taken to be the most worn" {
+test "a lost count is worked out beside a damaged one, whose block is taken to be the most worn" {
   var device = formatted()
   fill(edit device, firmware)
   set_count(7, 50)
@@ -246,7 +247,7 @@ test "a block that only looks erased is erased again before it's used" {
   expect device.read(events, 0) == sample(0)
 }
 
-test "so is one whose only leftovers are in the padding of its owner header" {
+test "a block with leftovers only in its owner header's padding is erased again before it's used" {
   var chip = Chip.new(Geometry { block_count: 8, block_size: 512, page_size: 128 })
   with Flash = edit chip { leb.format() }
   end_of_owner_page = 255

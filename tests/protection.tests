@@ -52,7 +52,7 @@ test "a device that found the chip protected goes on saying so, until it's attac
   expect boot().read(firmware, 0) == "v1 part 0".bytes
 }
 
-test "so does an attach that has an update to drop, and the next update works" {
+test "an attach that has an update to drop fails on a protected chip, and the next update works" {
   if each(false, true) { Flash.keep_no_marks() }
   var device = installed()
   device.begin_update(firmware)
@@ -87,7 +87,8 @@ test "protection that begins and ends at any point of any change costs no block 
   expect Flash.mark_bad never called
 }
 
-test "nor does it in the attach after a cut" with Flash = Chip.new(ample) {
+test "protection during the attach after a cut costs no block and no data"
+    with Flash = Chip.new(ample) {
   set_time_limit(120s)
   change = Change { kind: each(Kind.all) }
   Flash.report_block_count(change.block_count(spare: each(0, 2)))
@@ -109,7 +110,7 @@ test "nor does it in the attach after a cut" with Flash = Chip.new(ample) {
   expect Flash.mark_bad never called
 }
 
-test "even if a cut erase has left only data, whose survival the headers can't show"
+test "data that a cut erase left behind clean headers is erased, even if protection drops an erase"
     with Flash = Chip.new(small) {
   leb.format()
   Flash.erase(0)
@@ -124,7 +125,8 @@ test "even if a cut erase has left only data, whose survival the headers can't s
   }
 }
 
-test "or a bit has gone bad in a block that was known to be blank" with Flash = Chip.new(small) {
+test "protection costs no block even if a bit has gone bad in one that was known to be blank"
+    with Flash = Chip.new(small) {
   var device = Change { kind: :replacement }.prepare()
   freed = home(device, fixtures.events, 0)
   device.replace(fixtures.events, 0, "event")
@@ -134,7 +136,8 @@ test "or a bit has gone bad in a block that was known to be blank" with Flash = 
   expect Flash.mark_bad never called
 }
 
-test "nor does it in a format" with Flash = Chip.new(small) {
+test "protection that begins and ends at any point of a format costs no block"
+    with Flash = Chip.new(small) {
   _ = Change { kind: :replacement }.prepare()
   Flash.protect(after: each(0..16), lasting: each(1, 2, 3, 1000))
   is_formatted = is_done(:not_taking_writes, () => leb.format())
@@ -158,7 +161,7 @@ test "one dead block among good ones is still retired, in any change" with Flash
   expect marked_blocks() == [dead] and blocks(reattach()) == change.new_blocks()
 }
 
-test "so are several, by a format" with Flash = Chip.new(ample) {
+test "a format retires several dead blocks in a row" with Flash = Chip.new(ample) {
   if each(false, true) { _ = Change { kind: :replacement }.prepare() }
   first = each(0..14)
   dead = List.filled_by(each(1, 3), at => Size(first + 2 - at)).reversed()
@@ -167,7 +170,7 @@ test "so are several, by a format" with Flash = Chip.new(ample) {
   expect marked_blocks() == dead and blocks(reattach()).all(data => data.is_empty())
 }
 
-test "and by a save, if just one free block is good" {
+test "a replacement gets past the dead blocks if just one free block is good" {
   var device = installed()
   for block in 0..128 {
     if block != 1 and (block % 2 == 1 or block >= 80) { Flash.deaden(block) }

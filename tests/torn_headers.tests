@@ -33,7 +33,7 @@ test "a cut commit that a reader has shown isn't undone by one bad bit" {
   expect texts(boot(), firmware) == version(2)
 }
 
-test "nor is a cut discard" {
+test "a cut discard that a reader has shown isn't undone by one bad bit" {
   var device = installed()
   written = each(header_size, header_size + 8)
   Flash.cut_power(0, :only(0, written))
@@ -45,7 +45,8 @@ test "nor is a cut discard" {
 }
 
 // The save takes four operations, and its move four more.
-test "a block of padding whose move was cut isn't emptied by one" with Flash = Chip.new(geometry) {
+test "a block of padding whose move was cut isn't emptied by one bad bit"
+    with Flash = Chip.new(geometry) {
   padding = List.filled(3584, flash.erased)
   leb.format()
   var device = boot()
@@ -144,7 +145,7 @@ test "after an ordinary attach, no bad bit changes a block, however its headers 
   expect_firm(found.map(data => some(data)))
 }
 
-test "nor what a reader has shown, if either header is whole or both are far from it"
+test "no bad bit changes what a reader has shown, if either header is whole or both are far from it"
     with Flash = Chip.new(ample) {
   set_time_limit(120s)
   (first, second) = (each(Shortfall.all), each(Shortfall.all))

@@ -74,7 +74,7 @@ test "abandoning leaves all old, wherever it and the attach are cut" {
   expect firmware_after_restart() == before
 }
 
-test "so does a cut in a save, a staging or the move that follows either" {
+test "an open update leaves all old if a save, a staging or the move that follows either is cut" {
   var device = staged(saves: each(1..16))
   Flash.cut_power(each(0..8), each(tears))
   is_save = each(false, true)

@@ -73,7 +73,7 @@ test "an update can't be used after an interruption" {
   expect device.abandon_update() fails :interrupted
 }
 
-test "nor can it if the power fails while a commit is checking the staged blocks" {
+test "an update can't be used after the power fails while a commit is checking the staged blocks" {
   var device = updating()
   device.stage(0, "x")
   Flash.cut_power(0, :nothing)
@@ -84,7 +84,7 @@ test "nor can it if the power fails while a commit is checking the staged blocks
   expect_ended(boot(), version(1))
 }
 
-test "with no spare block, beginning is refused"
+test "with no spare block, beginning an update is refused"
     with Flash = Chip.new(Geometry { ..roomy, block_count: 61 }) {
   var device = installed()
   writes = writes_so_far()
@@ -198,7 +198,7 @@ test "a later commit doesn't bring back what was abandoned or dropped" {
   expect_ended(device, expected)
 }
 
-test "nor does giving up a later update undo a commit" {
+test "giving up a later update doesn't undo a commit" {
   var device = updating()
   stage_v2(edit device, 0, 40)
   device.commit_update()
@@ -249,7 +249,7 @@ test "damage stops a commit until it's staged again, and later harms only its ow
   expect_ended(device, version(2))
 }
 
-test "a staged block that has lost both its owner headers stops a commit too" {
+test "a staged block with damage in both its owner headers stops a commit" {
   var device = updating()
   stage_v2(edit device, 0, 3)
   for offset in [owner_offset, second_owner_offset] {

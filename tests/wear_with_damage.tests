@@ -54,7 +54,9 @@ test "whichever blocks are damaged, the rest share the wear" (
   for share in trial.shares(spare_blocks, is_cut: false) { expect 75 <= share <= 125 }
 }
 
-test "so they do under cuts, with no spare block" (trial: Trial) {
+test "whichever blocks are damaged, the rest share the wear under cuts, with no spare block" (
+  trial: Trial,
+) {
   set_time_limit(120s)
   for share in trial.shares(spare_blocks: 0, is_cut: true) { expect share <= 200 }
 }

@@ -26,6 +26,7 @@ Changes:
 - A replacement or a commit that fails with `NoResponse`, `not_taking_writes` or `cannot_erase` may have taken effect. Attach again and read any of its blocks to find out.
 
 Updates:
+- Replacing or discarding a block of the volume that's being updated fails with `volume_being_updated`. Beginning a second update fails with `update_already_open`, and using one when none is open with `no_update`.
 - A block that's staged with no bytes takes a spare block, even if it's empty already.
 - An update finds no room even if it's wear that took the spare blocks. Room is judged before the write, so blocks that wear out during it can still take the count below 0.
 - A staging that's refused, even with `out_of_good_blocks`, keeps what was staged for that block before.
@@ -38,7 +39,7 @@ Readers:
 
 Placing and moving data:
 - Equally worn free blocks take turns at going first. A block that has had the last two erases is passed over for a new copy, if there's another free one after it.
-- Data is undisturbed once it has outlasted one write for every eight blocks of the chip. A block's first write counts as two toward the age of other data.
+- Data is undisturbed once it has outlasted one write for every eight blocks of the chip. A block's first write puts down an empty copy beforehand, so it counts as two toward the age of other data.
 - A move's target is the most worn free block, leaving out those that are more than the threshold plus one ahead of the least worn free block.
 - Among the blocks whose data may move, one is picked at random, with a leaning to the less worn. But the least worn goes next if it's behind by over twice the threshold plus one.
 - Data that has outlasted four writes for every block goes to the most worn free block of all. A move that's cut only wears that block further, so if it's several thresholds ahead of the usual target, the move waits up to as many writes.
@@ -60,4 +61,3 @@ Formats:
 - A chip counts as unformatted only if it has no sound header of either kind, and has at least two good blocks.
 - A chip that was formatted by a later version is refused, and not treated as empty.
 - A chip from version 1 of the format is given its block count by its first change, and not by an attach. That change erases its first two free blocks, and moves no firmware for it. So until the wear is leveled, a driver that reports too few blocks to reach the count isn't refused with `incompatible`. It gets `chip_too_small`, unless bad blocks or smaller volumes make up the difference.
-- A program from version 1 refuses a chip that this one has formatted or changed, with `incompatible`.

@@ -133,7 +133,7 @@ On older versions:
 
 - **A replacement changes just its own block.** The block gets the new data, keeps the old if the call is refused, and has one or the other if it's interrupted. The old copy isn't touched until the new one has been written in full and read back, and the same goes for a move.
 - **A read gives bytes that match the block's size and checksum,** or gives none and fails. That's proved of `read_into` and `preview_into`.
-- **An interrupted device writes nothing more,** and a change that's refused leaves the device usable.
+- **An interrupted device writes nothing more,** and a refusal never makes a device unusable.
 - **An update changes no block before its commit.** A commit that succeeds gives every staged block its data, and one that's refused changes none. It gives up no old copy until every staged one has been found sound and its record has been written. Abandoning touches no current data.
 - **Attaching gives each block its newest copy,** among those on good blocks with a readable owner header. It leaves out those that an unfinished update rules out, and a newest one that fails its check, which is the only data that it reads. Torn data never passes that check, unless version 1 wrote it.
 - **Attaching writes only to get rid of leftovers,** and never to a chip that it refuses. Once an erase has failed, it may try free blocks too.

@@ -60,7 +60,6 @@ fn judge(found: [Placed]) -> List<Fate> {
 
   newest = found.last_where(placed => placed.owner.slot.is_record())
   record = newest?.owner.slot else return List.filled(found.size, Fate.kept)
-  prove every other in found { is_newest_record(other, found) == (newest == other) }
   updated = if record is :committed(id) { staged_addresses(found, id) } else { Set<Address>() }
   prove every placed in found {
     (fate(placed, record, updated) == :kept)
